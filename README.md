@@ -1,0 +1,3 @@
+# Test Bench Recovery Ladder
+
+An HTTP service that guides console agents through reviving hung test boards.

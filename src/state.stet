@@ -1,0 +1,60 @@
+// The stored data, and the rules that every change to it follows.
+import server/saved_state { Tx }
+import server/store
+
+// A power strip or a hub, which is switched as a whole. `upstream` is the supplies that its own
+// power comes through, nearest first.
+pub data Supply { upstream: List<Text> }
+
+pub data SupplyIndexes { parent: store.Index<Text> }
+
+pub SupplyIndexes is store.Indexes<Text, Supply> {
+  fn add_keys(edit self, _name: Text, supply: Supply) {
+    if supply.upstream.first() is some(parent) { @parent.add(parent) }
+  }
+}
+
+pub type State {
+  pub supplies: store.Table<Text, Supply, store.InMemory, SupplyIndexes> = store.Table(),
+}
+
+pub State is store.Tables
+
+pub const database = saved_state.Database<State>.new()
+
+// The supplies that feed whatever is plugged into `supply`, nearest first. Returns none if there's
+// no such supply.
+pub fn State.feeds_through(self, supply: Text?) -> List<Text>? {
+  name = supply else return List<Text>()
+  var feeds: List<Text> = [name]
+  feeds += (try @supplies.get(name)).upstream
+  feeds
+}
+
+pub fn State.is_supply_in_use(self, name: Str) -> Bool {
+  @supplies.count_by(it => it.parent, name) > 0
+}
+
+// Whether `feeds` is the whole way from its first supply to the wall.
+fn State.is_whole_chain(self, feeds: [Text]) -> Bool {
+  nearest = feeds.first() else return true
+  @supplies.get(nearest) is some(supply) and supply.upstream == feeds[1..]
+}
+
+pub State is saved_state.Stored {
+  fn rules(before: State, after: State, edit tx: Tx) {
+    // A new table won't compile until it's listed here. Give it a rule, or write `name: _`.
+    State { supplies } = after
+
+    // Rows copy the chain above them, so a supply can't be moved, or removed from under them.
+    supplies_are_wired = supplies.all_changes(
+      before.supplies,
+      (name, old_supply, new_supply) => match new_supply {
+        some(supply) => old_supply is none and before.is_whole_chain(supply.upstream)
+        none => not after.is_supply_in_use(name)
+      },
+    )
+
+    tx.guard_rule("a supply lists all that feeds it", supplies_are_wired)
+  }
+}

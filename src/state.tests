@@ -1,0 +1,26 @@
+// These tests break each rule in `State.rules` on purpose. The routes never do, so nothing else
+// would notice if a rule were weakened or removed.
+
+// A hub that's plugged into a strip.
+fn bench() -> State {
+  var state = State {}
+  state.supplies.insert("strip", Supply { upstream: [] })
+  state.supplies.insert("hub", Supply { upstream: ["strip"] })
+  state
+}
+
+// The name of the rule that the edit breaks, or "" if it's allowed.
+fn broken_by(before: State, make_edit: fn(edit State)) -> Text {
+  var after = copy before, tx = saved_state.fake_tx("left", Moment.epoch())
+  make_edit(edit after)
+  saved_state.run_rules(before, after, edit tx)
+  if tx.broken_rule is some(rule) { "{rule.text()}" } else { "" }
+}
+
+test "a supply lists all that feeds it" {
+  rule = "a supply lists all that feeds it"
+  expect broken_by(bench(), s => s.supplies.put("a", Supply { upstream: ["hub", "strip"] })) == ""
+  expect broken_by(bench(), s => s.supplies.put("a", Supply { upstream: ["hub"] })) == rule
+  expect broken_by(bench(), s => s.supplies.put("hub", Supply { upstream: [] })) == rule
+  expect broken_by(bench(), s => s.supplies.remove("strip")) == rule
+}

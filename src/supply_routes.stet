@@ -1,0 +1,59 @@
+// The routes by which engineers describe the bench's power strips and hubs.
+import error
+import json { Json }
+import server/http { Created, Reply, Request, Response, Staff }
+import server/verbs { Verbs }
+import ./names { Name }
+import ./paging { Page, Paging }
+import ./state { database, Supply }
+
+const max_upstream = 15
+
+pub fn add_routes(edit router: http.Router<Text>) {
+  router.read("GET /supplies", list)
+  router.write("POST /supplies", add)
+  router.write("DELETE /supplies/:name", remove)
+}
+
+data NewSupply is Json { name: Name, fed_by: Text? = none }
+
+data SupplyView { name: Text, fed_by: Text? }
+SupplyView is Json { writes_null = true }
+
+fn view(name: Str, supply: Supply) -> SupplyView {
+  SupplyView { name, fed_by: supply.upstream.first() }
+}
+
+fn list(_: Staff<Text>, request: Request, paging: Paging) -> Page<SupplyView> {
+  database.read(request, state => {
+    page = state.supplies.all().page(paging.from, paging.limit, (name, row) => view(name, row))
+    Page { items: page.items, next: page.next }
+  })
+}
+
+fn add(engineer: Staff<Text>, request: Request, new: NewSupply) -> Response {
+  database.write(request, engineer, (state, _) => {
+    if state.supplies.has(new.name) { fail error.conflict("That name is in use.", code: "exists") }
+    upstream = state.feeds_through(new.fed_by)
+      else fail error.bad_request("There's no such supply.", code: "unknown_supply")
+    if upstream.size > max_upstream {
+      fail error.bad_request("Too many supplies are chained together.", code: "chain_too_long")
+    }
+
+    supply = Supply { upstream }
+    state.supplies.insert(new.name, supply)
+    Created(view(new.name, supply)).respond()
+  })
+}
+
+fn remove(engineer: Staff<Text>, request: Request, name: Name) -> Response {
+  database.write(request, engineer, (state, _) => {
+    _ = error.found(state.supplies.get(name))
+    if state.is_supply_in_use(name) {
+      fail error.conflict("Something is plugged into this supply.", code: "in_use")
+    }
+
+    state.supplies.remove(name)
+    http.empty(204)
+  })
+}
