@@ -58,3 +58,44 @@ test "only engineers describe the bench" {
     expect client("left").post("/supplies", `{"name":"strip"}`).status() == 403
   })
 }
+
+// The board may take a minute to boot, and be idle for five.
+fn put_board(name: Str, supply: Str?, agent: Str = "left", max_attempts: Int = 6) -> Reply {
+  body = json.object().put("agent", agent).put("supply", supply).put("max_attempts", max_attempts)
+  ann().put("/boards/{name}", body.put("boot_seconds", 60).put("idle_seconds", 300).finish())
+}
+
+// The agent "left" has the board "pi" on a strip, and "right" has "bone" on a hub that it feeds.
+fn with_bench(scene: fn()) {
+  with_server(() => {
+    add_supply("strip")
+    add_supply("hub", "strip")
+    expect put_board("pi", "strip").status() == 201
+    expect put_board("bone", "hub", "right").status() == 201
+    scene()
+  })
+}
+
+test "boards are listed, moved and removed" {
+  with_bench(() => {
+    first = ann().get("/boards?limit=1")
+    expect first.text_at("items.0.name") == "bone"
+    expect ann().get("/boards?from={first.text_at("next")}").text_at("items.0.name") == "pi"
+
+    expect refusal(ann().delete("/supplies/hub")) == "409 in_use"
+    expect put_board("bone", none).status() == 200
+    expect ann().get("/boards/bone").json_at("supply") == "null"
+    expect ann().delete("/supplies/hub").status() == 204
+
+    expect ann().delete("/boards/bone").status() == 204
+    expect ann().get("/boards/bone").status() == 404
+  })
+}
+
+test "a board needs a known supply or an explicit null, and sane limits" {
+  with_bench(() => {
+    expect refusal(put_board("pi", "other")) == "400 unknown_supply"
+    expect ann().put("/boards/pi", `{"agent":"left"}`).text_at("field") == "supply"
+    expect put_board("pi", "strip", max_attempts: 0).text_at("field") == "max_attempts"
+  })
+}

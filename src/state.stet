@@ -1,6 +1,7 @@
 // The stored data, and the rules that every change to it follows.
 import server/saved_state { Tx }
 import server/store
+import ./board { Board }
 
 // A power strip or a hub, which is switched as a whole. `upstream` is the supplies that its own
 // power comes through, nearest first.
@@ -14,8 +15,17 @@ pub SupplyIndexes is store.Indexes<Text, Supply> {
   }
 }
 
+pub data BoardIndexes { fed_by: store.Index<Text> }
+
+pub BoardIndexes is store.Indexes<Text, Board> {
+  fn add_keys(edit self, _name: Text, board: Board) {
+    for supply in board.setup.feeds { @fed_by.add(supply) }
+  }
+}
+
 pub type State {
   pub supplies: store.Table<Text, Supply, store.InMemory, SupplyIndexes> = store.Table(),
+  pub boards: store.Table<Text, Board, store.InMemory, BoardIndexes> = store.Table(),
 }
 
 pub State is store.Tables
@@ -32,7 +42,7 @@ pub fn State.feeds_through(self, supply: Text?) -> List<Text>? {
 }
 
 pub fn State.is_supply_in_use(self, name: Str) -> Bool {
-  @supplies.count_by(it => it.parent, name) > 0
+  @supplies.count_by(it => it.parent, name) > 0 or @boards.count_by(it => it.fed_by, name) > 0
 }
 
 // Whether `feeds` is the whole way from its first supply to the wall.
@@ -44,7 +54,7 @@ fn State.is_whole_chain(self, feeds: [Text]) -> Bool {
 pub State is saved_state.Stored {
   fn rules(before: State, after: State, edit tx: Tx) {
     // A new table won't compile until it's listed here. Give it a rule, or write `name: _`.
-    State { supplies } = after
+    State { supplies, boards } = after
 
     // Rows copy the chain above them, so a supply can't be moved, or removed from under them.
     supplies_are_wired = supplies.all_changes(
@@ -56,5 +66,12 @@ pub State is saved_state.Stored {
     )
 
     tx.guard_rule("a supply lists all that feeds it", supplies_are_wired)
+
+    boards_are_wired = boards.all_new_values(
+      before.boards,
+      board => board.setup.feeds,
+      feeds => after.is_whole_chain(feeds),
+    )
+    tx.guard_rule("a board lists all that feeds it", boards_are_wired)
   }
 }

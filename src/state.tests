@@ -1,5 +1,10 @@
 // These tests break each rule in `State.rules` on purpose. The routes never do, so nothing else
 // would notice if a rule were weakened or removed.
+import ./board { Setup }
+
+fn board_on(feeds: [Text]) -> Board {
+  Board(Setup { agent: "left", feeds, max_attempts: 3, boot_seconds: 60, idle_seconds: 60 })
+}
 
 // A hub that's plugged into a strip.
 fn bench() -> State {
@@ -23,4 +28,11 @@ test "a supply lists all that feeds it" {
   expect broken_by(bench(), s => s.supplies.put("a", Supply { upstream: ["hub"] })) == rule
   expect broken_by(bench(), s => s.supplies.put("hub", Supply { upstream: [] })) == rule
   expect broken_by(bench(), s => s.supplies.remove("strip")) == rule
+}
+
+test "a board lists all that feeds it" {
+  rule = "a board lists all that feeds it"
+  expect broken_by(bench(), s => s.boards.put("a", board_on(["hub", "strip"]))) == ""
+  expect broken_by(bench(), s => s.boards.put("a", board_on(["hub"]))) == rule
+  expect broken_by(bench(), s => s.boards.put("a", board_on(["other"]))) == rule
 }

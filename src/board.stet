@@ -1,0 +1,21 @@
+// One test board. Its fields can only be changed here.
+import server/store
+
+pub type Seconds = Int where 1 <= it <= 604_800
+pub type AttemptLimit = Int where 1 <= it <= 100
+
+// What an engineer says about a board.
+pub data Setup {
+  agent: Text,
+  feeds: List<Text>,  // Its own supply first, and then each one that its power comes through.
+  max_attempts: AttemptLimit,
+  boot_seconds: Seconds,  // How long it may take to boot, or to respond to a remedy.
+  idle_seconds: Seconds,  // How long it may be quiet once it's up.
+}
+
+pub type Board { pub readonly setup: Setup }
+pub Board is store.Row
+
+pub fn Board.new(take setup: Setup) -> Board { Board { setup } }
+
+pub fn Board.set_up(edit self, take setup: Setup) { @setup = setup }

@@ -1,0 +1,68 @@
+// The routes by which engineers set up boards and look at them.
+import error
+import json { Json }
+import server/http { Request, Response, Staff }
+import server/verbs { Verbs }
+import ./board { AttemptLimit, Board, Seconds, Setup }
+import ./board_view { BoardView, view }
+import ./names { Name }
+import ./paging { Page, Paging }
+import ./state { database }
+
+pub fn add_routes(edit router: http.Router<Text>) {
+  router.read("GET /boards", list)
+  router.read("GET /boards/:name", show)
+  router.write("PUT /boards/:name", set_up)
+  router.write("DELETE /boards/:name", remove)
+}
+
+fn list(_: Staff<Text>, request: Request, paging: Paging) -> Page<BoardView> {
+  database.read(request, state => {
+    page = state.boards.all().page(paging.from, paging.limit, (name, board) => view(name, board))
+    Page { items: page.items, next: page.next }
+  })
+}
+
+fn show(_: Staff<Text>, request: Request, name: Name) -> BoardView {
+  database.read(request, state => view(name, error.found(state.boards.get(name))))
+}
+
+type AgentName = Text where 1 <= it.size <= 200
+
+data NewSetup is Json {
+  agent: AgentName,
+  // This has to be sent, even as null, or leaving it out would unplug a protected board on paper.
+  supply: Text??,
+  max_attempts: AttemptLimit = 6,
+  boot_seconds: Seconds = 300,
+  idle_seconds: Seconds = 1_800,
+}
+
+fn set_up(engineer: Staff<Text>, request: Request, name: Name, new: NewSetup) -> Response {
+  supply = error.check_field("supply", new.supply, "is needed, and may be null")
+  database.write(request, engineer, (state, _) => {
+    feeds = state.feeds_through(supply)
+      else fail error.bad_request("There's no such supply.", code: "unknown_supply")
+    setup = Setup {
+      agent: new.agent,
+      feeds,
+      max_attempts: new.max_attempts,
+      boot_seconds: new.boot_seconds,
+      idle_seconds: new.idle_seconds,
+    }
+
+    is_new = not state.boards.has(name)
+    var board = state.boards.get(name) else Board(setup)
+    board.set_up(setup)
+    state.boards.put(name, board)
+    http.json_of(if is_new { 201 } else { 200 }, view(name, board))
+  })
+}
+
+fn remove(engineer: Staff<Text>, request: Request, name: Name) -> Response {
+  database.write(request, engineer, (state, _) => {
+    _ = error.found(state.boards.get(name))
+    state.boards.remove(name)
+    http.empty(204)
+  })
+}

@@ -1,0 +1,25 @@
+// How a board is shown to engineers.
+import json { Json }
+import ./board { Board }
+
+pub data BoardView {
+  name: Text,
+  agent: Text,
+  supply: Text?,
+  max_attempts: Int,
+  boot_seconds: Int,
+  idle_seconds: Int,
+}
+
+pub BoardView is Json { writes_null = true }
+
+pub fn view(name: Str, board: Board) -> BoardView {
+  BoardView {
+    name,
+    agent: board.setup.agent,
+    supply: board.setup.feeds.first(),
+    max_attempts: board.setup.max_attempts,
+    boot_seconds: board.setup.boot_seconds,
+    idle_seconds: board.setup.idle_seconds,
+  }
+}
