@@ -8,12 +8,14 @@ import server/http
 import server/saved_state
 import ./access
 import ./board_routes
+import ./message_routes
 import ./state { database }
 import ./supply_routes
 
 fn add_routes(edit router: http.Router<Text>) {
   supply_routes.add_routes(edit router)
   board_routes.add_routes(edit router)
+  message_routes.add_routes(edit router)
   router.health("/healthz", () => true)
 }
 

@@ -99,3 +99,19 @@ test "a board needs a known supply or an explicit null, and sane limits" {
     expect put_board("pi", "strip", max_attempts: 0).text_at("field") == "max_attempts"
   })
 }
+
+test "engineers add up to 200 boot messages" {
+  with_server(() => {
+    prompt = `{"text":"uart:~$","stage":"ready"}`
+    expect ann().put("/boot-messages/0", `{"text":" ","stage":"ready"}`).status() == 400
+    for i in 0..200 {
+      expect ann().put("/boot-messages/{i}", prompt).status() == 201
+    }
+
+    expect ann().get("/boot-messages").json_at("added.7") == prompt
+    expect refusal(ann().put("/boot-messages/more", prompt)) == "409 too_many_messages"
+    expect ann().put("/boot-messages/7", prompt).status() == 200
+    expect ann().delete("/boot-messages/7").status() == 204
+    expect ann().put("/boot-messages/more", prompt).status() == 201
+  })
+}

@@ -2,6 +2,7 @@
 import server/saved_state { Tx }
 import server/store
 import ./board { Board }
+import ./boot { Message }
 
 // A power strip or a hub, which is switched as a whole. `upstream` is the supplies that its own
 // power comes through, nearest first.
@@ -26,6 +27,7 @@ pub BoardIndexes is store.Indexes<Text, Board> {
 pub type State {
   pub supplies: store.Table<Text, Supply, store.InMemory, SupplyIndexes> = store.Table(),
   pub boards: store.Table<Text, Board, store.InMemory, BoardIndexes> = store.Table(),
+  pub messages: store.Table<Text, Message> = store.Table(),
 }
 
 pub State is store.Tables
@@ -54,7 +56,7 @@ fn State.is_whole_chain(self, feeds: [Text]) -> Bool {
 pub State is saved_state.Stored {
   fn rules(before: State, after: State, edit tx: Tx) {
     // A new table won't compile until it's listed here. Give it a rule, or write `name: _`.
-    State { supplies, boards } = after
+    State { supplies, boards, messages: _ } = after
 
     // Rows copy the chain above them, so a supply can't be moved, or removed from under them.
     supplies_are_wired = supplies.all_changes(

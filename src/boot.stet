@@ -1,0 +1,66 @@
+// Finds where a board has got to, from the messages that it prints.
+import json { Json }
+
+// `may_be_idle` says whether a healthy board can stay quiet at that stage.
+pub table Stage | may_be_idle: Bool {
+  unknown       | true  // No known message has come since the console was last unwatched.
+  firmware      | false
+  bootloader    | false
+  kernel        | false
+  init          | false
+  ready         | true
+  crashed       | false
+  bad_image     | false
+  unresponsive  | false  // It ignored a keystroke where it might only have been idle.
+}
+
+pub Stage is Json
+
+pub const longest_message = 200
+
+pub type MessageText = Text
+  where it.size <= longest_message and not it.is_blank(), "must be 1 to 200 bytes, and not blank"
+
+pub data Message is Json { text: MessageText, stage: Stage }
+
+pub const built_in: List<Message> = [
+  Message { text: "U-Boot SPL", stage: :firmware },
+  Message { text: "BL31:", stage: :firmware },
+  Message { text: "OpenSBI v", stage: :firmware },
+  Message { text: "U-Boot 20", stage: :bootloader },
+  Message { text: "Hit any key to stop autoboot", stage: :bootloader },
+  Message { text: "GNU GRUB", stage: :bootloader },
+  Message { text: "Starting kernel ...", stage: :kernel },
+  Message { text: "Booting Linux", stage: :kernel },
+  Message { text: "Linux version", stage: :kernel },
+  Message { text: "BUG: soft lockup", stage: :kernel },
+  Message { text: "Freeing unused kernel", stage: :init },
+  Message { text: "as init process", stage: :init },
+  Message { text: "login:", stage: :ready },
+  Message { text: ":~# ", stage: :ready },
+  Message { text: ":~$ ", stage: :ready },
+  Message { text: "/ # ", stage: :ready },
+  Message { text: "Kernel panic", stage: :crashed },
+  Message { text: "Unable to mount root fs", stage: :bad_image },
+  Message { text: "No working init found", stage: :bad_image },
+  Message { text: "Wrong Image Format", stage: :bad_image },
+  Message { text: "Bad Data CRC", stage: :bad_image },
+]
+
+// The stage of the message that ends last in `new_text`, or none if no message ends there. A
+// message may have begun in `earlier`. Of two that end together, the later in `messages` wins.
+pub fn locate(messages: [Message], earlier: Str, new_text: Str) -> Stage? {
+  overlap = earlier.last_bytes(longest_message)
+  text = overlap + new_text
+  var stage: Stage? = none, least_end = overlap.size + 1
+  for message in messages {
+    start = text.bytes.find_last_bytes(message.text) else continue
+    end = start + message.text.size
+    if end >= least_end {
+      stage = message.stage
+      least_end = end
+    }
+  }
+
+  stage
+}

@@ -1,0 +1,52 @@
+fn stage_of(text: Str) -> Stage? { locate(built_in, "", text) }
+
+test "the last known message says where the board stopped" {
+  expect stage_of("U-Boot SPL 2024.01\r\nDRAM: ") == :firmware
+  expect stage_of("U-Boot SPL 2024.01\r\nU-Boot 2024.01\r\n") == :bootloader
+  expect stage_of("U-Boot 2024.01\r\nStarting kernel ...\r\n[ 0.3] usb 1-1") == :kernel
+  expect stage_of("Starting kernel ...\r\npi login: ") == :ready
+  expect stage_of("pi login: [ 9.1] Kernel panic - not syncing: Fatal exception") == :crashed
+  expect stage_of("Kernel panic - not syncing: VFS: Unable to mount root fs on") == :bad_image
+  expect stage_of("Kernel panic\r\nU-Boot 2024.01\r\nKernel panic") == :crashed
+  expect stage_of(each("", "sample 14: 21.5 °C")) is none
+}
+
+test "a message may be split between check-ins, but an old one doesn't count again" {
+  expect locate(built_in, "pi log", "in: ") == :ready
+  expect locate(built_in, "pi login:", " ") is none
+}
+
+// Tries every place where a message could end, from the last.
+fn slow_locate(messages: [Message], earlier: Str, new_text: Str) -> Stage? {
+  for size in reverse 1..=new_text.size {
+    so_far = concat([earlier.bytes, new_text.bytes[..size]])
+    if messages.last_where(message => so_far.ends_with(message.text)) is some(found) {
+      return found.stage
+    }
+  }
+
+  none
+}
+
+fn spelled(letters: [Bool]) -> Text {
+  letters.map(is_a => if is_a { "a" } else { "é" }).join("")
+}
+
+test "matches a slow search" (
+  known: List<(Bool, List<Bool>, Stage)>,
+  earlier: List<Bool>,
+  new: List<Bool>,
+) {
+  messages = known.map(((first, rest, stage)) => Message {
+    text: spelled([first]) + spelled(rest.first_items(3)),
+    stage,
+  })
+
+  (before, text) = (spelled(earlier), spelled(new))
+  expect locate(messages, before, text) == slow_locate(messages, before, text)
+}
+
+test "the longest message is found when only its last byte is new" {
+  start = "a".repeat(longest_message - 1)
+  expect locate([Message { text: start + "b", stage: :init }], "x" + start, "b") == :init
+}
