@@ -1,8 +1,10 @@
 // Who may do what. Engineers share the whole bench, and use the routes that take a `Staff`.
+import error
 import settings
 import server/auth
 import server/config
 import server/http
+import server/verbs
 
 const agent_role = 1
 pub const engineer_role = 2
@@ -25,4 +27,15 @@ pub fn sign_in(tokens: Tokens, request: http.SignInRequest) -> auth.SignIn<Text>
   }
 
   auth.by_proof(auth.verify_token(request.bearer(), tokens.agents), agent_role)
+}
+
+// A console agent. An engineer isn't one, though their role is higher.
+pub check Agent { pub readonly caller: http.SignedIn<Text> }
+
+pub Agent is verbs.Caller<Text> {
+  checks = ["agent"]
+  fn admit(take by: http.SignedIn<Text>, _given: (), edit _tx: verbs.NoDatabase) -> Agent {
+    if by.role != agent_role { fail error.forbidden() }
+    Agent { caller: by }
+  }
 }

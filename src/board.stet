@@ -1,5 +1,7 @@
 // One test board. Its fields can only be changed here.
 import server/store
+import ./boot { Message }
+import ./console { SerialConsole }
 
 pub type Seconds = Int where 1 <= it <= 604_800
 pub type AttemptLimit = Int where 1 <= it <= 100
@@ -13,9 +15,18 @@ pub data Setup {
   idle_seconds: Seconds,  // How long it may be quiet once it's up.
 }
 
-pub type Board { pub readonly setup: Setup }
+pub type Board { pub readonly setup: Setup, pub readonly console: SerialConsole = SerialConsole() }
 pub Board is store.Row
 
 pub fn Board.new(take setup: Setup) -> Board { Board { setup } }
 
-pub fn Board.set_up(edit self, take setup: Setup) { @setup = setup }
+pub fn Board.set_up(edit self, take setup: Setup) {
+  if setup.agent != @setup.agent { @console.lose_track() }
+  @setup = setup
+}
+
+// Takes an agent's report. `text` is none if the agent can't read the port.
+pub fn Board.hear(edit self, messages: [Message], text: Text?, now: Moment) {
+  printed = text else return @console.lose_track()
+  _ = @console.hear(messages, printed, now)
+}

@@ -17,14 +17,17 @@ pub fn add_routes(edit router: http.Router<Text>) {
 }
 
 fn list(_: Staff<Text>, request: Request, paging: Paging) -> Page<BoardView> {
+  now = Clock.now()
   database.read(request, state => {
-    page = state.boards.all().page(paging.from, paging.limit, (name, board) => view(name, board))
+    page =
+      state.boards.all().page(paging.from, paging.limit, (name, board) => view(name, board, now))
     Page { items: page.items, next: page.next }
   })
 }
 
 fn show(_: Staff<Text>, request: Request, name: Name) -> BoardView {
-  database.read(request, state => view(name, error.found(state.boards.get(name))))
+  now = Clock.now()
+  database.read(request, state => view(name, error.found(state.boards.get(name)), now))
 }
 
 type AgentName = Text where 1 <= it.size <= 200
@@ -40,7 +43,7 @@ data NewSetup is Json {
 
 fn set_up(engineer: Staff<Text>, request: Request, name: Name, new: NewSetup) -> Response {
   supply = error.check_field("supply", new.supply, "is needed, and may be null")
-  database.write(request, engineer, (state, _) => {
+  database.write(request, engineer, (state, tx) => {
     feeds = state.feeds_through(supply)
       else fail error.bad_request("There's no such supply.", code: "unknown_supply")
     setup = Setup {
@@ -55,7 +58,7 @@ fn set_up(engineer: Staff<Text>, request: Request, name: Name, new: NewSetup) ->
     var board = state.boards.get(name) else Board(setup)
     board.set_up(setup)
     state.boards.put(name, board)
-    http.json_of(if is_new { 201 } else { 200 }, view(name, board))
+    http.json_of(if is_new { 201 } else { 200 }, view(name, board, tx.now))
   })
 }
 

@@ -8,6 +8,7 @@ import server/http
 import server/saved_state
 import ./access
 import ./board_routes
+import ./check_in_routes
 import ./message_routes
 import ./state { database }
 import ./supply_routes
@@ -16,6 +17,7 @@ fn add_routes(edit router: http.Router<Text>) {
   supply_routes.add_routes(edit router)
   board_routes.add_routes(edit router)
   message_routes.add_routes(edit router)
+  check_in_routes.add_routes(edit router)
   router.health("/healthz", () => true)
 }
 

@@ -1,6 +1,6 @@
 // These tests run the real server on a simulated network, disk and clock.
 import json
-import server/scenarios { Reply, TestClient, anonymous, as_user, kill, start }
+import server/scenarios { Reply, TestClient, anonymous, as_user, kill, start, wait }
 
 with scenarios
 
@@ -113,5 +113,46 @@ test "engineers add up to 200 boot messages" {
     expect ann().put("/boot-messages/7", prompt).status() == 200
     expect ann().delete("/boot-messages/7").status() == 204
     expect ann().put("/boot-messages/more", prompt).status() == 201
+  })
+}
+
+fn agent_of(board: Str) -> TestClient {
+  client(if board == "bone" { "right" } else { "left" })
+}
+
+fn send_report(board: Str, report: Str) -> Reply {
+  agent_of(board).post("/check-ins", `{"boards":[` + report + "]}")
+}
+
+fn prints(board: Str, text: Str) -> Reply {
+  send_report(board, json.object().put("board", board).put("text", text).finish())
+}
+
+fn shown(board: Str) -> Reply { ann().get("/boards/{board}") }
+
+test "a check-in shows where a board has got to" {
+  with_bench(() => {
+    expect prints("pi", "U-Boot 2024.01\r\nStarting ker").status() == 200
+    expect shown("pi").text_at("stage") == "bootloader"
+    _ = prints("pi", "nel ...")
+    expect shown("pi").text_at("stage") == "kernel"
+
+    _ = ann().put("/boot-messages/zephyr", `{"text":"uart:~$","stage":"ready"}`)
+    _ = prints("pi", "uart:~$")
+    expect shown("pi").text_at("stage") == "ready" and shown("pi").json_at("is_watched") == "true"
+
+    wait(3m)
+    expect shown("pi").json_at("is_watched") == "false"
+  })
+}
+
+test "an agent speaks only for its own boards, and an engineer for none" {
+  with_bench(() => {
+    body = `{"boards":[{"board":"bone","text":"login:"},{"board":"gone"},{"board":"pi","text":"login:"}]}`
+    expect ann().post("/check-ins", body).status() == 403
+    expect client("left").post("/check-ins", body).json_at("unknown_boards") == `["bone","gone"]`
+    expect shown("bone").text_at("stage") == "unknown" and shown("pi").text_at("stage") == "ready"
+    expect send_report("pi", `{"board":"pi"},{"board":"pi"}`).status() == 400
+    expect prints("x".repeat(10_000), "").int_at("unknown_boards.size") == 1
   })
 }

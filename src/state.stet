@@ -34,6 +34,12 @@ pub State is store.Tables
 
 pub const database = saved_state.Database<State>.new()
 
+// Returns none unless `agent` has that board's console.
+pub fn State.board_of(self, agent: Str, name: Str) -> Board? {
+  board = try @boards.get(name)
+  if board.setup.agent == agent { board } else { none }
+}
+
 // The supplies that feed whatever is plugged into `supply`, nearest first. Returns none if there's
 // no such supply.
 pub fn State.feeds_through(self, supply: Text?) -> List<Text>? {

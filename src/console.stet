@@ -1,0 +1,52 @@
+// What is known of a board from its serial port. Time counts against a board only while an agent
+// is listening, which is how a silent agent is told from a hung board.
+import server/store
+import ./boot { Message, Stage }
+
+// After a longer gap between reports, the board may have printed things that nobody saw.
+const longest_gap = 2m
+const tail_size = 1_000
+
+pub type SerialConsole {
+  pub readonly stage: Stage = :unknown,
+  pub readonly tail: Text = "",
+  // The last report, unless the watch has since been broken.
+  pub readonly heard_at: Moment? = none,
+  // How long the board has been seen to be quiet, or else to be booting. Output doesn't restart a
+  // boot's clock, or a boot loop would never be noticed.
+  pub readonly waited: Duration = 0s,
+}
+
+pub SerialConsole is store.Row
+
+pub fn SerialConsole.new() -> SerialConsole { SerialConsole {} }
+
+pub fn SerialConsole.is_watched(self, now: Moment) -> Bool {
+  @heard_at is some(last) and last <= now and now - last <= longest_gap
+}
+
+// Takes what the board has printed since the last report. Returns whether that shows it to be up.
+pub fn SerialConsole.hear(edit self, messages: [Message], text: Str, now: Moment) -> Bool {
+  if @heard_at is some(last) and @is_watched(now) { @waited += now - last } else { @lose_track() }
+  @heard_at = now
+
+  found = boot.locate(messages, @tail, text)
+  @tail = (@tail + text.last_bytes(tail_size)).last_bytes(tail_size)
+
+  // A hung board can still echo the Enter key, so blank text shows nothing.
+  if found is none and text.is_blank() { return false }
+
+  was_running = @stage.may_be_idle
+  @stage = found else @stage
+  if was_running or @stage.may_be_idle { @restart_clock() }
+  @stage.may_be_idle
+}
+
+// Nobody was listening, so the board could be anywhere by now.
+pub fn SerialConsole.lose_track(edit self) {
+  @stage = :unknown
+  @heard_at = none
+  @restart_clock()
+}
+
+pub fn SerialConsole.restart_clock(edit self) { @waited = 0s }
