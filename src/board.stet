@@ -1,4 +1,5 @@
 // One test board. Its fields can only be changed here.
+import json { Json }
 import server/store
 import ./boot { Message }
 import ./console { SerialConsole }
@@ -15,7 +16,15 @@ pub data Setup {
   idle_seconds: Seconds,  // How long it may be quiet once it's up.
 }
 
-pub type Board { pub readonly setup: Setup, pub readonly console: SerialConsole = SerialConsole() }
+// Each experiment has its own, so that ending one doesn't expose another.
+pub data Protection is Json { id: Text, by: Text, since: Moment, reason: Text }
+
+pub type Board {
+  pub readonly setup: Setup,
+  pub readonly console: SerialConsole = SerialConsole(),
+  pub readonly protections: List<Protection> = [],
+}
+
 pub Board is store.Row
 
 pub fn Board.new(take setup: Setup) -> Board { Board { setup } }
@@ -29,4 +38,13 @@ pub fn Board.set_up(edit self, take setup: Setup) {
 pub fn Board.hear(edit self, messages: [Message], text: Text?, now: Moment) {
   printed = text else return @console.lose_track()
   _ = @console.hear(messages, printed, now)
+}
+
+pub fn Board.is_protected(self) -> Bool { not @protections.is_empty() }
+
+pub fn Board.protect(edit self, take protection: Protection) { @protections.push(protection) }
+
+pub fn Board.release(edit self, id: Str) {
+  @protections.retain(protection => protection.id != id)
+  @console.restart_clock()  // The experiment may have kept it quiet.
 }

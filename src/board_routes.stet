@@ -64,7 +64,11 @@ fn set_up(engineer: Staff<Text>, request: Request, name: Name, new: NewSetup) ->
 
 fn remove(engineer: Staff<Text>, request: Request, name: Name) -> Response {
   database.write(request, engineer, (state, _) => {
-    _ = error.found(state.boards.get(name))
+    board = error.found(state.boards.get(name))
+    if board.is_protected() {
+      fail error.conflict("This board is protected.", code: "protected")
+    }
+
     state.boards.remove(name)
     http.empty(204)
   })

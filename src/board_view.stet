@@ -1,6 +1,6 @@
 // How a board is shown to engineers.
 import json { Json }
-import ./board { Board }
+import ./board { Board, Protection }
 import ./boot { Stage }
 
 pub data BoardView {
@@ -14,6 +14,7 @@ pub data BoardView {
   heard_at: Moment?,
   stage: Stage,
   console: Text,
+  protections: List<Protection>,
 }
 
 pub BoardView is Json { writes_null = true }
@@ -30,5 +31,6 @@ pub fn view(name: Str, board: Board, now: Moment) -> BoardView {
     heard_at: board.console.heard_at,
     stage: board.console.stage,
     console: board.console.tail,
+    protections: board.protections,
   }
 }

@@ -10,12 +10,14 @@ import ./access
 import ./board_routes
 import ./check_in_routes
 import ./message_routes
+import ./protection_routes
 import ./state { database }
 import ./supply_routes
 
 fn add_routes(edit router: http.Router<Text>) {
   supply_routes.add_routes(edit router)
   board_routes.add_routes(edit router)
+  protection_routes.add_routes(edit router)
   message_routes.add_routes(edit router)
   check_in_routes.add_routes(edit router)
   router.health("/healthz", () => true)
@@ -29,7 +31,7 @@ fn main() {
   http_config = http.Config {
     max_body: 65_536,
     staff_role: access.engineer_role,
-    logged_params: ["name"],
+    logged_params: ["name", "id"],
   }
 
   // Check the settings first, since opening the data may upgrade it, and that can't be undone.

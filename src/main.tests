@@ -156,3 +156,27 @@ test "an agent speaks only for its own boards, and an engineer for none" {
     expect prints("x".repeat(10_000), "").int_at("unknown_boards.size") == 1
   })
 }
+
+fn protect(board: Str, by: Str = "ann") -> Reply {
+  client(by).post("/boards/{board}/protections", `{"reason":"soak test"}`)
+}
+
+fn release(board: Str, protection: Reply) -> Reply {
+  ann().delete("/boards/{board}/protections/{protection.text_at("id")}")
+}
+
+test "a board is protected until each experiment has released it" {
+  with_bench(() => {
+    (anns, bos) = (protect("pi"), protect("pi", "bo"))
+    expect release("pi", anns).status() == 204
+    expect release("pi", anns).status() == 404
+    expect put_board("pi", "hub").text_at("protections.0.by") == "bo"
+    expect refusal(ann().delete("/boards/pi")) == "409 protected"
+
+    expect release("pi", bos).status() == 204
+    expect ann().delete("/boards/pi").status() == 204
+
+    for _ in 0..50 { expect protect("bone").status() == 201 }
+    expect refusal(protect("bone")) == "409 too_many_protections"
+  })
+}

@@ -9,3 +9,6 @@ fn is_name(text: Str) -> Bool {
 expect is_name("rpi4_b-01")
 expect not is_name(each("", "Strip", "a/b", "..", "é"))
 expect is_name("a".repeat(64)) and not is_name("a".repeat(65))
+
+// A few words for people to read.
+pub type Remark = Text where 1 <= it.size <= 1_000

@@ -81,5 +81,11 @@ pub State is saved_state.Stored {
       feeds => after.is_whole_chain(feeds),
     )
     tx.guard_rule("a board lists all that feeds it", boards_are_wired)
+
+    protected_boards_stay = boards.all_changes(before.boards, (_, old_board, new_board) => {
+      new_board is not none or not (old_board is some(board) and board.is_protected())
+    })
+
+    tx.guard_rule("a protected board isn't removed", protected_boards_stay)
   }
 }

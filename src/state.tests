@@ -1,6 +1,6 @@
 // These tests break each rule in `State.rules` on purpose. The routes never do, so nothing else
 // would notice if a rule were weakened or removed.
-import ./board { Setup }
+import ./board { Protection, Setup }
 
 fn board_on(feeds: [Text]) -> Board {
   Board(Setup { agent: "left", feeds, max_attempts: 3, boot_seconds: 60, idle_seconds: 60 })
@@ -35,4 +35,22 @@ test "a board lists all that feeds it" {
   expect broken_by(bench(), s => s.boards.put("a", board_on(["hub", "strip"]))) == ""
   expect broken_by(bench(), s => s.boards.put("a", board_on(["hub"]))) == rule
   expect broken_by(bench(), s => s.boards.put("a", board_on(["other"]))) == rule
+}
+
+fn protected_on(feeds: [Text]) -> Board {
+  var board = board_on(feeds)
+  board.protect(Protection { id: "p", by: "ann", since: Moment.epoch(), reason: "soak test" })
+  board
+}
+
+fn bench_with(take board: Board) -> State {
+  var state = bench()
+  state.boards.put("a", board)
+  state
+}
+
+test "a protected board isn't removed" {
+  expect broken_by(bench_with(board_on([])), s => s.boards.remove("a")) == ""
+  expect broken_by(bench_with(protected_on([])), s => s.boards.remove("a"))
+    == "a protected board isn't removed"
 }
