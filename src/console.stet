@@ -50,3 +50,8 @@ pub fn SerialConsole.lose_track(edit self) {
 }
 
 pub fn SerialConsole.restart_clock(edit self) { @waited = 0s }
+
+// The board has ignored a keystroke.
+pub fn SerialConsole.rule_out_idling(edit self) {
+  if @stage.may_be_idle { @stage = :unresponsive }
+}

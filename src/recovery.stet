@@ -1,0 +1,158 @@
+// One climb up the ladder, from when a board stalls until it stays up or a person steps in.
+import server/store
+import ./boot { Stage }
+import ./console { SerialConsole }
+import ./events { Answer, Entry, Event, Instruction, Neighbor, Outcome, Sighting, Verdict }
+import ./ladder { Failures, Remedy }
+
+// An expired instruction is kept this long, for an agent whose clock is slow or report is on its
+// way.
+const lapse_margin = 2m
+
+pub type Phase = watching | instructed(Instruction) | held(Neighbor) | needs_person
+
+// A remedy whose effect isn't known yet. It stops being fair when something else could explain
+// that effect, and then counts neither for the remedy nor against it.
+data Trial { remedy: Remedy, stage: Stage, is_fair: Bool = true }
+
+pub type Recovery {
+  pub readonly id: Text,
+  pub readonly phase: Phase = :watching,
+  pub readonly attempts: Int = 0,
+  pub readonly ruled_out: List<Remedy> = [],
+  pub readonly up_since: Moment? = none,
+  trial: Trial? = none,
+}
+
+pub Recovery is store.Row
+
+pub fn Recovery.new(id: Str, console: SerialConsole, edit log: List<Entry>) -> Recovery {
+  recovery = Recovery { id }
+  recovery.record(edit log, :stalled(sighting(console)))
+  recovery
+}
+
+fn sighting(console: SerialConsole) -> Sighting {
+  Sighting { stage: console.stage, console: console.tail }
+}
+
+pub fn Recovery.record(self, edit log: List<Entry>, take event: Event) {
+  log.push(Entry { recovery: @id, event })
+}
+
+pub fn Recovery.instruction(self) -> Instruction? {
+  if @phase is :instructed(instruction) { instruction } else { none }
+}
+
+pub fn Recovery.lapses_at(self) -> Moment? { (try @instruction()).expires_at + lapse_margin }
+
+// Whether the next move is the service's, and not an agent's or a person's.
+pub fn Recovery.is_our_move(self) -> Bool { @phase is :watching | :held(_) }
+
+pub fn Recovery.instruct(
+  edit self,
+  remedy: Remedy,
+  stage: Stage,
+  supply: Text?,
+  now: Moment,
+  edit log: List<Entry>,
+) {
+  @attempts += 1
+  instruction = Instruction {
+    id: "{@id}-{@attempts}",
+    remedy,
+    supply,
+    expires_at: now + remedy.time_allowed,
+  }
+
+  @phase = :instructed(instruction)
+  @trial = Trial { remedy, stage }
+  @record(edit log, :instructed(instruction))
+}
+
+pub fn Recovery.hold(edit self, neighbor: Neighbor, edit log: List<Entry>) {
+  if @phase != :held(neighbor) { @record(edit log, :held(neighbor)) }
+  @phase = :held(neighbor)
+}
+
+pub fn Recovery.give_up(edit self, take why: Event, edit log: List<Entry>) {
+  @phase = :needs_person
+  @record(edit log, why)
+}
+
+// Takes the agent's word on the instruction that's out.
+pub fn Recovery.take_result(edit self, is_done: Bool, note: Text?, edit log: List<Entry>) {
+  remedy = (@instruction() else return).remedy
+  @phase = :watching
+  if is_done {
+    return @record(edit log, :carried_out(Answer { remedy, note }))
+  }
+
+  @trial = none
+  @ruled_out.push_unique(remedy)
+  @record(edit log, :unable(Answer { remedy, note }))
+}
+
+// The attempt stays counted, since the agent may have made it.
+pub fn Recovery.lapse(edit self, edit log: List<Entry>) {
+  instruction = @instruction() else return
+  @phase = :watching
+  @spoil_trial()
+  @record(edit log, :lapsed(instruction))
+}
+
+pub fn Recovery.spoil_trial(edit self) {
+  if edit @trial is some(trial) { trial.is_fair = false }
+}
+
+// Notes whether the board is up, just after `console` has taken a report.
+pub fn Recovery.follow(
+  edit self,
+  console: SerialConsole,
+  shows_life: Bool,
+  now: Moment,
+  edit log: List<Entry>,
+) {
+  if @phase is :needs_person { return }
+
+  // Switching a dead board on can put noise on the line, so unknown text only answers a keystroke.
+  is_up = shows_life and (console.stage is :ready or @trial?.remedy == :prod)
+  if @up_since is none and is_up {
+    @up_since = now
+    if @phase is :held(_) { @phase = :watching }
+    @record(edit log, :came_up(sighting(console)))
+  } else if @up_since is not none and not console.stage.may_be_idle {
+    @up_since = none
+    @record(edit log, :went_down(sighting(console)))
+  }
+}
+
+// How the recovery has turned out, or none if it isn't over.
+pub fn Recovery.outcome(self, now: Moment, settling_time: Duration) -> Outcome? {
+  since = try @up_since
+  if not @is_our_move() { return none }
+  if @attempts == 1 and @trial is some(trial) and trial.stage.may_be_idle { return :false_alarm }
+  if now - since >= settling_time { :recovered } else { none }
+}
+
+// Ends the trial, if there is one, of a board that has stayed up.
+pub fn Recovery.pass_trial(self, edit failures: Failures) {
+  if @trial is some(trial) and trial.is_fair { failures.clear(trial.stage, trial.remedy) }
+}
+
+// Ends the trial, if there is one, of a board that has had its time and isn't up.
+pub fn Recovery.fail_trial(
+  edit self,
+  edit console: SerialConsole,
+  edit failures: Failures,
+  edit log: List<Entry>,
+) {
+  trial = @trial.take() else return
+  verdict = Verdict { remedy: trial.remedy, stage: console.stage, console: console.tail }
+  if not trial.is_fair { return @record(edit log, :inconclusive(verdict)) }
+
+  failures.add(trial.stage, trial.remedy)
+  @ruled_out.push_unique(trial.remedy)
+  if trial.remedy is :prod { console.rule_out_idling() }
+  @record(edit log, :failed(verdict))
+}
