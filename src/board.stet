@@ -1,8 +1,16 @@
-// One test board. Its fields can only be changed here.
+// One test board, and the decisions about it. Its fields can only be changed here.
 import json { Json }
 import server/store
 import ./boot { Message }
 import ./console { SerialConsole }
+import ./events { Ending, Entry, Instruction, Neighbor }
+import ./ladder { Failures }
+import ./names { Remark }
+import ./recovery { Recovery }
+
+// A board that goes down again sooner than this is still in the same recovery, so that one which
+// keeps crashing runs out of attempts.
+const settling_time = 10m
 
 pub type Seconds = Int where 1 <= it <= 604_800
 pub type AttemptLimit = Int where 1 <= it <= 100
@@ -19,32 +27,142 @@ pub data Setup {
 // Each experiment has its own, so that ending one doesn't expose another.
 pub data Protection is Json { id: Text, by: Text, since: Moment, reason: Text }
 
+// An agent's word on an instruction.
+pub data Result is Json { id: Text, done: Bool, note: Remark? = none }
+
+// What the rest of the bench means for a board's power.
+pub type Power = free | needed_by(Neighbor) | being_cut
+
 pub type Board {
   pub readonly setup: Setup,
   pub readonly console: SerialConsole = SerialConsole(),
   pub readonly protections: List<Protection> = [],
+  pub readonly failures: Failures = Failures {},
+  pub readonly recovery: Recovery? = none,
 }
 
 pub Board is store.Row
 
 pub fn Board.new(take setup: Setup) -> Board { Board { setup } }
 
+pub fn Board.is_protected(self) -> Bool { not @protections.is_empty() }
+
+pub fn Board.needs_person(self) -> Bool { @recovery?.phase is some(:needs_person) }
+
+pub fn Board.attempts(self) -> Int { @recovery?.attempts else 0 }
+
+// The instruction that its agent may be carrying out.
+pub fn Board.instruction(self) -> Instruction? { (try @recovery).instruction() }
+
+// The supply that its agent may be switching off.
+pub fn Board.cutting(self) -> Text? { (try @instruction()).supply }
+
+// Takes an agent's report. `text` is none if the agent can't read the port.
+pub fn Board.hear(
+  edit self,
+  messages: [Message],
+  text: Text?,
+  sent: Result?,
+  now: Moment,
+  edit log: List<Entry>,
+) {
+  if text is none or not @console.is_watched(now) { @lose_track() }
+  shows_life = if text is some(printed) { @console.hear(messages, printed, now) } else { false }
+
+  edit recovery = @recovery else return
+  if sent is some(answer) and recovery.instruction()?.id == answer.id {
+    recovery.take_result(answer.done, answer.note, edit log)
+    @console.restart_clock()
+  }
+
+  if text is none { return }
+  recovery.follow(@console, shows_life, now, edit log)
+  outcome = recovery.outcome(now, min(settling_time, Duration.from_seconds(@setup.idle_seconds)))
+    else return
+  recovery.pass_trial(edit @failures)
+  @end_recovery(Ending { outcome }, edit log)
+}
+
+// Whether the board has had its time, and it's for the service to do something.
+pub fn Board.is_overdue(self, now: Moment) -> Bool {
+  if @is_protected() or not @console.is_watched(now) { return false }
+  if @recovery is some(recovery) and (recovery.up_since is not none or not recovery.is_our_move()) {
+    return false
+  }
+
+  may_be_idle = @recovery is none and @console.stage.may_be_idle
+  @console.waited
+    >= Duration.from_seconds(if may_be_idle { @setup.idle_seconds } else { @setup.boot_seconds })
+}
+
+// Takes the next step up the ladder, if one is due. `new_id` is for a recovery that this begins.
+pub fn Board.escalate(edit self, power: Power, new_id: Str, now: Moment, edit log: List<Entry>) {
+  if not @is_overdue(now) or power is :being_cut { return }
+
+  var recovery = @recovery else Recovery(new_id, @console, edit log)
+  recovery.fail_trial(edit @console, edit @failures, edit log)
+
+  stage = @console.stage
+  supply: Text? = @setup.feeds.first()
+  match ladder.next_remedy(stage, supply is not none, recovery.ruled_out, @failures) {
+    none => recovery.give_up(:out_of_remedies, edit log)
+    some(_) if recovery.attempts >= @setup.max_attempts =>
+      recovery.give_up(:out_of_attempts, edit log)
+    some(:cut_power) if power is :needed_by(neighbor) => recovery.hold(neighbor, edit log)
+    some(:cut_power) => recovery.instruct(:cut_power, stage, supply, now, edit log)
+    some(remedy) => recovery.instruct(remedy, stage, none, now, edit log)
+  }
+
+  @recovery = recovery
+}
+
+// Gives up waiting for the agent's word on the instruction that's out.
+pub fn Board.lapse(edit self, edit log: List<Entry>) {
+  if edit @recovery is some(recovery) { recovery.lapse(edit log) }
+  @console.restart_clock()
+}
+
+pub fn Board.share_cut(edit self, neighbor: Neighbor, edit log: List<Entry>) {
+  @disturb()
+  if @recovery is some(recovery) { recovery.record(edit log, :neighbor_cut(neighbor)) }
+}
+
 pub fn Board.set_up(edit self, take setup: Setup) {
-  if setup.agent != @setup.agent { @console.lose_track() }
+  if setup.agent != @setup.agent { @lose_track() }
   @setup = setup
 }
 
-// Takes an agent's report. `text` is none if the agent can't read the port.
-pub fn Board.hear(edit self, messages: [Message], text: Text?, now: Moment) {
-  printed = text else return @console.lose_track()
-  _ = @console.hear(messages, printed, now)
+pub fn Board.protect(edit self, take protection: Protection) {
+  @protections.push(protection)
+  @disturb()
 }
-
-pub fn Board.is_protected(self) -> Bool { not @protections.is_empty() }
-
-pub fn Board.protect(edit self, take protection: Protection) { @protections.push(protection) }
 
 pub fn Board.release(edit self, id: Str) {
   @protections.retain(protection => protection.id != id)
-  @console.restart_clock()  // The experiment may have kept it quiet.
+  @disturb()
+}
+
+// A person ends the recovery, and may have done anything to the board.
+pub fn Board.step_in(edit self, take ending: Ending, edit log: List<Entry>) {
+  @end_recovery(ending, edit log)
+  @lose_track()
+}
+
+pub fn Board.forget_failures(edit self) { @failures = Failures {} }
+
+fn Board.end_recovery(edit self, take ending: Ending, edit log: List<Entry>) {
+  if @recovery is some(recovery) { recovery.record(edit log, :ended(ending)) }
+  @recovery = none
+}
+
+fn Board.lose_track(edit self) {
+  @console.lose_track()
+  @disturb()
+}
+
+// Something other than its own remedy may explain what the board does next, so it gets its time
+// again.
+fn Board.disturb(edit self) {
+  @console.restart_clock()
+  if edit @recovery is some(recovery) { recovery.spoil_trial() }
 }

@@ -4,6 +4,7 @@ import server/http { Request, Response }
 import server/verbs { Verbs }
 import ./access { Agent }
 import ./boot
+import ./events { Entry }
 import ./state { database }
 
 pub fn add_routes(edit router: http.Router<Text>) {
@@ -25,14 +26,14 @@ data CheckedIn is Json { unknown_boards: List<Text> = [] }
 fn check_in(agent: Agent, request: Request, sent: CheckIn) -> Response {
   database.write(request, agent.caller, (state, tx) => {
     messages = boot.built_in + state.messages.all().values()
-    var reply = CheckedIn {}
+    var reply = CheckedIn {}, log = List<Entry>()
     for report in sent.boards {
       var board = state.board_of(tx.user_id, report.board) else {
         reply.unknown_boards.push(report.board)
         continue
       }
 
-      board.hear(messages, report.text, tx.now)
+      board.hear(messages, report.text, none, tx.now, edit log)
       state.boards.put(report.board, board)
     }
 

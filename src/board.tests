@@ -1,0 +1,121 @@
+import ./boot
+import ./ladder { Remedy }
+
+// A board, and an agent that reports every 30 seconds.
+type Rig { board: Board, now: Moment = Moment.epoch(), power: Power = :free, log: List<Entry> = [] }
+
+fn Rig.new(first_text: Str, max_attempts: AttemptLimit = 6) -> Rig {
+  setup = Setup {
+    agent: "left",
+    feeds: ["hub", "strip"],
+    max_attempts,
+    boot_seconds: 60,
+    idle_seconds: 300,
+  }
+
+  var rig = Rig { board: Board(setup) }
+  rig.report(first_text)
+  rig
+}
+
+fn Rig.report(edit self, text: Text?, sent: Result? = none) {
+  @now += 30s
+  @board.hear(boot.built_in, text, sent, @now, edit @log)
+  @board.escalate(@power, "r{@log.size}", @now, edit @log)
+}
+
+// Reports no output until there's an instruction, for an hour at most.
+fn Rig.next_remedy(edit self) -> Remedy? {
+  for _ in 0..120 {
+    if @board.instruction() is none { @report("") }
+  }
+
+  @board.instruction()?.remedy
+}
+
+// Waits for an instruction and carries it out, and then the board prints `text`.
+fn Rig.obey(edit self, text: Str = "") -> Remedy? {
+  remedy = @next_remedy()
+  @report(text, Result { id: (try @board.instruction()).id, done: true })
+  remedy
+}
+
+fn Rig.obey_all(edit self) -> List<Remedy> {
+  var remedies = List<Remedy>()
+  while @obey() is some(remedy) { remedies.push(remedy) }
+  remedies
+}
+
+test "a dead board gets the whole ladder, and then waits for a person even if it comes up" {
+  var rig = Rig("login:")
+  expect rig.obey_all() == [:prod, :reset, :cut_power, :reinstall]
+  rig.report("login:")
+  expect rig.next_remedy() is none and rig.board.needs_person()
+
+  rig.board.step_in(Ending { outcome: :resumed }, edit rig.log)
+  expect rig.next_remedy() == :prod
+}
+
+test "the limit on attempts cuts the ladder short" {
+  var rig = Rig("login:", max_attempts: 2)
+  expect rig.obey_all() == [:prod, :reset]
+  expect rig.log.last()?.event == :out_of_attempts
+}
+
+test "a board that crashes after each boot doesn't get its attempts back" {
+  var rig = Rig("Kernel panic")
+  for remedy in [Remedy.reset, :cut_power, :reinstall] {
+    expect rig.obey("login:") == remedy
+    rig.report("Kernel panic")
+  }
+
+  expect rig.next_remedy() is none and rig.board.needs_person()
+}
+
+test "an idle board that answers is only ever prodded" {
+  var rig = Rig("login:", max_attempts: 1)
+  answer = each("login:", "some prompt>")
+  for _ in 0..10 { expect rig.obey(answer) == :prod }
+}
+
+test "a reset that keeps failing is skipped, but an idle board's keystroke never is" {
+  var rig = Rig("login:")
+  for _ in 0..3 {
+    expect rig.obey() == :prod
+    expect rig.obey() == :reset
+    expect rig.obey("login:") == :cut_power
+  }
+
+  expect rig.obey_all() == [:prod, :cut_power, :reinstall]
+}
+
+test "a board that booted while its agent was away is prodded, and its reset isn't blamed" {
+  var rig = Rig("Kernel panic")
+  expect rig.obey("Booting Linux") == :reset
+  if each(true, false) { rig.now += 8h } else { rig.report(none) }
+  expect rig.obey("login:") == :prod
+  expect rig.board.failures.count(:crashed, :reset) == 0
+}
+
+test "an unreadable port isn't a hung board" {
+  var rig = Rig("Booting Linux")
+  for _ in 0..100 { rig.report(none) }
+  expect rig.log.is_empty()
+}
+
+test "a power cut waits for a neighbor, and uses no attempt meanwhile" {
+  var rig = Rig("Kernel panic")
+  rig.power = :needed_by(Neighbor { board: "bone" })
+  expect rig.obey_all() == [:reset]
+  expect rig.log.count(entry => entry.event is :held(_)) == 1 and rig.board.attempts() == 1
+
+  rig.power = :free
+  expect rig.next_remedy() == :cut_power and rig.board.cutting() == "hub"
+}
+
+test "a result for another instruction is ignored" {
+  var rig = Rig("Kernel panic")
+  expect rig.next_remedy() == :reset
+  rig.report("", Result { id: "other", done: true })
+  expect rig.board.instruction()?.remedy == :reset
+}
