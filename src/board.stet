@@ -57,6 +57,24 @@ pub fn Board.instruction(self) -> Instruction? { (try @recovery).instruction() }
 // The supply that its agent may be switching off.
 pub fn Board.cutting(self) -> Text? { (try @instruction()).supply }
 
+// An instruction is sent until it's answered, in case a reply was lost, unless it's of no more use.
+pub fn Board.instruction_to_send(self, now: Moment) -> Instruction? {
+  instruction = try @instruction()
+  if now < instruction.expires_at and @recovery?.up_since is none { instruction } else { none }
+}
+
+// Whether losing power now would ruin an experiment or a remedy, such as a reinstall.
+pub fn Board.needs_power(self, now: Moment) -> Bool {
+  @is_protected() or @instruction() is not none or (@awaits_verdict() and @console.is_watched(now))
+}
+
+// Like `needs_power`, for an index, which can't depend on the time.
+pub fn Board.may_need_power(self) -> Bool {
+  @is_protected() or @instruction() is not none or @awaits_verdict()
+}
+
+fn Board.awaits_verdict(self) -> Bool { @recovery?.awaits_verdict() == true }
+
 // Takes an agent's report. `text` is none if the agent can't read the port.
 pub fn Board.hear(
   edit self,

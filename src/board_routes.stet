@@ -16,6 +16,13 @@ pub fn add_routes(edit router: http.Router<Text>) {
   router.write("DELETE /boards/:name", remove)
 }
 
+pub fn remedy_under_way() -> error.Error {
+  error.conflict(
+    "An agent has an instruction that affects this board. Try again soon.",
+    code: "remedy_under_way",
+  )
+}
+
 fn list(_: Staff<Text>, request: Request, paging: Paging) -> Page<BoardView> {
   now = Clock.now()
   database.read(request, state => {
@@ -56,6 +63,10 @@ fn set_up(engineer: Staff<Text>, request: Request, name: Name, new: NewSetup) ->
 
     is_new = not state.boards.has(name)
     var board = state.boards.get(name) else Board(setup)
+    is_moved = setup.agent != board.setup.agent or feeds != board.setup.feeds
+    if is_moved and board.instruction() is not none { fail remedy_under_way() }
+    if board.is_protected() and state.is_being_cut(feeds) { fail remedy_under_way() }
+
     board.set_up(setup)
     state.boards.put(name, board)
     http.json_of(if is_new { 201 } else { 200 }, view(name, board, tx.now))
@@ -68,6 +79,8 @@ fn remove(engineer: Staff<Text>, request: Request, name: Name) -> Response {
     if board.is_protected() {
       fail error.conflict("This board is protected.", code: "protected")
     }
+
+    if board.instruction() is not none { fail remedy_under_way() }
 
     state.boards.remove(name)
     http.empty(204)

@@ -1,18 +1,21 @@
 // The one route that console agents use.
+import format
 import json { Json }
 import server/http { Request, Response }
+import server/jobs
+import server/rules
+import server/saved_state { Tx }
 import server/verbs { Verbs }
 import ./access { Agent }
+import ./bench { Report }
 import ./boot
-import ./events { Entry }
-import ./state { database }
+import ./events { Entry, Instruction }
+import ./state { database, State }
 
 pub fn add_routes(edit router: http.Router<Text>) {
   router.with(http.Options { max_body: 1 << 20 }, group => group.write("POST /check-ins", check_in))
+  router.background(() => jobs.when_due(database, s => s.boards.times(it => it.lapses), lapse))
 }
-
-// `text` is what the board has printed since the last check-in, or none if its port can't be read.
-data Report is Json { board: Text, text: Text? = none }
 
 type Reports = List<Report>
   where it.size <= 500 and Set.of(it.map(report => report.board)).size == it.size,
@@ -20,23 +23,44 @@ type Reports = List<Report>
 
 data CheckIn is Json { boards: Reports }
 
+data BoardInstruction { board: Text, instruction: format.Flat<Instruction> }
+
 // `unknown_boards` are those that aren't this agent's. They don't spoil the rest of the check-in.
-data CheckedIn is Json { unknown_boards: List<Text> = [] }
+data CheckedIn is Json {
+  instructions: List<BoardInstruction> = [],
+  unknown_boards: List<Text> = [],
+}
 
 fn check_in(agent: Agent, request: Request, sent: CheckIn) -> Response {
-  database.write(request, agent.caller, (state, tx) => {
+  // A stored reply could hand out a power cut again after a neighbor had been protected.
+  author = rules.caller(agent.caller).ignore_idempotency_key()
+  database.write(request, author, (state, tx) => {
     messages = boot.built_in + state.messages.all().values()
-    var reply = CheckedIn {}, log = List<Entry>()
+    var reply = CheckedIn {}, heard = List<Text>(), log = List<Entry>()
     for report in sent.boards {
-      var board = state.board_of(tx.user_id, report.board) else {
+      if state.boards.get(report.board)?.setup.agent == tx.user_id {
+        bench.hear(edit state, messages, report, tx.now, edit log)
+        heard.push(report.board)
+      } else {
         reply.unknown_boards.push(report.board)
-        continue
       }
+    }
 
-      board.hear(messages, report.text, none, tx.now, edit log)
-      state.boards.put(report.board, board)
+    for name in heard {
+      bench.escalate(edit state, name, tx.new_id(), tx.now, edit log)
+      if state.boards.get(name)?.instruction_to_send(tx.now) is some(instruction) {
+        reply.instructions.push(BoardInstruction {
+          board: name,
+          instruction: format.Flat(instruction),
+        })
+      }
     }
 
     http.json_of(200, reply)
   })
+}
+
+fn lapse(edit state: State, edit _tx: Tx, name: Str) {
+  var log = List<Entry>()
+  bench.lapse(edit state, name, edit log)
 }

@@ -1,5 +1,6 @@
 // These tests run the real server on a simulated network, disk and clock.
 import json
+import tasks
 import server/scenarios { Reply, TestClient, anonymous, as_user, kill, start, wait }
 
 with scenarios
@@ -178,5 +179,173 @@ test "a board is protected until each experiment has released it" {
 
     for _ in 0..50 { expect protect("bone").status() == 201 }
     expect refusal(protect("bone")) == "409 too_many_protections"
+  })
+}
+
+fn remedy_in(reply: Reply) -> Text {
+  if reply.int_at("instructions.size") == 0 { "" } else { reply.text_at("instructions.0.remedy") }
+}
+
+// Reports no output every 30 seconds until there's an instruction, for ten minutes at most.
+fn next_instruction(board: Str) -> Reply {
+  for _ in 0..20 {
+    reply = prints(board, "")
+    if remedy_in(reply) != "" { return reply }
+    wait(30s)
+  }
+
+  prints(board, "")
+}
+
+fn confirm(instructed: Reply, text: Str = "") {
+  board = instructed.text_at("instructions.0.board")
+  done = json.object().put("id", instructed.text_at("instructions.0.id")).put("done", true)
+  report = json.object().put("board", board).put("text", text).object("result", done)
+  expect send_report(board, report.finish()).status() == 200
+}
+
+// Carries out the board's next instruction, after which it prints `text`. Returns the remedy, or
+// "".
+fn obey(board: Str, text: Str = "") -> Text {
+  reply = next_instruction(board)
+  if remedy_in(reply) != "" { confirm(reply, text) }
+  remedy_in(reply)
+}
+
+// Leaves the board due a power cut at its next check-in.
+fn crash_beyond_reset(board: Str) {
+  _ = prints(board, "Kernel panic")
+  expect obey(board) == "reset"
+  wait(61s)
+}
+
+test "a strip isn't cut while it feeds a protected board through a hub" {
+  with_bench(() => {
+    protection = protect("bone")
+    crash_beyond_reset("pi")
+    expect obey("pi") == ""
+    expect release("bone", protection).status() == 204
+    expect prints("pi", "").text_at("instructions.0.supply") == "strip"
+  })
+}
+
+test "a hub is cut though the strip above it feeds a protected board" {
+  with_bench(() => {
+    expect protect("pi").status() == 201
+    crash_beyond_reset("bone")
+    expect prints("bone", "").text_at("instructions.0.supply") == "hub"
+  })
+}
+
+test "a protected board is left alone, and gets its full time once it's released" {
+  with_bench(() => {
+    protection = protect("pi")
+    _ = prints("pi", "Kernel panic")
+    expect obey("pi") == ""
+    expect release("pi", protection).status() == 204
+    expect remedy_in(prints("pi", "")) == ""
+    expect obey("pi") == "reset"
+  })
+}
+
+test "while a cut is out, nothing that it reaches is protected, and its board stays put" {
+  with_bench(() => {
+    expect put_board("spare", none).status() == 201 and protect("spare").status() == 201
+    crash_beyond_reset("pi")
+    cut = prints("pi", "")
+    refused = [
+      protect("pi"),
+      protect("bone"),
+      put_board("spare", "hub"),
+      put_board("pi", none),
+      ann().delete("/boards/pi"),
+    ]
+    for reply in refused { expect refusal(reply) == "409 remedy_under_way" }
+
+    confirm(cut)
+    expect protect("bone").status() == 201
+  })
+}
+
+test "when a protection races a power cut, exactly one wins" {
+  with_bench(() => {
+    crash_beyond_reset("pi")
+    won = simulate(only: [], () => tasks.map_index(2, i => {
+      if i == 0 {
+        protect("bone").status() == 201
+      } else {
+        remedy_in(prints("pi", "")) == "cut_power"
+      }
+    }))
+
+    expect won[0] != won[1]
+  })
+}
+
+test "an instruction is repeated until it expires, and a repeated key doesn't bring it back" {
+  with_bench(() => {
+    crash_beyond_reset("pi")
+    agent = client("left").with_header("idempotency-key", "k")
+    body = `{"boards":[{"board":"pi","text":""}]}`
+    cut = agent.post("/check-ins", body)
+    expect remedy_in(cut) == "cut_power" and prints("pi", "").body == cut.body
+
+    wait(3m)
+    expect remedy_in(prints("pi", "")) == "" and protect("bone").status() == 409
+    wait(2m)
+    expect protect("bone").status() == 201
+    expect remedy_in(agent.post("/check-ins", body)) == ""
+  })
+}
+
+test "one cut serves two hung boards on a strip" {
+  with_bench(() => {
+    for board in ["pi", "bone"] { _ = prints(board, "Kernel panic") }
+    wait(61s)
+    for board in ["pi", "bone"] { confirm(prints(board, "")) }
+    wait(61s)
+    expect remedy_in(prints("bone", "")) == "cut_power"
+    expect remedy_in(prints("pi", "")) == ""  // Its cut would spoil the other's.
+    confirm(prints("bone", ""))
+    wait(3m)  // That agent falls silent, which mustn't hold this board up for ever.
+
+    _ = prints("pi", "Kernel panic")
+    wait(61s)
+    cut = prints("pi", "")
+    expect remedy_in(cut) == "cut_power"
+    _ = prints("bone", "Kernel panic")
+    wait(61s)
+    expect remedy_in(prints("bone", "")) == ""  // It has no power.
+    confirm(cut, "login:")
+    expect remedy_in(prints("bone", "")) == ""  // It's booting.
+    _ = prints("bone", "login:")
+    wait(61s)
+    expect remedy_in(prints("bone", "")) == ""
+  })
+}
+
+test "power isn't cut during a neighbor's reinstall" {
+  with_bench(() => {
+    _ = prints("bone", "Wrong Image Format")
+    expect obey("bone") == "reset"
+    reinstall = next_instruction("bone")
+    expect remedy_in(reinstall) == "reinstall"
+
+    crash_beyond_reset("pi")
+    expect obey("pi") == ""
+    confirm(reinstall, "login:")
+    expect obey("pi") == "cut_power"
+  })
+}
+
+test "a night without the agent, or without the server, leads to nothing but a keystroke" {
+  with_bench(() => {
+    _ = prints("pi", "Booting Linux")
+    is_server_down = each(false, true)
+    if is_server_down { kill() }
+    wait(8h)
+    if is_server_down { start([]) }
+    expect remedy_in(prints("pi", "")) == ""
+    expect obey("pi", "login:") == "prod"
   })
 }

@@ -4,6 +4,7 @@ import json { Json }
 import server/http { Created, Reply, Request, Response, Staff }
 import server/verbs { Verbs }
 import ./board { Protection }
+import ./board_routes { remedy_under_way }
 import ./names { Name, Remark }
 import ./state { database }
 
@@ -21,6 +22,11 @@ fn protect(engineer: Staff<Text>, request: Request, name: Name, new: NewProtecti
     var board = error.found(state.boards.get(name))
     if board.protections.size >= max_protections {
       fail error.conflict("This board has too many protections.", code: "too_many_protections")
+    }
+
+    // An agent may already be acting, so it's too late to promise anything.
+    if board.instruction() is not none or state.is_being_cut(board.setup.feeds) {
+      fail remedy_under_way()
     }
 
     protection = Protection { id: tx.new_id(), by: tx.user_id, since: tx.now, reason: new.reason }

@@ -101,6 +101,9 @@ pub fn Recovery.lapse(edit self, edit log: List<Entry>) {
   @record(edit log, :lapsed(instruction))
 }
 
+// Whether a remedy has been carried out, and is still being given its time.
+pub fn Recovery.awaits_verdict(self) -> Bool { @up_since is none and @trial?.is_fair == true }
+
 pub fn Recovery.spoil_trial(edit self) {
   if edit @trial is some(trial) { trial.is_fair = false }
 }

@@ -16,11 +16,22 @@ pub SupplyIndexes is store.Indexes<Text, Supply> {
   }
 }
 
-pub data BoardIndexes { fed_by: store.Index<Text> }
+pub data BoardIndexes {
+  fed_by: store.Index<Text>,
+  relies_on: store.Index<Text>,  // The same, for just the boards that may hold up a power cut.
+  cutting: store.Index<Text>,
+  lapses: store.Due,
+}
 
 pub BoardIndexes is store.Indexes<Text, Board> {
   fn add_keys(edit self, _name: Text, board: Board) {
-    for supply in board.setup.feeds { @fed_by.add(supply) }
+    for supply in board.setup.feeds {
+      @fed_by.add(supply)
+      if board.may_need_power() { @relies_on.add(supply) }
+    }
+
+    if board.cutting() is some(supply) { @cutting.add(supply) }
+    @lapses.add(board.recovery?.lapses_at())
   }
 }
 
@@ -34,12 +45,6 @@ pub State is store.Tables
 
 pub const database = saved_state.Database<State>.new()
 
-// Returns none unless `agent` has that board's console.
-pub fn State.board_of(self, agent: Str, name: Str) -> Board? {
-  board = try @boards.get(name)
-  if board.setup.agent == agent { board } else { none }
-}
-
 // The supplies that feed whatever is plugged into `supply`, nearest first. Returns none if there's
 // no such supply.
 pub fn State.feeds_through(self, supply: Text?) -> List<Text>? {
@@ -51,6 +56,17 @@ pub fn State.feeds_through(self, supply: Text?) -> List<Text>? {
 
 pub fn State.is_supply_in_use(self, name: Str) -> Bool {
   @supplies.count_by(it => it.parent, name) > 0 or @boards.count_by(it => it.fed_by, name) > 0
+}
+
+pub fn State.is_being_cut(self, feeds: [Text]) -> Bool {
+  feeds.any(supply => @boards.count_by(it => it.cutting, supply) > 0)
+}
+
+// Whether the board is either end of a power cut that reaches a protected board.
+fn State.is_in_forbidden_cut(self, board: Board) -> Bool {
+  if board.is_protected() and @is_being_cut(board.setup.feeds) { return true }
+  supply = board.cutting() else return false
+  @boards.all_with_key(it => it.fed_by, supply).values().any(other => other.is_protected())
 }
 
 // Whether `feeds` is the whole way from its first supply to the wall.
@@ -87,5 +103,11 @@ pub State is saved_state.Stored {
     })
 
     tx.guard_rule("a protected board isn't removed", protected_boards_stay)
+
+    spares_protected = boards.all_changes(before.boards, (_, _, new_board) => {
+      not (new_board is some(board) and after.is_in_forbidden_cut(board))
+    })
+
+    tx.guard_rule("power isn't cut to a protected board", spares_protected)
   }
 }

@@ -1,6 +1,7 @@
 // These tests break each rule in `State.rules` on purpose. The routes never do, so nothing else
 // would notice if a rule were weakened or removed.
-import ./board { Protection, Setup }
+import ./board { Protection, Result, Setup }
+import ./events { Entry }
 
 fn board_on(feeds: [Text]) -> Board {
   Board(Setup { agent: "left", feeds, max_attempts: 3, boot_seconds: 60, idle_seconds: 60 })
@@ -53,4 +54,27 @@ test "a protected board isn't removed" {
   expect broken_by(bench_with(board_on([])), s => s.boards.remove("a")) == ""
   expect broken_by(bench_with(protected_on([])), s => s.boards.remove("a"))
     == "a protected board isn't removed"
+}
+
+// A crashed board whose agent has been told to cut its power.
+fn cutting_on(feeds: [Text]) -> Board {
+  var board = board_on(feeds), now = Moment.epoch(), log = List<Entry>()
+  while board.cutting() is none {
+    now += 30s
+    done = board.instruction().map(instruction => Result { id: instruction.id, done: true })
+    board.hear(boot.built_in, "Kernel panic", done, now, edit log)
+    board.escalate(:free, "r", now, edit log)
+  }
+
+  board
+}
+
+test "power isn't cut to a protected board" {
+  rule = "power isn't cut to a protected board"
+  (protected, cutting) = (protected_on(["hub", "strip"]), cutting_on(["strip"]))
+  expect broken_by(bench_with(protected), s => s.boards.put("b", cutting)) == rule
+  expect broken_by(bench_with(cutting), s => s.boards.put("b", protected)) == rule
+
+  cutting_hub = bench_with(cutting_on(["hub", "strip"]))
+  expect broken_by(cutting_hub, s => s.boards.put("b", protected_on(["strip"]))) == ""
 }
