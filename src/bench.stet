@@ -1,4 +1,5 @@
 // Moves a board's recovery along, minding the other boards that share its power.
+import server/saved_state { Tx }
 import ./board { Board, Power, Result }
 import ./boot { Message }
 import ./events { Entry, Neighbor }
@@ -7,35 +8,40 @@ import ./state { State }
 // `text` is what the board has printed since the last check-in, or none if its port can't be read.
 pub data Report { board: Text, text: Text? = none, result: Result? = none }
 
-pub fn hear(
-  edit state: State,
-  messages: [Message],
-  report: Report,
-  now: Moment,
-  edit log: List<Entry>,
-) {
-  var board = state.boards.get(report.board) else panic("the caller has found the board")
+// Saves a board along with what has just happened to it.
+pub fn save(edit state: State, edit tx: Tx, name: Str, take board: Board, log: [Entry]) {
+  state.boards.put(name, board)
+  for entry in log { state.history.add(tx.new_id(), name, entry, tx.now) }
+}
+
+fn load(state: State, name: Str) -> Board {
+  state.boards.get(name) else panic("the caller has found the board")
+}
+
+pub fn hear(edit state: State, edit tx: Tx, messages: [Message], report: Report) {
+  var board = load(state, report.board), log = List<Entry>()
   was_cutting = board.cutting()
-  board.hear(messages, report.text, report.result, now, edit log)
-  state.boards.put(report.board, board)
-  if was_cutting is some(supply) and board.cutting() is none and report.result?.done == true {
-    share_cut(edit state, supply, report.board, edit log)
+  board.hear(messages, report.text, report.result, tx.now, edit log)
+  is_done = board.cutting() is none and report.result?.done == true
+  save(edit state, edit tx, report.board, board, log)
+  if was_cutting is some(supply) and is_done {
+    share_cut(edit state, edit tx, supply, report.board)
   }
 }
 
-pub fn escalate(edit state: State, name: Str, new_id: Str, now: Moment, edit log: List<Entry>) {
-  var board = state.boards.get(name) else panic("the caller has found the board")
-  if not board.is_overdue(now) { return }
-  board.escalate(power_of(state, name, board, now), new_id, now, edit log)
-  state.boards.put(name, board)
+pub fn escalate(edit state: State, edit tx: Tx, name: Str) {
+  var board = load(state, name), log = List<Entry>()
+  if not board.is_overdue(tx.now) { return }
+  board.escalate(power_of(state, name, board, tx.now), tx.new_id(), tx.now, edit log)
+  save(edit state, edit tx, name, board, log)
 }
 
-pub fn lapse(edit state: State, name: Str, edit log: List<Entry>) {
-  var board = state.boards.get(name) else panic("the caller has found the board")
+pub fn lapse(edit state: State, edit tx: Tx, name: Str) {
+  var board = load(state, name), log = List<Entry>()
   was_cutting = board.cutting()
   board.lapse(edit log)
-  state.boards.put(name, board)
-  if was_cutting is some(supply) { share_cut(edit state, supply, name, edit log) }
+  save(edit state, edit tx, name, board, log)
+  if was_cutting is some(supply) { share_cut(edit state, edit tx, supply, name) }
 }
 
 fn power_of(state: State, name: Str, board: Board, now: Moment) -> Power {
@@ -51,9 +57,11 @@ fn power_of(state: State, name: Str, board: Board, now: Moment) -> Power {
 }
 
 // The other boards on the supply are booting too, and get the time to do so.
-fn share_cut(edit state: State, supply: Str, cut_for: Str, edit log: List<Entry>) {
+fn share_cut(edit state: State, edit tx: Tx, supply: Str, cut_for: Str) {
   for name in state.boards.all_with_key(it => it.fed_by, supply).keys() {
     if name == cut_for { continue }
-    _ = state.boards.update(name, board => board.share_cut(Neighbor { board: cut_for }, edit log))
+    var board = load(state, name), log = List<Entry>()
+    board.share_cut(Neighbor { board: cut_for }, edit log)
+    save(edit state, edit tx, name, board, log)
   }
 }

@@ -3,8 +3,10 @@ import error
 import json { Json }
 import server/http { Request, Response, Staff }
 import server/verbs { Verbs }
+import ./bench
 import ./board { AttemptLimit, Board, Seconds, Setup }
 import ./board_view { BoardView, view }
+import ./events { Ending, Entry }
 import ./names { Name }
 import ./paging { Page, Paging }
 import ./state { database }
@@ -74,14 +76,16 @@ fn set_up(engineer: Staff<Text>, request: Request, name: Name, new: NewSetup) ->
 }
 
 fn remove(engineer: Staff<Text>, request: Request, name: Name) -> Response {
-  database.write(request, engineer, (state, _) => {
-    board = error.found(state.boards.get(name))
+  database.write(request, engineer, (state, tx) => {
+    var log = List<Entry>(), board = error.found(state.boards.get(name))
     if board.is_protected() {
       fail error.conflict("This board is protected.", code: "protected")
     }
 
     if board.instruction() is not none { fail remedy_under_way() }
 
+    board.step_in(Ending { outcome: :removed, by: tx.user_id }, edit log)
+    bench.save(edit state, edit tx, name, board, log)
     state.boards.remove(name)
     http.empty(204)
   })

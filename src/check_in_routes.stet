@@ -4,17 +4,18 @@ import json { Json }
 import server/http { Request, Response }
 import server/jobs
 import server/rules
-import server/saved_state { Tx }
 import server/verbs { Verbs }
 import ./access { Agent }
 import ./bench { Report }
 import ./boot
-import ./events { Entry, Instruction }
-import ./state { database, State }
+import ./events { Instruction }
+import ./state { database }
 
 pub fn add_routes(edit router: http.Router<Text>) {
   router.with(http.Options { max_body: 1 << 20 }, group => group.write("POST /check-ins", check_in))
-  router.background(() => jobs.when_due(database, s => s.boards.times(it => it.lapses), lapse))
+  router.background(
+    () => jobs.when_due(database, s => s.boards.times(it => it.lapses), bench.lapse)
+  )
 }
 
 type Reports = List<Report>
@@ -36,10 +37,10 @@ fn check_in(agent: Agent, request: Request, sent: CheckIn) -> Response {
   author = rules.caller(agent.caller).ignore_idempotency_key()
   database.write(request, author, (state, tx) => {
     messages = boot.built_in + state.messages.all().values()
-    var reply = CheckedIn {}, heard = List<Text>(), log = List<Entry>()
+    var reply = CheckedIn {}, heard = List<Text>()
     for report in sent.boards {
       if state.boards.get(report.board)?.setup.agent == tx.user_id {
-        bench.hear(edit state, messages, report, tx.now, edit log)
+        bench.hear(edit state, edit tx, messages, report)
         heard.push(report.board)
       } else {
         reply.unknown_boards.push(report.board)
@@ -47,7 +48,7 @@ fn check_in(agent: Agent, request: Request, sent: CheckIn) -> Response {
     }
 
     for name in heard {
-      bench.escalate(edit state, name, tx.new_id(), tx.now, edit log)
+      bench.escalate(edit state, edit tx, name)
       if state.boards.get(name)?.instruction_to_send(tx.now) is some(instruction) {
         reply.instructions.push(BoardInstruction {
           board: name,
@@ -58,9 +59,4 @@ fn check_in(agent: Agent, request: Request, sent: CheckIn) -> Response {
 
     http.json_of(200, reply)
   })
-}
-
-fn lapse(edit state: State, edit _tx: Tx, name: Str) {
-  var log = List<Entry>()
-  bench.lapse(edit state, name, edit log)
 }

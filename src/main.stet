@@ -6,9 +6,11 @@ import system
 import server/config
 import server/http
 import server/saved_state
+import server/saved_state_disk
 import ./access
 import ./board_routes
 import ./check_in_routes
+import ./history_routes
 import ./message_routes
 import ./protection_routes
 import ./state { database }
@@ -20,6 +22,7 @@ fn add_routes(edit router: http.Router<Text>) {
   protection_routes.add_routes(edit router)
   message_routes.add_routes(edit router)
   check_in_routes.add_routes(edit router)
+  history_routes.add_routes(edit router)
   router.health("/healthz", () => true)
 }
 
@@ -36,7 +39,7 @@ fn main() {
 
   // Check the settings first, since opening the data may upgrade it, and that can't be undone.
   http_config.validate(host)
-  with saved_state.Store = database.open() {
+  with saved_state.Store = saved_state_disk.open(database) {
     cores.each(config.core_count(port), _ => {
       http.serve(
         host,

@@ -349,3 +349,69 @@ test "a night without the agent, or without the server, leads to nothing but a k
     expect obey("pi", "login:") == "prod"
   })
 }
+
+fn latest_recovery(board: Str) -> Text {
+  "/recoveries/" + ann().get("/recoveries?board={board}").text_at("items.0.id")
+}
+
+// The kinds of event in the board's latest recovery.
+fn story(board: Str) -> Text {
+  events = ann().get("{latest_recovery(board)}/events")
+  List.filled_by(events.int_at("items.size"), i => events.text_at("items.{i}.event")).join(" ")
+}
+
+test "a recovery's history tells its story, and outlives a crash and the board" {
+  with_bench(() => {
+    protection = protect("bone")
+    crash_beyond_reset("pi")
+    expect obey("pi") == ""
+    _ = release("bone", protection)
+    expect obey("pi", "pi login:") == "cut_power"
+    wait(5m)
+    _ = prints("pi", "")
+    expect ann().delete("/boards/pi").status() == 204
+    kill()
+    start([])
+
+    expect story("pi")
+      == "stalled instructed carried_out failed held instructed carried_out came_up ended"
+    summary = ann().get(latest_recovery("pi"))
+    expect summary.text_at("stage") == "crashed" and summary.text_at("outcome") == "recovered"
+    events = ann().get("{latest_recovery("pi")}/events")
+    expect events.text_at("items.0.console") == "Kernel panic"
+    expect events.text_at("items.4.board") == "bone" and events.text_at("items.5.supply") == "strip"
+  })
+}
+
+test "recoveries are listed newest first, by board and by outcome" {
+  with_bench(() => {
+    expect obey("pi", "login:") == "prod"
+    expect obey("bone") == "prod" and obey("pi") == "prod"
+    expect ann().delete("/boards/bone").status() == 204
+
+    expect ann().get("/recoveries").text_at("items.1.outcome") == "removed"
+    expect ann().get("/recoveries?board=pi").text_at("items.1.outcome") == "false_alarm"
+    expect ann().get("/recoveries?outcome=open").int_at("items.size") == 1
+    expect ann().get("/recoveries?board=bone&outcome=open").int_at("items.size") == 0
+    expect ann().get("/recoveries?outcome=other").status() == 400
+    expect ann().get("/recoveries/other/events").status() == 404
+  })
+}
+
+test "whatever fails, a protection and a power cut aren't both granted, and neither is lost" {
+  with_bench(() => {
+    crash_beyond_reset("pi")
+    replies = simulate(() => tasks.map_index(2, i => if i == 0 {
+      protect("bone")
+    } else {
+      prints("pi", "")
+    }))
+
+    is_protected = shown("bone").int_at("protections.size") > 0
+    is_cut = ann().get("{latest_recovery("pi")}/events").contains("cut_power")
+
+    expect not (is_protected and is_cut)
+    if replies[0].end is :status(201) { expect is_protected }
+    if replies[1].end is :status(200) and remedy_in(replies[1]) != "" { expect is_cut }
+  })
+}

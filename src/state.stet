@@ -3,6 +3,7 @@ import server/saved_state { Tx }
 import server/store
 import ./board { Board }
 import ./boot { Message }
+import ./history { History }
 
 // A power strip or a hub, which is switched as a whole. `upstream` is the supplies that its own
 // power comes through, nearest first.
@@ -39,6 +40,7 @@ pub type State {
   pub supplies: store.Table<Text, Supply, store.InMemory, SupplyIndexes> = store.Table(),
   pub boards: store.Table<Text, Board, store.InMemory, BoardIndexes> = store.Table(),
   pub messages: store.Table<Text, Message> = store.Table(),
+  pub history: History = History(),
 }
 
 pub State is store.Tables
@@ -78,7 +80,7 @@ fn State.is_whole_chain(self, feeds: [Text]) -> Bool {
 pub State is saved_state.Stored {
   fn rules(before: State, after: State, edit tx: Tx) {
     // A new table won't compile until it's listed here. Give it a rule, or write `name: _`.
-    State { supplies, boards, messages: _ } = after
+    State { supplies, boards, messages: _, history } = after
 
     // Rows copy the chain above them, so a supply can't be moved, or removed from under them.
     supplies_are_wired = supplies.all_changes(
@@ -109,5 +111,18 @@ pub State is saved_state.Stored {
     })
 
     tx.guard_rule("power isn't cut to a protected board", spares_protected)
+
+    instructions_are_recorded = boards.all_changes(before.boards, (_, old_board, new_board) => {
+      recovery = new_board?.recovery else return true
+      instruction = recovery.instruction() else return true
+      old_board?.instruction() == instruction
+        or history.has_lately(recovery.id, before.history, :instructed(instruction))
+    })
+
+    tx.guard_rule("every instruction is in the history", instructions_are_recorded)
+    tx.guard_rule(
+      "history isn't rewritten",
+      history.events.all_old_rows(before.history.events, _ => false),
+    )
   }
 }

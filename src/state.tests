@@ -78,3 +78,14 @@ test "power isn't cut to a protected board" {
   cutting_hub = bench_with(cutting_on(["hub", "strip"]))
   expect broken_by(cutting_hub, s => s.boards.put("b", protected_on(["strip"]))) == ""
 }
+
+test "every instruction is in the history" {
+  expect broken_by(bench(), s => s.boards.put("a", cutting_on(["strip"])))
+    == "every instruction is in the history"
+}
+
+test "history isn't rewritten" {
+  var before = bench()
+  before.history.add("1", "a", Entry { recovery: "r", event: :out_of_attempts }, Moment.epoch())
+  expect broken_by(before, s => { s.history = History() }) == "history isn't rewritten"
+}
