@@ -4,6 +4,7 @@ import settings
 import server/auth
 import server/config
 import server/http
+import server/saved_state { Tx }
 import server/verbs
 
 const agent_role = 1
@@ -28,6 +29,8 @@ pub fn sign_in(tokens: Tokens, request: http.SignInRequest) -> auth.SignIn<Text>
 
   auth.by_proof(auth.verify_token(request.bearer(), tokens.agents), agent_role)
 }
+
+pub fn is_by_engineer(tx: Tx) -> Bool { tx.role == engineer_role }
 
 // A console agent. An engineer isn't one, though their role is higher.
 pub check Agent { pub readonly caller: http.SignedIn<Text> }

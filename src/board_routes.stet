@@ -5,10 +5,10 @@ import server/http { Request, Response, Staff }
 import server/verbs { Verbs }
 import ./bench
 import ./board { AttemptLimit, Board, Seconds, Setup }
-import ./board_view { BoardView, view }
+import ./board_view { BoardView, Status, status, view }
 import ./events { Ending, Entry }
-import ./names { Name }
-import ./paging { Page, Paging }
+import ./names { Name, Remark }
+import ./paging { Page, PageSize }
 import ./state { database }
 
 pub fn add_routes(edit router: http.Router<Text>) {
@@ -16,6 +16,8 @@ pub fn add_routes(edit router: http.Router<Text>) {
   router.read("GET /boards/:name", show)
   router.write("PUT /boards/:name", set_up)
   router.write("DELETE /boards/:name", remove)
+  router.write("POST /boards/:name/resume", resume)
+  router.write("DELETE /boards/:name/failures", forget_failures)
 }
 
 pub fn remedy_under_way() -> error.Error {
@@ -25,11 +27,16 @@ pub fn remedy_under_way() -> error.Error {
   )
 }
 
-fn list(_: Staff<Text>, request: Request, paging: Paging) -> Page<BoardView> {
+data Search is http.Query { status: Status? = none, from: Text = "", limit: PageSize = 100 }
+
+fn list(_: Staff<Text>, request: Request, search: Search) -> Page<BoardView> {
   now = Clock.now()
   database.read(request, state => {
-    page =
-      state.boards.all().page(paging.from, paging.limit, (name, board) => view(name, board, now))
+    page = state.boards.all().page<BoardView>(search.from, search.limit, (name, board) => {
+      if search.status is some(wanted) and status(board, now) != wanted { return none }
+      view(name, board, now)
+    })
+
     Page { items: page.items, next: page.next }
   })
 }
@@ -87,6 +94,33 @@ fn remove(engineer: Staff<Text>, request: Request, name: Name) -> Response {
     board.step_in(Ending { outcome: :removed, by: tx.user_id }, edit log)
     bench.save(edit state, edit tx, name, board, log)
     state.boards.remove(name)
+    http.empty(204)
+  })
+}
+
+data Resumption is Json { note: Remark? = none }
+
+// Ends the board's recovery, which gives it its attempts back.
+fn resume(engineer: Staff<Text>, request: Request, name: Name, sent: Resumption) -> Response {
+  database.write(request, engineer, (state, tx) => {
+    var log = List<Entry>(), board = error.found(state.boards.get(name))
+    if board.recovery is none {
+      fail error.conflict("This board isn't in a recovery.", code: "no_recovery")
+    }
+
+    if board.instruction() is not none { fail remedy_under_way() }
+
+    board.step_in(Ending { outcome: :resumed, by: tx.user_id, note: sent.note }, edit log)
+    bench.save(edit state, edit tx, name, board, log)
+    http.json_of(200, view(name, board, tx.now))
+  })
+}
+
+fn forget_failures(engineer: Staff<Text>, request: Request, name: Name) -> Response {
+  database.write(request, engineer, (state, _) => {
+    var board = error.found(state.boards.get(name))
+    board.forget_failures()
+    state.boards.put(name, board)
     http.empty(204)
   })
 }

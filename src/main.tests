@@ -1,6 +1,8 @@
 // These tests run the real server on a simulated network, disk and clock.
 import json
 import tasks
+import server/access_test { Customer }
+import server/request_search
 import server/scenarios { Reply, TestClient, anonymous, as_user, kill, start, wait }
 
 with scenarios
@@ -144,6 +146,7 @@ test "a check-in shows where a board has got to" {
 
     wait(3m)
     expect shown("pi").json_at("is_watched") == "false"
+    expect shown("pi").text_at("status") == "unwatched"
   })
 }
 
@@ -224,6 +227,7 @@ test "a strip isn't cut while it feeds a protected board through a hub" {
     protection = protect("bone")
     crash_beyond_reset("pi")
     expect obey("pi") == ""
+    expect shown("pi").text_at("status") == "held" and shown("pi").text_at("held_by") == "bone"
     expect release("bone", protection).status() == 204
     expect prints("pi", "").text_at("instructions.0.supply") == "strip"
   })
@@ -414,4 +418,87 @@ test "whatever fails, a protection and a power cut aren't both granted, and neit
     if replies[0].end is :status(201) { expect is_protected }
     if replies[1].end is :status(200) and remedy_in(replies[1]) != "" { expect is_cut }
   })
+}
+
+test "a board that's out of attempts waits until an engineer resumes it" {
+  with_bench(() => {
+    _ = put_board("pi", "strip", max_attempts: 2)
+    expect refusal(ann().post("/boards/pi/resume", "\{}")) == "409 no_recovery"
+    expect [obey("pi"), obey("pi"), obey("pi")] == ["prod", "reset", ""]
+
+    // Neither a higher limit nor a restart stands in for the person.
+    _ = put_board("pi", "strip", max_attempts: 6)
+    kill()
+    start([])
+    expect obey("pi") == ""
+    waiting = ann().get("/boards?status=needs_person")
+    expect waiting.int_at("items.size") == 1 and waiting.text_at("items.0.name") == "pi"
+
+    expect ann().post("/boards/pi/resume", `{"note":"new SD card"}`).int_at("attempts") == 0
+    expect ann().get("{latest_recovery("pi")}/events").contains("new SD card")
+    expect obey("pi") == "prod"
+  })
+}
+
+test "an agent that never reports a result uses up attempts, but climbs no higher" {
+  with_bench(() => {
+    _ = put_board("pi", "strip", max_attempts: 2)
+    _ = prints("pi", "Kernel panic")
+    for _ in 0..20 {
+      wait(1m)
+      expect remedy_in(prints("pi", "")) is "reset" | ""
+    }
+
+    expect story("pi")
+      == "stalled instructed lapsed inconclusive instructed lapsed inconclusive out_of_attempts"
+    expect shown("pi").int_at("failures.size") == 0
+  })
+}
+
+test "a skipped remedy is tried again once an engineer clears its failures" {
+  with_bench(() => {
+    for round in 0..4 {
+      _ = prints("pi", "Kernel panic")
+      if round < 3 { expect obey("pi") == "reset" }
+      expect obey("pi", "login:") == "cut_power"
+      wait(5m)
+      _ = prints("pi", "")
+    }
+
+    expect shown("pi").json_at("failures")
+      == `[{"stage":"crashed","remedy":"reset","in_a_row":3,"is_skipped":true}]`
+    expect ann().delete("/boards/pi/failures").status() == 204
+    _ = prints("pi", "Kernel panic")
+    expect obey("pi") == "reset"
+  })
+}
+
+// Everyone shares one bench. This leaves a power cut out, which a search would seldom reach.
+fn set_up_customer(name: Str) -> Customer {
+  (supply, hung, neighbor) = ("{name}-strip", "{name}-hung", "{name}-neighbor")
+  add_supply(supply)
+  add_supply("{name}-hub", supply)
+  for board in [hung, neighbor] { _ = put_board(board, supply) }
+  _ = ann().put("/boot-messages/{name}", `{"text":"uart:~$","stage":"ready"}`)
+  protection = protect(neighbor)
+  crash_beyond_reset(hung)
+  _ = ann().post("/boards/{hung}/resume", "\{}")
+  crash_beyond_reset(hung)
+  _ = release(neighbor, protection)
+  _ = prints(hung, "")
+  agent = client("left")
+  Customer {
+    people: [ann(), agent],
+    refused: [(agent, "/* except /check-ins /healthz"), (ann(), "/check-ins")],
+  }
+}
+
+test "agents and engineers keep to their own routes" {
+  set_time_limit(5m)
+  access_test.run(with_server, set_up_customer, [:shared("/*")])
+}
+
+test "no sequence of requests breaks a rule" (seed: request_search.Seed) {
+  set_time_limit(5m)
+  request_search.run(with_server, seed, set_up_customer)
 }

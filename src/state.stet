@@ -1,6 +1,7 @@
 // The stored data, and the rules that every change to it follows.
 import server/saved_state { Tx }
 import server/store
+import ./access
 import ./board { Board }
 import ./boot { Message }
 import ./history { History }
@@ -111,6 +112,13 @@ pub State is saved_state.Stored {
     })
 
     tx.guard_rule("power isn't cut to a protected board", spares_protected)
+
+    waits_for_person = access.is_by_engineer(tx)
+      or boards.all_changes(before.boards, (_, old_board, new_board) => {
+        old_board?.needs_person() != true or new_board?.needs_person() == true
+      })
+
+    tx.guard_rule("only an engineer ends a board's wait for a person", waits_for_person)
 
     instructions_are_recorded = boards.all_changes(before.boards, (_, old_board, new_board) => {
       recovery = new_board?.recovery else return true

@@ -89,3 +89,16 @@ test "history isn't rewritten" {
   before.history.add("1", "a", Entry { recovery: "r", event: :out_of_attempts }, Moment.epoch())
   expect broken_by(before, s => { s.history = History() }) == "history isn't rewritten"
 }
+
+test "only an engineer ends a board's wait for a person" {
+  var board = cutting_on(["strip"]), now = Moment.epoch(), log = List<Entry>()
+  while not board.needs_person() {
+    now += 30s
+    if board.instruction() is not none { board.lapse(edit log) }
+    board.hear([], "", none, now, edit log)
+    board.escalate(:free, "r", now, edit log)
+  }
+
+  expect broken_by(bench_with(board), s => s.boards.put("a", board_on([])))
+    == "only an engineer ends a board's wait for a person"
+}
