@@ -19,6 +19,8 @@ fn load(state: State, name: Str) -> Board {
 }
 
 pub fn hear(edit state: State, edit tx: Tx, messages: [Message], report: Report) {
+  claim if (old state).is_safe() { state.is_safe() }
+
   var board = load(state, report.board), log = List<Entry>()
   was_cutting = board.cutting()
   board.hear(messages, report.text, report.result, tx.now, edit log)
@@ -30,6 +32,8 @@ pub fn hear(edit state: State, edit tx: Tx, messages: [Message], report: Report)
 }
 
 pub fn escalate(edit state: State, edit tx: Tx, name: Str) {
+  claim if (old state).is_safe() { state.is_safe() }
+
   var board = load(state, name), log = List<Entry>()
   if not board.is_overdue(tx.now) { return }
   board.escalate(power_of(state, name, board, tx.now), tx.new_id(), tx.now, edit log)
@@ -37,6 +41,8 @@ pub fn escalate(edit state: State, edit tx: Tx, name: Str) {
 }
 
 pub fn lapse(edit state: State, edit tx: Tx, name: Str) {
+  claim if (old state).is_safe() { state.is_safe() }
+
   var board = load(state, name), log = List<Entry>()
   was_cutting = board.cutting()
   board.lapse(edit log)
@@ -45,6 +51,14 @@ pub fn lapse(edit state: State, edit tx: Tx, name: Str) {
 }
 
 fn power_of(state: State, name: Str, board: Board, now: Moment) -> Power {
+  claim if result is :free and board.setup.feeds.first() is some(own) {
+    every other: Text {
+      if other != name and state.boards.row(other) is some(neighbor) {
+        not (neighbor.is_protected() and neighbor.setup.feeds.has(own))
+      }
+    }
+  }
+
   if state.is_being_cut(board.setup.feeds) { return :being_cut }
   supply = board.setup.feeds.first() else return :free
   for row in state.boards.all_with_key(it => it.relies_on, supply) {
@@ -58,7 +72,11 @@ fn power_of(state: State, name: Str, board: Board, now: Moment) -> Power {
 
 // The other boards on the supply are booting too, and get the time to do so.
 fn share_cut(edit state: State, edit tx: Tx, supply: Str, cut_for: Str) {
+  claim if (old state).is_safe() { state.is_safe() }
+
   for name in state.boards.all_with_key(it => it.fed_by, supply).keys() {
+    invariant if (old state).is_safe() { state.is_safe() }
+
     if name == cut_for { continue }
     var board = load(state, name), log = List<Entry>()
     board.share_cut(Neighbor { board: cut_for }, edit log)

@@ -40,6 +40,20 @@ pub type Board {
   pub readonly failures: Failures = Failures {},
   pub readonly recovery: Recovery? = none,
 }
+  // A protected board is left alone.
+  claim @protections.is_empty() or @recovery?.phase is not some(:instructed(_))
+
+  // Each new instruction uses up an attempt, and none is given past the limit.
+  claim every method {
+    if @instruction() is not none and @instruction() != (old self).instruction() {
+      @attempts() == (old self).attempts() + 1
+        and @attempts() <= @setup.max_attempts
+        and not (old self).needs_person()
+    }
+  }
+
+  // Attempts come back only when the recovery ends.
+  claim every method { @attempts() >= (old self).attempts() or @recovery is none }
 
 pub Board is store.Row
 
@@ -59,6 +73,8 @@ pub fn Board.cutting(self) -> Text? { (try @instruction()).supply }
 
 // An instruction is sent until it's answered, in case a reply was lost, unless it's of no more use.
 pub fn Board.instruction_to_send(self, now: Moment) -> Instruction? {
+  claim if result is some(sent) { @instruction() == sent and now < sent.expires_at }
+
   instruction = try @instruction()
   if now < instruction.expires_at and @recovery?.up_since is none { instruction } else { none }
 }
@@ -84,6 +100,10 @@ pub fn Board.hear(
   now: Moment,
   edit log: List<Entry>,
 ) {
+  // A report ends a recovery only if the board is up, and never ends its wait for a person.
+  claim if old @recovery is not none and @recovery is none { @console.stage.may_be_idle }
+  claim if (old self).needs_person() { @needs_person() }
+
   if text is none or not @console.is_watched(now) { @lose_track() }
   shows_life = if text is some(printed) { @console.hear(messages, printed, now) } else { false }
 
@@ -115,6 +135,11 @@ pub fn Board.is_overdue(self, now: Moment) -> Bool {
 
 // Takes the next step up the ladder, if one is due. `new_id` is for a recovery that this begins.
 pub fn Board.escalate(edit self, power: Power, new_id: Str, now: Moment, edit log: List<Entry>) {
+  // A board that's overdue is never just left, unless its power is being cut already.
+  claim if (old self).is_overdue(now) and power is :free {
+    @instruction() is not none or @needs_person()
+  }
+
   if not @is_overdue(now) or power is :being_cut { return }
 
   var recovery = @recovery else Recovery(new_id, @console, edit log)
@@ -134,6 +159,46 @@ pub fn Board.escalate(edit self, power: Power, new_id: Str, now: Moment, edit lo
   @recovery = recovery
 }
 
+spec fn is_silent(board: Board, now: Moment) -> Bool {
+  not (board.console.heard_at is some(last) and now - last <= 2m)
+}
+
+// Whatever an agent says after a silence, or if it can't read the port, the board isn't held to
+// have hung: no recovery begins, no attempt is used, no remedy is blamed and no person is called.
+pub proof fn silence_is_no_hang(
+  before: Board,
+  messages: [Message],
+  text: Text?,
+  sent: Result?,
+  power: Power,
+  id: Str,
+  now: Moment,
+) {
+  require is_silent(before, now) or text is none
+
+  spec after = checked_in(before, messages, text, sent, power, id, now)
+  claim if before.recovery is none { after.recovery is none }
+  claim after.recovery is none or after.attempts() == before.attempts()
+  claim identical(after.failures, before.failures)
+  claim after.needs_person() == before.needs_person()
+  claim after.console.waited == 0s and not after.awaits_verdict()
+}
+
+fn checked_in(
+  before: Board,
+  messages: [Message],
+  text: Text?,
+  sent: Result?,
+  power: Power,
+  id: Str,
+  now: Moment,
+) -> Board {
+  var board = copy before, log = List<Entry>()
+  board.hear(messages, text, sent, now, edit log)
+  board.escalate(power, id, now, edit log)
+  board
+}
+
 // Gives up waiting for the agent's word on the instruction that's out.
 pub fn Board.lapse(edit self, edit log: List<Entry>) {
   if edit @recovery is some(recovery) { recovery.lapse(edit log) }
@@ -151,6 +216,8 @@ pub fn Board.set_up(edit self, take setup: Setup) {
 }
 
 pub fn Board.protect(edit self, take protection: Protection) {
+  proved require @instruction() is none
+
   @protections.push(protection)
   @disturb()
 }

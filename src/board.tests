@@ -119,3 +119,29 @@ test "a result for another instruction is ignored" {
   rig.report("", Result { id: "other", done: true })
   expect rig.board.instruction()?.remedy == :reset
 }
+
+type AgentStep = obeys | ignores | is_unable | loses_port | falls_silent | misses_the_answer
+
+test "however its agent fails, a healthy board gets nothing worse than a keystroke" (
+  steps: List<AgentStep>,
+) {
+  var rig = Rig("login:", max_attempts: 100)
+  for step in steps.first_items(40) {
+    expect rig.next_remedy() == :prod
+    id = rig.board.instruction()?.id else panic("there's a keystroke to send")
+    match step {
+      :obeys => rig.report("some prompt>", Result { id, done: true })
+      :ignores => rig.board.lapse(edit rig.log)
+      :is_unable => rig.report("", Result { id, done: false })
+      :loses_port => rig.report(none, Result { id, done: true })
+      :falls_silent => {
+        rig.report("", Result { id, done: true })
+        rig.now += 2m
+      }
+      :misses_the_answer => {
+        rig.now += 2m
+        rig.report("", Result { id, done: true })
+      }
+    }
+  }
+}

@@ -27,6 +27,12 @@ pub fn SerialConsole.is_watched(self, now: Moment) -> Bool {
 
 // Takes what the board has printed since the last report. Returns whether that shows it to be up.
 pub fn SerialConsole.hear(edit self, messages: [Message], text: Str, now: Moment) -> Bool {
+  // The clock runs only between two reports that are at most two minutes apart.
+  claim @waited == 0s
+    or (old @heard_at is some(last)
+      and 0s <= now - last <= 2m
+      and @waited == old @waited + (now - last))
+
   if @heard_at is some(last) and @is_watched(now) { @waited += now - last } else { @lose_track() }
   @heard_at = now
 

@@ -25,6 +25,7 @@ pub data Sighting { stage: Stage, console: Text }
 
 // `supply` is the one to switch off and on again, if the remedy is a power cut.
 pub data Instruction is Json { id: Text, remedy: Remedy, supply: Text?, expires_at: Moment }
+  where (remedy is :cut_power) == (supply is not none)
 
 pub data Answer { remedy: Remedy, note: Text? }
 pub data Verdict { remedy: Remedy, stage: Stage, console: Text }

@@ -27,6 +27,19 @@ pub data BoardIndexes {
 
 pub BoardIndexes is store.Indexes<Text, Board> {
   fn add_keys(edit self, _name: Text, board: Board) {
+    claim every key: Text {
+      @fed_by.has(key) == ((old @fed_by).has(key) or board.setup.feeds.has(key))
+    }
+
+    claim every key: Text {
+      @relies_on.has(key)
+        == ((old @relies_on).has(key) or (board.may_need_power() and board.setup.feeds.has(key)))
+    }
+
+    claim every key: Text {
+      @cutting.has(key) == ((old @cutting).has(key) or board.cutting() == key)
+    }
+
     for supply in board.setup.feeds {
       @fed_by.add(supply)
       if board.may_need_power() { @relies_on.add(supply) }
@@ -78,6 +91,17 @@ fn State.is_whole_chain(self, feeds: [Text]) -> Bool {
   @supplies.get(nearest) is some(supply) and supply.upstream == feeds[1..]
 }
 
+// No agent has been told to cut a supply that feeds a protected board.
+pub spec fn State.is_safe(self) -> Bool {
+  every hung: Text, other: Text {
+    if @boards.row(hung)?.cutting() is some(supply) and @boards.row(other) is some(board) {
+      board.protections.is_empty() or not board.setup.feeds.has(supply)
+    }
+  }
+}
+
+pub proof fn new_state_is_safe() { claim State {}.is_safe() }
+
 pub State is saved_state.Stored {
   fn rules(before: State, after: State, edit tx: Tx) {
     // A new table won't compile until it's listed here. Give it a rule, or write `name: _`.
@@ -92,26 +116,33 @@ pub State is saved_state.Stored {
       },
     )
 
-    tx.guard_rule("a supply lists all that feeds it", supplies_are_wired)
+    kept_supplies_are_wired = tx.keeps_rule("a supply lists all that feeds it", supplies_are_wired)
+    proved require kept_supplies_are_wired
 
     boards_are_wired = boards.all_new_values(
       before.boards,
       board => board.setup.feeds,
       feeds => after.is_whole_chain(feeds),
     )
-    tx.guard_rule("a board lists all that feeds it", boards_are_wired)
+    kept_boards_are_wired = tx.keeps_rule("a board lists all that feeds it", boards_are_wired)
+    proved require kept_boards_are_wired
 
     protected_boards_stay = boards.all_changes(before.boards, (_, old_board, new_board) => {
       new_board is not none or not (old_board is some(board) and board.is_protected())
     })
 
-    tx.guard_rule("a protected board isn't removed", protected_boards_stay)
+    kept_protected_boards_stay =
+      tx.keeps_rule("a protected board isn't removed", protected_boards_stay)
+    proved require kept_protected_boards_stay
 
     spares_protected = boards.all_changes(before.boards, (_, _, new_board) => {
       not (new_board is some(board) and after.is_in_forbidden_cut(board))
     })
 
     tx.guard_rule("power isn't cut to a protected board", spares_protected)
+    if not tx.skips_proof {
+      proved require if before.is_safe() { after.is_safe() }
+    }
 
     waits_for_person = access.is_by_engineer(tx)
       or boards.all_changes(before.boards, (_, old_board, new_board) => {
