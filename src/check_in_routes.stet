@@ -12,7 +12,9 @@ import ./events { Instruction }
 import ./state { database }
 
 pub fn add_routes(edit router: http.Router<Text>) {
-  router.with(http.Options { max_body: 1 << 20 }, group => group.write("POST /check-ins", check_in))
+  // The worst check-in that these sizes allow takes about a quarter of a second.
+  limits = http.Options { max_body: 1 << 20, cpu: 5s }
+  router.with(limits, group => group.write("POST /check-ins", check_in))
   router.background(
     () => jobs.when_due(database, s => s.boards.times(it => it.lapses), bench.lapse)
   )

@@ -1,0 +1,90 @@
+#!/usr/bin/env python3
+"""Tries the built server on real sockets, files and time, and with the largest requests allowed."""
+import json
+import os
+import subprocess
+import time
+import urllib.request
+
+ENGINEER, AGENT = "an-engineer-token-for-tests", "an-agent-token-for-the-tests"
+BOARDS = [f"board-{i:03}" for i in range(500)]
+slowest = {}
+
+
+def start():
+    tokens = {"ENGINEER_TOKENS": f"ann:{ENGINEER}", "AGENT_TOKENS": f"rack:{AGENT}"}
+    server = subprocess.Popen([os.environ["PROGRAM"]], env=os.environ | tokens, stdout=subprocess.PIPE)
+    assert server.stdout.readline(), "the server didn't start"
+    return server
+
+
+def call(method, path, body=None, token=ENGINEER):
+    headers = {"authorization": f"Bearer {token}", "content-type": "application/json"}
+    data = None if body is None else json.dumps(body).encode()
+    request = urllib.request.Request(os.environ["URL"] + path, data, headers, method=method)
+    began = time.monotonic()
+    with urllib.request.urlopen(request, timeout=30) as response:
+        reply = response.read()
+    route = f"{method} /{path.split('?')[0].split('/')[1]}"
+    slowest[route] = max(slowest.get(route, 0), time.monotonic() - began)
+    return json.loads(reply) if reply else None
+
+
+def check_in(text, done=()):
+    results = {sent["board"]: {"id": sent["id"], "done": True} for sent in done}
+    reports = [{"board": board, "text": text, "result": results.get(board)} for board in BOARDS]
+    return call("POST", "/check-ins", {"boards": reports}, AGENT)["instructions"]
+
+
+def instructions_once_overdue():
+    time.sleep(1.1)
+    return check_in("")
+
+
+def set_up_largest_bench():
+    supply = None
+    for depth in range(16):
+        supply = call("POST", "/supplies", {"name": f"{depth:064}", "fed_by": supply})["name"]
+    for board in BOARDS:
+        call("PUT", f"/boards/{board}", {"agent": "rack", "supply": supply, "boot_seconds": 1})
+
+    # Each of these nearly matches at every place in the text that the boards will print.
+    for i in range(200):
+        call("PUT", f"/boot-messages/{i}", {"text": "=" * i + "!" + "=" * (199 - i), "stage": "init"})
+
+
+server = start()
+try:
+    set_up_largest_bench()
+    protections = f"/boards/{BOARDS[-1]}/protections"
+    experiments = [call("POST", protections, {"reason": "x" * 1000})["id"] for _ in range(50)]
+
+    assert check_in("=" * 2000 + "Kernel panic") == []
+    resets = instructions_once_overdue()
+    assert [(sent["board"], sent["remedy"]) for sent in resets] == [(b, "reset") for b in BOARDS[:-1]]
+    assert check_in("", done=resets) == []
+
+    server.kill()
+    server.wait()
+    server = start()
+    assert instructions_once_overdue() == []
+    assert len(call("GET", "/boards?status=held&limit=500")["items"]) == 499
+
+    for experiment in experiments:
+        call("DELETE", f"{protections}/{experiment}")
+    cuts = check_in("")
+    assert [sent["remedy"] for sent in cuts] == ["cut_power"], cuts
+    assert check_in("=" * 2000 + "login:", done=cuts) == []
+
+    recoveries = call("GET", "/recoveries?limit=500")["items"]
+    assert len(recoveries) == 499
+    events = call("GET", f"/recoveries/{recoveries[0]['id']}/events")["items"]
+    assert [event["event"] for event in events[-2:]] == ["neighbor_cut", "came_up"], events
+
+    server.terminate()
+    assert server.wait(30) == 0, "the server didn't stop cleanly"
+finally:
+    server.kill()
+
+for route, seconds in slowest.items():
+    print(f"{route}: at most {seconds * 1000:.0f} ms")
