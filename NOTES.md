@@ -13,6 +13,9 @@ SPEC.md leaves these open. Each has the answer that the program gives today.
 - **Is a quiet board at its login prompt hung?** Only if it ignores a keystroke.
 - **When does a board get its attempts back?** When it has come up and stayed up, or when an
   engineer resumes it. Once it waits for a person it goes on waiting, even if it comes up by itself.
+- **Does an instruction count as an attempt if the agent never reports on it?** Yes, since it may have
+  been carried out. It isn't blamed, and the ladder climbs no higher for it. So a failing agent can
+  leave a board waiting for a person, and the history then shows `lapsed` or `unable`.
 - **Can a board have two supplies?** No. It has at most one, which may be plugged into another.
 
 ## Rules that must always hold
@@ -24,3 +27,30 @@ SPEC.md leaves these open. Each has the answer that the program gives today.
 6. Every instruction is in its recovery's history, and history is never rewritten.
 
 ## Other rules
+- A board's stage is that of the last known message in its text. Matching is exact. Of two that end
+  together, an added one beats a built-in one, and then the later name wins.
+- A board at `ready` or `unknown` is prodded after `idle_seconds` with no output but whitespace. If
+  it answers, the recovery ends as a `false_alarm`. Otherwise its stage becomes `unresponsive`.
+- At any other stage it has `boot_seconds` to reach `ready`, whatever it prints. It has that long
+  again after each remedy.
+- After a gap of over two minutes between reports, a report with no text, a change of agent or a
+  resume, the stage is `unknown` until a known message comes, and the board gets its time again.
+- After a reset, a cut or a reinstall, only a `ready` message shows that the board is up. It has
+  recovered if it isn't seen to go down within ten minutes, or `idle_seconds` if that's less.
+- A remedy that fails, or that the agent can't do, isn't tried again in that recovery. After three
+  failures in a row on one board at one stage, it's skipped there until an engineer clears the
+  failures. Neither applies to the keystroke for a board that may be idle.
+- A `crashed` board isn't prodded, and one with a `bad_image` is neither prodded nor cut. A board
+  with no supply isn't cut. A board with no remedy left waits for a person.
+- Only a board's own supply is cut, never one above it. The cut also waits while a board that it
+  would reach has an instruction out, or is being watched for a remedy's effect. Afterward those
+  boards get their time again.
+- An instruction expires after 2 minutes, or 30 for a reinstall, and lapses 2 minutes later. Until
+  it's answered or lapses, its board can't be protected, moved, resumed or removed. It's no longer
+  sent once the board has come up. A result for any other id is ignored.
+- A check-in ignores `idempotency-key`, so that a stored reply can't hand out an old power cut.
+- A protection lasts until it's released, which any engineer may do. Engineers share everything.
+- History is kept for ever, even for a board that's been removed.
+- A name is 1 to 64 of `a-z`, `0-9`, `-` and `_`. There may be 16 supplies in a chain, 50 protections
+  on a board, 100 attempts, and 200 added messages of 200 bytes. A reason or a note has 1,000 bytes,
+  and a board's times are at most a week. The last 1,000 bytes of its text are kept.
