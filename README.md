@@ -76,6 +76,9 @@ Proved, assuming that the store works as documented:
 - Given a stage and the failure counts, the remedy chosen is the gentlest that suits the stage, hasn't
   been ruled out and hasn't failed three times in a row. For a board that may be idle, it's a keystroke.
 
+The last three are about the decisions for one board. That the routes pass them the right values is
+only tested.
+
 Checked at every change: each instruction is in the history, no event is rewritten, and only an
 engineer ends a board's wait for a person.
 
