@@ -3,6 +3,14 @@
 ## Open questions
 SPEC.md leaves these open. Each has the answer that the program gives today.
 
+- **What if the agent falls silent after a board has come up, but before it has stayed up?** The board
+  may have died unseen, so it has to show life again and then stay up for the whole time. A quiet
+  one gets a keystroke, which uses an attempt. So a healthy board that had none left waits for a
+  person. The other answer would let a patchy agent have a dead board reset for ever.
+- **Has a board stayed up if it reaches its prompt and then prints nothing?** Yes, as long as it's
+  watched. So one that freezes without a message after every boot gets a new recovery each time, and
+  never waits for a person. Stopping that would take a keystroke before each recovery ends, or a
+  limit on recoveries.
 - **What if an engineer protects a board just after a power cut was ordered?** An instruction can't
   be called back, so the protection is refused until the agent reports or the instruction lapses.
   The service has to trust agents not to act on an instruction after its `expires_at`.
@@ -36,7 +44,8 @@ SPEC.md leaves these open. Each has the answer that the program gives today.
 - After a gap of over two minutes between reports, a report with no text, a change of agent or a
   resume, the stage is `unknown` until a known message comes, and the board gets its time again.
 - After a reset, a cut or a reinstall, only a `ready` message shows that the board is up. It has
-  recovered if it isn't seen to go down within ten minutes, or `idle_seconds` if that's less.
+  recovered once it's been watched for ten minutes without a break, or `idle_seconds` if that's
+  less, and hasn't gone down. After a break, it needs that message again, or to answer a keystroke.
 - A remedy that fails, or that the agent can't do, isn't tried again in that recovery. After three
   failures in a row on one board at one stage, it's skipped there until an engineer clears the
   failures. Neither applies to the keystroke for a board that may be idle.

@@ -76,7 +76,7 @@ pub fn Board.instruction_to_send(self, now: Moment) -> Instruction? {
   claim if result is some(sent) { @instruction() == sent and now < sent.expires_at }
 
   instruction = try @instruction()
-  if now < instruction.expires_at and @recovery?.up_since is none { instruction } else { none }
+  if now < instruction.expires_at and @recovery?.has_come_up == false { instruction } else { none }
 }
 
 // Whether losing power now would ruin an experiment or a remedy, such as a reinstall.
@@ -242,6 +242,7 @@ fn Board.end_recovery(edit self, take ending: Ending, edit log: List<Entry>) {
 
 fn Board.lose_track(edit self) {
   @console.lose_track()
+  if edit @recovery is some(recovery) { recovery.lose_track() }
   @disturb()
 }
 

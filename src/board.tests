@@ -145,3 +145,52 @@ test "however its agent fails, a healthy board gets nothing worse than a keystro
     }
   }
 }
+
+// The ways in which an agent can stop watching.
+type Break = falls_silent | loses_port | is_replaced | clock_is_set_back
+
+fn Rig.break_watch(edit self, how: Break) {
+  match how {
+    :falls_silent => @now += 1h
+    :loses_port => for _ in 0..120 { @report(none) }
+    :is_replaced => @board.set_up(Setup { ..@board.setup, agent: "{@board.setup.agent}2" })
+    :clock_is_set_back => @now -= 1m
+  }
+}
+
+test "a board that dies whenever its agent looks away runs out of attempts" {
+  var rig = Rig("Kernel panic"), remedies = List<Remedy>()
+  how = each(Break.all)
+  while remedies.size < 20 and rig.next_remedy() is some(remedy) {
+    remedies.push(remedy)
+    _ = rig.obey(if remedy is :prod { "" } else { "login:" })
+    if remedy is not :prod { rig.break_watch(how) }
+  }
+
+  expect remedies == [:reset, :prod, :reset, :prod, :reset, :prod] and rig.board.needs_person()
+}
+
+test "after a break in the watch, a board has to show life again, and stay up for the whole time" {
+  var rig = Rig("Kernel panic")
+  expect rig.obey("login:") == :reset
+  for _ in 0..9 { rig.report("") }
+  rig.break_watch(each(Break.all))
+  if each(true, false) { rig.report("login:") } else { expect rig.obey("some prompt>") == :prod }
+
+  for _ in 0..9 { rig.report("") }
+  expect rig.board.attempts() > 0
+  rig.report("sample 1")
+  expect rig.board.recovery is none
+}
+
+test "an instruction isn't sent once the board has come up, even after a silence" {
+  var rig = Rig("Wrong Image Format")
+  expect rig.obey() == :reset and rig.next_remedy() == :reinstall
+  expect rig.board.instruction_to_send(rig.now) is not none
+  rig.report("login:")
+  expect rig.board.instruction_to_send(rig.now) is none
+
+  rig.now += 3m
+  rig.report("")
+  expect rig.board.instruction() is not none and rig.board.instruction_to_send(rig.now) is none
+}

@@ -354,6 +354,14 @@ test "a night without the agent, or without the server, leads to nothing but a k
   })
 }
 
+// The board runs for five minutes, with its agent watching.
+fn stay_up(board: Str) {
+  for _ in 0..5 {
+    wait(1m)
+    _ = prints(board, "sample")
+  }
+}
+
 fn latest_recovery(board: Str) -> Text {
   "/recoveries/" + ann().get("/recoveries?board={board}").text_at("items.0.id")
 }
@@ -371,8 +379,7 @@ test "a recovery's history tells its story, and outlives a crash and the board" 
     expect obey("pi") == ""
     _ = release("bone", protection)
     expect obey("pi", "pi login:") == "cut_power"
-    wait(5m)
-    _ = prints("pi", "")
+    stay_up("pi")
     expect ann().delete("/boards/pi").status() == 204
     kill()
     start([])
@@ -440,6 +447,21 @@ test "a board that's out of attempts waits until an engineer resumes it" {
   })
 }
 
+test "a night without the agent, or without the server, gives no attempts back" {
+  with_bench(() => {
+    _ = put_board("pi", "strip", max_attempts: 2)
+    _ = prints("pi", "Kernel panic")
+    expect obey("pi", "login:") == "reset"
+    is_server_down = each(false, true)
+    if is_server_down { kill() }
+    wait(8h)
+    if is_server_down { start([]) }
+
+    expect [obey("pi"), obey("pi")] == ["prod", ""]
+    expect shown("pi").text_at("status") == "needs_person"
+  })
+}
+
 test "an agent that never reports a result uses up attempts, but climbs no higher" {
   with_bench(() => {
     _ = put_board("pi", "strip", max_attempts: 2)
@@ -461,8 +483,7 @@ test "a skipped remedy is tried again once an engineer clears its failures" {
       _ = prints("pi", "Kernel panic")
       if round < 3 { expect obey("pi") == "reset" }
       expect obey("pi", "login:") == "cut_power"
-      wait(5m)
-      _ = prints("pi", "")
+      stay_up("pi")
     }
 
     expect shown("pi").json_at("failures")

@@ -20,8 +20,12 @@ pub type Recovery {
   pub readonly phase: Phase = :watching,
   pub readonly attempts: Int = 0,
   pub readonly ruled_out: List<Remedy> = [],
+  // Since when the board has been seen to be up, with no break in the watch.
   pub readonly up_since: Moment? = none,
   trial: Trial? = none,
+  // Whether the board has come up since its last instruction. A break in the watch doesn't undo
+  // that.
+  pub readonly has_come_up: Bool = false,
 }
 
 pub Recovery is store.Row
@@ -67,6 +71,7 @@ pub fn Recovery.instruct(
 
   @phase = :instructed(instruction)
   @trial = Trial { remedy, stage }
+  @has_come_up = false
   @record(edit log, :instructed(instruction))
 }
 
@@ -108,6 +113,9 @@ pub fn Recovery.spoil_trial(edit self) {
   if edit @trial is some(trial) { trial.is_fair = false }
 }
 
+// The board may have gone down unseen, so it has to show again that it's up.
+pub fn Recovery.lose_track(edit self) { @up_since = none }
+
 // Notes whether the board is up, just after `console` has taken a report.
 pub fn Recovery.follow(
   edit self,
@@ -122,6 +130,7 @@ pub fn Recovery.follow(
   is_up = shows_life and (console.stage is :ready or @trial?.remedy == :prod)
   if @up_since is none and is_up {
     @up_since = now
+    @has_come_up = true
     if @phase is :held(_) { @phase = :watching }
     @record(edit log, :came_up(sighting(console)))
   } else if @up_since is not none and not console.stage.may_be_idle {
