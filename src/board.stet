@@ -4,7 +4,7 @@ import server/store
 import ./boot { Message }
 import ./console { SerialConsole }
 import ./events { Ending, Entry, Instruction, Neighbor }
-import ./ladder { Failures }
+import ./ladder { Failures, Remedy }
 import ./names { Remark }
 import ./recovery { Recovery }
 
@@ -55,6 +55,9 @@ pub type Board {
   // Attempts come back only when the recovery ends.
   claim every method { @attempts() >= (old self).attempts() or @recovery is none }
 
+  // Only a report can show that the board is up.
+  claim every method except [hear] { @up_since() is none or @up_since() == (old self).up_since() }
+
 pub Board is store.Row
 
 pub fn Board.new(take setup: Setup) -> Board { Board { setup } }
@@ -64,6 +67,11 @@ pub fn Board.is_protected(self) -> Bool { not @protections.is_empty() }
 pub fn Board.needs_person(self) -> Bool { @recovery?.phase is some(:needs_person) }
 
 pub fn Board.attempts(self) -> Int { @recovery?.attempts else 0 }
+
+pub fn Board.up_since(self) -> Moment? { @recovery?.up_since }
+
+// The remedy that it was last given, until that's been judged.
+pub fn Board.on_trial(self) -> Remedy? { @recovery?.trial?.remedy }
 
 // The instruction that its agent may be carrying out.
 pub fn Board.instruction(self) -> Instruction? { (try @recovery).instruction() }
@@ -100,8 +108,30 @@ pub fn Board.hear(
   now: Moment,
   edit log: List<Entry>,
 ) {
-  // A report ends a recovery only if the board is up, and never ends its wait for a person.
-  claim if old @recovery is not none and @recovery is none { @console.stage.may_be_idle }
+  // The board is up if it was before and the watch is unbroken, or else from a report in which it
+  // prints its prompt or answers a keystroke.
+  spec is_still_up =
+    (old self).up_since() is not none and text is not none and not is_silent(old self, now)
+  spec prints = text is some(printed) and not printed.is_empty()
+  spec was_prodded = (old self).on_trial() == :prod
+  claim @up_since() is none
+    or (is_still_up and @up_since() == (old self).up_since())
+    or (prints and (@console.stage is :ready or was_prodded) and @up_since() == now)
+  claim @up_since() is none or @console.stage.may_be_idle or @needs_person()
+
+  // A report ends a recovery only if the board has stayed up, or has answered its one keystroke.
+  spec has_stayed_up = is_still_up and has_had_time_to_settle(old self, now)
+  spec is_false_alarm = was_prodded and (old self).attempts() == 1 and (is_still_up or prints)
+  claim if old @recovery is not none and @recovery is none {
+    @console.stage.may_be_idle and (has_stayed_up or is_false_alarm)
+  }
+
+  // Staying up does end it, unless the next move is an agent's or a person's.
+  claim if has_stayed_up and (old self).console.is_watched(now) and @console.stage.may_be_idle {
+    @recovery is none or @instruction() is not none or @needs_person()
+  }
+
+  // No report ends its wait for a person.
   claim if (old self).needs_person() { @needs_person() }
 
   if text is none or not @console.is_watched(now) { @lose_track() }
@@ -157,6 +187,11 @@ pub fn Board.escalate(edit self, power: Power, new_id: Str, now: Moment, edit lo
   }
 
   @recovery = recovery
+}
+
+spec fn has_had_time_to_settle(board: Board, now: Moment) -> Bool {
+  board.up_since() is some(since)
+    and (now - since >= 10m or now - since >= Duration.from_seconds(board.setup.idle_seconds))
 }
 
 spec fn is_silent(board: Board, now: Moment) -> Bool {

@@ -194,3 +194,26 @@ test "an instruction isn't sent once the board has come up, even after a silence
   rig.report("")
   expect rig.board.instruction() is not none and rig.board.instruction_to_send(rig.now) is none
 }
+
+type PatchyStep = confirms | is_unable | lets_it_lapse | misses_a_crash(Break)
+
+test "whatever its agent does, a board that never stays up gets no more than its attempts" (
+  steps: List<PatchyStep>,
+) {
+  var rig = Rig("Kernel panic", max_attempts: 3)
+  for step in steps.first_items(40) {
+    _ = rig.next_remedy()
+    id: Text = rig.board.instruction()?.id else ""
+    match step {
+      :confirms => rig.report("", Result { id, done: true })
+      :is_unable => rig.report("", Result { id, done: false })
+      :lets_it_lapse => rig.board.lapse(edit rig.log)
+      :misses_a_crash(how) => {
+        rig.report("login:", Result { id, done: true })
+        rig.break_watch(how)
+      }
+    }
+
+    expect rig.log.count(entry => entry.event is :instructed(_)) <= 3
+  }
+}

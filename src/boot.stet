@@ -50,6 +50,9 @@ pub const built_in: List<Message> = [
 // The stage of the message that ends last in `new_text`, or none if no message ends there. A
 // message may have begun in `earlier`. Of two that end together, the later in `messages` wins.
 pub fn locate(messages: [Message], earlier: Str, new_text: Str) -> Stage? {
+  // Old text is never found again.
+  claim if new_text.is_empty() { result is none }
+
   overlap = earlier.last_bytes(longest_message)
   text = overlap + new_text
   var stage: Stage? = none, least_end = overlap.size + 1

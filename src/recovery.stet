@@ -13,7 +13,7 @@ pub type Phase = watching | instructed(Instruction) | held(Neighbor) | needs_per
 
 // A remedy whose effect isn't known yet. It stops being fair when something else could explain
 // that effect, and then counts neither for the remedy nor against it.
-data Trial { remedy: Remedy, stage: Stage, is_fair: Bool = true }
+pub data Trial { remedy: Remedy, stage: Stage, is_fair: Bool = true }
 
 pub type Recovery {
   pub readonly id: Text,
@@ -22,7 +22,7 @@ pub type Recovery {
   pub readonly ruled_out: List<Remedy> = [],
   // Since when the board has been seen to be up, with no break in the watch.
   pub readonly up_since: Moment? = none,
-  trial: Trial? = none,
+  pub readonly trial: Trial? = none,
   // Whether the board has come up since its last instruction. A break in the watch doesn't undo
   // that.
   pub readonly has_come_up: Bool = false,
@@ -143,7 +143,13 @@ pub fn Recovery.follow(
 pub fn Recovery.outcome(self, now: Moment, settling_time: Duration) -> Outcome? {
   since = try @up_since
   if not @is_our_move() { return none }
-  if @attempts == 1 and @trial is some(trial) and trial.stage.may_be_idle { return :false_alarm }
+  if @attempts == 1
+      and @trial is some(trial)
+      and trial.remedy is :prod
+      and trial.stage.may_be_idle {
+    return :false_alarm
+  }
+
   if now - since >= settling_time { :recovered } else { none }
 }
 
