@@ -1,7 +1,9 @@
 // One test board, and the decisions about it. Its fields can only be changed here.
+part board_lemmas
+
 import json { Json }
 import server/store
-import ./boot { Message }
+import ./boot { Message, Stage }
 import ./console { SerialConsole }
 import ./events { Ending, Entry, Instruction, Neighbor }
 import ./ladder { Failures, Remedy }
@@ -55,8 +57,21 @@ pub type Board {
   // Attempts come back only when the recovery ends.
   claim every method { @attempts() >= (old self).attempts() or @recovery is none }
 
-  // Only a report can show that the board is up.
-  claim every method except [hear] { @up_since() is none or @up_since() == (old self).up_since() }
+  // Only a report can show that the board is up, that a remedy was carried out, or that time has
+  // passed.
+  claim every method except [hear] {
+    (@up_since() is none or @up_since() == (old self).up_since())
+      and (fairly_tried(self) is none or fairly_tried(self) == fairly_tried(old self))
+      and (@console.waited == 0s or @console.waited == old @console.waited)
+  }
+
+  // A trial that's been spoiled stays spoiled.
+  claim every method except [escalate] { has_fair_trial(old self) or not has_fair_trial(self) }
+
+  // Nothing but a report or an ignored keystroke gives it a stage.
+  claim every method except [hear, escalate] {
+    @console.stage is :unknown or @console.stage == old @console.stage
+  }
 
 pub Board is store.Row
 
@@ -108,10 +123,28 @@ pub fn Board.hear(
   now: Moment,
   edit log: List<Entry>,
 ) {
+  // A known message sets the stage. Otherwise a break in the watch makes it unknown.
+  spec is_unbroken = text is not none and is_listened_to(old self, now)
+  claim @console.stage
+    == (found_in(old self, messages, text)
+      else if is_unbroken { old @console.stage } else { :unknown })
+
+  // A remedy is only judged if its agent says that it was carried out, and goes on watching.
+  claim if has_fair_trial(self) { is_unbroken }
+  claim fairly_tried(self) is none
+    or fairly_tried(self) == fairly_tried(old self)
+    or (sent is some(answer) and answer.done and answer.id == (old self).instruction()?.id)
+
+  // A report rules a remedy out only by saying that it couldn't be done.
+  claim every remedy: Remedy {
+    if is_ruled_out(self, remedy) and not is_ruled_out(old self, remedy) {
+      sent?.done == false and (old self).instruction()?.remedy == remedy
+    }
+  }
+
   // The board is up if it was before and the watch is unbroken, or else from a report in which it
   // prints its prompt or answers a keystroke.
-  spec is_still_up =
-    (old self).up_since() is not none and text is not none and not is_silent(old self, now)
+  spec is_still_up = is_unbroken and (old self).up_since() is not none
   spec prints = text is some(printed) and not printed.is_empty()
   spec was_prodded = (old self).on_trial() == :prod
   claim @up_since() is none
@@ -127,7 +160,7 @@ pub fn Board.hear(
   }
 
   // Staying up does end it, unless the next move is an agent's or a person's.
-  claim if has_stayed_up and (old self).console.is_watched(now) and @console.stage.may_be_idle {
+  claim if has_stayed_up and @console.stage.may_be_idle {
     @recovery is none or @instruction() is not none or @needs_person()
   }
 
@@ -153,6 +186,19 @@ pub fn Board.hear(
 
 // Whether the board has had its time, and it's for the service to do something.
 pub fn Board.is_overdue(self, now: Moment) -> Bool {
+  spec is_left_alone =
+    @is_protected() or @needs_person() or @instruction() is not none or @up_since() is not none
+  spec seconds = if @recovery is none and @console.stage is :ready | :unknown {
+    @setup.idle_seconds
+  } else {
+    @setup.boot_seconds
+  }
+
+  claim result
+    == (is_listened_to(self, now)
+      and not is_left_alone
+      and @console.waited >= Duration.from_seconds(seconds))
+
   if @is_protected() or not @console.is_watched(now) { return false }
   if @recovery is some(recovery) and (recovery.up_since is not none or not recovery.is_our_move()) {
     return false
@@ -168,6 +214,25 @@ pub fn Board.escalate(edit self, power: Power, new_id: Str, now: Moment, edit lo
   // A board that's overdue is never just left, unless its power is being cut already.
   claim if (old self).is_overdue(now) and power is :free {
     @instruction() is not none or @needs_person()
+  }
+
+  // A board that may only be idle is held to be hung just when it has ignored a keystroke.
+  claim @console.stage == old @console.stage
+    or (@console.stage is :unresponsive and fairly_tried(old self) == :prod)
+
+  // A remedy that had a fair trial is ruled out, and blamed at the stage that it was given for. No
+  // other is.
+  spec is_due = (old self).is_overdue(now) and power is not :being_cut
+  spec failed = if is_due { fairly_tried(old self) } else { none }
+  claim every remedy: Remedy {
+    is_ruled_out(self, remedy) == (is_ruled_out(old self, remedy) or failed == remedy)
+  }
+
+  claim every stage: Stage, remedy: Remedy {
+    spec count = (old @failures).count(stage, remedy)
+    spec is_blamed = failed == remedy and (old @recovery)?.trial?.stage == stage
+    @failures.count(stage, remedy)
+      == if is_blamed { min(count + 1, Int.max_value()) } else { count }
   }
 
   if not @is_overdue(now) or power is :being_cut { return }
@@ -194,44 +259,24 @@ spec fn has_had_time_to_settle(board: Board, now: Moment) -> Bool {
     and (now - since >= 10m or now - since >= Duration.from_seconds(board.setup.idle_seconds))
 }
 
-spec fn is_silent(board: Board, now: Moment) -> Bool {
-  not (board.console.heard_at is some(last) and now - last <= 2m)
+// Whether its agent's last report was in the last two minutes.
+spec fn is_listened_to(board: Board, now: Moment) -> Bool {
+  board.console.heard_at is some(last) and 0s <= now - last <= 2m
 }
 
-// Whatever an agent says after a silence, or if it can't read the port, the board isn't held to
-// have hung: no recovery begins, no attempt is used, no remedy is blamed and no person is called.
-pub proof fn silence_is_no_hang(
-  before: Board,
-  messages: [Message],
-  text: Text?,
-  sent: Result?,
-  power: Power,
-  id: Str,
-  now: Moment,
-) {
-  require is_silent(before, now) or text is none
-
-  spec after = checked_in(before, messages, text, sent, power, id, now)
-  claim if before.recovery is none { after.recovery is none }
-  claim after.recovery is none or after.attempts() == before.attempts()
-  claim identical(after.failures, before.failures)
-  claim after.needs_person() == before.needs_person()
-  claim after.console.waited == 0s and not after.awaits_verdict()
+spec fn found_in(board: Board, messages: [Message], text: Text?) -> Stage? {
+  boot.locate(messages, board.console.tail, try text)
 }
 
-fn checked_in(
-  before: Board,
-  messages: [Message],
-  text: Text?,
-  sent: Result?,
-  power: Power,
-  id: Str,
-  now: Moment,
-) -> Board {
-  var board = copy before, log = List<Entry>()
-  board.hear(messages, text, sent, now, edit log)
-  board.escalate(power, id, now, edit log)
-  board
+spec fn is_ruled_out(board: Board, remedy: Remedy) -> Bool {
+  board.recovery is some(recovery) and recovery.ruled_out.has(remedy)
+}
+
+spec fn has_fair_trial(board: Board) -> Bool { board.recovery?.trial?.is_fair == true }
+
+// The remedy that's been carried out, if nothing else could explain what the board does next.
+spec fn fairly_tried(board: Board) -> Remedy? {
+  if has_fair_trial(board) and board.instruction() is none { board.on_trial() } else { none }
 }
 
 // Gives up waiting for the agent's word on the instruction that's out.

@@ -217,3 +217,12 @@ test "whatever its agent does, a board that never stays up gets no more than its
     expect rig.log.count(entry => entry.event is :instructed(_)) <= 3
   }
 }
+
+test "a board that was held at a power cut, and came up in a silence, is prodded and not cut" {
+  var rig = Rig("Kernel panic")
+  rig.power = :needed_by(Neighbor { board: "bone" })
+  expect rig.obey_all() == [:reset]
+  rig.break_watch(each(Break.all))
+  rig.power = :free
+  expect rig.next_remedy() == :prod
+}

@@ -1,0 +1,64 @@
+// What follows for one board when it takes a report and then its next step, as in a check-in.
+part of board
+
+// Whatever an agent says after a silence, or if it can't read the port, the board isn't held to
+// have hung: no recovery begins, no attempt is used, no remedy is blamed and no person is called.
+pub proof fn silence_is_no_hang(
+  before: Board,
+  messages: [Message],
+  text: Text?,
+  sent: Result?,
+  power: Power,
+  id: Str,
+  now: Moment,
+) {
+  require not is_listened_to(before, now) or text is none
+
+  spec after = checked_in(before, messages, text, sent, power, id, now)
+  claim if before.recovery is none { after.recovery is none }
+  claim after.recovery is none or after.attempts() == before.attempts()
+  claim identical(after.failures, before.failures)
+  claim after.needs_person() == before.needs_person()
+  claim after.console.waited == 0s and not after.awaits_verdict()
+
+  // Where the board was before is forgotten, and so is the remedy that was on trial.
+  claim after.console.stage == (found_in(before, messages, text) else :unknown)
+  claim not has_fair_trial(after)
+}
+
+// A board that may only be idle, as after a silence, gets nothing worse than a keystroke until it
+// prints a message that shows otherwise, or ignores one that was sent and watched.
+pub proof fn idle_board_is_only_prodded(
+  before: Board,
+  messages: [Message],
+  text: Text?,
+  sent: Result?,
+  power: Power,
+  id: Str,
+  now: Moment,
+) {
+  require before.console.stage is :unknown | :ready
+  require found_in(before, messages, text) is none | some(:unknown | :ready)
+  require fairly_tried(before) != :prod
+
+  spec after = checked_in(before, messages, text, sent, power, id, now)
+  claim after.console.stage is :unknown | :ready
+  claim if after.instruction() is some(instruction) {
+    instruction.remedy is :prod or before.instruction() == instruction
+  }
+}
+
+fn checked_in(
+  before: Board,
+  messages: [Message],
+  text: Text?,
+  sent: Result?,
+  power: Power,
+  id: Str,
+  now: Moment,
+) -> Board {
+  var board = copy before, log = List<Entry>()
+  board.hear(messages, text, sent, now, edit log)
+  board.escalate(power, id, now, edit log)
+  board
+}
