@@ -1,6 +1,6 @@
 // Moves a board's recovery along, minding the other boards that share its power.
 import server/saved_state { Tx }
-import ./board { Board, Power, Result }
+import ./board { Board, Power, Result, is_only_disturbed }
 import ./boot { Message }
 import ./events { Entry, Neighbor }
 import ./state { State }
@@ -18,8 +18,28 @@ fn load(state: State, name: Str) -> Board {
   state.boards.get(name) else panic("the caller has found the board")
 }
 
+// What a check-in's reports may do to a board, where `report` is the one about it.
+pub spec fn took_report(before: Board?, after: Board?, report: Report) -> Bool {
+  (some(was), some(board)) = (before, after) else return false
+  is_answered = report.result is some(answer) and answer.id == was.instruction()?.id
+  identical(board.setup, was.setup)
+    and board.instruction() == if is_answered { none } else { was.instruction() }
+}
+
+// What the steps that follow those reports may do to it.
+pub spec fn took_step(before: Board?, after: Board?, now: Moment) -> Bool {
+  if identical(after, before) { return true }
+  (some(was), some(board)) = (before, after) else return false
+  was.is_overdue(now) and identical(board.setup, was.setup)
+}
+
 pub fn hear(edit state: State, edit tx: Tx, messages: [Message], report: Report) {
   claim if (old state).is_safe() { state.is_safe() }
+  claim took_report((old state).boards.row(report.board), state.boards.row(report.board), report)
+  claim every other: Text {
+    other == report.board
+      or is_only_disturbed((old state).boards.row(other), state.boards.row(other))
+  }
 
   var board = load(state, report.board), log = List<Entry>()
   was_cutting = board.cutting()
@@ -33,6 +53,10 @@ pub fn hear(edit state: State, edit tx: Tx, messages: [Message], report: Report)
 
 pub fn escalate(edit state: State, edit tx: Tx, name: Str) {
   claim if (old state).is_safe() { state.is_safe() }
+  claim took_step((old state).boards.row(name), state.boards.row(name), tx.now)
+  claim every other: Text {
+    other == name or identical(state.boards.row(other), (old state).boards.row(other))
+  }
 
   var board = load(state, name), log = List<Entry>()
   if not board.is_overdue(tx.now) { return }
@@ -44,6 +68,7 @@ pub fn lapse(edit state: State, edit tx: Tx, name: Str) {
   claim if (old state).is_safe() { state.is_safe() }
 
   var board = load(state, name), log = List<Entry>()
+  if not (board.recovery?.lapses_at() is some(due) and due <= tx.now) { return }
   was_cutting = board.cutting()
   board.lapse(edit log)
   save(edit state, edit tx, name, board, log)
@@ -73,9 +98,15 @@ fn power_of(state: State, name: Str, board: Board, now: Moment) -> Power {
 // The other boards on the supply are booting too, and get the time to do so.
 fn share_cut(edit state: State, edit tx: Tx, supply: Str, cut_for: Str) {
   claim if (old state).is_safe() { state.is_safe() }
+  claim every name: Text {
+    is_only_disturbed((old state).boards.row(name), state.boards.row(name))
+  }
 
   for name in state.boards.all_with_key(it => it.fed_by, supply).keys() {
     invariant if (old state).is_safe() { state.is_safe() }
+    invariant every other: Text {
+      is_only_disturbed((old state).boards.row(other), state.boards.row(other))
+    }
 
     if name == cut_for { continue }
     var board = load(state, name), log = List<Entry>()

@@ -123,6 +123,10 @@ pub fn Board.hear(
   now: Moment,
   edit log: List<Entry>,
 ) {
+  // An instruction stays until a report answers it.
+  spec is_answered = sent is some(answer) and answer.id == (old self).instruction()?.id
+  claim @instruction() == if is_answered { none } else { (old self).instruction() }
+
   // A known message sets the stage. Otherwise a break in the watch makes it unknown.
   spec is_unbroken = text is not none and is_listened_to(old self, now)
   claim @console.stage
@@ -133,7 +137,7 @@ pub fn Board.hear(
   claim if has_fair_trial(self) { is_unbroken }
   claim fairly_tried(self) is none
     or fairly_tried(self) == fairly_tried(old self)
-    or (sent is some(answer) and answer.done and answer.id == (old self).instruction()?.id)
+    or (is_answered and sent?.done == true)
 
   // A report rules a remedy out only by saying that it couldn't be done.
   claim every remedy: Remedy {
@@ -277,6 +281,17 @@ spec fn has_fair_trial(board: Board) -> Bool { board.recovery?.trial?.is_fair ==
 // The remedy that's been carried out, if nothing else could explain what the board does next.
 spec fn fairly_tried(board: Board) -> Remedy? {
   if has_fair_trial(board) and board.instruction() is none { board.on_trial() } else { none }
+}
+
+// Whether `after` is `before`, or differs only in having been given its time again.
+pub spec fn is_only_disturbed(before: Board?, after: Board?) -> Bool {
+  identical(after, before) or (before is some(board) and identical(after, some(disturbed(board))))
+}
+
+fn disturbed(before: Board) -> Board {
+  var board = copy before
+  board.disturb()
+  board
 }
 
 // Gives up waiting for the agent's word on the instruction that's out.

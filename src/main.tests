@@ -302,6 +302,28 @@ test "an instruction is repeated until it expires, and a repeated key doesn't br
   })
 }
 
+test "a cut that's never answered holds off a protection until two minutes after it expires" {
+  with_bench(() => {
+    crash_beyond_reset("pi")
+    expect remedy_in(prints("pi", "")) == "cut_power"
+
+    // None of these shows that the agent won't still cut the power.
+    _ = prints("pi", "login:")
+    _ = send_report("pi", `{"board":"pi"}`)
+    _ = send_report("pi", `{"board":"pi","result":{"id":"other","done":true}}`)
+    expect put_board("pi", "strip", max_attempts: 1).status() == 200
+    expect refusal(put_board("pi", "strip", "right")) == "409 remedy_under_way"
+    expect refusal(ann().post("/boards/pi/resume", "\{}")) == "409 remedy_under_way"
+    kill()
+    start([])
+
+    wait(235s)
+    expect protect("bone").status() == 409
+    wait(10s)
+    expect protect("bone").status() == 201
+  })
+}
+
 test "one cut serves two hung boards on a strip" {
   with_bench(() => {
     for board in ["pi", "bone"] { _ = prints(board, "Kernel panic") }

@@ -3,6 +3,7 @@ import server/saved_state { Tx }
 import server/store
 import ./access
 import ./board { Board }
+import ./board_rules
 import ./boot { Message }
 import ./history { History }
 
@@ -143,6 +144,15 @@ pub State is saved_state.Stored {
     if not tx.skips_proof {
       proved require if before.is_safe() { after.is_safe() }
     }
+
+    // `is_safe` only knows of the cuts that are stored.
+    instructions_stay = boards.all_changes(before.boards, (_, old_board, new_board) => {
+      board_rules.keeps_instruction(old_board else return true, new_board, tx.user_id, tx.now)
+    })
+
+    kept_instructions_stay =
+      tx.keeps_rule("an instruction stays until its agent answers or it lapses", instructions_stay)
+    proved require kept_instructions_stay
 
     waits_for_person = access.is_by_engineer(tx)
       or boards.all_changes(before.boards, (_, old_board, new_board) => {

@@ -17,7 +17,13 @@ fn bench() -> State {
 
 // The name of the rule that the edit breaks, or "" if it's allowed.
 fn broken_by(before: State, make_edit: fn(edit State)) -> Text {
-  var after = copy before, tx = saved_state.fake_tx("left", Moment.epoch())
+  broken_as("left", Moment.epoch(), before, make_edit)
+}
+
+// "ann" is an engineer, "left" and "right" are agents, and a job is "".
+fn broken_as(who: Str, now: Moment, before: State, make_edit: fn(edit State)) -> Text {
+  role = if who == "ann" { access.engineer_role } else { 0 }
+  var after = copy before, tx = saved_state.fake_tx(who, now, role)
   make_edit(edit after)
   saved_state.run_rules(before, after, edit tx)
   if tx.broken_rule is some(rule) { "{rule.text()}" } else { "" }
@@ -77,6 +83,27 @@ test "power isn't cut to a protected board" {
 
   cutting_hub = bench_with(cutting_on(["hub", "strip"]))
   expect broken_by(cutting_hub, s => s.boards.put("b", protected_on(["strip"]))) == ""
+}
+
+test "an instruction stays until its agent answers or it lapses" {
+  rule = "an instruction stays until its agent answers or it lapses"
+  cutting = cutting_on(["strip"])
+  expires_at = cutting.instruction()?.expires_at else panic("a cut is out")
+  var lapsed = copy cutting, log = List<Entry>()
+  lapsed.lapse(edit log)
+  before = bench_with(cutting)
+
+  who = each("ann", "right", "")
+  expect broken_as(who, expires_at + 119s, before, s => s.boards.put("a", lapsed)) == rule
+  expect broken_as(who, expires_at + 120s, before, s => s.boards.put("a", lapsed)) == ""
+  expect broken_as("left", expires_at, before, s => s.boards.put("a", lapsed)) == ""
+  expect broken_as(who, expires_at, before, s => s.boards.remove("a")) == rule
+
+  var moved = copy cutting
+  moved.set_up(
+    each(Setup { ..cutting.setup, agent: "right" }, Setup { ..cutting.setup, feeds: [] })
+  )
+  expect broken_as(who, expires_at, before, s => s.boards.put("a", moved)) == rule
 }
 
 test "every instruction is in the history" {

@@ -1,0 +1,145 @@
+// What a check-in saves, and what its agent is told.
+import format
+import json { Json }
+import server/saved_state { Tx }
+import ./bench { Report, took_report, took_step }
+import ./board { Board, is_only_disturbed }
+import ./boot { Message }
+import ./events { Instruction }
+import ./state { State }
+
+pub type Reports = List<Report>
+  where it.size <= 500 and Set.of(it.map(report => report.board)).size == it.size,
+    "must be at most 500, and name each board once"
+
+pub data BoardInstruction { board: Text, instruction: format.Flat<Instruction> }
+
+// `unknown_boards` are those that aren't this agent's. They don't spoil the rest of the check-in.
+pub data CheckedIn is Json {
+  instructions: List<BoardInstruction> = [],
+  unknown_boards: List<Text> = [],
+}
+
+pub fn take_reports(
+  edit state: State,
+  edit tx: Tx,
+  messages: [Message],
+  reports: Reports,
+) -> CheckedIn {
+  claim if (old state).is_safe() { state.is_safe() }
+
+  // Each of the agent's boards takes its own report, and then its next step.
+  claim every report in reports {
+    if has_agent(old state, report.board, tx.user_id) {
+      any between: Board? {
+        took_report((old state).boards.row(report.board), between, report)
+          and took_step(between, state.boards.row(report.board), tx.now)
+      }
+    }
+  }
+
+  // Any other board is left as it was, apart from sharing a power cut.
+  claim every name: Text {
+    (has_agent(old state, name, tx.user_id) and reports.any(report => report.board == name))
+      or is_only_disturbed((old state).boards.row(name), state.boards.row(name))
+  }
+
+  // The agent is sent the instructions that are saved for those boards and still of use, and no
+  // others.
+  claim every sent in result.instructions {
+    has_agent(state, sent.board, tx.user_id) and is_current(state, sent, tx.now)
+  }
+
+  claim every report in reports {
+    if has_agent(old state, report.board, tx.user_id) {
+      is_told(state, report.board, result.instructions, tx.now)
+    }
+  }
+
+  var heard = List<Text>(), unknown_boards = List<Text>()
+  for at, report in reports {
+    invariant if (old state).is_safe() { state.is_safe() }
+    invariant every name: Text {
+      heard.has(name)
+        == (has_agent(old state, name, tx.user_id) and any i in 0..at { reports[i].board == name })
+    }
+
+    invariant every name: Text {
+      heard.has(name) or is_only_disturbed((old state).boards.row(name), state.boards.row(name))
+    }
+
+    invariant every i in 0..at {
+      spec name = reports[i].board
+      if heard.has(name) {
+        took_report((old state).boards.row(name), state.boards.row(name), reports[i])
+      }
+    }
+
+    if state.boards.get(report.board)?.setup.agent == tx.user_id {
+      bench.hear(edit state, edit tx, messages, report)
+      heard.push(report.board)
+    } else {
+      unknown_boards.push(report.board)
+    }
+  }
+
+  CheckedIn { instructions: take_steps(edit state, edit tx, heard), unknown_boards }
+}
+
+fn take_steps(edit state: State, edit tx: Tx, names: [Text]) -> List<BoardInstruction> {
+  claim if (old state).is_safe() { state.is_safe() }
+  claim every name: Text {
+    took_step((old state).boards.row(name), state.boards.row(name), tx.now)
+  }
+
+  claim every name: Text {
+    names.has(name) or identical(state.boards.row(name), (old state).boards.row(name))
+  }
+
+  claim every sent in result { names.has(sent.board) and is_current(state, sent, tx.now) }
+  claim every name in names { is_told(state, name, result, tx.now) }
+
+  var instructions = List<BoardInstruction>()
+  for at, name in names {
+    invariant if (old state).is_safe() { state.is_safe() }
+    invariant every other: Text {
+      took_step((old state).boards.row(other), state.boards.row(other), tx.now)
+    }
+
+    invariant every other: Text {
+      names.has(other) or identical(state.boards.row(other), (old state).boards.row(other))
+    }
+
+    invariant every sent in instructions {
+      names.has(sent.board) and is_current(state, sent, tx.now)
+    }
+
+    invariant every i in 0..at { is_told(state, names[i], instructions, tx.now) }
+
+    bench.escalate(edit state, edit tx, name)
+    if state.boards.get(name)?.instruction_to_send(tx.now) is some(instruction) {
+      instructions.push(BoardInstruction { board: name, instruction: format.Flat(instruction) })
+    }
+  }
+
+  instructions
+}
+
+spec fn has_agent(state: State, name: Str, agent: Str) -> Bool {
+  state.boards.row(name)?.setup.agent == agent
+}
+
+// The board's saved instruction, unless that has expired or the board has come up since.
+spec fn current_instruction(state: State, name: Str, now: Moment) -> Instruction? {
+  recovery = try state.boards.row(name)?.recovery
+  instruction = try recovery.instruction()
+  if now < instruction.expires_at and not recovery.has_come_up { instruction } else { none }
+}
+
+spec fn is_current(state: State, sent: BoardInstruction, now: Moment) -> Bool {
+  current_instruction(state, sent.board, now) == sent.instruction.value
+}
+
+spec fn is_told(state: State, name: Str, instructions: [BoardInstruction], now: Moment) -> Bool {
+  current_instruction(state, name, now) is none or any sent in instructions { sent.board == name }
+}
