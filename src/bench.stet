@@ -2,6 +2,7 @@
 import server/saved_state { Tx }
 import ./board { Board, Power, Result, is_only_disturbed }
 import ./boot { Message }
+import ./check_in_spec { took_report, took_step }
 import ./events { Entry, Neighbor }
 import ./state { State }
 
@@ -18,24 +19,15 @@ fn load(state: State, name: Str) -> Board {
   state.boards.get(name) else panic("the caller has found the board")
 }
 
-// What a check-in's reports may do to a board, where `report` is the one about it.
-pub spec fn took_report(before: Board?, after: Board?, report: Report) -> Bool {
-  (some(was), some(board)) = (before, after) else return false
-  is_answered = report.result is some(answer) and answer.id == was.instruction()?.id
-  identical(board.setup, was.setup)
-    and board.instruction() == if is_answered { none } else { was.instruction() }
-}
-
-// What the steps that follow those reports may do to it.
-pub spec fn took_step(before: Board?, after: Board?, now: Moment) -> Bool {
-  if identical(after, before) { return true }
-  (some(was), some(board)) = (before, after) else return false
-  was.is_overdue(now) and identical(board.setup, was.setup)
-}
-
 pub fn hear(edit state: State, edit tx: Tx, messages: [Message], report: Report) {
   claim if (old state).is_safe() { state.is_safe() }
-  claim took_report((old state).boards.row(report.board), state.boards.row(report.board), report)
+  claim took_report(
+    (old state).boards.row(report.board),
+    state.boards.row(report.board),
+    messages,
+    report,
+    tx.now,
+  )
   claim every other: Text {
     other == report.board
       or is_only_disturbed((old state).boards.row(other), state.boards.row(other))

@@ -264,11 +264,11 @@ spec fn has_had_time_to_settle(board: Board, now: Moment) -> Bool {
 }
 
 // Whether its agent's last report was in the last two minutes.
-spec fn is_listened_to(board: Board, now: Moment) -> Bool {
+pub spec fn is_listened_to(board: Board, now: Moment) -> Bool {
   board.console.heard_at is some(last) and 0s <= now - last <= 2m
 }
 
-spec fn found_in(board: Board, messages: [Message], text: Text?) -> Stage? {
+pub spec fn found_in(board: Board, messages: [Message], text: Text?) -> Stage? {
   boot.locate(messages, board.console.tail, try text)
 }
 
@@ -276,10 +276,10 @@ spec fn is_ruled_out(board: Board, remedy: Remedy) -> Bool {
   board.recovery is some(recovery) and recovery.ruled_out.has(remedy)
 }
 
-spec fn has_fair_trial(board: Board) -> Bool { board.recovery?.trial?.is_fair == true }
+pub spec fn has_fair_trial(board: Board) -> Bool { board.recovery?.trial?.is_fair == true }
 
 // The remedy that's been carried out, if nothing else could explain what the board does next.
-spec fn fairly_tried(board: Board) -> Remedy? {
+pub spec fn fairly_tried(board: Board) -> Remedy? {
   if has_fair_trial(board) and board.instruction() is none { board.on_trial() } else { none }
 }
 

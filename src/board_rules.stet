@@ -1,6 +1,7 @@
 // What one change to the store may do to one board, for `State.rules`. These use none of the
 // decisions or constants that they judge, so that a slip in one of those can't excuse itself.
 import ./board { Board }
+import ./events { Instruction }
 
 // An agent may be acting on an instruction until it answers, or until the instruction has expired
 // by a clock that's two minutes slow. `after` is none if the board was removed.
@@ -11,4 +12,42 @@ pub fn keeps_instruction(before: Board, after: Board?, by: Str, now: Moment) -> 
     and board.setup.agent == before.setup.agent
     and board.setup.feeds == before.setup.feeds
   is_kept or by == before.setup.agent or now - instruction.expires_at >= 2m
+}
+
+// Only its agent's reports keep a board watched, and its clock runs only from one to the next.
+pub fn counts_only_watched_time(before: Board, after: Board, by: Str, now: Moment) -> Bool {
+  (earlier, console) = (max(before.console.waited, 0s), after.console)
+  if watched_since_last(before, after, by, now) is some(gap) {
+    return console.waited <= earlier + gap
+  }
+
+  if console.heard_at == before.console.heard_at { return console.waited <= earlier }
+  console.waited == 0s and (console.heard_at is none or is_reported(before, after, by, now))
+}
+
+// Nothing is held against a board until it's been watched for all of its time, up to this report.
+pub fn blames_only_watched(before: Board, after: Board, by: Str, now: Moment) -> Bool {
+  is_blamed = (after.recovery is some(recovery) and before.recovery?.id != recovery.id)
+    or new_instruction(before, after) is not none
+    or (after.needs_person() and not before.needs_person())
+    or after.failures.counts.any((key, count) => before.failures.counts.get(key) != count)
+
+  least = Duration.from_seconds(min(before.setup.boot_seconds, before.setup.idle_seconds))
+  not is_blamed
+    or (watched_since_last(before, after, by, now) is not none and after.console.waited >= least)
+}
+
+// Whether this change has a report from the board's own agent, who could read its port.
+fn is_reported(before: Board, after: Board, by: Str, now: Moment) -> Bool {
+  by == before.setup.agent and after.console.heard_at == now
+}
+
+// The time since the last such report, or none unless this change has the next within two minutes.
+fn watched_since_last(before: Board, after: Board, by: Str, now: Moment) -> Duration? {
+  gap = now - (try before.console.heard_at)
+  if is_reported(before, after, by, now) and 0s <= gap <= 2m { gap } else { none }
+}
+
+fn new_instruction(before: Board, after: Board) -> Instruction? {
+  if after.instruction() == before.instruction() { none } else { after.instruction() }
 }

@@ -2,9 +2,10 @@
 import format
 import json { Json }
 import server/saved_state { Tx }
-import ./bench { Report, took_report, took_step }
+import ./bench { Report }
 import ./board { Board, is_only_disturbed }
 import ./boot { Message }
+import ./check_in_spec { took_report, took_step }
 import ./events { Instruction }
 import ./state { State }
 
@@ -32,7 +33,7 @@ pub fn take_reports(
   claim every report in reports {
     if has_agent(old state, report.board, tx.user_id) {
       any between: Board? {
-        took_report((old state).boards.row(report.board), between, report)
+        took_report((old state).boards.row(report.board), between, messages, report, tx.now)
           and took_step(between, state.boards.row(report.board), tx.now)
       }
     }
@@ -71,7 +72,13 @@ pub fn take_reports(
     invariant every i in 0..at {
       spec name = reports[i].board
       if heard.has(name) {
-        took_report((old state).boards.row(name), state.boards.row(name), reports[i])
+        took_report(
+          (old state).boards.row(name),
+          state.boards.row(name),
+          messages,
+          reports[i],
+          tx.now,
+        )
       }
     }
 

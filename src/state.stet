@@ -103,6 +103,15 @@ pub spec fn State.is_safe(self) -> Bool {
 
 pub proof fn new_state_is_safe() { claim State {}.is_safe() }
 
+// Whether `rule` is true of each board that was edited or added, as it was and as it is. One that
+// was added is compared with a board that has only been set up.
+inline fn all_edits(before: State, after: State, rule: fn(Board, Board) -> Bool) -> Bool {
+  after.boards.all_changes(before.boards, (_, old_board, new_board) => {
+    board = new_board else return true
+    if old_board is some(was) { rule(was, board) } else { rule(Board(board.setup), board) }
+  })
+}
+
 pub State is saved_state.Stored {
   fn rules(before: State, after: State, edit tx: Tx) {
     // A new table won't compile until it's listed here. Give it a rule, or write `name: _`.
@@ -173,5 +182,20 @@ pub State is saved_state.Stored {
       "history isn't rewritten",
       history.events.all_old_rows(before.history.events, _ => false),
     )
+
+    clocks_are_fair = all_edits(before, after, (was, board) => {
+      board_rules.counts_only_watched_time(was, board, tx.user_id, tx.now)
+    })
+
+    kept_clocks_are_fair =
+      tx.keeps_rule("a board's clock runs only while it's watched", clocks_are_fair)
+    proved require kept_clocks_are_fair
+
+    blame_is_fair = all_edits(before, after, (was, board) => {
+      board_rules.blames_only_watched(was, board, tx.user_id, tx.now)
+    })
+
+    kept_blame_is_fair = tx.keeps_rule("a silent agent isn't taken for a hung board", blame_is_fair)
+    proved require kept_blame_is_fair
   }
 }

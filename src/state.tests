@@ -1,7 +1,7 @@
 // These tests break each rule in `State.rules` on purpose. The routes never do, so nothing else
 // would notice if a rule were weakened or removed.
-import ./board { Protection, Result, Setup }
-import ./events { Entry }
+import ./board { AttemptLimit, Power, Protection, Result, Setup }
+import ./events { Entry, Neighbor }
 
 fn board_on(feeds: [Text]) -> Board {
   Board(Setup { agent: "left", feeds, max_attempts: 3, boot_seconds: 60, idle_seconds: 60 })
@@ -128,4 +128,95 @@ test "only an engineer ends a board's wait for a person" {
 
   expect broken_by(bench_with(board), s => s.boards.put("a", board_on([])))
     == "only an engineer ends a board's wait for a person"
+}
+
+// The board "a", with its history, and the time of its last report.
+type Run { state: State, now: Moment = Moment.epoch() }
+
+fn Run.new(first_text: Str, max_attempts: AttemptLimit = 3) -> Run {
+  var run = Run { state: bench_with(Board(Setup { ..board_on(["strip"]).setup, max_attempts })) }
+  run.hear(first_text)
+  run
+}
+
+fn Run.board(self) -> Board { @state.boards.get("a") else panic("a run has its board") }
+
+fn Run.change(edit self, change: fn(edit Board, edit List<Entry>)) {
+  var board = @board(), log = List<Entry>()
+  change(edit board, edit log)
+  @state.boards.put("a", board)
+  for entry in log {
+    @state.history.add(@state.history.events.size().zero_pad(4), "a", entry, @now)
+  }
+}
+
+// A minute later, its agent reports, and confirms any instruction.
+fn Run.hear(edit self, text: Str = "") {
+  now = @now + 1m
+  @now = now
+  done = @board().instruction().map(instruction => Result { id: instruction.id, done: true })
+  @change((board, log) => board.hear(boot.built_in, text, done, now, edit log))
+}
+
+fn Run.escalate(edit self, power: Power = :free) {
+  now = @now
+  @change((board, log) => board.escalate(power, "r{now.seconds()}", now, edit log))
+}
+
+// The name of the rule that's broken if `who` takes these steps in one change, or "".
+fn Run.broken_by(self, who: Str, steps: fn(edit Run)) -> Text {
+  var after = copy self
+  steps(edit after)
+  broken_as(who, after.now, @state, state => { state = copy after.state })
+}
+
+test "a board's clock runs only while it's watched" {
+  rule = "a board's clock runs only while it's watched"
+  run = Run("Booting Linux")
+  expect run.broken_by("left", r => r.hear()) == ""
+  expect run.broken_by(each("right", "ann", ""), r => r.hear()) == rule
+
+  // The clock runs through three minutes in which no report was saved.
+  expect run.broken_by("left", r => for _ in 0..3 { r.hear() }) == rule
+  expect run.broken_by("left", r => {
+    r.now += 2m
+    r.hear()
+  }) == ""
+
+  expect run.broken_by("right", r => {
+    r.now += 2m
+    r.hear()
+  }) == rule
+}
+
+test "a silent agent isn't taken for a hung board" {
+  rule = "a silent agent isn't taken for a hung board"
+  power = each(Power.free, :needed_by(Neighbor { board: "b" }))
+  var run = Run("Kernel panic", max_attempts: each(1, 2))
+
+  // It's reset, and then held or cut or left to a person, but never without its agent's report.
+  for _ in 0..2 {
+    expect run.broken_by("left", r => {
+      r.hear()
+      r.escalate(power)
+    }) == ""
+
+    run.hear()
+    expect run.broken_by(each("right", "ann", ""), r => r.escalate(power)) == rule
+    run.escalate(power)
+    run.hear()
+  }
+}
+
+test "a board isn't held to have hung before it's had its time" {
+  var run = Run("Kernel panic")
+  setup = run.board().setup
+  run.change((board, _) => board.set_up(Setup { ..setup, boot_seconds: 61, idle_seconds: 61 }))
+  broken = run.broken_by("left", r => {
+    r.change((board, _) => board.set_up(setup))
+    r.hear()
+    r.escalate()
+  })
+
+  expect broken == "a silent agent isn't taken for a hung board"
 }

@@ -1,0 +1,58 @@
+// What a check-in does to each board, as the proofs describe it. It has two halves: every board
+// takes its report, and then every board takes its next step.
+import ./bench { Report }
+import ./board { Board, fairly_tried, found_in, has_fair_trial, is_listened_to }
+import ./boot { Message, Stage }
+
+// The first half. It also allows for a neighbor's power cut, just before the report or after it.
+pub spec fn took_report(
+  before: Board?,
+  after: Board?,
+  messages: [Message],
+  report: Report,
+  now: Moment,
+) -> Bool {
+  (some(was), some(board)) = (before, after) else return false
+  is_answered = report.result is some(answer) and answer.id == was.instruction()?.id
+  identical(board.setup, was.setup)
+    and board.instruction() == (if is_answered { none } else { was.instruction() })
+    and follows_console(was, board, messages, report, now)
+    and blames_nothing(was, board)
+}
+
+// A break in the watch forgets the stage, the time waited and the remedy that was on trial.
+spec fn follows_console(
+  was: Board,
+  board: Board,
+  messages: [Message],
+  report: Report,
+  now: Moment,
+) -> Bool {
+  found = found_in(was, messages, report.text)
+  console = board.console
+  if console.heard_at != (if report.text is none { none } else { some(now) }) { return false }
+  if report.text is not none and is_listened_to(was, now) and was.console.heard_at is some(last) {
+    console.stage == (found else was.console.stage)
+      and (console.waited == 0s
+        or console.waited == was.console.waited + (now - last)
+        or console.waited == now - last)
+  } else {
+    console.stage == (found else :unknown) and console.waited == 0s and not has_fair_trial(board)
+  }
+}
+
+spec fn blames_nothing(was: Board, board: Board) -> Bool {
+  (board.recovery is none or board.recovery?.id == was.recovery?.id)
+    and board.needs_person() == was.needs_person()
+    and every key, count in board.failures.counts { was.failures.counts.get(key) == count }
+}
+
+// The second half.
+pub spec fn took_step(before: Board?, after: Board?, now: Moment) -> Bool {
+  if identical(after, before) { return true }
+  (some(was), some(board)) = (before, after) else return false
+  was.is_overdue(now)
+    and identical(board.setup, was.setup)
+    and board.console.heard_at == was.console.heard_at
+    and board.console.waited == was.console.waited
+}
