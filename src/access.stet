@@ -32,6 +32,11 @@ pub fn sign_in(tokens: Tokens, request: http.SignInRequest) -> auth.SignIn<Text>
 
 pub fn is_by_engineer(tx: Tx) -> Bool { tx.role == engineer_role }
 
+// For a change that a rule allows only to an engineer. Its proof can't see the route's `Staff`.
+pub fn require_engineer(tx: Tx) {
+  if not is_by_engineer(tx) { fail error.forbidden() }
+}
+
 // A console agent. An engineer isn't one, though their role is higher.
 pub check Agent { pub readonly caller: http.SignedIn<Text> }
 

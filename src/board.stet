@@ -258,7 +258,7 @@ pub fn Board.escalate(edit self, power: Power, new_id: Str, now: Moment, edit lo
   @recovery = recovery
 }
 
-spec fn has_had_time_to_settle(board: Board, now: Moment) -> Bool {
+pub spec fn has_had_time_to_settle(board: Board, now: Moment) -> Bool {
   board.up_since() is some(since)
     and (now - since >= 10m or now - since >= Duration.from_seconds(board.setup.idle_seconds))
 }

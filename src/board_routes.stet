@@ -3,6 +3,7 @@ import error
 import json { Json }
 import server/http { Request, Response, Staff }
 import server/verbs { Verbs }
+import ./access
 import ./bench
 import ./board { AttemptLimit, Board, Seconds, Setup }
 import ./board_view { BoardView, Status, status, view }
@@ -84,6 +85,7 @@ fn set_up(engineer: Staff<Text>, request: Request, name: Name, new: NewSetup) ->
 
 fn remove(engineer: Staff<Text>, request: Request, name: Name) -> Response {
   database.write(request, engineer, (state, tx) => {
+    access.require_engineer(tx)
     var log = List<Entry>(), board = error.found(state.boards.get(name))
     if board.is_protected() {
       fail error.conflict("This board is protected.", code: "protected")
@@ -103,6 +105,7 @@ data Resumption is Json { note: Remark? = none }
 // Ends the board's recovery, which gives it its attempts back.
 fn resume(engineer: Staff<Text>, request: Request, name: Name, sent: Resumption) -> Response {
   database.write(request, engineer, (state, tx) => {
+    access.require_engineer(tx)
     var log = List<Entry>(), board = error.found(state.boards.get(name))
     if board.recovery is none {
       fail error.conflict("This board isn't in a recovery.", code: "no_recovery")

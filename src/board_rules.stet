@@ -37,6 +37,44 @@ pub fn blames_only_watched(before: Board, after: Board, by: Str, now: Moment) ->
     or (watched_since_last(before, after, by, now) is not none and after.console.waited >= least)
 }
 
+// A break in the watch ends the time for which a board has been up.
+pub fn counts_only_watched_uptime(before: Board, after: Board, by: Str, now: Moment) -> Bool {
+  since = after.up_since() else return true
+  is_unbroken = after.console.heard_at == before.console.heard_at
+    or watched_since_last(before, after, by, now) is not none
+  (is_unbroken and before.up_since() == since)
+    or (since == now and is_reported(before, after, by, now))
+}
+
+// Each new instruction uses an attempt, within the limit. They come back only from an engineer, or
+// when the board has recovered, and then the same check-in may begin another recovery.
+pub fn limits_attempts(
+  before: Board,
+  after: Board,
+  by: Str,
+  is_engineer: Bool,
+  now: Moment,
+) -> Bool {
+  used = if new_instruction(before, after) is none { 0 } else { 1 }
+  if used > 0 and (before.needs_person() or after.attempts() > before.setup.max_attempts) {
+    return false
+  }
+
+  after.attempts() == before.attempts() + used
+    or (after.attempts() == used and (is_engineer or has_recovered(before, after, by, now)))
+}
+
+// A rule can't see a report, so it takes any as the answer to a recovery's only keystroke.
+fn has_recovered(before: Board, after: Board, by: Str, now: Moment) -> Bool {
+  if before.attempts() == 1 and before.on_trial() == :prod {
+    return is_reported(before, after, by, now)
+  }
+
+  since = before.up_since() else return false
+  watched_since_last(before, after, by, now) is not none
+    and now - since >= min(10m, Duration.from_seconds(before.setup.idle_seconds))
+}
+
 // Whether this change has a report from the board's own agent, who could read its port.
 fn is_reported(before: Board, after: Board, by: Str, now: Moment) -> Bool {
   by == before.setup.agent and after.console.heard_at == now

@@ -1,7 +1,7 @@
 // What a check-in does to each board, as the proofs describe it. It has two halves: every board
 // takes its report, and then every board takes its next step.
 import ./bench { Report }
-import ./board { Board, fairly_tried, found_in, has_fair_trial, is_listened_to }
+import ./board { Board, found_in, has_had_time_to_settle, has_fair_trial, is_listened_to }
 import ./boot { Message, Stage }
 
 // The first half. It also allows for a neighbor's power cut, just before the report or after it.
@@ -16,8 +16,10 @@ pub spec fn took_report(
   is_answered = report.result is some(answer) and answer.id == was.instruction()?.id
   identical(board.setup, was.setup)
     and board.instruction() == (if is_answered { none } else { was.instruction() })
+    and (not is_answered or board.console.waited == 0s)
     and follows_console(was, board, messages, report, now)
     and blames_nothing(was, board)
+    and keeps_attempts_until_up(was, board, report, now)
 }
 
 // A break in the watch forgets the stage, the time waited and the remedy that was on trial.
@@ -47,6 +49,22 @@ spec fn blames_nothing(was: Board, board: Board) -> Bool {
     and every key, count in board.failures.counts { was.failures.counts.get(key) == count }
 }
 
+// The board has to print something to come up, and then to stay up under watch, unless it was only
+// given one keystroke.
+spec fn keeps_attempts_until_up(was: Board, board: Board, report: Report, now: Moment) -> Bool {
+  is_still_up = was.up_since() is not none and report.text is not none and is_listened_to(was, now)
+  prints = report.text is some(text) and not text.is_empty()
+  if was.recovery is not none and board.recovery is none {
+    return (is_still_up and has_had_time_to_settle(was, now))
+      or ((is_still_up or prints) and was.attempts() == 1 and was.on_trial() == :prod)
+  }
+
+  board.attempts() == was.attempts()
+    and (board.up_since() is none
+      or (is_still_up and board.up_since() == was.up_since())
+      or (prints and board.up_since() == now))
+}
+
 // The second half.
 pub spec fn took_step(before: Board?, after: Board?, now: Moment) -> Bool {
   if identical(after, before) { return true }
@@ -55,4 +73,11 @@ pub spec fn took_step(before: Board?, after: Board?, now: Moment) -> Bool {
     and identical(board.setup, was.setup)
     and board.console.heard_at == was.console.heard_at
     and board.console.waited == was.console.waited
+    and board.up_since() is none
+    and uses_one_attempt_at_most(was, board)
+}
+
+spec fn uses_one_attempt_at_most(was: Board, board: Board) -> Bool {
+  if board.instruction() is none { return board.attempts() == was.attempts() }
+  board.attempts() == was.attempts() + 1 and board.attempts() <= was.setup.max_attempts
 }

@@ -168,7 +168,9 @@ pub State is saved_state.Stored {
         old_board?.needs_person() != true or new_board?.needs_person() == true
       })
 
-    tx.guard_rule("only an engineer ends a board's wait for a person", waits_for_person)
+    kept_waits_for_person =
+      tx.keeps_rule("only an engineer ends a board's wait for a person", waits_for_person)
+    proved require kept_waits_for_person
 
     instructions_are_recorded = boards.all_changes(before.boards, (_, old_board, new_board) => {
       recovery = new_board?.recovery else return true
@@ -197,5 +199,20 @@ pub State is saved_state.Stored {
 
     kept_blame_is_fair = tx.keeps_rule("a silent agent isn't taken for a hung board", blame_is_fair)
     proved require kept_blame_is_fair
+
+    uptime_is_fair = all_edits(before, after, (was, board) => {
+      board_rules.counts_only_watched_uptime(was, board, tx.user_id, tx.now)
+    })
+
+    kept_uptime_is_fair = tx.keeps_rule("a board stays up only while it's watched", uptime_is_fair)
+    proved require kept_uptime_is_fair
+
+    attempts_are_limited = all_edits(before, after, (was, board) => {
+      board_rules.limits_attempts(was, board, tx.user_id, access.is_by_engineer(tx), tx.now)
+    })
+
+    kept_attempts_are_limited =
+      tx.keeps_rule("a board's attempts are limited", attempts_are_limited)
+    proved require kept_attempts_are_limited
   }
 }

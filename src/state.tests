@@ -1,7 +1,7 @@
 // These tests break each rule in `State.rules` on purpose. The routes never do, so nothing else
 // would notice if a rule were weakened or removed.
 import ./board { AttemptLimit, Power, Protection, Result, Setup }
-import ./events { Entry, Neighbor }
+import ./events { Ending, Entry, Neighbor }
 
 fn board_on(feeds: [Text]) -> Board {
   Board(Setup { agent: "left", feeds, max_attempts: 3, boot_seconds: 60, idle_seconds: 60 })
@@ -219,4 +219,50 @@ test "a board isn't held to have hung before it's had its time" {
   })
 
   expect broken == "a silent agent isn't taken for a hung board"
+}
+
+// The board has crashed and been reset, and has just come up.
+fn run_after_reset() -> Run {
+  var run = Run("Kernel panic")
+  run.hear()
+  run.escalate()
+  run.hear("login:")
+  run
+}
+
+test "a board stays up only while it's watched" {
+  rule = "a board stays up only while it's watched"
+  var run = run_after_reset()
+  setup = run.board().setup
+  run.change((board, _) => board.set_up(Setup { ..setup, idle_seconds: 600 }))
+  expect run.broken_by("left", r => for _ in 0..2 { r.hear("sample") }) == ""
+  expect run.broken_by("left", r => for _ in 0..3 { r.hear("sample") }) == rule
+}
+
+test "a board's attempts come back only from an engineer, or once it has stayed up" {
+  rule = "a board's attempts are limited"
+  run = run_after_reset()
+  expect run.broken_by("left", r => r.hear()) == ""
+  expect run.broken_by("left", r => for _ in 0..3 { r.hear("sample") }) == rule
+
+  ending = Ending { outcome: :resumed }
+  who = each("ann", "left", "")
+  expect run.broken_by(who, r => r.change((board, log) => board.step_in(ending, edit log)))
+    == if who == "ann" { "" } else { rule }
+}
+
+test "a board isn't given an instruction past its limit" {
+  rule = "a board's attempts are limited"
+  var run = Run("Kernel panic", max_attempts: 1)
+  setup = run.board().setup
+  run.hear()
+  run.escalate()
+  run.hear()
+  broken = run.broken_by("left", r => {
+    r.change((board, _) => board.set_up(Setup { ..setup, max_attempts: 2 }))
+    r.hear()
+    r.escalate()
+  })
+
+  expect broken == rule
 }
