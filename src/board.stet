@@ -272,7 +272,7 @@ pub spec fn found_in(board: Board, messages: [Message], text: Text?) -> Stage? {
   boot.locate(messages, board.console.tail, try text)
 }
 
-spec fn is_ruled_out(board: Board, remedy: Remedy) -> Bool {
+pub spec fn is_ruled_out(board: Board, remedy: Remedy) -> Bool {
   board.recovery is some(recovery) and recovery.ruled_out.has(remedy)
 }
 

@@ -2,6 +2,7 @@
 // decisions or constants that they judge, so that a slip in one of those can't excuse itself.
 import ./board { Board }
 import ./events { Instruction }
+import ./ladder { Remedy }
 
 // An agent may be acting on an instruction until it answers, or until the instruction has expired
 // by a clock that's two minutes slow. `after` is none if the board was removed.
@@ -73,6 +74,37 @@ fn has_recovered(before: Board, after: Board, by: Str, now: Moment) -> Bool {
   since = before.up_since() else return false
   watched_since_last(before, after, by, now) is not none
     and now - since >= min(10m, Duration.from_seconds(before.setup.idle_seconds))
+}
+
+// A new instruction is for the gentlest remedy that's left, and a cut is of the board's own supply.
+// A person is called only when there's no remedy or no attempt left.
+pub fn takes_gentlest_step(before: Board, after: Board) -> Bool {
+  if new_instruction(before, after) is some(instruction) {
+    return gentlest_left(after) == instruction.remedy
+      and (instruction.supply is none or instruction.supply == after.setup.feeds.first())
+  }
+
+  is_person_called = after.needs_person() and not before.needs_person()
+  not is_person_called
+    or gentlest_left(after) is none
+    or after.attempts() >= before.setup.max_attempts
+}
+
+fn gentlest_left(board: Board) -> Remedy? {
+  stage = board.console.stage
+  if stage is :unknown | :ready { return :prod }
+  if stage is not :crashed | :bad_image and is_left(board, :prod) { return :prod }
+  if is_left(board, :reset) { return :reset }
+  if stage is not :bad_image and not board.setup.feeds.is_empty() and is_left(board, :cut_power) {
+    return :cut_power
+  }
+
+  if is_left(board, :reinstall) { :reinstall } else { none }
+}
+
+fn is_left(board: Board, remedy: Remedy) -> Bool {
+  not (board.recovery is some(recovery) and recovery.ruled_out.has(remedy))
+    and (board.failures.counts.get((board.console.stage, remedy)) else 0) < 3
 }
 
 // Whether this change has a report from the board's own agent, who could read its port.

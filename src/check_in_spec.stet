@@ -1,8 +1,13 @@
 // What a check-in does to each board, as the proofs describe it. It has two halves: every board
 // takes its report, and then every board takes its next step.
 import ./bench { Report }
-import ./board { Board, found_in, has_had_time_to_settle, has_fair_trial, is_listened_to }
+import ./board {
+  Board, fairly_tried, found_in, has_fair_trial, has_had_time_to_settle, is_listened_to,
+  is_ruled_out,
+}
+import ./board_rules
 import ./boot { Message, Stage }
+import ./ladder { Remedy }
 
 // The first half. It also allows for a neighbor's power cut, just before the report or after it.
 pub spec fn took_report(
@@ -19,6 +24,7 @@ pub spec fn took_report(
     and (not is_answered or board.console.waited == 0s)
     and follows_console(was, board, messages, report, now)
     and blames_nothing(was, board)
+    and trusts_only_answer(was, board, if is_answered { report.result?.done } else { none })
     and keeps_attempts_until_up(was, board, report, now)
 }
 
@@ -49,6 +55,21 @@ spec fn blames_nothing(was: Board, board: Board) -> Bool {
     and every key, count in board.failures.counts { was.failures.counts.get(key) == count }
 }
 
+// A remedy counts as tried only if the agent did it, and a report rules one out only if it
+// couldn't.
+spec fn trusts_only_answer(was: Board, board: Board, is_done: Bool?) -> Bool {
+  tried = fairly_tried(board)
+  (tried is none
+      or (has_fair_trial(was)
+        and tried == was.on_trial()
+        and (was.instruction() is none or is_done == true)))
+    and every remedy: Remedy {
+      if is_ruled_out(board, remedy) and not is_ruled_out(was, remedy) {
+        is_done == false and was.instruction()?.remedy == remedy
+      }
+    }
+}
+
 // The board has to print something to come up, and then to stay up under watch, unless it was only
 // given one keystroke.
 spec fn keeps_attempts_until_up(was: Board, board: Board, report: Report, now: Moment) -> Bool {
@@ -75,6 +96,21 @@ pub spec fn took_step(before: Board?, after: Board?, now: Moment) -> Bool {
     and board.console.waited == was.console.waited
     and board.up_since() is none
     and uses_one_attempt_at_most(was, board)
+    and blames_only_what_was_tried(was, board)
+    and board_rules.takes_gentlest_step(was, board)
+}
+
+// The board is held to be unresponsive only if that was a keystroke.
+spec fn blames_only_what_was_tried(was: Board, board: Board) -> Bool {
+  tried = fairly_tried(was)
+  (fairly_tried(board) is none or fairly_tried(board) == tried)
+    and (board.console.stage == was.console.stage
+      or (board.console.stage is :unresponsive and tried == :prod))
+    and every stage: Stage, remedy: Remedy {
+      tried == remedy
+        or (is_ruled_out(board, remedy) == is_ruled_out(was, remedy)
+          and board.failures.count(stage, remedy) == was.failures.count(stage, remedy))
+    }
 }
 
 spec fn uses_one_attempt_at_most(was: Board, board: Board) -> Bool {

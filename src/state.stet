@@ -214,5 +214,10 @@ pub State is saved_state.Stored {
     kept_attempts_are_limited =
       tx.keeps_rule("a board's attempts are limited", attempts_are_limited)
     proved require kept_attempts_are_limited
+
+    steps_are_gentle =
+      all_edits(before, after, (was, board) => board_rules.takes_gentlest_step(was, board))
+    kept_steps_are_gentle = tx.keeps_rule("the gentlest remedy comes first", steps_are_gentle)
+    proved require kept_steps_are_gentle
   }
 }

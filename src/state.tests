@@ -266,3 +266,32 @@ test "a board isn't given an instruction past its limit" {
 
   expect broken == rule
 }
+
+// The board has crashed, and a reset has had its time and failed.
+fn run_beyond_reset() -> Run {
+  var run = Run("Kernel panic")
+  run.hear()
+  run.escalate()
+  for _ in 0..2 { run.hear() }
+  run
+}
+
+test "the gentlest remedy comes first" {
+  run = run_beyond_reset()
+  setup = run.board().setup
+  expect run.broken_by("left", r => r.escalate()) == ""
+
+  // A cut is passed over, or is of another supply, or a person is called while there's one to try.
+  mistaken = each(
+    Setup { ..setup, feeds: [] },
+    Setup { ..setup, feeds: ["hub", "strip"] },
+    Setup { ..setup, max_attempts: 1 },
+  )
+  broken = run.broken_by("left", r => {
+    r.change((board, _) => board.set_up(mistaken))
+    r.escalate()
+    r.change((board, _) => board.set_up(setup))
+  })
+
+  expect broken == "the gentlest remedy comes first"
+}
