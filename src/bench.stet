@@ -2,7 +2,7 @@
 import server/saved_state { Tx }
 import ./board { Board, Power, Result, is_only_disturbed }
 import ./boot { Message }
-import ./check_in_spec { took_report, took_step }
+import ./check_in_spec { is_attended_to, is_losing_power, needs_supply_of, took_report, took_step }
 import ./events { Entry, Neighbor }
 import ./state { State }
 
@@ -50,6 +50,24 @@ pub fn escalate(edit state: State, edit tx: Tx, name: Str) {
     other == name or identical(state.boards.row(other), (old state).boards.row(other))
   }
 
+  // A board that's overdue is never just left. Its cut waits for a neighbor that needs the power,
+  // and for nothing else.
+  claim is_attended_to(state, name, tx.now)
+  claim if (old state).boards.row(name) is some(was)
+      and was.is_overdue(tx.now)
+      and not is_losing_power(old state, was) {
+    spec after = state.boards.row(name)
+    spec is_needed = any other: Text {
+      other != name and needs_supply_of(old state, other, was, tx.now)
+    }
+
+    if is_needed {
+      after?.cutting() is none
+    } else {
+      after?.instruction() is not none or after?.needs_person() == true
+    }
+  }
+
   var board = load(state, name), log = List<Entry>()
   if not board.is_overdue(tx.now) { return }
   board.escalate(power_of(state, name, board, tx.now), tx.new_id(), tx.now, edit log)
@@ -73,6 +91,17 @@ fn power_of(state: State, name: Str, board: Board, now: Moment) -> Power {
       if other != name and state.boards.row(other) is some(neighbor) {
         not (neighbor.is_protected() and neighbor.setup.feeds.has(own))
       }
+    }
+  }
+
+  claim (result is :being_cut) == is_losing_power(state, board)
+  claim if result is :needed_by(neighbor) {
+    neighbor.board != name and needs_supply_of(state, neighbor.board, board, now)
+  }
+
+  claim if result is :free {
+    every other: Text {
+      other == name or not needs_supply_of(state, other, board, now)
     }
   }
 

@@ -8,6 +8,7 @@ import ./board {
 import ./board_rules
 import ./boot { Message, Stage }
 import ./ladder { Remedy }
+import ./state { State }
 
 // The first half. It also allows for a neighbor's power cut, just before the report or after it.
 pub spec fn took_report(
@@ -116,4 +117,28 @@ spec fn blames_only_what_was_tried(was: Board, board: Board) -> Bool {
 spec fn uses_one_attempt_at_most(was: Board, board: Board) -> Bool {
   if board.instruction() is none { return board.attempts() == was.attempts() }
   board.attempts() == was.attempts() + 1 and board.attempts() <= was.setup.max_attempts
+}
+
+// The board isn't overdue, unless its own cut is being held or another is about to reach it.
+pub spec fn is_attended_to(state: State, name: Str, now: Moment) -> Bool {
+  board = state.boards.row(name) else return false
+  not board.is_overdue(now)
+    or board.recovery?.phase is some(:held(_))
+    or is_losing_power(state, board)
+}
+
+pub spec fn is_losing_power(state: State, board: Board) -> Bool {
+  any other: Text {
+    state.boards.row(other)?.cutting() is some(supply) and board.setup.feeds.has(supply)
+  }
+}
+
+// Whether cutting the board's own supply would ruin the other's experiment or remedy.
+pub spec fn needs_supply_of(state: State, other: Str, board: Board, now: Moment) -> Bool {
+  (some(neighbor), some(own)) =
+    (state.boards.row(other), board.setup.feeds.first()) else return false
+  is_on_trial =
+    has_fair_trial(neighbor) and neighbor.up_since() is none and is_listened_to(neighbor, now)
+  neighbor.setup.feeds.has(own)
+    and (not neighbor.protections.is_empty() or neighbor.instruction() is not none or is_on_trial)
 }

@@ -5,7 +5,7 @@ import server/saved_state { Tx }
 import ./bench { Report }
 import ./board { Board, is_only_disturbed }
 import ./boot { Message }
-import ./check_in_spec { took_report, took_step }
+import ./check_in_spec { is_attended_to, took_report, took_step }
 import ./events { Instruction }
 import ./state { State }
 
@@ -36,6 +36,13 @@ pub fn take_reports(
         took_report((old state).boards.row(report.board), between, messages, report, tx.now)
           and took_step(between, state.boards.row(report.board), tx.now)
       }
+    }
+  }
+
+  // None of them is left overdue.
+  claim every report in reports {
+    if has_agent(old state, report.board, tx.user_id) {
+      is_attended_to(state, report.board, tx.now)
     }
   }
 
@@ -105,6 +112,7 @@ fn take_steps(edit state: State, edit tx: Tx, names: [Text]) -> List<BoardInstru
 
   claim every sent in result { names.has(sent.board) and is_current(state, sent, tx.now) }
   claim every name in names { is_told(state, name, result, tx.now) }
+  claim every name in names { is_attended_to(state, name, tx.now) }
 
   var instructions = List<BoardInstruction>()
   for at, name in names {
@@ -122,6 +130,7 @@ fn take_steps(edit state: State, edit tx: Tx, names: [Text]) -> List<BoardInstru
     }
 
     invariant every i in 0..at { is_told(state, names[i], instructions, tx.now) }
+    invariant every i in 0..at { is_attended_to(state, names[i], tx.now) }
 
     bench.escalate(edit state, edit tx, name)
     if state.boards.get(name)?.instruction_to_send(tx.now) is some(instruction) {
