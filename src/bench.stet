@@ -21,6 +21,7 @@ fn load(state: State, name: Str) -> Board {
 
 pub fn hear(edit state: State, edit tx: Tx, messages: [Message], report: Report) {
   claim if (old state).is_safe() { state.is_safe() }
+  claim state.history.extends((old state).history)
   claim took_report(
     (old state).boards.row(report.board),
     state.boards.row(report.board),
@@ -45,6 +46,7 @@ pub fn hear(edit state: State, edit tx: Tx, messages: [Message], report: Report)
 
 pub fn escalate(edit state: State, edit tx: Tx, name: Str) {
   claim if (old state).is_safe() { state.is_safe() }
+  claim state.history.extends((old state).history)
   claim took_step((old state).boards.row(name), state.boards.row(name), tx.now)
   claim every other: Text {
     other == name or identical(state.boards.row(other), (old state).boards.row(other))
@@ -119,12 +121,14 @@ fn power_of(state: State, name: Str, board: Board, now: Moment) -> Power {
 // The other boards on the supply are booting too, and get the time to do so.
 fn share_cut(edit state: State, edit tx: Tx, supply: Str, cut_for: Str) {
   claim if (old state).is_safe() { state.is_safe() }
+  claim state.history.extends((old state).history)
   claim every name: Text {
     is_only_disturbed((old state).boards.row(name), state.boards.row(name))
   }
 
   for name in state.boards.all_with_key(it => it.fed_by, supply).keys() {
     invariant if (old state).is_safe() { state.is_safe() }
+    invariant state.history.extends((old state).history)
     invariant every other: Text {
       is_only_disturbed((old state).boards.row(other), state.boards.row(other))
     }

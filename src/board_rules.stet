@@ -1,7 +1,7 @@
 // What one change to the store may do to one board, for `State.rules`. These use none of the
 // decisions or constants that they judge, so that a slip in one of those can't excuse itself.
 import ./board { Board }
-import ./events { Instruction }
+import ./events { Event, Instruction }
 import ./ladder { Remedy }
 
 // An agent may be acting on an instruction until it answers, or until the instruction has expired
@@ -13,6 +13,12 @@ pub fn keeps_instruction(before: Board, after: Board?, by: Str, now: Moment) -> 
     and board.setup.agent == before.setup.agent
     and board.setup.feeds == before.setup.feeds
   is_kept or by == before.setup.agent or now - instruction.expires_at >= 2m
+}
+
+// Whether the event is an agent's answer to an instruction, or a lapse that was due.
+pub fn ends_instruction(event: Event, now: Moment) -> Bool {
+  if event is :lapsed(instruction) { return now - instruction.expires_at >= 2m }
+  event is :carried_out(_) | :unable(_)
 }
 
 // Only its agent's reports keep a board watched, and its clock runs only from one to the next.

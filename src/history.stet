@@ -47,8 +47,13 @@ pub fn History.add(edit self, id: Str, board: Str, entry: Entry, now: Moment) {
   @events.insert((entry.recovery, id), Dated { at: now, event: entry.event })
 }
 
-// Whether the recovery has gained this event since `earlier`.
-pub fn History.has_lately(self, recovery: Str, earlier: History, event: Event) -> Bool {
+// Whether the recovery has gained such an event since `earlier`.
+pub fn History.has_lately(
+  self,
+  recovery: Str,
+  earlier: History,
+  is_wanted: fn(Event) -> Bool,
+) -> Bool {
   gained = @events.count_under(recovery) - earlier.events.count_under(recovery)
   gained > 0
     and @events.all()
@@ -56,5 +61,49 @@ pub fn History.has_lately(self, recovery: Str, earlier: History, event: Event) -
       .reversed()
       .limit(gained)
       .values()
-      .any(row => row.event == event)
+      .any(row => is_wanted(row.event))
+}
+
+// Whether all that was in `earlier` is still here as it was, apart from how recoveries have ended.
+pub inline fn History.keeps_all_of(self, earlier: History) -> Bool {
+  @events.all_old_rows(earlier.events, _ => false)
+    and @recoveries.all_changes(earlier.recoveries, (_, old_summary, new_summary) => {
+      was = old_summary else return true
+      new_summary is some(summary)
+        and was == Summary { ..summary, ended_at: was.ended_at, outcome: was.outcome }
+    })
+}
+
+// Whether all that's new since `earlier` is dated `now`, and about a recovery that hadn't ended.
+pub fn History.only_adds_present(self, earlier: History, now: Moment) -> Bool {
+  @events.all_changes(earlier.events, ((recovery, _), _, row) => {
+    row?.at == now
+      and @recoveries.has(recovery)
+      and earlier.recoveries.get(recovery)?.outcome is none
+  })
+    and @recoveries.all_changes(earlier.recoveries, (id, was, new_summary) => {
+      summary = new_summary else return false
+      if was?.outcome is not none or (was is none and summary.began_at != now) { return false }
+      outcome = summary.outcome else return summary.ended_at is none
+      summary.ended_at == now
+        and @has_lately(id, earlier, event => event is :ended(ending) and ending.outcome == outcome)
+    })
+}
+
+// What `keeps_all_of` tests, for proofs.
+pub spec fn History.extends(self, earlier: History) -> Bool {
+  keeps_events = every key: (Text, Text) {
+    earlier.events.row(key) is none or identical(@events.row(key), earlier.events.row(key))
+  }
+
+  keeps_summaries = every id: Text {
+    if earlier.recoveries.row(id) is some(was) {
+      @recoveries.row(id) is some(summary)
+        and summary.board == was.board
+        and summary.stage == was.stage
+        and summary.began_at == was.began_at
+    }
+  }
+
+  keeps_events and keeps_summaries
 }

@@ -28,6 +28,7 @@ pub fn take_reports(
   reports: Reports,
 ) -> CheckedIn {
   claim if (old state).is_safe() { state.is_safe() }
+  claim state.history.extends((old state).history)
 
   // Each of the agent's boards takes its own report, and then its next step.
   claim every report in reports {
@@ -67,6 +68,7 @@ pub fn take_reports(
   var heard = List<Text>(), unknown_boards = List<Text>()
   for at, report in reports {
     invariant if (old state).is_safe() { state.is_safe() }
+    invariant state.history.extends((old state).history)
     invariant every name: Text {
       heard.has(name)
         == (has_agent(old state, name, tx.user_id) and any i in 0..at { reports[i].board == name })
@@ -102,6 +104,7 @@ pub fn take_reports(
 
 fn take_steps(edit state: State, edit tx: Tx, names: [Text]) -> List<BoardInstruction> {
   claim if (old state).is_safe() { state.is_safe() }
+  claim state.history.extends((old state).history)
   claim every name: Text {
     took_step((old state).boards.row(name), state.boards.row(name), tx.now)
   }
@@ -117,6 +120,7 @@ fn take_steps(edit state: State, edit tx: Tx, names: [Text]) -> List<BoardInstru
   var instructions = List<BoardInstruction>()
   for at, name in names {
     invariant if (old state).is_safe() { state.is_safe() }
+    invariant state.history.extends((old state).history)
     invariant every other: Text {
       took_step((old state).boards.row(other), state.boards.row(other), tx.now)
     }

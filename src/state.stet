@@ -176,14 +176,14 @@ pub State is saved_state.Stored {
       recovery = new_board?.recovery else return true
       instruction = recovery.instruction() else return true
       old_board?.instruction() == instruction
-        or history.has_lately(recovery.id, before.history, :instructed(instruction))
+        or history.has_lately(
+          recovery.id,
+          before.history,
+          event => event == :instructed(instruction),
+        )
     })
 
     tx.guard_rule("every instruction is in the history", instructions_are_recorded)
-    tx.guard_rule(
-      "history isn't rewritten",
-      history.events.all_old_rows(before.history.events, _ => false),
-    )
 
     clocks_are_fair = all_edits(before, after, (was, board) => {
       board_rules.counts_only_watched_time(was, board, tx.user_id, tx.now)
@@ -219,5 +219,32 @@ pub State is saved_state.Stored {
       all_edits(before, after, (was, board) => board_rules.takes_gentlest_step(was, board))
     kept_steps_are_gentle = tx.keeps_rule("the gentlest remedy comes first", steps_are_gentle)
     proved require kept_steps_are_gentle
+
+    kept_history = tx.keeps_rule("history isn't rewritten", history.keeps_all_of(before.history))
+    proved require kept_history
+
+    tx.guard_rule(
+      "history isn't backdated, and an ending is final",
+      history.only_adds_present(before.history, tx.now),
+    )
+
+    endings_are_recorded = boards.all_changes(before.boards, (_, old_board, new_board) => {
+      recovery = old_board?.recovery else return true
+      is_instruction_over =
+        recovery.instruction() is not none and recovery.instruction() != new_board?.instruction()
+      if is_instruction_over
+          and not history.has_lately(
+            recovery.id,
+            before.history,
+            event => board_rules.ends_instruction(event, tx.now),
+          ) {
+        return false
+      }
+
+      new_board?.recovery?.id == recovery.id
+        or history.recoveries.get(recovery.id)?.outcome is not none
+    })
+
+    tx.guard_rule("the history says how each instruction and recovery ended", endings_are_recorded)
   }
 }

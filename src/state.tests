@@ -85,27 +85,6 @@ test "power isn't cut to a protected board" {
   expect broken_by(cutting_hub, s => s.boards.put("b", protected_on(["strip"]))) == ""
 }
 
-test "an instruction stays until its agent answers or it lapses" {
-  rule = "an instruction stays until its agent answers or it lapses"
-  cutting = cutting_on(["strip"])
-  expires_at = cutting.instruction()?.expires_at else panic("a cut is out")
-  var lapsed = copy cutting, log = List<Entry>()
-  lapsed.lapse(edit log)
-  before = bench_with(cutting)
-
-  who = each("ann", "right", "")
-  expect broken_as(who, expires_at + 119s, before, s => s.boards.put("a", lapsed)) == rule
-  expect broken_as(who, expires_at + 120s, before, s => s.boards.put("a", lapsed)) == ""
-  expect broken_as("left", expires_at, before, s => s.boards.put("a", lapsed)) == ""
-  expect broken_as(who, expires_at, before, s => s.boards.remove("a")) == rule
-
-  var moved = copy cutting
-  moved.set_up(
-    each(Setup { ..cutting.setup, agent: "right" }, Setup { ..cutting.setup, feeds: [] })
-  )
-  expect broken_as(who, expires_at, before, s => s.boards.put("a", moved)) == rule
-}
-
 test "every instruction is in the history" {
   expect broken_by(bench(), s => s.boards.put("a", cutting_on(["strip"])))
     == "every instruction is in the history"
@@ -294,4 +273,59 @@ test "the gentlest remedy comes first" {
   })
 
   expect broken == "the gentlest remedy comes first"
+}
+
+fn run_with_cut_out() -> Run {
+  var run = run_beyond_reset()
+  run.escalate()
+  run
+}
+
+// The instruction is given up on, this long after it has expired.
+fn Run.lapse(edit self, late: Duration) {
+  @now = (@board().instruction()?.expires_at else panic("an instruction is out")) + late
+  @change((board, log) => board.lapse(edit log))
+}
+
+test "an instruction stays until its agent answers or it lapses" {
+  rule = "an instruction stays until its agent answers or it lapses"
+  run = run_with_cut_out()
+  who = each("ann", "right", "")
+  expect run.broken_by(who, r => r.lapse(119s)) == rule
+  expect run.broken_by(who, r => r.lapse(120s)) == ""
+  expect run.broken_by("left", r => r.hear()) == ""
+  expect run.broken_by(who, r => r.state.boards.remove("a")) == rule
+
+  setup = run.board().setup
+  moved = each(Setup { ..setup, agent: "right" }, Setup { ..setup, feeds: [] })
+  expect run.broken_by(who, r => r.change((board, _) => board.set_up(moved))) == rule
+}
+
+test "the history says how each instruction and recovery ended" {
+  rule = "the history says how each instruction and recovery ended"
+  expect run_with_cut_out().broken_by("left", r => r.lapse(119s)) == rule
+  expect run_after_reset().broken_by("ann", r => r.state.boards.remove("a")) == rule
+
+  unrecorded = run_with_cut_out().broken_by("left", r => r.change((board, log) => {
+    board.lapse(edit log)
+    log.clear()
+  }))
+
+  expect unrecorded == rule
+}
+
+test "history isn't backdated, and an ending is final" {
+  rule = "history isn't backdated, and an ending is final"
+  var run = run_after_reset()
+  id = run.board().recovery?.id else panic("it's in a recovery")
+  entry = Entry {
+    recovery: id,
+    event: each(:out_of_attempts, :ended(Ending { outcome: :resumed })),
+  }
+
+  expect run.broken_by("ann", r => r.state.history.add("x", "a", entry, r.now - 1s)) == rule
+
+  run.hear()
+  expect run.board().recovery is none
+  expect run.broken_by("ann", r => r.state.history.add("x", "a", entry, r.now)) == rule
 }
