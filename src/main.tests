@@ -1,6 +1,7 @@
 // These tests run the real server on a simulated network, disk and clock.
 import json
 import tasks
+import time
 import server/access_test { Customer }
 import server/request_search
 import server/scenarios { Reply, TestClient, anonymous, as_user, kill, start, wait }
@@ -513,6 +514,134 @@ test "a skipped remedy is tried again once an engineer clears its failures" {
     expect ann().delete("/boards/pi/failures").status() == 204
     _ = prints("pi", "Kernel panic")
     expect obey("pi") == "reset"
+  })
+}
+
+test "a board with no supply that's stuck in its boot is prodded, reset and reinstalled" {
+  with_bench(() => {
+    _ = put_board("pi", none)
+    _ = prints("pi", "Booting Linux")
+    expect List.filled_by(4, _ => obey("pi")) == ["prod", "reset", "reinstall", ""]
+    expect story("pi").ends_with("failed out_of_remedies")
+  })
+}
+
+test "a board that comes up while its cut is held isn't cut once it could be" {
+  with_bench(() => {
+    protection = protect("bone")
+    crash_beyond_reset("pi")
+    expect obey("pi") == ""
+    _ = prints("pi", "login:")
+    expect release("bone", protection).status() == 204
+    stay_up("pi")
+    expect story("pi") == "stalled instructed carried_out failed held came_up ended"
+  })
+}
+
+type BoardName = pi | bone
+
+type Action =
+  | hangs(BoardName)  // It crashes, and its agent watches for as long as it may take to boot.
+  | answers(BoardName, Bool)
+  | loses_port(BoardName)
+  | protects(BoardName)
+  | releases(BoardName)
+  | resumes(BoardName)
+  | minutes_pass(Minutes)
+  | server_crashes
+
+type Minutes = Int where 1 <= it <= 4
+type Actions = List<Action> where it.size <= 24
+
+// An instruction as its agent read it.
+data Told { id: Text, supply: Text?, expires_at: Moment }
+
+// What the people and agents at the bench know of a board, from the replies alone.
+data Known { protections: List<Text> = [], unanswered: Told? = none, attempts: Set<Text> = Set() }
+
+type Lab { boards: List<Known> = [Known {}, Known {}] }
+
+// Whether an agent whose clock is up to two minutes slow may yet act on the board, or cut its
+// power.
+fn Lab.is_at_risk(self, board: BoardName) -> Bool {
+  BoardName.all.any(other => {
+    told = @boards[Int(other)].unanswered else return false
+    reaches = other == board or told.supply == "strip"
+    reaches and Clock.now() < told.expires_at + 2m
+  })
+}
+
+fn Lab.read(edit self, board: BoardName, reply: Reply) {
+  if remedy_in(reply) == "" { return }
+  id = reply.text_at("instructions.0.id")
+  is_cut = remedy_in(reply) == "cut_power"
+  edit known = @boards[Int(board)]
+  known.attempts.add(id)
+  known.unanswered = Told {
+    id,
+    supply: if is_cut { reply.text_at("instructions.0.supply") } else { none },
+    expires_at: time.parse(reply.text_at("instructions.0.expires_at")) else panic("it's a time"),
+  }
+
+  expect ann().get("{latest_recovery(board.name)}/events").contains(id)
+}
+
+fn Lab.act(edit self, action: Action) {
+  match action {
+    :hangs(board) => {
+      @read(board, prints(board.name, "Kernel panic"))
+      wait(61s)
+      @read(board, prints(board.name, ""))
+    }
+    :answers(board, is_done) => if @boards[Int(board)].unanswered.take() is some(told) {
+      result = json.object().put("id", told.id).put("done", is_done)
+      report = json.object().put("board", board.name).put("text", "").object("result", result)
+      @read(board, send_report(board.name, report.finish()))
+    }
+    :loses_port(board) =>
+      @read(board, send_report(board.name, json.object().put("board", board.name).finish()))
+    :protects(board) => {
+      is_refused = @is_at_risk(board)
+      reply = protect(board.name)
+      expect reply.status() == if is_refused { 409 } else { 201 }
+      if not is_refused { @boards[Int(board)].protections.push(reply.text_at("id")) }
+    }
+    :releases(board) => if @boards[Int(board)].protections.pop() is some(id) {
+      expect ann().delete("/boards/{board.name}/protections/{id}").status() == 204
+    }
+    :resumes(board) => if ann().post("/boards/{board.name}/resume", "\{}").status() == 200 {
+      @boards[Int(board)].attempts.clear()
+    }
+    // The extra seconds give the job that lapses an instruction its turn.
+    :minutes_pass(minutes) => wait(1m * minutes + 5s)
+    :server_crashes => {
+      kill()
+      start([])
+    }
+  }
+}
+
+test "by what they're told, no agent may touch a protected board or go past its attempts" (
+  actions: Actions,
+) {
+  set_time_limit(5m)
+  with_bench(() => {
+    _ = put_board("pi", "strip", max_attempts: 3)
+    _ = put_board("bone", "hub", "right", max_attempts: 3)
+
+    // This leaves the strip due to be cut, which random actions would seldom do.
+    var lab = Lab {}
+    for action in [Action.hangs(:pi), :answers(:pi, true)] { lab.act(action) }
+    wait(61s)
+
+    for action in actions {
+      lab.act(action)
+      for board in BoardName.all {
+        known = lab.boards[Int(board)]
+        expect known.protections.is_empty() or not lab.is_at_risk(board)
+        expect known.attempts.size <= 3
+      }
+    }
   })
 }
 
