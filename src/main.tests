@@ -377,6 +377,19 @@ test "a night without the agent, or without the server, leads to nothing but a k
   })
 }
 
+test "a report that leaves out its text, or sends null, isn't taken for a quiet board" {
+  with_bench(() => {
+    _ = prints("pi", "Booting Linux")
+    report = each(`{"board":"pi"}`, `{"board":"pi","text":null}`)
+    for _ in 0..10 {
+      wait(1m)
+      expect remedy_in(send_report("pi", report)) == ""
+    }
+
+    expect shown("pi").text_at("status") == "unwatched"
+  })
+}
+
 // The board runs for five minutes, with its agent watching.
 fn stay_up(board: Str) {
   for _ in 0..5 {
