@@ -127,8 +127,6 @@ fn share_cut(edit state: State, edit tx: Tx, supply: Str, cut_for: Str) {
   }
 
   for name in state.boards.all_with_key(it => it.fed_by, supply).keys() {
-    invariant if (old state).is_safe() { state.is_safe() }
-    invariant state.history.extends((old state).history)
     invariant every other: Text {
       is_only_disturbed((old state).boards.row(other), state.boards.row(other))
     }

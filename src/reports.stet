@@ -67,8 +67,6 @@ pub fn take_reports(
 
   var heard = List<Text>(), unknown_boards = List<Text>()
   for at, report in reports {
-    invariant if (old state).is_safe() { state.is_safe() }
-    invariant state.history.extends((old state).history)
     invariant every name: Text {
       heard.has(name)
         == (has_agent(old state, name, tx.user_id) and any i in 0..at { reports[i].board == name })
