@@ -6,4 +6,7 @@ limits src/main.stet
   may read $BACKUP_SENT
   // `including` lets an operator link a subfolder to another disk, which they name in MORE_DATA.
   may edit ($DATA or data) including $MORE_DATA
+  // The rules let any engineer's change drop a protection, and any agent's end an instruction.
+  only src/protection_routes may use src/board.Board.release
+  only src/bench may use src/board.Board.hear, src/board.Board.lapse
   nobody may use saved_state.Tx.skip_proof

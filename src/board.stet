@@ -45,6 +45,9 @@ pub type Board {
   // A protected board is left alone.
   claim @protections.is_empty() or @recovery?.phase is not some(:instructed(_))
 
+  // A protection stays until it's released.
+  claim every method except [release] { (old @protections).is_prefix_of(@protections) }
+
   // Each new instruction uses up an attempt, and none is given past the limit.
   claim every method {
     if @instruction() is not none and @instruction() != (old self).instruction() {
@@ -220,7 +223,7 @@ pub fn Board.escalate(edit self, power: Power, new_id: Str, now: Moment, edit lo
     @instruction() is not none or @needs_person()
   }
 
-  // A board that may only be idle is held to be hung just when it has ignored a keystroke.
+  // A board that may only be idle is held to be hung only when it has ignored a keystroke.
   claim @console.stage == old @console.stage
     or (@console.stage is :unresponsive and fairly_tried(old self) == :prod)
 
@@ -312,12 +315,15 @@ pub fn Board.set_up(edit self, take setup: Setup) {
 
 pub fn Board.protect(edit self, take protection: Protection) {
   proved require @instruction() is none
+  claim @protections == old @protections + [protection]
 
   @protections.push(protection)
   @disturb()
 }
 
 pub fn Board.release(edit self, id: Str) {
+  claim @protections == (old @protections).filter(protection => protection.id != id)
+
   @protections.retain(protection => protection.id != id)
   @disturb()
 }

@@ -61,6 +61,7 @@ data NewSetup is Json {
 fn set_up(engineer: Staff<Text>, request: Request, name: Name, new: NewSetup) -> Response {
   supply = error.check_field("supply", new.supply, "is needed, and may be null")
   database.write(request, engineer, (state, tx) => {
+    access.require_engineer(tx)
     feeds = state.feeds_through(supply)
       else fail error.bad_request("There's no such supply.", code: "unknown_supply")
     setup = Setup {

@@ -21,6 +21,7 @@ pub spec fn took_report(
   (some(was), some(board)) = (before, after) else return false
   is_answered = report.result is some(answer) and answer.id == was.instruction()?.id
   identical(board.setup, was.setup)
+    and identical(board.protections, was.protections)
     and board.instruction() == (if is_answered { none } else { was.instruction() })
     and (not is_answered or board.console.waited == 0s)
     and follows_console(was, board, messages, report, now)
@@ -93,6 +94,7 @@ pub spec fn took_step(before: Board?, after: Board?, now: Moment) -> Bool {
   (some(was), some(board)) = (before, after) else return false
   was.is_overdue(now)
     and identical(board.setup, was.setup)
+    and identical(board.protections, was.protections)
     and board.console.heard_at == was.console.heard_at
     and board.console.waited == was.console.waited
     and board.up_since() is none

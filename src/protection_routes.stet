@@ -3,6 +3,7 @@ import error
 import json { Json }
 import server/http { Created, Reply, Request, Response, Staff }
 import server/verbs { Verbs }
+import ./access
 import ./board { Protection }
 import ./board_routes { remedy_under_way }
 import ./names { Name, Remark }
@@ -19,6 +20,7 @@ data NewProtection is Json { reason: Remark }
 
 fn protect(engineer: Staff<Text>, request: Request, name: Name, new: NewProtection) -> Response {
   database.write(request, engineer, (state, tx) => {
+    access.require_engineer(tx)
     var board = error.found(state.boards.get(name))
     if board.protections.size >= max_protections {
       fail error.conflict("This board has too many protections.", code: "too_many_protections")
@@ -37,7 +39,8 @@ fn protect(engineer: Staff<Text>, request: Request, name: Name, new: NewProtecti
 }
 
 fn release(engineer: Staff<Text>, request: Request, name: Name, id: Str) -> Response {
-  database.write(request, engineer, (state, _) => {
+  database.write(request, engineer, (state, tx) => {
+    access.require_engineer(tx)
     var board = error.found(state.boards.get(name))
     _ = error.found(board.protections.find_where(protection => protection.id == id))
     board.release(id)

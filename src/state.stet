@@ -246,5 +246,17 @@ pub State is saved_state.Stored {
     })
 
     tx.guard_rule("the history says how each instruction and recovery ended", endings_are_recorded)
+
+    // `is_safe` only knows of the protections and the wiring that are stored.
+    protections_stay = access.is_by_engineer(tx)
+      or all_edits(
+        before,
+        after,
+        (was, board) => was.protections == board.protections and was.setup == board.setup,
+      )
+
+    kept_protections_stay =
+      tx.keeps_rule("only an engineer changes a board's protections or setup", protections_stay)
+    proved require kept_protections_stay
   }
 }

@@ -82,7 +82,17 @@ test "power isn't cut to a protected board" {
   expect broken_by(bench_with(cutting), s => s.boards.put("b", protected)) == rule
 
   cutting_hub = bench_with(cutting_on(["hub", "strip"]))
-  expect broken_by(cutting_hub, s => s.boards.put("b", protected_on(["strip"]))) == ""
+  expect broken_as("ann", Moment.epoch(), cutting_hub, s => s.boards.put("b", protected_on([
+    "strip",
+  ]))) == ""
+}
+
+test "only an engineer changes a board's protections or setup" {
+  before = bench_with(protected_on(["strip"]))
+  changed = each(board_on(["strip"]), protected_on([]))
+  who = each("ann", "left", "")
+  expect broken_as(who, Moment.epoch(), before, s => s.boards.put("a", changed))
+    == if who == "ann" { "" } else { "only an engineer changes a board's protections or setup" }
 }
 
 test "every instruction is in the history" {
