@@ -28,11 +28,14 @@ SPEC.md leaves these open. Each has the answer that the program gives today.
 
 ## Rules that must always hold
 1. Power is never cut to a strip or hub that feeds a protected board, directly or through others.
+   A cut counts from when it's ordered until its agent answers or it lapses.
 2. A protected board is left alone: no keystroke, reset or reinstall either.
 3. A silent console agent is never mistaken for a hung board.
-4. A board gets a limited number of attempts, and then waits for a person.
+4. A board gets a limited number of attempts, and then waits for a person. Time in which nobody was
+   watching never earns them back.
 5. The gentlest remedy that may help comes first, and one that keeps failing is skipped.
-6. Every instruction is in its recovery's history, and history is never rewritten.
+6. Every instruction is in its recovery's history, and history is never rewritten: neither an
+   event, nor a recovery's board, start or outcome.
 
 ## Other rules
 - A board's stage is that of the last known message in its text. Matching is exact. Of two that end

@@ -65,23 +65,55 @@ An error has an `error` code and a `message`. `GET /healthz` needs no token.
 
 ## What's proved, and what's tested
 
-Proved, assuming that the store works as documented:
-- No route or job can leave an instruction out to cut a supply that feeds a protected board, going
-  by the wiring that engineers have entered. A protected board has no instruction of its own, and
-  can't be removed.
-- A report that follows over two minutes of silence, or has no text, begins no recovery, uses no
-  attempt, blames no remedy and calls no person. It sets the board's clock to zero.
-- Each new instruction uses one attempt, and none is given past the limit or to a board that waits
-  for a person. Attempts come back only when the recovery ends, and no report ends that wait.
-- Given a stage and the failure counts, the remedy chosen is the gentlest that suits the stage, hasn't
-  been ruled out and hasn't failed three times in a row. For a board that may be idle, it's a keystroke.
+The proofs assume that the store works as documented, and are about calls that return. A *break in
+the watch* is a gap of over two minutes between reports, or a report with no text.
 
-The last three are about the decisions for one board. That the routes pass them the right values is
-only tested.
+**Proved for every route and job** (src/state.stet):
+- No instruction is left out to cut a supply that feeds a protected board. A protected board has no
+  instruction of its own, and can't be removed. Only an engineer changes a board's protections or setup.
+- An instruction stays stored until two minutes after `expires_at`, unless a request from its own
+  agent ends it.
+- A board's clock runs only between its own agent's reports, and a break sets it to zero. No
+  recovery begins, instruction is given, remedy is blamed or person is called except at such a
+  report, once that clock has reached the shorter of the board's two times.
+- Each instruction uses one attempt, and none is given past the limit or to a board that waits for a
+  person. Only an engineer ends that wait. Attempts come back only from an engineer, at a report
+  after a recovery's only keystroke, or when the board has been up and watched without a break for
+  ten minutes (or `idle_seconds`, if that's less).
+- Each instruction is for the gentlest remedy that suits the stage, hasn't been ruled out and hasn't
+  failed three times in a row. For a board that may be idle, it's a keystroke. A cut is of the board's
+  own supply. A person is called only when no remedy or no attempt is left.
+- No event in the history is edited or removed. Nor is a recovery removed, or its board, stage or
+  start changed.
 
-Checked at every change: each instruction is in the history, no event is rewritten, and only an
-engineer ends a board's wait for a person.
+**Proved for what a check-in saves and replies** (src/reports.stet, src/check_in_spec.stet):
+- It ends an instruction only if that board's report has a result with its `id`.
+- A break forgets the board's stage. It's then `unknown`, and so gets only keystrokes, until it prints
+  a known message, or ignores a keystroke that its agent confirmed and went on watching.
+- A remedy is blamed only if the agent confirmed it, and watched with no break from when it was given.
+  It's ruled out only for that, or because the agent couldn't do it.
+- A board comes up, or answers a keystroke, only by printing something.
+- No reported board is left overdue, unless its cut is held or another cut is about to reach it. A
+  cut is held just when another board on that supply is protected, has an instruction out or is being
+  watched for a remedy's effect.
+- The reply has the saved instructions of the agent's reported boards, and no others, leaving out
+  those that have expired or been called off.
 
-Only tested: matching boot messages, noticing in time that a board has hung or come up, counting
-failures, that a healthy board with a failing agent gets only keystrokes, that a cut waits for a
-neighbor's remedy, who may call each route, what the replies hold, and surviving crashes and disk faults.
+**Where the proofs stop:**
+- They go by the wiring that engineers have entered, and by the server's clock. They can't show that
+  an agent keeps to `expires_at`, or that its clock is within two minutes of the server's.
+- A check-in's proofs start once its JSON has been read, and end before the reply's is written.
+- They take the stage from the matching of boot messages, which is only tested.
+- The limit on attempts is for one recovery. A board that freezes silently at its prompt counts as
+  up, so it can have any number of recoveries (see NOTES.md).
+- They let an engineer's request drop a protection. That only the route for releasing one does so,
+  and drops just that one, is tested.
+
+**Checked at every change,** but not proved: each instruction is in the history, and so is how it and
+its recovery ended. Nothing is backdated. Once a recovery has ended, its outcome is final and it gains
+no events.
+
+**Only tested:** that a board's clock does run while it's watched, noticing that it has come up or gone
+down, that blank text is no sign of life, calling off an instruction once the board is up, that an
+unanswered one does lapse, clearing failures, that a healthy board with a failing agent gets only
+keystrokes, who may call each route, what engineers are shown, and surviving crashes and disk faults.
