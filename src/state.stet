@@ -247,13 +247,15 @@ pub State is saved_state.Stored {
 
     tx.guard_rule("the history says how each instruction and recovery ended", endings_are_recorded)
 
-    // `is_safe` only knows of the protections and the wiring that are stored.
+    // `is_safe` only knows of the protections and the wiring that are stored, and a board that was
+    // removed and added again would have its attempts back.
     protections_stay = access.is_by_engineer(tx)
-      or all_edits(
-        before,
-        after,
-        (was, board) => was.protections == board.protections and was.setup == board.setup,
-      )
+      or boards.all_changes(before.boards, (_, old_board, new_board) => {
+        was = old_board else return true
+        new_board is some(board)
+          and was.protections == board.protections
+          and was.setup == board.setup
+      })
 
     kept_protections_stay =
       tx.keeps_rule("only an engineer changes a board's protections or setup", protections_stay)

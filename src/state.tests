@@ -57,7 +57,7 @@ fn bench_with(take board: Board) -> State {
 }
 
 test "a protected board isn't removed" {
-  expect broken_by(bench_with(board_on([])), s => s.boards.remove("a")) == ""
+  expect broken_as("ann", Moment.epoch(), bench_with(board_on([])), s => s.boards.remove("a")) == ""
   expect broken_by(bench_with(protected_on([])), s => s.boards.remove("a"))
     == "a protected board isn't removed"
 }
@@ -88,11 +88,14 @@ test "power isn't cut to a protected board" {
 }
 
 test "only an engineer changes a board's protections or setup" {
+  rule = "only an engineer changes a board's protections or setup"
+  expect broken_by(bench_with(board_on([])), s => s.boards.remove("a")) == rule
+
   before = bench_with(protected_on(["strip"]))
   changed = each(board_on(["strip"]), protected_on([]))
   who = each("ann", "left", "")
   expect broken_as(who, Moment.epoch(), before, s => s.boards.put("a", changed))
-    == if who == "ann" { "" } else { "only an engineer changes a board's protections or setup" }
+    == if who == "ann" { "" } else { rule }
 }
 
 test "every instruction is in the history" {
