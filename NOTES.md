@@ -3,10 +3,10 @@
 ## Open questions
 SPEC.md leaves these open. Each has the answer that the program gives today.
 
-- **What if the agent falls silent after a board has come up, but before it has stayed up?** The board
-  may have died unseen, so it has to show life again and then stay up for the whole time. A quiet
-  one gets a keystroke, which uses an attempt. So a healthy board that had none left waits for a
-  person. The other answer would let a patchy agent have a dead board reset for ever.
+- **What if the agent falls silent after a board has come up, but before it has stayed up?** The
+  board may have died unseen, so it has to show life again and then stay up for the whole time. A
+  quiet one gets a keystroke, which uses an attempt. So a healthy board that had none left waits for
+  a person. The other answer would let a patchy agent have a dead board reset for ever.
 - **Has a board stayed up if it reaches its prompt and then prints nothing?** Yes, as long as it's
   watched. So one that freezes without a message after every boot gets a new recovery each time, and
   never waits for a person. Stopping that would take a keystroke before each recovery ends, or a

@@ -70,7 +70,8 @@ the watch* is a gap of over two minutes between reports, or a report with no tex
 
 **Proved for every route and job** (src/state.stet):
 - No instruction is left out to cut a supply that feeds a protected board. A protected board has no
-  instruction of its own, and can't be removed. Only an engineer changes a board's protections or setup.
+  instruction of its own, and can't be removed. Only an engineer removes a board, or changes its
+  protections or setup.
 - An instruction stays stored until two minutes after `expires_at`, unless a request from its own
   agent ends it.
 - A board's clock runs only between its own agent's reports, and a break sets it to zero. No
@@ -81,21 +82,22 @@ the watch* is a gap of over two minutes between reports, or a report with no tex
   after a recovery's only keystroke, or when the board has been up and watched without a break for
   ten minutes (or `idle_seconds`, if that's less).
 - Each instruction is for the gentlest remedy that suits the stage, hasn't been ruled out and hasn't
-  failed three times in a row. For a board that may be idle, it's a keystroke. A cut is of the board's
-  own supply. A person is called only when no remedy or no attempt is left.
+  failed three times in a row. For a board that may be idle, it's a keystroke. A cut is of the
+  board's own supply. A person is called only when no remedy or no attempt is left.
 - No event in the history is edited or removed. Nor is a recovery removed, or its board, stage or
   start changed.
 
-**Proved for what a check-in saves and replies** (src/reports.stet, src/check_in_spec.stet):
+**Proved for what a check-in saves and replies** (src/reports.stet and src/bench.stet):
 - It ends an instruction only if that board's report has a result with its `id`.
-- A break forgets the board's stage. It's then `unknown`, and so gets only keystrokes, until it prints
-  a known message, or ignores a keystroke that its agent confirmed and went on watching.
-- A remedy is blamed only if the agent confirmed it, and watched with no break from when it was given.
-  It's ruled out only for that, or because the agent couldn't do it.
+- A break forgets the board's stage. It's then `unknown`, and so gets no new instruction but a
+  keystroke, until it prints a known message, or ignores a keystroke that its agent confirmed and
+  went on watching.
+- A remedy is blamed only if the agent confirmed it, and watched with no break from when it was
+  given. It's ruled out only for that, or because the agent couldn't do it.
 - A board comes up, or answers a keystroke, only by printing something.
 - No reported board is left overdue, unless its cut is held or another cut is about to reach it. A
-  cut is held just when another board on that supply is protected, has an instruction out or is being
-  watched for a remedy's effect.
+  cut is held just when another board on that supply is protected, has an instruction out or is
+  being watched for a remedy's effect.
 - The reply has the saved instructions of the agent's reported boards, and no others, leaving out
   those that have expired or been called off.
 
@@ -109,11 +111,12 @@ the watch* is a gap of over two minutes between reports, or a report with no tex
 - They let an engineer's request drop a protection. That only the route for releasing one does so,
   and drops just that one, is tested.
 
-**Checked at every change,** but not proved: each instruction is in the history, and so is how it and
-its recovery ended. Nothing is backdated. Once a recovery has ended, its outcome is final and it gains
-no events.
+**Checked at every change,** but not proved: each instruction is in the history, and so is how it
+and its recovery ended. Nothing is backdated. Once a recovery has ended, its outcome is final and it
+gains no events.
 
-**Only tested:** that a board's clock does run while it's watched, noticing that it has come up or gone
-down, that blank text is no sign of life, calling off an instruction once the board is up, that an
-unanswered one does lapse, clearing failures, that a healthy board with a failing agent gets only
-keystrokes, who may call each route, what engineers are shown, and surviving crashes and disk faults.
+**Only tested:** that a board's clock does run while it's watched, noticing that it has come up or
+gone down, that blank text is no sign of life, calling off an instruction once the board is up, that
+an unanswered one does lapse, clearing failures, that a healthy board with a failing agent gets only
+keystrokes, who may call each route, what engineers are shown, and surviving crashes and disk
+faults.
