@@ -69,7 +69,7 @@ The proofs assume that the store works as documented, and are about calls that r
 the watch* is a gap of over two minutes between reports, or a report with no text.
 
 **Proved for every route and job** (src/state.stet):
-- No instruction is left out to cut a supply that feeds a protected board. A protected board has no
+- No stored instruction is to cut a supply that feeds a protected board. A protected board has no
   instruction of its own, and can't be removed. Only an engineer removes a board, or changes its
   protections or setup.
 - An instruction stays stored until two minutes after `expires_at`, unless a request from its own
