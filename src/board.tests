@@ -226,3 +226,19 @@ test "a board that was held at a power cut, and came up in a silence, is prodded
   rig.power = :free
   expect rig.next_remedy() == :prod
 }
+
+test "an installer's prompt doesn't earn a board its attempts back" {
+  var rig = Rig("Wrong Image Format", max_attempts: 3), remedies = List<Remedy>()
+  while remedies.size < 10 and rig.next_remedy() is some(remedy) {
+    remedies.push(remedy)
+    if remedy is :reinstall {
+      rig.report("/ # ")
+      for _ in 0..30 { rig.report("writing the image") }
+    }
+
+    _ = rig.obey()
+    rig.report("Wrong Image Format")
+  }
+
+  expect remedies == [:reset, :reinstall] and rig.board.needs_person()
+}
