@@ -150,12 +150,12 @@ pub fn Board.hear(
   }
 
   // The board is up if it was before and the watch is unbroken, or else from a report in which it
-  // prints its prompt or answers a keystroke.
+  // prints its prompt or answers a keystroke. Time with an instruction out doesn't count.
   spec is_still_up = is_unbroken and (old self).up_since() is not none
   spec prints = text is some(printed) and not printed.is_empty()
   spec was_prodded = (old self).on_trial() == :prod
   claim @up_since() is none
-    or (is_still_up and @up_since() == (old self).up_since())
+    or (is_still_up and @up_since() == kept_up_since(old self, now))
     or (prints and (@console.stage is :ready or was_prodded) and @up_since() == now)
   claim @up_since() is none or @console.stage.may_be_idle or @needs_person()
 
@@ -166,10 +166,8 @@ pub fn Board.hear(
     @console.stage.may_be_idle and (has_stayed_up or is_false_alarm)
   }
 
-  // Staying up does end it, unless the next move is an agent's or a person's.
-  claim if has_stayed_up and @console.stage.may_be_idle {
-    @recovery is none or @instruction() is not none or @needs_person()
-  }
+  // Staying up does end it, unless it waits for a person.
+  claim if has_stayed_up and @console.stage.may_be_idle { @recovery is none or @needs_person() }
 
   // No report ends its wait for a person.
   claim if (old self).needs_person() { @needs_person() }
@@ -261,8 +259,13 @@ pub fn Board.escalate(edit self, power: Power, new_id: Str, now: Moment, edit lo
   @recovery = recovery
 }
 
+// Since when a board that's still up at this report has been left to run by itself.
+pub spec fn kept_up_since(board: Board, now: Moment) -> Moment? {
+  if board.instruction() is none { board.up_since() } else { now }
+}
+
 pub spec fn has_had_time_to_settle(board: Board, now: Moment) -> Bool {
-  board.up_since() is some(since)
+  kept_up_since(board, now) is some(since)
     and (now - since >= 10m or now - since >= Duration.from_seconds(board.setup.idle_seconds))
 }
 

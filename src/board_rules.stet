@@ -44,11 +44,12 @@ pub fn blames_only_watched(before: Board, after: Board, by: Str, now: Moment) ->
     or (watched_since_last(before, after, by, now) is not none and after.console.waited >= least)
 }
 
-// A break in the watch ends the time for which a board has been up.
+// A break in the watch ends the time for which a board has been up, and no report adds to that time
+// while an agent may be working on the board.
 pub fn counts_only_watched_uptime(before: Board, after: Board, by: Str, now: Moment) -> Bool {
   since = after.up_since() else return true
   is_unbroken = after.console.heard_at == before.console.heard_at
-    or watched_since_last(before, after, by, now) is not none
+    or (watched_since_last(before, after, by, now) is not none and before.instruction() is none)
   (is_unbroken and before.up_since() == since)
     or (since == now and is_reported(before, after, by, now))
 }
@@ -79,6 +80,7 @@ fn has_recovered(before: Board, after: Board, by: Str, now: Moment) -> Bool {
 
   since = before.up_since() else return false
   watched_since_last(before, after, by, now) is not none
+    and before.instruction() is none
     and now - since >= min(10m, Duration.from_seconds(before.setup.idle_seconds))
 }
 

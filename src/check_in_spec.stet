@@ -3,7 +3,7 @@
 import ./bench { Report }
 import ./board {
   Board, fairly_tried, found_in, has_fair_trial, has_had_time_to_settle, is_listened_to,
-  is_ruled_out,
+  is_ruled_out, kept_up_since,
 }
 import ./board_rules
 import ./boot { Message, Stage }
@@ -84,7 +84,7 @@ spec fn keeps_attempts_until_up(was: Board, board: Board, report: Report, now: M
 
   board.attempts() == was.attempts()
     and (board.up_since() is none
-      or (is_still_up and board.up_since() == was.up_since())
+      or (is_still_up and board.up_since() == kept_up_since(was, now))
       or (prints and board.up_since() == now))
 }
 

@@ -243,6 +243,26 @@ test "a board's attempts come back only from an engineer, or once it has stayed 
     == if who == "ann" { "" } else { rule }
 }
 
+test "time with an instruction out doesn't count as staying up" {
+  (idle_seconds, rule) =
+    each((60, "a board's attempts are limited"), (600, "a board stays up only while it's watched"))
+  var run = Run("Kernel panic")
+  run.hear()
+  run.escalate()
+  (setup, now) = (run.board().setup, run.now)
+  run.change((board, log) => {
+    board.set_up(Setup { ..setup, idle_seconds })
+    board.hear(boot.built_in, "login:", none, now, edit log)
+  })
+
+  broken = run.broken_by("left", r => {
+    r.change((board, log) => board.lapse(edit log))
+    r.hear()
+  })
+
+  expect broken == rule
+}
+
 test "a board isn't given an instruction past its limit" {
   rule = "a board's attempts are limited"
   var run = Run("Kernel panic", max_attempts: 1)
