@@ -80,7 +80,7 @@ the watch* is a gap of over two minutes between reports, or a report with no tex
 - Each instruction uses one attempt, and none is given past the limit or to a board that waits for a
   person. Only an engineer ends that wait. Attempts come back only from an engineer, at a report
   after a recovery's only keystroke, or when the board has been up and watched without a break for
-  ten minutes (or `idle_seconds`, if that's less).
+  ten minutes (or `idle_seconds`, if that's less) since the last report with an instruction out.
 - Each instruction is for the gentlest remedy that suits the stage, hasn't been ruled out and hasn't
   failed three times in a row. For a board that may be idle, it's a keystroke. A cut is of the
   board's own supply. A person is called only when no remedy or no attempt is left.

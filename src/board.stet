@@ -176,6 +176,7 @@ pub fn Board.hear(
   shows_life = if text is some(printed) { @console.hear(messages, printed, now) } else { false }
 
   edit recovery = @recovery else return
+  was_instructed = recovery.instruction() is not none
   if sent is some(answer) and recovery.instruction()?.id == answer.id {
     recovery.take_result(answer.done, answer.note, edit log)
     @console.restart_clock()
@@ -183,6 +184,10 @@ pub fn Board.hear(
 
   if text is none { return }
   recovery.follow(@console, shows_life, now, edit log)
+
+  // Until its agent has finished, the board may be running an installer, or have a reset to come.
+  if was_instructed { recovery.restart_uptime(now) }
+
   outcome = recovery.outcome(now, min(settling_time, Duration.from_seconds(@setup.idle_seconds)))
     else return
   recovery.pass_trial(edit @failures)

@@ -20,7 +20,7 @@ pub type Recovery {
   pub readonly phase: Phase = :watching,
   pub readonly attempts: Int = 0,
   pub readonly ruled_out: List<Remedy> = [],
-  // Since when the board has been seen to be up, with no break in the watch.
+  // Since when the board has been seen to be up, with no break in the watch and no instruction out.
   pub readonly up_since: Moment? = none,
   pub readonly trial: Trial? = none,
   // Whether the board has come up since its last instruction. A break in the watch doesn't undo
@@ -115,6 +115,10 @@ pub fn Recovery.spoil_trial(edit self) {
 
 // The board may have gone down unseen, so it has to show again that it's up.
 pub fn Recovery.lose_track(edit self) { @up_since = none }
+
+pub fn Recovery.restart_uptime(edit self, now: Moment) {
+  if @up_since is not none { @up_since = now }
+}
 
 // Notes whether the board is up, just after `console` has taken a report.
 pub fn Recovery.follow(
