@@ -242,3 +242,22 @@ test "an installer's prompt doesn't earn a board its attempts back" {
 
   expect remedies == [:reset, :reinstall] and rig.board.needs_person()
 }
+
+// The board has come up after a reset, and will have stayed up at the second report from now.
+fn nearly_recovered() -> Rig {
+  var rig = Rig("Kernel panic")
+  expect rig.obey("login:") == :reset
+  for _ in 0..8 { rig.report("") }
+  rig
+}
+
+test "a board that crashes and reboots between two reports hasn't stayed up" {
+  var rig = nearly_recovered()
+  rig.report("Kernel panic\r\nU-Boot 2024.01\r\nlogin:")
+  for _ in 0..9 { rig.report("") }
+  expect rig.board.attempts() == 1
+  expect rig.log.count(entry => entry.event is :went_down(_)) == 1
+
+  rig.report("")
+  expect rig.board.recovery is none
+}
