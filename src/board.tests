@@ -261,3 +261,22 @@ test "a board that crashes and reboots between two reports hasn't stayed up" {
   rig.report("")
   expect rig.board.recovery is none
 }
+
+table Line | text: Str {
+  prompt   | "pi login: "
+  output   | "sample 1\r\n"
+  blank    | "\r\n"
+  booting  | "U-Boot 2024.01\r\n"
+  crash    | "Kernel panic\r\n"
+}
+
+test "whether a board has stayed up doesn't hang on how its text is split" (lines: List<Line>) {
+  var whole = nearly_recovered(), split = nearly_recovered()
+  whole.report(lines.map(line => line.text).join(""))
+  split.report("")
+  for line in lines {
+    split.board.hear(boot.built_in, line.text, none, split.now, edit split.log)
+  }
+
+  expect whole.board.up_since() == split.board.up_since()
+}
