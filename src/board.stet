@@ -5,7 +5,7 @@ import json { Json }
 import server/store
 import ./boot { Message, Stage }
 import ./console { SerialConsole }
-import ./events { Ending, Entry, Instruction, Neighbor }
+import ./events { Ending, Entry, Instruction, Neighbor, Sighting }
 import ./ladder { Failures, Remedy }
 import ./names { Remark }
 import ./recovery { Recovery }
@@ -149,9 +149,12 @@ pub fn Board.hear(
     }
   }
 
-  // The board is up if it was before and the watch is unbroken, or else from a report in which it
-  // prints its prompt or answers a keystroke. Time with an instruction out doesn't count.
-  spec is_still_up = is_unbroken and (old self).up_since() is not none
+  // The board is up if it was before, and the watch is unbroken and nothing in the text shows it
+  // down. Or else it's up from a report in which it prints its prompt or answers a keystroke. Time
+  // with an instruction out doesn't count.
+  spec is_still_up = is_unbroken
+    and (old self).up_since() is not none
+    and (old @console).find_down(messages, text) is none
   spec prints = text is some(printed) and not printed.is_empty()
   spec was_prodded = (old self).on_trial() == :prod
   claim @up_since() is none
@@ -173,6 +176,7 @@ pub fn Board.hear(
   claim if (old self).needs_person() { @needs_person() }
 
   if text is none or not @console.is_watched(now) { @lose_track() }
+  down = if @up_since() is none { none } else { @console.find_down(messages, text) }
   shows_life = if text is some(printed) { @console.hear(messages, printed, now) } else { false }
 
   edit recovery = @recovery else return
@@ -183,6 +187,12 @@ pub fn Board.hear(
   }
 
   if text is none { return }
+
+  // It may have crashed and rebooted since the last report.
+  if down is some(stage) {
+    recovery.go_down(Sighting { stage, console: @console.tail }, edit log)
+  }
+
   recovery.follow(@console, shows_life, now, edit log)
 
   // Until its agent has finished, the board may be running an installer, or have a reset to come.

@@ -258,7 +258,7 @@ test "a board that crashes and reboots between two reports hasn't stayed up" {
   expect rig.board.attempts() == 1
   expect rig.log.count(entry => entry.event is :went_down(_)) == 1
 
-  rig.report("")
+  rig.report("sample 1")
   expect rig.board.recovery is none
 }
 

@@ -53,17 +53,30 @@ pub fn locate(messages: [Message], earlier: Str, new_text: Str) -> Stage? {
   // Old text is never found again.
   claim if new_text.is_empty() { result is none }
 
+  last_of(stages_by_end(messages, earlier, new_text))
+}
+
+// Like `locate`, for the last message that shows the board to be down, even if it's come up since.
+pub fn locate_down(messages: [Message], earlier: Str, new_text: Str) -> Stage? {
+  var found = stages_by_end(messages, earlier, new_text)
+  found.retain((_, stage) => not stage.may_be_idle)
+  last_of(found)
+}
+
+// The stage of each message that ends in `new_text`, by the last place where it does.
+fn stages_by_end(messages: [Message], earlier: Str, new_text: Str) -> Map<Int, Stage> {
+  claim if new_text.is_empty() { result.is_empty() }
+
   overlap = earlier.last_bytes(longest_message)
   text = overlap + new_text
-  var stage: Stage? = none, least_end = overlap.size + 1
+  var found = Map<Int, Stage>()
   for message in messages {
     start = text.bytes.find_last_bytes(message.text) else continue
     end = start + message.text.size
-    if end >= least_end {
-      stage = message.stage
-      least_end = end
-    }
+    if end > overlap.size { found[end] = message.stage }
   }
 
-  stage
+  found
 }
+
+fn last_of(stages: Map<Int, Stage>) -> Stage? { stages.get(try stages.keys().max()) }

@@ -16,6 +16,15 @@ test "a message may be split between check-ins, but an old one doesn't count aga
   expect locate(built_in, "pi login:", " ") is none
 }
 
+test "a crash is found behind a later prompt, unless it's old or an added message overrides it" {
+  expect locate_down(built_in, "Kernel pa", "nic\r\npi login: ") == :crashed
+  expect locate_down(built_in, "", "Kernel panic\r\nU-Boot 2024.01\r\npi login: ") == :bootloader
+  expect locate_down(built_in, "Kernel panic", "\r\npi login: ") is none
+
+  messages = built_in + [Message { text: "BUG: soft lockup", stage: :ready }]
+  expect locate_down(messages, "", "BUG: soft lockup - CPU#0 stuck") is none
+}
+
 // Tries every place where a message could end, from the last.
 fn slow_locate(messages: [Message], earlier: Str, new_text: Str) -> Stage? {
   for size in reverse 1..=new_text.size {

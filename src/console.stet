@@ -48,6 +48,11 @@ pub fn SerialConsole.hear(edit self, messages: [Message], text: Str, now: Moment
   @stage.may_be_idle
 }
 
+// The last stage in a new report at which the board was down, if there is one.
+pub fn SerialConsole.find_down(self, messages: [Message], text: Text?) -> Stage? {
+  boot.locate_down(messages, @tail, try text)
+}
+
 // Nobody was listening, so the board could be anywhere by now.
 pub fn SerialConsole.lose_track(edit self) {
   @stage = :unknown

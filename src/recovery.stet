@@ -120,6 +120,13 @@ pub fn Recovery.restart_uptime(edit self, now: Moment) {
   if @up_since is not none { @up_since = now }
 }
 
+// `sighting` is of a board that's down.
+pub fn Recovery.go_down(edit self, take sighting: Sighting, edit log: List<Entry>) {
+  if @up_since is none { return }
+  @up_since = none
+  @record(edit log, :went_down(sighting))
+}
+
 // Notes whether the board is up, just after `console` has taken a report.
 pub fn Recovery.follow(
   edit self,
@@ -137,9 +144,8 @@ pub fn Recovery.follow(
     @has_come_up = true
     if @phase is :held(_) { @phase = :watching }
     @record(edit log, :came_up(sighting(console)))
-  } else if @up_since is not none and not console.stage.may_be_idle {
-    @up_since = none
-    @record(edit log, :went_down(sighting(console)))
+  } else if not console.stage.may_be_idle {
+    @go_down(sighting(console), edit log)
   }
 }
 
