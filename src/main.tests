@@ -551,6 +551,26 @@ test "a board that comes up while its cut is held isn't cut once it could be" {
   })
 }
 
+// Both boards crash and are reset. "bone" comes up, and "pi" is due to have their strip cut.
+fn leave_bone_settling() {
+  _ = prints("bone", "Kernel panic")
+  _ = prints("pi", "Kernel panic")
+  wait(61s)
+  expect obey("bone", "login:") == "reset" and obey("pi") == "reset"
+  wait(61s)
+}
+
+test "a board that doesn't come back from a neighbor's power cut hasn't recovered" {
+  with_bench(() => {
+    leave_bone_settling()
+    expect obey("pi", "login:") == "cut_power"
+    _ = prints("bone", each("", "~x~"))  // Switching it on may put noise on the line.
+    expect obey("bone") == "prod"
+    expect story("bone")
+      == "stalled instructed carried_out came_up neighbor_cut inconclusive instructed carried_out"
+  })
+}
+
 type BoardName = pi | bone
 
 type Action =
