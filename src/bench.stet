@@ -2,7 +2,9 @@
 import server/saved_state { Tx }
 import ./board { Board, Power, Result, is_only_disturbed }
 import ./boot { Message }
-import ./check_in_spec { is_attended_to, is_losing_power, needs_supply_of, took_report, took_step }
+import ./check_in_spec {
+  has_restarted_neighbors, is_attended_to, is_losing_power, needs_supply_of, took_report, took_step,
+}
 import ./events { Entry, Neighbor }
 import ./state { State }
 
@@ -32,6 +34,15 @@ pub fn hear(edit state: State, edit tx: Tx, messages: [Message], report: Report)
   claim every other: Text {
     other == report.board
       or is_only_disturbed((old state).boards.row(other), state.boards.row(other))
+  }
+
+  // A cut that's been made restarts every board on its supply.
+  spec was = (old state).boards.row(report.board)
+  claim if was?.cutting() is some(supply)
+      and report.result is some(answer)
+      and answer.id == was?.instruction()?.id
+      and answer.done {
+    has_restarted_neighbors(state, supply, report.board, tx.now)
   }
 
   var board = load(state, report.board), log = List<Entry>()
@@ -78,6 +89,12 @@ pub fn escalate(edit state: State, edit tx: Tx, name: Str) {
 
 pub fn lapse(edit state: State, edit tx: Tx, name: Str) {
   claim if (old state).is_safe() { state.is_safe() }
+
+  // A cut that lapses may have been made.
+  claim if (old state).boards.row(name)?.cutting() is some(supply)
+      and state.boards.row(name)?.cutting() is none {
+    has_restarted_neighbors(state, supply, name, tx.now)
+  }
 
   var board = load(state, name), log = List<Entry>()
   if not (board.recovery?.lapses_at() is some(due) and due <= tx.now) { return }

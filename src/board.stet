@@ -162,6 +162,11 @@ pub fn Board.hear(
     or (prints and (@console.stage is :ready or was_prodded) and @up_since() == now)
   claim @up_since() is none or @console.stage.may_be_idle or @needs_person()
 
+  // Once it has come up, nothing but its prompt brings it up again before its next instruction.
+  claim if (old @recovery)?.has_come_up == true and not is_still_up and @up_since() is not none {
+    found_in(old self, messages, text) == :ready
+  }
+
   // A report ends a recovery only if the board has stayed up, or has answered its one keystroke.
   spec has_stayed_up = is_still_up and has_had_time_to_settle(old self, now)
   spec is_false_alarm = was_prodded and (old self).attempts() == 1 and (is_still_up or prints)

@@ -144,3 +144,14 @@ pub spec fn needs_supply_of(state: State, other: Str, board: Board, now: Moment)
   neighbor.setup.feeds.has(own)
     and (not neighbor.protections.is_empty() or neighbor.instruction() is not none or is_on_trial)
 }
+
+// No board on the supply, apart from the one that it was cut for, counts as up from before now.
+pub spec fn has_restarted_neighbors(state: State, supply: Str, cut_for: Str, now: Moment) -> Bool {
+  every other: Text {
+    if other != cut_for
+        and state.boards.row(other) is some(board)
+        and board.setup.feeds.has(supply) {
+      board.up_since() is none or board.up_since() == now
+    }
+  }
+}
