@@ -49,7 +49,7 @@ SPEC.md leaves these open. Each has the answer that the program gives today.
 - After a reset, a cut or a reinstall, only a `ready` message shows that the board is up. It has
   recovered once it's been watched for ten minutes without a break, or `idle_seconds` if that's
   less, and hasn't gone down, even for part of a report. Time with an instruction out doesn't count.
-  After a break, it needs that message again, or to answer a keystroke.
+  After a break or a neighbor's cut, it needs that message again, or to answer a new keystroke.
 - A remedy that fails, or that the agent can't do, isn't tried again in that recovery. After three
   failures in a row on one board at one stage, it's skipped there until an engineer clears the
   failures. Neither applies to the keystroke for a board that may be idle.

@@ -33,7 +33,7 @@ pub fn hear(edit state: State, edit tx: Tx, messages: [Message], report: Report)
   )
   claim every other: Text {
     other == report.board
-      or is_only_disturbed((old state).boards.row(other), state.boards.row(other))
+      or is_only_disturbed((old state).boards.row(other), state.boards.row(other), tx.now)
   }
 
   // A cut that's been made restarts every board on its supply.
@@ -140,17 +140,17 @@ fn share_cut(edit state: State, edit tx: Tx, supply: Str, cut_for: Str) {
   claim if (old state).is_safe() { state.is_safe() }
   claim state.history.extends((old state).history)
   claim every name: Text {
-    is_only_disturbed((old state).boards.row(name), state.boards.row(name))
+    is_only_disturbed((old state).boards.row(name), state.boards.row(name), tx.now)
   }
 
   for name in state.boards.all_with_key(it => it.fed_by, supply).keys() {
     invariant every other: Text {
-      is_only_disturbed((old state).boards.row(other), state.boards.row(other))
+      is_only_disturbed((old state).boards.row(other), state.boards.row(other), tx.now)
     }
 
     if name == cut_for { continue }
     var board = load(state, name), log = List<Entry>()
-    board.share_cut(Neighbor { board: cut_for }, edit log)
+    board.share_cut(Neighbor { board: cut_for }, tx.now, edit log)
     save(edit state, edit tx, name, board, log)
   }
 }

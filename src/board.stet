@@ -4,7 +4,7 @@ part board_lemmas
 import json { Json }
 import server/store
 import ./boot { Message, Stage }
-import ./console { SerialConsole }
+import ./console { SerialConsole, Sign }
 import ./events { Ending, Entry, Instruction, Neighbor, Sighting }
 import ./ladder { Failures, Remedy }
 import ./names { Remark }
@@ -182,7 +182,7 @@ pub fn Board.hear(
 
   if text is none or not @console.is_watched(now) { @lose_track() }
   down = if @up_since() is none { none } else { @console.find_down(messages, text) }
-  shows_life = if text is some(printed) { @console.hear(messages, printed, now) } else { false }
+  sign: Sign = if text is some(printed) { @console.hear(messages, printed, now) } else { :nothing }
 
   edit recovery = @recovery else return
   was_instructed = recovery.instruction() is not none
@@ -198,7 +198,7 @@ pub fn Board.hear(
     recovery.go_down(Sighting { stage, console: @console.tail }, edit log)
   }
 
-  recovery.follow(@console, shows_life, now, edit log)
+  recovery.follow(@console, sign, now, edit log)
 
   // Until its agent has finished, the board may be running an installer, or have a reset to come.
   if was_instructed { recovery.restart_uptime(now) }
@@ -309,14 +309,15 @@ pub spec fn fairly_tried(board: Board) -> Remedy? {
   if has_fair_trial(board) and board.instruction() is none { board.on_trial() } else { none }
 }
 
-// Whether `after` is `before`, or differs only in having been given its time again.
-pub spec fn is_only_disturbed(before: Board?, after: Board?) -> Bool {
-  identical(after, before) or (before is some(board) and identical(after, some(disturbed(board))))
+// Whether `after` is `before`, or differs only in having lost power to a neighbor's cut.
+pub spec fn is_only_disturbed(before: Board?, after: Board?, now: Moment) -> Bool {
+  identical(after, before)
+    or (before is some(board) and identical(after, some(disturbed(board, now))))
 }
 
-fn disturbed(before: Board) -> Board {
+fn disturbed(before: Board, now: Moment) -> Board {
   var board = copy before
-  board.disturb()
+  board.lose_power(now)
   board
 }
 
@@ -326,8 +327,8 @@ pub fn Board.lapse(edit self, edit log: List<Entry>) {
   @console.restart_clock()
 }
 
-pub fn Board.share_cut(edit self, neighbor: Neighbor, edit log: List<Entry>) {
-  @disturb()
+pub fn Board.share_cut(edit self, neighbor: Neighbor, now: Moment, edit log: List<Entry>) {
+  @lose_power(now)
   if @recovery is some(recovery) { recovery.record(edit log, :neighbor_cut(neighbor)) }
 }
 
@@ -367,6 +368,12 @@ fn Board.end_recovery(edit self, take ending: Ending, edit log: List<Entry>) {
 fn Board.lose_track(edit self) {
   @console.lose_track()
   if edit @recovery is some(recovery) { recovery.lose_track() }
+  @disturb()
+}
+
+// It has to show again that it's up, unless it came up in the check-in that reports the cut.
+fn Board.lose_power(edit self, now: Moment) {
+  if edit @recovery is some(recovery) and recovery.up_since != now { recovery.lose_track() }
   @disturb()
 }
 

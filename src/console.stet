@@ -7,6 +7,9 @@ import ./boot { Message, Stage }
 const longest_gap = 2m
 const tail_size = 1_000
 
+// What a report shows of a board that may be up. `output` is from one that may be idle.
+pub type Sign = nothing | output | prompt
+
 pub type SerialConsole {
   pub readonly stage: Stage = :unknown,
   pub readonly tail: Text = "",
@@ -25,8 +28,8 @@ pub fn SerialConsole.is_watched(self, now: Moment) -> Bool {
   @heard_at is some(last) and last <= now and now - last <= longest_gap
 }
 
-// Takes what the board has printed since the last report. Returns whether that shows it to be up.
-pub fn SerialConsole.hear(edit self, messages: [Message], text: Str, now: Moment) -> Bool {
+// Takes what the board has printed since the last report. Returns its sign of life.
+pub fn SerialConsole.hear(edit self, messages: [Message], text: Str, now: Moment) -> Sign {
   // The clock runs only between two reports that are at most two minutes apart.
   claim @waited == 0s
     or (old @heard_at is some(last)
@@ -40,12 +43,12 @@ pub fn SerialConsole.hear(edit self, messages: [Message], text: Str, now: Moment
   @tail = (@tail + text.last_bytes(tail_size)).last_bytes(tail_size)
 
   // A hung board can still echo the Enter key, so blank text shows nothing.
-  if found is none and text.is_blank() { return false }
+  if found is none and text.is_blank() { return :nothing }
 
   was_running = @stage.may_be_idle
   @stage = found else @stage
   if was_running or @stage.may_be_idle { @restart_clock() }
-  @stage.may_be_idle
+  if found == :ready { :prompt } else if @stage.may_be_idle { :output } else { :nothing }
 }
 
 // The last stage in a new report at which the board was down, if there is one.

@@ -571,6 +571,25 @@ test "a board that doesn't come back from a neighbor's power cut hasn't recovere
   })
 }
 
+test "a board that's back from a neighbor's cut in the same check-in needs no keystroke" {
+  with_bench(() => {
+    leave_bone_settling()
+    _ = put_board("bone", "hub")
+    _ = client("left").post("/check-ins", `{"boards":[{"board":"bone","text":"login:"}]}`)
+    done = json.object().put("id", prints("pi", "").text_at("instructions.0.id")).put("done", true)
+    cut = json.object().put("board", "pi").put("text", "").object("result", done).finish()
+    reboot = `{"board":"bone","text":"U-Boot 2024.01 pi login:"}`
+    wait(30s)
+    _ = send_report("pi", each("{cut},{reboot}", "{reboot},{cut}"))
+    for _ in 0..5 {
+      wait(1m)
+      _ = send_report("pi", `{"board":"bone","text":"sample"}`)
+    }
+
+    expect ann().get(latest_recovery("bone")).text_at("outcome") == "recovered"
+  })
+}
+
 type BoardName = pi | bone
 
 type Action =

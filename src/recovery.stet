@@ -1,7 +1,7 @@
 // One climb up the ladder, from when a board stalls until it stays up or a person steps in.
 import server/store
 import ./boot { Stage }
-import ./console { SerialConsole }
+import ./console { SerialConsole, Sign }
 import ./events { Answer, Entry, Event, Instruction, Neighbor, Outcome, Sighting, Verdict }
 import ./ladder { Failures, Remedy }
 
@@ -131,14 +131,16 @@ pub fn Recovery.go_down(edit self, take sighting: Sighting, edit log: List<Entry
 pub fn Recovery.follow(
   edit self,
   console: SerialConsole,
-  shows_life: Bool,
+  sign: Sign,
   now: Moment,
   edit log: List<Entry>,
 ) {
   if @phase is :needs_person { return }
 
-  // Switching a dead board on can put noise on the line, so unknown text only answers a keystroke.
-  is_up = shows_life and (console.stage is :ready or @trial?.remedy == :prod)
+  // Switching a dead board on can put noise on the line, so unknown text only answers a keystroke,
+  // and only once.
+  is_answer = not @has_come_up and (console.stage is :ready or @trial?.remedy == :prod)
+  is_up = sign is :prompt or (sign is :output and is_answer)
   if @up_since is none and is_up {
     @up_since = now
     @has_come_up = true

@@ -50,7 +50,7 @@ pub fn take_reports(
   // Any other board is left as it was, apart from sharing a power cut.
   claim every name: Text {
     (has_agent(old state, name, tx.user_id) and reports.any(report => report.board == name))
-      or is_only_disturbed((old state).boards.row(name), state.boards.row(name))
+      or is_only_disturbed((old state).boards.row(name), state.boards.row(name), tx.now)
   }
 
   // The agent is sent the instructions that are saved for those boards and still of use, and no
@@ -73,7 +73,8 @@ pub fn take_reports(
     }
 
     invariant every name: Text {
-      heard.has(name) or is_only_disturbed((old state).boards.row(name), state.boards.row(name))
+      heard.has(name)
+        or is_only_disturbed((old state).boards.row(name), state.boards.row(name), tx.now)
     }
 
     invariant every i in 0..at {
