@@ -280,3 +280,25 @@ test "whether a board has stayed up doesn't hang on how its text is split" (line
 
   expect whole.board.up_since() == split.board.up_since()
 }
+
+// The board prints a line that's no known message in each report, for ten minutes.
+fn Rig.chatter(edit self) {
+  for _ in 0..20 { @report("sample") }
+}
+
+test "a board that keeps printing after a break is prodded, and so gets out of its recovery" {
+  var rig = Rig("Kernel panic")
+  if each(true, false) {
+    expect rig.obey("login:") == :reset
+  } else {
+    rig.power = :needed_by(Neighbor { board: "bone" })
+    expect rig.obey_all() == [:reset]
+  }
+
+  rig.break_watch(each(Break.all))
+  rig.chatter()
+  expect rig.board.instruction()?.remedy == :prod
+  _ = rig.obey("sample")
+  rig.chatter()
+  expect rig.board.recovery is none
+}
