@@ -177,6 +177,18 @@ pub fn Board.hear(
   // Staying up does end it, unless it waits for a person.
   claim if has_stayed_up and @console.stage.may_be_idle { @recovery is none or @needs_person() }
 
+  // Nothing that it prints puts off the next step for a board that has yet to come up, unless it
+  // begins to boot or crashes where it might have been idle.
+  spec was_awaited = old @recovery is not none and (old self).up_since() is none
+  claim if was_awaited
+      and is_unbroken
+      and not is_answered
+      and @recovery is not none
+      and @up_since() is none
+      and (@console.stage.may_be_idle or not (old @console).stage.may_be_idle) {
+    old @console.heard_at is some(last) and @console.waited == old @console.waited + (now - last)
+  }
+
   // No report ends its wait for a person.
   claim if (old self).needs_person() { @needs_person() }
 
