@@ -4,9 +4,10 @@
 SPEC.md leaves these open. Each has the answer that the program gives today.
 
 - **What if the agent falls silent after a board has come up, but before it has stayed up?** The
-  board may have died unseen, so it has to show life again and then stay up for the whole time. A
-  quiet one gets a keystroke, which uses an attempt. So a healthy board that had none left waits for
-  a person. The other answer would let a patchy agent have a dead board reset for ever.
+  board may have died unseen, so it has to show life again and then stay up for the whole time. One
+  that doesn't print its prompt gets a keystroke, which uses an attempt. So a healthy board that had
+  none left waits for a person. The same goes for a board that a neighbor's cut reaches. The other
+  answer would let a patchy agent have a dead board reset for ever.
 - **Has a board stayed up if it reaches its prompt and then prints nothing?** Yes, as long as it's
   watched. So one that freezes without a message after every boot gets a new recovery each time, and
   never waits for a person. Stopping that would take a keystroke before each recovery ends, or a
@@ -50,6 +51,7 @@ SPEC.md leaves these open. Each has the answer that the program gives today.
   recovered once it's been watched for ten minutes without a break, or `idle_seconds` if that's
   less, and hasn't gone down, even for part of a report. Time with an instruction out doesn't count.
   After a break or a neighbor's cut, it needs that message again, or to answer a new keystroke.
+  That keystroke comes after `boot_seconds`, whatever else it's printing.
 - A remedy that fails, or that the agent can't do, isn't tried again in that recovery. After three
   failures in a row on one board at one stage, it's skipped there until an engineer clears the
   failures. Neither applies to the keystroke for a board that may be idle.

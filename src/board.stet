@@ -194,7 +194,12 @@ pub fn Board.hear(
 
   if text is none or not @console.is_watched(now) { @lose_track() }
   down = if @up_since() is none { none } else { @console.find_down(messages, text) }
-  sign: Sign = if text is some(printed) { @console.hear(messages, printed, now) } else { :nothing }
+  is_awaited = @recovery is not none and @up_since() is none
+  sign: Sign = if text is some(printed) {
+    @console.hear(messages, printed, now, is_awaited)
+  } else {
+    :nothing
+  }
 
   edit recovery = @recovery else return
   was_instructed = recovery.instruction() is not none
@@ -211,6 +216,7 @@ pub fn Board.hear(
   }
 
   recovery.follow(@console, sign, now, edit log)
+  if is_awaited and recovery.up_since is not none { @console.restart_clock() }
 
   // Until its agent has finished, the board may be running an installer, or have a reset to come.
   if was_instructed { recovery.restart_uptime(now) }

@@ -29,7 +29,14 @@ pub fn SerialConsole.is_watched(self, now: Moment) -> Bool {
 }
 
 // Takes what the board has printed since the last report. Returns its sign of life.
-pub fn SerialConsole.hear(edit self, messages: [Message], text: Str, now: Moment) -> Sign {
+// `is_awaited` is for a board that has yet to come up, and can't gain time by printing.
+pub fn SerialConsole.hear(
+  edit self,
+  messages: [Message],
+  text: Str,
+  now: Moment,
+  is_awaited: Bool = false,
+) -> Sign {
   // The clock runs only between two reports that are at most two minutes apart.
   claim @waited == 0s
     or (old @heard_at is some(last)
@@ -47,8 +54,13 @@ pub fn SerialConsole.hear(edit self, messages: [Message], text: Str, now: Moment
 
   was_running = @stage.may_be_idle
   @stage = found else @stage
-  if was_running or @stage.may_be_idle { @restart_clock() }
-  if found == :ready { :prompt } else if @stage.may_be_idle { :output } else { :nothing }
+  if not @stage.may_be_idle {
+    if was_running { @restart_clock() }
+    return :nothing
+  }
+
+  if not is_awaited { @restart_clock() }
+  if found == :ready { :prompt } else { :output }
 }
 
 // The last stage in a new report at which the board was down, if there is one.
