@@ -3,7 +3,8 @@ import server/saved_state { Tx }
 import ./board { Board, Power, Result, is_only_disturbed }
 import ./boot { Message }
 import ./check_in_spec {
-  has_restarted_neighbors, is_attended_to, is_losing_power, needs_supply_of, took_report, took_step,
+  has_restarted_neighbors, is_attended_to, is_losing_power, needs_supply_of, only_let_lapse,
+  took_report, took_step,
 }
 import ./events { Entry, Neighbor }
 import ./state { State }
@@ -48,6 +49,8 @@ pub fn hear(edit state: State, edit tx: Tx, messages: [Message], report: Report)
   var board = load(state, report.board), log = List<Entry>()
   was_cutting = board.cutting()
   board.hear(messages, report.text, report.result, tx.now, edit log)
+  prove took_report(was, board, messages, report, tx.now)
+  proof check_in_spec.took_report_allows_cuts(messages, report, tx.now)
   is_done = board.cutting() is none and report.result?.done == true
   save(edit state, edit tx, report.board, board, log)
   if was_cutting is some(supply) and is_done {
@@ -89,6 +92,11 @@ pub fn escalate(edit state: State, edit tx: Tx, name: Str) {
 
 pub fn lapse(edit state: State, edit tx: Tx, name: Str) {
   claim if (old state).is_safe() { state.is_safe() }
+
+  // It ends an instruction only when that's due, and holds nothing against any board.
+  claim every other: Text {
+    only_let_lapse((old state).boards.row(other), state.boards.row(other), tx.now)
+  }
 
   // A cut that lapses may have been made.
   claim if (old state).boards.row(name)?.cutting() is some(supply)
@@ -143,7 +151,15 @@ fn share_cut(edit state: State, edit tx: Tx, supply: Str, cut_for: Str) {
     is_only_disturbed((old state).boards.row(name), state.boards.row(name), tx.now)
   }
 
-  for name in state.boards.all_with_key(it => it.fed_by, supply).keys() {
+  claim has_restarted_neighbors(state, supply, cut_for, tx.now)
+
+  names = state.boards.all_with_key(it => it.fed_by, supply).keys()
+  for at, name in names {
+    invariant every i in 0..at {
+      spec since = state.boards.row(names[i])?.up_since()
+      names[i] == cut_for or since is none or since == tx.now
+    }
+
     invariant every other: Text {
       is_only_disturbed((old state).boards.row(other), state.boards.row(other), tx.now)
     }

@@ -3,7 +3,7 @@
 import ./bench { Report }
 import ./board {
   Board, fairly_tried, found_in, has_fair_trial, has_had_time_to_settle, is_listened_to,
-  is_ruled_out, kept_up_since,
+  is_only_disturbed, is_ruled_out, kept_up_since,
 }
 import ./board_rules
 import ./boot { Message, Stage }
@@ -18,6 +18,7 @@ pub spec fn took_report(
   report: Report,
   now: Moment,
 ) -> Bool {
+  opaque
   (some(was), some(board)) = (before, after) else return false
   is_answered = report.result is some(answer) and answer.id == was.instruction()?.id
   identical(board.setup, was.setup)
@@ -145,6 +146,19 @@ pub spec fn needs_supply_of(state: State, other: Str, board: Board, now: Moment)
     and (not neighbor.protections.is_empty() or neighbor.instruction() is not none or is_on_trial)
 }
 
+// What a lapse does to its own board, or to any other.
+pub spec fn only_let_lapse(before: Board?, after: Board?, now: Moment) -> Bool {
+  (some(was), some(board)) = (before, after) else return before is none and after is none
+  is_due = was.instruction() is some(instruction) and now - instruction.expires_at >= 2m
+  identical(board.setup, was.setup)
+    and identical(board.protections, was.protections)
+    and identical(board.failures, was.failures)
+    and board.recovery?.id == was.recovery?.id
+    and board.attempts() == was.attempts()
+    and board.needs_person() == was.needs_person()
+    and (board.instruction() == was.instruction() or (is_due and board.instruction() is none))
+}
+
 // No board on the supply, apart from the one that it was cut for, counts as up from before now.
 pub spec fn has_restarted_neighbors(state: State, supply: Str, cut_for: Str, now: Moment) -> Bool {
   every other: Text {
@@ -152,6 +166,28 @@ pub spec fn has_restarted_neighbors(state: State, supply: Str, cut_for: Str, now
         and state.boards.row(other) is some(board)
         and board.setup.feeds.has(supply) {
       board.up_since() is none or board.up_since() == now
+    }
+  }
+}
+
+pub proof fn took_report_allows_cuts(messages: [Message], report: Report, now: Moment) {
+  claim every first: Board?, second: Board?, third: Board? {
+    if is_only_disturbed(first, second, now) and took_report(second, third, messages, report, now) {
+      took_report(first, third, messages, report, now)
+    }
+  }
+
+  claim every first: Board?, second: Board?, third: Board? {
+    if took_report(first, second, messages, report, now) and is_only_disturbed(second, third, now) {
+      took_report(first, third, messages, report, now)
+    }
+  }
+}
+
+pub proof fn check_in_limits_attempts(messages: [Message], now: Moment) {
+  claim every was: Board, between: Board?, board: Board, report: Report {
+    if took_report(was, between, messages, report, now) and took_step(between, board, now) {
+      board_rules.limits_attempts(was, board, was.setup.agent, false, now)
     }
   }
 }

@@ -4,6 +4,7 @@ import json { Json }
 import server/saved_state { Tx }
 import ./bench { Report }
 import ./board { Board, is_only_disturbed }
+import ./board_rules
 import ./boot { Message }
 import ./check_in_spec { is_attended_to, took_report, took_step }
 import ./events { Instruction }
@@ -53,6 +54,14 @@ pub fn take_reports(
       or is_only_disturbed((old state).boards.row(name), state.boards.row(name), tx.now)
   }
 
+  claim every name: Text {
+    if (old state).boards.row(name) is some(was) and state.boards.row(name) is some(board) {
+      board_rules.limits_attempts(was, board, tx.user_id, false, tx.now)
+    }
+  } by {
+    check_in_spec.check_in_limits_attempts(messages, tx.now)
+  }
+
   // The agent is sent the instructions that are saved for those boards and still of use, and no
   // others.
   claim every sent in result.instructions {
@@ -88,6 +97,18 @@ pub fn take_reports(
           tx.now,
         )
       }
+    }
+
+    proof check_in_spec.took_report_allows_cuts(messages, report, tx.now)
+    prove every i in 0..at {
+      every first: Board?, second: Board?, third: Board? {
+        if took_report(first, second, messages, reports[i], tx.now)
+            and is_only_disturbed(second, third, tx.now) {
+          took_report(first, third, messages, reports[i], tx.now)
+        }
+      }
+    } by {
+      check_in_spec.took_report_allows_cuts(messages, reports[i], tx.now)
     }
 
     if state.boards.get(report.board)?.setup.agent == tx.user_id {
