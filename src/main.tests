@@ -151,6 +151,16 @@ test "a check-in shows where a board has got to" {
   })
 }
 
+// A read takes the time before it takes the rows, so a check-in can be saved in between. Setting
+// the clock back puts the two in the same order.
+test "a board that's reported just as an engineer looks isn't shown as unwatched" {
+  with_bench(() => {
+    _ = prints("pi", "login:")
+    scenarios.move_clock(-1s)
+    expect shown("pi").text_at("status") == "running"
+  })
+}
+
 test "an agent speaks only for its own boards, and an engineer for none" {
   with_bench(() => {
     body = `{"boards":[{"board":"bone","text":"login:"},{"board":"gone"},{"board":"pi","text":"login:"}]}`
