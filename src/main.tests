@@ -161,6 +161,20 @@ test "a board that's reported just as an engineer looks isn't shown as unwatched
   })
 }
 
+// The store's time may be a minute ahead of the clock, and a read may wait half a minute more.
+type ReportAge = Int where -90 <= it <= 240
+
+test "every view has a board as watched for two minutes after a report" (seconds: ReportAge) {
+  with_bench(() => {
+    _ = prints("pi", "login:")
+    scenarios.move_clock(1s * seconds + 500ms)
+    status = if seconds < 120 { "running" } else { "unwatched" }
+    expect shown("pi").text_at("status") == status
+    expect shown("pi").json_at("is_watched") == "{seconds < 120}"
+    expect ann().get("/boards?status={status}").contains(`"name":"pi"`)
+  })
+}
+
 test "an agent speaks only for its own boards, and an engineer for none" {
   with_bench(() => {
     body = `{"boards":[{"board":"bone","text":"login:"},{"board":"gone"},{"board":"pi","text":"login:"}]}`
