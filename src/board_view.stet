@@ -12,7 +12,7 @@ pub Status is Json
 pub fn status(board: Board, now: Moment) -> Status {
   if board.needs_person() { return :needs_person }
   if board.is_protected() { return :protected }
-  if not board.console.is_watched(now) { return :unwatched }
+  if not board.console.looks_watched(now) { return :unwatched }
   if held_by(board) is not none { return :held }
   if board.recovery is not none { return :recovering }
   if board.console.stage.may_be_idle { :running } else { :not_up }
@@ -55,7 +55,7 @@ pub fn view(name: Str, board: Board, now: Moment) -> BoardView {
     max_attempts: board.setup.max_attempts,
     boot_seconds: board.setup.boot_seconds,
     idle_seconds: board.setup.idle_seconds,
-    is_watched: board.console.is_watched(now),
+    is_watched: board.console.looks_watched(now),
     heard_at: board.console.heard_at,
     stage: board.console.stage,
     console: board.console.tail,

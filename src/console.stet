@@ -28,6 +28,11 @@ pub fn SerialConsole.is_watched(self, now: Moment) -> Bool {
   @heard_at is some(last) and last <= now and now - last <= longest_gap
 }
 
+// Like `is_watched`, for a reader, who may have taken the time just before a report was saved.
+pub fn SerialConsole.looks_watched(self, now: Moment) -> Bool {
+  @heard_at is some(last) and last - longest_gap <= now <= last + longest_gap
+}
+
 // Takes what the board has printed since the last report. Returns its sign of life.
 // `is_awaited` is for a board that has yet to come up, and can't gain time by printing.
 pub fn SerialConsole.hear(
