@@ -4,8 +4,8 @@ part board_lemmas
 import json { Json }
 import server/store
 import ./boot { Message, Stage }
-import ./console { SerialConsole, Sign }
-import ./events { Ending, Entry, Instruction, Neighbor, Sighting }
+import ./console { Heard, SerialConsole }
+import ./events { Ending, Entry, Instruction, Neighbor }
 import ./ladder { Failures, Remedy }
 import ./names { Remark }
 import ./recovery { Recovery }
@@ -152,9 +152,8 @@ pub fn Board.hear(
   // The board is up if it was before, and the watch is unbroken and nothing in the text shows it
   // down. Or else it's up from a report in which it prints its prompt or answers a keystroke. Time
   // with an instruction out doesn't count.
-  spec is_still_up = is_unbroken
-    and (old self).up_since() is not none
-    and (old @console).find_down(messages, text) is none
+  spec is_still_up =
+    is_unbroken and (old self).up_since() is not none and down_in(old self, messages, text) is none
   spec prints = text is some(printed) and not printed.is_empty()
   spec was_prodded = (old self).on_trial() == :prod
   claim @up_since() is none
@@ -193,12 +192,11 @@ pub fn Board.hear(
   claim if (old self).needs_person() { @needs_person() }
 
   if text is none or not @console.is_watched(now) { @lose_track() }
-  down = if @up_since() is none { none } else { @console.find_down(messages, text) }
   is_awaited = @recovery is not none and @up_since() is none
-  sign: Sign = if text is some(printed) {
+  heard = if text is some(printed) {
     @console.hear(messages, printed, now, is_awaited)
   } else {
-    :nothing
+    Heard {}
   }
 
   edit recovery = @recovery else return
@@ -209,13 +207,7 @@ pub fn Board.hear(
   }
 
   if text is none { return }
-
-  // It may have crashed and rebooted since the last report.
-  if down is some(stage) {
-    recovery.go_down(Sighting { stage, console: @console.tail }, edit log)
-  }
-
-  recovery.follow(@console, sign, now, edit log)
+  recovery.follow(@console, heard, now, edit log)
   if is_awaited and recovery.up_since is not none { @console.restart_clock() }
 
   // Until its agent has finished, the board may be running an installer, or have a reset to come.
@@ -313,7 +305,11 @@ pub spec fn is_listened_to(board: Board, now: Moment) -> Bool {
 }
 
 pub spec fn found_in(board: Board, messages: [Message], text: Text?) -> Stage? {
-  boot.locate(messages, board.console.tail, try text)
+  boot.locate(messages, board.console.tail, try text).last
+}
+
+spec fn down_in(board: Board, messages: [Message], text: Text?) -> Stage? {
+  boot.locate(messages, board.console.tail, try text).down
 }
 
 pub spec fn is_ruled_out(board: Board, remedy: Remedy) -> Bool {

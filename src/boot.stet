@@ -47,20 +47,19 @@ pub const built_in: List<Message> = [
   Message { text: "Bad Data CRC", stage: :bad_image },
 ]
 
-// The stage of the message that ends last in `new_text`, or none if no message ends there. A
-// message may have begun in `earlier`. Of two that end together, the later in `messages` wins.
-pub fn locate(messages: [Message], earlier: Str, new_text: Str) -> Stage? {
+// `down` is the last stage at which the board can't have been idle, even if it's come up since.
+pub data Found { last: Stage?, down: Stage? }
+
+// The stages of the messages that end in `new_text`. A message may have begun in `earlier`. Of two
+// that end together, the later in `messages` wins.
+pub fn locate(messages: [Message], earlier: Str, new_text: Str) -> Found {
   // Old text is never found again.
-  claim if new_text.is_empty() { result is none }
+  claim if new_text.is_empty() { result.last is none and result.down is none }
 
-  last_of(stages_by_end(messages, earlier, new_text))
-}
-
-// Like `locate`, for the last message that shows the board to be down, even if it's come up since.
-pub fn locate_down(messages: [Message], earlier: Str, new_text: Str) -> Stage? {
-  var found = stages_by_end(messages, earlier, new_text)
-  found.retain((_, stage) => not stage.may_be_idle)
-  last_of(found)
+  var stages = stages_by_end(messages, earlier, new_text)
+  last = last_of(stages)
+  stages.retain((_, stage) => not stage.may_be_idle)
+  Found { last, down: last_of(stages) }
 }
 
 // The stage of each message that ends in `new_text`, by the last place where it does.

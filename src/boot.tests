@@ -1,4 +1,4 @@
-fn stage_of(text: Str) -> Stage? { locate(built_in, "", text) }
+fn stage_of(text: Str) -> Stage? { locate(built_in, "", text).last }
 
 test "the last known message says where the board stopped" {
   expect stage_of("U-Boot SPL 2024.01\r\nDRAM: ") == :firmware
@@ -12,17 +12,17 @@ test "the last known message says where the board stopped" {
 }
 
 test "a message may be split between check-ins, but an old one doesn't count again" {
-  expect locate(built_in, "pi log", "in: ") == :ready
-  expect locate(built_in, "pi login:", " ") is none
+  expect locate(built_in, "pi log", "in: ").last == :ready
+  expect locate(built_in, "pi login:", " ").last is none
 }
 
 test "a crash is found behind a later prompt, unless it's old or an added message overrides it" {
-  expect locate_down(built_in, "Kernel pa", "nic\r\npi login: ") == :crashed
-  expect locate_down(built_in, "", "Kernel panic\r\nU-Boot 2024.01\r\npi login: ") == :bootloader
-  expect locate_down(built_in, "Kernel panic", "\r\npi login: ") is none
+  expect locate(built_in, "Kernel pa", "nic\r\npi login: ").down == :crashed
+  expect locate(built_in, "", "Kernel panic\r\nU-Boot 2024.01\r\npi login: ").down == :bootloader
+  expect locate(built_in, "Kernel panic", "\r\npi login: ").down is none
 
   messages = built_in + [Message { text: "BUG: soft lockup", stage: :ready }]
-  expect locate_down(messages, "", "BUG: soft lockup - CPU#0 stuck") is none
+  expect locate(messages, "", "BUG: soft lockup - CPU#0 stuck").down is none
 }
 
 // Tries every place where a message could end, from the last.
@@ -52,10 +52,10 @@ test "matches a slow search" (
   })
 
   (before, text) = (spelled(earlier), spelled(new))
-  expect locate(messages, before, text) == slow_locate(messages, before, text)
+  expect locate(messages, before, text).last == slow_locate(messages, before, text)
 }
 
 test "the longest message is found when only its last byte is new" {
   start = "a".repeat(longest_message - 1)
-  expect locate([Message { text: start + "b", stage: :init }], "x" + start, "b") == :init
+  expect locate([Message { text: start + "b", stage: :init }], "x" + start, "b").last == :init
 }

@@ -170,6 +170,7 @@ pub spec fn has_restarted_neighbors(state: State, supply: Str, cut_for: Str, now
   }
 }
 
+// A neighbor's cut, before the report or after it, doesn't change that it was taken.
 pub proof fn took_report_allows_cuts(messages: [Message], report: Report, now: Moment) {
   claim every first: Board?, second: Board?, third: Board? {
     if is_only_disturbed(first, second, now) and took_report(second, third, messages, report, now) {
@@ -184,6 +185,7 @@ pub proof fn took_report_allows_cuts(messages: [Message], report: Report, now: M
   }
 }
 
+// The two halves together keep the rule on attempts.
 pub proof fn check_in_limits_attempts(messages: [Message], now: Moment) {
   claim every was: Board, between: Board?, board: Board, report: Report {
     if took_report(was, between, messages, report, now) and took_step(between, board, now) {

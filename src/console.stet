@@ -7,8 +7,11 @@ import ./boot { Message, Stage }
 const longest_gap = 2m
 const tail_size = 1_000
 
-// What a report shows of a board that may be up. `output` is from one that may be idle.
+// A sign of life. `output` is any text but a prompt, from a board that may be idle.
 pub type Sign = nothing | output | prompt
+
+// What one report shows. The board may have been `down` earlier in the text than its sign of life.
+pub data Heard { sign: Sign = :nothing, down: Stage? = none }
 
 pub type SerialConsole {
   pub readonly stage: Stage = :unknown,
@@ -33,15 +36,15 @@ pub fn SerialConsole.looks_watched(self, now: Moment) -> Bool {
   @heard_at is some(last) and last - longest_gap <= now <= last + longest_gap
 }
 
-// Takes what the board has printed since the last report. Returns its sign of life.
-// `is_awaited` is for a board that has yet to come up, and can't gain time by printing.
+// Takes what the board has printed since the last report. `is_awaited` is for a board that has yet
+// to come up, and can't gain time by printing.
 pub fn SerialConsole.hear(
   edit self,
   messages: [Message],
   text: Str,
   now: Moment,
   is_awaited: Bool = false,
-) -> Sign {
+) -> Heard {
   // The clock runs only between two reports that are at most two minutes apart.
   claim @waited == 0s
     or (old @heard_at is some(last)
@@ -55,22 +58,17 @@ pub fn SerialConsole.hear(
   @tail = (@tail + text.last_bytes(tail_size)).last_bytes(tail_size)
 
   // A hung board can still echo the Enter key, so blank text shows nothing.
-  if found is none and text.is_blank() { return :nothing }
+  if found.last is none and text.is_blank() { return Heard { down: found.down } }
 
   was_running = @stage.may_be_idle
-  @stage = found else @stage
+  @stage = found.last else @stage
   if not @stage.may_be_idle {
     if was_running { @restart_clock() }
-    return :nothing
+    return Heard { down: found.down }
   }
 
   if not is_awaited { @restart_clock() }
-  if found == :ready { :prompt } else { :output }
-}
-
-// The last stage in a new report at which the board was down, if there is one.
-pub fn SerialConsole.find_down(self, messages: [Message], text: Text?) -> Stage? {
-  boot.locate_down(messages, @tail, try text)
+  Heard { sign: if found.last == :ready { :prompt } else { :output }, down: found.down }
 }
 
 // Nobody was listening, so the board could be anywhere by now.

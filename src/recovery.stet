@@ -1,7 +1,7 @@
 // One climb up the ladder, from when a board stalls until it stays up or a person steps in.
 import server/store
 import ./boot { Stage }
-import ./console { SerialConsole, Sign }
+import ./console { Heard, SerialConsole }
 import ./events { Answer, Entry, Event, Instruction, Neighbor, Outcome, Sighting, Verdict }
 import ./ladder { Failures, Remedy }
 
@@ -120,34 +120,32 @@ pub fn Recovery.restart_uptime(edit self, now: Moment) {
   if @up_since is not none { @up_since = now }
 }
 
-// `sighting` is of a board that's down.
-pub fn Recovery.go_down(edit self, take sighting: Sighting, edit log: List<Entry>) {
-  if @up_since is none { return }
-  @up_since = none
-  @record(edit log, :went_down(sighting))
-}
-
 // Notes whether the board is up, just after `console` has taken a report.
 pub fn Recovery.follow(
   edit self,
   console: SerialConsole,
-  sign: Sign,
+  heard: Heard,
   now: Moment,
   edit log: List<Entry>,
 ) {
+  // If it has crashed and rebooted since the last report, it goes down here and comes up below.
+  if @up_since is not none and (heard.down is not none or not console.stage.may_be_idle) {
+    @up_since = none
+    stage = heard.down else console.stage
+    @record(edit log, :went_down(Sighting { stage, console: console.tail }))
+  }
+
   if @phase is :needs_person { return }
 
   // Switching a dead board on can put noise on the line, so unknown text only answers a keystroke,
   // and only once.
   is_answer = not @has_come_up and (console.stage is :ready or @trial?.remedy == :prod)
-  is_up = sign is :prompt or (sign is :output and is_answer)
+  is_up = heard.sign is :prompt or (heard.sign is :output and is_answer)
   if @up_since is none and is_up {
     @up_since = now
     @has_come_up = true
     if @phase is :held(_) { @phase = :watching }
     @record(edit log, :came_up(sighting(console)))
-  } else if not console.stage.may_be_idle {
-    @go_down(sighting(console), edit log)
   }
 }
 

@@ -54,6 +54,7 @@ pub fn take_reports(
       or is_only_disturbed((old state).boards.row(name), state.boards.row(name), tx.now)
   }
 
+  // No board gets more than its attempts.
   claim every name: Text {
     if (old state).boards.row(name) is some(was) and state.boards.row(name) is some(board) {
       board_rules.limits_attempts(was, board, tx.user_id, false, tx.now)
