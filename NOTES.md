@@ -10,8 +10,20 @@ SPEC.md leaves these open. Each has the answer that the program gives today.
   answer would let a patchy agent have a dead board reset for ever.
 - **Has a board stayed up if it reaches its prompt and then prints nothing?** Yes, as long as it's
   watched. So one that freezes without a message after every boot gets a new recovery each time, and
-  never waits for a person. Stopping that would take a keystroke before each recovery ends, or a
-  limit on recoveries.
+  never waits for a person. If the prompt is an installer's, and the new image prints nothing, it's
+  reinstalled each time. Stopping that would take a keystroke before each recovery ends, which
+  a healthy board may have no attempt left for, or a limit on recoveries.
+- **Is a reinstall still sent after a silence?** Yes, until it expires, unless the board has shown
+  its prompt. So an agent that missed the first reply may wipe a board that came up unseen. Holding
+  it back would cost an attempt, and up to 32 minutes, whenever the board is still down.
+- **What if a running board prints a boot message, such as `Linux version`?** It's taken to be
+  booting. Unless it's protected or shows a prompt, it's reset in the end, even while it prints.
+  Letting output count would hide a hung board that keeps printing errors.
+- **Is it a false alarm if a board crashes at its first keystroke, and reboots by itself?** Yes. The
+  crash shows only in the console text of the `came_up` event.
+- **Should one bad report spoil a check-in?** It does, if it's malformed, as when its note is empty
+  or too long. The agent gets a 400 that names the field, and its boards go unwatched until it mends
+  that. The other answer is to take the rest, and list the reports that were refused.
 - **What if an engineer protects a board just after a power cut was ordered?** An instruction can't
   be called back, so the protection is refused until the agent reports or the instruction lapses.
   The service has to trust agents not to act on an instruction after its `expires_at`.

@@ -37,7 +37,8 @@ Send `POST /check-ins` every 10 to 30 seconds, with up to 500 boards and 1 MiB:
 - `text` is only what's **new** since the last check-in that was answered. Send `""` if the board
   printed nothing, and leave it out if you can't read the port.
 - An instruction is repeated until you send its `result`, so carry out each `id` once. Send
-  `"done": false` if you couldn't, with a `note` if you like.
+  `"done": false` if you couldn't, with a `note` of 1 to 1,000 bytes if you like.
+- One malformed report gets the whole check-in a 400, so replace any noise that isn't UTF-8.
 - **Finish by `expires_at`, or don't start.** Protection depends on that, so keep your clock set.
 - `cut_power` means switching the whole `supply` off and on again.
 
@@ -94,7 +95,10 @@ the watch* is a gap of over two minutes between reports, or a report with no tex
   went on watching.
 - A remedy is blamed only if the agent confirmed it, and watched with no break from when it was
   given. It's ruled out only for that, or because the agent couldn't do it.
-- A board comes up, or answers a keystroke, only by printing something.
+- A board comes up, or answers a keystroke, only by printing something. It hasn't stayed up if any
+  message in a report shows it down, or if a neighbor's cut reaches it.
+- While a recovery waits for a board to come up, printing gains it no time, unless it goes from
+  `ready` or `unknown` to another stage.
 - No reported board is left overdue, unless its cut is held or another cut is about to reach it. A
   cut is held just when another board on that supply is protected, has an instruction out or is
   being watched for a remedy's effect.
@@ -115,8 +119,8 @@ the watch* is a gap of over two minutes between reports, or a report with no tex
 and its recovery ended. Nothing is backdated. Once a recovery has ended, its outcome is final and it
 gains no events.
 
-**Only tested:** that a board's clock does run while it's watched, noticing that it has come up or
-gone down, that blank text is no sign of life, calling off an instruction once the board is up, that
-an unanswered one does lapse, clearing failures, that a healthy board with a failing agent gets only
-keystrokes, who may call each route, what engineers are shown, and surviving crashes and disk
-faults.
+**Only tested:** that a watched board's clock does run outside a recovery or once the board is up,
+noticing that it has come up, that blank text is no sign of life, calling off an instruction once
+the board is up, that an unanswered one does lapse, clearing failures, that a healthy board with a
+failing agent gets only keystrokes, who may call each route, what engineers are shown, and surviving
+crashes and disk faults.
