@@ -100,6 +100,7 @@ pub fn take_reports(
       }
     }
 
+    // A cut that's reported here may reach a board that has taken its report, or has yet to.
     proof check_in_spec.took_report_allows_cuts(messages, report, tx.now)
     prove every i in 0..at {
       every first: Board?, second: Board?, third: Board? {
@@ -108,8 +109,6 @@ pub fn take_reports(
           took_report(first, third, messages, reports[i], tx.now)
         }
       }
-    } by {
-      check_in_spec.took_report_allows_cuts(messages, reports[i], tx.now)
     }
 
     if state.boards.get(report.board)?.setup.agent == tx.user_id {
