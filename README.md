@@ -95,15 +95,19 @@ the watch* is a gap of over two minutes between reports, or a report with no tex
   went on watching.
 - A remedy is blamed only if the agent confirmed it, and watched with no break from when it was
   given. It's ruled out only for that, or because the agent couldn't do it.
-- A board comes up, or answers a keystroke, only by printing something. It hasn't stayed up if any
-  message in a report shows it down, or if a neighbor's cut reaches it.
-- While a recovery waits for a board to come up, printing gains it no time, unless it goes from
-  `ready` or `unknown` to another stage.
+- A board comes up, or answers a keystroke, only by printing something.
 - No reported board is left overdue, unless its cut is held or another cut is about to reach it. A
   cut is held just when another board on that supply is protected, has an instruction out or is
   being watched for a remedy's effect.
 - The reply has the saved instructions of the agent's reported boards, and no others, leaving out
   those that have expired or been called off.
+
+**Proved for one report or one lapse** (src/board.stet and src/bench.stet), and only tested for a
+whole check-in:
+- A board's time up starts again if a message anywhere in a report shows it down, or if a neighbor's
+  cut reaches it.
+- While a recovery waits for a board to come up, printing gains it no time, unless it goes from
+  `ready` or `unknown` to a stage at which it can't be idle.
 
 **Where the proofs stop:**
 - They go by the wiring that engineers have entered, and by the server's clock. They can't show that
