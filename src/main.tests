@@ -614,6 +614,151 @@ test "a board that's back from a neighbor's cut in the same check-in needs no ke
   })
 }
 
+// An agent that reports on "pi" four times a second, and confirms each instruction at once.
+type QuickAgent {
+  remedies: List<Text> = [],
+  unanswered: Text? = none,
+  now: Duration = 0s,
+  confirmed_at: Map<Text, Duration> = Map(),
+}
+
+// The board has no supply, and may take a second to boot, and be idle for two.
+fn QuickAgent.new(first_text: Str, max_attempts: Int = 6) -> QuickAgent {
+  setup = `{"agent":"left","supply":null,"boot_seconds":1,"idle_seconds":2,"max_attempts":`
+    + "{max_attempts}}"
+  expect ann().put("/boards/pi", setup).status() == 201
+
+  var agent = QuickAgent {}
+  agent.report(first_text)
+  agent
+}
+
+fn QuickAgent.report(edit self, text: Str) {
+  wait(250ms)
+  var report = json.object().put("board", "pi").put("text", text)
+  if @unanswered.take() is some(id) {
+    report = report.object("result", json.object().put("id", id).put("done", true))
+  }
+
+  reply = send_report("pi", report.finish())
+  @now += 250ms
+  if remedy_in(reply) == "" { return }
+  @remedies.push(remedy_in(reply))
+  @unanswered = reply.text_at("instructions.0.id")
+  @confirmed_at[remedy_in(reply)] = @now
+}
+
+// How long after the last such remedy the next report is. That's zero if it will confirm it.
+fn QuickAgent.since(self, remedy: Str) -> Duration? { @now - (try @confirmed_at.get(remedy)) }
+
+// Reports whatever the board prints, until it has had `count` instructions or waits for a person.
+fn QuickAgent.watch(edit self, count: Int, output: fn(QuickAgent) -> Text) {
+  while @remedies.size < count and shown("pi").text_at("status") != "needs_person" {
+    expect @now < 2m
+    @report(output(self))
+  }
+}
+
+fn freezes_at_login(agent: QuickAgent) -> Text {
+  if agent.since("reset") == 0s { "login:" } else { "" }
+}
+
+fn outcomes() -> Text {
+  items = ann().get("/recoveries?board=pi")
+  List.filled_by(items.int_at("items.size"), i => items.json_at("items.{i}.outcome")).join(" ")
+}
+
+fn in_a_row() -> Int { shown("pi").int_at("recoveries_in_a_row") }
+
+fn expect_waits_after_three_resets(agent: QuickAgent) {
+  expect agent.remedies.join(" ") == "prod reset prod reset prod reset prod"
+  expect shown("pi").text_at("status") == "needs_person" and in_a_row() == 3
+  expect outcomes() == `null "recovered" "recovered" "recovered"`
+  expect story("pi") == "stalled instructed carried_out failed keeps_hanging"
+}
+
+test "a board that freezes after every boot waits for a person, until it's resumed" {
+  with_server(() => {
+    var agent = QuickAgent("login:", max_attempts: 2)
+    agent.watch(14, freezes_at_login)
+    expect_waits_after_three_resets(agent)
+
+    kill()
+    start([])
+    for _ in 0..20 { agent.report("") }
+    expect_waits_after_three_resets(agent)
+
+    expect ann().post("/boards/pi/resume", "\{}").int_at("recoveries_in_a_row") == 0
+    agent.watch(9, freezes_at_login)
+    expect agent.remedies[7..].join(" ") == "prod reset"
+  })
+}
+
+test "a board that freezes at an installer's prompt is reinstalled only three times" {
+  with_server(() => {
+    var agent = QuickAgent("Bad Data CRC")
+    agent.watch(20, a => if a.since("reinstall") == 0s { "/ # " } else { "" })
+    expect agent.remedies.join(" ")
+      == "reset reinstall prod reset reinstall prod reset reinstall prod"
+    expect shown("pi").text_at("status") == "needs_person"
+    expect story("pi").ends_with("keeps_hanging")
+  })
+}
+
+test "a board that answers a keystroke after three recoveries in a row starts afresh" {
+  with_server(() => {
+    var agent = QuickAgent("login:", max_attempts: 2)
+    agent.watch(7, freezes_at_login)
+    expect in_a_row() == 3
+    agent.report("login:")
+    expect outcomes() == `"false_alarm" "recovered" "recovered" "recovered"`
+    expect shown("pi").text_at("status") == "running" and in_a_row() == 0
+  })
+}
+
+// After each reset, the board prints its prompt, and then `line` in every report for a time.
+fn prints_after_login(agent: QuickAgent, line: Str, how_long: Duration) -> Text {
+  since = agent.since("reset") else return ""
+  if since == 0s { "login:" } else if since <= how_long { line } else { "" }
+}
+
+test "a board that prints between its hangs is revived each time" {
+  with_server(() => {
+    var agent = QuickAgent("login:", max_attempts: 2), counts = List<Int>()
+    agent.watch(10, a => {
+      counts.push(in_a_row())
+      prints_after_login(a, "ok 1", 3s)
+    })
+
+    counts.dedup()
+    expect agent.remedies.count(remedy => remedy == "reset") == 5
+    expect counts == [0, 1, 0, 1, 0, 1, 0, 1, 0]
+  })
+}
+
+test "text within a recovery is no sign of life, and nor is whitespace" {
+  with_server(() => {
+    (line, how_long) = each(("ok 1", 1s), ("\r\n", 3s))
+    var agent = QuickAgent("login:", max_attempts: 2)
+    agent.watch(14, a => prints_after_login(a, line, how_long))
+    expect_waits_after_three_resets(agent)
+  })
+}
+
+test "a board that crashes after each recovery is reset only three times" {
+  with_server(() => {
+    crash = "Oops\r\nKernel panic"
+    var agent = QuickAgent(crash)
+    agent.watch(7, a => {
+      if shown("pi").text_at("status") == "running" { return crash }
+      if a.since("reset") == 1s { "ok 1" } else { freezes_at_login(a) }
+    })
+
+    expect agent.remedies.join(" ") == "reset reset reset"
+    expect story("pi") == "stalled keeps_hanging"
+  })
+}
+
 type BoardName = pi | bone
 
 type Action =
