@@ -302,3 +302,64 @@ test "a board that keeps printing after a break is prodded, and so gets out of i
   rig.chatter()
   expect rig.board.recovery is none
 }
+
+// Its agent carries out instructions up to one that restarts it. It then prints its prompt, and
+// nothing more until that recovery has had time to end.
+fn Rig.revive(edit self) {
+  while @next_remedy() == :prod { _ = @obey() }
+  _ = @obey("login:")
+  for _ in 0..10 { @report("") }
+}
+
+type BenchStep =
+  | is_revived
+  | prints(Line)
+  | obeys(Line)
+  | waits
+  | lets_it_lapse
+  | breaks_watch(Break)
+  | has_neighbor(Bool)
+  | shares_a_cut
+  | is_set_up(AttemptLimit)
+  | is_resumed
+
+fn Rig.act(edit self, step: BenchStep) {
+  neighbor = Neighbor { board: "bone" }
+  match step {
+    :is_revived => @revive()
+    :prints(line) => @report(line.text)
+    :obeys(line) => _ = @obey(line.text)
+    :waits => _ = @next_remedy()
+    :lets_it_lapse => @board.lapse(edit @log)
+    :breaks_watch(how) => @break_watch(how)
+    :has_neighbor(is_needed) => @power = if is_needed { :needed_by(neighbor) } else { :free }
+    :shares_a_cut => @board.share_cut(neighbor, @now, edit @log)
+    :is_set_up(max_attempts) => @board.set_up(Setup { ..@board.setup, max_attempts })
+    :is_resumed => if @board.recovery is not none {
+      @board.step_in(Ending { outcome: :resumed }, edit @log)
+    }
+  }
+}
+
+test "after three recoveries with no sign of life, a board gets nothing but keystrokes" (
+  steps: List<BenchStep>,
+) {
+  var rig = Rig("login:"), in_a_row = 0
+  for step in List.filled(each(2, 3), BenchStep.is_revived) + steps.first_items(40) {
+    (console, seen) = (rig.board.console, rig.log.size)
+    may_be_idle = console.stage is :ready | :unknown or not console.is_watched(rig.now + 30s)
+    if step is :prints(:prompt | :output) and rig.board.recovery is none and may_be_idle {
+      in_a_row = 0
+    }
+
+    rig.act(step)
+    for entry in rig.log[seen..] {
+      match entry.event {
+        :ended(ending) => in_a_row = if ending.outcome is :recovered { in_a_row + 1 } else { 0 }
+        :instructed(instruction) => expect in_a_row < 3 or instruction.remedy is :prod
+        :held(_) => expect in_a_row < 3
+        else => {}
+      }
+    }
+  }
+}
