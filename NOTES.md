@@ -8,11 +8,6 @@ SPEC.md leaves these open. Each has the answer that the program gives today.
   that doesn't print its prompt gets a keystroke, which uses an attempt. So a healthy board that had
   none left waits for a person. The same goes for a board that a neighbor's cut reaches. The other
   answer would let a patchy agent have a dead board reset for ever.
-- **Has a board stayed up if it reaches its prompt and then prints nothing?** Yes, as long as it's
-  watched. So one that freezes without a message after every boot gets a new recovery each time, and
-  never waits for a person. If the prompt is an installer's, and the new image prints nothing, it's
-  reinstalled each time. Stopping that would take a keystroke before each recovery ends, which
-  a healthy board may have no attempt left for, or a limit on recoveries.
 - **Is a reinstall still sent after a silence?** Yes, until it expires, unless the board has shown
   its prompt. So an agent that missed the first reply may wipe a board that came up unseen. Holding
   it back would cost an attempt, and up to 32 minutes, whenever the board is still down.
@@ -49,6 +44,11 @@ SPEC.md leaves these open. Each has the answer that the program gives today.
 5. The gentlest remedy that may help comes first, and one that keeps failing is skipped.
 6. Every instruction is in its recovery's history, and history is never rewritten: neither an
    event, nor a recovery's board, start or outcome.
+7. After three recoveries in a row, a board is never reset, cut or reinstalled on its own account
+   until it has shown life or an engineer has resumed it.
+8. Time passing, a silent agent, a restart or a change of setup never lowers that count.
+9. A healthy, quiet board that answers its first keystroke never waits for a person because of that
+   count.
 
 ## Other rules
 - A board's stage is that of the last known message in its text. Matching is exact. Of two that end
@@ -64,6 +64,14 @@ SPEC.md leaves these open. Each has the answer that the program gives today.
   less, and hasn't gone down, even for part of a report. Time with an instruction out doesn't count.
   After a break or a neighbor's cut, it needs that message again, or to answer a new keystroke.
   That keystroke comes after `boot_seconds`, whatever else it's printing.
+- A board that's quiet at its prompt counts as up. Each recovery that ends as `recovered` adds one
+  to `recoveries_in_a_row`. Only a false alarm, a resume or a sign of life sets that back to 0.
+- A sign of life is a report that arrives while the board has no open recovery and is at `ready` or
+  `unknown`, as it is after any break. It has text other than whitespace, and no known message of
+  any other stage.
+- At 3 or more in a row, a board at `ready` or `unknown` still gets its keystroke. Where it would be
+  given any other instruction, even a keystroke at another stage, or be held for one, it waits for a
+  person, with the event `keeps_hanging`. `out_of_remedies` and `out_of_attempts` come before that.
 - A remedy that fails, or that the agent can't do, isn't tried again in that recovery. After three
   failures in a row on one board at one stage, it's skipped there until an engineer clears the
   failures. Neither applies to the keystroke for a board that may be idle.

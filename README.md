@@ -53,7 +53,7 @@ Send `POST /check-ins` every 10 to 30 seconds, with up to 500 boards and 1 MiB:
 | `GET /boards?status=` | Lists boards. A status is the first that applies of `needs_person`, `protected`, `unwatched`, `held`, `recovering`, `not_up` and `running` |
 | `POST /boards/:name/protections` | Protects a board, for a `reason`. Start the experiment only after a 201 |
 | `DELETE /boards/:name/protections/:id` | Releases that protection |
-| `POST /boards/:name/resume` | Ends its recovery and restores its attempts. Send `{}` or a `note` |
+| `POST /boards/:name/resume` | Ends its recovery, restores its attempts and clears `recoveries_in_a_row`. Send `{}` or a `note` |
 | `DELETE /boards/:name/failures` | Has it try the remedies that it had learned to skip |
 | `GET /recoveries?board=&outcome=` | Newest first: `open`, `recovered`, `false_alarm`, `resumed` or `removed` |
 | `GET /recoveries/:id`, `…/events` | One recovery, and all that happened in it |
@@ -63,6 +63,11 @@ Send `POST /check-ins` every 10 to 30 seconds, with up to 500 boards and 1 MiB:
 **If a board's prompt isn't among the built-in messages, add it as `ready`,** or the board will never
 count as having booted. Lists of `items` take `limit`, and `from`, which is the last page's `next`.
 An error has an `error` code and a `message`. `GET /healthz` needs no token.
+
+A board shows its `recoveries_in_a_row`. After three, its next hang leaves it waiting for a person,
+with the event `keeps_hanging`. **A board that prints between its hangs is revived each time,**
+without limit, since that sets the count back to 0. One line will do, even the start of a crash, if
+it's reported before the known message.
 
 ## What's proved, and what's tested
 
@@ -84,7 +89,8 @@ the watch* is a gap of over two minutes between reports, or a report with no tex
   ten minutes (or `idle_seconds`, if that's less) since the last report with an instruction out.
 - Each instruction is for the gentlest remedy that suits the stage, hasn't been ruled out and hasn't
   failed three times in a row. For a board that may be idle, it's a keystroke. A cut is of the
-  board's own supply. A person is called only when no remedy or no attempt is left.
+  board's own supply. A person is called only when no remedy or no attempt is left, or when a
+  board has three recoveries in a row and is at a stage where it can't be idle.
 - No event in the history is edited or removed. Nor is a recovery removed, or its board, stage or
   start changed.
 
@@ -114,8 +120,6 @@ whole check-in:
   an agent keeps to `expires_at`, or that its clock is within two minutes of the server's.
 - A check-in's proofs start once its JSON has been read, and end before the reply's is written.
 - They take the stage from the matching of boot messages, which is only tested.
-- The limit on attempts is for one recovery. A board that freezes silently at its prompt counts as
-  up, so it can have any number of recoveries (see NOTES.md).
 - They let an engineer's request drop a protection. That only the route for releasing one does so,
   and drops just that one, is tested.
 

@@ -14,6 +14,10 @@ import ./recovery { Recovery }
 // keeps crashing runs out of attempts.
 const settling_time = 10m
 
+// A board that freezes at its prompt looks as if it has stayed up, and gets its attempts back. So
+// its recoveries are limited too.
+const max_recoveries_in_a_row = 3
+
 pub type Seconds = Int where 1 <= it <= 604_800
 pub type AttemptLimit = Int where 1 <= it <= 100
 
@@ -41,6 +45,8 @@ pub type Board {
   pub readonly protections: List<Protection> = [],
   pub readonly failures: Failures = Failures {},
   pub readonly recovery: Recovery? = none,
+  // How often it has recovered since it last showed life, had a false alarm or was resumed.
+  pub readonly recoveries_in_a_row: Int = 0,
 }
   // A protected board is left alone.
   claim @protections.is_empty() or @recovery?.phase is not some(:instructed(_))
@@ -193,11 +199,14 @@ pub fn Board.hear(
 
   if text is none or not @console.is_watched(now) { @lose_track() }
   is_awaited = @recovery is not none and @up_since() is none
+  was_running = @recovery is none and @console.stage.may_be_idle
   heard = if text is some(printed) {
     @console.hear(messages, printed, now, is_awaited)
   } else {
     Heard {}
   }
+
+  if was_running and heard.down is none and text?.is_blank() == false { @recoveries_in_a_row = 0 }
 
   edit recovery = @recovery else return
   was_instructed = recovery.instruction() is not none
@@ -281,6 +290,8 @@ pub fn Board.escalate(edit self, power: Power, new_id: Str, now: Moment, edit lo
     none => recovery.give_up(:out_of_remedies, edit log)
     some(_) if recovery.attempts >= @setup.max_attempts =>
       recovery.give_up(:out_of_attempts, edit log)
+    some(_) if @recoveries_in_a_row >= max_recoveries_in_a_row and not stage.may_be_idle =>
+      recovery.give_up(:keeps_hanging, edit log)
     some(:cut_power) if power is :needed_by(neighbor) => recovery.hold(neighbor, edit log)
     some(:cut_power) => recovery.instruct(:cut_power, stage, supply, now, edit log)
     some(remedy) => recovery.instruct(remedy, stage, none, now, edit log)
@@ -375,7 +386,9 @@ pub fn Board.step_in(edit self, take ending: Ending, edit log: List<Entry>) {
 pub fn Board.forget_failures(edit self) { @failures = Failures {} }
 
 fn Board.end_recovery(edit self, take ending: Ending, edit log: List<Entry>) {
-  if @recovery is some(recovery) { recovery.record(edit log, :ended(ending)) }
+  recovery = @recovery else return
+  @recoveries_in_a_row = if ending.outcome is :recovered { @recoveries_in_a_row + 1 } else { 0 }
+  recovery.record(edit log, :ended(ending))
   @recovery = none
 }
 

@@ -84,6 +84,7 @@ test "a reset that keeps failing is skipped, but an idle board's keystroke never
     expect rig.obey() == :prod
     expect rig.obey() == :reset
     expect rig.obey("login:") == :cut_power
+    rig.chatter()
   }
 
   expect rig.obey_all() == [:prod, :cut_power, :reinstall]
@@ -304,15 +305,16 @@ test "a board that keeps printing after a break is prodded, and so gets out of i
 }
 
 // Its agent carries out instructions up to one that restarts it. It then prints its prompt, and
-// nothing more until that recovery has had time to end.
-fn Rig.revive(edit self) {
+// `text` in each report until that recovery ends. If it's quiet, the next begins at once.
+fn Rig.revive(edit self, text: Str = "sample") {
   while @next_remedy() == :prod { _ = @obey() }
   _ = @obey("login:")
-  for _ in 0..10 { @report("") }
+  for _ in 0..10 { @report(text) }
 }
 
 type BenchStep =
   | is_revived
+  | freezes_when_revived
   | prints(Line)
   | obeys(Line)
   | waits
@@ -327,6 +329,7 @@ fn Rig.act(edit self, step: BenchStep) {
   neighbor = Neighbor { board: "bone" }
   match step {
     :is_revived => @revive()
+    :freezes_when_revived => @revive("")
     :prints(line) => @report(line.text)
     :obeys(line) => _ = @obey(line.text)
     :waits => _ = @next_remedy()
@@ -345,7 +348,8 @@ test "after three recoveries with no sign of life, a board gets nothing but keys
   steps: List<BenchStep>,
 ) {
   var rig = Rig("login:"), in_a_row = 0
-  for step in List.filled(each(2, 3), BenchStep.is_revived) + steps.first_items(40) {
+  first_steps = List.filled(each(2, 3), each(BenchStep.is_revived, :freezes_when_revived))
+  for step in first_steps + steps.first_items(40) {
     (console, seen) = (rig.board.console, rig.log.size)
     may_be_idle = console.stage is :ready | :unknown or not console.is_watched(rig.now + 30s)
     if step is :prints(:prompt | :output) and rig.board.recovery is none and may_be_idle {
@@ -358,8 +362,64 @@ test "after three recoveries with no sign of life, a board gets nothing but keys
         :ended(ending) => in_a_row = if ending.outcome is :recovered { in_a_row + 1 } else { 0 }
         :instructed(instruction) => expect in_a_row < 3 or instruction.remedy is :prod
         :held(_) => expect in_a_row < 3
+        :keeps_hanging => expect in_a_row >= 3
         else => {}
       }
     }
+
+    expect rig.board.recoveries_in_a_row == in_a_row
   }
+}
+
+// The board is at its prompt, and has recovered three times in a row.
+fn thrice_revived() -> Rig {
+  var rig = Rig("login:")
+  for _ in 0..3 {
+    rig.report("Kernel panic")
+    rig.revive()
+  }
+
+  expect rig.board.recoveries_in_a_row == 3
+  rig
+}
+
+test "a board that keeps hanging isn't prodded where it can't be idle, or held for a cut" {
+  var rig = Rig("Kernel panic")
+  for _ in 0..3 {
+    expect rig.obey() == :reset
+    rig.revive()
+    rig.report("Kernel panic")
+  }
+
+  rig.report(each("", "Booting Linux"))
+  rig.power = :needed_by(Neighbor { board: "bone" })
+  expect rig.next_remedy() is none and rig.log.last()?.event == :keeps_hanging
+}
+
+test "a board that's out of attempts or remedies is said to be, even if it keeps hanging" {
+  var spent = thrice_revived()
+  spent.board.set_up(Setup { ..spent.board.setup, max_attempts: 1 })
+  expect spent.obey_all() == [:prod] and spent.log.last()?.event == :out_of_attempts
+
+  var broken = thrice_revived()
+  for _ in 0..3 {
+    for remedy in [Remedy.reset, :reinstall] { broken.board.failures.add(:bad_image, remedy) }
+  }
+
+  broken.report("Bad Data CRC")
+  expect broken.obey_all() == [] and broken.log.last()?.event == :out_of_remedies
+}
+
+test "a reboot is no sign of life, but what the board prints afterward is" {
+  var rig = thrice_revived()
+  for text in ["Kernel panic\r\nlogin:", "Booting Linux", "sample", "login:"] { rig.report(text) }
+  expect rig.board.recoveries_in_a_row == 3
+  rig.report(each("sample", "login:"))
+  expect rig.board.recoveries_in_a_row == 0
+}
+
+test "a space is no sign of life, even if it finishes a prompt" {
+  var rig = nearly_recovered()
+  for text in ["", "/ #", " "] { rig.report(text) }
+  expect rig.board.recoveries_in_a_row == 1
 }

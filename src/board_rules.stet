@@ -85,7 +85,7 @@ fn has_recovered(before: Board, after: Board, by: Str, now: Moment) -> Bool {
 }
 
 // A new instruction is for the gentlest remedy that's left, and a cut is of the board's own supply.
-// A person is called only when there's no remedy or no attempt left.
+// A person is called only when there's no remedy or no attempt left, or the board keeps hanging.
 pub fn takes_gentlest_step(before: Board, after: Board) -> Bool {
   if new_instruction(before, after) is some(instruction) {
     return gentlest_left(after) == instruction.remedy
@@ -96,6 +96,12 @@ pub fn takes_gentlest_step(before: Board, after: Board) -> Bool {
   not is_person_called
     or gentlest_left(after) is none
     or after.attempts() >= before.setup.max_attempts
+    or keeps_hanging(after)
+}
+
+// It has recovered three times in a row, and is now more than idle.
+fn keeps_hanging(board: Board) -> Bool {
+  board.recoveries_in_a_row >= 3 and board.console.stage is not :unknown | :ready
 }
 
 fn gentlest_left(board: Board) -> Remedy? {

@@ -39,6 +39,7 @@ pub data BoardView {
   protections: List<Protection>,
   recovery: Text?,
   attempts: Int,
+  recoveries_in_a_row: Int,
   instruction: Instruction?,
   held_by: Text?,
   failures: List<FailureView>,
@@ -62,6 +63,7 @@ pub fn view(name: Str, board: Board, now: Moment) -> BoardView {
     protections: board.protections,
     recovery: board.recovery?.id,
     attempts: board.attempts(),
+    recoveries_in_a_row: board.recoveries_in_a_row,
     instruction: board.instruction(),
     held_by: held_by(board),
     failures: board.failures.counts.map(((stage, remedy), in_a_row) => {

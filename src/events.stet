@@ -17,6 +17,7 @@ pub type Event =
   | went_down(Sighting)
   | out_of_attempts
   | out_of_remedies
+  | keeps_hanging  // It has recovered too often in a row to be revived again.
   | ended(Ending)
 
 pub Event is Json { tag = :member("event") }

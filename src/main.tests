@@ -544,6 +544,7 @@ test "a skipped remedy is tried again once an engineer clears its failures" {
       if round < 3 { expect obey("pi") == "reset" }
       expect obey("pi", "login:") == "cut_power"
       stay_up("pi")
+      _ = prints("pi", "sample")
     }
 
     expect shown("pi").json_at("failures")
