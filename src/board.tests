@@ -1,4 +1,5 @@
 import ./boot
+import ./events { Outcome }
 import ./ladder { Remedy }
 
 // A board, and an agent that reports every 30 seconds.
@@ -422,4 +423,32 @@ test "a space is no sign of life, even if it finishes a prompt" {
   var rig = nearly_recovered()
   for text in ["", "/ #", " "] { rig.report(text) }
   expect rig.board.recoveries_in_a_row == 1
+}
+
+// The outcomes of the recoveries that have ended.
+fn Rig.outcomes(self) -> List<Outcome> {
+  @log.filter_map(entry => if entry.event is :ended(ending) { ending.outcome } else { none })
+}
+
+test "a board that crashed at its keystroke needs its prompt, or to answer a new keystroke" {
+  var rig = Rig("login:")
+  expect rig.obey("Kernel panic") == :prod
+  rig.break_watch(each(Break.all))
+  rig.chatter()
+  expect rig.outcomes() == []
+
+  expect rig.obey("sample") == :prod
+  rig.chatter()
+  expect rig.outcomes() == [:recovered]
+}
+
+test "a recovery that began at a crash is no false alarm, though it took only a keystroke" {
+  var rig = Rig("Kernel panic")
+  for _ in 0..3 { rig.board.failures.add(:crashed, :reset) }
+  rig.power = :needed_by(Neighbor { board: "bone" })
+  while rig.board.recovery is none { rig.report("") }
+  rig.break_watch(each(Break.all))
+  expect rig.obey("sample") == :prod
+  rig.chatter()
+  expect rig.outcomes() == [:recovered]
 }

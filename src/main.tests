@@ -760,6 +760,21 @@ test "a board that crashes after each recovery is reset only three times" {
   })
 }
 
+test "a board that crashes at its keystroke and reboots by itself is no false alarm" {
+  with_server(() => {
+    var agent = QuickAgent("login:")
+    agent.watch(1, _ => "")
+    texts: List<Text> =
+      each(["Kernel panic", "U-Boot 2024 login:"], ["Kernel panic\r\nU-Boot 2024 login:"])
+    for text in texts { agent.report(text) }
+    for _ in 0..7 { agent.report("") }
+    expect outcomes() == "null"
+
+    agent.report("")
+    expect outcomes().ends_with(`"recovered"`) and in_a_row() == 1
+  })
+}
+
 type BoardName = pi | bone
 
 type Action =
