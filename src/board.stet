@@ -172,9 +172,13 @@ pub fn Board.hear(
     found_in(old self, messages, text) == :ready
   }
 
-  // A report ends a recovery only if the board has stayed up, or has answered its one keystroke.
+  // A report ends a recovery only if the board has stayed up, or has answered its one keystroke and
+  // wasn't down.
   spec has_stayed_up = is_still_up and has_had_time_to_settle(old self, now)
-  spec is_false_alarm = was_prodded and (old self).attempts() == 1 and (is_still_up or prints)
+  spec is_down =
+    not (old @console).stage.may_be_idle or down_in(old self, messages, text) is not none
+  spec is_false_alarm =
+    was_prodded and (old self).attempts() == 1 and (is_still_up or prints) and not is_down
   claim if old @recovery is not none and @recovery is none {
     @console.stage.may_be_idle and (has_stayed_up or is_false_alarm)
   }

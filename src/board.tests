@@ -452,3 +452,28 @@ test "a recovery that began at a crash is no false alarm, though it took only a 
   rig.chatter()
   expect rig.outcomes() == [:recovered]
 }
+
+type ProddedStep = prints(Line) | confirms(Line) | breaks_watch(Break)
+
+test "a false alarm is just a recovery with one keystroke, in which the board was never down" (
+  steps: List<ProddedStep>,
+) {
+  var rig = Rig("login:"), was_down = false
+  expect rig.next_remedy() == :prod
+  for step in steps + List.filled(12, ProddedStep.confirms(:prompt)) {
+    (attempts, id) = (rig.board.attempts(), rig.board.instruction()?.id)
+    match step {
+      :prints(line) => rig.report(line.text)
+      :confirms(line) => rig.report(line.text, id.map(out => Result { id: out, done: true }))
+      :breaks_watch(how) => rig.break_watch(how)
+    }
+
+    if step is :prints(:booting | :crash) | :confirms(:booting | :crash) { was_down = true }
+    if rig.outcomes().first() is some(outcome) {
+      expect outcome == if attempts == 1 and not was_down { :false_alarm } else { :recovered }
+      return
+    }
+  }
+
+  expect rig.board.needs_person()
+}
