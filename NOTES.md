@@ -14,8 +14,6 @@ SPEC.md leaves these open. Each has the answer that the program gives today.
 - **What if a running board prints a boot message, such as `Linux version`?** It's taken to be
   booting. Unless it's protected or shows a prompt, it's reset in the end, even while it prints.
   Letting output count would hide a hung board that keeps printing errors.
-- **Is it a false alarm if a board crashes at its first keystroke, and reboots by itself?** Yes. The
-  crash shows only in the console text of the `came_up` event.
 - **Should one bad report spoil a check-in?** It does, if it's malformed, as when its note is empty
   or too long. The agent gets a 400 that names the field, and its boards go unwatched until it mends
   that. The other answer is to take the rest, and list the reports that were refused.
@@ -55,8 +53,11 @@ SPEC.md leaves these open. Each has the answer that the program gives today.
   together, an added one beats a built-in one, and then the later name wins.
 - A board at `ready` or `unknown` is prodded after `idle_seconds` with no output but whitespace. If
   it answers, the recovery ends as a `false_alarm`. Otherwise its stage becomes `unresponsive`.
-- At any other stage it has `boot_seconds` to reach `ready`, whatever it prints. It has that long
-  again after each remedy.
+- A recovery is no false alarm if it began at any other stage, or if a known message of one comes
+  while it's open, even in the same report as the prompt. After such a message, the board has to
+  come up and stay up as after a reset, and the outcome is then `recovered`.
+- At any other stage a board has `boot_seconds` to reach `ready`, whatever it prints. It has that
+  long again after each remedy.
 - After a gap of over two minutes between reports, a report with no text, a change of agent or a
   resume, the stage is `unknown` until a known message comes, and the board gets its time again.
 - After a reset, a cut or a reinstall, only a `ready` message shows that the board is up. It has

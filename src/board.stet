@@ -201,6 +201,11 @@ pub fn Board.hear(
   // No report ends its wait for a person.
   claim if (old self).needs_person() { @needs_person() }
 
+  // A recovery that an earlier release saved doesn't say that its board has been down.
+  if not @console.stage.may_be_idle and edit @recovery is some(recovery) {
+    recovery.rule_out_false_alarm()
+  }
+
   if text is none or not @console.is_watched(now) { @lose_track() }
   is_awaited = @recovery is not none and @up_since() is none
   was_running = @recovery is none and @console.stage.may_be_idle

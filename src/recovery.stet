@@ -12,8 +12,9 @@ const lapse_margin = 2m
 pub type Phase = watching | instructed(Instruction) | held(Neighbor) | needs_person
 
 // A remedy whose effect isn't known yet. It stops being fair when something else could explain
-// that effect, and then counts neither for the remedy nor against it.
-pub data Trial { remedy: Remedy, stage: Stage, is_fair: Bool = true }
+// that effect, and then counts neither for the remedy nor against it. `has_gone_down` is whether
+// the board has since printed a message of a stage at which it can't be idle.
+pub data Trial { remedy: Remedy, stage: Stage, is_fair: Bool = true, has_gone_down: Bool = false }
 
 pub type Recovery {
   pub readonly id: Text,
@@ -26,12 +27,14 @@ pub type Recovery {
   // Whether the board has come up since its last instruction. A break in the watch doesn't undo
   // that.
   pub readonly has_come_up: Bool = false,
+  // Until the board shows that it's down, it may only have been idle.
+  pub readonly may_be_false_alarm: Bool = true,
 }
 
 pub Recovery is store.Row
 
 pub fn Recovery.new(id: Str, console: SerialConsole, edit log: List<Entry>) -> Recovery {
-  recovery = Recovery { id }
+  recovery = Recovery { id, may_be_false_alarm: console.stage.may_be_idle }
   recovery.record(edit log, :stalled(sighting(console)))
   recovery
 }
@@ -116,6 +119,8 @@ pub fn Recovery.spoil_trial(edit self) {
 // The board may have gone down unseen, so it has to show again that it's up.
 pub fn Recovery.lose_track(edit self) { @up_since = none }
 
+pub fn Recovery.rule_out_false_alarm(edit self) { @may_be_false_alarm = false }
+
 pub fn Recovery.restart_uptime(edit self, now: Moment) {
   if @up_since is not none { @up_since = now }
 }
@@ -128,6 +133,11 @@ pub fn Recovery.follow(
   now: Moment,
   edit log: List<Entry>,
 ) {
+  if heard.down is not none {
+    @rule_out_false_alarm()
+    if edit @trial is some(trial) { trial.has_gone_down = true }
+  }
+
   // If it has crashed and rebooted since the last report, it goes down here and comes up below.
   if @up_since is not none and (heard.down is not none or not console.stage.may_be_idle) {
     @up_since = none
@@ -138,8 +148,9 @@ pub fn Recovery.follow(
   if @phase is :needs_person { return }
 
   // Switching a dead board on can put noise on the line, so unknown text only answers a keystroke,
-  // and only once.
-  is_answer = not @has_come_up and (console.stage is :ready or @trial?.remedy == :prod)
+  // only once, and not after the board has gone down.
+  is_prodded = @trial is some(trial) and trial.remedy is :prod and not trial.has_gone_down
+  is_answer = not @has_come_up and (console.stage is :ready or is_prodded)
   is_up = heard.sign is :prompt or (heard.sign is :output and is_answer)
   if @up_since is none and is_up {
     @up_since = now
@@ -153,7 +164,8 @@ pub fn Recovery.follow(
 pub fn Recovery.outcome(self, now: Moment, settling_time: Duration) -> Outcome? {
   since = try @up_since
   if not @is_our_move() { return none }
-  if @attempts == 1
+  if @may_be_false_alarm
+      and @attempts == 1
       and @trial is some(trial)
       and trial.remedy is :prod
       and trial.stage.may_be_idle {
