@@ -775,6 +775,43 @@ test "a board that crashes at its keystroke and reboots by itself is no false al
   })
 }
 
+// The agent of "pi" answers a reset with this note, in a check-in that also reports on "spare".
+// Returns the note that the history then has.
+fn answer_with_note(is_done: Bool, note: Str) -> Text? {
+  _ = put_board("spare", none)
+  _ = prints("pi", "Kernel panic")
+  wait(61s)
+  id = prints("pi", "").text_at("instructions.0.id")
+  result = json.object().put("id", id).put("done", is_done).put("note", note)
+  report = json.object().put("board", "pi").put("text", "").object("result", result).finish()
+  expect send_report("pi", report + `,{"board":"spare","text":"login:"}`).status() == 200
+  expect shown("spare").text_at("status") == "running"
+
+  events = ann().get("{latest_recovery("pi")}/events")
+  expect events.text_at("items.2.event") == if is_done { "carried_out" } else { "unable" }
+  json.parse(events.body).at("items").item(2).at("note").opt_text()
+}
+
+test "an agent's long note is cut, and an empty one is no note" {
+  with_bench(() => {
+    x = "x".repeat(999)
+    (sent, kept) = each((x + "xx", some(x + "x")), (x + "é", some(x)), ("", none))
+    expect answer_with_note(false, sent) == kept
+  })
+}
+
+test "an engineer's words keep their limits, and a malformed report spoils its check-in" {
+  with_bench(() => {
+    crash_beyond_reset("pi")
+    words = each("", "x".repeat(1_001))
+    (note, reason) = (json.object().put("note", words), json.object().put("reason", words))
+    expect ann().post("/boards/pi/resume", note.finish()).status() == 400
+    expect ann().post("/boards/pi/protections", reason.finish()).status() == 400
+    expect send_report("pi", `{"board":"pi","result":{"id":"a","done":true,"note":7}}`).status()
+      == 400
+  })
+}
+
 type BoardName = pi | bone
 
 type Action =
