@@ -800,6 +800,19 @@ test "an agent's long note is cut, and an empty one is no note" {
   })
 }
 
+test "any note is taken, and keeps as many whole characters as fit" (is_done: Bool, end: Text) {
+  with_bench(() => {
+    sent = each("", "x".repeat(997), "€".repeat(333), "🔥".repeat(2_000)) + end
+    var kept = ""
+    for char in sent.chars {
+      if kept.size + char.utf8_size() > 1_000 { break }
+      kept.push_char(char)
+    }
+
+    expect answer_with_note(is_done, sent) == if sent.is_empty() { none } else { some(kept) }
+  })
+}
+
 test "an engineer's words keep their limits, and a malformed report spoils its check-in" {
   with_bench(() => {
     crash_beyond_reset("pi")
