@@ -14,9 +14,6 @@ SPEC.md leaves these open. Each has the answer that the program gives today.
 - **What if a running board prints a boot message, such as `Linux version`?** It's taken to be
   booting. Unless it's protected or shows a prompt, it's reset in the end, even while it prints.
   Letting output count would hide a hung board that keeps printing errors.
-- **Should one bad report spoil a check-in?** It does, if it's malformed, as when its note is empty
-  or too long. The agent gets a 400 that names the field, and its boards go unwatched until it mends
-  that. The other answer is to take the rest, and list the reports that were refused.
 - **What if an engineer protects a board just after a power cut was ordered?** An instruction can't
   be called back, so the protection is refused until the agent reports or the instruction lapses.
   The service has to trust agents not to act on an instruction after its `expires_at`.
@@ -88,5 +85,5 @@ SPEC.md leaves these open. Each has the answer that the program gives today.
 - A protection lasts until it's released, which any engineer may do. Engineers share everything.
 - History is kept for ever, even for a board that's been removed.
 - A name is 1 to 64 of `a-z`, `0-9`, `-` and `_`. There may be 16 supplies in a chain, 50 protections
-  on a board, 100 attempts, and 200 added messages of 200 bytes. A reason or a note has 1,000 bytes,
-  and a board's times are at most a week. The last 1,000 bytes of its text are kept.
+  on a board, 100 attempts, and 200 added messages of 200 bytes. An engineer's reason or note has 1
+  to 1,000 bytes, and a board's times are at most a week. The last 1,000 bytes of its text are kept.

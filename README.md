@@ -37,7 +37,8 @@ Send `POST /check-ins` every 10 to 30 seconds, with up to 500 boards and 1 MiB:
 - `text` is only what's **new** since the last check-in that was answered. Send `""` if the board
   printed nothing, and leave it out if you can't read the port.
 - An instruction is repeated until you send its `result`, so carry out each `id` once. Send
-  `"done": false` if you couldn't, with a `note` of 1 to 1,000 bytes if you like.
+  `"done": false` if you couldn't, with a `note` if you like. An empty note is no note, and a longer
+  one than 1,000 bytes is cut to the whole characters that fit. It all counts toward the 1 MiB.
 - One malformed report gets the whole check-in a 400, so replace any noise that isn't UTF-8.
 - **Finish by `expires_at`, or don't start.** Protection depends on that, so keep your clock set.
 - `cut_power` means switching the whole `supply` off and on again.

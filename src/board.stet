@@ -7,7 +7,6 @@ import ./boot { Message, Stage }
 import ./console { Heard, SerialConsole }
 import ./events { Ending, Entry, Instruction, Neighbor }
 import ./ladder { Failures, Remedy }
-import ./names { Remark }
 import ./recovery { Recovery }
 
 // A board that goes down again sooner than this is still in the same recovery, so that one which
@@ -34,7 +33,15 @@ pub data Setup {
 pub data Protection is Json { id: Text, by: Text, since: Moment, reason: Text }
 
 // An agent's word on an instruction.
-pub data Result is Json { id: Text, done: Bool, note: Remark? = none }
+pub data Result is Json { id: Text, done: Bool, note: Text? = none }
+
+const longest_note = 1_000
+
+// A note may be a tool's whole output. It's cut, since refusing it would spoil the check-in.
+fn Result.kept_note(self) -> Text? {
+  note = try @note
+  if note.is_empty() { none } else { note.first_bytes(longest_note) }
+}
 
 // What the rest of the bench means for a board's power.
 pub type Power = free | needed_by(Neighbor) | being_cut
@@ -220,7 +227,7 @@ pub fn Board.hear(
   edit recovery = @recovery else return
   was_instructed = recovery.instruction() is not none
   if sent is some(answer) and recovery.instruction()?.id == answer.id {
-    recovery.take_result(answer.done, answer.note, edit log)
+    recovery.take_result(answer.done, answer.kept_note(), edit log)
     @console.restart_clock()
   }
 

@@ -30,8 +30,8 @@ def call(method, path, body=None, token=ENGINEER):
     return json.loads(reply) if reply else None
 
 
-def check_in(text, done=()):
-    results = {sent["board"]: {"id": sent["id"], "done": True} for sent in done}
+def check_in(text, done=(), note=None):
+    results = {sent["board"]: {"id": sent["id"], "done": True, "note": note} for sent in done}
     reports = [{"board": board, "text": text, "result": results.get(board)} for board in BOARDS]
     return call("POST", "/check-ins", {"boards": reports}, AGENT)["instructions"]
 
@@ -62,7 +62,7 @@ try:
     assert check_in("=" * 2000 + "Kernel panic") == []
     resets = instructions_once_overdue()
     assert [(sent["board"], sent["remedy"]) for sent in resets] == [(b, "reset") for b in BOARDS[:-1]]
-    assert check_in("", done=resets) == []
+    assert check_in("", done=resets, note="x" * 1900) == []
 
     server.kill()
     server.wait()
@@ -79,6 +79,7 @@ try:
     recoveries = call("GET", "/recoveries?limit=500")["items"]
     assert len(recoveries) == 499
     events = call("GET", f"/recoveries/{recoveries[0]['id']}/events")["items"]
+    assert events[2]["note"] == "x" * 1000, events
     assert [event["event"] for event in events[-2:]] == ["neighbor_cut", "came_up"], events
 
     server.terminate()
