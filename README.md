@@ -88,6 +88,9 @@ the watch* is a gap of over two minutes between reports, or a report with no tex
   person. Only an engineer ends that wait. Attempts come back only from an engineer, at a report
   after a recovery's only keystroke, or when the board has been up and watched without a break for
   ten minutes (or `idle_seconds`, if that's less) since the last report with an instruction out.
+- A board with three or more recoveries in a row is given no instruction but a keystroke at `ready`
+  or `unknown`, and no cut of its own is put on hold. The count drops only to 0, and only when an
+  engineer ends the board's recovery, or at a report in which its own agent could read its port.
 - Each instruction is for the gentlest remedy that suits the stage, hasn't been ruled out and hasn't
   failed three times in a row. For a board that may be idle, it's a keystroke. A cut is of the
   board's own supply. A person is called only when no remedy or no attempt is left, or when a
@@ -103,16 +106,22 @@ the watch* is a gap of over two minutes between reports, or a report with no tex
 - A remedy is blamed only if the agent confirmed it, and watched with no break from when it was
   given. It's ruled out only for that, or because the agent couldn't do it.
 - A board comes up, or answers a keystroke, only by printing something.
+- Ending a recovery adds one to the board's count, unless it's a false alarm, which sets it to 0.
+  Otherwise the count changes only at a sign of life (NOTES.md), which always sets it to 0.
 - No reported board is left overdue, unless its cut is held or another cut is about to reach it. A
   cut is held just when another board on that supply is protected, has an instruction out or is
   being watched for a remedy's effect.
 - The reply has the saved instructions of the agent's reported boards, and no others, leaving out
   those that have expired or been called off.
 
-**Proved for one report or one lapse** (src/board.stet and src/bench.stet), and only tested for a
-whole check-in:
+**Proved for one report or one lapse** (src/board.stet, src/board_lemmas.stet and src/bench.stet), and
+only tested for a whole check-in:
 - A board's time up starts again if a message anywhere in a report shows it down, or if a neighbor's
   cut reaches it.
+- Once a message has shown a board down in a recovery, that recovery ends at a report only if the
+  board has stayed up, and it's then counted.
+- A board that may be idle, and hasn't printed otherwise or had a keystroke confirmed and watched, is
+  left to a person only when it's out of attempts, whatever its count.
 - While a recovery waits for a board to come up, printing gains it no time, unless it goes from
   `ready` or `unknown` to a stage at which it can't be idle.
 
@@ -129,7 +138,8 @@ and its recovery ended. Nothing is backdated. Once a recovery has ended, its out
 gains no events.
 
 **Only tested:** that a watched board's clock does run outside a recovery or once the board is up,
-noticing that it has come up, that blank text is no sign of life, calling off an instruction once
-the board is up, that an unanswered one does lapse, clearing failures, that a healthy board with a
-failing agent gets only keystrokes, who may call each route, what engineers are shown, and surviving
-crashes and disk faults.
+noticing that it has come up, that blank text doesn't answer a keystroke, calling off an instruction
+once the board is up, that an unanswered one does lapse, clearing failures, that a healthy board with
+a failing agent gets only keystrokes, which outcome and which reason for calling a person go in the
+history, that a resume clears the count, cutting notes, who may call each route, what engineers are
+shown, and surviving crashes and disk faults.

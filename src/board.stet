@@ -73,6 +73,16 @@ pub type Board {
   // Attempts come back only when the recovery ends.
   claim every method { @attempts() >= (old self).attempts() or @recovery is none }
 
+  // Only a report or a person changes its count of recoveries.
+  claim every method except [hear, step_in, end_recovery] {
+    @recoveries_in_a_row == old @recoveries_in_a_row
+  }
+
+  // A recovery that can't be a false alarm never becomes one.
+  claim every method {
+    (old @recovery)?.may_be_false_alarm != false or @recovery?.may_be_false_alarm != true
+  }
+
   // Only a report can show that the board is up, that a remedy was carried out, or that time has
   // passed.
   claim every method except [hear] {
@@ -182,13 +192,19 @@ pub fn Board.hear(
   // A report ends a recovery only if the board has stayed up, or has answered its one keystroke and
   // wasn't down.
   spec has_stayed_up = is_still_up and has_had_time_to_settle(old self, now)
-  spec is_down =
-    not (old @console).stage.may_be_idle or down_in(old self, messages, text) is not none
+  spec was_down = (old @recovery)?.may_be_false_alarm == false
+    or not (old @console).stage.may_be_idle
+    or down_in(old self, messages, text) is not none
   spec is_false_alarm =
-    was_prodded and (old self).attempts() == 1 and (is_still_up or prints) and not is_down
+    was_prodded and (old self).attempts() == 1 and (is_still_up or prints) and not was_down
   claim if old @recovery is not none and @recovery is none {
     @console.stage.may_be_idle and (has_stayed_up or is_false_alarm)
   }
+
+  // The recovery remembers that the board was down.
+  claim if was_down { @recovery?.may_be_false_alarm != true }
+
+  claim keeps_count(old self, self, messages, text, sent, now)
 
   // Staying up does end it, unless it waits for a person.
   claim if has_stayed_up and @console.stage.may_be_idle { @recovery is none or @needs_person() }
@@ -337,6 +353,36 @@ pub spec fn found_in(board: Board, messages: [Message], text: Text?) -> Stage? {
 
 spec fn down_in(board: Board, messages: [Message], text: Text?) -> Stage? {
   boot.locate(messages, board.console.tail, try text).down
+}
+
+// What a report does to the count of recoveries in a row.
+pub spec fn keeps_count(
+  before: Board,
+  after: Board,
+  messages: [Message],
+  text: Text?,
+  sent: Result?,
+  now: Moment,
+) -> Bool {
+  (earlier, count) = (before.recoveries_in_a_row, after.recoveries_in_a_row)
+  was_idle = before.console.stage is :ready | :unknown
+  is_down = down_in(before, messages, text) is not none
+  recovery = before.recovery else {
+    prints = text is some(printed) and not printed.is_blank()
+    shows_life = (was_idle or not is_listened_to(before, now)) and prints and not is_down
+    return if shows_life { count == 0 and after.console.waited == 0s } else { count == earlier }
+  }
+
+  if after.recovery is not none { return count == earlier }
+  is_unable = sent is some(answer) and answer.id == before.instruction()?.id and not answer.done
+  is_false_alarm = recovery.may_be_false_alarm
+    and recovery.attempts == 1
+    and before.on_trial() == :prod
+    and recovery.trial?.stage is some(:ready | :unknown)
+    and was_idle
+    and not is_down
+    and not is_unable
+  count == if is_false_alarm { 0 } else { earlier + 1 }
 }
 
 pub spec fn is_ruled_out(board: Board, remedy: Remedy) -> Bool {

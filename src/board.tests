@@ -1,3 +1,4 @@
+import ./board_rules
 import ./boot
 import ./events { Outcome }
 import ./ladder { Remedy }
@@ -476,4 +477,22 @@ test "a false alarm is just a recovery with one keystroke, in which the board wa
   }
 
   expect rig.board.needs_person()
+}
+
+// Only this module can give a board both that count and an instruction, so the test that breaks
+// this rule is here.
+test "the rule on a board that keeps hanging refuses all but an idle board's keystroke" {
+  text = each("login:", "Booting Linux", "Kernel panic")
+  var rig = Rig(text)
+  if each(false, true) and text == "Kernel panic" {
+    rig.power = :needed_by(Neighbor { board: "bone" })
+    for _ in 0..3 { rig.board.failures.add(:crashed, :reset) }
+  }
+
+  before = rig.board
+  _ = rig.next_remedy()
+  rig.board.recoveries_in_a_row = 2
+  expect board_rules.limits_recoveries(before, rig.board)
+  rig.board.recoveries_in_a_row = 3
+  expect board_rules.limits_recoveries(before, rig.board) == (text == "login:")
 }

@@ -46,6 +46,11 @@ pub proof fn idle_board_is_only_prodded(
   claim if after.instruction() is some(instruction) {
     instruction.remedy is :prod or before.instruction() == instruction
   }
+
+  // However often it has recovered, it's left to a person only for want of attempts.
+  claim if after.needs_person() and not before.needs_person() {
+    after.attempts() >= before.setup.max_attempts
+  }
 }
 
 fn checked_in(

@@ -84,6 +84,42 @@ fn has_recovered(before: Board, after: Board, by: Str, now: Moment) -> Bool {
     and now - since >= min(10m, Duration.from_seconds(before.setup.idle_seconds))
 }
 
+// Each recovery that ends adds one to the count, unless it was a false alarm or a resume. Nothing
+// else changes it but a sign of life.
+pub fn counts_recoveries(
+  before: Board,
+  after: Board,
+  by: Str,
+  is_engineer: Bool,
+  now: Moment,
+) -> Bool {
+  (earlier, count) = (before.recoveries_in_a_row, after.recoveries_in_a_row)
+  has_report = is_reported(before, after, by, now)
+
+  // A rule can't see a report's text, but a sign of life also restarts the board's clock.
+  recovery = before.recovery
+    else return count == earlier or (count == 0 and has_report and after.console.waited == 0s)
+
+  is_false_alarm = has_report
+    and recovery.may_be_false_alarm
+    and recovery.attempts == 1
+    and before.on_trial() == :prod
+  (count == earlier and after.recovery?.id == recovery.id)
+    or (count == earlier + 1 and has_recovered(before, after, by, now))
+    or (count == 0 and (is_false_alarm or (is_engineer and after.recovery is none)))
+}
+
+// After three recoveries in a row, a board gets only the keystroke that tells idle from hung, and
+// isn't held for anything else.
+pub fn limits_recoveries(before: Board, after: Board) -> Bool {
+  if after.recoveries_in_a_row < 3 { return true }
+  if is_held(after) and not is_held(before) { return false }
+  instruction = new_instruction(before, after) else return true
+  instruction.remedy is :prod and after.console.stage is :unknown | :ready
+}
+
+fn is_held(board: Board) -> Bool { board.recovery?.phase is some(:held(_)) }
+
 // A new instruction is for the gentlest remedy that's left, and a cut is of the board's own supply.
 // A person is called only when there's no remedy or no attempt left, or the board keeps hanging.
 pub fn takes_gentlest_step(before: Board, after: Board) -> Bool {

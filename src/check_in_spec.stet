@@ -3,7 +3,7 @@
 import ./bench { Report }
 import ./board {
   Board, fairly_tried, found_in, has_fair_trial, has_had_time_to_settle, is_listened_to,
-  is_only_disturbed, is_ruled_out, kept_up_since,
+  is_only_disturbed, is_ruled_out, keeps_count, kept_up_since,
 }
 import ./board_rules
 import ./boot { Message, Stage }
@@ -29,6 +29,7 @@ pub spec fn took_report(
     and blames_nothing(was, board)
     and trusts_only_answer(was, board, if is_answered { report.result?.done } else { none })
     and keeps_attempts_until_up(was, board, report, now)
+    and keeps_count(was, board, messages, report.text, report.result, now)
 }
 
 // A break in the watch forgets the stage, the time waited and the remedy that was on trial.
@@ -55,6 +56,7 @@ spec fn follows_console(
 spec fn blames_nothing(was: Board, board: Board) -> Bool {
   (board.recovery is none or board.recovery?.id == was.recovery?.id)
     and board.needs_person() == was.needs_person()
+    and (board.recovery?.phase is not some(:held(_)) or was.recovery?.phase is some(:held(_)))
     and every key, count in board.failures.counts { was.failures.counts.get(key) == count }
 }
 
@@ -99,9 +101,12 @@ pub spec fn took_step(before: Board?, after: Board?, now: Moment) -> Bool {
     and board.console.heard_at == was.console.heard_at
     and board.console.waited == was.console.waited
     and board.up_since() is none
+    and (was.recovery is none or board.recovery?.id == was.recovery?.id)
     and uses_one_attempt_at_most(was, board)
     and blames_only_what_was_tried(was, board)
     and board_rules.takes_gentlest_step(was, board)
+    and board.recoveries_in_a_row == was.recoveries_in_a_row
+    and board_rules.limits_recoveries(was, board)
 }
 
 // The board is held to be unresponsive only if that was a keystroke.
@@ -155,6 +160,7 @@ pub spec fn only_let_lapse(before: Board?, after: Board?, now: Moment) -> Bool {
     and identical(board.failures, was.failures)
     and board.recovery?.id == was.recovery?.id
     and board.attempts() == was.attempts()
+    and board.recoveries_in_a_row == was.recoveries_in_a_row
     and board.needs_person() == was.needs_person()
     and (board.instruction() == was.instruction() or (is_due and board.instruction() is none))
 }
@@ -185,11 +191,13 @@ pub proof fn took_report_allows_cuts(messages: [Message], report: Report, now: M
   }
 }
 
-// The two halves together keep the rule on attempts.
-pub proof fn check_in_limits_attempts(messages: [Message], now: Moment) {
+// The two halves together keep the rules on attempts and on recoveries in a row.
+pub proof fn check_in_keeps_limits(messages: [Message], now: Moment) {
   claim every was: Board, between: Board?, board: Board, report: Report {
     if took_report(was, between, messages, report, now) and took_step(between, board, now) {
       board_rules.limits_attempts(was, board, was.setup.agent, false, now)
+        and board_rules.counts_recoveries(was, board, was.setup.agent, false, now)
+        and board_rules.limits_recoveries(was, board)
     }
   }
 }

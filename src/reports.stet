@@ -54,13 +54,15 @@ pub fn take_reports(
       or is_only_disturbed((old state).boards.row(name), state.boards.row(name), tx.now)
   }
 
-  // No board gets more than its attempts.
+  // No board gets more than its attempts, or is revived when it keeps hanging.
   claim every name: Text {
     if (old state).boards.row(name) is some(was) and state.boards.row(name) is some(board) {
       board_rules.limits_attempts(was, board, tx.user_id, false, tx.now)
+        and board_rules.counts_recoveries(was, board, tx.user_id, false, tx.now)
+        and board_rules.limits_recoveries(was, board)
     }
   } by {
-    check_in_spec.check_in_limits_attempts(messages, tx.now)
+    check_in_spec.check_in_keeps_limits(messages, tx.now)
   }
 
   // The agent is sent the instructions that are saved for those boards and still of use, and no

@@ -215,6 +215,20 @@ pub State is saved_state.Stored {
       tx.keeps_rule("a board's attempts are limited", attempts_are_limited)
     proved require kept_attempts_are_limited
 
+    recoveries_are_counted = all_edits(before, after, (was, board) => {
+      board_rules.counts_recoveries(was, board, tx.user_id, access.is_by_engineer(tx), tx.now)
+    })
+
+    kept_recoveries_are_counted =
+      tx.keeps_rule("a board's recoveries in a row are counted", recoveries_are_counted)
+    proved require kept_recoveries_are_counted
+
+    recoveries_are_limited =
+      all_edits(before, after, (was, board) => board_rules.limits_recoveries(was, board))
+    kept_recoveries_are_limited =
+      tx.keeps_rule("a board that keeps hanging isn't revived", recoveries_are_limited)
+    proved require kept_recoveries_are_limited
+
     steps_are_gentle =
       all_edits(before, after, (was, board) => board_rules.takes_gentlest_step(was, board))
     kept_steps_are_gentle = tx.keeps_rule("the gentlest remedy comes first", steps_are_gentle)

@@ -279,6 +279,53 @@ test "a board isn't given an instruction past its limit" {
   expect broken == rule
 }
 
+// The board has crashed, been reset and stayed up, this many times in a row.
+fn run_after_recoveries(count: Int) -> Run {
+  var run = Run("login:")
+  for _ in 0..count {
+    run.hear("Kernel panic")
+    run.hear()
+    run.escalate()
+    run.hear("login:")
+    run.hear()
+  }
+
+  expect run.board().recoveries_in_a_row == count
+  run
+}
+
+test "a board's count of recoveries isn't lowered by time, a silence or a new setup" {
+  rule = "a board's recoveries in a row are counted"
+  run = run_after_recoveries(2)
+  expect run.broken_by("left", r => r.hear("sample")) == ""
+
+  // The board is replaced by one that's the same, but has never recovered.
+  who = each("ann", "left", "")
+  expect run.broken_by(who, r => r.state.boards.put("a", Board(r.board().setup))) == rule
+
+  var fresh = Run("login:")
+  fresh.now = run.now - 1m
+  fresh.hear("login:")
+  fresh.hear()
+  quiet = run.broken_by("left", r => {
+    r.now = fresh.now
+    r.state.boards.put("a", fresh.board())
+  })
+
+  expect quiet == rule
+}
+
+test "a recovery that ends is counted" {
+  run = run_after_reset()
+  ending = Ending { outcome: :false_alarm }
+  broken = run.broken_by("left", r => {
+    r.change((board, log) => board.step_in(ending, edit log))
+    r.hear()
+  })
+
+  expect broken == "a board's recoveries in a row are counted"
+}
+
 // The board has crashed, and a reset has had its time and failed.
 fn run_beyond_reset() -> Run {
   var run = Run("Kernel panic")
