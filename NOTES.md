@@ -1,33 +1,14 @@
 # Notes
 
 ## Open questions
-SPEC.md leaves these open. Each has the answer that the program gives today.
+Each has the answer that the program gives today.
 
-- **What if the agent falls silent after a board has come up, but before it has stayed up?** The
-  board may have died unseen, so it has to show life again and then stay up for the whole time. One
-  that doesn't print its prompt gets a keystroke, which uses an attempt. So a healthy board that had
-  none left waits for a person. The same goes for a board that a neighbor's cut reaches. The other
-  answer would let a patchy agent have a dead board reset for ever.
-- **Is a reinstall still sent after a silence?** Yes, until it expires, unless the board has shown
-  its prompt. So an agent that missed the first reply may wipe a board that came up unseen. Holding
-  it back would cost an attempt, and up to 32 minutes, whenever the board is still down.
-- **What if a running board prints a boot message, such as `Linux version`?** It's taken to be
-  booting. Unless it's protected or shows a prompt, it's reset in the end, even while it prints.
-  Letting output count would hide a hung board that keeps printing errors.
-- **What if an engineer protects a board just after a power cut was ordered?** An instruction can't
-  be called back, so the protection is refused until the agent reports or the instruction lapses.
-  The service has to trust agents not to act on an instruction after its `expires_at`.
-- **What if the next remedy is a power cut, and a neighbor is protected?** The board waits. It isn't
-  reinstalled instead, since that would wipe a board which a power cut might have saved.
-- **Is "recent text" new text, or a window that overlaps the last one?** It's only what is new. An
-  agent that kept sending an old login prompt would make a hung board look alive.
-- **Is a quiet board at its login prompt hung?** Only if it ignores a keystroke.
-- **When does a board get its attempts back?** When it has come up and stayed up, or when an
-  engineer resumes it. Once it waits for a person it goes on waiting, even if it comes up by itself.
-- **Does an instruction count as an attempt if the agent never reports on it?** Yes, since it may have
-  been carried out. It isn't blamed, and the ladder climbs no higher for it. So a failing agent can
-  leave a board waiting for a person, and the history then shows `lapsed` or `unable`.
-- **Can a board have two supplies?** No. It has at most one, which may be plugged into another.
+- **Is it a false alarm if a recovery begins at a crash, and the board then answers its only
+  keystroke?** No, though the message came before the recovery was open. That can happen if its cut
+  is held, and it comes up during a break in the watch. It has to stay up, and is then `recovered`.
+- **Should a resume clear `recoveries_in_a_row` when no recovery is open?** It doesn't, and still
+  gets a 409. So a board that's repaired between two recoveries keeps its count until it prints or
+  answers a keystroke.
 
 ## Rules that must always hold
 1. Power is never cut to a strip or hub that feeds a protected board, directly or through others.
@@ -46,6 +27,7 @@ SPEC.md leaves these open. Each has the answer that the program gives today.
    count.
 
 ## Other rules
+- A report's text is only what's new, and never overlaps the last.
 - A board's stage is that of the last known message in its text. Matching is exact. Of two that end
   together, an added one beats a built-in one, and then the later name wins.
 - A board at `ready` or `unknown` is prodded after `idle_seconds` with no output but whitespace. If
@@ -54,14 +36,22 @@ SPEC.md leaves these open. Each has the answer that the program gives today.
   while it's open, even in the same report as the prompt. After such a message, the board has to
   come up and stay up as after a reset, and the outcome is then `recovered`.
 - At any other stage a board has `boot_seconds` to reach `ready`, whatever it prints. It has that
-  long again after each remedy.
+  long again after each remedy. So a running board that prints a boot message, such as
+  `Linux version`, is taken to be booting, and is reset in the end unless it's protected or shows a
+  prompt.
 - After a gap of over two minutes between reports, a report with no text, a change of agent or a
   resume, the stage is `unknown` until a known message comes, and the board gets its time again.
 - After a reset, a cut or a reinstall, only a `ready` message shows that the board is up. It has
   recovered once it's been watched for ten minutes without a break, or `idle_seconds` if that's
   less, and hasn't gone down, even for part of a report. Time with an instruction out doesn't count.
   After a break or a neighbor's cut, it needs that message again, or to answer a new keystroke.
-  That keystroke comes after `boot_seconds`, whatever else it's printing.
+  That keystroke comes after `boot_seconds`, whatever else it's printing. It uses an attempt, so a
+  healthy board with none left waits for a person.
+- A board gets its attempts back when it has come up and stayed up, at a false alarm, or when an
+  engineer resumes it. Once it waits for a person it goes on waiting, even if it comes up by itself.
+- An instruction counts as an attempt even if its agent can't do it or never reports on it. One that
+  lapses isn't blamed, and the ladder climbs no higher for it. So a failing agent can leave a healthy
+  board waiting for a person, and the history then shows `lapsed` or `unable`.
 - A board that's quiet at its prompt counts as up. Each recovery that ends as `recovered` adds one
   to `recoveries_in_a_row`. Only a false alarm, a resume or a sign of life sets that back to 0.
 - A sign of life is a report that arrives while the board has no open recovery and is at `ready` or
@@ -75,12 +65,17 @@ SPEC.md leaves these open. Each has the answer that the program gives today.
   failures. Neither applies to the keystroke for a board that may be idle.
 - A `crashed` board isn't prodded, and one with a `bad_image` is neither prodded nor cut. A board
   with no supply isn't cut. A board with no remedy left waits for a person.
-- Only a board's own supply is cut, never one above it. The cut also waits while a board that it
-  would reach has an instruction out, or is being watched for a remedy's effect. Afterward those
-  boards get their time again.
+- A board has at most one supply, which may be plugged into another.
+- Only a board's own supply is cut, never one above it. The cut waits while a board that it would
+  reach is protected, has an instruction out, or is being watched for a remedy's effect. The board
+  isn't reinstalled instead. Afterward those boards get their time again.
 - An instruction expires after 2 minutes, or 30 for a reinstall, and lapses 2 minutes later. Until
   it's answered or lapses, its board can't be protected, moved, resumed or removed. It's no longer
   sent once the board has come up. A result for any other id is ignored.
+- An instruction can't be called back, so a board that a cut would reach can't be protected until
+  the agent reports or the cut lapses. Agents are trusted not to act after `expires_at`.
+- A reinstall is still sent after a silence, until it expires, unless the board has shown its
+  prompt. So an agent that missed the first reply may wipe a board that came up unseen.
 - A check-in ignores `idempotency-key`, so that a stored reply can't hand out an old power cut.
 - A protection lasts until it's released, which any engineer may do. Engineers share everything.
 - History is kept for ever, even for a board that's been removed.

@@ -65,6 +65,10 @@ Send `POST /check-ins` every 10 to 30 seconds, with up to 500 boards and 1 MiB:
 count as having booted. Lists of `items` take `limit`, and `from`, which is the last page's `next`.
 An error has an `error` code and a `message`. `GET /healthz` needs no token.
 
+**Protect any run that prints boot messages,** such as one that shows `dmesg`, or the board is taken
+to be booting, and may be reset. **Use a new `idempotency-key` for each protection.** An old one
+replays its 201, even after that protection was released, and protects nothing.
+
 A board shows its `recoveries_in_a_row`. After three, its next hang leaves it waiting for a person,
 with the event `keeps_hanging`. **A board that prints between its hangs is revived each time,**
 without limit, since that sets the count back to 0. One line will do, even the start of a crash, if
