@@ -32,11 +32,11 @@ Each has the answer that the program gives today.
   together, an added one beats a built-in one, and then the later name wins.
 - A board at `ready` or `unknown` is prodded after `idle_seconds` with no output but whitespace. If
   it answers, the recovery ends as a `false_alarm`. Otherwise its stage becomes `unresponsive`.
-- A recovery is no false alarm if it began at any other stage, or if a known message of one comes
-  while it's open, even in the same report as the prompt. After such a message, the board has to
-  come up and stay up as after a reset, and the outcome is then `recovered`.
-- At any other stage a board has `boot_seconds` to reach `ready`, whatever it prints. It has that
-  long again after each remedy. So a running board that prints a boot message, such as
+- A recovery is no false alarm if it began at a stage other than those two, or if a known message of
+  one comes while it's open, even in the same report as the prompt. After such a message, the board
+  has to come up and stay up as after a reset, and the outcome is then `recovered`.
+- At those other stages a board has `boot_seconds` to reach `ready`, whatever it prints. It has
+  that long again after each remedy. So a running board that prints a boot message, such as
   `Linux version`, is taken to be booting, and is reset in the end unless it's protected or shows a
   prompt.
 - After a gap of over two minutes between reports, a report with no text, a change of agent or a

@@ -62,6 +62,7 @@ pub fn take_reports(
         and board_rules.limits_recoveries(was, board)
     }
   } by {
+    // These follow from the two halves, as the first claim has them.
     check_in_spec.check_in_keeps_limits(messages, tx.now)
   }
 
