@@ -50,8 +50,8 @@ Each has the answer that the program gives today.
 - A board gets its attempts back when it has come up and stayed up, at a false alarm, or when an
   engineer resumes it. Once it waits for a person it goes on waiting, even if it comes up by itself.
 - An instruction counts as an attempt even if its agent can't do it or never reports on it. One that
-  lapses isn't blamed, and the ladder climbs no higher for it. So a failing agent can leave a healthy
-  board waiting for a person, and the history then shows `lapsed` or `unable`.
+  lapses isn't blamed, and the ladder climbs no higher for it. So a failing agent can leave a
+  healthy board waiting for a person, and the history then shows `lapsed` or `unable`.
 - A board that's quiet at its prompt counts as up. Each recovery that ends as `recovered` adds one
   to `recoveries_in_a_row`. Only a false alarm, a resume or a sign of life sets that back to 0.
 - A sign of life is a report that arrives while the board has no open recovery and is at `ready` or
@@ -79,6 +79,7 @@ Each has the answer that the program gives today.
 - A check-in ignores `idempotency-key`, so that a stored reply can't hand out an old power cut.
 - A protection lasts until it's released, which any engineer may do. Engineers share everything.
 - History is kept for ever, even for a board that's been removed.
-- A name is 1 to 64 of `a-z`, `0-9`, `-` and `_`. There may be 16 supplies in a chain, 50 protections
-  on a board, 100 attempts, and 200 added messages of 200 bytes. An engineer's reason or note has 1
-  to 1,000 bytes, and a board's times are at most a week. The last 1,000 bytes of its text are kept.
+- A name is 1 to 64 of `a-z`, `0-9`, `-` and `_`. There may be 16 supplies in a chain, 50
+  protections on a board, 100 attempts, and 200 added messages of 200 bytes. An engineer's reason or
+  note has 1 to 1,000 bytes, and a board's times are at most a week. The last 1,000 bytes of its
+  text are kept.

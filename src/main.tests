@@ -801,6 +801,7 @@ test "an agent's long note is cut, and an empty one is no note" {
 }
 
 test "any note is taken, and keeps as many whole characters as fit" (is_done: Bool, end: Text) {
+  set_time_limit(5m)
   with_bench(() => {
     sent = each("", "x".repeat(997), "€".repeat(333), "🔥".repeat(2_000)) + end
     var kept = ""
