@@ -3,12 +3,9 @@
 ## Open questions
 Each has the answer that the program gives today.
 
-- **Is it a false alarm if a recovery begins at a crash, and the board then answers its only
-  keystroke?** No, though the message came before the recovery was open. That can happen if its cut
-  is held, and it comes up during a break in the watch. It has to stay up, and is then `recovered`.
-- **Should a resume clear `recoveries_in_a_row` when no recovery is open?** It doesn't, and still
-  gets a 409. So a board that's repaired between two recoveries keeps its count until it prints or
-  answers a keystroke.
+- **Is a heartbeat a sign of life if the report that finishes it has only whitespace,** as when
+  `ok ` comes as `ok` and then a space? Yes, or a heartbeat could be lost by where a report happens
+  to end. A space that finishes a prompt is still no sign of life.
 
 ## Rules that must always hold
 1. Power is never cut to a strip or hub that feeds a protected board, directly or through others.
@@ -17,7 +14,8 @@ Each has the answer that the program gives today.
 3. A silent console agent is never mistaken for a hung board.
 4. A board gets a limited number of attempts, and then waits for a person. Time in which nobody was
    watching never earns them back.
-5. The gentlest remedy that may help comes first, and one that keeps failing is skipped.
+5. The gentlest remedy that may help comes first, and one that keeps failing, or that the board's
+   kind forbids, is skipped.
 6. Every instruction is in its recovery's history, and history is never rewritten: neither an
    event, nor a recovery's board, start or outcome.
 7. After three recoveries in a row, a board is never reset, cut or reinstalled on its own account
@@ -25,16 +23,30 @@ Each has the answer that the program gives today.
 8. Time passing, a silent agent, a restart or a change of setup never lowers that count.
 9. A healthy, quiet board that answers its first keystroke never waits for a person because of that
    count.
+10. No board ever has an instruction that its kind forbids, and power is never cut to a supply that
+    feeds a board whose kind forbids cuts, directly or through others, watched or not.
+11. One kind's messages and heartbeats never change how text is read for a board that isn't of that
+    kind.
+12. A board with heartbeats can't put off its recovery by printing text with no heartbeat or known
+    message.
 
 ## Other rules
 - A report's text is only what's new, and never overlaps the last.
 - A board's stage is that of the last known message in its text. Matching is exact. Of two that end
-  together, an added one beats a built-in one, and then the later name wins.
+  together, its kind's beats an added one, which beats a built-in one. Then the later in the kind's
+  list wins, or the later name. With `shared_messages` false, a board knows only its kind's.
+- If a board's kind has heartbeats, text in which neither a heartbeat nor a known message ends
+  counts as whitespace in these rules. It still shows in `console`, and keeps the board watched. A
+  heartbeat is matched like a message, even across reports. It sets no stage, and counts as ordinary
+  output.
 - A board at `ready` or `unknown` is prodded after `idle_seconds` with no output but whitespace. If
   it answers, the recovery ends as a `false_alarm`. Otherwise its stage becomes `unresponsive`.
 - A recovery is no false alarm if it began at a stage other than those two, or if a known message of
   one comes while it's open, even in the same report as the prompt. After such a message, the board
   has to come up and stay up as after a reset, and the outcome is then `recovered`.
+- A recovery that begins at a crash is no false alarm even if the board answers its only keystroke,
+  as when its cut is held and it comes up during a break in the watch. It has to stay up, and is
+  then `recovered`.
 - At those other stages a board has `boot_seconds` to reach `ready`, whatever it prints. It has
   that long again after each remedy. So a running board that prints a boot message, such as
   `Linux version`, is taken to be booting, and is reset in the end unless it's protected or shows a
@@ -54,6 +66,8 @@ Each has the answer that the program gives today.
   healthy board waiting for a person, and the history then shows `lapsed` or `unable`.
 - A board that's quiet at its prompt counts as up. Each recovery that ends as `recovered` adds one
   to `recoveries_in_a_row`. Only a false alarm, a resume or a sign of life sets that back to 0.
+- A resume gets a 409 when no recovery is open, and doesn't clear `recoveries_in_a_row`. So a board
+  that's repaired between two recoveries keeps its count until it prints or answers a keystroke.
 - A sign of life is a report that arrives while the board has no open recovery and is at `ready` or
   `unknown`, as it is after any break. It has text other than whitespace, and no known message of
   any other stage.
@@ -69,6 +83,15 @@ Each has the answer that the program gives today.
 - Only a board's own supply is cut, never one above it. The cut waits while a board that it would
   reach is protected, has an instruction out, or is being watched for a remedy's effect. The board
   isn't reinstalled instead. Afterward those boards get their time again.
+- Skipping a remedy that the board's own kind forbids uses no attempt, and counts no failure.
+- If a board's next remedy is a cut that would reach a board whose kind forbids cuts, it's neither
+  held nor reinstalled. It waits for a person, with the event `cut_forbidden`, whose `board` is the
+  first such board by name. The other three reasons for calling a person come before that.
+- A `PUT` of a kind or a board gets 409 `remedy_under_way`, and changes nothing, if it would leave
+  an instruction forbidden that's neither answered nor lapsed, even one that's no longer sent.
+- Any other change to a kind, or of a board's kind, applies from the next report, also to a held
+  cut. Old text isn't matched again, though a message or a heartbeat may begin in it. The board
+  keeps its stage, clock, attempts, failures, count and any wait for a person.
 - An instruction expires after 2 minutes, or 30 for a reinstall, and lapses 2 minutes later. Until
   it's answered or lapses, its board can't be protected, moved, resumed or removed. It's no longer
   sent once the board has come up. A result for any other id is ignored.
@@ -83,3 +106,6 @@ Each has the answer that the program gives today.
   protections on a board, 100 attempts, and 200 added messages of 200 bytes. An engineer's reason or
   note has 1 to 1,000 bytes, and a board's times are at most a week. The last 1,000 bytes of its
   text are kept.
+- There may be 100 kinds, each with 50 messages and 10 heartbeats, of 200 bytes and not blank. A
+  kind that a board has can't be deleted. Its `name` comes from the path, and gets a 400 in the
+  body.
