@@ -11,6 +11,7 @@ import ./access
 import ./board_routes
 import ./check_in_routes
 import ./history_routes
+import ./kind_routes
 import ./message_routes
 import ./protection_routes
 import ./state { database }
@@ -18,6 +19,7 @@ import ./supply_routes
 
 fn add_routes(edit router: http.Router<Text>) {
   supply_routes.add_routes(edit router)
+  kind_routes.add_routes(edit router)
   board_routes.add_routes(edit router)
   protection_routes.add_routes(edit router)
   message_routes.add_routes(edit router)

@@ -826,6 +826,74 @@ test "an engineer's words keep their limits, and a malformed report spoils its c
   })
 }
 
+fn put_kind(name: Str, body: Str = `{}`) -> Reply { ann().put("/kinds/{name}", body) }
+
+test "a kind is saved, listed by name, replaced whole and removed" {
+  with_server(() => {
+    defaults = `"messages":[],"shared_messages":true,"heartbeats":[],"forbids":[]}`
+    plain = put_kind("plain")
+    expect plain.status() == 201 and plain.body == `{"name":"plain",` + defaults
+
+    fields = `"messages":[{"text":"=> ","stage":"ready"}],"shared_messages":false,`
+      + `"heartbeats":["ok "],"forbids":["reinstall","reset"]}`
+    expect put_kind("mcu", `{` + fields).status() == 201
+    kill()
+    start([])
+    expect ann().get("/kinds/mcu").body == `{"name":"mcu",` + fields
+    first = ann().get("/kinds?limit=1")
+    expect first.text_at("items.0.name") == "mcu"
+    expect ann().get("/kinds?from={first.text_at("next")}").json_at("items") == "[{plain.body}]"
+
+    expect put_kind("mcu").status() == 200
+    expect ann().get("/kinds/mcu").body == `{"name":"mcu",` + defaults
+    expect ann().delete("/kinds/mcu").status() == 204
+    expect ann().get("/kinds/mcu").status() == 404
+    expect client("left").put("/kinds/plain", `{}`).status() == 403
+  })
+}
+
+// A JSON list of `count` copies of `item`.
+fn list_of(count: Int, item: Text) -> Text { "[" + List.filled(count, item).join(",") + "]" }
+
+test "a kind with anything else is refused" {
+  with_server(() => {
+    fields: List<Text> = [
+      `"forbids":["prod"]`,
+      `"forbids":["reset","reinstall","reset"]`,
+      `"forbids":["reboot"]`,
+      `"forbids":null`,
+      `"heartbeats":[" "]`,
+      `"heartbeats":["` + "x".repeat(201) + `"]`,
+      `"heartbeats":` + list_of(11, `"ok"`),
+      `"heartbeats":null`,
+      `"messages":[{"text":"","stage":"ready"}]`,
+      `"messages":[{"text":"a"}]`,
+      `"messages":[{"text":"a","stage":"ready","name":"a"}]`,
+      `"messages":` + list_of(51, `{"text":"a","stage":"ready"}`),
+      `"messages":null`,
+      `"shared_messages":null`,
+      `"forbid":["reset"]`,
+      `"name":"plain"`,
+    ]
+    for field in fields { expect put_kind("plain", `{` + field + `}`).status() == 400 }
+    expect ann().get("/kinds").int_at("items.size") == 0
+  })
+}
+
+test "there may be 100 kinds, and the largest fits in a request" {
+  with_server(() => {
+    for i in 0..100 { expect put_kind("{i}").status() == 201 }
+    expect refusal(put_kind("more")) == "409 too_many_kinds"
+
+    text = `"` + `\u001b`.repeat(200) + `"`
+    messages = list_of(50, `{"stage":"unresponsive","text":` + text + `}`)
+    largest = `{"messages":` + messages + `,"heartbeats":` + list_of(10, text) + `}`
+    expect put_kind("7", largest).status() == 200
+    expect ann().delete("/kinds/7").status() == 204
+    expect put_kind("more").status() == 201
+  })
+}
+
 type BoardName = pi | bone
 
 type Action =
@@ -940,6 +1008,9 @@ fn set_up_customer(name: Str) -> Customer {
   add_supply("{name}-hub", supply)
   for board in [hung, neighbor] { _ = put_board(board, supply) }
   _ = ann().put("/boot-messages/{name}", `{"text":"uart:~$","stage":"ready"}`)
+  reading =
+    `"messages":[{"text":"=> ","stage":"ready"}],"shared_messages":false,"heartbeats":["ok"]`
+  _ = put_kind(name, `{"forbids":["cut_power","reinstall"],` + reading + `}`)
   protection = protect(neighbor)
   crash_beyond_reset(hung)
   _ = ann().post("/boards/{hung}/resume", "\{}")

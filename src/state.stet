@@ -6,6 +6,7 @@ import ./board { Board }
 import ./board_rules
 import ./boot { Message }
 import ./history { History }
+import ./kind { Kind }
 
 // A power strip or a hub, which is switched as a whole. `upstream` is the supplies that its own
 // power comes through, nearest first.
@@ -55,6 +56,7 @@ pub type State {
   pub supplies: store.Table<Text, Supply, store.InMemory, SupplyIndexes> = store.Table(),
   pub boards: store.Table<Text, Board, store.InMemory, BoardIndexes> = store.Table(),
   pub messages: store.Table<Text, Message> = store.Table(),
+  pub kinds: store.Table<Text, Kind> = store.Table(),
   pub history: History = History(),
 }
 
@@ -115,7 +117,7 @@ inline fn all_edits(before: State, after: State, rule: fn(Board, Board) -> Bool)
 pub State is saved_state.Stored {
   fn rules(before: State, after: State, edit tx: Tx) {
     // A new table won't compile until it's listed here. Give it a rule, or write `name: _`.
-    State { supplies, boards, messages: _, history } = after
+    State { supplies, boards, messages: _, kinds: _, history } = after
 
     // Rows copy the chain above them, so a supply can't be moved, or removed from under them.
     supplies_are_wired = supplies.all_changes(

@@ -1,0 +1,60 @@
+// The routes by which engineers describe kinds of board.
+import error
+import format
+import json { Json }
+import server/http { Request, Response, Staff }
+import server/verbs { Verbs }
+import ./kind { Kind }
+import ./names { Name }
+import ./paging { Page, Paging }
+import ./state { database }
+
+const max_kinds = 100
+
+pub fn add_routes(edit router: http.Router<Text>) {
+  router.read("GET /kinds", list)
+  router.read("GET /kinds/:name", show)
+
+  // The largest kind is over 64 KiB as JSON, where a control character takes six bytes.
+  router.with(http.Options { max_body: 128 << 10 }, group => {
+    // allow(mass-assignment): an engineer sets every field of a kind.
+    group.write("PUT /kinds/:name", put)
+  })
+
+  router.write("DELETE /kinds/:name", remove)
+}
+
+data KindView is Json { name: Text, kind: format.Flat<Kind> }
+
+fn view(name: Str, kind: Kind) -> KindView { KindView { name, kind: format.Flat(kind) } }
+
+fn list(_: Staff<Text>, request: Request, paging: Paging) -> Page<KindView> {
+  database.read(request, state => {
+    page = state.kinds.all().page(paging.from, paging.limit, (name, kind) => view(name, kind))
+    Page { items: page.items, next: page.next }
+  })
+}
+
+fn show(_: Staff<Text>, request: Request, name: Name) -> KindView {
+  database.read(request, state => view(name, error.found(state.kinds.get(name))))
+}
+
+fn put(engineer: Staff<Text>, request: Request, name: Name, kind: Kind) -> Response {
+  database.write(request, engineer, (state, _) => {
+    is_new = not state.kinds.has(name)
+    if is_new and state.kinds.size() >= max_kinds {
+      fail error.conflict("There are too many kinds.", code: "too_many_kinds")
+    }
+
+    state.kinds.put(name, kind)
+    http.json_of(if is_new { 201 } else { 200 }, view(name, kind))
+  })
+}
+
+fn remove(engineer: Staff<Text>, request: Request, name: Name) -> Response {
+  database.write(request, engineer, (state, _) => {
+    _ = error.found(state.kinds.get(name))
+    state.kinds.remove(name)
+    http.empty(204)
+  })
+}
