@@ -27,6 +27,7 @@ pub data Setup {
   max_attempts: AttemptLimit,
   boot_seconds: Seconds,  // How long it may take to boot, or to respond to a remedy.
   idle_seconds: Seconds,  // How long it may be quiet once it's up.
+  kind: Text? = none,
 }
 
 // Each experiment has its own, so that ending one doesn't expose another.

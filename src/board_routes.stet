@@ -28,13 +28,19 @@ pub fn remedy_under_way() -> error.Error {
   )
 }
 
-data Search is http.Query { status: Status? = none, from: Text = "", limit: PageSize = 100 }
+data Search is http.Query {
+  status: Status? = none,
+  kind: Name? = none,
+  from: Text = "",
+  limit: PageSize = 100,
+}
 
 fn list(_: Staff<Text>, request: Request, search: Search) -> Page<BoardView> {
   now = Clock.now()
   database.read(request, state => {
     page = state.boards.all().page<BoardView>(search.from, search.limit, (name, board) => {
       if search.status is some(wanted) and status(board, now) != wanted { return none }
+      if search.kind is some(wanted) and board.setup.kind != wanted { return none }
       view(name, board, now)
     })
 
@@ -56,6 +62,7 @@ data NewSetup is Json {
   max_attempts: AttemptLimit = 6,
   boot_seconds: Seconds = 300,
   idle_seconds: Seconds = 1_800,
+  kind: Text??,  // Leaving this out keeps the board's kind, and null clears it.
 }
 
 fn set_up(engineer: Staff<Text>, request: Request, name: Name, new: NewSetup) -> Response {
@@ -64,12 +71,18 @@ fn set_up(engineer: Staff<Text>, request: Request, name: Name, new: NewSetup) ->
     access.require_engineer(tx)
     feeds = state.feeds_through(supply)
       else fail error.bad_request("There's no such supply.", code: "unknown_supply")
+    kind = new.kind else state.boards.get(name)?.setup.kind
+    if kind is some(wanted) and not state.kinds.has(wanted) {
+      fail error.bad_request("There's no such kind.", code: "unknown_kind")
+    }
+
     setup = Setup {
       agent: new.agent,
       feeds,
       max_attempts: new.max_attempts,
       boot_seconds: new.boot_seconds,
       idle_seconds: new.idle_seconds,
+      kind,
     }
 
     is_new = not state.boards.has(name)

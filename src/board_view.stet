@@ -29,6 +29,7 @@ pub data BoardView {
   status: Status,
   agent: Text,
   supply: Text?,
+  kind: Text?,
   max_attempts: Int,
   boot_seconds: Int,
   idle_seconds: Int,
@@ -53,6 +54,7 @@ pub fn view(name: Str, board: Board, now: Moment) -> BoardView {
     status: status(board, now),
     agent: board.setup.agent,
     supply: board.setup.feeds.first(),
+    kind: board.setup.kind,
     max_attempts: board.setup.max_attempts,
     boot_seconds: board.setup.boot_seconds,
     idle_seconds: board.setup.idle_seconds,

@@ -54,6 +54,10 @@ fn put(engineer: Staff<Text>, request: Request, name: Name, kind: Kind) -> Respo
 fn remove(engineer: Staff<Text>, request: Request, name: Name) -> Response {
   database.write(request, engineer, (state, _) => {
     _ = error.found(state.kinds.get(name))
+    if state.boards.count_by(it => it.kind, name) > 0 {
+      fail error.conflict("A board has this kind.", code: "in_use")
+    }
+
     state.kinds.remove(name)
     http.empty(204)
   })

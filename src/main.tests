@@ -894,6 +894,53 @@ test "there may be 100 kinds, and the largest fits in a request" {
   })
 }
 
+// Like `put_board`, but sends a kind or null, and the board has a second to boot and two to be
+// idle.
+fn put_board_of(kind: Str?, name: Str, supply: Str? = none, max_attempts: Int = 6) -> Reply {
+  body = json.object().put("agent", "left").put("supply", supply).put("kind", kind)
+  limits = body.put("max_attempts", max_attempts).put("boot_seconds", 1).put("idle_seconds", 2)
+  ann().put("/boards/{name}", limits.finish())
+}
+
+fn boards_with(query: Str) -> Text {
+  boards = ann().get("/boards?{query}")
+  List.filled_by(boards.int_at("items.size"), i => boards.text_at("items.{i}.name")).join(" ")
+}
+
+test "a board keeps its kind until it's cleared, and only then can the kind be removed" {
+  with_bench(() => {
+    expect shown("pi").json_at("kind") == "null"
+    for unknown in ["plain", "", "X".repeat(10_000)] {
+      expect refusal(put_board_of(unknown, "pi")) == "400 unknown_kind"
+    }
+
+    _ = put_kind("plain")
+    expect put_board_of("plain", "pi").text_at("kind") == "plain"
+    expect put_board("pi", "strip").text_at("kind") == "plain"
+    kill()
+    start([])
+    expect shown("pi").text_at("kind") == "plain"
+
+    expect refusal(ann().delete("/kinds/plain")) == "409 in_use"
+    expect put_board_of(none, "pi").json_at("kind") == "null"
+    expect ann().delete("/kinds/plain").status() == 204
+    expect ann().delete("/kinds/plain").status() == 404
+  })
+}
+
+test "boards are listed by kind, and by kind and status" {
+  with_bench(() => {
+    _ = put_kind("plain")
+    _ = put_board_of("plain", "pi")
+    expect boards_with("kind=plain") == "pi" and boards_with("kind=nosuch") == ""
+
+    _ = put_board_of("plain", "cam")
+    for board in ["pi", "bone"] { _ = prints(board, "login:") }
+    expect boards_with("kind=plain") == "cam pi"
+    expect boards_with("kind=plain&status=running") == "pi"
+  })
+}
+
 type BoardName = pi | bone
 
 type Action =
@@ -1011,6 +1058,8 @@ fn set_up_customer(name: Str) -> Customer {
   reading =
     `"messages":[{"text":"=> ","stage":"ready"}],"shared_messages":false,"heartbeats":["ok"]`
   _ = put_kind(name, `{"forbids":["cut_power","reinstall"],` + reading + `}`)
+  _ = put_kind("{name}-plain")
+  _ = put_board_of("{name}-plain", neighbor, supply)
   protection = protect(neighbor)
   crash_beyond_reset(hung)
   _ = ann().post("/boards/{hung}/resume", "\{}")

@@ -24,6 +24,7 @@ pub data BoardIndexes {
   fed_by: store.Index<Text>,
   relies_on: store.Index<Text>,  // The same, for just the boards that may hold up a power cut.
   cutting: store.Index<Text>,
+  kind: store.Index<Text>,
   lapses: store.Due,
 }
 
@@ -42,12 +43,17 @@ pub BoardIndexes is store.Indexes<Text, Board> {
       @cutting.has(key) == ((old @cutting).has(key) or board.cutting() == key)
     }
 
+    claim every key: Text {
+      @kind.has(key) == ((old @kind).has(key) or board.setup.kind == key)
+    }
+
     for supply in board.setup.feeds {
       @fed_by.add(supply)
       if board.may_need_power() { @relies_on.add(supply) }
     }
 
     if board.cutting() is some(supply) { @cutting.add(supply) }
+    if board.setup.kind is some(kind) { @kind.add(kind) }
     @lapses.add(board.recovery?.lapses_at())
   }
 }
