@@ -4,10 +4,11 @@ import ./board { Board, Power, Result, is_only_disturbed }
 import ./boot { Message }
 import ./check_in_spec {
   has_restarted_neighbors, is_attended_to, is_losing_power, needs_supply_of, only_let_lapse,
-  took_report, took_step,
+  took_report, took_step, vocabulary_of,
 }
 import ./events { Entry, Neighbor }
 import ./state { State }
+import ./vocabulary { Vocabulary }
 
 // `text` is what the board has printed since the last check-in, or none if its port can't be read.
 pub data Report { board: Text, text: Text? = none, result: Result? = none }
@@ -28,7 +29,7 @@ pub fn hear(edit state: State, edit tx: Tx, messages: [Message], report: Report)
   claim took_report(
     (old state).boards.row(report.board),
     state.boards.row(report.board),
-    messages,
+    vocabulary_of(old state, report.board, messages),
     report,
     tx.now,
   )
@@ -48,9 +49,10 @@ pub fn hear(edit state: State, edit tx: Tx, messages: [Message], report: Report)
 
   var board = load(state, report.board), log = List<Entry>()
   was_cutting = board.cutting()
-  board.hear(messages, report.text, report.result, tx.now, edit log)
-  prove took_report(was, board, messages, report, tx.now)
-  proof check_in_spec.took_report_allows_cuts(messages, report, tx.now)
+  vocabulary = Vocabulary { shared: messages, kind: state.kind_of(board) }
+  board.hear(vocabulary, report.text, report.result, tx.now, edit log)
+  prove took_report(was, board, vocabulary, report, tx.now)
+  proof check_in_spec.took_report_allows_cuts(vocabulary, report, tx.now)
   is_done = board.cutting() is none and report.result?.done == true
   save(edit state, edit tx, report.board, board, log)
   if was_cutting is some(supply) and is_done {

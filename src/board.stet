@@ -3,11 +3,12 @@ part board_lemmas
 
 import json { Json }
 import server/store
-import ./boot { Message, Stage }
+import ./boot { Stage }
 import ./console { Heard, SerialConsole }
 import ./events { Ending, Entry, Instruction, Neighbor }
 import ./ladder { Failures, Remedy }
 import ./recovery { Recovery }
+import ./vocabulary { Vocabulary }
 
 // A board that goes down again sooner than this is still in the same recovery, so that one which
 // keeps crashing runs out of attempts.
@@ -144,7 +145,7 @@ fn Board.awaits_verdict(self) -> Bool { @recovery?.awaits_verdict() == true }
 // Takes an agent's report. `text` is none if the agent can't read the port.
 pub fn Board.hear(
   edit self,
-  messages: [Message],
+  vocabulary: Vocabulary,
   text: Text?,
   sent: Result?,
   now: Moment,
@@ -157,7 +158,7 @@ pub fn Board.hear(
   // A known message sets the stage. Otherwise a break in the watch makes it unknown.
   spec is_unbroken = text is not none and is_listened_to(old self, now)
   claim @console.stage
-    == (found_in(old self, messages, text)
+    == (found_in(old self, vocabulary, text)
       else if is_unbroken { old @console.stage } else { :unknown })
 
   // A remedy is only judged if its agent says that it was carried out, and goes on watching.
@@ -176,8 +177,9 @@ pub fn Board.hear(
   // The board is up if it was before, and the watch is unbroken and nothing in the text shows it
   // down. Or else it's up from a report in which it prints its prompt or answers a keystroke. Time
   // with an instruction out doesn't count.
-  spec is_still_up =
-    is_unbroken and (old self).up_since() is not none and down_in(old self, messages, text) is none
+  spec is_still_up = is_unbroken
+    and (old self).up_since() is not none
+    and down_in(old self, vocabulary, text) is none
   spec prints = text is some(printed) and not printed.is_empty()
   spec was_prodded = (old self).on_trial() == :prod
   claim @up_since() is none
@@ -187,7 +189,7 @@ pub fn Board.hear(
 
   // Once it has come up, nothing but its prompt brings it up again before its next instruction.
   claim if (old @recovery)?.has_come_up == true and not is_still_up and @up_since() is not none {
-    found_in(old self, messages, text) == :ready
+    found_in(old self, vocabulary, text) == :ready
   }
 
   // A report ends a recovery only if the board has stayed up, or has answered its one keystroke and
@@ -195,7 +197,7 @@ pub fn Board.hear(
   spec has_stayed_up = is_still_up and has_had_time_to_settle(old self, now)
   spec was_down = (old @recovery)?.may_be_false_alarm == false
     or not (old @console).stage.may_be_idle
-    or down_in(old self, messages, text) is not none
+    or down_in(old self, vocabulary, text) is not none
   spec is_false_alarm =
     was_prodded and (old self).attempts() == 1 and (is_still_up or prints) and not was_down
   claim if old @recovery is not none and @recovery is none {
@@ -205,7 +207,7 @@ pub fn Board.hear(
   // The recovery remembers that the board was down.
   claim if was_down { @recovery?.may_be_false_alarm != true }
 
-  claim keeps_count(old self, self, messages, text, sent, now)
+  claim keeps_count(old self, self, vocabulary, text, sent, now)
 
   // Staying up does end it, unless it waits for a person.
   claim if has_stayed_up and @console.stage.may_be_idle { @recovery is none or @needs_person() }
@@ -234,7 +236,7 @@ pub fn Board.hear(
   is_awaited = @recovery is not none and @up_since() is none
   was_running = @recovery is none and @console.stage.may_be_idle
   heard = if text is some(printed) {
-    @console.hear(messages, printed, now, is_awaited)
+    @console.hear(vocabulary, printed, now, is_awaited)
   } else {
     Heard {}
   }
@@ -348,26 +350,26 @@ pub spec fn is_listened_to(board: Board, now: Moment) -> Bool {
   board.console.heard_at is some(last) and 0s <= now - last <= 2m
 }
 
-pub spec fn found_in(board: Board, messages: [Message], text: Text?) -> Stage? {
-  boot.locate(messages, board.console.tail, try text).last
+pub spec fn found_in(board: Board, vocabulary: Vocabulary, text: Text?) -> Stage? {
+  vocabulary.locate(board.console.tail, try text).last
 }
 
-spec fn down_in(board: Board, messages: [Message], text: Text?) -> Stage? {
-  boot.locate(messages, board.console.tail, try text).down
+spec fn down_in(board: Board, vocabulary: Vocabulary, text: Text?) -> Stage? {
+  vocabulary.locate(board.console.tail, try text).down
 }
 
 // What a report does to the count of recoveries in a row.
 pub spec fn keeps_count(
   before: Board,
   after: Board,
-  messages: [Message],
+  vocabulary: Vocabulary,
   text: Text?,
   sent: Result?,
   now: Moment,
 ) -> Bool {
   (earlier, count) = (before.recoveries_in_a_row, after.recoveries_in_a_row)
   was_idle = before.console.stage is :ready | :unknown
-  is_down = down_in(before, messages, text) is not none
+  is_down = down_in(before, vocabulary, text) is not none
   recovery = before.recovery else {
     prints = text is some(printed) and not printed.is_blank()
     shows_life = (was_idle or not is_listened_to(before, now)) and prints and not is_down

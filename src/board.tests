@@ -22,7 +22,7 @@ fn Rig.new(first_text: Str, max_attempts: AttemptLimit = 6) -> Rig {
 
 fn Rig.report(edit self, text: Text?, sent: Result? = none) {
   @now += 30s
-  @board.hear(boot.built_in, text, sent, @now, edit @log)
+  @board.hear(Vocabulary { shared: boot.built_in }, text, sent, @now, edit @log)
   @board.escalate(@power, "r{@log.size}", @now, edit @log)
 }
 
@@ -278,7 +278,13 @@ test "whether a board has stayed up doesn't hang on how its text is split" (line
   whole.report(lines.map(line => line.text).join(""))
   split.report("")
   for line in lines {
-    split.board.hear(boot.built_in, line.text, none, split.now, edit split.log)
+    split.board.hear(
+      Vocabulary { shared: boot.built_in },
+      line.text,
+      none,
+      split.now,
+      edit split.log,
+    )
   }
 
   expect whole.board.up_since() == split.board.up_since()

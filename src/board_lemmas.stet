@@ -5,7 +5,7 @@ part of board
 // have hung: no recovery begins, no attempt is used, no remedy is blamed and no person is called.
 pub proof fn silence_is_no_hang(
   before: Board,
-  messages: [Message],
+  vocabulary: Vocabulary,
   text: Text?,
   sent: Result?,
   power: Power,
@@ -14,7 +14,7 @@ pub proof fn silence_is_no_hang(
 ) {
   require not is_listened_to(before, now) or text is none
 
-  spec after = checked_in(before, messages, text, sent, power, id, now)
+  spec after = checked_in(before, vocabulary, text, sent, power, id, now)
   claim if before.recovery is none { after.recovery is none }
   claim after.recovery is none or after.attempts() == before.attempts()
   claim identical(after.failures, before.failures)
@@ -22,7 +22,7 @@ pub proof fn silence_is_no_hang(
   claim after.console.waited == 0s and not after.awaits_verdict()
 
   // Where the board was before is forgotten, and so is the remedy that was on trial.
-  claim after.console.stage == (found_in(before, messages, text) else :unknown)
+  claim after.console.stage == (found_in(before, vocabulary, text) else :unknown)
   claim not has_fair_trial(after)
 }
 
@@ -30,7 +30,7 @@ pub proof fn silence_is_no_hang(
 // prints a message that shows otherwise, or ignores one that was sent and watched.
 pub proof fn idle_board_is_only_prodded(
   before: Board,
-  messages: [Message],
+  vocabulary: Vocabulary,
   text: Text?,
   sent: Result?,
   power: Power,
@@ -38,10 +38,10 @@ pub proof fn idle_board_is_only_prodded(
   now: Moment,
 ) {
   require before.console.stage is :unknown | :ready
-  require found_in(before, messages, text) is none | some(:unknown | :ready)
+  require found_in(before, vocabulary, text) is none | some(:unknown | :ready)
   require fairly_tried(before) != :prod
 
-  spec after = checked_in(before, messages, text, sent, power, id, now)
+  spec after = checked_in(before, vocabulary, text, sent, power, id, now)
   claim after.console.stage is :unknown | :ready
   claim if after.instruction() is some(instruction) {
     instruction.remedy is :prod or before.instruction() == instruction
@@ -55,7 +55,7 @@ pub proof fn idle_board_is_only_prodded(
 
 fn checked_in(
   before: Board,
-  messages: [Message],
+  vocabulary: Vocabulary,
   text: Text?,
   sent: Result?,
   power: Power,
@@ -63,7 +63,7 @@ fn checked_in(
   now: Moment,
 ) -> Board {
   var board = copy before, log = List<Entry>()
-  board.hear(messages, text, sent, now, edit log)
+  board.hear(vocabulary, text, sent, now, edit log)
   board.escalate(power, id, now, edit log)
   board
 }

@@ -7,14 +7,22 @@ import ./board {
 }
 import ./board_rules
 import ./boot { Message, Stage }
+import ./kind { Kind }
 import ./ladder { Remedy }
 import ./state { State }
+import ./vocabulary { Vocabulary }
+
+// A board's text is read by the shared messages and its own kind, and nothing else.
+pub spec fn vocabulary_of(state: State, name: Str, messages: [Message]) -> Vocabulary {
+  kind = if state.boards.row(name)?.setup.kind is some(own) { state.kinds.row(own) } else { none }
+  Vocabulary { shared: messages, kind: kind else Kind {} }
+}
 
 // The first half. It also allows for a neighbor's power cut, just before the report or after it.
 pub spec fn took_report(
   before: Board?,
   after: Board?,
-  messages: [Message],
+  vocabulary: Vocabulary,
   report: Report,
   now: Moment,
 ) -> Bool {
@@ -25,22 +33,22 @@ pub spec fn took_report(
     and identical(board.protections, was.protections)
     and board.instruction() == (if is_answered { none } else { was.instruction() })
     and (not is_answered or board.console.waited == 0s)
-    and follows_console(was, board, messages, report, now)
+    and follows_console(was, board, vocabulary, report, now)
     and blames_nothing(was, board)
     and trusts_only_answer(was, board, if is_answered { report.result?.done } else { none })
     and keeps_attempts_until_up(was, board, report, now)
-    and keeps_count(was, board, messages, report.text, report.result, now)
+    and keeps_count(was, board, vocabulary, report.text, report.result, now)
 }
 
 // A break in the watch forgets the stage, the time waited and the remedy that was on trial.
 spec fn follows_console(
   was: Board,
   board: Board,
-  messages: [Message],
+  vocabulary: Vocabulary,
   report: Report,
   now: Moment,
 ) -> Bool {
-  found = found_in(was, messages, report.text)
+  found = found_in(was, vocabulary, report.text)
   console = board.console
   if console.heard_at != (if report.text is none { none } else { some(now) }) { return false }
   if report.text is not none and is_listened_to(was, now) and was.console.heard_at is some(last) {
@@ -177,24 +185,26 @@ pub spec fn has_restarted_neighbors(state: State, supply: Str, cut_for: Str, now
 }
 
 // A neighbor's cut, before the report or after it, doesn't change that it was taken.
-pub proof fn took_report_allows_cuts(messages: [Message], report: Report, now: Moment) {
+pub proof fn took_report_allows_cuts(vocabulary: Vocabulary, report: Report, now: Moment) {
   claim every first: Board?, second: Board?, third: Board? {
-    if is_only_disturbed(first, second, now) and took_report(second, third, messages, report, now) {
-      took_report(first, third, messages, report, now)
+    if is_only_disturbed(first, second, now)
+        and took_report(second, third, vocabulary, report, now) {
+      took_report(first, third, vocabulary, report, now)
     }
   }
 
   claim every first: Board?, second: Board?, third: Board? {
-    if took_report(first, second, messages, report, now) and is_only_disturbed(second, third, now) {
-      took_report(first, third, messages, report, now)
+    if took_report(first, second, vocabulary, report, now)
+        and is_only_disturbed(second, third, now) {
+      took_report(first, third, vocabulary, report, now)
     }
   }
 }
 
 // The two halves together keep the rules on attempts and on recoveries in a row.
-pub proof fn check_in_keeps_limits(messages: [Message], now: Moment) {
-  claim every was: Board, between: Board?, board: Board, report: Report {
-    if took_report(was, between, messages, report, now) and took_step(between, board, now) {
+pub proof fn check_in_keeps_limits(now: Moment) {
+  claim every was: Board, between: Board?, board: Board, vocabulary: Vocabulary, report: Report {
+    if took_report(was, between, vocabulary, report, now) and took_step(between, board, now) {
       board_rules.limits_attempts(was, board, was.setup.agent, false, now)
         and board_rules.counts_recoveries(was, board, was.setup.agent, false, now)
         and board_rules.limits_recoveries(was, board)

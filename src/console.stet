@@ -1,7 +1,8 @@
 // What is known of a board from its serial port. Time counts against a board only while an agent
 // is listening, which is how a silent agent is told from a hung board.
 import server/store
-import ./boot { Message, Stage }
+import ./boot { Stage }
+import ./vocabulary { Vocabulary }
 
 // After a longer gap between reports, the board may have printed things that nobody saw.
 const longest_gap = 2m
@@ -40,7 +41,7 @@ pub fn SerialConsole.looks_watched(self, now: Moment) -> Bool {
 // to come up, and can't gain time by printing.
 pub fn SerialConsole.hear(
   edit self,
-  messages: [Message],
+  vocabulary: Vocabulary,
   text: Str,
   now: Moment,
   is_awaited: Bool = false,
@@ -54,7 +55,7 @@ pub fn SerialConsole.hear(
   if @heard_at is some(last) and @is_watched(now) { @waited += now - last } else { @lose_track() }
   @heard_at = now
 
-  found = boot.locate(messages, @tail, text)
+  found = vocabulary.locate(@tail, text)
   @tail = (@tail + text.last_bytes(tail_size)).last_bytes(tail_size)
 
   // A hung board can still echo the Enter key, so blank text shows nothing.

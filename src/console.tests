@@ -2,7 +2,7 @@
 fn after_reports(reports: [(Int, Str)]) -> SerialConsole {
   var console = SerialConsole()
   for (second, text) in reports {
-    _ = console.hear(boot.built_in, text, Moment.from_seconds(second))
+    _ = console.hear(Vocabulary { shared: boot.built_in }, text, Moment.from_seconds(second))
   }
 
   console

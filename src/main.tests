@@ -941,6 +941,57 @@ test "boards are listed by kind, and by kind and status" {
   })
 }
 
+fn stage_after(board: Str, text: Str) -> Text {
+  expect prints(board, text).status() == 200
+  shown(board).text_at("stage")
+}
+
+const mcu_kind = `{"messages":[{"text":"=> ","stage":"ready"}],"shared_messages":false}`
+
+test "a kind's messages apply only to its boards, which may know no others" {
+  with_bench(() => {
+    _ = put_kind("mcu", mcu_kind)
+    _ = put_board_of("mcu", "nano")
+    text = "Bad Data CRC\r\n=> "
+    reports = each(["nano", "pi"], ["pi", "nano"])
+      .map(board => json.object().put("board", board).put("text", text).finish())
+    _ = send_report("pi", reports.join(","))
+    expect shown("nano").text_at("stage") == "ready" and shown("pi").text_at("stage") == "bad_image"
+
+    _ = ann().put("/boot-messages/fault", `{"text":"HardFault","stage":"crashed"}`)
+    expect stage_after("nano", each("Kernel panic", "HardFault")) == "ready"
+  })
+}
+
+test "of two messages that end together, a kind's wins, and then the later in its list" {
+  with_bench(() => {
+    _ = ann().put("/boot-messages/z", `{"text":"in:","stage":"firmware"}`)
+    messages = `[{"text":"login:","stage":"kernel"},{"text":"gin:","stage":"init"}]`
+    _ = put_kind("odd", `{"messages":` + messages + `}`)
+    _ = put_board_of("odd", "pi")
+    expect stage_after("pi", "login:") == "init"
+    expect stage_after("pi", "pin:") == "firmware"
+      and stage_after("pi", "Kernel panic") == "crashed"
+  })
+}
+
+test "a changed kind applies from the next report, and old text isn't matched again" {
+  with_bench(() => {
+    _ = put_kind("plain")
+    _ = put_kind("mcu", mcu_kind)
+    _ = put_board_of("plain", "pi")
+    _ = prints("pi", "Bad Data CRC\r\n=> ")
+    wait(600ms)
+    _ = prints("pi", "")
+    _ = if each(true, false) { put_kind("plain", mcu_kind) } else { put_board_of("mcu", "pi") }
+    expect stage_after("pi", "") == "bad_image"
+
+    wait(600ms)  // Its clock has been kept too.
+    expect remedy_in(prints("pi", "")) == "reset"
+    expect stage_after("pi", "=> ") == "ready"
+  })
+}
+
 type BoardName = pi | bone
 
 type Action =
@@ -1053,7 +1104,8 @@ fn set_up_customer(name: Str) -> Customer {
   (supply, hung, neighbor) = ("{name}-strip", "{name}-hung", "{name}-neighbor")
   add_supply(supply)
   add_supply("{name}-hub", supply)
-  for board in [hung, neighbor] { _ = put_board(board, supply) }
+  for board in [hung, neighbor, "{name}-spare"] { _ = put_board(board, supply) }
+  _ = ann().delete("/boards/{name}-spare")
   _ = ann().put("/boot-messages/{name}", `{"text":"uart:~$","stage":"ready"}`)
   reading =
     `"messages":[{"text":"=> ","stage":"ready"}],"shared_messages":false,"heartbeats":["ok"]`

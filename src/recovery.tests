@@ -1,10 +1,11 @@
 import ./boot
+import ./vocabulary { Vocabulary }
 
 const start = Moment.epoch()
 
 fn console_showing(text: Str) -> SerialConsole {
   var console = SerialConsole()
-  _ = console.hear(boot.built_in, text, start)
+  _ = console.hear(Vocabulary { shared: boot.built_in }, text, start)
   console
 }
 

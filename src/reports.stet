@@ -6,7 +6,7 @@ import ./bench { Report }
 import ./board { Board, is_only_disturbed }
 import ./board_rules
 import ./boot { Message }
-import ./check_in_spec { is_attended_to, took_report, took_step }
+import ./check_in_spec { is_attended_to, took_report, took_step, vocabulary_of }
 import ./events { Instruction }
 import ./state { State }
 
@@ -31,11 +31,12 @@ pub fn take_reports(
   claim if (old state).is_safe() { state.is_safe() }
   claim state.history.extends((old state).history)
 
-  // Each of the agent's boards takes its own report, and then its next step.
+  // Each of the agent's boards takes its own report, read by its own kind, and then its next step.
   claim every report in reports {
     if has_agent(old state, report.board, tx.user_id) {
+      spec vocabulary = vocabulary_of(old state, report.board, messages)
       any between: Board? {
-        took_report((old state).boards.row(report.board), between, messages, report, tx.now)
+        took_report((old state).boards.row(report.board), between, vocabulary, report, tx.now)
           and took_step(between, state.boards.row(report.board), tx.now)
       }
     }
@@ -63,7 +64,7 @@ pub fn take_reports(
     }
   } by {
     // These follow from the two halves, as the first claim has them.
-    check_in_spec.check_in_keeps_limits(messages, tx.now)
+    check_in_spec.check_in_keeps_limits(tx.now)
   }
 
   // The agent is sent the instructions that are saved for those boards and still of use, and no
@@ -96,7 +97,7 @@ pub fn take_reports(
         took_report(
           (old state).boards.row(name),
           state.boards.row(name),
-          messages,
+          vocabulary_of(old state, name, messages),
           reports[i],
           tx.now,
         )
@@ -104,12 +105,17 @@ pub fn take_reports(
     }
 
     // A cut that's reported here may reach a board that has taken its report, or has yet to.
-    proof check_in_spec.took_report_allows_cuts(messages, report, tx.now)
+    proof check_in_spec.took_report_allows_cuts(
+      vocabulary_of(old state, report.board, messages),
+      report,
+      tx.now,
+    )
     prove every i in 0..at {
+      spec vocabulary = vocabulary_of(old state, reports[i].board, messages)
       every first: Board?, second: Board?, third: Board? {
-        if took_report(first, second, messages, reports[i], tx.now)
+        if took_report(first, second, vocabulary, reports[i], tx.now)
             and is_only_disturbed(second, third, tx.now) {
-          took_report(first, third, messages, reports[i], tx.now)
+          took_report(first, third, vocabulary, reports[i], tx.now)
         }
       }
     }

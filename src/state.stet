@@ -79,6 +79,11 @@ pub fn State.feeds_through(self, supply: Text?) -> List<Text>? {
   feeds
 }
 
+pub fn State.kind_of(self, board: Board) -> Kind {
+  name = board.setup.kind else return Kind {}
+  @kinds.get(name) else panic("a kind isn't removed while a board has it")
+}
+
 pub fn State.is_supply_in_use(self, name: Str) -> Bool {
   @supplies.count_by(it => it.parent, name) > 0 or @boards.count_by(it => it.fed_by, name) > 0
 }

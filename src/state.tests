@@ -2,6 +2,7 @@
 // would notice if a rule were weakened or removed.
 import ./board { AttemptLimit, Power, Protection, Result, Setup }
 import ./events { Ending, Entry, Neighbor }
+import ./vocabulary { Vocabulary }
 
 fn board_on(feeds: [Text]) -> Board {
   Board(Setup { agent: "left", feeds, max_attempts: 3, boot_seconds: 60, idle_seconds: 60 })
@@ -68,7 +69,7 @@ fn cutting_on(feeds: [Text]) -> Board {
   while board.cutting() is none {
     now += 30s
     done = board.instruction().map(instruction => Result { id: instruction.id, done: true })
-    board.hear(boot.built_in, "Kernel panic", done, now, edit log)
+    board.hear(Vocabulary { shared: boot.built_in }, "Kernel panic", done, now, edit log)
     board.escalate(:free, "r", now, edit log)
   }
 
@@ -114,7 +115,7 @@ test "only an engineer ends a board's wait for a person" {
   while not board.needs_person() {
     now += 30s
     if board.instruction() is not none { board.lapse(edit log) }
-    board.hear([], "", none, now, edit log)
+    board.hear(Vocabulary { shared: [] }, "", none, now, edit log)
     board.escalate(:free, "r", now, edit log)
   }
 
@@ -147,7 +148,9 @@ fn Run.hear(edit self, text: Str = "") {
   now = @now + 1m
   @now = now
   done = @board().instruction().map(instruction => Result { id: instruction.id, done: true })
-  @change((board, log) => board.hear(boot.built_in, text, done, now, edit log))
+  @change(
+    (board, log) => board.hear(Vocabulary { shared: boot.built_in }, text, done, now, edit log)
+  )
 }
 
 fn Run.escalate(edit self, power: Power = :free) {
@@ -252,7 +255,7 @@ test "time with an instruction out doesn't count as staying up" {
   (setup, now) = (run.board().setup, run.now)
   run.change((board, log) => {
     board.set_up(Setup { ..setup, idle_seconds })
-    board.hear(boot.built_in, "login:", none, now, edit log)
+    board.hear(Vocabulary { shared: boot.built_in }, "login:", none, now, edit log)
   })
 
   broken = run.broken_by("left", r => {
