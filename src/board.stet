@@ -241,7 +241,7 @@ pub fn Board.hear(
     Heard {}
   }
 
-  if was_running and heard.down is none and text?.is_blank() == false { @recoveries_in_a_row = 0 }
+  if was_running and heard.down is none and heard.has_output { @recoveries_in_a_row = 0 }
 
   edit recovery = @recovery else return
   was_instructed = recovery.instruction() is not none
@@ -358,6 +358,17 @@ spec fn down_in(board: Board, vocabulary: Vocabulary, text: Text?) -> Stage? {
   vocabulary.locate(board.console.tail, try text).down
 }
 
+spec fn has_heartbeat_in(board: Board, vocabulary: Vocabulary, text: Text) -> Bool {
+  vocabulary.kind.heartbeats.any(heartbeat => boot.ends_in(heartbeat, board.console.tail, text))
+}
+
+spec fn has_output_in(board: Board, vocabulary: Vocabulary, text: Text?) -> Bool {
+  printed = text else return false
+  if has_heartbeat_in(board, vocabulary, printed) { return true }
+  if printed.is_blank() { return false }
+  vocabulary.kind.heartbeats.is_empty() or found_in(board, vocabulary, text) is not none
+}
+
 // What a report does to the count of recoveries in a row.
 pub spec fn keeps_count(
   before: Board,
@@ -371,7 +382,7 @@ pub spec fn keeps_count(
   was_idle = before.console.stage is :ready | :unknown
   is_down = down_in(before, vocabulary, text) is not none
   recovery = before.recovery else {
-    prints = text is some(printed) and not printed.is_blank()
+    prints = has_output_in(before, vocabulary, text)
     shows_life = (was_idle or not is_listened_to(before, now)) and prints and not is_down
     return if shows_life { count == 0 and after.console.waited == 0s } else { count == earlier }
   }

@@ -1,10 +1,17 @@
 import ./board_rules
 import ./boot
 import ./events { Outcome }
+import ./kind { Kind }
 import ./ladder { Remedy }
 
 // A board, and an agent that reports every 30 seconds.
-type Rig { board: Board, now: Moment = Moment.epoch(), power: Power = :free, log: List<Entry> = [] }
+type Rig {
+  board: Board,
+  now: Moment = Moment.epoch(),
+  power: Power = :free,
+  log: List<Entry> = [],
+  kind: Kind = Kind {},
+}
 
 fn Rig.new(first_text: Str, max_attempts: AttemptLimit = 6) -> Rig {
   setup = Setup {
@@ -22,7 +29,7 @@ fn Rig.new(first_text: Str, max_attempts: AttemptLimit = 6) -> Rig {
 
 fn Rig.report(edit self, text: Text?, sent: Result? = none) {
   @now += 30s
-  @board.hear(Vocabulary { shared: boot.built_in }, text, sent, @now, edit @log)
+  @board.hear(Vocabulary { shared: boot.built_in, kind: @kind }, text, sent, @now, edit @log)
   @board.escalate(@power, "r{@log.size}", @now, edit @log)
 }
 
@@ -483,6 +490,56 @@ test "a false alarm is just a recovery with one keystroke, in which the board wa
   }
 
   expect rig.board.needs_person()
+}
+
+const ticking = Kind { heartbeats: ["ok ", "tick"] }
+
+test "a board with heartbeats answers a keystroke only with one, or with its prompt" {
+  var rig = Rig("login:")
+  rig.kind = ticking
+  answer = each("ok 1", "tick", "login:", "rcu: stall")
+  expect rig.obey(answer) == :prod
+  expect rig.next_remedy() == if answer == "rcu: stall" { :reset } else { :prod }
+}
+
+test "a heartbeat sets no stage, and doesn't bring up a board that's down" {
+  var rig = Rig("Kernel panic")
+  rig.kind = ticking
+  expect rig.obey("ok 1") == :reset
+  for _ in 0..2 { rig.report("ok 2") }
+  expect rig.board.console.stage == :crashed and rig.board.cutting() == "hub"
+}
+
+test "a heartbeat counts once, in the report that finishes it, even if that's only a space" {
+  var rig = thrice_revived()
+  rig.kind = ticking
+  rig.report("ok")
+  expect rig.board.recoveries_in_a_row == 3 and rig.board.console.waited == 30s
+  rig.report(" ")
+  expect rig.board.recoveries_in_a_row == 0 and rig.board.console.waited == 0s
+  rig.report("1")
+  expect rig.board.console.waited == 30s
+}
+
+// The other board has no heartbeats, and prints a blank line in place of any unknown text.
+test "a board with heartbeats fares as if its unknown text were whitespace" (
+  steps: List<BenchStep>,
+) {
+  var noisy = Rig("login:"), quiet = Rig("login:")
+  noisy.kind = ticking
+  for step in steps.first_items(40) {
+    noisy.act(step)
+    quiet.act(match step {
+      :is_revived => :freezes_when_revived
+      :prints(:output) => :prints(:blank)
+      :obeys(:output) => :obeys(:blank)
+      else => step
+    })
+
+    expect noisy.board.recovery == quiet.board.recovery and noisy.outcomes() == quiet.outcomes()
+    expect noisy.board.console.waited == quiet.board.console.waited
+    expect noisy.board.recoveries_in_a_row == quiet.board.recoveries_in_a_row
+  }
 }
 
 // Only this module can give a board both that count and an instruction, so the test that breaks

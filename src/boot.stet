@@ -62,6 +62,13 @@ pub fn locate(messages: [Message], earlier: Str, new_text: Str) -> Found {
   Found { last, down: last_of(stages) }
 }
 
+// Whether `wanted` ends in `new_text`, as a message would.
+pub fn ends_in(wanted: MessageText, earlier: Str, new_text: Str) -> Bool {
+  claim if new_text.is_empty() { not result }
+
+  not stages_by_end([Message { text: wanted, stage: :unknown }], earlier, new_text).is_empty()
+}
+
 // The stage of each message that ends in `new_text`, by the last place where it does.
 fn stages_by_end(messages: [Message], earlier: Str, new_text: Str) -> Map<Int, Stage> {
   claim if new_text.is_empty() { result.is_empty() }

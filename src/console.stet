@@ -8,11 +8,11 @@ import ./vocabulary { Vocabulary }
 const longest_gap = 2m
 const tail_size = 1_000
 
-// A sign of life. `output` is any text but a prompt, from a board that may be idle.
+// A sign of life. `output` is any output but a prompt, from a board that may be idle.
 pub type Sign = nothing | output | prompt
 
 // What one report shows. The board may have been `down` earlier in the text than its sign of life.
-pub data Heard { sign: Sign = :nothing, down: Stage? = none }
+pub data Heard { sign: Sign = :nothing, down: Stage? = none, has_output: Bool = false }
 
 pub type SerialConsole {
   pub readonly stage: Stage = :unknown,
@@ -56,20 +56,21 @@ pub fn SerialConsole.hear(
   @heard_at = now
 
   found = vocabulary.locate(@tail, text)
+  has_output = vocabulary.is_output(@tail, text, has_message: found.last is not none)
   @tail = (@tail + text.last_bytes(tail_size)).last_bytes(tail_size)
 
-  // A hung board can still echo the Enter key, so blank text shows nothing.
-  if found.last is none and text.is_blank() { return Heard { down: found.down } }
+  heard = Heard { down: found.down, has_output }
+  if found.last is none and not has_output { return heard }
 
   was_running = @stage.may_be_idle
   @stage = found.last else @stage
   if not @stage.may_be_idle {
     if was_running { @restart_clock() }
-    return Heard { down: found.down }
+    return heard
   }
 
   if not is_awaited { @restart_clock() }
-  Heard { sign: if found.last == :ready { :prompt } else { :output }, down: found.down }
+  Heard { ..heard, sign: if found.last == :ready { :prompt } else { :output } }
 }
 
 // Nobody was listening, so the board could be anywhere by now.

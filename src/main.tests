@@ -5,6 +5,8 @@ import time
 import server/access_test { Customer }
 import server/request_search
 import server/scenarios { Reply, TestClient, anonymous, as_user, kill, start, wait }
+import ./boot { Message, Stage }
+import ./kind { Kind }
 
 with scenarios
 
@@ -623,12 +625,14 @@ type QuickAgent {
   confirmed_at: Map<Text, Duration> = Map(),
 }
 
-// The board has no supply, and may take a second to boot, and be idle for two.
-fn QuickAgent.new(first_text: Str, max_attempts: Int = 6) -> QuickAgent {
-  setup = `{"agent":"left","supply":null,"boot_seconds":1,"idle_seconds":2,"max_attempts":`
-    + "{max_attempts}}"
-  expect ann().put("/boards/pi", setup).status() == 201
-
+// The board may take a second to boot, and be idle for two.
+fn QuickAgent.new(
+  first_text: Str,
+  max_attempts: Int = 6,
+  kind: Str? = none,
+  supply: Str? = none,
+) -> QuickAgent {
+  expect put_board_of(kind, "pi", supply, max_attempts).status() == 201
   var agent = QuickAgent {}
   agent.report(first_text)
   agent
@@ -992,6 +996,45 @@ test "a changed kind applies from the next report, and old text isn't matched ag
   })
 }
 
+const ticking_kind = `{"heartbeats":["ok "]}`
+
+test "a board that keeps printing stalls is revived, if its kind has heartbeats" {
+  with_server(() => {
+    _ = put_kind("ticking", ticking_kind)
+    var agent = QuickAgent("login:", kind: "ticking")
+    logged_in_at = agent.now
+    agent.watch(2, _ => "rcu: stall\r\n")
+    expect agent.confirmed_at.get("prod") == logged_in_at + 2s
+    expect agent.confirmed_at.get("reset") == logged_in_at + 3s + 250ms  // A report confirms it.
+    expect shown("pi").text_at("console").ends_with("rcu: stall\r\n")
+  })
+}
+
+test "a board is left alone if it has no heartbeats, or prints them across reports" {
+  with_server(() => {
+    _ = put_kind("ticking", ticking_kind)
+    has_kind = each(false, true)
+    var agent = QuickAgent("login:", kind: if has_kind { "ticking" } else { none })
+    texts: List<Text> = if has_kind { ["o", "k 1\r\n"] } else { ["rcu: stall\r\n"] }
+    for i in 0..24 { agent.report(texts[i % texts.size]) }
+    expect agent.remedies.is_empty() and shown("pi").text_at("status") == "running"
+  })
+}
+
+test "unknown text is no sign of life from a board with heartbeats" {
+  with_server(() => {
+    _ = put_kind("ticking", ticking_kind)
+    var agent = QuickAgent("Kernel panic", kind: "ticking")
+    agent.watch(1, _ => "")
+    for text in ["login:", "", "", "", "ok 1", "", "", "", ""] { agent.report(text) }
+    expect outcomes() == `"recovered"` and in_a_row() == 1
+    agent.report("Oops")
+    expect in_a_row() == 1
+    agent.report("ok 2")
+    expect in_a_row() == 0
+  })
+}
+
 type BoardName = pi | bone
 
 type Action =
@@ -1105,11 +1148,18 @@ fn set_up_customer(name: Str) -> Customer {
   add_supply(supply)
   add_supply("{name}-hub", supply)
   for board in [hung, neighbor, "{name}-spare"] { _ = put_board(board, supply) }
-  _ = ann().delete("/boards/{name}-spare")
+  add_supply("{name}-spare")
+  for list in ["boards", "supplies"] { _ = ann().delete("/{list}/{name}-spare") }
   _ = ann().put("/boot-messages/{name}", `{"text":"uart:~$","stage":"ready"}`)
-  reading =
-    `"messages":[{"text":"=> ","stage":"ready"}],"shared_messages":false,"heartbeats":["ok"]`
-  _ = put_kind(name, `{"forbids":["cut_power","reinstall"],` + reading + `}`)
+  messages = Stage.all.map(stage => Message { text: "=> ", stage })
+  kind = Kind {
+    messages,
+    shared_messages: false,
+    heartbeats: ["a", "b"],
+    forbids: [:reset, :cut_power, :reinstall],
+  }
+
+  _ = put_kind(name, json.encode(kind))
   _ = put_kind("{name}-plain")
   _ = put_board_of("{name}-plain", neighbor, supply)
   protection = protect(neighbor)

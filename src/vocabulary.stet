@@ -14,3 +14,10 @@ pub fn Vocabulary.locate(self, earlier: Str, new_text: Str) -> Found {
   if own.is_empty() { return boot.locate(@shared, earlier, new_text) }
   boot.locate(@shared + own, earlier, new_text)
 }
+
+// Whether `new_text` counts for more than whitespace. A hung board can still echo the Enter key,
+// and one with heartbeats may go on printing warnings.
+pub fn Vocabulary.is_output(self, earlier: Str, new_text: Str, has_message: Bool) -> Bool {
+  if (has_message or @kind.heartbeats.is_empty()) and not new_text.is_blank() { return true }
+  @kind.heartbeats.any(heartbeat => boot.ends_in(heartbeat, earlier, new_text))
+}
