@@ -49,7 +49,8 @@ pub fn hear(edit state: State, edit tx: Tx, messages: [Message], report: Report)
 
   var board = load(state, report.board), log = List<Entry>()
   was_cutting = board.cutting()
-  vocabulary = Vocabulary { shared: messages, kind: state.kind_of(board) }
+  kind = state.find_kind(board.setup.kind) else panic("a kind isn't removed while a board has it")
+  vocabulary = Vocabulary { shared: messages, kind }
   board.hear(vocabulary, report.text, report.result, tx.now, edit log)
   prove took_report(was, board, vocabulary, report, tx.now)
   proof check_in_spec.took_report_allows_cuts(vocabulary, report, tx.now)

@@ -29,6 +29,7 @@ pub data Setup {
   boot_seconds: Seconds,  // How long it may take to boot, or to respond to a remedy.
   idle_seconds: Seconds,  // How long it may be quiet once it's up.
   kind: Text? = none,
+  forbids: List<Remedy> = [],  // A copy of what its kind forbids, so that an index can use it.
 }
 
 // Each experiment has its own, so that ending one doesn't expose another.
@@ -321,7 +322,13 @@ pub fn Board.escalate(edit self, power: Power, new_id: Str, now: Moment, edit lo
 
   stage = @console.stage
   supply: Text? = @setup.feeds.first()
-  match ladder.next_remedy(stage, supply is not none, recovery.ruled_out, @failures) {
+  match ladder.next_remedy(
+    stage,
+    supply is not none,
+    recovery.ruled_out,
+    @failures,
+    @setup.forbids,
+  ) {
     none => recovery.give_up(:out_of_remedies, edit log)
     some(_) if recovery.attempts >= @setup.max_attempts =>
       recovery.give_up(:out_of_attempts, edit log)

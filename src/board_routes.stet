@@ -21,9 +21,9 @@ pub fn add_routes(edit router: http.Router<Text>) {
   router.write("DELETE /boards/:name/failures", forget_failures)
 }
 
-pub fn remedy_under_way() -> error.Error {
+pub fn remedy_under_way(board: Literal = "this board") -> error.Error {
   error.conflict(
-    "An agent has an instruction that affects this board. Try again soon.",
+    "An agent has an instruction that affects {board}. Try again soon.",
     code: "remedy_under_way",
   )
 }
@@ -72,10 +72,8 @@ fn set_up(engineer: Staff<Text>, request: Request, name: Name, new: NewSetup) ->
     feeds = state.feeds_through(supply)
       else fail error.bad_request("There's no such supply.", code: "unknown_supply")
     kind = new.kind else state.boards.get(name)?.setup.kind
-    if kind is some(wanted) and not state.kinds.has(wanted) {
-      fail error.bad_request("There's no such kind.", code: "unknown_kind")
-    }
-
+    forbids = state.find_kind(kind)?.forbids
+      else fail error.bad_request("There's no such kind.", code: "unknown_kind")
     setup = Setup {
       agent: new.agent,
       feeds,
@@ -83,6 +81,7 @@ fn set_up(engineer: Staff<Text>, request: Request, name: Name, new: NewSetup) ->
       boot_seconds: new.boot_seconds,
       idle_seconds: new.idle_seconds,
       kind,
+      forbids,
     }
 
     is_new = not state.boards.has(name)
@@ -92,6 +91,7 @@ fn set_up(engineer: Staff<Text>, request: Request, name: Name, new: NewSetup) ->
     if board.is_protected() and state.is_being_cut(feeds) { fail remedy_under_way() }
 
     board.set_up(setup)
+    if state.is_too_late_to_forbid(board) { fail remedy_under_way() }
     state.boards.put(name, board)
     http.json_of(if is_new { 201 } else { 200 }, view(name, board, tx.now))
   })

@@ -15,6 +15,10 @@ pub fn keeps_instruction(before: Board, after: Board?, by: Str, now: Moment) -> 
   is_kept or by == before.setup.agent or now - instruction.expires_at >= 2m
 }
 
+pub fn has_forbidden_instruction(board: Board) -> Bool {
+  board.instruction() is some(instruction) and board.setup.forbids.has(instruction.remedy)
+}
+
 // Whether the event is an agent's answer to an instruction, or a lapse that was due.
 pub fn ends_instruction(event: Event, now: Moment) -> Bool {
   if event is :lapsed(instruction) { return now - instruction.expires_at >= 2m }
@@ -154,6 +158,7 @@ fn gentlest_left(board: Board) -> Remedy? {
 
 fn is_left(board: Board, remedy: Remedy) -> Bool {
   not (board.recovery is some(recovery) and recovery.ruled_out.has(remedy))
+    and not board.setup.forbids.has(remedy)
     and (board.failures.counts.get((board.console.stage, remedy)) else 0) < 3
 }
 

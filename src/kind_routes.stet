@@ -4,10 +4,13 @@ import format
 import json { Json }
 import server/http { Request, Response, Staff }
 import server/verbs { Verbs }
+import ./access
+import ./board { Setup }
+import ./board_routes { remedy_under_way }
 import ./kind { Kind }
 import ./names { Name }
 import ./paging { Page, Paging }
-import ./state { database }
+import ./state { State, database }
 
 const max_kinds = 100
 
@@ -40,15 +43,28 @@ fn show(_: Staff<Text>, request: Request, name: Name) -> KindView {
 }
 
 fn put(engineer: Staff<Text>, request: Request, name: Name, kind: Kind) -> Response {
-  database.write(request, engineer, (state, _) => {
+  database.write(request, engineer, (state, tx) => {
+    access.require_engineer(tx)
     is_new = not state.kinds.has(name)
     if is_new and state.kinds.size() >= max_kinds {
       fail error.conflict("There are too many kinds.", code: "too_many_kinds")
     }
 
-    state.kinds.put(name, kind)
+    save(edit state, name, kind)
     http.json_of(if is_new { 201 } else { 200 }, view(name, kind))
   })
+}
+
+// Saves the kind, and copies what it forbids to each of its boards.
+fn save(edit state: State, name: Str, kind: Kind) {
+  state.kinds.put(name, kind)
+  for key in state.boards.all_with_key(it => it.kind, name).keys() {
+    var board = state.boards.get(key) else panic("the index has the board")
+    if board.setup.forbids == kind.forbids { continue }
+    board.set_up(Setup { ..board.setup, forbids: kind.forbids })
+    if state.is_too_late_to_forbid(board) { fail remedy_under_way("a board of this kind") }
+    state.boards.put(key, board)
+  }
 }
 
 fn remove(engineer: Staff<Text>, request: Request, name: Name) -> Response {

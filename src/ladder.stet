@@ -44,6 +44,7 @@ pub fn next_remedy(
   has_supply: Bool,
   ruled_out: [Remedy],
   failures: Failures,
+  forbidden: [Remedy],
 ) -> Remedy? {
   // A board that may only be idle gets nothing worse than a keystroke.
   claim if stage.may_be_idle { result == :prod }
@@ -51,7 +52,7 @@ pub fn next_remedy(
   // Any other gets the gentlest remedy that's left, and none only if none is.
   claim if not stage.may_be_idle {
     every remedy: Remedy {
-      if is_left(remedy, stage, has_supply, ruled_out, failures) {
+      if is_left(remedy, stage, has_supply, ruled_out, failures, forbidden) {
         result is some(chosen) and Int(chosen) <= Int(remedy)
       } else {
         result != remedy
@@ -61,7 +62,7 @@ pub fn next_remedy(
 
   if stage.may_be_idle { return :prod }
   for remedy in Remedy.all {
-    if remedy is :cut_power and not has_supply { continue }
+    if forbidden.has(remedy) or (remedy is :cut_power and not has_supply) { continue }
     if ruled_out.has(remedy) or failures.skips(stage, remedy) { continue }
     if may_help(stage, remedy) { return remedy }
   }
@@ -75,9 +76,11 @@ spec fn is_left(
   has_supply: Bool,
   ruled_out: [Remedy],
   failures: Failures,
+  forbidden: [Remedy],
 ) -> Bool {
   may_help(stage, remedy)
     and (has_supply or remedy != :cut_power)
+    and not forbidden.has(remedy)
     and not ruled_out.has(remedy)
     and (failures.counts.get((stage, remedy)) else 0) < 3
 }

@@ -1,7 +1,15 @@
 // The remedies that are tried in turn if none of them works.
-fn climb(stage: Stage, has_supply: Bool = true, failures: Failures = Failures {}) -> List<Remedy> {
+fn climb(
+  stage: Stage,
+  has_supply: Bool = true,
+  failures: Failures = Failures {},
+  forbidden: [Remedy] = [],
+) -> List<Remedy> {
   var tried = List<Remedy>()
-  while next_remedy(stage, has_supply, tried, failures) is some(remedy) { tried.push(remedy) }
+  while next_remedy(stage, has_supply, tried, failures, forbidden) is some(remedy) {
+    tried.push(remedy)
+  }
+
   tried
 }
 
@@ -23,4 +31,9 @@ test "a remedy is skipped after three failures in a row at one stage" {
   failures.add(:crashed, :reset)
   expect climb(:crashed, true, failures) == [:cut_power, :reinstall]
   expect climb(:kernel, true, failures).has(:reset)
+}
+
+test "a forbidden remedy is skipped" {
+  expect climb(:kernel, forbidden: [:reinstall, :reset]) == [:prod, :cut_power]
+  expect climb(:bad_image, forbidden: [:reset]) == [:reinstall]
 }

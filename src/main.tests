@@ -6,7 +6,7 @@ import server/access_test { Customer }
 import server/request_search
 import server/scenarios { Reply, TestClient, anonymous, as_user, kill, start, wait }
 import ./boot { Message, Stage }
-import ./kind { Kind }
+import ./kind { Forbidden, Kind }
 
 with scenarios
 
@@ -1032,6 +1032,90 @@ test "unknown text is no sign of life from a board with heartbeats" {
     expect in_a_row() == 1
     agent.report("ok 2")
     expect in_a_row() == 0
+  })
+}
+
+fn forbid(kind: Str, forbids: Forbidden) -> Reply { put_kind(kind, json.encode(Kind { forbids })) }
+
+// "pi" is alone on its supply, has the kind "fussy", and has just crashed.
+fn crash_forbidding(forbids: Forbidden) -> QuickAgent {
+  add_supply("strip")
+  _ = forbid("fussy", forbids)
+  QuickAgent("Kernel panic", kind: "fussy", supply: "strip")
+}
+
+test "a board whose kind forbids a reinstall waits for a person after its cut" {
+  with_server(() => {
+    var agent = crash_forbidding([:reinstall])
+    agent.watch(3, _ => "")
+    expect agent.remedies.join(" ") == "reset cut_power" and shown("pi").int_at("attempts") == 2
+    expect story("pi").ends_with("failed out_of_remedies")
+  })
+}
+
+test "skipping what's forbidden uses no attempt, and counts no failure" {
+  with_server(() => {
+    var agent = crash_forbidding([:reset, :cut_power])
+    agent.watch(1, _ => "")
+    expect agent.remedies == ["reinstall"]
+    expect shown("pi").int_at("attempts") == 1 and shown("pi").int_at("failures.size") == 0
+  })
+}
+
+test "a crashed board whose kind forbids everything is out of remedies at once" {
+  with_server(() => {
+    var agent = crash_forbidding([:reset, :cut_power, :reinstall])
+    agent.watch(1, _ => "")
+    expect story("pi") == "stalled out_of_remedies"
+  })
+}
+
+test "a board's instruction can't be forbidden until it lapses, even if it's no longer sent" {
+  with_server(() => {
+    var agent = crash_forbidding([])
+    agent.watch(1, _ => "")
+    _ = forbid("other", [:reset])
+    _ = put_board_of("fussy", "earlier")
+    _ = prints("pi", each("", "login:"))
+    wait(235s)
+    expect refusal(forbid("fussy", [:reset])) == "409 remedy_under_way"
+    expect refusal(put_board_of("other", "pi", "strip")) == "409 remedy_under_way"
+
+    // Neither has changed anything, even for a board that has no instruction.
+    expect ann().get("/kinds/fussy").json_at("forbids") == "[]"
+    expect shown("pi").text_at("kind") == "fussy"
+    _ = prints("earlier", "Kernel panic")
+    wait(1s)
+    expect obey("earlier") == "reset"
+
+    expect forbid("fussy", [:cut_power, :reinstall]).status() == 200
+    wait(10s)
+    expect forbid("fussy", [:reset]).status() == 200
+    expect put_board_of("other", "pi", "strip").status() == 200
+  })
+}
+
+// "pi" has the kind "plain". Its reset has failed, and the protected "cam" holds its cut.
+fn leave_pi_held() {
+  _ = put_kind("plain")
+  _ = forbid("disk", [:cut_power])
+  _ = put_board_of("plain", "pi", "strip")
+  _ = put_board("cam", "hub")
+  _ = protect("cam")
+  crash_beyond_reset("pi")
+  expect remedy_in(prints("pi", "")) == "" and shown("pi").text_at("status") == "held"
+}
+
+test "a held board is reinstalled at its next report, once its own kind forbids the cut" {
+  with_bench(() => {
+    leave_pi_held()
+    _ = if each(true, false) {
+      put_board_of("disk", "pi", "strip")
+    } else {
+      forbid("plain", [:cut_power])
+    }
+
+    expect remedy_in(prints("pi", "")) == "reinstall" and shown("pi").int_at("attempts") == 2
   })
 }
 

@@ -79,10 +79,8 @@ pub fn State.feeds_through(self, supply: Text?) -> List<Text>? {
   feeds
 }
 
-pub fn State.kind_of(self, board: Board) -> Kind {
-  name = board.setup.kind else return Kind {}
-  @kinds.get(name) else panic("a kind isn't removed while a board has it")
-}
+// A board with no kind has the defaults. Returns none if there's no such kind.
+pub fn State.find_kind(self, name: Text?) -> Kind? { @kinds.get(name else return Kind {}) }
 
 pub fn State.is_supply_in_use(self, name: Str) -> Bool {
   @supplies.count_by(it => it.parent, name) > 0 or @boards.count_by(it => it.fed_by, name) > 0
@@ -90,6 +88,11 @@ pub fn State.is_supply_in_use(self, name: Str) -> Bool {
 
 pub fn State.is_being_cut(self, feeds: [Text]) -> Bool {
   feeds.any(supply => @boards.count_by(it => it.cutting, supply) > 0)
+}
+
+// Whether an agent may already be doing something to the board that its new setup forbids.
+pub fn State.is_too_late_to_forbid(self, board: Board) -> Bool {
+  board.instruction() is some(instruction) and board.setup.forbids.has(instruction.remedy)
 }
 
 // Whether the board is either end of a power cut that reaches a protected board.
@@ -103,6 +106,12 @@ fn State.is_in_forbidden_cut(self, board: Board) -> Bool {
 fn State.is_whole_chain(self, feeds: [Text]) -> Bool {
   nearest = feeds.first() else return true
   @supplies.get(nearest) is some(supply) and supply.upstream == feeds[1..]
+}
+
+// Whether the board's kind exists, and forbids just what the board says that it does.
+fn State.matches_kind(self, board: Board) -> Bool {
+  name = board.setup.kind else return board.setup.forbids.is_empty()
+  @kinds.get(name)?.forbids == board.setup.forbids
 }
 
 // No agent has been told to cut a supply that feeds a protected board.
@@ -128,7 +137,7 @@ inline fn all_edits(before: State, after: State, rule: fn(Board, Board) -> Bool)
 pub State is saved_state.Stored {
   fn rules(before: State, after: State, edit tx: Tx) {
     // A new table won't compile until it's listed here. Give it a rule, or write `name: _`.
-    State { supplies, boards, messages: _, kinds: _, history } = after
+    State { supplies, boards, messages: _, kinds, history } = after
 
     // Rows copy the chain above them, so a supply can't be moved, or removed from under them.
     supplies_are_wired = supplies.all_changes(
@@ -149,6 +158,17 @@ pub State is saved_state.Stored {
     )
     kept_boards_are_wired = tx.keeps_rule("a board lists all that feeds it", boards_are_wired)
     proved require kept_boards_are_wired
+
+    boards_match_kinds = all_edits(before, after, (_, board) => after.matches_kind(board))
+      and kinds.all_changes(before.kinds, (name, _, _) => {
+        boards.all_with_key(it => it.kind, name).values().all(board => after.matches_kind(board))
+      })
+
+    tx.guard_rule("a board lists what its kind forbids", boards_match_kinds)
+
+    obeys_kinds =
+      all_edits(before, after, (_, board) => not board_rules.has_forbidden_instruction(board))
+    tx.guard_rule("a board has no instruction that its kind forbids", obeys_kinds)
 
     protected_boards_stay = boards.all_changes(before.boards, (_, old_board, new_board) => {
       new_board is not none or not (old_board is some(board) and board.is_protected())

@@ -2,6 +2,7 @@
 // would notice if a rule were weakened or removed.
 import ./board { AttemptLimit, Power, Protection, Result, Setup }
 import ./events { Ending, Entry, Neighbor }
+import ./kind { Forbidden }
 import ./vocabulary { Vocabulary }
 
 fn board_on(feeds: [Text]) -> Board {
@@ -411,4 +412,39 @@ test "history isn't backdated, and an ending is final" {
   run.hear()
   expect run.board().recovery is none
   expect run.broken_by("ann", r => r.state.history.add("x", "a", entry, r.now)) == rule
+}
+
+// Saves the kind "k", and gives it to the board.
+fn give_kind(edit state: State, name: Str, forbids: Forbidden) {
+  state.kinds.put("k", Kind { forbids })
+  expect state.boards.update(name, board => board.set_up(Setup {
+    ..board.setup,
+    kind: "k",
+    forbids,
+  }))
+}
+
+test "a board lists what its kind forbids" {
+  rule = "a board lists what its kind forbids"
+  var run = Run("login:")
+  expect run.broken_by("ann", r => give_kind(edit r.state, "a", [:reset])) == ""
+
+  give_kind(edit run.state, "a", [:reset])
+  expect run.broken_by("ann", r => r.state.kinds.put("k", Kind {})) == rule
+  expect run.broken_by("ann", r => r.state.kinds.remove("k")) == rule
+
+  setup = run.board().setup
+  mistaken = each(
+    Setup { ..setup, forbids: [] },
+    Setup { ..setup, kind: none },
+    Setup { ..setup, kind: "x" },
+  )
+  expect run.broken_by("ann", r => r.change((board, _) => board.set_up(mistaken))) == rule
+}
+
+test "a board has no instruction that its kind forbids" {
+  run = run_with_cut_out()
+  expect run.broken_by("ann", r => give_kind(edit r.state, "a", [:reset, :reinstall])) == ""
+  expect run.broken_by("ann", r => give_kind(edit r.state, "a", [:cut_power]))
+    == "a board has no instruction that its kind forbids"
 }
