@@ -3,8 +3,8 @@ import server/saved_state { Tx }
 import ./board { Board, Power, Result, is_only_disturbed }
 import ./boot { Message }
 import ./check_in_spec {
-  has_restarted_neighbors, is_attended_to, is_losing_power, needs_supply_of, only_let_lapse,
-  took_report, took_step, vocabulary_of,
+  has_restarted_neighbors, is_attended_to, is_cut_forbidden, is_losing_power, needs_supply_of,
+  only_let_lapse, took_report, took_step, vocabulary_of,
 }
 import ./events { Entry, Neighbor }
 import ./state { State }
@@ -64,7 +64,12 @@ pub fn hear(edit state: State, edit tx: Tx, messages: [Message], report: Report)
 pub fn escalate(edit state: State, edit tx: Tx, name: Str) {
   claim if (old state).is_safe() { state.is_safe() }
   claim state.history.extends((old state).history)
-  claim took_step((old state).boards.row(name), state.boards.row(name), tx.now)
+  claim took_step(
+    (old state).boards.row(name),
+    state.boards.row(name),
+    is_cut_forbidden(old state, name),
+    tx.now,
+  )
   claim every other: Text {
     other == name or identical(state.boards.row(other), (old state).boards.row(other))
   }
@@ -137,6 +142,11 @@ fn power_of(state: State, name: Str, board: Board, now: Moment) -> Power {
 
   if state.is_being_cut(board.setup.feeds) { return :being_cut }
   supply = board.setup.feeds.first() else return :free
+  if state.boards.all_with_key(it => it.forbids_cutting, supply).limit(1).keys().first()
+      is some(first) {
+    return :forbidden_by(Neighbor { board: first })
+  }
+
   for row in state.boards.all_with_key(it => it.relies_on, supply) {
     if row.key() != name and row.value().needs_power(now) {
       return :needed_by(Neighbor { board: row.key() })

@@ -47,7 +47,7 @@ fn Result.kept_note(self) -> Text? {
 }
 
 // What the rest of the bench means for a board's power.
-pub type Power = free | needed_by(Neighbor) | being_cut
+pub type Power = free | needed_by(Neighbor) | forbidden_by(Neighbor) | being_cut
 
 pub type Board {
   pub readonly setup: Setup,
@@ -292,7 +292,7 @@ pub fn Board.is_overdue(self, now: Moment) -> Bool {
 // Takes the next step up the ladder, if one is due. `new_id` is for a recovery that this begins.
 pub fn Board.escalate(edit self, power: Power, new_id: Str, now: Moment, edit log: List<Entry>) {
   // A board that's overdue is never just left, unless its power is being cut already.
-  claim if (old self).is_overdue(now) and power is :free {
+  claim if (old self).is_overdue(now) and power is :free | :forbidden_by(_) {
     @instruction() is not none or @needs_person()
   }
 
@@ -334,6 +334,8 @@ pub fn Board.escalate(edit self, power: Power, new_id: Str, now: Moment, edit lo
       recovery.give_up(:out_of_attempts, edit log)
     some(_) if @recoveries_in_a_row >= max_recoveries_in_a_row and not stage.may_be_idle =>
       recovery.give_up(:keeps_hanging, edit log)
+    some(:cut_power) if power is :forbidden_by(neighbor) =>
+      recovery.give_up(:cut_forbidden(neighbor), edit log)
     some(:cut_power) if power is :needed_by(neighbor) => recovery.hold(neighbor, edit log)
     some(:cut_power) => recovery.instruct(:cut_power, stage, supply, now, edit log)
     some(remedy) => recovery.instruct(remedy, stage, none, now, edit log)

@@ -1,6 +1,6 @@
 import ./board_rules
 import ./boot
-import ./events { Outcome }
+import ./events { Event, Outcome }
 import ./kind { Kind }
 import ./ladder { Remedy }
 
@@ -490,6 +490,22 @@ test "a false alarm is just a recovery with one keystroke, in which the board wa
   }
 
   expect rig.board.needs_person()
+}
+
+test "the other three reasons for calling a person come before a forbidden cut" {
+  reason = each(Event.out_of_remedies, :out_of_attempts, :keeps_hanging)
+  var rig = if reason is :keeps_hanging { thrice_revived() } else { Rig("login:", max_attempts: 1) }
+  forbids: List<Remedy> = match reason {
+    :out_of_remedies => [:reset, :cut_power, :reinstall]
+    :keeps_hanging => [:reset]
+    else => []
+  }
+
+  rig.board.set_up(Setup { ..rig.board.setup, forbids })
+  rig.power = :forbidden_by(Neighbor { board: "nas" })
+  rig.report("Kernel panic")
+  _ = rig.obey_all()
+  expect rig.log.last()?.event == reason
 }
 
 const ticking = Kind { heartbeats: ["ok ", "tick"] }

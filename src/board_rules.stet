@@ -125,8 +125,9 @@ pub fn limits_recoveries(before: Board, after: Board) -> Bool {
 fn is_held(board: Board) -> Bool { board.recovery?.phase is some(:held(_)) }
 
 // A new instruction is for the gentlest remedy that's left, and a cut is of the board's own supply.
-// A person is called only when there's no remedy or no attempt left, or the board keeps hanging.
-pub fn takes_gentlest_step(before: Board, after: Board) -> Bool {
+// A person is called only when there's no remedy or no attempt left, the board keeps hanging, or
+// its next remedy is a cut that a neighbor's kind forbids.
+pub fn takes_gentlest_step(before: Board, after: Board, is_cut_forbidden: Bool) -> Bool {
   if new_instruction(before, after) is some(instruction) {
     return gentlest_left(after) == instruction.remedy
       and (instruction.supply is none or instruction.supply == after.setup.feeds.first())
@@ -137,6 +138,7 @@ pub fn takes_gentlest_step(before: Board, after: Board) -> Bool {
     or gentlest_left(after) is none
     or after.attempts() >= before.setup.max_attempts
     or keeps_hanging(after)
+    or (is_cut_forbidden and gentlest_left(after) == :cut_power)
 }
 
 // It has recovered three times in a row, and is now more than idle.

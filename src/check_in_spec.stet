@@ -99,8 +99,8 @@ spec fn keeps_attempts_until_up(was: Board, board: Board, report: Report, now: M
       or (prints and board.up_since() == now))
 }
 
-// The second half.
-pub spec fn took_step(before: Board?, after: Board?, now: Moment) -> Bool {
+// The second half. `is_forbidden` is whether any kind forbids cutting the board's supply.
+pub spec fn took_step(before: Board?, after: Board?, is_forbidden: Bool, now: Moment) -> Bool {
   if identical(after, before) { return true }
   (some(was), some(board)) = (before, after) else return false
   was.is_overdue(now)
@@ -112,7 +112,7 @@ pub spec fn took_step(before: Board?, after: Board?, now: Moment) -> Bool {
     and (was.recovery is none or board.recovery?.id == was.recovery?.id)
     and uses_one_attempt_at_most(was, board)
     and blames_only_what_was_tried(was, board)
-    and board_rules.takes_gentlest_step(was, board)
+    and board_rules.takes_gentlest_step(was, board, is_forbidden)
     and board.recoveries_in_a_row == was.recoveries_in_a_row
     and board_rules.limits_recoveries(was, board)
 }
@@ -159,6 +159,17 @@ pub spec fn needs_supply_of(state: State, other: Str, board: Board, now: Moment)
     and (not neighbor.protections.is_empty() or neighbor.instruction() is not none or is_on_trial)
 }
 
+// Whether cutting the board's own supply would reach the other, whose kind forbids that.
+pub spec fn forbids_cut_of(state: State, other: Str, board: Board) -> Bool {
+  (some(neighbor), some(own)) =
+    (state.boards.row(other), board.setup.feeds.first()) else return false
+  neighbor.setup.feeds.has(own) and neighbor.setup.forbids.has(:cut_power)
+}
+
+pub spec fn is_cut_forbidden(state: State, name: Str) -> Bool {
+  state.boards.row(name) is some(board) and any other: Text { forbids_cut_of(state, other, board) }
+}
+
 // What a lapse does to its own board, or to any other.
 pub spec fn only_let_lapse(before: Board?, after: Board?, now: Moment) -> Bool {
   (some(was), some(board)) = (before, after) else return before is none and after is none
@@ -203,8 +214,9 @@ pub proof fn took_report_allows_cuts(vocabulary: Vocabulary, report: Report, now
 
 // The two halves together keep the rules on attempts and on recoveries in a row.
 pub proof fn check_in_keeps_limits(now: Moment) {
-  claim every was: Board, between: Board?, board: Board, vocabulary: Vocabulary, report: Report {
-    if took_report(was, between, vocabulary, report, now) and took_step(between, board, now) {
+  claim every was: Board, between: Board?, board: Board, vocabulary: Vocabulary, report: Report, is_forbidden: Bool {
+    if took_report(was, between, vocabulary, report, now)
+        and took_step(between, board, is_forbidden, now) {
       board_rules.limits_attempts(was, board, was.setup.agent, false, now)
         and board_rules.counts_recoveries(was, board, was.setup.agent, false, now)
         and board_rules.limits_recoveries(was, board)

@@ -17,7 +17,8 @@ pub type Event =
   | went_down(Sighting)
   | out_of_attempts
   | out_of_remedies
-  | keeps_hanging  // It has recovered too often in a row to be revived again.
+  | keeps_hanging            // It has recovered too often in a row to be revived again.
+  | cut_forbidden(Neighbor)  // Its power cut would reach this neighbor, whose kind forbids that.
   | ended(Ending)
 
 pub Event is Json { tag = :member("event") }

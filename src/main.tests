@@ -1119,6 +1119,101 @@ test "a held board is reinstalled at its next report, once its own kind forbids 
   })
 }
 
+// The board that's named by the event which left "pi" waiting, after its one reset.
+fn cut_forbidden_by() -> Text {
+  expect shown("pi").text_at("status") == "needs_person" and shown("pi").int_at("attempts") == 1
+  events = ann().get("{latest_recovery("pi")}/events")
+  last = "items.{events.int_at("items.size") - 1}"
+  expect events.text_at("{last}.event") == "cut_forbidden"
+  events.text_at("{last}.board")
+}
+
+test "a held board waits for a person at its next report, once a neighbor's kind forbids the cut" {
+  with_bench(() => {
+    leave_pi_held()
+    _ = put_board_of("disk", "cam", "hub")
+    expect remedy_in(prints("pi", "")) == "" and cut_forbidden_by() == "cam"
+  })
+}
+
+test "a strip isn't cut if it feeds an unwatched board whose kind forbids that" {
+  with_bench(() => {
+    _ = forbid("disk", [:cut_power])
+    _ = put_board_of("disk", "tape", "strip")
+    _ = put_board_of("disk", "nas", "hub")
+    _ = put_board_of("disk", "elsewhere")
+    if each(none, some("nas"), some("bone")) is some(board) { _ = protect(board) }
+    crash_beyond_reset("pi")
+    expect obey("pi") == "" and cut_forbidden_by() == "nas"
+
+    for board in ["nas", "tape"] { expect put_board_of(none, board, "hub").status() == 200 }
+    expect obey("pi") == "" and cut_forbidden_by() == "nas"
+    expect story("pi") == "stalled instructed carried_out failed cut_forbidden"
+  })
+}
+
+test "a hub is cut though the strip above it feeds a board whose kind forbids cuts" {
+  with_bench(() => {
+    _ = forbid("disk", [:cut_power])
+    _ = put_board_of("disk", "nas", "strip")
+    _ = put_board("pi", "hub")
+    crash_beyond_reset("pi")
+    expect prints("pi", "").text_at("instructions.0.supply") == "hub"
+    expect put_board_of("disk", "tape", "strip").status() == 201
+  })
+}
+
+// "pi" is due to have the strip cut, which would reach "cam".
+fn leave_cam_in_reach() {
+  _ = put_kind("plain")
+  _ = forbid("disk", [:cut_power])
+  _ = put_board_of("plain", "cam", "hub")
+  _ = put_board_of("disk", "nas")
+  crash_beyond_reset("pi")
+}
+
+type Forbidding = neighbors_kind | own_kind | new_board | moved_board | edited_kind
+
+fn forbid_cut_by(way: Forbidding) -> Reply {
+  match way {
+    :neighbors_kind => put_board_of("disk", "cam", "hub")
+    :own_kind => put_board_of("disk", "pi", "strip")
+    :new_board => put_board_of("disk", "tape", "hub")
+    :moved_board => put_board("nas", "hub")
+    :edited_kind => forbid("plain", [:cut_power])
+  }
+}
+
+test "a cut that's out can't be forbidden in any way, until it's answered" {
+  with_bench(() => {
+    leave_cam_in_reach()
+    cut = prints("pi", "")
+    before = ann().get("/boards").body + ann().get("/kinds").body
+    for way in Forbidding.all { expect refusal(forbid_cut_by(way)) == "409 remedy_under_way" }
+    expect ann().get("/boards").body + ann().get("/kinds").body == before
+    expect forbid("plain", [:reinstall]).status() == 200
+
+    confirm(cut)
+    expect Forbidding.all.map(way => forbid_cut_by(way).status()) == [200, 200, 201, 200, 200]
+  })
+}
+
+test "when forbidding a cut races it, exactly one wins" {
+  with_bench(() => {
+    leave_cam_in_reach()
+    way = each(Forbidding.all)
+    won = simulate(only: [], () => tasks.map_index(2, i => {
+      if i == 0 {
+        forbid_cut_by(way).status() is 200 | 201
+      } else {
+        remedy_in(prints("pi", "")) == "cut_power"
+      }
+    }))
+
+    expect won[0] != won[1]
+  })
+}
+
 type BoardName = pi | bone
 
 type Action =

@@ -6,7 +6,7 @@ import ./bench { Report }
 import ./board { Board, is_only_disturbed }
 import ./board_rules
 import ./boot { Message }
-import ./check_in_spec { is_attended_to, took_report, took_step, vocabulary_of }
+import ./check_in_spec { is_attended_to, is_cut_forbidden, took_report, took_step, vocabulary_of }
 import ./events { Instruction }
 import ./state { State }
 
@@ -37,7 +37,12 @@ pub fn take_reports(
       spec vocabulary = vocabulary_of(old state, report.board, messages)
       any between: Board? {
         took_report((old state).boards.row(report.board), between, vocabulary, report, tx.now)
-          and took_step(between, state.boards.row(report.board), tx.now)
+          and took_step(
+            between,
+            state.boards.row(report.board),
+            is_cut_forbidden(old state, report.board),
+            tx.now,
+          )
       }
     }
   }
@@ -135,7 +140,12 @@ fn take_steps(edit state: State, edit tx: Tx, names: [Text]) -> List<BoardInstru
   claim if (old state).is_safe() { state.is_safe() }
   claim state.history.extends((old state).history)
   claim every name: Text {
-    took_step((old state).boards.row(name), state.boards.row(name), tx.now)
+    took_step(
+      (old state).boards.row(name),
+      state.boards.row(name),
+      is_cut_forbidden(old state, name),
+      tx.now,
+    )
   }
 
   claim every name: Text {
@@ -151,7 +161,12 @@ fn take_steps(edit state: State, edit tx: Tx, names: [Text]) -> List<BoardInstru
     invariant if (old state).is_safe() { state.is_safe() }
     invariant state.history.extends((old state).history)
     invariant every other: Text {
-      took_step((old state).boards.row(other), state.boards.row(other), tx.now)
+      took_step(
+        (old state).boards.row(other),
+        state.boards.row(other),
+        is_cut_forbidden(old state, other),
+        tx.now,
+      )
     }
 
     invariant every other: Text {

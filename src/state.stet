@@ -23,6 +23,7 @@ pub SupplyIndexes is store.Indexes<Text, Supply> {
 pub data BoardIndexes {
   fed_by: store.Index<Text>,
   relies_on: store.Index<Text>,  // The same, for just the boards that may hold up a power cut.
+  forbids_cutting: store.Index<Text>,  // The same, for just those whose kind forbids one.
   cutting: store.Index<Text>,
   kind: store.Index<Text>,
   lapses: store.Due,
@@ -40,6 +41,12 @@ pub BoardIndexes is store.Indexes<Text, Board> {
     }
 
     claim every key: Text {
+      @forbids_cutting.has(key)
+        == ((old @forbids_cutting).has(key)
+          or (board.setup.forbids.has(:cut_power) and board.setup.feeds.has(key)))
+    }
+
+    claim every key: Text {
       @cutting.has(key) == ((old @cutting).has(key) or board.cutting() == key)
     }
 
@@ -50,6 +57,7 @@ pub BoardIndexes is store.Indexes<Text, Board> {
     for supply in board.setup.feeds {
       @fed_by.add(supply)
       if board.may_need_power() { @relies_on.add(supply) }
+      if board.setup.forbids.has(:cut_power) { @forbids_cutting.add(supply) }
     }
 
     if board.cutting() is some(supply) { @cutting.add(supply) }
@@ -92,14 +100,20 @@ pub fn State.is_being_cut(self, feeds: [Text]) -> Bool {
 
 // Whether an agent may already be doing something to the board that its new setup forbids.
 pub fn State.is_too_late_to_forbid(self, board: Board) -> Bool {
+  if board.setup.forbids.has(:cut_power) and @is_being_cut(board.setup.feeds) { return true }
   board.instruction() is some(instruction) and board.setup.forbids.has(instruction.remedy)
 }
 
-// Whether the board is either end of a power cut that reaches a protected board.
-fn State.is_in_forbidden_cut(self, board: Board) -> Bool {
-  if board.is_protected() and @is_being_cut(board.setup.feeds) { return true }
+// Whether the board is either end of a power cut that reaches one which has to be spared.
+fn State.is_in_forbidden_cut(self, board: Board, is_spared: fn(Board) -> Bool) -> Bool {
+  if is_spared(board) and @is_being_cut(board.setup.feeds) { return true }
   supply = board.cutting() else return false
-  @boards.all_with_key(it => it.fed_by, supply).values().any(other => other.is_protected())
+  @boards.all_with_key(it => it.fed_by, supply).values().any(is_spared)
+}
+
+// Whether the board's own supply feeds any board whose kind forbids cuts.
+fn State.forbids_own_cut(self, board: Board) -> Bool {
+  board.setup.feeds.first() is some(own) and @boards.count_by(it => it.forbids_cutting, own) > 0
 }
 
 // Whether `feeds` is the whole way from its first supply to the wall.
@@ -179,10 +193,17 @@ pub State is saved_state.Stored {
     proved require kept_protected_boards_stay
 
     spares_protected = boards.all_changes(before.boards, (_, _, new_board) => {
-      not (new_board is some(board) and after.is_in_forbidden_cut(board))
+      not (new_board is some(board)
+        and after.is_in_forbidden_cut(board, other => other.is_protected()))
     })
 
     tx.guard_rule("power isn't cut to a protected board", spares_protected)
+
+    spares_kinds = all_edits(before, after, (_, board) => {
+      not after.is_in_forbidden_cut(board, other => other.setup.forbids.has(:cut_power))
+    })
+
+    tx.guard_rule("power isn't cut to a board whose kind forbids it", spares_kinds)
     if not tx.skips_proof {
       proved require if before.is_safe() { after.is_safe() }
     }
@@ -262,8 +283,10 @@ pub State is saved_state.Stored {
       tx.keeps_rule("a board that keeps hanging isn't revived", recoveries_are_limited)
     proved require kept_recoveries_are_limited
 
-    steps_are_gentle =
-      all_edits(before, after, (was, board) => board_rules.takes_gentlest_step(was, board))
+    steps_are_gentle = all_edits(before, after, (was, board) => {
+      board_rules.takes_gentlest_step(was, board, before.forbids_own_cut(was))
+    })
+
     kept_steps_are_gentle = tx.keeps_rule("the gentlest remedy comes first", steps_are_gentle)
     proved require kept_steps_are_gentle
 

@@ -448,3 +448,25 @@ test "a board has no instruction that its kind forbids" {
   expect run.broken_by("ann", r => give_kind(edit r.state, "a", [:cut_power]))
     == "a board has no instruction that its kind forbids"
 }
+
+test "power isn't cut to a board whose kind forbids it" {
+  rule = "power isn't cut to a board whose kind forbids it"
+  var run = run_beyond_reset()
+  run.state.boards.put("b", board_on(["hub", "strip"]))
+  var cutting = copy run
+  cutting.escalate()
+  expect cutting.broken_by("ann", r => give_kind(edit r.state, "b", [:reset])) == ""
+  expect cutting.broken_by("ann", r => give_kind(edit r.state, "b", [:cut_power])) == rule
+
+  give_kind(edit run.state, "b", [:cut_power])
+  expect run.broken_by("left", r => r.escalate()) == rule
+}
+
+test "a person is called for a forbidden cut only if a board that it would reach forbids it" {
+  var run = run_beyond_reset()
+  is_reached = each(true, false)
+  run.state.boards.put("b", if is_reached { board_on(["hub", "strip"]) } else { board_on([]) })
+  give_kind(edit run.state, "b", [:cut_power])
+  expect run.broken_by("left", r => r.escalate(:forbidden_by(Neighbor { board: "b" })))
+    == if is_reached { "" } else { "the gentlest remedy comes first" }
+}
