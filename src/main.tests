@@ -7,6 +7,7 @@ import server/request_search
 import server/scenarios { Reply, TestClient, anonymous, as_user, kill, start, wait }
 import ./boot { Message, Stage }
 import ./kind { Forbidden, Kind }
+import ./ladder { Remedy }
 
 with scenarios
 
@@ -1215,6 +1216,13 @@ test "when forbidding a cut races it, exactly one wins" {
 }
 
 type BoardName = pi | bone
+type KindName = first | second
+
+data Ban { reset: Bool, cut_power: Bool, reinstall: Bool }
+
+fn Ban.remedies(self) -> List<Remedy> {
+  Remedy.all.filter(remedy => [false, @reset, @cut_power, @reinstall][Int(remedy)])
+}
 
 type Action =
   | hangs(BoardName)  // It crashes, and its agent watches for as long as it may take to boot.
@@ -1223,6 +1231,8 @@ type Action =
   | protects(BoardName)
   | releases(BoardName)
   | resumes(BoardName)
+  | gives_kind(BoardName, KindName?)
+  | edits_kind(KindName, Ban)
   | minutes_pass(Minutes)
   | server_crashes
 
@@ -1230,12 +1240,17 @@ type Minutes = Int where 1 <= it <= 4
 type Actions = List<Action> where it.size <= 24
 
 // An instruction as its agent read it.
-data Told { id: Text, supply: Text?, expires_at: Moment }
+data Told { id: Text, remedy: Remedy, supply: Text?, expires_at: Moment }
 
 // What the people and agents at the bench know of a board, from the replies alone.
-data Known { protections: List<Text> = [], unanswered: Told? = none, attempts: Set<Text> = Set() }
+data Known {
+  protections: List<Text> = [],
+  unanswered: Told? = none,
+  attempts: Set<Text> = Set(),
+  kind: KindName? = none,
+}
 
-type Lab { boards: List<Known> = [Known {}, Known {}] }
+type Lab { boards: List<Known> = [Known {}, Known {}], forbids: List<List<Remedy>> = [[], []] }
 
 // Whether an agent whose clock is up to two minutes slow may yet act on the board, or cut its
 // power.
@@ -1247,6 +1262,28 @@ fn Lab.is_at_risk(self, board: BoardName) -> Bool {
   })
 }
 
+// Whether an agent may yet do something to any board that its kind forbids.
+fn Lab.may_defy_a_kind(self) -> Bool {
+  for board in BoardName.all {
+    forbids = @forbids[Int(@boards[Int(board)].kind else continue)]
+    for other in BoardName.all {
+      told = @boards[Int(other)].unanswered else continue
+      reaches = other == board or told.supply == "strip"
+      if reaches and Clock.now() < told.expires_at + 2m and forbids.has(told.remedy) { return true }
+    }
+  }
+
+  false
+}
+
+// A change to the kinds has to be made, unless it comes too late.
+fn Lab.expect_change(edit self, reply: Reply, change: fn(edit Lab)) {
+  var changed = copy self
+  change(edit changed)
+  expect reply.status() == if changed.may_defy_a_kind() { 409 } else { 200 }
+  if reply.status() == 200 { self = changed }
+}
+
 fn Lab.read(edit self, board: BoardName, reply: Reply) {
   if remedy_in(reply) == "" { return }
   id = reply.text_at("instructions.0.id")
@@ -1255,6 +1292,7 @@ fn Lab.read(edit self, board: BoardName, reply: Reply) {
   known.attempts.add(id)
   known.unanswered = Told {
     id,
+    remedy: Remedy.from_name(remedy_in(reply)) else panic("it's a remedy"),
     supply: if is_cut { reply.text_at("instructions.0.supply") } else { none },
     expires_at: time.parse(reply.text_at("instructions.0.expires_at")) else panic("it's a time"),
   }
@@ -1288,6 +1326,17 @@ fn Lab.act(edit self, action: Action) {
     :resumes(board) => if ann().post("/boards/{board.name}/resume", "\{}").status() == 200 {
       @boards[Int(board)].attempts.clear()
     }
+    :gives_kind(board, kind) => {
+      (agent, supply) = if board is :pi { ("left", "strip") } else { ("right", "hub") }
+      setup = json.object().put("agent", agent).put("supply", supply).put("kind", kind?.name)
+      body = setup.put("max_attempts", 3).put("boot_seconds", 60).put("idle_seconds", 300)
+      reply = ann().put("/boards/{board.name}", body.finish())
+      @expect_change(reply, lab => lab.boards[Int(board)].kind = kind)
+    }
+    :edits_kind(kind, ban) => {
+      reply = forbid(kind.name, ban.remedies())
+      @expect_change(reply, lab => lab.forbids[Int(kind)] = ban.remedies())
+    }
     // The extra seconds give the job that lapses an instruction its turn.
     :minutes_pass(minutes) => wait(1m * minutes + 5s)
     :server_crashes => {
@@ -1297,21 +1346,26 @@ fn Lab.act(edit self, action: Action) {
   }
 }
 
-test "by what they're told, no agent may touch a protected board or go past its attempts" (
+test "by what they're told, no agent may defy a protection, a kind or a limit on attempts" (
   actions: Actions,
 ) {
   set_time_limit(5m)
   with_bench(() => {
     _ = put_board("pi", "strip", max_attempts: 3)
     _ = put_board("bone", "hub", "right", max_attempts: 3)
+    for kind in KindName.all { _ = put_kind(kind.name) }
 
     // This leaves the strip due to be cut, which random actions would seldom do.
     var lab = Lab {}
-    for action in [Action.hangs(:pi), :answers(:pi, true)] { lab.act(action) }
+    for action in [Action.gives_kind(:bone, :first), :hangs(:pi), :answers(:pi, true)] {
+      lab.act(action)
+    }
+
     wait(61s)
 
     for action in actions {
       lab.act(action)
+      expect not lab.may_defy_a_kind()
       for board in BoardName.all {
         known = lab.boards[Int(board)]
         expect known.protections.is_empty() or not lab.is_at_risk(board)

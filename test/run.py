@@ -53,6 +53,35 @@ def set_up_largest_bench():
         call("PUT", f"/boot-messages/{i}", {"text": "=" * i + "!" + "=" * (199 - i), "stage": "init"})
 
 
+def put_largest_kind(name, forbids=()):
+    texts = ["=" * i + "?" + "=" * (199 - i) for i in range(0, 180, 3)]
+    messages = [{"text": text, "stage": "init"} for text in texts[:50]]
+    call("PUT", f"/kinds/{name}", {"messages": messages, "heartbeats": texts[50:], "forbids": forbids})
+
+
+def try_largest_kinds():
+    for i in range(100):
+        put_largest_kind(i)
+
+    # A page also ends at 1 MiB.
+    first = call("GET", "/kinds")
+    kinds = first["items"] + call("GET", f"/kinds?from={first['next']}")["items"]
+    assert [kind["name"] for kind in kinds] == sorted(str(i) for i in range(100))
+
+    for board in BOARDS:
+        call("DELETE", f"/boards/{board}")
+        setup = {"agent": "rack", "supply": f"{15:064}", "boot_seconds": 1}
+        call("PUT", f"/boards/{board}", setup | {"kind": "1" if board == BOARDS[-1] else "0"})
+    put_largest_kind(0, ["reset"])
+    put_largest_kind(1, ["reset", "cut_power"])
+
+    assert check_in("=" * 2000 + "Kernel panic") == []
+    assert [sent["remedy"] for sent in instructions_once_overdue()] == ["reinstall"]
+    assert len(call("GET", "/boards?kind=0&status=needs_person&limit=500")["items"]) == 499
+    put_largest_kind(0, ["cut_power"])
+    call("DELETE", "/kinds/2")
+
+
 server = start()
 try:
     set_up_largest_bench()
@@ -82,6 +111,7 @@ try:
     assert events[2]["note"] == "x" * 1000, events
     assert [event["event"] for event in events[-2:]] == ["neighbor_cut", "came_up"], events
 
+    try_largest_kinds()
     server.terminate()
     assert server.wait(30) == 0, "the server didn't stop cleanly"
 finally:
