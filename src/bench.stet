@@ -3,8 +3,8 @@ import server/saved_state { Tx }
 import ./board { Board, Power, Result, is_only_disturbed }
 import ./boot { Message }
 import ./check_in_spec {
-  has_restarted_neighbors, is_attended_to, is_cut_forbidden, is_losing_power, needs_supply_of,
-  only_let_lapse, took_report, took_step, vocabulary_of,
+  forbids_cut_of, has_restarted_neighbors, is_attended_to, is_cut_forbidden, is_losing_power,
+  needs_supply_of, only_let_lapse, took_report, took_step, vocabulary_of,
 }
 import ./events { Entry, Neighbor }
 import ./state { State }
@@ -26,6 +26,7 @@ fn load(state: State, name: Str) -> Board {
 pub fn hear(edit state: State, edit tx: Tx, messages: [Message], report: Report) {
   claim if (old state).is_safe() { state.is_safe() }
   claim state.history.extends((old state).history)
+  claim identical(state.kinds, (old state).kinds)
   claim took_report(
     (old state).boards.row(report.board),
     state.boards.row(report.board),
@@ -51,6 +52,7 @@ pub fn hear(edit state: State, edit tx: Tx, messages: [Message], report: Report)
   was_cutting = board.cutting()
   kind = state.find_kind(board.setup.kind) else panic("a kind isn't removed while a board has it")
   vocabulary = Vocabulary { shared: messages, kind }
+  prove identical(vocabulary, vocabulary_of(old state, report.board, messages))
   board.hear(vocabulary, report.text, report.result, tx.now, edit log)
   prove took_report(was, board, vocabulary, report, tx.now)
   proof check_in_spec.took_report_allows_cuts(vocabulary, report, tx.now)
@@ -75,7 +77,7 @@ pub fn escalate(edit state: State, edit tx: Tx, name: Str) {
   }
 
   // A board that's overdue is never just left. Its cut waits for a neighbor that needs the power,
-  // and for nothing else.
+  // and for nothing else. One that's forbidden is neither made nor held.
   claim is_attended_to(state, name, tx.now)
   claim if (old state).boards.row(name) is some(was)
       and was.is_overdue(tx.now)
@@ -85,10 +87,13 @@ pub fn escalate(edit state: State, edit tx: Tx, name: Str) {
       other != name and needs_supply_of(old state, other, was, tx.now)
     }
 
-    if is_needed {
+    spec has_moved_on = after?.instruction() is not none or after?.needs_person() == true
+    if is_cut_forbidden(old state, name) {
+      after?.cutting() is none and has_moved_on
+    } else if is_needed {
       after?.cutting() is none
     } else {
-      after?.instruction() is not none or after?.needs_person() == true
+      has_moved_on
     }
   }
 
@@ -138,6 +143,11 @@ fn power_of(state: State, name: Str, board: Board, now: Moment) -> Power {
     every other: Text {
       other == name or not needs_supply_of(state, other, board, now)
     }
+  }
+
+  claim if result is :forbidden_by(neighbor) { forbids_cut_of(state, neighbor.board, board) }
+  claim if result is :free | :needed_by(_) {
+    every other: Text { not forbids_cut_of(state, other, board) }
   }
 
   if state.is_being_cut(board.setup.feeds) { return :being_cut }

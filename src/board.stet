@@ -6,6 +6,7 @@ import server/store
 import ./boot { Stage }
 import ./console { Heard, SerialConsole }
 import ./events { Ending, Entry, Instruction, Neighbor }
+import ./kind { Forbidden }
 import ./ladder { Failures, Remedy }
 import ./recovery { Recovery }
 import ./vocabulary { Vocabulary }
@@ -29,7 +30,7 @@ pub data Setup {
   boot_seconds: Seconds,  // How long it may take to boot, or to respond to a remedy.
   idle_seconds: Seconds,  // How long it may be quiet once it's up.
   kind: Text? = none,
-  forbids: List<Remedy> = [],  // A copy of what its kind forbids, so that an index can use it.
+  forbids: Forbidden = [],  // A copy of what its kind forbids, so that an index can use it.
 }
 
 // Each experiment has its own, so that ending one doesn't expose another.
@@ -296,6 +297,11 @@ pub fn Board.escalate(edit self, power: Power, new_id: Str, now: Moment, edit lo
     @instruction() is not none or @needs_person()
   }
 
+  // It's given nothing that its kind forbids, and no cut unless the power is free.
+  claim if @instruction() is some(given) and (old self).instruction() is none {
+    not @setup.forbids.has(given.remedy) and (given.remedy is not :cut_power or power is :free)
+  }
+
   // A board that may only be idle is held to be hung only when it has ignored a keystroke.
   claim @console.stage == old @console.stage
     or (@console.stage is :unresponsive and fairly_tried(old self) == :prod)
@@ -443,6 +449,13 @@ pub fn Board.share_cut(edit self, neighbor: Neighbor, now: Moment, edit log: Lis
 }
 
 pub fn Board.set_up(edit self, take setup: Setup) {
+  // Unless it has a new agent, nothing else about the board changes.
+  claim if setup.agent == old @setup.agent {
+    identical(@console, old @console)
+      and identical(@recovery, old @recovery)
+      and identical(@failures, old @failures)
+  }
+
   if setup.agent != @setup.agent { @lose_track() }
   @setup = setup
 }

@@ -53,6 +53,40 @@ pub proof fn idle_board_is_only_prodded(
   }
 }
 
+// If a board has heartbeats, text with no heartbeat or known message leaves it just as if it had
+// printed nothing, apart from the text that's kept. So it can't put off a recovery.
+pub proof fn unknown_text_is_as_none(
+  before: Board,
+  vocabulary: Vocabulary,
+  text: Text,
+  sent: Result?,
+  now: Moment,
+) {
+  require not vocabulary.kind.heartbeats.is_empty()
+  require not has_heartbeat_in(before, vocabulary, text)
+  require found_in(before, vocabulary, text) is none and down_in(before, vocabulary, text) is none
+
+  spec noisy = reported(before, vocabulary, text, sent, now)
+  spec quiet = reported(before, vocabulary, "", sent, now)
+  claim noisy.console.stage == quiet.console.stage and noisy.console.waited == quiet.console.waited
+  claim noisy.console.heard_at == now
+  claim identical(noisy.recovery, quiet.recovery)
+  claim noisy.recoveries_in_a_row == quiet.recoveries_in_a_row
+  claim noisy.is_overdue(now) == quiet.is_overdue(now)
+}
+
+fn reported(
+  before: Board,
+  vocabulary: Vocabulary,
+  text: Text,
+  sent: Result?,
+  now: Moment,
+) -> Board {
+  var board = copy before, log = List<Entry>()
+  board.hear(vocabulary, text, sent, now, edit log)
+  board
+}
+
 fn checked_in(
   before: Board,
   vocabulary: Vocabulary,

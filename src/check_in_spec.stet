@@ -212,7 +212,7 @@ pub proof fn took_report_allows_cuts(vocabulary: Vocabulary, report: Report, now
   }
 }
 
-// The two halves together keep the rules on attempts and on recoveries in a row.
+// The two halves together keep the rules on attempts, recoveries in a row and the gentlest step.
 pub proof fn check_in_keeps_limits(now: Moment) {
   claim every was: Board, between: Board?, board: Board, vocabulary: Vocabulary, report: Report, is_forbidden: Bool {
     if took_report(was, between, vocabulary, report, now)
@@ -220,6 +220,7 @@ pub proof fn check_in_keeps_limits(now: Moment) {
       board_rules.limits_attempts(was, board, was.setup.agent, false, now)
         and board_rules.counts_recoveries(was, board, was.setup.agent, false, now)
         and board_rules.limits_recoveries(was, board)
+        and board_rules.takes_gentlest_step(was, board, is_forbidden)
     }
   }
 }

@@ -8,7 +8,7 @@ pub type Heartbeats = List<MessageText> where it.size <= 10
 
 // A keystroke can't be forbidden, since it's the only way to tell an idle board from a hung one.
 pub type Forbidden = List<Remedy>
-  where not it.has(:prod) and Set.of(it).size == it.size,
+  where not it.has(:prod) and it.all(remedy => it.count(other => other == remedy) == 1),
     "may have reset, cut_power and reinstall, each at most once"
 
 // A board with no kind has these defaults.

@@ -5,7 +5,7 @@ import json { Json }
 import server/http { Request, Response, Staff }
 import server/verbs { Verbs }
 import ./access
-import ./board { Setup }
+import ./board { Board, Setup }
 import ./board_routes { remedy_under_way }
 import ./kind { Kind }
 import ./names { Name }
@@ -57,14 +57,44 @@ fn put(engineer: Staff<Text>, request: Request, name: Name, kind: Kind) -> Respo
 
 // Saves the kind, and copies what it forbids to each of its boards.
 fn save(edit state: State, name: Str, kind: Kind) {
+  claim if succeeds and (old state).is_safe() { state.is_safe() }
+
+  // Nothing else about any board changes.
+  claim if succeeds {
+    every key: Text {
+      identical(state.boards.row(key), updated((old state).boards.row(key), name, kind))
+    }
+  }
+
   state.kinds.put(name, kind)
-  for key in state.boards.all_with_key(it => it.kind, name).keys() {
+  keys = state.boards.all_with_key(it => it.kind, name).keys()
+  for at, key in keys {
+    invariant every other: Text {
+      spec was = (old state).boards.row(other)
+      identical(
+        state.boards.row(other),
+        if keys[..at].has(other) { updated(was, name, kind) } else { was },
+      )
+    }
+
+    invariant if (old state).is_safe() { state.has_only_safe_instructions() }
+
     var board = state.boards.get(key) else panic("the index has the board")
     if board.setup.forbids == kind.forbids { continue }
     board.set_up(Setup { ..board.setup, forbids: kind.forbids })
     if state.is_too_late_to_forbid(board) { fail remedy_under_way("a board of this kind") }
     state.boards.put(key, board)
   }
+}
+
+spec fn updated(before: Board?, name: Str, kind: Kind) -> Board? {
+  was = try before
+  if was.setup.kind == name { with_forbids(was, kind) } else { was }
+}
+
+fn with_forbids(take board: Board, kind: Kind) -> Board {
+  board.set_up(Setup { ..board.setup, forbids: kind.forbids })
+  board
 }
 
 fn remove(engineer: Staff<Text>, request: Request, name: Name) -> Response {

@@ -72,6 +72,18 @@ pub fn take_reports(
     check_in_spec.check_in_keeps_limits(tx.now)
   }
 
+  // No board skips a step, or is left to a person without a reason.
+  claim every report in reports {
+    spec name = report.board
+    if has_agent(old state, name, tx.user_id)
+        and (old state).boards.row(name) is some(was)
+        and state.boards.row(name) is some(board) {
+      board_rules.takes_gentlest_step(was, board, is_cut_forbidden(old state, name))
+    }
+  } by {
+    check_in_spec.check_in_keeps_limits(tx.now)
+  }
+
   // The agent is sent the instructions that are saved for those boards and still of use, and no
   // others.
   claim every sent in result.instructions {
@@ -131,6 +143,11 @@ pub fn take_reports(
     } else {
       unknown_boards.push(report.board)
     }
+  }
+
+  // No report changes which cuts are forbidden.
+  prove every name: Text {
+    is_cut_forbidden(state, name) == is_cut_forbidden(old state, name)
   }
 
   CheckedIn { instructions: take_steps(edit state, edit tx, heard), unknown_boards }

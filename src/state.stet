@@ -5,6 +5,7 @@ import ./access
 import ./board { Board }
 import ./board_rules
 import ./boot { Message }
+import ./check_in_spec { forbids_cut_of }
 import ./history { History }
 import ./kind { Kind }
 
@@ -113,6 +114,8 @@ fn State.is_in_forbidden_cut(self, board: Board, is_spared: fn(Board) -> Bool) -
 
 // Whether the board's own supply feeds any board whose kind forbids cuts.
 fn State.forbids_own_cut(self, board: Board) -> Bool {
+  claim result == any other: Text { forbids_cut_of(self, other, board) }
+
   board.setup.feeds.first() is some(own) and @boards.count_by(it => it.forbids_cutting, own) > 0
 }
 
@@ -128,13 +131,29 @@ fn State.matches_kind(self, board: Board) -> Bool {
   @kinds.get(name)?.forbids == board.setup.forbids
 }
 
-// No agent has been told to cut a supply that feeds a protected board.
+// What every change keeps true.
 pub spec fn State.is_safe(self) -> Bool {
-  every hung: Text, other: Text {
-    if @boards.row(hung)?.cutting() is some(supply) and @boards.row(other) is some(board) {
-      board.protections.is_empty() or not board.setup.feeds.has(supply)
+  @has_only_safe_instructions() and every name: Text {
+    if @boards.row(name) is some(board) { @matches_kind(board) }
+  }
+}
+
+// No agent has been told to do what a board forbids, or to cut a supply that feeds a board which is
+// protected or forbids cuts.
+pub spec fn State.has_only_safe_instructions(self) -> Bool {
+  obeys_boards = every name: Text {
+    if @boards.row(name) is some(board) { not board_rules.has_forbidden_instruction(board) }
+  }
+
+  spares_neighbors = every hung: Text, other: Text {
+    if @boards.row(hung)?.cutting() is some(supply)
+        and @boards.row(other) is some(board)
+        and board.setup.feeds.has(supply) {
+      board.protections.is_empty() and not board.setup.forbids.has(:cut_power)
     }
   }
+
+  obeys_boards and spares_neighbors
 }
 
 pub proof fn new_state_is_safe() { claim State {}.is_safe() }

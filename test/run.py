@@ -63,7 +63,7 @@ def try_largest_kinds():
     for i in range(100):
         put_largest_kind(i)
 
-    # A page also ends at 1 MiB.
+    # These are too large for one page, which the store ends early.
     first = call("GET", "/kinds")
     kinds = first["items"] + call("GET", f"/kinds?from={first['next']}")["items"]
     assert [kind["name"] for kind in kinds] == sorted(str(i) for i in range(100))
