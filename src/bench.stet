@@ -152,11 +152,8 @@ fn power_of(state: State, name: Str, board: Board, now: Moment) -> Power {
 
   if state.is_being_cut(board.setup.feeds) { return :being_cut }
   supply = board.setup.feeds.first() else return :free
-  if state.boards.all_with_key(it => it.forbids_cutting, supply).limit(1).keys().first()
-      is some(first) {
-    return :forbidden_by(Neighbor { board: first })
-  }
-
+  forbidding = state.boards.all_with_key(it => it.forbids_cutting, supply).limit(1).keys()
+  if forbidding.first() is some(first) { return :forbidden_by(Neighbor { board: first }) }
   for row in state.boards.all_with_key(it => it.relies_on, supply) {
     if row.key() != name and row.value().needs_power(now) {
       return :needed_by(Neighbor { board: row.key() })

@@ -328,13 +328,9 @@ pub fn Board.escalate(edit self, power: Power, new_id: Str, now: Moment, edit lo
 
   stage = @console.stage
   supply: Text? = @setup.feeds.first()
-  match ladder.next_remedy(
-    stage,
-    supply is not none,
-    recovery.ruled_out,
-    @failures,
-    @setup.forbids,
-  ) {
+  next =
+    ladder.next_remedy(stage, supply is not none, recovery.ruled_out, @failures, @setup.forbids)
+  match next {
     none => recovery.give_up(:out_of_remedies, edit log)
     some(_) if recovery.attempts >= @setup.max_attempts =>
       recovery.give_up(:out_of_attempts, edit log)

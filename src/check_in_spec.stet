@@ -181,6 +181,7 @@ pub spec fn only_let_lapse(before: Board?, after: Board?, now: Moment) -> Bool {
     and board.attempts() == was.attempts()
     and board.recoveries_in_a_row == was.recoveries_in_a_row
     and board.needs_person() == was.needs_person()
+    and (board.recovery?.phase is not some(:held(_)) or was.recovery?.phase is some(:held(_)))
     and (board.instruction() == was.instruction() or (is_due and board.instruction() is none))
 }
 
@@ -214,13 +215,15 @@ pub proof fn took_report_allows_cuts(vocabulary: Vocabulary, report: Report, now
 
 // The two halves together keep the rules on attempts, recoveries in a row and the gentlest step.
 pub proof fn check_in_keeps_limits(now: Moment) {
-  claim every was: Board, between: Board?, board: Board, vocabulary: Vocabulary, report: Report, is_forbidden: Bool {
-    if took_report(was, between, vocabulary, report, now)
-        and took_step(between, board, is_forbidden, now) {
-      board_rules.limits_attempts(was, board, was.setup.agent, false, now)
-        and board_rules.counts_recoveries(was, board, was.setup.agent, false, now)
-        and board_rules.limits_recoveries(was, board)
-        and board_rules.takes_gentlest_step(was, board, is_forbidden)
+  claim every was: Board, between: Board?, board: Board, vocabulary: Vocabulary, report: Report {
+    every is_forbidden: Bool {
+      if took_report(was, between, vocabulary, report, now)
+          and took_step(between, board, is_forbidden, now) {
+        board_rules.limits_attempts(was, board, was.setup.agent, false, now)
+          and board_rules.counts_recoveries(was, board, was.setup.agent, false, now)
+          and board_rules.limits_recoveries(was, board)
+          and board_rules.takes_gentlest_step(was, board, is_forbidden)
+      }
     }
   }
 }
