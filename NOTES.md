@@ -6,6 +6,10 @@ Each has the answer that the program gives today.
 - **Is a heartbeat a sign of life if the report that finishes it has only whitespace,** as when
   `ok ` comes as `ok` and then a space? Yes, or a heartbeat could be lost by where a report happens
   to end. A space that finishes a prompt is still no sign of life.
+- **Should every tie in a report be settled, at the cost of a slower search?** Today only the last
+  place of each message in a report is looked at, a kind's or an added one. The stage is always
+  right. But if `lockup` is listed as `ready`, then `BUG: soft lockup, lockup` in one report still
+  counts as having been down. Messages with the same text aren't affected.
 
 ## Rules that must always hold
 1. Power is never cut to a strip or hub that feeds a protected board, directly or through others.

@@ -49,9 +49,11 @@ Send `POST /check-ins` every 10 to 30 seconds, with up to 500 boards and 1 MiB:
 |-|-|
 | `GET`, `POST /supplies` | Lists or adds strips and hubs: `name`, and `fed_by` if it's plugged into another |
 | `DELETE /supplies/:name` | Removes one that nothing is plugged into |
-| `PUT /boards/:name` | Adds a board or replaces its setup: `agent`, `supply` (or null), `max_attempts` (6), `boot_seconds` (300) and `idle_seconds` (1800) |
+| `GET /kinds` | Lists kinds of board, by name |
+| `PUT`, `GET`, `DELETE /kinds/:name` | Adds or replaces a kind (below), shows it, or removes one that no board has |
+| `PUT /boards/:name` | Adds a board or replaces its setup: `agent`, `supply` (or null), `max_attempts` (6), `boot_seconds` (300), `idle_seconds` (1800) and `kind`, which null clears and leaving out keeps |
 | `GET`, `DELETE /boards/:name` | Shows or removes a board |
-| `GET /boards?status=` | Lists boards. A status is the first that applies of `needs_person`, `protected`, `unwatched`, `held`, `recovering`, `not_up` and `running` |
+| `GET /boards?status=&kind=` | Lists boards. A status is the first that applies of `needs_person`, `protected`, `unwatched`, `held`, `recovering`, `not_up` and `running` |
 | `POST /boards/:name/protections` | Protects a board, for a `reason`. Start the experiment only after a 201 |
 | `DELETE /boards/:name/protections/:id` | Releases that protection |
 | `POST /boards/:name/resume` | Ends its recovery, restores its attempts and clears `recoveries_in_a_row`. Send `{}` or a `note` |
@@ -61,9 +63,12 @@ Send `POST /check-ins` every 10 to 30 seconds, with up to 500 boards and 1 MiB:
 | `GET /boot-messages` | The built-in messages and the added ones |
 | `PUT`, `DELETE /boot-messages/:name` | Adds or removes one: its `text`, and a `stage` such as `firmware`, `bootloader`, `kernel`, `init`, `ready`, `crashed` or `bad_image` |
 
-**If a board's prompt isn't among the built-in messages, add it as `ready`,** or the board will never
-count as having booted. Lists of `items` take `limit`, and `from`, which is the last page's `next`.
-An error has an `error` code and a `message`. `GET /healthz` needs no token.
+**If a board's prompt isn't among the built-in messages, add it to its kind as `ready`,** or the
+board will never count as having booted. One in `/boot-messages` applies to other boards too.
+
+Lists of `items` take `limit`, and `from`, which is the last page's `next`. A page of large items may
+be short, so go on until `next` is null. An error has an `error` code and a `message`.
+`GET /healthz` needs no token.
 
 **Protect any run that prints boot messages,** such as one that shows `dmesg`, or the board is taken
 to be booting, and may be reset. **Use a new `idempotency-key` for each protection.** An old one
@@ -72,7 +77,35 @@ replays its 201, even after that protection was released, and protects nothing.
 A board shows its `recoveries_in_a_row`. After three, its next hang leaves it waiting for a person,
 with the event `keeps_hanging`. **A board that prints between its hangs is revived each time,**
 without limit, since that sets the count back to 0. One line will do, even the start of a crash, if
-it's reported before the known message.
+it's reported before the known message. With heartbeats, unknown text won't do.
+
+## Kinds of board
+
+A kind says how its boards' text is read, and what mustn't be done to them. With the server above:
+
+    engineer /kinds/mcu -X PUT --json \
+      '{"messages": [{"text": "=> ", "stage": "ready"}], "shared_messages": false}'
+    engineer /kinds/disk -X PUT --json '{"heartbeats": ["alive "], "forbids": ["cut_power"]}'
+    engineer /boards/nano -X PUT --json '{"agent": "rack", "supply": null, "kind": "mcu"}'
+    engineer /boards/nas -X PUT --json '{"agent": "rack", "supply": "strip", "kind": "disk"}'
+    engineer '/boards?kind=disk'
+
+| Field | Default | What it does |
+|-|-|-|
+| `messages` | `[]` | Up to 50, each with a `text` and a `stage`, which only this kind's boards know |
+| `shared_messages` | `true` | Whether they also know the built-in and added messages |
+| `heartbeats` | `[]` | Up to 10 texts that a healthy board prints. If there are any, text with no heartbeat or known message counts as whitespace |
+| `forbids` | `[]` | Any of `reset`, `cut_power` and `reinstall`, which its boards skip |
+
+A board with no kind has those defaults. A `PUT` replaces the whole kind, and applies from each
+board's next report. **Rely on `forbids` only after a 200 or a 201.** A `PUT` of a kind or a board
+gets 409 `remedy_under_way` if an agent already has an instruction that it would forbid.
+
+**Forbidding `cut_power` covers every supply that feeds the board.** So now that `nas` is on the
+strip, `pi` waits for a person where it would have been cut, with the event `cut_forbidden`.
+
+Choose a heartbeat that a hung board's warnings can't contain. Only a heartbeat or a known message
+then answers a keystroke, so make sure that the board's prompt is known.
 
 ## What's proved, and what's tested
 
@@ -83,6 +116,8 @@ the watch* is a gap of over two minutes between reports, or a report with no tex
 - No stored instruction is to cut a supply that feeds a protected board. A protected board has no
   instruction of its own, and can't be removed. Only an engineer removes a board, or changes its
   protections or setup.
+- No board has a stored instruction that its kind forbids, and none is to cut a supply that feeds a
+  board whose kind forbids cuts. A kind exists for as long as a board has it.
 - An instruction stays stored until two minutes after `expires_at`, unless a request from its own
   agent ends it.
 - A board's clock runs only between its own agent's reports, and a break sets it to zero. No
@@ -95,14 +130,16 @@ the watch* is a gap of over two minutes between reports, or a report with no tex
 - A board with three or more recoveries in a row is given no instruction but a keystroke at `ready`
   or `unknown`, and no cut of its own is put on hold. The count drops only to 0, and only when an
   engineer ends the board's recovery, or at a report in which its own agent could read its port.
-- Each instruction is for the gentlest remedy that suits the stage, hasn't been ruled out and hasn't
-  failed three times in a row. For a board that may be idle, it's a keystroke. A cut is of the
-  board's own supply. A person is called only when no remedy or no attempt is left, or when a
+- Each instruction is for the gentlest remedy that suits the stage, isn't forbidden by the board's
+  own kind, hasn't been ruled out and hasn't failed three times in a row. For a board that may be
+  idle, it's a keystroke. A cut is of the board's own supply. A person is called only when no remedy
+  or no attempt is left, when the next remedy is a cut that a neighbor's kind forbids, or when a
   board has three recoveries in a row and is at a stage where it can't be idle.
 - No event in the history is edited or removed. Nor is a recovery removed, or its board, stage or
   start changed.
 
 **Proved for what a check-in saves and replies** (src/reports.stet and src/bench.stet):
+- Each board's text is read by the shared messages and its own kind, and by no other kind.
 - It ends an instruction only if that board's report has a result with its `id`.
 - A break forgets the board's stage. It's then `unknown`, and so gets no new instruction but a
   keystroke, until it prints a known message, or ignores a keystroke that its agent confirmed and
@@ -113,8 +150,8 @@ the watch* is a gap of over two minutes between reports, or a report with no tex
 - Ending a recovery adds one to the board's count, unless it's a false alarm, which sets it to 0.
   Otherwise the count changes only at a sign of life (NOTES.md), which always sets it to 0.
 - No reported board is left overdue, unless its cut is held or another cut is about to reach it. A
-  cut is held just when another board on that supply is protected, has an instruction out or is
-  being watched for a remedy's effect.
+  cut is held just when no kind forbids it, and another board on that supply is protected, has an
+  instruction out or is being watched for a remedy's effect.
 - The reply has the saved instructions of the agent's reported boards, and no others, leaving out
   those that have expired or been called off.
 
@@ -124,16 +161,22 @@ only tested for a whole check-in:
   cut reaches it.
 - Once a message has shown a board down in a recovery, that recovery ends at a report only if the
   board has stayed up, and it's then counted.
-- A board that may be idle, and hasn't printed otherwise or had a keystroke confirmed and watched, is
-  left to a person only when it's out of attempts, whatever its count.
+- A board that may be idle, and hasn't printed otherwise or had a keystroke confirmed and watched,
+  is left to a person only when it's out of attempts, whatever its count.
 - While a recovery waits for a board to come up, printing gains it no time, unless it goes from
   `ready` or `unknown` to a stage at which it can't be idle.
+- If a board has heartbeats, text with no heartbeat or known message leaves its stage, clock,
+  recovery and count just as an empty text would, and keeps it watched.
+
+**Proved for saving a kind** (src/kind_routes.stet): it changes nothing about any board but what's
+forbidden for it.
 
 **Where the proofs stop:**
 - They go by the wiring that engineers have entered, and by the server's clock. They can't show that
   an agent keeps to `expires_at`, or that its clock is within two minutes of the server's.
 - A check-in's proofs start once its JSON has been read, and end before the reply's is written.
-- They take the stage from the matching of boot messages, which is only tested.
+- They rely on the matching of messages and heartbeats, which is only tested. That includes which
+  of two messages wins, and what `shared_messages` does.
 - They let an engineer's request drop a protection. That only the route for releasing one does so,
   and drops just that one, is tested.
 
@@ -145,5 +188,6 @@ gains no events.
 noticing that it has come up, that blank text doesn't answer a keystroke, calling off an instruction
 once the board is up, that an unanswered one does lapse, clearing failures, that a healthy board with
 a failing agent gets only keystrokes, which outcome and which reason for calling a person go in the
-history, that a resume clears the count, cutting notes, who may call each route, what engineers are
-shown, and surviving crashes and disk faults.
+history, which board `cut_forbidden` names, that a change of kind is refused only when it's too late,
+that a board is given the kind that was sent, that a resume clears the count, cutting notes, who may
+call each route, what engineers are shown, and surviving crashes and disk faults.
