@@ -3,13 +3,10 @@
 ## Open questions
 Each has the answer that the program gives today.
 
-- **Is a heartbeat a sign of life if the report that finishes it has only whitespace,** as when
-  `ok ` comes as `ok` and then a space? Yes, or a heartbeat could be lost by where a report happens
-  to end. A space that finishes a prompt is still no sign of life.
-- **Should every tie in a report be settled, at the cost of a slower search?** Today only the last
-  place of each message in a report is looked at, a kind's or an added one. The stage is always
-  right. But if `lockup` is listed as `ready`, then `BUG: soft lockup, lockup` in one report still
-  counts as having been down. Messages with the same text aren't affected.
+- **May a supply be moved onto one whose cut is out, if it feeds a board that's protected or whose
+  kind forbids cuts?** No, it gets 409 `remedy_under_way` until that cut is answered or lapses, as
+  such a board would if it were moved alone. The ticket on moves doesn't list this refusal, but
+  rules 1 and 10 need it.
 
 ## Rules that must always hold
 1. Power is never cut to a strip or hub that feeds a protected board, directly or through others.
@@ -33,16 +30,22 @@ Each has the answer that the program gives today.
     kind.
 12. A board with heartbeats can't put off its recovery by printing text with no heartbeat or known
     message.
+13. No supply ever feeds itself, and no chain has more than 16 supplies.
+14. After a move, the service goes by the new wiring alone, for every supply and board below the one
+    that moved.
+15. A move that's refused, for whatever reason, changes nothing.
 
 ## Other rules
 - A report's text is only what's new, and never overlaps the last.
 - A board's stage is that of the last known message in its text. Matching is exact. Of two that end
   together, its kind's beats an added one, which beats a built-in one. Then the later in the kind's
-  list wins, or the later name. With `shared_messages` false, a board knows only its kind's.
+  list wins, or the later name. That goes for every place in a report, though README.md has a known
+  fault here. With `shared_messages` false, a board knows only its kind's.
 - If a board's kind has heartbeats, text in which neither a heartbeat nor a known message ends
   counts as whitespace in these rules. It still shows in `console`, and keeps the board watched. A
   heartbeat is matched like a message, even across reports. It sets no stage, and counts as ordinary
-  output.
+  output, and so as a sign of life, even if the report that finishes it has only whitespace. A space
+  that finishes a prompt is no sign of life.
 - A board at `ready` or `unknown` is prodded after `idle_seconds` with no output but whitespace. If
   it answers, the recovery ends as a `false_alarm`. Otherwise its stage becomes `unresponsive`.
 - A recovery is no false alarm if it began at a stage other than those two, or if a known message of
@@ -84,6 +87,16 @@ Each has the answer that the program gives today.
 - A `crashed` board isn't prodded, and one with a `bad_image` is neither prodded nor cut. A board
   with no supply isn't cut. A board with no remedy left waits for a person.
 - A board has at most one supply, which may be plugged into another.
+- A supply that's moved takes along all that it feeds. Each board keeps its own supply, kind, stage,
+  clock, attempts, failures, count, protections and any wait for a person. The new wiring applies
+  from its next report, also to a held cut. A move adds nothing to history.
+- A move is refused for the first of these that applies: an unknown supply in the path (404), no
+  `fed_by` (400), `unknown_supply`, `loop`, `chain_too_long` and `remedy_under_way`. The last is for
+  an instruction of any board that the supply feeds, even one that's no longer sent. Sending the
+  `fed_by` that it already has gets a 200 even then. Any other field, such as `name`, gets a 400.
+- A cut that's out goes by the wiring at the time of its answer or lapse. So boards that are moved
+  away from it before then keep their time and can be protected at once, and those that are moved
+  into its reach get their time again afterward.
 - Only a board's own supply is cut, never one above it. The cut waits while a board that it would
   reach is protected, has an instruction out, or is being watched for a remedy's effect. The board
   isn't reinstalled instead. Afterward those boards get their time again.
