@@ -13,11 +13,11 @@ import ./kind { Kind }
 // power comes through, nearest first.
 pub data Supply { upstream: List<Text> }
 
-pub data SupplyIndexes { parent: store.Index<Text> }
+pub data SupplyIndexes { fed_by: store.Index<Text> }  // Directly or through others.
 
 pub SupplyIndexes is store.Indexes<Text, Supply> {
   fn add_keys(edit self, _name: Text, supply: Supply) {
-    if supply.upstream.first() is some(parent) { @parent.add(parent) }
+    for above in supply.upstream { @fed_by.add(above) }
   }
 }
 
@@ -92,7 +92,7 @@ pub fn State.feeds_through(self, supply: Text?) -> List<Text>? {
 pub fn State.find_kind(self, name: Text?) -> Kind? { @kinds.get(name else return Kind {}) }
 
 pub fn State.is_supply_in_use(self, name: Str) -> Bool {
-  @supplies.count_by(it => it.parent, name) > 0 or @boards.count_by(it => it.fed_by, name) > 0
+  @supplies.count_by(it => it.fed_by, name) > 0 or @boards.count_by(it => it.fed_by, name) > 0
 }
 
 pub fn State.is_being_cut(self, feeds: [Text]) -> Bool {
@@ -123,6 +123,14 @@ fn State.forbids_own_cut(self, board: Board) -> Bool {
 fn State.is_whole_chain(self, feeds: [Text]) -> Bool {
   nearest = feeds.first() else return true
   @supplies.get(nearest) is some(supply) and supply.upstream == feeds[1..]
+}
+
+// Whether each supply and board that lists this supply has its whole way to the wall.
+fn State.is_wired_below(self, name: Str) -> Bool {
+  @supplies.all_with_key(it => it.fed_by, name).all(row => @is_whole_chain(row.value().upstream))
+    and @boards
+      .all_with_key(it => it.fed_by, name)
+      .all(row => { @is_whole_chain(row.value().setup.feeds) })
 }
 
 // Whether the board's kind exists, and forbids just what the board says that it does.
@@ -172,17 +180,21 @@ pub State is saved_state.Stored {
     // A new table won't compile until it's listed here. Give it a rule, or write `name: _`.
     State { supplies, boards, messages: _, kinds, history } = after
 
-    // Rows copy the chain above them, so a supply can't be moved, or removed from under them.
-    supplies_are_wired = supplies.all_changes(
-      before.supplies,
-      (name, old_supply, new_supply) => match new_supply {
-        some(supply) => old_supply is none and before.is_whole_chain(supply.upstream)
-        none => not after.is_supply_in_use(name)
-      },
-    )
+    // Rows copy the chain above them, so they have to follow a supply that's moved, and it can't be
+    // removed from under them. A supply that fed itself would have no whole chain.
+    supplies_are_wired = supplies.all_changes(before.supplies, (name, old_supply, new_supply) => {
+      supply = new_supply else return not after.is_supply_in_use(name)
+      is_moved = old_supply is some(was) and was.upstream.first() != supply.upstream.first()
+      after.is_whole_chain(supply.upstream) and (not is_moved or after.is_wired_below(name))
+    })
 
     kept_supplies_are_wired = tx.keeps_rule("a supply lists all that feeds it", supplies_are_wired)
     proved require kept_supplies_are_wired
+
+    chains_are_short =
+      supplies.all_new_values(before.supplies, supply => supply.upstream.size, size => size < 16)
+    kept_chains_are_short = tx.keeps_rule("no chain has more than 16 supplies", chains_are_short)
+    proved require kept_chains_are_short
 
     boards_are_wired = boards.all_new_values(
       before.boards,

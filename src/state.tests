@@ -35,8 +35,45 @@ test "a supply lists all that feeds it" {
   rule = "a supply lists all that feeds it"
   expect broken_by(bench(), s => s.supplies.put("a", Supply { upstream: ["hub", "strip"] })) == ""
   expect broken_by(bench(), s => s.supplies.put("a", Supply { upstream: ["hub"] })) == rule
-  expect broken_by(bench(), s => s.supplies.put("hub", Supply { upstream: [] })) == rule
   expect broken_by(bench(), s => s.supplies.remove("strip")) == rule
+}
+
+test "a supply that's moved leaves no supply or board on the old wiring" {
+  var before = bench()
+  before.supplies.insert("mini", Supply { upstream: ["hub", "strip"] })
+  before.boards.put("a", board_on(["hub", "strip"]))
+  before.boards.put("b", board_on(["mini", "hub", "strip"]))
+  left_behind = each("", "mini", "a", "b")
+  broken = broken_as("ann", Moment.epoch(), before, s => {
+    s.supplies.put("hub", Supply { upstream: [] })
+    if left_behind != "mini" { s.supplies.put("mini", Supply { upstream: ["hub"] }) }
+    if left_behind != "a" { s.boards.put("a", board_on(["hub"])) }
+    if left_behind != "b" { s.boards.put("b", board_on(["mini", "hub"])) }
+  })
+
+  expect broken == if left_behind == "" { "" } else { "a supply lists all that feeds it" }
+}
+
+test "no supply feeds itself" {
+  rule = "a supply lists all that feeds it"
+  expect broken_by(bench(), s => s.supplies.put("a", Supply { upstream: ["a"] })) == rule
+  expect broken_by(bench(), s => s.supplies.put("hub", Supply { upstream: ["hub", "strip"] }))
+    == rule
+
+  looped = Supply { upstream: ["hub", "strip"] }
+  expect broken_by(bench(), s => s.supplies.put("strip", looped)) == rule
+}
+
+test "no chain has more than 16 supplies" {
+  length = each(16, 17)
+  broken = broken_by(
+    State {},
+    s => for i in 0..length {
+      s.supplies.put("{i}", Supply { upstream: List.filled_by(i, j => "{i - 1 - j}") })
+    },
+  )
+
+  expect broken == if length == 16 { "" } else { "no chain has more than 16 supplies" }
 }
 
 test "a board lists all that feeds it" {
