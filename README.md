@@ -48,6 +48,7 @@ Send `POST /check-ins` every 10 to 30 seconds, with up to 500 boards and 1 MiB:
 | Route | What it does |
 |-|-|
 | `GET`, `POST /supplies` | Lists or adds strips and hubs: `name`, and `fed_by` if it's plugged into another |
+| `PUT /supplies/:name` | Moves one, with all that it feeds: `fed_by` is what it's now plugged into, or null for the wall |
 | `DELETE /supplies/:name` | Removes one that nothing is plugged into |
 | `GET /kinds` | Lists kinds of board, by name |
 | `PUT`, `GET`, `DELETE /kinds/:name` | Adds or replaces a kind (below), shows it, or removes one that no board has |
@@ -73,6 +74,11 @@ be short, so go on until `next` is null. An error has an `error` code and a `mes
 **Protect any run that prints boot messages,** such as one that shows `dmesg`, or the board is taken
 to be booting, and may be reset. **Use a new `idempotency-key` for each protection.** An old one
 replays its 201, even after that protection was released, and protects nothing.
+
+**Cuts go by the old wiring until a move gets a 200.** It gets 400 `unknown_supply`, `loop` or
+`chain_too_long` (over 16 supplies) if the new wiring can't be right. It gets 409 `remedy_under_way`
+while a board that would move has an instruction out, or if it would put one that's protected or
+forbids cuts in reach of a cut that's out. Try again once that's answered or has lapsed.
 
 A board shows its `recoveries_in_a_row`. After three, its next hang leaves it waiting for a person,
 with the event `keeps_hanging`. **A board that prints between its hangs is revived each time,**

@@ -1215,6 +1215,197 @@ test "when forbidding a cut races it, exactly one wins" {
   })
 }
 
+fn move_supply(name: Str, fed_by: Str?) -> Reply {
+  ann().put("/supplies/{name}", json.object().put("fed_by", fed_by).finish())
+}
+
+// "east" and "west" are at the wall, "hub" is fed by "east", and the board "cam" is on "hub".
+fn with_two_strips(scene: fn()) {
+  with_server(() => {
+    for strip in ["east", "west"] { add_supply(strip) }
+    add_supply("hub", "east")
+    expect put_board_of(none, "cam", "hub").status() == 201
+    scene()
+  })
+}
+
+// All that engineers are shown of the boards and their history.
+fn boards_and_history() -> Text {
+  recoveries = ann().get("/recoveries")
+  events = List.filled_by(recoveries.int_at("items.size"), i => {
+    ann().get("/recoveries/{recoveries.text_at("items.{i}.id")}/events").body
+  })
+
+  ann().get("/boards").body + recoveries.body + events.join("")
+}
+
+test "a supply is moved to another or to the wall, and that's saved" {
+  with_two_strips(() => {
+    (moved, hub) = (move_supply("hub", "west"), `{"name":"hub","fed_by":"west"}`)
+    expect moved.status() == 200 and moved.body == hub
+    expect ann().get("/supplies").json_at("items.1") == hub
+    kill()
+    start([])
+    expect ann().get("/supplies").json_at("items.1") == hub
+    expect shown("cam").text_at("supply") == "hub"
+    expect ann().delete("/supplies/east").status() == 204
+    expect refusal(ann().delete("/supplies/west")) == "409 in_use"
+
+    unplugged = move_supply("hub", none)
+    expect unplugged.status() == 200 and unplugged.body == `{"name":"hub","fed_by":null}`
+    expect ann().delete("/supplies/west").status() == 204
+  })
+}
+
+test "a move needs an engineer, two known supplies and no loop" {
+  with_two_strips(() => {
+    before = ann().get("/supplies").body
+    missing = ann().put("/supplies/hub", `{}`)
+    expect missing.status() == 400 and missing.text_at("field") == "fed_by"
+    expect ann().put("/supplies/hub", `{"name":"hub","fed_by":"west"}`).status() == 400
+    for unknown in ["nosuch", "", "X".repeat(10_000)] {
+      expect refusal(move_supply("hub", unknown)) == "400 unknown_supply"
+    }
+
+    for name in ["hub", "east"] { expect refusal(move_supply(name, "hub")) == "400 loop" }
+    for body in [`{"fed_by":"west"}`, `{"fed_by":"nosuch"}`, `{"fed_by":null}`, `{}`] {
+      expect ann().put("/supplies/nosuch", body).status() == 404
+    }
+
+    expect client("left").put("/supplies/hub", `{"fed_by":"west"}`).status() == 403
+    expect ann().get("/supplies").body == before
+  })
+}
+
+// "s1" is at the wall, and feeds each of the others up to "s15" in turn. "mini" is fed by "hub".
+fn add_long_chain() {
+  add_supply("s1")
+  for i in 2..=15 { add_supply("s{i}", "s{i - 1}") }
+  add_supply("mini", "hub")
+}
+
+test "a move counts the supplies below it toward the 16 in a chain" {
+  with_two_strips(() => {
+    add_long_chain()
+    expect refusal(move_supply("hub", "s15")) == "400 chain_too_long"
+    expect move_supply("hub", "s14").status() == 200
+    expect refusal(ann().post("/supplies", `{"name":"a","fed_by":"mini"}`)) == "400 chain_too_long"
+    expect refusal(move_supply("west", "mini")) == "400 chain_too_long"
+    expect refusal(move_supply("s1", "mini")) == "400 loop"
+
+    expect move_supply("s2", none).status() == 200
+    expect move_supply("west", "mini").status() == 200
+  })
+}
+
+// Adds a board to the supply, and leaves it due a power cut at its next check-in.
+fn add_hung_board(name: Str, supply: Str) {
+  expect put_board_of(none, name, supply).status() == 201
+  crash_beyond_reset(name)
+}
+
+test "a held cut goes ahead at the next report, once the protected board's hub has moved away" {
+  with_two_strips(() => {
+    protection = protect("cam")
+    add_hung_board("pi", "east")
+    expect remedy_in(prints("pi", "")) == "" and shown("pi").text_at("held_by") == "cam"
+
+    before = boards_and_history()
+    expect move_supply("hub", "west").status() == 200 and boards_and_history() == before
+    expect shown("cam").text_at("protections.0.id") == protection.text_at("id")
+    expect prints("pi", "").text_at("instructions.0.supply") == "east"
+    expect shown("pi").int_at("attempts") == 2
+  })
+}
+
+test "a board that forbids cuts takes that along, from two supplies below the one that's moved" {
+  with_two_strips(() => {
+    add_supply("mini", "hub")
+    _ = forbid("disk", [:cut_power])
+    _ = put_board_of("disk", "nas", "mini")
+    expect move_supply("hub", "west").status() == 200
+    add_hung_board("rock", "east")
+    expect prints("rock", "").text_at("instructions.0.supply") == "east"
+    add_hung_board("pi", "west")
+    expect remedy_in(prints("pi", "")) == "" and cut_forbidden_by() == "nas"
+
+    expect move_supply("hub", none).status() == 200
+    expect obey("pi") == "" and cut_forbidden_by() == "nas"
+  })
+}
+
+// "cam" has crashed. Returns the reply that tells its agent to reset it.
+fn leave_cam_instructed() -> Reply {
+  _ = prints("cam", "Kernel panic")
+  reset = next_instruction("cam")
+  expect remedy_in(reset) == "reset"
+  reset
+}
+
+test "a supply isn't moved while a board that it feeds has an instruction out" {
+  with_two_strips(() => {
+    reset = leave_cam_instructed()
+    before = ann().get("/supplies").body + boards_and_history()
+    for name in ["hub", "east"] {
+      expect refusal(move_supply(name, "west")) == "409 remedy_under_way"
+    }
+
+    expect move_supply("hub", "east").status() == 200 and move_supply("east", none).status() == 200
+    expect ann().get("/supplies").body + boards_and_history() == before
+
+    confirm(reset)
+    recovery = shown("cam").text_at("recovery")
+    expect move_supply("hub", "west").status() == 200
+    cam = shown("cam")
+    expect cam.text_at("stage") == "crashed" and cam.text_at("recovery") == recovery
+    expect cam.int_at("attempts") == 1
+    expect next_instruction("cam").text_at("instructions.0.supply") == "hub"
+  })
+}
+
+test "a move's other errors come before an instruction, which holds it up until it lapses" {
+  with_two_strips(() => {
+    add_long_chain()
+    _ = leave_cam_instructed()
+    _ = prints("cam", each("", "login:"))
+    expect refusal(move_supply("hub", "nosuch")) == "400 unknown_supply"
+    expect refusal(move_supply("hub", "mini")) == "400 loop"
+    expect refusal(move_supply("hub", "s15")) == "400 chain_too_long"
+    expect move_supply("mini", "west").status() == 200  // It feeds no board.
+
+    wait(235s)
+    expect refusal(move_supply("hub", "west")) == "409 remedy_under_way"
+    wait(10s)
+    expect move_supply("hub", "west").status() == 200
+  })
+}
+
+// "cam" gets a protection, or a kind that forbids cuts.
+fn spare_cam(by_kind: Bool) {
+  _ = forbid("disk", [:cut_power])
+  if by_kind {
+    expect put_board_of("disk", "cam", "hub").status() == 200
+  } else {
+    expect protect("cam").status() == 201
+  }
+}
+
+test "a board that's protected or forbids cuts isn't moved into a cut that's out" {
+  with_two_strips(() => {
+    spare_cam(by_kind: each(false, true))
+    add_supply("mini", "west")
+    add_hung_board("pi", "west")
+    cut = prints("pi", "")
+    (name, fed_by) = (each("hub", "east"), each("west", "mini"))
+    before = ann().get("/supplies").body + boards_and_history()
+    expect refusal(move_supply(name, fed_by)) == "409 remedy_under_way"
+    expect ann().get("/supplies").body + boards_and_history() == before
+
+    confirm(cut)
+    expect move_supply(name, fed_by).status() == 200
+  })
+}
+
 type BoardName = pi | bone
 type KindName = first | second
 

@@ -3,15 +3,19 @@ import error
 import json { Json }
 import server/http { Created, Reply, Request, Response, Staff }
 import server/verbs { Verbs }
+import ./access
+import ./board_routes { remedy_under_way }
 import ./names { Name }
 import ./paging { Page, Paging }
-import ./state { database, Supply }
+import ./state { database, State, Supply }
+import ./wiring
 
 const max_upstream = 15
 
 pub fn add_routes(edit router: http.Router<Text>) {
   router.read("GET /supplies", list)
   router.write("POST /supplies", add)
+  router.write("PUT /supplies/:name", put)
   router.write("DELETE /supplies/:name", remove)
 }
 
@@ -31,19 +35,51 @@ fn list(_: Staff<Text>, request: Request, paging: Paging) -> Page<SupplyView> {
   })
 }
 
+fn unknown_supply() -> error.Error {
+  error.bad_request("There's no such supply.", code: "unknown_supply")
+}
+
+fn chain_too_long() -> error.Error {
+  error.bad_request("Too many supplies are chained together.", code: "chain_too_long")
+}
+
 fn add(engineer: Staff<Text>, request: Request, new: NewSupply) -> Response {
   database.write(request, engineer, (state, _) => {
     if state.supplies.has(new.name) { fail error.conflict("That name is in use.", code: "exists") }
-    upstream = state.feeds_through(new.fed_by)
-      else fail error.bad_request("There's no such supply.", code: "unknown_supply")
-    if upstream.size > max_upstream {
-      fail error.bad_request("Too many supplies are chained together.", code: "chain_too_long")
-    }
+    upstream = state.feeds_through(new.fed_by) else fail unknown_supply()
+    if upstream.size > max_upstream { fail chain_too_long() }
 
     supply = Supply { upstream }
     state.supplies.insert(new.name, supply)
     Created(view(new.name, supply)).respond()
   })
+}
+
+// This has to be sent, even as null, or leaving it out would unplug a protected board on paper.
+data Move is Json { fed_by: Text?? }
+
+fn put(engineer: Staff<Text>, request: Request, name: Name, sent: Move) -> Response {
+  database.write(request, engineer, (state, tx) => {
+    access.require_engineer(tx)
+    supply = error.found(state.supplies.get(name))
+    fed_by = error.check_field("fed_by", sent.fed_by, "is needed, and may be null")
+    if fed_by != supply.upstream.first() { move(edit state, name, fed_by) }
+    http.json_of(200, SupplyView { name, fed_by })
+  })
+}
+
+fn move(edit state: State, name: Str, fed_by: Text?) {
+  upstream = state.feeds_through(fed_by) else fail unknown_supply()
+  if upstream.has(name) {
+    fail error.bad_request("A supply can't feed itself.", code: "loop")
+  }
+
+  if wiring.longest_upstream(state, name, upstream) > max_upstream { fail chain_too_long() }
+  if wiring.is_too_late_to_move(state, name, upstream) {
+    fail remedy_under_way("a board that this supply feeds")
+  }
+
+  wiring.plug_in(edit state, name, upstream)
 }
 
 fn remove(engineer: Staff<Text>, request: Request, name: Name) -> Response {
