@@ -1406,6 +1406,135 @@ test "a board that's protected or forbids cuts isn't moved into a cut that's out
   })
 }
 
+test "a cut that's out restarts a board that's moved into its reach, and not one that's moved away" {
+  with_two_strips(() => {
+    (cut_supply, is_reached) = each(("west", true), ("east", false))
+    _ = put_board("cam", "hub")
+    confirm(leave_cam_instructed(), "login:")
+    add_hung_board("pi", cut_supply)
+    cut = prints("pi", "")
+    expect cut.text_at("instructions.0.supply") == cut_supply
+
+    expect move_supply("hub", "west").status() == 200
+    expect protect("cam").status() == if is_reached { 409 } else { 201 }
+    confirm(cut)
+    expect story("cam").ends_with(if is_reached { "came_up neighbor_cut" } else { "came_up" })
+  })
+}
+
+test "when two moves race that would make a loop or too long a chain, exactly one wins" {
+  with_two_strips(() => {
+    add_long_chain()
+    other = each("mini", "s14")
+    won = simulate(only: [], () => tasks.map_index(2, i => {
+      reply = if i == 0 { move_supply("hub", "west") } else { move_supply("west", other) }
+      reply.status() == 200
+    }))
+
+    expect won[0] != won[1]
+  })
+}
+
+test "whatever fails, a move takes all that the supply feeds, or changes nothing" {
+  with_two_strips(() => {
+    add_supply("mini", "hub")
+    _ = put_board("nas", "mini")
+    reply = simulate(() => move_supply("hub", "west"))
+    is_moved = ann().get("/supplies").text_at("items.1.fed_by") == "west"
+    if reply.end is :status(200) { expect is_moved }
+    if reply.end is :status(400..=499 | 507) { expect not is_moved }
+
+    // A strip is in use if any supply or board still has its power from there.
+    (unused, used) = if is_moved { ("east", "west") } else { ("west", "east") }
+    expect ann().delete("/supplies/{unused}").status() == 204
+    expect refusal(ann().delete("/supplies/{used}")) == "409 in_use"
+  })
+}
+
+test "when a spared board's move races a cut, they aren't both granted, and neither is lost" {
+  with_two_strips(() => {
+    spare_cam(by_kind: each(false, true))
+    add_hung_board("pi", "west")
+
+    // The store stops a check-in that can't read the history from disk, and a simulation takes that
+    // for a panic. The test above has a move meet disk errors.
+    replies = simulate(except: [:error], () => tasks.map_index(2, i => {
+      if i == 0 { move_supply("hub", "west") } else { prints("pi", "") }
+    }))
+
+    is_moved = ann().get("/supplies").text_at("items.1.fed_by") == "west"
+    is_cut = ann().get("{latest_recovery("pi")}/events").contains("cut_power")
+    expect not (is_moved and is_cut)
+    if replies[0].end is :status(200) { expect is_moved }
+    if replies[0].end is :status(409) { expect is_cut and not is_moved }
+    if replies[1].end is :status(200) and remedy_in(replies[1]) != "" { expect is_cut }
+  })
+}
+
+// A plain model of the wiring, which has only what each supply is plugged into.
+type Plugs { fed_by: List<Int?> }
+
+// The supply, and each one from there to the wall.
+fn Plugs.chain(self, supply: Int?) -> List<Int> {
+  var chain = List<Int>(), next = supply
+  while next is some(at) {
+    chain.push(at)
+    next = @fed_by[at]
+  }
+
+  chain
+}
+
+// Returns the error, or "" if the move is made.
+fn Plugs.move(edit self, supply: Int, fed_by: Int?) -> Text {
+  if @chain(fed_by).has(supply) { return "400 loop" }
+  var moved = copy self
+  moved.fed_by[supply] = fed_by
+  for other in 0..@fed_by.size {
+    if moved.chain(other).size > 16 { return "400 chain_too_long" }
+  }
+
+  self = moved
+  ""
+}
+
+type SupplyNumber = Int where 0 <= it < 24
+type Moves = List<(SupplyNumber, SupplyNumber?)> where it.size <= 8
+
+fn numbered(supply: Int) -> Text { supply.zero_pad(2) }
+
+test "after any moves, a cut is held just if the new wiring takes it to a protected board" (
+  moves: Moves,
+  protected_on: SupplyNumber,
+  hung_on: SupplyNumber,
+) {
+  set_time_limit(5m)
+  with_server(() => {
+    // There are two chains of 12, so that one move can make too long a chain.
+    var plugs = Plugs {
+      fed_by: List.filled_by(24, i => if i % 12 == 0 { none } else { some(i - 1) }),
+    }
+
+    for supply, fed_by in plugs.fed_by { add_supply(numbered(supply), fed_by.map(numbered)) }
+    _ = put_board("cam", numbered(protected_on))
+    _ = protect("cam")
+    add_hung_board("pi", numbered(hung_on))
+
+    for (supply, fed_by) in moves {
+      reply = move_supply(numbered(supply), fed_by.map(n => numbered(n)))
+      expect plugs.move(supply, fed_by) == if reply.status() == 200 { "" } else { refusal(reply) }
+    }
+
+    listed = json.parse(ann().get("/supplies").body)
+    for supply, fed_by in plugs.fed_by {
+      expect listed.at("items").item(supply).at("fed_by").opt_text() == fed_by.map(numbered)
+    }
+
+    is_held = plugs.chain(protected_on).has(hung_on)
+    expect remedy_in(prints("pi", "")) == if is_held { "" } else { "cut_power" }
+  })
+}
+
 type BoardName = pi | bone
 type KindName = first | second
 

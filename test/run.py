@@ -53,6 +53,18 @@ def set_up_largest_bench():
         call("PUT", f"/boot-messages/{i}", {"text": "=" * i + "!" + "=" * (199 - i), "stage": "init"})
 
 
+def try_largest_move():
+    """Takes 15 supplies and every board to another strip, and back."""
+    call("POST", "/supplies", {"name": "other"})
+    before = call("GET", "/boards?limit=500")
+    call("PUT", f"/supplies/{1:064}", {"fed_by": "other"})
+    call("DELETE", f"/supplies/{0:064}")
+    call("POST", "/supplies", {"name": f"{0:064}"})
+    call("PUT", f"/supplies/{1:064}", {"fed_by": f"{0:064}"})
+    call("DELETE", "/supplies/other")
+    assert call("GET", "/boards?limit=500") == before
+
+
 def put_largest_kind(name, forbids=()):
     texts = ["=" * i + "?" + "=" * (199 - i) for i in range(0, 180, 3)]
     messages = [{"text": text, "stage": "init"} for text in texts[:50]]
@@ -98,6 +110,7 @@ try:
     server = start()
     assert instructions_once_overdue() == []
     assert len(call("GET", "/boards?status=held&limit=500")["items"]) == 499
+    try_largest_move()
 
     for experiment in experiments:
         call("DELETE", f"{protections}/{experiment}")
