@@ -227,3 +227,22 @@ pub proof fn check_in_keeps_limits(now: Moment) {
     }
   }
 }
+
+// They keep the rule on blame too.
+pub proof fn check_in_blames_only_watched(
+  before: Board?,
+  after: Board?,
+  vocabulary: Vocabulary,
+  report: Report,
+  is_forbidden: Bool,
+  now: Moment,
+) {
+  require any between: Board? {
+    took_report(before, between, vocabulary, report, now)
+      and took_step(between, after, is_forbidden, now)
+  }
+
+  claim if before is some(was) and after is some(board) {
+    board_rules.blames_only_watched(was, board, was.setup.agent, now)
+  }
+}

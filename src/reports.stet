@@ -84,6 +84,27 @@ pub fn take_reports(
     check_in_spec.check_in_keeps_limits(tx.now)
   }
 
+  // No reported board is blamed unless it has been watched.
+  claim every report in reports {
+    spec name = report.board
+    if has_agent(old state, name, tx.user_id)
+        and (old state).boards.row(name) is some(was)
+        and state.boards.row(name) is some(board) {
+      board_rules.blames_only_watched(was, board, was.setup.agent, tx.now)
+    }
+  } by {
+    if has_agent(old state, report.board, tx.user_id) {
+      check_in_spec.check_in_blames_only_watched(
+        (old state).boards.row(report.board),
+        state.boards.row(report.board),
+        vocabulary_of(old state, report.board, messages),
+        report,
+        is_cut_forbidden(old state, report.board),
+        tx.now,
+      )
+    }
+  }
+
   // The agent is sent the instructions that are saved for those boards and still of use, and no
   // others.
   claim every sent in result.instructions {

@@ -17,6 +17,10 @@ pub data SupplyIndexes { fed_by: store.Index<Text> }  // Directly or through oth
 
 pub SupplyIndexes is store.Indexes<Text, Supply> {
   fn add_keys(edit self, _name: Text, supply: Supply) {
+    claim every key: Text {
+      @fed_by.has(key) == ((old @fed_by).has(key) or supply.upstream.has(key))
+    }
+
     for above in supply.upstream { @fed_by.add(above) }
   }
 }
@@ -164,7 +168,28 @@ pub spec fn State.has_only_safe_instructions(self) -> Bool {
   obeys_boards and spares_neighbors
 }
 
-pub proof fn new_state_is_safe() { claim State {}.is_safe() }
+// Each supply and board lists just the supplies that it would get to by following the plugs to the
+// wall. Every change keeps this true too.
+pub spec fn State.is_wired(self) -> Bool {
+  @has_wired_supplies() and every name: Text {
+    if @boards.row(name) is some(board) { @leads_to_wall(board.setup.feeds) }
+  }
+}
+
+pub spec fn State.has_wired_supplies(self) -> Bool {
+  every name: Text {
+    if @supplies.row(name) is some(supply) {
+      @leads_to_wall(supply.upstream) and supply.upstream.size < 16
+    }
+  }
+}
+
+// What `is_whole_chain` tests, for proofs.
+pub spec fn State.leads_to_wall(self, chain: [Text]) -> Bool {
+  chain.is_empty() or (@supplies.row(chain[0]) is some(supply) and supply.upstream == chain[1..])
+}
+
+pub proof fn new_state_is_safe() { claim State {}.is_safe() and State {}.is_wired() }
 
 // Whether `rule` is true of each board that was edited or added, as it was and as it is. One that
 // was added is compared with a board that has only been set up.
@@ -188,8 +213,7 @@ pub State is saved_state.Stored {
       after.is_whole_chain(supply.upstream) and (not is_moved or after.is_wired_below(name))
     })
 
-    kept_supplies_are_wired = tx.keeps_rule("a supply lists all that feeds it", supplies_are_wired)
-    proved require kept_supplies_are_wired
+    tx.guard_rule("a supply lists all that feeds it", supplies_are_wired)
 
     chains_are_short =
       supplies.all_new_values(before.supplies, supply => supply.upstream.size, size => size < 16)
@@ -201,8 +225,11 @@ pub State is saved_state.Stored {
       board => board.setup.feeds,
       feeds => after.is_whole_chain(feeds),
     )
-    kept_boards_are_wired = tx.keeps_rule("a board lists all that feeds it", boards_are_wired)
-    proved require kept_boards_are_wired
+    tx.guard_rule("a board lists all that feeds it", boards_are_wired)
+    if not tx.skips_proof {
+      proved require if before.is_wired() { after.is_wired() }
+      proved require if before.is_wired() { supplies_are_wired and boards_are_wired }
+    }
 
     boards_match_kinds = all_edits(before, after, (_, board) => after.matches_kind(board))
       and kinds.all_changes(before.kinds, (name, _, _) => {

@@ -69,6 +69,33 @@ fn put(engineer: Staff<Text>, request: Request, name: Name, sent: Move) -> Respo
 }
 
 fn move(edit state: State, name: Str, fed_by: Text?) {
+  require state.supplies.has(name)
+  claim if fails { identical(state, old state) }
+  claim if (old state).is_wired() { state.is_wired() }
+  claim if (old state).is_safe() { state.is_safe() }
+
+  // It's plugged in as asked. Every other plug stays where it was, and nothing else changes.
+  claim if succeeds {
+    state.supplies.row(name) is some(supply) and supply.upstream.first() == fed_by
+  }
+
+  claim every key: Text {
+    spec was = (old state).supplies.row(key)
+    spec supply = state.supplies.row(key)
+    key == name
+      or ((supply is none) == (was is none) and supply?.upstream.first() == was?.upstream.first())
+  }
+
+  claim every key: Text {
+    match ((old state).boards.row(key), state.boards.row(key)) {
+      (some(was), some(board)) => board.setup.feeds.first() == was.setup.feeds.first()
+        and wiring.is_same_but_for_feeds(was, board)
+      (was, board) => was is none and board is none
+    }
+  }
+
+  claim identical(state.history, (old state).history)
+
   upstream = state.feeds_through(fed_by) else fail unknown_supply()
   if upstream.has(name) {
     fail error.bad_request("A supply can't feed itself.", code: "loop")

@@ -5,6 +5,13 @@ import ./state { State, Supply }
 
 // The most supplies that would then be above it, or above any supply that it feeds.
 pub fn longest_upstream(state: State, name: Str, upstream: [Text]) -> Int {
+  claim result >= upstream.size
+  claim every key: Text {
+    if state.supplies.row(key) is some(supply) and supply.upstream.has(name) {
+      moved(supply.upstream, name, upstream).size <= result
+    }
+  }
+
   var longest = upstream.size
   for row in state.supplies.all_with_key(it => it.fed_by, name) {
     longest = max(longest, rewired(row.value().upstream, name, upstream).size)
@@ -16,9 +23,14 @@ pub fn longest_upstream(state: State, name: Str, upstream: [Text]) -> Int {
 // Whether an agent may be working on a board that would move, or cutting a supply that would then
 // feed one which has to be spared.
 pub fn is_too_late_to_move(state: State, name: Str, upstream: [Text]) -> Bool {
+  claim result == any key: Text { holds_up_move(state, key, name, upstream) }
+
   is_cut = state.is_being_cut(upstream)
+  prove is_cut == has_cut(state, upstream)
   for row in state.boards.all_with_key(it => it.fed_by, name) {
     board = row.value()
+    prove holds_up_move(state, row.key(), name, upstream)
+      == (board.instruction() is not none or (is_cut and is_spared(board)))
     if board.instruction() is not none { return true }
     if is_cut and (board.is_protected() or board.setup.forbids.has(:cut_power)) { return true }
   }
@@ -27,13 +39,35 @@ pub fn is_too_late_to_move(state: State, name: Str, upstream: [Text]) -> Bool {
 }
 
 pub fn plug_in(edit state: State, name: Str, upstream: [Text]) {
-  for key in state.supplies.all_with_key(it => it.fed_by, name).keys() {
+  claim is_moved(old state, state, name, upstream)
+
+  supplies = state.supplies.all_with_key(it => it.fed_by, name).keys()
+  for at, key in supplies {
+    invariant every other: Text {
+      spec was = (old state).supplies.row(other)
+      if supplies[..at].has(other) {
+        follows(was, state.supplies.row(other), name, upstream)
+      } else {
+        identical(state.supplies.row(other), was)
+      }
+    }
+
     supply = state.supplies.get(key) else panic("the index has the supply")
     state.supplies.put(key, Supply { upstream: rewired(supply.upstream, name, upstream) })
   }
 
   state.supplies.put(name, Supply { upstream })
-  for key in state.boards.all_with_key(it => it.fed_by, name).keys() {
+  boards = state.boards.all_with_key(it => it.fed_by, name).keys()
+  for at, key in boards {
+    invariant every other: Text {
+      spec was = (old state).boards.row(other)
+      if boards[..at].has(other) {
+        goes_along(was, state.boards.row(other), name, upstream)
+      } else {
+        identical(state.boards.row(other), was)
+      }
+    }
+
     var board = state.boards.get(key) else panic("the index has the board")
     board.set_up(Setup { ..board.setup, feeds: rewired(board.setup.feeds, name, upstream) })
     state.boards.put(key, board)
@@ -42,6 +76,8 @@ pub fn plug_in(edit state: State, name: Str, upstream: [Text]) {
 
 // What becomes of a chain of supplies.
 fn rewired(chain: [Text], name: Str, upstream: [Text]) -> List<Text> {
+  claim result == moved(chain, name, upstream)
+
   at = chain.find(name) else return chain
   chain[..at + 1] + upstream
 }
@@ -49,3 +85,84 @@ fn rewired(chain: [Text], name: Str, upstream: [Text]) -> List<Text> {
 expect rewired(["mini", "hub", "east"], "hub", ["ups", "west"]) == ["mini", "hub", "ups", "west"]
 expect rewired(["hub", "east"], "hub", []) == ["hub"]
 expect rewired(["east"], "hub", ["west"]) == ["east"]
+
+spec fn holds_up_move(state: State, key: Str, name: Str, upstream: [Text]) -> Bool {
+  board = state.boards.row(key) else return false
+  board.setup.feeds.has(name)
+    and (board.instruction() is not none or (is_spared(board) and has_cut(state, upstream)))
+}
+
+spec fn is_spared(board: Board) -> Bool {
+  not board.protections.is_empty() or board.setup.forbids.has(:cut_power)
+}
+
+spec fn has_cut(state: State, chain: [Text]) -> Bool {
+  any key: Text {
+    state.boards.row(key)?.cutting() is some(supply) and chain.has(supply)
+  }
+}
+
+spec fn moved(chain: [Text], name: Str, upstream: [Text]) -> [Text] {
+  if chain.find(name) is some(at) { chain[..at + 1] + upstream } else { chain }
+}
+
+spec fn follows(before: Supply?, after: Supply?, name: Str, upstream: [Text]) -> Bool {
+  (some(was), some(supply)) = (before, after) else return before is none and after is none
+  supply.upstream == moved(was.upstream, name, upstream)
+}
+
+spec fn goes_along(before: Board?, after: Board?, name: Str, upstream: [Text]) -> Bool {
+  (some(was), some(board)) = (before, after) else return before is none and after is none
+  board.setup.feeds == moved(was.setup.feeds, name, upstream) and is_same_but_for_feeds(was, board)
+}
+
+pub spec fn is_same_but_for_feeds(was: Board, board: Board) -> Bool {
+  identical(was.setup, Setup { ..board.setup, feeds: was.setup.feeds })
+    and identical(board.console, was.console)
+    and identical(board.protections, was.protections)
+    and identical(board.failures, was.failures)
+    and identical(board.recovery, was.recovery)
+    and board.recoveries_in_a_row == was.recoveries_in_a_row
+}
+
+pub spec fn is_moved(before: State, after: State, name: Str, upstream: [Text]) -> Bool {
+  (after.supplies.row(name) is some(supply) and supply.upstream == upstream)
+    and (every key: Text {
+      key == name or follows(before.supplies.row(key), after.supplies.row(key), name, upstream)
+    })
+    and every key: Text {
+      goes_along(before.boards.row(key), after.boards.row(key), name, upstream)
+    }
+}
+
+// The supply that's reached by following this many plugs, or none once they've led to the wall.
+spec fn plugs_from(state: State, name: Str, count: Int) -> Text? {
+  above = try (try state.supplies.row(name)).upstream.first()
+  if count <= 1 { above } else { plugs_from(state, above, count - 1) }
+}
+
+// Going by the plugs alone, no supply feeds itself, and no chain has more than 16.
+pub proof fn plugs_lead_to_wall(state: State, name: Str, count: Int) {
+  require state.is_wired(), count >= 1
+  claim plugs_from(state, name, count) != name
+  claim if count >= 16 { plugs_from(state, name, count) is none }
+
+  lists_its_plugs(state, name, count)
+}
+
+// What a supply lists is just what feeds it, and each of those lists the rest.
+proof fn lists_its_plugs(state: State, name: Str, count: Int) {
+  require state.is_wired(), count >= 1
+  claim if state.supplies.row(name) is some(supply) {
+    plugs_from(state, name, count) == supply.upstream.get(count - 1)
+  }
+
+  claim if state.supplies.row(name) is some(supply) and count <= supply.upstream.size {
+    state.supplies.row(supply.upstream[count - 1]) is some(above)
+      and above.upstream == supply.upstream[count..]
+  }
+
+  if count > 1 and state.supplies.row(name)?.upstream.first() is some(above) {
+    lists_its_plugs(state, above, count - 1)
+  }
+}
