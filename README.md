@@ -80,6 +80,9 @@ replays its 201, even after that protection was released, and protects nothing.
 while a board that would move has an instruction out, or if it would put one that's protected or
 forbids cuts in reach of a cut that's out. Try again once that's answered or has lapsed.
 
+A move rewrites each board below it, which takes about 15 ms for 500. At some tens of thousands it's
+too much for one change, and gets a 422 and changes nothing.
+
 A board shows its `recoveries_in_a_row`. After three, its next hang leaves it waiting for a person,
 with the event `keeps_hanging`. **A board that prints between its hangs is revived each time,**
 without limit, since that sets the count back to 0. One line will do, even the start of a crash, if
@@ -140,6 +143,9 @@ the watch* is a gap of over two minutes between reports, or a report with no tex
   protections or setup.
 - No board has a stored instruction that its kind forbids, and none is to cut a supply that feeds a
   board whose kind forbids cuts. A kind exists for as long as a board has it.
+- No supply feeds itself, and no chain has more than 16. The supplies that count as feeding a supply
+  or a board are just those that its plugs now lead through, so a move leaves nothing on the old
+  wiring (with src/wiring.stet).
 - An instruction stays stored until two minutes after `expires_at`, unless a request from its own
   agent ends it.
 - A board's clock runs only between its own agent's reports, and a break sets it to zero. No
@@ -193,12 +199,17 @@ only tested for a whole check-in:
 **Proved for saving a kind** (src/kind_routes.stet): it changes nothing about any board but what's
 forbidden for it.
 
+**Proved for moving a supply** (src/supply_routes.stet): it ends up plugged in as asked. Every other
+supply and board stays plugged into what it was, and nothing else about any board changes, nor the
+history. A move that's refused for its wiring or for a remedy under way has edited nothing.
+
 **Where the proofs stop:**
 - They go by the wiring that engineers have entered, and by the server's clock. They can't show that
   an agent keeps to `expires_at`, or that its clock is within two minutes of the server's.
 - A check-in's proofs start once its JSON has been read, and end before the reply's is written.
 - They rely on the matching of messages and heartbeats, which is only tested. That includes which
-  of two messages wins, and what `shared_messages` does.
+  of two messages wins, and what `shared_messages` does. Where they speak of a message that shows a
+  board down, they mean one that the search finds, so they share the known fault above.
 - They let an engineer's request drop a protection. That only the route for releasing one does so,
   and drops just that one, is tested.
 
@@ -211,5 +222,6 @@ noticing that it has come up, that blank text doesn't answer a keystroke, callin
 once the board is up, that an unanswered one does lapse, clearing failures, that a healthy board with
 a failing agent gets only keystrokes, which outcome and which reason for calling a person go in the
 history, which board `cut_forbidden` names, that a change of kind is refused only when it's too late,
-that a board is given the kind that was sent, that a resume clears the count, cutting notes, who may
-call each route, what engineers are shown, and surviving crashes and disk faults.
+that a board is given the kind that was sent, that a move is refused only when it has to be and with
+which error, that sending the same `fed_by` changes nothing, that a resume clears the count, cutting
+notes, who may call each route, what engineers are shown, and surviving crashes and disk faults.
