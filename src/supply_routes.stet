@@ -69,7 +69,7 @@ fn put(engineer: Staff<Text>, request: Request, name: Name, sent: Move) -> Respo
 }
 
 fn move(edit state: State, name: Str, fed_by: Text?) {
-  require state.supplies.has(name)
+  proved require state.supplies.has(name)
   claim if fails { identical(state, old state) }
   claim if (old state).is_wired() { state.is_wired() }
   claim if (old state).is_safe() { state.is_safe() }
