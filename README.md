@@ -135,7 +135,10 @@ another as its tail.
 ## What's proved, and what's tested
 
 The proofs assume that the store works as documented, and are about calls that return. A *break in
-the watch* is a gap of over two minutes between reports, or a report with no text.
+the watch* is a gap of over two minutes between reports, or a report that leaves out `text`. A
+board's *clock* is how long it's been seen to be quiet or booting, and it's *overdue* once that has
+reached its limit and the next move is the service's. Its *count* is `recoveries_in_a_row`. It *may
+be idle* at `ready` or `unknown`, and is *down* at any other stage.
 
 **Proved for every route and job** (src/state.stet):
 - No stored instruction is to cut a supply that feeds a protected board. A protected board has no
@@ -143,14 +146,14 @@ the watch* is a gap of over two minutes between reports, or a report with no tex
   protections or setup.
 - No board has a stored instruction that its kind forbids, and none is to cut a supply that feeds a
   board whose kind forbids cuts. A kind exists for as long as a board has it.
-- No supply feeds itself, and no chain has more than 16. The supplies that count as feeding a supply
-  or a board are just those that its plugs now lead through, so a move leaves nothing on the old
-  wiring (with src/wiring.stet).
+- No supply feeds itself, and no chain has more than 16. What feeds a supply or a board always
+  follows the plugs as they're now saved, so a move leaves nothing on the old wiring (with
+  src/wiring.stet).
 - An instruction stays stored until two minutes after `expires_at`, unless a request from its own
   agent ends it.
 - A board's clock runs only between its own agent's reports, and a break sets it to zero. No
   recovery begins, instruction is given, remedy is blamed or person is called except at such a
-  report, once that clock has reached the shorter of the board's two times.
+  report, once that clock has reached the shorter of `boot_seconds` and `idle_seconds`.
 - Each instruction uses one attempt, and none is given past the limit or to a board that waits for a
   person. Only an engineer ends that wait. Attempts come back only from an engineer, at a report
   after a recovery's only keystroke, or when the board has been up and watched without a break for
@@ -177,20 +180,22 @@ the watch* is a gap of over two minutes between reports, or a report with no tex
 - A board comes up, or answers a keystroke, only by printing something.
 - Ending a recovery adds one to the board's count, unless it's a false alarm, which sets it to 0.
   Otherwise the count changes only at a sign of life (NOTES.md), which always sets it to 0.
-- No reported board is left overdue, unless its cut is held or another cut is about to reach it. A
-  cut is held just when no kind forbids it, and another board on that supply is protected, has an
-  instruction out or is being watched for a remedy's effect.
+- No reported board is left overdue, unless it's `held` or another board's cut is about to reach it.
 - The reply has the saved instructions of the agent's reported boards, and no others, leaving out
   those that have expired or been called off.
 
-**Proved for one report or one lapse** (src/board.stet, src/board_lemmas.stet and src/bench.stet), and
-only tested for a whole check-in:
+**Proved for one board's report, next step or lapse** (src/board.stet, src/board_lemmas.stet and
+src/bench.stet), and only tested for a whole check-in:
+- A cut isn't ordered while another board that it would reach is protected, has an instruction out
+  or is being watched for a remedy's effect. A board is put on hold only for such a neighbor, and
+  never if a neighbor's kind forbids the cut. It isn't proved that only a cut is held, and never a
+  keystroke, a reset, a reinstall or a call for a person.
 - A board's time up starts again if a message anywhere in a report shows it down, or if a neighbor's
   cut reaches it.
 - Once a message has shown a board down in a recovery, that recovery ends at a report only if the
   board has stayed up, and it's then counted.
-- A board that may be idle, and hasn't printed otherwise or had a keystroke confirmed and watched,
-  is left to a person only when it's out of attempts, whatever its count.
+- Until a board that may be idle prints a message that shows it down, or has a keystroke confirmed
+  and watched, it's left to a person only for running out of attempts, whatever its count.
 - While a recovery waits for a board to come up, printing gains it no time, unless it goes from
   `ready` or `unknown` to a stage at which it can't be idle.
 - If a board has heartbeats, text with no heartbeat or known message leaves its stage, clock,
@@ -199,13 +204,20 @@ only tested for a whole check-in:
 **Proved for saving a kind** (src/kind_routes.stet): it changes nothing about any board but what's
 forbidden for it.
 
-**Proved for moving a supply** (src/supply_routes.stet): it ends up plugged in as asked. Every other
-supply and board stays plugged into what it was, and nothing else about any board changes, nor the
-history. A move that's refused for its wiring or for a remedy under way has edited nothing.
+**Proved for moving a supply** (src/supply_routes.stet): a move that's made plugs it in as asked.
+Every other supply and board stays plugged into what it was, and nothing else about any board
+changes, nor the history. A move that's refused for its wiring or for a remedy under way changes
+nothing. That a 200 means the move was made is only tested.
 
 **Where the proofs stop:**
-- They go by the wiring that engineers have entered, and by the server's clock. They can't show that
-  an agent keeps to `expires_at`, or that its clock is within two minutes of the server's.
+- They go by the wiring, protections and kinds that are saved. That the routes save the ones that an
+  engineer sent, such as a board's supply or kind, is only tested. A reused `idempotency-key`
+  replays the old reply, and saves nothing.
+- They go by the server's clock. They can't show that an agent keeps to `expires_at`, or that its
+  clock is within two minutes of the server's.
+- They say when a board's clock may run, but not that a prompt restarts it. It doesn't if the next
+  boot begins in the same report, so a board that keeps rebooting can be taken for hung. See
+  REVIEWS.md.
 - A check-in's proofs start once its JSON has been read, and end before the reply's is written.
 - They rely on the matching of messages and heartbeats, which is only tested. That includes which
   of two messages wins, and what `shared_messages` does. Where they speak of a message that shows a
@@ -217,11 +229,14 @@ history. A move that's refused for its wiring or for a remedy under way has edit
 and its recovery ended. Nothing is backdated. Once a recovery has ended, its outcome is final and it
 gains no events.
 
-**Only tested:** that a watched board's clock does run outside a recovery or once the board is up,
-noticing that it has come up, that blank text doesn't answer a keystroke, calling off an instruction
-once the board is up, that an unanswered one does lapse, clearing failures, that a healthy board with
-a failing agent gets only keystrokes, which outcome and which reason for calling a person go in the
-history, which board `cut_forbidden` names, that a change of kind is refused only when it's too late,
-that a board is given the kind that was sent, that a move is refused only when it has to be and with
-which error, that sending the same `fed_by` changes nothing, that a resume clears the count, cutting
-notes, who may call each route, what engineers are shown, and surviving crashes and disk faults.
+**Only tested:**
+- Watching: that a watched board's clock does run outside a recovery or once the board is up,
+  noticing that it has come up, and that blank text doesn't answer a keystroke.
+- Instructions: that one is called off once the board is up, that an unanswered one does lapse, and
+  that a healthy board with a failing agent gets only keystrokes.
+- History: which outcome and which reason for calling a person go in it, which board `cut_forbidden`
+  names, and shortening long notes.
+- Engineers' changes: clearing failures, that a resume clears the count, that a move or a change of
+  kind is refused only when it has to be, which error a move gets, and that sending the same
+  `fed_by` changes nothing.
+- Who may call each route, what engineers are shown, and surviving crashes and disk faults.
