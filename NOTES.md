@@ -1,12 +1,7 @@
 # Notes
 
 ## Open questions
-Each has the answer that the program gives today.
-
-- **May a supply be moved onto one whose cut is out, if it feeds a board that's protected or whose
-  kind forbids cuts?** No, it gets 409 `remedy_under_way` until that cut is answered or lapses, as
-  such a board would if it were moved alone. The ticket on moves doesn't list this refusal, but
-  rules 1 and 10 need it.
+There are none.
 
 ## Rules that must always hold
 1. Power is never cut to a strip or hub that feeds a protected board, directly or through others.
@@ -94,6 +89,9 @@ Each has the answer that the program gives today.
   `fed_by` (400), `unknown_supply`, `loop`, `chain_too_long` and `remedy_under_way`. The last is for
   an instruction of any board that the supply feeds, even one that's no longer sent. Sending the
   `fed_by` that it already has gets a 200 even then. Any other field, such as `name`, gets a 400.
+- A supply that feeds a board that's protected, or whose kind forbids cuts, can't be moved into the
+  reach of a cut that's out. It gets 409 `remedy_under_way` until that cut is answered or lapses, as
+  such a board would if it were moved alone.
 - A cut that's out goes by the wiring at the time of its answer or lapse. So boards that are moved
   away from it before then keep their time and can be protected at once, and those that are moved
   into its reach get their time again afterward.
