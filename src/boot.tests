@@ -59,3 +59,11 @@ test "the longest message is found when only its last byte is new" {
   start = "a".repeat(longest_message - 1)
   expect locate([Message { text: start + "b", stage: :init }], "x" + start, "b").last == :init
 }
+
+test "a message wins or loses its tie at each place where it comes" {
+  reassuring = built_in + [Message { text: "no Kernel panic", stage: :ready }]
+  expect locate(reassuring, "", "Kernel panic, no Kernel panic").down == :crashed
+
+  harmless = built_in + [Message { text: "lockup", stage: :ready }]
+  expect locate(harmless, "", "BUG: soft lockup, lockup").down is none
+}

@@ -5,7 +5,7 @@ import time
 import server/access_test { Customer }
 import server/request_search
 import server/scenarios { Reply, TestClient, anonymous, as_user, kill, start, wait }
-import ./boot { Message, Stage }
+import ./boot { Message, MessageText, Stage }
 import ./kind { Forbidden, Kind }
 import ./ladder { Remedy }
 
@@ -977,6 +977,32 @@ test "of two messages that end together, a kind's wins, and then the later in it
     expect stage_after("pi", "login:") == "init"
     expect stage_after("pi", "pin:") == "firmware"
       and stage_after("pi", "Kernel panic") == "crashed"
+  })
+}
+
+// The board's kind has `prompt` as `ready`, and its keystroke is confirmed with `answer`.
+fn answer_keystroke(prompt: MessageText, answer: Str) -> QuickAgent {
+  _ = put_kind("odd", json.encode(Kind { messages: [Message { text: prompt, stage: :ready }] }))
+  var agent = QuickAgent("login: ", kind: "odd")
+  agent.watch(1, _ => "")
+  agent.report(answer)
+  agent
+}
+
+test "a crash counts, though the same words lose a tie later in the report" {
+  with_server(() => {
+    var agent = answer_keystroke("no Kernel panic", "Kernel panic, no Kernel panic")
+    for _ in 0..7 { agent.report("") }
+    expect outcomes() == "null"
+    agent.report("")
+    expect outcomes().ends_with(`"recovered"`)
+  })
+}
+
+test "a message that loses its tie doesn't count, though the winner comes again by itself" {
+  with_server(() => {
+    _ = answer_keystroke("lockup", "BUG: soft lockup, lockup")
+    expect outcomes() == `"false_alarm"`
   })
 }
 
