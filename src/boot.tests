@@ -25,16 +25,17 @@ test "a crash is found behind a later prompt, unless it's old or an added messag
   expect locate(messages, "", "BUG: soft lockup - CPU#0 stuck").down is none
 }
 
-// Tries every place where a message could end, from the last.
-fn slow_locate(messages: [Message], earlier: Str, new_text: Str) -> Stage? {
-  for size in reverse 1..=new_text.size {
+// Tries every message at every place where one could end.
+fn slow_locate(messages: [Message], earlier: Str, new_text: Str) -> Found {
+  var found = Found { last: none, down: none }
+  for size in 1..=new_text.size {
     so_far = concat([earlier.bytes, new_text.bytes[..size]])
-    if messages.last_where(message => so_far.ends_with(message.text)) is some(found) {
-      return found.stage
-    }
+    stage = messages.last_where(message => so_far.ends_with(message.text))?.stage else continue
+    found.last = stage
+    if stage is not :ready | :unknown { found.down = stage }
   }
 
-  none
+  found
 }
 
 fn spelled(letters: [Bool]) -> Text {
@@ -52,7 +53,29 @@ test "matches a slow search" (
   })
 
   (before, text) = (spelled(earlier), spelled(new))
-  expect locate(messages, before, text).last == slow_locate(messages, before, text)
+  expect locate(messages, before, text) == slow_locate(messages, before, text)
+}
+
+// The tails of this are tails of each other too, and it overlaps itself.
+const word = "aabaa"
+
+type TailSize = Int where 1 <= it <= 5
+type Meaning = ready | kernel | crashed
+
+test "matches a slow search when every message ties with every other" (
+  known: List<(TailSize, Meaning)>,
+  printed: List<TailSize>,
+  old_size: u8,
+) {
+  messages = known.map(((size, meaning)) => Message {
+    text: word.last_bytes(size),
+    stage: Stage.from_name(meaning.name) else panic("it's a stage"),
+  })
+
+  whole = printed.map(size => word.last_bytes(size)).join(each("", " "))
+  at = Int(old_size) % (whole.size + 1)
+  (before, text) = (whole[..at], whole[at..])
+  expect locate(messages, before, text) == slow_locate(messages, before, text)
 }
 
 test "the longest message is found when only its last byte is new" {
