@@ -34,8 +34,8 @@ There are none.
 - A report's text is only what's new, and never overlaps the last.
 - A board's stage is that of the last known message in its text. Matching is exact. Of two that end
   together, its kind's beats an added one, which beats a built-in one. Then the later in the kind's
-  list wins, or the later name. That goes for every place in a report, though README.md has a known
-  fault here. With `shared_messages` false, a board knows only its kind's.
+  list wins, or the later name. That goes for every place in a report. With `shared_messages` false,
+  a board knows only its kind's.
 - If a board's kind has heartbeats, text in which neither a heartbeat nor a known message ends
   counts as whitespace in these rules. It still shows in `console`, and keeps the board watched. A
   heartbeat is matched like a message, even across reports. It sets no stage, and counts as ordinary

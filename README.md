@@ -116,22 +116,6 @@ strip, `pi` waits for a person where it would have been cut, with the event `cut
 Choose a heartbeat that a hung board's warnings can't contain. Only a heartbeat or a known message
 then answers a keystroke, so make sure that the board's prompt is known.
 
-## A known fault
-
-The rule for two messages that end together (NOTES.md) is meant for every place in a report, but the
-search looks only at each message's last place. The stage is always right. But if one message is the
-tail of another, and also comes by itself in the same report, the service can be wrong about whether
-the board was down:
-
-- If `lockup` is added as `ready`, then `BUG: soft lockup, lockup` counts as having been down, and
-  shouldn't.
-- If `no Kernel panic` is added as `ready`, then `Kernel panic, no Kernel panic` doesn't count as
-  having been down, and should.
-
-That can change a board's time up, its recovery's outcome and its `recoveries_in_a_row`. Messages
-with the same text aren't affected. To avoid it, add no message that's the tail of another, or has
-another as its tail.
-
 ## What's proved, and what's tested
 
 The proofs assume that the store works as documented, and are about calls that return. A *break in
@@ -220,8 +204,8 @@ nothing. That a 200 means the move was made is only tested.
   REVIEWS.md.
 - A check-in's proofs start once its JSON has been read, and end before the reply's is written.
 - They rely on the matching of messages and heartbeats, which is only tested. That includes which
-  of two messages wins, and what `shared_messages` does. Where they speak of a message that shows a
-  board down, they mean one that the search finds, so they share the known fault above.
+  of two messages wins, and what `shared_messages` does. Where they speak of a message in a report,
+  they mean one that the search finds.
 - They let an engineer's request drop a protection. That only the route for releasing one does so,
   and drops just that one, is tested.
 

@@ -1,4 +1,5 @@
 // Finds where a board has got to, from the messages that it prints.
+import bitset { BitSet }
 import json { Json }
 
 // `may_be_idle` says whether a healthy board can stay quiet at that stage.
@@ -56,33 +57,68 @@ pub fn locate(messages: [Message], earlier: Str, new_text: Str) -> Found {
   // Old text is never found again.
   claim if new_text.is_empty() { result.last is none and result.down is none }
 
-  var stages = stages_by_end(messages, earlier, new_text)
-  last = last_of(stages)
-  stages.retain((_, stage) => not stage.may_be_idle)
-  Found { last, down: last_of(stages) }
+  stages = stages_in(messages, earlier, new_text)
+  Found { last: stages.last(), down: stages.last_where(stage => not stage.may_be_idle) }
 }
 
 // Whether `wanted` ends in `new_text`, as a message would.
 pub fn ends_in(wanted: MessageText, earlier: Str, new_text: Str) -> Bool {
   claim if new_text.is_empty() { not result }
 
-  not stages_by_end([Message { text: wanted, stage: :unknown }], earlier, new_text).is_empty()
+  overlap = earlier.last_bytes(longest_message)
+  start = (overlap + new_text).bytes.find_last_bytes(wanted) else return false
+  start + wanted.size > overlap.size
 }
 
-// The stage of each message that ends in `new_text`, by the last place where it does.
-fn stages_by_end(messages: [Message], earlier: Str, new_text: Str) -> Map<Int, Stage> {
+// The stage of the message that wins at each place in `new_text` where any ends, in order.
+fn stages_in(messages: [Message], earlier: Str, new_text: Str) -> List<Stage> {
   claim if new_text.is_empty() { result.is_empty() }
 
-  overlap = earlier.last_bytes(longest_message)
-  text = overlap + new_text
-  var found = Map<Int, Stage>()
-  for message in messages {
-    start = text.bytes.find_last_bytes(message.text) else continue
-    end = start + message.text.size
-    if end > overlap.size { found[end] = message.stage }
+  if new_text.is_empty() { return [] }
+  text = earlier.last_bytes(longest_message) + new_text
+  candidates = may_be_in(messages, text)
+  if candidates.is_empty() { return [] }
+
+  (endings, backward) = (Endings(candidates), text.bytes.reversed())
+  var stages = List<Stage>()
+  for from_end in reverse 0..new_text.size {
+    if endings.winner(backward[from_end..]) is some(stage) { stages.push(stage) }
   }
 
-  found
+  stages
 }
 
-fn last_of(stages: Map<Int, Stage>) -> Stage? { stages.get(try stages.keys().max()) }
+// Leaves out each message that has a pair of bytes which the text doesn't. That's usually all.
+fn may_be_in(messages: [Message], text: Str) -> List<Message> {
+  var pairs = BitSet()
+  for at in 1..text.size { pairs.add(text.bytes.load_be16(at - 1)) }
+  messages.filter(message => {
+    every at in 1..message.text.size { pairs.has(message.text.bytes.load_be16(at - 1)) }
+  })
+}
+
+// Says which message a text ends with by one binary search, since hundreds may end together at each
+// of a million places. Written backward and sorted, the texts that end with one message are all in
+// one range. `bounds` has the ends of those ranges, and `winners` has a stage for each gap.
+type Endings { bounds: List<List<u8>>, winners: List<Stage?> }
+
+fn Endings.new(messages: [Message]) -> Endings {
+  ranges = messages.map(message => {
+    backward = message.text.bytes.reversed()
+    (backward, backward + [0xff])  // No text has that byte.
+  })
+
+  bounds = ranges.flat_map(((from, to)) => [from, to]).sorted()
+  var winners = List<Stage?>.filled(bounds.size + 1, none)
+  for at, (from, to) in ranges {
+    winners[gap_of(bounds, from)..gap_of(bounds, to)].fill(messages[at].stage)
+  }
+
+  Endings { bounds, winners }
+}
+
+fn Endings.winner(self, backward: [u8]) -> Stage? { @winners[gap_of(@bounds, backward)] }
+
+fn gap_of(bounds: [List<u8>], backward: [u8]) -> Int {
+  bounds.partition_point(bound => not backward.less(bound))
+}

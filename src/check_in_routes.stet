@@ -11,7 +11,7 @@ import ./reports { Reports, take_reports }
 import ./state { database }
 
 pub fn add_routes(edit router: http.Router<Text>) {
-  // The worst check-in that these sizes allow takes about a quarter of a second.
+  // The worst check-in that these sizes allow takes under half a second.
   limits = http.Options { max_body: 1 << 20, cpu: 5s }
   router.with(limits, group => group.write("POST /check-ins", check_in))
   router.background(

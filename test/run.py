@@ -94,6 +94,33 @@ def try_largest_kinds():
     call("DELETE", "/kinds/2")
 
 
+def try_most_ties():
+    """Has 250 messages end together at nearly every place, where only the longest is `ready`."""
+    for i in range(200):
+        call("PUT", f"/boot-messages/{i}", {"text": "=" * (i + 1), "stage": "crashed"})
+    messages = [{"text": "=" * size, "stage": "crashed"} for size in range(151, 200)]
+    call("PUT", "/kinds/0", {"messages": messages + [{"text": "=" * 200, "stage": "ready"}]})
+    boards = BOARDS[:-1]
+    setup = {"agent": "rack", "supply": None, "kind": "0", "idle_seconds": 1}
+    for board in boards:
+        call("DELETE", f"/boards/{board}")
+        call("PUT", f"/boards/{board}", setup)
+
+    check_in("=" * 2000)
+    time.sleep(1.1)
+    prods = [sent for sent in check_in("") if sent["board"] in boards]
+    assert [sent["remedy"] for sent in prods] == ["prod"] * 499, prods
+
+    # One board has the whole check-in, and a crash wins only at its start, after the space.
+    result = {"id": prods[0]["id"], "done": True}
+    answer = {"board": boards[0], "text": " " + "=" * 1_048_000, "result": result}
+    call("POST", "/check-ins", {"boards": [answer]}, AGENT)
+    assert call("GET", f"/recoveries?board={boards[0]}")["items"][0]["outcome"] is None
+
+    check_in("=" * 1950, done=prods[1:])
+    assert len(call("GET", "/recoveries?outcome=false_alarm&limit=500")["items"]) == 498
+
+
 server = start()
 try:
     set_up_largest_bench()
@@ -125,6 +152,7 @@ try:
     assert [event["event"] for event in events[-2:]] == ["neighbor_cut", "came_up"], events
 
     try_largest_kinds()
+    try_most_ties()
     server.terminate()
     assert server.wait(30) == 0, "the server didn't stop cleanly"
 finally:
