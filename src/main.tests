@@ -626,14 +626,15 @@ type QuickAgent {
   confirmed_at: Map<Text, Duration> = Map(),
 }
 
-// The board may take a second to boot, and be idle for two.
+// The board may be idle for two seconds.
 fn QuickAgent.new(
   first_text: Str,
   max_attempts: Int = 6,
   kind: Str? = none,
   supply: Str? = none,
+  boot_seconds: Int = 1,
 ) -> QuickAgent {
-  expect put_board_of(kind, "pi", supply, max_attempts).status() == 201
+  expect put_board_of(kind, "pi", supply, max_attempts, boot_seconds).status() == 201
   var agent = QuickAgent {}
   agent.report(first_text)
   agent
@@ -780,6 +781,47 @@ test "a board that crashes at its keystroke and reboots by itself is no false al
   })
 }
 
+const reboot_cycle = "Linux version 6\npi login: reboot\nU-Boot 2024.01\n"
+
+// The board prints `text` every half second, for 12 seconds.
+fn QuickAgent.keep_printing(edit self, text: Str) {
+  for _ in 0..24 {
+    @report("")
+    @report(text)
+  }
+}
+
+test "a board in a reboot test is left alone, until a boot doesn't reach its prompt" {
+  with_server(() => {
+    var agent = QuickAgent("U-Boot 2024.01\n", boot_seconds: 2)
+    agent.keep_printing(reboot_cycle)
+    expect shown("pi").text_at("stage") == "bootloader" and outcomes() == ""
+
+    stopped_at = agent.now
+    agent.watch(1, _ => "")
+    expect agent.confirmed_at.get("prod") == stopped_at + 2s
+  })
+}
+
+test "a board that reboots in time after its reset stays in that recovery, and gets no more" {
+  with_server(() => {
+    var agent = QuickAgent("Kernel panic", boot_seconds: 2)
+    agent.watch(1, _ => "")
+    agent.keep_printing(reboot_cycle)
+    expect story("pi") == "stalled instructed carried_out" and shown("pi").int_at("attempts") == 1
+  })
+}
+
+test "a board that crashes after each prompt in a reboot test gains no time" {
+  with_server(() => {
+    crash = "U-Boot 2024.01\npi login: \nKernel panic\n"
+    var agent = QuickAgent(crash, boot_seconds: 2)
+    began_at = agent.now
+    agent.watch(1, a => if (a.now - began_at).ms() % 500 == 0 { "" } else { crash })
+    expect agent.confirmed_at.get("reset") == began_at + 2s
+  })
+}
+
 // The agent of "pi" answers a reset with this note, in a check-in that also reports on "spare".
 // Returns the note that the history then has.
 fn answer_with_note(is_done: Bool, note: Str) -> Text? {
@@ -899,12 +941,17 @@ test "there may be 100 kinds, and the largest fits in a request" {
   })
 }
 
-// Like `put_board`, but sends a kind or null, and the board has a second to boot and two to be
-// idle.
-fn put_board_of(kind: Str?, name: Str, supply: Str? = none, max_attempts: Int = 6) -> Reply {
+// Like `put_board`, but sends a kind or null, and the board may be idle for two seconds.
+fn put_board_of(
+  kind: Str?,
+  name: Str,
+  supply: Str? = none,
+  max_attempts: Int = 6,
+  boot_seconds: Int = 1,
+) -> Reply {
   body = json.object().put("agent", "left").put("supply", supply).put("kind", kind)
-  limits = body.put("max_attempts", max_attempts).put("boot_seconds", 1).put("idle_seconds", 2)
-  ann().put("/boards/{name}", limits.finish())
+  limits = body.put("max_attempts", max_attempts).put("boot_seconds", boot_seconds)
+  ann().put("/boards/{name}", limits.put("idle_seconds", 2).finish())
 }
 
 fn boards_with(query: Str) -> Text {
