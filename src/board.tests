@@ -297,6 +297,38 @@ test "whether a board has stayed up doesn't hang on how its text is split" (line
   expect whole.board.up_since() == split.board.up_since()
 }
 
+const one_boot = "U-Boot 2024.01\nLinux version 6\npi login: reboot\n"
+
+// Any two reports of this many bytes finish a prompt, so each boot is in time.
+type ReportSize = Int where 24 <= it <= 150
+
+type BeforeReboots = runs | boots | is_prodded | is_reset | is_reset_unwatched | is_settling
+
+test "a board whose boots are all in time gets no instruction, wherever its reports are split" (
+  first: BeforeReboots,
+  sizes: List<ReportSize>,
+) {
+  var rig = Rig(match first {
+    :runs | :is_prodded => "login:"
+    :boots => "U-Boot SPL"
+    else => "Kernel panic"
+  })
+
+  if first is not :runs | :boots {
+    _ = rig.obey(if first is :is_settling { "login:" } else { "" })
+  }
+
+  if first is :is_reset_unwatched { rig.report(none) }
+
+  var at = 0
+  printed = one_boot.repeat(4 * sizes.size)
+  for size in sizes {
+    rig.report(printed[at..at + size])
+    at += size
+    expect rig.board.instruction() is none and not rig.board.needs_person()
+  }
+}
+
 // The board prints a line that's no known message in each report, for ten minutes.
 fn Rig.chatter(edit self) {
   for _ in 0..20 { @report("sample") }
