@@ -29,6 +29,8 @@ There are none.
 14. After a move, the service goes by the new wiring alone, for every supply and board below the one
     that moved.
 15. A move that's refused, for whatever reason, changes nothing.
+16. Rebooting never gets a board reset if each boot reaches its prompt in time without crashing,
+    wherever its reports are split.
 
 ## Other rules
 - A report's text is only what's new, and never overlaps the last.
@@ -53,6 +55,9 @@ There are none.
   that long again after each remedy. So a running board that prints a boot message, such as
   `Linux version`, is taken to be booting, and is reset in the end unless it's protected or shows a
   prompt.
+- A `ready` message gives a board its time again, in a recovery or not, unless a `crashed` or
+  `bad_image` message follows it in that report. If its next boot begins in that report, that's all
+  that it does: the board hasn't come up, and any remedy is still being watched.
 - After a gap of over two minutes between reports, a report with no text, a change of agent or a
   resume, the stage is `unknown` until a known message comes, and the board gets its time again.
 - After a reset, a cut or a reinstall, only a `ready` message shows that the board is up. It has

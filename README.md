@@ -162,6 +162,8 @@ be idle* at `ready` or `unknown`, and is *down* at any other stage.
 - A remedy is blamed only if the agent confirmed it, and watched with no break from when it was
   given. It's ruled out only for that, or because the agent couldn't do it.
 - A board comes up, or answers a keystroke, only by printing something.
+- A `ready` message sets a board's clock to zero, unless a crash or a bad image follows it in that
+  report.
 - Ending a recovery adds one to the board's count, unless it's a false alarm, which sets it to 0.
   Otherwise the count changes only at a sign of life (NOTES.md), which always sets it to 0.
 - No reported board is left overdue, unless it's `held` or another board's cut is about to reach it.
@@ -180,8 +182,8 @@ src/bench.stet), and only tested for a whole check-in:
   board has stayed up, and it's then counted.
 - Until a board that may be idle prints a message that shows it down, or has a keystroke confirmed
   and watched, it's left to a person only for running out of attempts, whatever its count.
-- While a recovery waits for a board to come up, printing gains it no time, unless it goes from
-  `ready` or `unknown` to a stage at which it can't be idle.
+- While a recovery waits for a board to come up, printing gains it no time, unless it's such a
+  `ready` message, or it goes from `ready` or `unknown` to a stage at which it can't be idle.
 - If a board has heartbeats, text with no heartbeat or known message leaves its stage, clock,
   recovery and count just as an empty text would, and keeps it watched.
 
@@ -199,13 +201,10 @@ nothing. That a 200 means the move was made is only tested.
   replays the old reply, and saves nothing.
 - They go by the server's clock. They can't show that an agent keeps to `expires_at`, or that its
   clock is within two minutes of the server's.
-- They say when a board's clock may run, but not that a prompt restarts it. It doesn't if the next
-  boot begins in the same report, so a board that keeps rebooting can be taken for hung. See
-  REVIEWS.md.
 - A check-in's proofs start once its JSON has been read, and end before the reply's is written.
 - They rely on the matching of messages and heartbeats, which is only tested. That includes which
-  of two messages wins, and what `shared_messages` does. Where they speak of a message in a report,
-  they mean one that the search finds.
+  of two messages wins, whether a crash follows a prompt, and what `shared_messages` does. Where
+  they speak of a message in a report, they mean one that the search finds.
 - They let an engineer's request drop a protection. That only the route for releasing one does so,
   and drops just that one, is tested.
 
@@ -215,7 +214,8 @@ gains no events.
 
 **Only tested:**
 - Watching: that a watched board's clock does run outside a recovery or once the board is up,
-  noticing that it has come up, and that blank text doesn't answer a keystroke.
+  noticing that it has come up, that blank text doesn't answer a keystroke, and that a board whose
+  boots are all in time is left alone over many reports.
 - Instructions: that one is called off once the board is up, that an unanswered one does lapse, and
   that a healthy board with a failing agent gets only keystrokes.
 - History: which outcome and which reason for calling a person go in it, which board `cut_forbidden`

@@ -214,12 +214,16 @@ pub fn Board.hear(
   // Staying up does end it, unless it waits for a person.
   claim if has_stayed_up and @console.stage.may_be_idle { @recovery is none or @needs_person() }
 
-  // Nothing that it prints puts off the next step for a board that has yet to come up, unless it
-  // begins to boot or crashes where it might have been idle.
+  // Reaching its prompt gives a board its time again, unless it goes on to crash.
+  claim if has_booted_in(old self, vocabulary, text) { @console.waited == 0s }
+
+  // Nothing else that it prints puts off the next step for a board that has yet to come up, unless
+  // it begins to boot or crashes where it might have been idle.
   spec was_awaited = old @recovery is not none and (old self).up_since() is none
   claim if was_awaited
       and is_unbroken
       and not is_answered
+      and not has_booted_in(old self, vocabulary, text)
       and @recovery is not none
       and @up_since() is none
       and (@console.stage.may_be_idle or not (old @console).stage.may_be_idle) {
@@ -367,6 +371,10 @@ pub spec fn found_in(board: Board, vocabulary: Vocabulary, text: Text?) -> Stage
 
 spec fn down_in(board: Board, vocabulary: Vocabulary, text: Text?) -> Stage? {
   vocabulary.locate(board.console.tail, try text).down
+}
+
+pub spec fn has_booted_in(board: Board, vocabulary: Vocabulary, text: Text?) -> Bool {
+  text is some(printed) and vocabulary.locate(board.console.tail, printed).has_booted
 }
 
 spec fn has_heartbeat_in(board: Board, vocabulary: Vocabulary, text: Text) -> Bool {

@@ -48,17 +48,25 @@ pub const built_in: List<Message> = [
   Message { text: "Bad Data CRC", stage: :bad_image },
 ]
 
-// `down` is the last stage at which the board can't have been idle, even if it's come up since.
-pub data Found { last: Stage?, down: Stage? }
+pub data Found {
+  last: Stage?,
+  down: Stage?,  // The last stage at which the board can't have been idle, even if it's up by now.
+  has_booted: Bool,  // Whether it reached `ready`, and showed no crash or bad image after that.
+}
 
 // The stages of the messages that end in `new_text`. A message may have begun in `earlier`. Of two
 // that end together, the later in `messages` wins.
 pub fn locate(messages: [Message], earlier: Str, new_text: Str) -> Found {
   // Old text is never found again.
   claim if new_text.is_empty() { result.last is none and result.down is none }
+  claim if result.has_booted { result.last is not none }
 
   stages = stages_in(messages, earlier, new_text)
-  Found { last: stages.last(), down: stages.last_where(stage => not stage.may_be_idle) }
+  Found {
+    last: stages.last(),
+    down: stages.last_where(stage => not stage.may_be_idle),
+    has_booted: stages.last_where(stage => stage is :ready | :crashed | :bad_image) == :ready,
+  }
 }
 
 // Whether `wanted` ends in `new_text`, as a message would.

@@ -27,12 +27,14 @@ test "a crash is found behind a later prompt, unless it's old or an added messag
 
 // Tries every message at every place where one could end.
 fn slow_locate(messages: [Message], earlier: Str, new_text: Str) -> Found {
-  var found = Found { last: none, down: none }
+  var found = Found { last: none, down: none, has_booted: false }
   for size in 1..=new_text.size {
     so_far = concat([earlier.bytes, new_text.bytes[..size]])
     stage = messages.last_where(message => so_far.ends_with(message.text))?.stage else continue
     found.last = stage
     if stage is not :ready | :unknown { found.down = stage }
+    if stage is :ready { found.has_booted = true }
+    if stage is :crashed | :bad_image { found.has_booted = false }
   }
 
   found

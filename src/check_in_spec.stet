@@ -2,8 +2,8 @@
 // takes its report, and then every board takes its next step.
 import ./bench { Report }
 import ./board {
-  Board, fairly_tried, found_in, has_fair_trial, has_had_time_to_settle, is_listened_to,
-  is_only_disturbed, is_ruled_out, keeps_count, kept_up_since,
+  Board, fairly_tried, found_in, has_booted_in, has_fair_trial, has_had_time_to_settle,
+  is_listened_to, is_only_disturbed, is_ruled_out, keeps_count, kept_up_since,
 }
 import ./board_rules
 import ./boot { Message, Stage }
@@ -33,6 +33,7 @@ pub spec fn took_report(
     and identical(board.protections, was.protections)
     and board.instruction() == (if is_answered { none } else { was.instruction() })
     and (not is_answered or board.console.waited == 0s)
+    and (not has_booted_in(was, vocabulary, report.text) or board.console.waited == 0s)
     and follows_console(was, board, vocabulary, report, now)
     and blames_nothing(was, board)
     and trusts_only_answer(was, board, if is_answered { report.result?.done } else { none })

@@ -19,7 +19,7 @@ pub type SerialConsole {
   pub readonly tail: Text = "",
   // The last report, unless the watch has since been broken.
   pub readonly heard_at: Moment? = none,
-  // How long the board has been seen to be quiet, or else to be booting. Output doesn't restart a
+  // How long the board has been seen to be quiet, or else to be booting. Only a prompt restarts a
   // boot's clock, or a boot loop would never be noticed.
   pub readonly waited: Duration = 0s,
 }
@@ -38,7 +38,7 @@ pub fn SerialConsole.looks_watched(self, now: Moment) -> Bool {
 }
 
 // Takes what the board has printed since the last report. `is_awaited` is for a board that has yet
-// to come up, and can't gain time by printing.
+// to come up, and can gain time only by printing its prompt.
 pub fn SerialConsole.hear(
   edit self,
   vocabulary: Vocabulary,
@@ -62,6 +62,7 @@ pub fn SerialConsole.hear(
   heard = Heard { down: found.down, has_output }
   if found.last is none and not has_output { return heard }
 
+  if found.has_booted { @restart_clock() }
   was_running = @stage.may_be_idle
   @stage = found.last else @stage
   if not @stage.may_be_idle {
