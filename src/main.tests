@@ -640,11 +640,11 @@ fn QuickAgent.new(
   agent
 }
 
-fn QuickAgent.report(edit self, text: Str) {
+fn QuickAgent.report(edit self, text: Str?, is_done: Bool = true) {
   wait(250ms)
   var report = json.object().put("board", "pi").put("text", text)
   if @unanswered.take() is some(id) {
-    report = report.object("result", json.object().put("id", id).put("done", true))
+    report = report.object("result", json.object().put("id", id).put("done", is_done))
   }
 
   reply = send_report("pi", report.finish())
@@ -778,6 +778,51 @@ test "a board that crashes at its keystroke and reboots by itself is no false al
 
     agent.report("")
     expect outcomes().ends_with(`"recovered"`) and in_a_row() == 1
+  })
+}
+
+type Mishap = is_unable | confirms_unwatched | is_away
+
+// The quiet board's first keystroke gets no fair try, and it answers the second.
+fn QuickAgent.answer_second_keystroke(edit self, mishap: Mishap) {
+  @watch(@remedies.size + 1, _ => "")
+  match mishap {
+    :is_unable => @report("", is_done: false)
+    :confirms_unwatched => @report(none)
+    :is_away => {
+      @unanswered = none
+      wait(5m)
+    }
+  }
+
+  @watch(@remedies.size + 1, _ => "")
+  expect shown("pi").int_at("attempts") == 2
+  @report("\nlogin: ")
+}
+
+test "a keystroke that had no fair try isn't held against a board, whose real crash gets a reset" {
+  with_server(() => {
+    var agent = QuickAgent("login: ")
+    mishap = each(Mishap.all)
+    for _ in 0..3 {
+      agent.answer_second_keystroke(mishap)
+      expect outcomes().starts_with(`"false_alarm"`) and in_a_row() == 0
+    }
+
+    agent.report("Kernel panic")
+    agent.watch(7, _ => "")
+    expect agent.remedies.join(" ") == "prod prod prod prod prod prod reset"
+  })
+}
+
+test "a keystroke that was confirmed, watched and ignored makes it no false alarm" {
+  with_server(() => {
+    var agent = QuickAgent("login: ")
+    agent.watch(2, _ => "")
+    agent.report("login: ")
+    for _ in 0..8 { agent.report("ok") }
+    expect agent.remedies.join(" ") == "prod reset"
+    expect outcomes() == `"recovered"` and in_a_row() == 1
   })
 }
 
