@@ -132,12 +132,12 @@ test "a result for another instruction is ignored" {
 
 type AgentStep = obeys | ignores | is_unable | loses_port | falls_silent | misses_the_answer
 
-test "however its agent fails, a healthy board gets nothing worse than a keystroke" (
+test "however its agent fails, a healthy board gets only keystrokes, and never counts as hung" (
   steps: List<AgentStep>,
 ) {
   var rig = Rig("login:", max_attempts: 100)
   for step in steps.first_items(40) {
-    expect rig.next_remedy() == :prod
+    expect rig.next_remedy() == :prod and rig.board.recoveries_in_a_row == 0
     id = rig.board.instruction()?.id else panic("there's a keystroke to send")
     match step {
       :obeys => rig.report("some prompt>", Result { id, done: true })
@@ -499,25 +499,45 @@ test "a recovery that began at a crash is no false alarm, though it took only a 
   expect rig.outcomes() == [:recovered]
 }
 
-type ProddedStep = prints(Line) | confirms(Line) | breaks_watch(Break)
+type ProddedStep =
+  | prints(Line)
+  | confirms(Line)
+  | is_unable(Line)
+  | lets_it_lapse
+  | breaks_watch(Break)
+  | waits
 
-test "a false alarm is just a recovery with one keystroke, in which the board was never down" (
+test "a false alarm is just a recovery in which the board wasn't down and ignored no keystroke" (
   steps: List<ProddedStep>,
 ) {
-  var rig = Rig("login:"), was_down = false
+  var rig = Rig("login:"), is_hung = false
   expect rig.next_remedy() == :prod
   for step in steps + List.filled(12, ProddedStep.confirms(:prompt)) {
-    (attempts, id) = (rig.board.attempts(), rig.board.instruction()?.id)
+    (seen, id) = (rig.log.size, rig.board.instruction()?.id)
     match step {
       :prints(line) => rig.report(line.text)
       :confirms(line) => rig.report(line.text, id.map(out => Result { id: out, done: true }))
+      :is_unable(line) => rig.report(line.text, id.map(out => Result { id: out, done: false }))
+      :lets_it_lapse => rig.board.lapse(edit rig.log)
       :breaks_watch(how) => rig.break_watch(how)
+      :waits => _ = rig.next_remedy()
     }
 
-    if step is :prints(:booting | :crash) | :confirms(:booting | :crash) { was_down = true }
-    if rig.outcomes().first() is some(outcome) {
-      expect outcome == if attempts == 1 and not was_down { :false_alarm } else { :recovered }
-      return
+    if step is :prints(line) | :confirms(line) | :is_unable(line) and line is :booting | :crash {
+      is_hung = true
+    }
+
+    for entry in rig.log[seen..] {
+      if entry.event is :failed(_) { is_hung = true }
+      if entry.event is :ended(ending) {
+        expect ending.outcome == if is_hung { :recovered } else { :false_alarm }
+        return
+      }
+    }
+
+    // A false alarm doesn't have to stay up.
+    if step is :confirms(:prompt) | :is_unable(:prompt) {
+      expect is_hung or rig.board.needs_person()
     }
   }
 
