@@ -31,6 +31,7 @@ There are none.
 15. A move that's refused, for whatever reason, changes nothing.
 16. Rebooting never gets a board reset if each boot reaches its prompt in time without crashing,
     wherever its reports are split.
+17. A keystroke that had no fair try never adds to a healthy board's `recoveries_in_a_row`.
 
 ## Other rules
 - A report's text is only what's new, and never overlaps the last.
@@ -43,11 +44,14 @@ There are none.
   heartbeat is matched like a message, even across reports. It sets no stage, and counts as ordinary
   output, and so as a sign of life, even if the report that finishes it has only whitespace. A space
   that finishes a prompt is no sign of life.
-- A board at `ready` or `unknown` is prodded after `idle_seconds` with no output but whitespace. If
-  it answers, the recovery ends as a `false_alarm`. Otherwise its stage becomes `unresponsive`.
-- A recovery is no false alarm if it began at a stage other than those two, or if a known message of
-  one comes while it's open, even in the same report as the prompt. After such a message, the board
-  has to come up and stay up as after a reset, and the outcome is then `recovered`.
+- A board at `ready` or `unknown` is prodded after `idle_seconds` with no output but whitespace. That
+  recovery ends as a `false_alarm` at the first report after which the board is up with no
+  instruction out, however many keystrokes that took. If it ignores one that was confirmed and
+  watched, its stage becomes `unresponsive`.
+- A recovery is no false alarm if it began at a stage other than those two, if the board has ignored
+  such a keystroke, or if a known message of another stage comes while it's open, even in the same
+  report as the prompt. The board then has to come up and stay up as after a reset, and the outcome
+  is `recovered`.
 - A recovery that begins at a crash is no false alarm even if the board answers its only keystroke,
   as when its cut is held and it comes up during a break in the watch. It has to stay up, and is
   then `recovered`.

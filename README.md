@@ -140,8 +140,9 @@ be idle* at `ready` or `unknown`, and is *down* at any other stage.
   report, once that clock has reached the shorter of `boot_seconds` and `idle_seconds`.
 - Each instruction uses one attempt, and none is given past the limit or to a board that waits for a
   person. Only an engineer ends that wait. Attempts come back only from an engineer, at a report
-  after a recovery's only keystroke, or when the board has been up and watched without a break for
-  ten minutes (or `idle_seconds`, if that's less) since the last report with an instruction out.
+  in a recovery that may still be a false alarm (below), or when the board has been up and watched
+  without a break for ten minutes (or `idle_seconds`, if that's less) since the last report with an
+  instruction out.
 - A board with three or more recoveries in a row is given no instruction but a keystroke at `ready`
   or `unknown`, and no cut of its own is put on hold. The count drops only to 0, and only when an
   engineer ends the board's recovery, or at a report in which its own agent could read its port.
@@ -178,8 +179,10 @@ src/bench.stet), and only tested for a whole check-in:
   keystroke, a reset, a reinstall or a call for a person.
 - A board's time up starts again if a message anywhere in a report shows it down, or if a neighbor's
   cut reaches it.
-- Once a message has shown a board down in a recovery, that recovery ends at a report only if the
-  board has stayed up, and it's then counted.
+- A recovery that begins where the board may be idle may be a false alarm, until a message shows it
+  down or it ignores a keystroke that was confirmed and watched. Nothing else rules that out. Until
+  then, a report that leaves the board up with no instruction out ends it uncounted, unless it waits
+  for a person. Any other recovery ends at a report only if the board has stayed up, and is counted.
 - Until a board that may be idle prints a message that shows it down, or has a keystroke confirmed
   and watched, it's left to a person only for running out of attempts, whatever its count.
 - While a recovery waits for a board to come up, printing gains it no time, unless it's such a
@@ -217,7 +220,7 @@ gains no events.
   noticing that it has come up, that blank text doesn't answer a keystroke, and that a board whose
   boots are all in time is left alone over many reports.
 - Instructions: that one is called off once the board is up, that an unanswered one does lapse, and
-  that a healthy board with a failing agent gets only keystrokes.
+  that a healthy board with a failing agent gets only keystrokes, and is never counted.
 - History: which outcome and which reason for calling a person go in it, which board `cut_forbidden`
   names, and shortening long notes.
 - Engineers' changes: clearing failures, that a resume clears the count, that a move or a change of

@@ -87,6 +87,11 @@ pub type Board {
     (old @recovery)?.may_be_false_alarm != false or @recovery?.may_be_false_alarm != true
   }
 
+  // Only a report or an ignored keystroke rules a false alarm out.
+  claim every method except [hear, escalate] {
+    @recovery is none or @recovery?.may_be_false_alarm == (old @recovery)?.may_be_false_alarm
+  }
+
   // Only a report can show that the board is up, that a remedy was carried out, or that time has
   // passed.
   claim every method except [hear] {
@@ -194,22 +199,19 @@ pub fn Board.hear(
     found_in(old self, vocabulary, text) == :ready
   }
 
-  // A report ends a recovery only if the board has stayed up, or has answered its one keystroke and
-  // wasn't down.
+  // A report ends a recovery only if the board has stayed up, or is up and has never been down.
   spec has_stayed_up = is_still_up and has_had_time_to_settle(old self, now)
-  spec was_down = (old @recovery)?.may_be_false_alarm == false
-    or not (old @console).stage.may_be_idle
-    or down_in(old self, vocabulary, text) is not none
-  spec is_false_alarm =
-    was_prodded and (old self).attempts() == 1 and (is_still_up or prints) and not was_down
+  spec was_down = not may_be_healthy(old self) or down_in(old self, vocabulary, text) is not none
+  spec is_false_alarm = (is_still_up or prints) and not was_down
   claim if old @recovery is not none and @recovery is none {
     @console.stage.may_be_idle and (has_stayed_up or is_false_alarm)
   }
 
-  // The recovery remembers that the board was down.
-  claim if was_down { @recovery?.may_be_false_alarm != true }
+  // The recovery remembers whether the board was down. If it wasn't, it doesn't have to stay up.
+  claim @recovery is none or @recovery?.may_be_false_alarm == not was_down
+  claim was_down or @up_since() is none or @instruction() is not none or @needs_person()
 
-  claim keeps_count(old self, self, vocabulary, text, sent, now)
+  claim keeps_count(old self, self, vocabulary, text, now)
 
   // Staying up does end it, unless it waits for a person.
   claim if has_stayed_up and @console.stage.may_be_idle { @recovery is none or @needs_person() }
@@ -234,9 +236,8 @@ pub fn Board.hear(
   claim if (old self).needs_person() { @needs_person() }
 
   // A recovery that an earlier release saved doesn't say that its board has been down.
-  if not @console.stage.may_be_idle and edit @recovery is some(recovery) {
-    recovery.rule_out_false_alarm()
-  }
+  has_been_down = not @console.stage.may_be_idle or @recovery?.trial?.is_idle_prod() == false
+  if has_been_down and edit @recovery is some(recovery) { recovery.rule_out_false_alarm() }
 
   if text is none or not @console.is_watched(now) { @lose_track() }
   is_awaited = @recovery is not none and @up_since() is none
@@ -325,6 +326,10 @@ pub fn Board.escalate(edit self, power: Power, new_id: Str, now: Moment, edit lo
       == if is_blamed { min(count + 1, Int.max_value()) } else { count }
   }
 
+  // A recovery that begins where the board may be idle can be a false alarm until a remedy fails.
+  spec was_idle = (old @recovery)?.may_be_false_alarm else (old @console).stage.may_be_idle
+  claim @recovery is none or @recovery?.may_be_false_alarm == (was_idle and failed is none)
+
   if not @is_overdue(now) or power is :being_cut { return }
 
   var recovery = @recovery else Recovery(new_id, @console, edit log)
@@ -394,28 +399,28 @@ pub spec fn keeps_count(
   after: Board,
   vocabulary: Vocabulary,
   text: Text?,
-  sent: Result?,
   now: Moment,
 ) -> Bool {
   (earlier, count) = (before.recoveries_in_a_row, after.recoveries_in_a_row)
   was_idle = before.console.stage is :ready | :unknown
   is_down = down_in(before, vocabulary, text) is not none
-  recovery = before.recovery else {
+  if before.recovery is none {
     prints = has_output_in(before, vocabulary, text)
     shows_life = (was_idle or not is_listened_to(before, now)) and prints and not is_down
     return if shows_life { count == 0 and after.console.waited == 0s } else { count == earlier }
   }
 
   if after.recovery is not none { return count == earlier }
-  is_unable = sent is some(answer) and answer.id == before.instruction()?.id and not answer.done
-  is_false_alarm = recovery.may_be_false_alarm
-    and recovery.attempts == 1
-    and before.on_trial() == :prod
-    and recovery.trial?.stage is some(:ready | :unknown)
-    and was_idle
-    and not is_down
-    and not is_unable
-  count == if is_false_alarm { 0 } else { earlier + 1 }
+  count == if may_be_healthy(before) and not is_down { 0 } else { earlier + 1 }
+}
+
+// Whether it's in a recovery in which nothing has yet shown that it's more than idle.
+pub spec fn may_be_healthy(board: Board) -> Bool {
+  recovery = board.recovery else return false
+  recovery.may_be_false_alarm
+    and board.console.stage is :ready | :unknown
+    and recovery.trial?.remedy is none | some(:prod)
+    and recovery.trial?.stage is none | some(:ready | :unknown)
 }
 
 pub spec fn is_ruled_out(board: Board, remedy: Remedy) -> Bool {

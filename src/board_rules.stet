@@ -72,16 +72,22 @@ pub fn limits_attempts(
     return false
   }
 
+  is_over = may_be_false_alarm(before, after, by, now) or has_stayed_up(before, after, by, now)
   after.attempts() == before.attempts() + used
-    or (after.attempts() == used and (is_engineer or has_recovered(before, after, by, now)))
+    or (after.attempts() == used and (is_engineer or is_over))
 }
 
-// A rule can't see a report, so it takes any as the answer to a recovery's only keystroke.
-fn has_recovered(before: Board, after: Board, by: Str, now: Moment) -> Bool {
-  if before.attempts() == 1 and before.on_trial() == :prod {
-    return is_reported(before, after, by, now)
-  }
+// A rule can't see a report, so it takes any as the end of a recovery that may be a false alarm.
+fn may_be_false_alarm(before: Board, after: Board, by: Str, now: Moment) -> Bool {
+  recovery = before.recovery else return false
+  recovery.may_be_false_alarm
+    and before.console.stage is :ready | :unknown
+    and recovery.trial?.remedy is none | some(:prod)
+    and recovery.trial?.stage is none | some(:ready | :unknown)
+    and is_reported(before, after, by, now)
+}
 
+fn has_stayed_up(before: Board, after: Board, by: Str, now: Moment) -> Bool {
   since = before.up_since() else return false
   watched_since_last(before, after, by, now) is not none
     and before.instruction() is none
@@ -104,12 +110,9 @@ pub fn counts_recoveries(
   recovery = before.recovery
     else return count == earlier or (count == 0 and has_report and after.console.waited == 0s)
 
-  is_false_alarm = has_report
-    and recovery.may_be_false_alarm
-    and recovery.attempts == 1
-    and before.on_trial() == :prod
+  is_false_alarm = may_be_false_alarm(before, after, by, now)
   (count == earlier and after.recovery?.id == recovery.id)
-    or (count == earlier + 1 and has_recovered(before, after, by, now))
+    or (count == earlier + 1 and has_stayed_up(before, after, by, now) and not is_false_alarm)
     or (count == 0 and (is_false_alarm or (is_engineer and after.recovery is none)))
 }
 

@@ -3,7 +3,7 @@
 import ./bench { Report }
 import ./board {
   Board, fairly_tried, found_in, has_booted_in, has_fair_trial, has_had_time_to_settle,
-  is_listened_to, is_only_disturbed, is_ruled_out, keeps_count, kept_up_since,
+  is_listened_to, is_only_disturbed, is_ruled_out, keeps_count, kept_up_since, may_be_healthy,
 }
 import ./board_rules
 import ./boot { Message, Stage }
@@ -38,7 +38,7 @@ pub spec fn took_report(
     and blames_nothing(was, board)
     and trusts_only_answer(was, board, if is_answered { report.result?.done } else { none })
     and keeps_attempts_until_up(was, board, report, now)
-    and keeps_count(was, board, vocabulary, report.text, report.result, now)
+    and keeps_count(was, board, vocabulary, report.text, now)
 }
 
 // A break in the watch forgets the stage, the time waited and the remedy that was on trial.
@@ -84,14 +84,14 @@ spec fn trusts_only_answer(was: Board, board: Board, is_done: Bool?) -> Bool {
     }
 }
 
-// The board has to print something to come up, and then to stay up under watch, unless it was only
-// given one keystroke.
+// The board has to print something to come up, and then to stay up under watch, unless it's a false
+// alarm.
 spec fn keeps_attempts_until_up(was: Board, board: Board, report: Report, now: Moment) -> Bool {
   is_still_up = was.up_since() is not none and report.text is not none and is_listened_to(was, now)
   prints = report.text is some(text) and not text.is_empty()
   if was.recovery is not none and board.recovery is none {
     return (is_still_up and has_had_time_to_settle(was, now))
-      or ((is_still_up or prints) and was.attempts() == 1 and was.on_trial() == :prod)
+      or ((is_still_up or prints) and may_be_healthy(was))
   }
 
   board.attempts() == was.attempts()

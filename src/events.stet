@@ -33,7 +33,7 @@ pub data Answer { remedy: Remedy, note: Text? }
 pub data Verdict { remedy: Remedy, stage: Stage, console: Text }
 pub data Neighbor { board: Text }
 
-// A false alarm is a quiet board that answered its first keystroke, and never showed it was down.
+// A false alarm is a quiet board that was never seen down, and ignored no keystroke.
 pub type Outcome = recovered | false_alarm | resumed | removed
 pub Outcome is Json
 

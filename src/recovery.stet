@@ -16,6 +16,9 @@ pub type Phase = watching | instructed(Instruction) | held(Neighbor) | needs_per
 // the board has since printed a message of a stage at which it can't be idle.
 pub data Trial { remedy: Remedy, stage: Stage, is_fair: Bool = true, has_gone_down: Bool = false }
 
+// Whether it's the keystroke that tells an idle board from a hung one.
+pub fn Trial.is_idle_prod(self) -> Bool { @remedy is :prod and @stage.may_be_idle }
+
 pub type Recovery {
   pub readonly id: Text,
   pub readonly phase: Phase = :watching,
@@ -27,7 +30,7 @@ pub type Recovery {
   // Whether the board has come up since its last instruction. A break in the watch doesn't undo
   // that.
   pub readonly has_come_up: Bool = false,
-  // Until the board shows that it's down, it may only have been idle.
+  // Until the board shows that it's down, or ignores a keystroke, it may only have been idle.
   pub readonly may_be_false_alarm: Bool = true,
 }
 
@@ -164,14 +167,7 @@ pub fn Recovery.follow(
 pub fn Recovery.outcome(self, now: Moment, settling_time: Duration) -> Outcome? {
   since = try @up_since
   if not @is_our_move() { return none }
-  if @may_be_false_alarm
-      and @attempts == 1
-      and @trial is some(trial)
-      and trial.remedy is :prod
-      and trial.stage.may_be_idle {
-    return :false_alarm
-  }
-
+  if @may_be_false_alarm { return :false_alarm }
   if now - since >= settling_time { :recovered } else { none }
 }
 
@@ -193,6 +189,7 @@ pub fn Recovery.fail_trial(
 
   failures.add(trial.stage, trial.remedy)
   @ruled_out.push_unique(trial.remedy)
+  @rule_out_false_alarm()
   if trial.remedy is :prod { console.rule_out_idling() }
   @record(edit log, :failed(verdict))
 }

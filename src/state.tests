@@ -367,6 +367,27 @@ test "a recovery that ends is counted" {
   expect broken == "a board's recoveries in a row are counted"
 }
 
+test "a false alarm isn't counted, even if the board has stayed up" {
+  var run = Run("login:")
+  run.hear()
+  run.escalate()
+  now = run.now
+  run.change((board, log) => {
+    board.hear(Vocabulary { shared: boot.built_in }, "login:", none, now, edit log)
+    board.lapse(edit log)
+  })
+
+  expect run.broken_by("left", r => r.hear()) == ""
+
+  ending = Ending { outcome: :recovered }
+  broken = run.broken_by("left", r => {
+    r.change((board, log) => board.step_in(ending, edit log))
+    r.hear()
+  })
+
+  expect broken == "a board's recoveries in a row are counted"
+}
+
 // The board has crashed, and a reset has had its time and failed.
 fn run_beyond_reset() -> Run {
   var run = Run("Kernel panic")
