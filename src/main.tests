@@ -826,6 +826,64 @@ test "a keystroke that was confirmed, watched and ignored makes it no false alar
   })
 }
 
+// The board crashes, and the next report will confirm its reset.
+fn QuickAgent.crash(edit self) {
+  @report("Kernel panic")
+  @watch(@remedies.size + 1, _ => "")
+  expect @remedies.last() == "reset"
+}
+
+fn QuickAgent.stay_up(edit self) {
+  for _ in 0..9 { @report("ok") }
+  expect outcomes().starts_with(`"recovered"`)
+}
+
+const one_failed_reset = `[{"stage":"crashed","remedy":"reset","in_a_row":1,"is_skipped":false}]`
+
+// The board crashes, its reset fails, and a reinstall revives it.
+fn QuickAgent.fail_reset(edit self) {
+  @crash()
+  @watch(@remedies.size + 1, _ => "")
+  @report("login: ")
+  @stay_up()
+  expect shown("pi").json_at("failures") == one_failed_reset
+}
+
+type AfterPrompt = is_protected | prompts_after_break | is_prodded_after_break
+
+test "a reset that works clears its failures, whatever comes after the prompt" {
+  with_server(() => {
+    var agent = QuickAgent("")
+    after = each(AfterPrompt.all)
+    for _ in 0..3 {
+      agent.fail_reset()
+      agent.crash()
+      agent.report("login: ")
+      protection = if after is :is_protected { some(protect("pi")) } else { none }
+      if after is not :is_protected {
+        agent.report(none)
+        if after is :is_prodded_after_break { agent.watch(agent.remedies.size + 1, _ => "") }
+        agent.report("login: ")
+      }
+
+      agent.stay_up()
+      expect shown("pi").json_at("failures") == "[]"
+      if protection is some(granted) { expect release("pi", granted).status() == 204 }
+    }
+  })
+}
+
+test "a reset keeps its failures if the watch broke before the prompt" {
+  with_server(() => {
+    var agent = QuickAgent("")
+    agent.fail_reset()
+    agent.crash()
+    for text in [some(""), none, some("login: ")] { agent.report(text) }
+    agent.stay_up()
+    expect shown("pi").json_at("failures") == one_failed_reset
+  })
+}
+
 const reboot_cycle = "Linux version 6\npi login: reboot\nU-Boot 2024.01\n"
 
 // The board prints `text` every half second, for 12 seconds.
