@@ -544,6 +544,103 @@ test "a false alarm is just a recovery in which the board wasn't down and ignore
   expect rig.board.needs_person()
 }
 
+// An instruction, as its agent saw it turn out.
+data Attempt {
+  stage: Stage,
+  remedy: Remedy,
+  is_confirmed: Bool = false,
+  is_awaited: Bool = true,  // It hasn't been judged, and nothing else has happened to the board.
+  brought_up: Bool = false,
+}
+
+// The attempts whose failures are cleared when their recovery ends as `recovered`.
+fn cures_among(attempts: [Attempt]) -> List<Attempt> {
+  from = attempts.find_last_where(attempt => attempt.stage is not :ready | :unknown) else 0
+  attempts[from..].filter(attempt => attempt.is_confirmed and attempt.brought_up)
+}
+
+type Disturbance = protection | neighbor_cut | watch(Break)
+
+type CureStep =
+  | prints(Line)
+  | obeys(Line)
+  | is_unable(Line)
+  | lets_it_lapse
+  | waits
+  | meets(Disturbance)
+
+fn Rig.disturb(edit self, disturbance: Disturbance) {
+  @now += 1s
+  match disturbance {
+    :protection => if @board.instruction() is none {
+      @board.protect(Protection { id: "p", by: "ann", since: @now, reason: "soak test" })
+      @board.release("p")
+    } else {
+      @report(none)  // It can't be protected now.
+    }
+    :neighbor_cut => @board.share_cut(Neighbor { board: "bone" }, @now, edit @log)
+    :watch(how) => @break_watch(how)
+  }
+}
+
+test "a recovery clears the failures of just the remedies that brought its board up" (
+  first: Line,
+  is_cut_held: Bool,
+  steps: List<CureStep>,
+) {
+  var rig = Rig(first.text, max_attempts: 100), attempts = List<Attempt>()
+  if is_cut_held { rig.power = :needed_by(Neighbor { board: "bone" }) }
+  for stage in Stage.all {
+    for remedy in Remedy.all { rig.board.failures.add(stage, remedy) }
+  }
+
+  var expected = copy rig.board.failures
+  ending = List.filled(12, CureStep.obeys(:prompt))
+  for step in [CureStep.waits] + steps.first_items(40) + ending {
+    (seen, id) = (rig.log.size, rig.board.instruction()?.id)
+    match step {
+      :prints(line) => rig.report(line.text)
+      :obeys(line) => rig.report(line.text, id.map(out => Result { id: out, done: true }))
+      :is_unable(line) => rig.report(line.text, id.map(out => Result { id: out, done: false }))
+      :lets_it_lapse => rig.board.lapse(edit rig.log)
+      :waits => _ = rig.next_remedy()
+      :meets(disturbance) => rig.disturb(disturbance)
+    }
+
+    for entry in rig.log[seen..] {
+      if entry.event is :instructed(given) {
+        attempts.push(Attempt { stage: rig.board.console.stage, remedy: given.remedy })
+      }
+
+      edit last = attempts.get(attempts.size - 1) else continue
+      match entry.event {
+        :carried_out(_) => last.is_confirmed = true
+        :came_up(_) => if last.is_awaited { last.brought_up = true }
+        :inconclusive(_) => last.is_awaited = false
+        :failed(_) => {
+          last.is_awaited = false
+          expected.add(last.stage, last.remedy)
+        }
+        :ended(Ending { outcome: :recovered, .. }) => {
+          for cure in cures_among(attempts) { expected.clear(cure.stage, cure.remedy) }
+          expect rig.board.failures == expected
+          return
+        }
+        :ended(_) => return
+        else => {}
+      }
+    }
+
+    if step is :meets(_) and edit attempts.get(attempts.size - 1) is some(last) {
+      last.is_awaited = false
+    }
+
+    expect rig.board.failures == expected
+  }
+
+  expect rig.board.needs_person()
+}
+
 test "the other three reasons for calling a person come before a forbidden cut" {
   reason = each(Event.out_of_remedies, :out_of_attempts, :keeps_hanging)
   var rig = if reason is :keeps_hanging { thrice_revived() } else { Rig("login:", max_attempts: 1) }
