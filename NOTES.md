@@ -88,6 +88,11 @@ There are none.
 - A remedy that fails, or that the agent can't do, isn't tried again in that recovery. After three
   failures in a row on one board at one stage, it's skipped there until an engineer clears the
   failures. Neither applies to the keystroke for a board that may be idle.
+- If a confirmed remedy brings a board up, and the recovery ends as `recovered` with no later
+  instruction but keystrokes at `ready` or `unknown`, that remedy's failures are cleared at the stage
+  that it was given for. That's so even if the board went down in between, and the remedy was blamed
+  then. A protection, a release, a break or a neighbor's cut before it came up leaves them alone, and
+  a cut that's reported in the same check-in counts as before.
 - A `crashed` board isn't prodded, and one with a `bad_image` is neither prodded nor cut. A board
   with no supply isn't cut. A board with no remedy left waits for a person.
 - A board has at most one supply, which may be plugged into another.

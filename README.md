@@ -221,6 +221,7 @@ gains no events.
   boots are all in time is left alone over many reports.
 - Instructions: that one is called off once the board is up, that an unanswered one does lapse, and
   that a healthy board with a failing agent gets only keystrokes, and is never counted.
+- Failures: which are cleared when a recovery ends.
 - History: which outcome and which reason for calling a person go in it, which board `cut_forbidden`
   names, and shortening long notes.
 - Engineers' changes: clearing failures, that a resume clears the count, that a move or a change of

@@ -266,7 +266,7 @@ pub fn Board.hear(
 
   outcome = recovery.outcome(now, min(settling_time, Duration.from_seconds(@setup.idle_seconds)))
     else return
-  recovery.pass_trial(edit @failures)
+  recovery.give_credit(outcome, edit @failures)
   @end_recovery(Ending { outcome }, edit log)
 }
 
@@ -505,9 +505,8 @@ fn Board.lose_track(edit self) {
   @disturb()
 }
 
-// It has to show again that it's up, unless it came up in the check-in that reports the cut.
 fn Board.lose_power(edit self, now: Moment) {
-  if edit @recovery is some(recovery) and recovery.up_since != now { recovery.lose_track() }
+  if edit @recovery is some(recovery) { recovery.lose_power(now) }
   @disturb()
 }
 

@@ -884,6 +884,29 @@ test "a reset keeps its failures if the watch broke before the prompt" {
   })
 }
 
+test "a reset gets no credit for a prompt in the check-in that reports a neighbor's cut" {
+  with_server(() => {
+    var agent = QuickAgent("")
+    agent.fail_reset()
+    add_supply("strip")
+    _ = put_board_of(none, "cam", "strip")
+    _ = prints("cam", "Kernel panic")
+    wait(1s)
+    confirm(prints("cam", ""))
+    agent.crash()
+    agent.report("")
+
+    // It's plugged in after the cut is ordered, or its reset would hold that up.
+    done = json.object().put("id", prints("cam", "").text_at("instructions.0.id")).put("done", true)
+    expect put_board_of(none, "pi", "strip").status() == 200
+    cut = json.object().put("board", "cam").put("text", "").object("result", done).finish()
+    prompt = `{"board":"pi","text":"login: "}`
+    _ = send_report("pi", each("{cut},{prompt}", "{prompt},{cut}"))
+    agent.stay_up()
+    expect shown("pi").json_at("failures") == one_failed_reset
+  })
+}
+
 const reboot_cycle = "Linux version 6\npi login: reboot\nU-Boot 2024.01\n"
 
 // The board prints `text` every half second, for 12 seconds.

@@ -12,9 +12,15 @@ const lapse_margin = 2m
 pub type Phase = watching | instructed(Instruction) | held(Neighbor) | needs_person
 
 // A remedy whose effect isn't known yet. It stops being fair when something else could explain
-// that effect, and then counts neither for the remedy nor against it. `has_gone_down` is whether
-// the board has since printed a message of a stage at which it can't be idle.
-pub data Trial { remedy: Remedy, stage: Stage, is_fair: Bool = true, has_gone_down: Bool = false }
+// what the board does next, which then counts neither for the remedy nor against it.
+pub data Trial {
+  remedy: Remedy,
+  stage: Stage,
+  is_fair: Bool = true,
+  // Whether the board has since printed a message of a stage at which it can't be idle.
+  has_gone_down: Bool = false,
+  worked_at: Moment? = none,  // When the board first came up, if the trial was fair until then.
+}
 
 // Whether it's the keystroke that tells an idle board from a hung one.
 pub fn Trial.is_idle_prod(self) -> Bool { @remedy is :prod and @stage.may_be_idle }
@@ -32,6 +38,8 @@ pub type Recovery {
   pub readonly has_come_up: Bool = false,
   // Until the board shows that it's down, or ignores a keystroke, it may only have been idle.
   pub readonly may_be_false_alarm: Bool = true,
+  // The earlier trials that worked, and have been followed only by an idle board's keystrokes.
+  pub readonly cures: List<(Stage, Remedy)> = [],
 }
 
 pub Recovery is store.Row
@@ -76,7 +84,9 @@ pub fn Recovery.instruct(
   }
 
   @phase = :instructed(instruction)
-  @trial = Trial { remedy, stage }
+  trial = Trial { remedy, stage }
+  if not trial.is_idle_prod() { @cures.clear() }
+  @trial = trial
   @has_come_up = false
   @record(edit log, :instructed(instruction))
 }
@@ -104,11 +114,12 @@ pub fn Recovery.take_result(edit self, is_done: Bool, note: Text?, edit log: Lis
   @record(edit log, :unable(Answer { remedy, note }))
 }
 
-// The attempt stays counted, since the agent may have made it.
+// The attempt stays counted, since the agent may have made it, but gets no credit.
 pub fn Recovery.lapse(edit self, edit log: List<Entry>) {
   instruction = @instruction() else return
   @phase = :watching
   @spoil_trial()
+  if edit @trial is some(trial) { trial.worked_at = none }
   @record(edit log, :lapsed(instruction))
 }
 
@@ -121,6 +132,13 @@ pub fn Recovery.spoil_trial(edit self) {
 
 // The board may have gone down unseen, so it has to show again that it's up.
 pub fn Recovery.lose_track(edit self) { @up_since = none }
+
+// The board has to show again that it's up, unless it came up in the check-in that reports the cut.
+// Then it may be the cut that worked.
+pub fn Recovery.lose_power(edit self, now: Moment) {
+  if @up_since != now { @lose_track() }
+  if edit @trial is some(trial) and trial.worked_at == now { trial.worked_at = none }
+}
 
 pub fn Recovery.rule_out_false_alarm(edit self) { @may_be_false_alarm = false }
 
@@ -161,6 +179,10 @@ pub fn Recovery.follow(
     if @phase is :held(_) { @phase = :watching }
     @record(edit log, :came_up(sighting(console)))
   }
+
+  if @has_come_up and edit @trial is some(trial) and trial.is_fair and trial.worked_at is none {
+    trial.worked_at = now
+  }
 }
 
 // How the recovery has turned out, or none if it isn't over.
@@ -171,9 +193,15 @@ pub fn Recovery.outcome(self, now: Moment, settling_time: Duration) -> Outcome? 
   if now - since >= settling_time { :recovered } else { none }
 }
 
-// Ends the trial, if there is one, of a board that has stayed up.
-pub fn Recovery.pass_trial(self, edit failures: Failures) {
-  if @trial is some(trial) and trial.is_fair { failures.clear(trial.stage, trial.remedy) }
+// Clears the failures of what has worked, now that the recovery is over.
+pub fn Recovery.give_credit(self, outcome: Outcome, edit failures: Failures) {
+  is_recovered = outcome is :recovered
+  if @trial is some(trial) and (trial.is_fair or (is_recovered and trial.worked_at is not none)) {
+    failures.clear(trial.stage, trial.remedy)
+  }
+
+  if not is_recovered { return }
+  for (stage, remedy) in @cures { failures.clear(stage, remedy) }
 }
 
 // Ends the trial, if there is one, of a board that has had its time and isn't up.
@@ -184,6 +212,7 @@ pub fn Recovery.fail_trial(
   edit log: List<Entry>,
 ) {
   trial = @trial.take() else return
+  if trial.worked_at is not none { @cures.push_unique((trial.stage, trial.remedy)) }
   verdict = Verdict { remedy: trial.remedy, stage: console.stage, console: console.tail }
   if not trial.is_fair { return @record(edit log, :inconclusive(verdict)) }
 
