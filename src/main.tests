@@ -907,6 +907,84 @@ test "a reset gets no credit for a prompt in the check-in that reports a neighbo
   })
 }
 
+// A report on "pi" that can be sent again, and that confirms the instruction `done`, if any.
+fn report_with_id(id: Str, text: Str?, done: Text? = none) -> Text {
+  report = json.object().put("board", "pi").put("report_id", id).put("text", text)
+  confirmed = done else return report.finish()
+  report.object("result", json.object().put("id", confirmed).put("done", true)).finish()
+}
+
+test "stray text that's sent again doesn't answer the keystroke that its agent never got" {
+  with_server(() => {
+    var agent = QuickAgent("")
+    agent.crash()
+    for text in [none, some("")] { agent.report(text) }
+    wait(1100ms)
+    report = report_with_id("r1", "x")
+    (first, second) = (send_report("pi", report), send_report("pi", report))
+    expect first.status() == 200 and remedy_in(first) == "prod" and second.body == first.body
+    expect not story("pi").contains("came_up")
+
+    confirm(second)
+    expect obey("pi") == "reset"
+  })
+}
+
+test "a boot that's sent again counts once, even after a restart" {
+  with_server(() => {
+    var agent = QuickAgent("")
+    agent.crash()
+    booted = report_with_id("a", "U-Boot 2024\nlogin: ", agent.unanswered)
+    expect send_report("pi", booted).status() == 200
+    kill()
+    start([])
+    expect send_report("pi", booted).status() == 200
+
+    wait(2100ms)
+    _ = send_report("pi", report_with_id("b", "ok 1"))
+    heard_at = shown("pi").text_at("heard_at")
+    wait(1s)
+    expect send_report("pi", report_with_id("b", "ok 1")).status() == 200
+    expect story("pi") == "stalled instructed carried_out came_up ended"
+    expect outcomes() == `"recovered"` and in_a_row() == 1
+    expect shown("pi").text_at("console").count("ok 1") == 1
+    expect shown("pi").text_at("heard_at") == heard_at
+  })
+}
+
+test "a report's id is spelled like a name" {
+  with_bench(() => {
+    for id in ["", "A", "a b", "a".repeat(65)] {
+      expect send_report("pi", report_with_id(id, "")).status() == 400
+    }
+
+    expect send_report("pi", `{"board":"pi","report_id":7}`).status() == 400
+    expect send_report("pi", report_with_id("a_-9".repeat(16), "")).status() == 200
+  })
+}
+
+test "only the id of a board's own last report makes a repeat" {
+  with_bench(() => {
+    _ = put_board("cam", none)
+    refused = `{"boards":[` + report_with_id("a", "0") + "]}"
+    expect client("right").post("/check-ins", refused).json_at("unknown_boards") == `["pi"]`
+    for (id, text) in [("a", "1"), ("b", "2"), ("a", "3"), ("a", "4")] {
+      _ = send_report("pi", report_with_id(id, text))
+    }
+
+    other = `{"board":"cam","report_id":"a","text":"5"}`
+    _ = send_report("pi", report_with_id("a", "5") + "," + other)
+    expect shown("cam").text_at("console") == "5"
+
+    for _ in 0..2 {
+      _ = send_report("pi", `{"board":"pi","report_id":null,"text":"6"}`)
+    }
+
+    _ = send_report("pi", report_with_id("a", "7"))
+    expect shown("pi").text_at("console") == "123667"
+  })
+}
+
 const reboot_cycle = "Linux version 6\npi login: reboot\nU-Boot 2024.01\n"
 
 // The board prints `text` every half second, for 12 seconds.
