@@ -985,6 +985,66 @@ test "only the id of a board's own last report makes a repeat" {
   })
 }
 
+table Printed | text: Str {
+  nothing     | ""
+  output      | "ok"
+  prompt      | "login: "
+  boot        | "U-Boot 2024 login: "
+  crash       | "Kernel panic"
+}
+
+// What may come between a report and its repeat.
+type Interlude = moment | minutes_pass(Minutes) | restart | release
+type RepeatedReports = List<(Printed?, Bool, Interlude)> where it.size <= 8
+
+test "a repeat changes nothing that's saved, and gets the instruction that's still being sent" (
+  reports: RepeatedReports,
+) {
+  set_time_limit(5m)
+  with_bench(() => {
+    // This leaves the board overdue, so that it would be cut as soon as its neighbor allowed.
+    protection = protect("bone")
+    crash_beyond_reset("pi")
+
+    var unanswered: Text? = none
+    for at, (printed, confirms, interlude) in reports {
+      report = report_with_id("{at}", printed?.text, if confirms { unanswered } else { none })
+      first = send_report("pi", report)
+      expect first.status() == 200
+      is_instructed = remedy_in(first) != ""
+      if is_instructed { unanswered = first.text_at("instructions.0.id") }
+      match interlude {
+        :moment => wait(1s)
+        :minutes_pass(minutes) => wait(1m * minutes + 5s)
+        :restart => {
+          kill()
+          start([])
+        }
+        :release => _ = release("bone", protection)
+      }
+
+      before = (scenarios.stored_rows(), boards_and_history())
+      again = send_report("pi", report)
+      expect (scenarios.stored_rows(), boards_and_history()) == before
+
+      is_sent = is_instructed
+        and time.parse(first.text_at("instructions.0.expires_at")) is some(expires_at)
+        and Clock.now() < expires_at
+      expect again.json_at("instructions")
+        == if is_sent { first.json_at("instructions") } else { "[]" }
+    }
+  })
+}
+
+test "whatever fails, a report that races its own repeat counts once" {
+  with_bench(() => {
+    report = report_with_id("a", "sample")
+    _ = simulate(() => tasks.map_index(2, _ => send_report("pi", report)))
+    expect send_report("pi", report).status() == 200
+    expect shown("pi").text_at("console") == "sample"
+  })
+}
+
 const reboot_cycle = "Linux version 6\npi login: reboot\nU-Boot 2024.01\n"
 
 // The board prints `text` every half second, for 12 seconds.
