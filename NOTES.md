@@ -32,9 +32,12 @@ There are none.
 16. Rebooting never gets a board reset if each boot reaches its prompt in time without crashing,
     wherever its reports are split.
 17. A keystroke that had no fair try never adds to a healthy board's `recoveries_in_a_row`.
+18. A repeat changes nothing that's saved.
 
 ## Other rules
-- A report's text is only what's new, and never overlaps the last.
+- Only its `report_id` makes a report a repeat, whatever its text and result. A null one is none. A
+  board remembers just that of the last report that it took, so one with no id makes it forget, but
+  a restart, a break, a resume or a change of agent doesn't.
 - A board's stage is that of the last known message in its text. Matching is exact. Of two that end
   together, its kind's beats an added one, which beats a built-in one. Then the later in the kind's
   list wins, or the later name. That goes for every place in a report. With `shared_messages` false,

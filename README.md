@@ -28,14 +28,20 @@ Each setting is a comma-separated list of `name:token`. It listens on `HOST` and
 
 Send `POST /check-ins` every 10 to 30 seconds, with up to 500 boards and 1 MiB:
 
-    {"boards": [{"board": "pi", "text": "U-Boot 2024.01", "result": {"id": "…", "done": true}}]}
+    {"boards": [{"board": "pi", "report_id": "7f3a-41", "text": "U-Boot 2024.01",
+                 "result": {"id": "…", "done": true}}]}
 
     {"instructions": [{"board": "pi", "id": "…", "remedy": "cut_power", "supply": "strip",
                        "expires_at": "2027-01-07T03:14:15Z"}],
      "unknown_boards": []}
 
-- `text` is only what's **new** since the last check-in that was answered. Send `""` if the board
-  printed nothing, and leave it out if you can't read the port.
+- `text` is only what's **new** since the board's last report. Send `""` if the board printed
+  nothing, and leave it out if you can't read the port.
+- Give each report a new `report_id`, of 1 to 64 of `a-z`, `0-9`, `-` and `_`, even after you restart.
+- **If a check-in isn't answered, send its reports again unchanged,** and keep any newer text or
+  result for the next. One with the same `report_id` as the last that was taken for its board is a
+  repeat. It changes nothing and doesn't keep the board watched, but its reply has the board's
+  instruction. **With no `report_id`, text counts each time that it's sent.**
 - An instruction is repeated until you send its `result`, so carry out each `id` once. Send
   `"done": false` if you couldn't, with a `note` if you like. An empty note is no note, and a longer
   one than 1,000 bytes is cut to the whole characters that fit. It all counts toward the 1 MiB.
@@ -155,6 +161,9 @@ be idle* at `ready` or `unknown`, and is *down* at any other stage.
   start changed.
 
 **Proved for what a check-in saves and replies** (src/reports.stet and src/bench.stet):
+- A board keeps the `report_id` of the last report that it took, and takes any of its agent's but a
+  repeat of that. A repeat leaves it as it was, unless another report's cut reaches it, and a check-in
+  with only repeats changes nothing. The lines below, but for the last, are about the other reports.
 - Each board's text is read by the shared messages and its own kind, and by no other kind.
 - It ends an instruction only if that board's report has a result with its `id`.
 - A break forgets the board's stage. It's then `unknown`, and so gets no new instruction but a

@@ -8,5 +8,5 @@ limits src/main.stet
   may edit ($DATA or data) including $MORE_DATA
   // The rules let any engineer's change drop a protection, and any agent's end an instruction.
   only src/protection_routes may use src/board.Board.release
-  only src/bench may use src/board.Board.hear, src/board.Board.lapse
+  only src/bench may use src/board.Board.hear, src/board.Board.lapse, src/board.Board.remember_report
   nobody may use saved_state.Tx.skip_proof

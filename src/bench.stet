@@ -7,11 +7,12 @@ import ./check_in_spec {
   needs_supply_of, only_let_lapse, took_report, took_step, vocabulary_of,
 }
 import ./events { Entry, Neighbor }
+import ./names { Name }
 import ./state { State }
 import ./vocabulary { Vocabulary }
 
 // `text` is what the board has printed since the last check-in, or none if its port can't be read.
-pub data Report { board: Text, text: Text? = none, result: Result? = none }
+pub data Report { board: Text, report_id: Name? = none, text: Text? = none, result: Result? = none }
 
 // Saves a board along with what has just happened to it.
 pub fn save(edit state: State, edit tx: Tx, name: Str, take board: Board, log: [Entry]) {
@@ -54,6 +55,7 @@ pub fn hear(edit state: State, edit tx: Tx, messages: [Message], report: Report)
   vocabulary = Vocabulary { shared: messages, kind }
   prove identical(vocabulary, vocabulary_of(old state, report.board, messages))
   board.hear(vocabulary, report.text, report.result, tx.now, edit log)
+  board.remember_report(report.report_id)
   prove took_report(was, board, vocabulary, report, tx.now)
   proof check_in_spec.took_report_allows_cuts(vocabulary, report, tx.now)
   is_done = board.cutting() is none and report.result?.done == true

@@ -58,6 +58,7 @@ pub type Board {
   pub readonly recovery: Recovery? = none,
   // How often it has recovered since it last showed life, had a false alarm or was resumed.
   pub readonly recoveries_in_a_row: Int = 0,
+  pub readonly last_report_id: Text? = none,  // Of the last report that was taken, if it had one.
 }
   // A protected board is left alone.
   claim @protections.is_empty() or @recovery?.phase is not some(:instructed(_))
@@ -81,6 +82,9 @@ pub type Board {
   claim every method except [hear, step_in, end_recovery] {
     @recoveries_in_a_row == old @recoveries_in_a_row
   }
+
+  // Nothing but the next report makes it forget the last.
+  claim every method except [remember_report] { @last_report_id == old @last_report_id }
 
   // A recovery that can't be a false alarm never becomes one.
   claim every method {
@@ -148,6 +152,13 @@ pub fn Board.may_need_power(self) -> Bool {
 }
 
 fn Board.awaits_verdict(self) -> Bool { @recovery?.awaits_verdict() == true }
+
+// Whether its agent is sending its last report again, as after a lost reply.
+pub fn Board.is_repeat(self, report_id: Text?) -> Bool {
+  report_id is not none and report_id == @last_report_id
+}
+
+pub fn Board.remember_report(edit self, take report_id: Text?) { @last_report_id = report_id }
 
 // Takes an agent's report. `text` is none if the agent can't read the port.
 pub fn Board.hear(

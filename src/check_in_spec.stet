@@ -31,6 +31,7 @@ pub spec fn took_report(
   is_answered = report.result is some(answer) and answer.id == was.instruction()?.id
   identical(board.setup, was.setup)
     and identical(board.protections, was.protections)
+    and board.last_report_id == report.report_id
     and board.instruction() == (if is_answered { none } else { was.instruction() })
     and (not is_answered or board.console.waited == 0s)
     and (not has_booted_in(was, vocabulary, report.text) or board.console.waited == 0s)
@@ -107,6 +108,7 @@ pub spec fn took_step(before: Board?, after: Board?, is_forbidden: Bool, now: Mo
   was.is_overdue(now)
     and identical(board.setup, was.setup)
     and identical(board.protections, was.protections)
+    and board.last_report_id == was.last_report_id
     and board.console.heard_at == was.console.heard_at
     and board.console.waited == was.console.waited
     and board.up_since() is none

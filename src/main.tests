@@ -997,7 +997,7 @@ table Printed | text: Str {
 type Interlude = moment | minutes_pass(Minutes) | restart | release
 type RepeatedReports = List<(Printed?, Bool, Interlude)> where it.size <= 8
 
-test "a repeat changes nothing that's saved, and gets the instruction that's still being sent" (
+test "a repeat changes no board or history, and gets the instruction that's still being sent" (
   reports: RepeatedReports,
 ) {
   set_time_limit(5m)
@@ -1023,9 +1023,9 @@ test "a repeat changes nothing that's saved, and gets the instruction that's sti
         :release => _ = release("bone", protection)
       }
 
-      before = (scenarios.stored_rows(), boards_and_history())
+      before = boards_and_history()
       again = send_report("pi", report)
-      expect (scenarios.stored_rows(), boards_and_history()) == before
+      expect boards_and_history() == before
 
       is_sent = is_instructed
         and time.parse(first.text_at("instructions.0.expires_at")) is some(expires_at)

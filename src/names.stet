@@ -1,4 +1,4 @@
-// The name of a board, a kind, a supply or a boot message. It can stand in a URL as it is.
+// The name of a board, a kind, a supply, a boot message or a report. It can stand in a URL as is.
 pub type Name = Text
   where is_name(it), "must be 1 to 64 lower-case letters, digits, hyphens or underscores"
 

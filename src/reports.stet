@@ -31,9 +31,10 @@ pub fn take_reports(
   claim if (old state).is_safe() { state.is_safe() }
   claim state.history.extends((old state).history)
 
-  // Each of the agent's boards takes its own report, read by its own kind, and then its next step.
+  // Each of the agent's boards takes its own report, read by its own kind, and then its next step,
+  // unless that report is a repeat.
   claim every report in reports {
-    if has_agent(old state, report.board, tx.user_id) {
+    if is_taken(old state, report, tx.user_id) {
       spec vocabulary = vocabulary_of(old state, report.board, messages)
       any between: Board? {
         took_report((old state).boards.row(report.board), between, vocabulary, report, tx.now)
@@ -49,16 +50,19 @@ pub fn take_reports(
 
   // None of them is left overdue.
   claim every report in reports {
-    if has_agent(old state, report.board, tx.user_id) {
-      is_attended_to(state, report.board, tx.now)
-    }
+    if is_taken(old state, report, tx.user_id) { is_attended_to(state, report.board, tx.now) }
   }
 
   // Any other board is left as it was, apart from sharing a power cut.
   claim every name: Text {
-    (has_agent(old state, name, tx.user_id) and reports.any(report => report.board == name))
-      or is_only_disturbed((old state).boards.row(name), state.boards.row(name), tx.now)
+    (any report in reports {
+      report.board == name and is_taken(old state, report, tx.user_id)
+    }) or is_only_disturbed((old state).boards.row(name), state.boards.row(name), tx.now)
   }
+
+  // A check-in that has only repeats changes nothing at all.
+  claim (any report in reports { is_taken(old state, report, tx.user_id) })
+    or identical(state, old state)
 
   // No board gets more than its attempts, or is revived when it keeps hanging.
   claim every name: Text {
@@ -93,7 +97,7 @@ pub fn take_reports(
       board_rules.blames_only_watched(was, board, was.setup.agent, tx.now)
     }
   } by {
-    if has_agent(old state, report.board, tx.user_id) {
+    if is_taken(old state, report, tx.user_id) {
       check_in_spec.check_in_blames_only_watched(
         (old state).boards.row(report.board),
         state.boards.row(report.board),
@@ -105,8 +109,8 @@ pub fn take_reports(
     }
   }
 
-  // The agent is sent the instructions that are saved for those boards and still of use, and no
-  // others.
+  // The agent is sent the instructions that are saved for its boards and still of use, even at a
+  // repeat, and no others.
   claim every sent in result.instructions {
     has_agent(state, sent.board, tx.user_id) and is_current(state, sent, tx.now)
   }
@@ -117,12 +121,21 @@ pub fn take_reports(
     }
   }
 
-  var heard = List<Text>(), unknown_boards = List<Text>()
+  var own = List<Text>(), heard = List<Text>(), unknown_boards = List<Text>()
   for at, report in reports {
     invariant every name: Text {
-      heard.has(name)
+      own.has(name)
         == (has_agent(old state, name, tx.user_id) and any i in 0..at { reports[i].board == name })
     }
+
+    invariant every name: Text {
+      heard.has(name) == any i in 0..at {
+        reports[i].board == name and is_taken(old state, reports[i], tx.user_id)
+      }
+    }
+
+    invariant (any i in 0..at { is_taken(old state, reports[i], tx.user_id) })
+      or (heard.is_empty() and identical(state, old state))
 
     invariant every name: Text {
       heard.has(name)
@@ -158,7 +171,9 @@ pub fn take_reports(
       }
     }
 
-    if state.boards.get(report.board)?.setup.agent == tx.user_id {
+    if state.boards.get(report.board) is some(board) and board.setup.agent == tx.user_id {
+      own.push(report.board)
+      if board.is_repeat(report.report_id) { continue }
       bench.hear(edit state, edit tx, messages, report)
       heard.push(report.board)
     } else {
@@ -171,10 +186,11 @@ pub fn take_reports(
     is_cut_forbidden(state, name) == is_cut_forbidden(old state, name)
   }
 
-  CheckedIn { instructions: take_steps(edit state, edit tx, heard), unknown_boards }
+  take_steps(edit state, edit tx, heard)
+  CheckedIn { instructions: instructions_for(state, own, tx.now), unknown_boards }
 }
 
-fn take_steps(edit state: State, edit tx: Tx, names: [Text]) -> List<BoardInstruction> {
+fn take_steps(edit state: State, edit tx: Tx, names: [Text]) {
   claim if (old state).is_safe() { state.is_safe() }
   claim state.history.extends((old state).history)
   claim every name: Text {
@@ -190,11 +206,9 @@ fn take_steps(edit state: State, edit tx: Tx, names: [Text]) -> List<BoardInstru
     names.has(name) or identical(state.boards.row(name), (old state).boards.row(name))
   }
 
-  claim every sent in result { names.has(sent.board) and is_current(state, sent, tx.now) }
-  claim every name in names { is_told(state, name, result, tx.now) }
+  claim if names.is_empty() { identical(state, old state) }
   claim every name in names { is_attended_to(state, name, tx.now) }
 
-  var instructions = List<BoardInstruction>()
   for at, name in names {
     invariant if (old state).is_safe() { state.is_safe() }
     invariant state.history.extends((old state).history)
@@ -211,15 +225,22 @@ fn take_steps(edit state: State, edit tx: Tx, names: [Text]) -> List<BoardInstru
       names.has(other) or identical(state.boards.row(other), (old state).boards.row(other))
     }
 
-    invariant every sent in instructions {
-      names.has(sent.board) and is_current(state, sent, tx.now)
-    }
-
-    invariant every i in 0..at { is_told(state, names[i], instructions, tx.now) }
     invariant every i in 0..at { is_attended_to(state, names[i], tx.now) }
 
     bench.escalate(edit state, edit tx, name)
-    if state.boards.get(name)?.instruction_to_send(tx.now) is some(instruction) {
+  }
+}
+
+fn instructions_for(state: State, names: [Text], now: Moment) -> List<BoardInstruction> {
+  claim every sent in result { names.has(sent.board) and is_current(state, sent, now) }
+  claim every name in names { is_told(state, name, result, now) }
+
+  var instructions = List<BoardInstruction>()
+  for at, name in names {
+    invariant every sent in instructions { names.has(sent.board) and is_current(state, sent, now) }
+    invariant every i in 0..at { is_told(state, names[i], instructions, now) }
+
+    if state.boards.get(name)?.instruction_to_send(now) is some(instruction) {
       instructions.push(BoardInstruction { board: name, instruction: format.Flat(instruction) })
     }
   }
@@ -229,6 +250,13 @@ fn take_steps(edit state: State, edit tx: Tx, names: [Text]) -> List<BoardInstru
 
 spec fn has_agent(state: State, name: Str, agent: Str) -> Bool {
   state.boards.row(name)?.setup.agent == agent
+}
+
+// Whether the report is for one of the agent's boards, and isn't a repeat of that board's last.
+spec fn is_taken(state: State, report: Report, agent: Str) -> Bool {
+  has_agent(state, report.board, agent)
+    and (report.report_id is none
+      or state.boards.row(report.board)?.last_report_id != report.report_id)
 }
 
 // The board's saved instruction, unless that has expired or the board has come up since.

@@ -30,9 +30,11 @@ def call(method, path, body=None, token=ENGINEER):
     return json.loads(reply) if reply else None
 
 
-def check_in(text, done=(), note=None):
+def check_in(text, done=(), note=None, report_id=None):
     results = {sent["board"]: {"id": sent["id"], "done": True, "note": note} for sent in done}
     reports = [{"board": board, "text": text, "result": results.get(board)} for board in BOARDS]
+    if report_id:
+        reports = [report | {"report_id": report_id} for report in reports]
     return call("POST", "/check-ins", {"boards": reports}, AGENT)["instructions"]
 
 
@@ -131,10 +133,14 @@ try:
     resets = instructions_once_overdue()
     assert [(sent["board"], sent["remedy"]) for sent in resets] == [(b, "reset") for b in BOARDS[:-1]]
     assert check_in("", done=resets, note="x" * 1900) == []
+    assert check_in("=" * 1900, report_id="r" * 64) == []
 
     server.kill()
     server.wait()
     server = start()
+    before = call("GET", "/boards?limit=500")
+    assert check_in("=" * 1900, report_id="r" * 64) == []
+    assert call("GET", "/boards?limit=500") == before
     assert instructions_once_overdue() == []
     assert len(call("GET", "/boards?status=held&limit=500")["items"]) == 499
     try_largest_move()
