@@ -186,6 +186,7 @@ fn share_cut(edit state: State, edit tx: Tx, supply: Str, cut_for: Str) {
       is_only_disturbed((old state).boards.row(other), state.boards.row(other), tx.now)
     }
 
+    proof check_in_spec.cuts_disturb_once(tx.now)
     if name == cut_for { continue }
     var board = load(state, name), log = List<Entry>()
     board.share_cut(Neighbor { board: cut_for }, tx.now, edit log)

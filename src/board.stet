@@ -179,11 +179,22 @@ pub fn Board.hear(
     == (found_in(old self, vocabulary, text)
       else if is_unbroken { old @console.stage } else { :unknown })
 
+  // The clock runs only if the watch is unbroken.
+  claim @console.heard_at == if text is none { none } else { some(now) }
+  claim @console.waited == 0s
+    or (is_unbroken
+      and old @console.heard_at is some(last)
+      and @console.waited == old @console.waited + (now - last))
+
   // A remedy is only judged if its agent says that it was carried out, and goes on watching.
   claim if has_fair_trial(self) { is_unbroken }
   claim fairly_tried(self) is none
     or fairly_tried(self) == fairly_tried(old self)
     or (is_answered and sent?.done == true)
+
+  // A report adds no failure, and one that breaks the watch clears none.
+  claim is_unbroken or identical(@failures, old @failures)
+  claim every key, count in @failures.counts { (old @failures).counts.get(key) == count }
 
   // A report rules a remedy out only by saying that it couldn't be done.
   claim every remedy: Remedy {
@@ -422,7 +433,7 @@ pub spec fn keeps_count(
   }
 
   if after.recovery is not none { return count == earlier }
-  count == if may_be_healthy(before) and not is_down { 0 } else { earlier + 1 }
+  not is_down and count == if may_be_healthy(before) { 0 } else { earlier + 1 }
 }
 
 // Whether it's in a recovery in which nothing has yet shown that it's more than idle.

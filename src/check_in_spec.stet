@@ -216,6 +216,27 @@ pub proof fn took_report_allows_cuts(vocabulary: Vocabulary, report: Report, now
   }
 }
 
+// A board that two neighbors' cuts reach is left as if one had.
+pub proof fn cuts_disturb_once(now: Moment) {
+  claim every first: Board?, second: Board?, third: Board? {
+    if is_only_disturbed(first, second, now) and is_only_disturbed(second, third, now) {
+      is_only_disturbed(first, third, now)
+    }
+  }
+}
+
+// A board that takes no report, as at a repeat, keeps the rules below too.
+pub proof fn disturbance_keeps_rules(before: Board?, after: Board?, by: Str, now: Moment) {
+  claim if is_only_disturbed(before, after, now) and before is some(was) and after is some(board) {
+    board_rules.limits_attempts(was, board, by, false, now)
+      and board_rules.counts_recoveries(was, board, by, false, now)
+      and board_rules.limits_recoveries(was, board)
+      and board_rules.takes_gentlest_step(was, board, true)
+      and board_rules.takes_gentlest_step(was, board, false)
+      and board_rules.blames_only_watched(was, board, by, now)
+  }
+}
+
 // The two halves together keep the rules on attempts, recoveries in a row and the gentlest step.
 pub proof fn check_in_keeps_limits(now: Moment) {
   claim every was: Board, between: Board?, board: Board, vocabulary: Vocabulary, report: Report {

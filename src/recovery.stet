@@ -195,6 +195,9 @@ pub fn Recovery.outcome(self, now: Moment, settling_time: Duration) -> Outcome? 
 
 // Clears the failures of what has worked, now that the recovery is over.
 pub fn Recovery.give_credit(self, outcome: Outcome, edit failures: Failures) {
+  claim every key, count in failures.counts { (old failures).counts.get(key) == count }
+  claim outcome is :recovered or @trial?.is_fair == true or identical(failures, old failures)
+
   is_recovered = outcome is :recovered
   if @trial is some(trial) and (trial.is_fair or (is_recovered and trial.worked_at is not none)) {
     failures.clear(trial.stage, trial.remedy)

@@ -74,6 +74,12 @@ pub fn take_reports(
   } by {
     // These follow from the two halves, as the first claim has them.
     check_in_spec.check_in_keeps_limits(tx.now)
+    check_in_spec.disturbance_keeps_rules(
+      (old state).boards.row(name),
+      state.boards.row(name),
+      tx.user_id,
+      tx.now,
+    )
   }
 
   // No board skips a step, or is left to a person without a reason.
@@ -86,6 +92,12 @@ pub fn take_reports(
     }
   } by {
     check_in_spec.check_in_keeps_limits(tx.now)
+    check_in_spec.disturbance_keeps_rules(
+      (old state).boards.row(report.board),
+      state.boards.row(report.board),
+      tx.user_id,
+      tx.now,
+    )
   }
 
   // No reported board is blamed unless it has been watched.
@@ -97,6 +109,12 @@ pub fn take_reports(
       board_rules.blames_only_watched(was, board, was.setup.agent, tx.now)
     }
   } by {
+    check_in_spec.disturbance_keeps_rules(
+      (old state).boards.row(report.board),
+      state.boards.row(report.board),
+      tx.user_id,
+      tx.now,
+    )
     if is_taken(old state, report, tx.user_id) {
       check_in_spec.check_in_blames_only_watched(
         (old state).boards.row(report.board),
@@ -161,6 +179,7 @@ pub fn take_reports(
       report,
       tx.now,
     )
+    proof check_in_spec.cuts_disturb_once(tx.now)
     prove every i in 0..at {
       spec vocabulary = vocabulary_of(old state, reports[i].board, messages)
       every first: Board?, second: Board?, third: Board? {
