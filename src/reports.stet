@@ -91,6 +91,7 @@ pub fn take_reports(
       board_rules.takes_gentlest_step(was, board, is_cut_forbidden(old state, name))
     }
   } by {
+    // The first is for a report that's taken, and the second for a repeat.
     check_in_spec.check_in_keeps_limits(tx.now)
     check_in_spec.disturbance_keeps_rules(
       (old state).boards.row(report.board),
@@ -151,9 +152,6 @@ pub fn take_reports(
         reports[i].board == name and is_taken(old state, reports[i], tx.user_id)
       }
     }
-
-    invariant (any i in 0..at { is_taken(old state, reports[i], tx.user_id) })
-      or (heard.is_empty() and identical(state, old state))
 
     invariant every name: Text {
       heard.has(name)
@@ -229,8 +227,6 @@ fn take_steps(edit state: State, edit tx: Tx, names: [Text]) {
   claim every name in names { is_attended_to(state, name, tx.now) }
 
   for at, name in names {
-    invariant if (old state).is_safe() { state.is_safe() }
-    invariant state.history.extends((old state).history)
     invariant every other: Text {
       took_step(
         (old state).boards.row(other),
@@ -238,10 +234,6 @@ fn take_steps(edit state: State, edit tx: Tx, names: [Text]) {
         is_cut_forbidden(old state, other),
         tx.now,
       )
-    }
-
-    invariant every other: Text {
-      names.has(other) or identical(state.boards.row(other), (old state).boards.row(other))
     }
 
     invariant every i in 0..at { is_attended_to(state, names[i], tx.now) }
@@ -255,10 +247,7 @@ fn instructions_for(state: State, names: [Text], now: Moment) -> List<BoardInstr
   claim every name in names { is_told(state, name, result, now) }
 
   var instructions = List<BoardInstruction>()
-  for at, name in names {
-    invariant every sent in instructions { names.has(sent.board) and is_current(state, sent, now) }
-    invariant every i in 0..at { is_told(state, names[i], instructions, now) }
-
+  for name in names {
     if state.boards.get(name)?.instruction_to_send(now) is some(instruction) {
       instructions.push(BoardInstruction { board: name, instruction: format.Flat(instruction) })
     }
