@@ -1,7 +1,13 @@
 # Notes
 
 ## Open questions
-There are none.
+Each has the answer that the program gives today.
+
+- **Are a remedy's failures cleared if it brought the board up, was then blamed because the board
+  went down again, and the board came back by itself while its cut was held?** Yes, since the
+  recovery ends as `recovered` with no later instruction.
+- **May a reboot test hold up a neighbor's cut?** Yes, if the board is in a recovery and its last
+  remedy is still being watched. That goes on until a report ends at its prompt, or a boot is late.
 
 ## Rules that must always hold
 1. Power is never cut to a strip or hub that feeds a protected board, directly or through others.
@@ -35,9 +41,9 @@ There are none.
 18. A repeat changes nothing that's saved.
 
 ## Other rules
-- Only its `report_id` makes a report a repeat, whatever its text and result. A null one is none. A
-  board remembers just that of the last report that it took, so one with no id makes it forget, but
-  a restart, a break, a resume or a change of agent doesn't.
+- Only its `report_id` makes a report a repeat, whatever its text and result. A null id is no id.
+  A board remembers only its last report's, so a report with none makes it forget. It keeps the id
+  through a restart, a resume and a change of agent.
 - A board's stage is that of the last known message in its text. Matching is exact. Of two that end
   together, its kind's beats an added one, which beats a built-in one. Then the later in the kind's
   list wins, or the later name. That goes for every place in a report. With `shared_messages` false,
@@ -47,8 +53,8 @@ There are none.
   heartbeat is matched like a message, even across reports. It sets no stage, and counts as ordinary
   output, and so as a sign of life, even if the report that finishes it has only whitespace. A space
   that finishes a prompt is no sign of life.
-- A board at `ready` or `unknown` is prodded after `idle_seconds` with no output but whitespace. That
-  recovery ends as a `false_alarm` at the first report after which the board is up with no
+- A board at `ready` or `unknown` is prodded after `idle_seconds` with no output but whitespace.
+  That recovery ends as a `false_alarm` at the first report after which the board is up with no
   instruction out, however many keystrokes that took. If it ignores one that was confirmed and
   watched, its stage becomes `unresponsive`.
 - A recovery is no false alarm if it began at a stage other than those two, if the board has ignored
@@ -92,10 +98,9 @@ There are none.
   failures in a row on one board at one stage, it's skipped there until an engineer clears the
   failures. Neither applies to the keystroke for a board that may be idle.
 - If a confirmed remedy brings a board up, and the recovery ends as `recovered` with no later
-  instruction but keystrokes at `ready` or `unknown`, that remedy's failures are cleared at the stage
-  that it was given for. That's so even if the board went down in between, and the remedy was blamed
-  then. A protection, a release, a break or a neighbor's cut before it came up leaves them alone, and
-  a cut that's reported in the same check-in counts as before.
+  instruction but keystrokes at `ready` or `unknown`, that remedy's failures are cleared at the
+  stage that it was given for. A protection, a release, a break or a neighbor's cut before it came
+  up leaves them alone, and a cut that's reported in the same check-in counts as before.
 - A `crashed` board isn't prodded, and one with a `bad_image` is neither prodded nor cut. A board
   with no supply isn't cut. A board with no remedy left waits for a person.
 - A board has at most one supply, which may be plugged into another.

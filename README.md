@@ -37,7 +37,8 @@ Send `POST /check-ins` every 10 to 30 seconds, with up to 500 boards and 1 MiB:
 
 - `text` is only what's **new** since the board's last report. Send `""` if the board printed
   nothing, and leave it out if you can't read the port.
-- Give each report a new `report_id`, of 1 to 64 of `a-z`, `0-9`, `-` and `_`, even after you restart.
+- Give each report a new `report_id`, of 1 to 64 of `a-z`, `0-9`, `-` and `_`, even after you
+  restart.
 - **If a check-in isn't answered, send its reports again unchanged,** and keep any newer text or
   result for the next. One with the same `report_id` as the last that was taken for its board is a
   repeat. It changes nothing and doesn't keep the board watched, but its reply has the board's
@@ -161,9 +162,9 @@ be idle* at `ready` or `unknown`, and is *down* at any other stage.
   start changed.
 
 **Proved for what a check-in saves and replies** (src/reports.stet and src/bench.stet):
-- A board keeps the `report_id` of the last report that it took, and takes any of its agent's but a
-  repeat of that. A repeat leaves it as it was, unless another report's cut reaches it, and a check-in
-  with only repeats changes nothing. The lines below, but for the last, are about the other reports.
+- A board takes each report from its agent, unless it has the `report_id` of the last one that it
+  took. Such a repeat leaves it as it was, unless another report's cut reaches it, and a check-in
+  with only repeats changes no table. Only the last line below counts a repeat as a report.
 - Each board's text is read by the shared messages and its own kind, and by no other kind.
 - It ends an instruction only if that board's report has a result with its `id`.
 - A break forgets the board's stage. It's then `unknown`, and so gets no new instruction but a
@@ -229,7 +230,7 @@ gains no events.
   noticing that it has come up, that blank text doesn't answer a keystroke, and that a board whose
   boots are all in time is left alone over many reports.
 - Instructions: that one is called off once the board is up, that an unanswered one does lapse, and
-  that a healthy board with a failing agent gets only keystrokes, and is never counted.
+  that a healthy board with a failing agent gets only keystrokes, and keeps a count of 0.
 - Failures: which are cleared when a recovery ends.
 - History: which outcome and which reason for calling a person go in it, which board `cut_forbidden`
   names, and shortening long notes.
