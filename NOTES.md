@@ -1,14 +1,5 @@
 # Notes
 
-## Open questions
-Each has the answer that the program gives today.
-
-- **Are a remedy's failures cleared if it brought the board up, was then blamed because the board
-  went down again, and the board came back by itself while its cut was held?** Yes, since the
-  recovery ends as `recovered` with no later instruction.
-- **May a reboot test hold up a neighbor's cut?** Yes, if the board is in a recovery and its last
-  remedy is still being watched. That goes on until a report ends at its prompt, or a boot is late.
-
 ## Rules that must always hold
 1. Power is never cut to a strip or hub that feeds a protected board, directly or through others.
    A cut counts from when it's ordered until its agent answers or it lapses.
@@ -100,7 +91,8 @@ Each has the answer that the program gives today.
 - If a confirmed remedy brings a board up, and the recovery ends as `recovered` with no later
   instruction but keystrokes at `ready` or `unknown`, that remedy's failures are cleared at the
   stage that it was given for. A protection, a release, a break or a neighbor's cut before it came
-  up leaves them alone, and a cut that's reported in the same check-in counts as before.
+  up leaves them alone, and a cut that's reported in the same check-in counts as before. They're
+  cleared even if it was then blamed, and the board came back by itself while its cut was held.
 - A `crashed` board isn't prodded, and one with a `bad_image` is neither prodded nor cut. A board
   with no supply isn't cut. A board with no remedy left waits for a person.
 - A board has at most one supply, which may be plugged into another.
@@ -119,7 +111,8 @@ Each has the answer that the program gives today.
   into its reach get their time again afterward.
 - Only a board's own supply is cut, never one above it. The cut waits while a board that it would
   reach is protected, has an instruction out, or is being watched for a remedy's effect. The board
-  isn't reinstalled instead. Afterward those boards get their time again.
+  isn't reinstalled instead. Afterward those boards get their time again. So a board that keeps
+  rebooting after a remedy holds up the cut until a report ends at its prompt, or a boot is late.
 - Skipping a remedy that the board's own kind forbids uses no attempt, and counts no failure.
 - If a board's next remedy is a cut that would reach a board whose kind forbids cuts, it's neither
   held nor reinstalled. It waits for a person, with the event `cut_forbidden`, whose `board` is the
