@@ -66,10 +66,25 @@ test "only engineers describe the bench" {
   })
 }
 
-// The board may take a minute to boot, and be idle for five.
-fn put_board(name: Str, supply: Str?, agent: Str = "left", max_attempts: Int = 6) -> Reply {
-  body = json.object().put("agent", agent).put("supply", supply).put("max_attempts", max_attempts)
-  ann().put("/boards/{name}", body.put("boot_seconds", 60).put("idle_seconds", 300).finish())
+// How long a board may take to boot, and be idle.
+data Times { boot_seconds: Int, idle_seconds: Int }
+
+const slow = Times { boot_seconds: 60, idle_seconds: 300 }
+const quick = Times { boot_seconds: 1, idle_seconds: 2 }
+
+// `kind` is left out unless it's given, and `some(none)` sends null.
+fn put_board(
+  name: Str,
+  supply: Str?,
+  agent: Str = "left",
+  kind: Str?? = none,
+  max_attempts: Int = 6,
+  times: Times = slow,
+) -> Reply {
+  var body = json.object().put("agent", agent).put("supply", supply)
+  if kind is some(sent) { body = body.put("kind", sent) }
+  body = body.put("max_attempts", max_attempts).put("boot_seconds", times.boot_seconds)
+  ann().put("/boards/{name}", body.put("idle_seconds", times.idle_seconds).finish())
 }
 
 // The agent "left" has the board "pi" on a strip, and "right" has "bone" on a hub that it feeds.
@@ -634,7 +649,8 @@ fn QuickAgent.new(
   supply: Str? = none,
   boot_seconds: Int = 1,
 ) -> QuickAgent {
-  expect put_board_of(kind, "pi", supply, max_attempts, boot_seconds).status() == 201
+  times = Times { ..quick, boot_seconds }
+  expect put_board("pi", supply, "left", some(kind), max_attempts, times).status() == 201
   var agent = QuickAgent {}
   agent.report(first_text)
   agent
@@ -889,7 +905,7 @@ test "a reset gets no credit for a prompt in the check-in that reports a neighbo
     var agent = QuickAgent("")
     agent.fail_reset()
     add_supply("strip")
-    _ = put_board_of(none, "cam", "strip")
+    _ = put_board("cam", "strip", times: quick)
     _ = prints("cam", "Kernel panic")
     wait(1s)
     confirm(prints("cam", ""))
@@ -898,7 +914,7 @@ test "a reset gets no credit for a prompt in the check-in that reports a neighbo
 
     // It's plugged in after the cut is ordered, or its reset would hold that up.
     done = json.object().put("id", prints("cam", "").text_at("instructions.0.id")).put("done", true)
-    expect put_board_of(none, "pi", "strip").status() == 200
+    expect put_board("pi", "strip", times: quick).status() == 200
     cut = json.object().put("board", "cam").put("text", "").object("result", done).finish()
     prompt = `{"board":"pi","text":"login: "}`
     _ = send_report("pi", each("{cut},{prompt}", "{prompt},{cut}"))
@@ -1205,19 +1221,6 @@ test "there may be 100 kinds, and the largest fits in a request" {
   })
 }
 
-// Like `put_board`, but sends a kind or null, and the board may be idle for two seconds.
-fn put_board_of(
-  kind: Str?,
-  name: Str,
-  supply: Str? = none,
-  max_attempts: Int = 6,
-  boot_seconds: Int = 1,
-) -> Reply {
-  body = json.object().put("agent", "left").put("supply", supply).put("kind", kind)
-  limits = body.put("max_attempts", max_attempts).put("boot_seconds", boot_seconds)
-  ann().put("/boards/{name}", limits.put("idle_seconds", 2).finish())
-}
-
 fn boards_with(query: Str) -> Text {
   boards = ann().get("/boards?{query}")
   List.filled_by(boards.int_at("items.size"), i => boards.text_at("items.{i}.name")).join(" ")
@@ -1227,18 +1230,18 @@ test "a board keeps its kind until it's cleared, and only then can the kind be r
   with_bench(() => {
     expect shown("pi").json_at("kind") == "null"
     for unknown in ["plain", "", "X".repeat(10_000)] {
-      expect refusal(put_board_of(unknown, "pi")) == "400 unknown_kind"
+      expect refusal(put_board("pi", none, kind: unknown)) == "400 unknown_kind"
     }
 
     _ = put_kind("plain")
-    expect put_board_of("plain", "pi").text_at("kind") == "plain"
+    expect put_board("pi", none, kind: "plain", times: quick).text_at("kind") == "plain"
     expect put_board("pi", "strip").text_at("kind") == "plain"
     kill()
     start([])
     expect shown("pi").text_at("kind") == "plain"
 
     expect refusal(ann().delete("/kinds/plain")) == "409 in_use"
-    expect put_board_of(none, "pi").json_at("kind") == "null"
+    expect put_board("pi", none, kind: some(none)).json_at("kind") == "null"
     expect ann().delete("/kinds/plain").status() == 204
     expect ann().delete("/kinds/plain").status() == 404
   })
@@ -1247,10 +1250,10 @@ test "a board keeps its kind until it's cleared, and only then can the kind be r
 test "boards are listed by kind, and by kind and status" {
   with_bench(() => {
     _ = put_kind("plain")
-    _ = put_board_of("plain", "pi")
+    _ = put_board("pi", none, kind: "plain", times: quick)
     expect boards_with("kind=plain") == "pi" and boards_with("kind=nosuch") == ""
 
-    _ = put_board_of("plain", "cam")
+    _ = put_board("cam", none, kind: "plain", times: quick)
     for board in ["pi", "bone"] { _ = prints(board, "login:") }
     expect boards_with("kind=plain") == "cam pi"
     expect boards_with("kind=plain&status=running") == "pi"
@@ -1267,7 +1270,7 @@ const mcu_kind = `{"messages":[{"text":"=> ","stage":"ready"}],"shared_messages"
 test "a kind's messages apply only to its boards, which may know no others" {
   with_bench(() => {
     _ = put_kind("mcu", mcu_kind)
-    _ = put_board_of("mcu", "nano")
+    _ = put_board("nano", none, kind: "mcu", times: quick)
     text = "Bad Data CRC\r\n=> "
     reports = each(["nano", "pi"], ["pi", "nano"])
       .map(board => json.object().put("board", board).put("text", text).finish())
@@ -1284,7 +1287,7 @@ test "of two messages that end together, a kind's wins, and then the later in it
     _ = ann().put("/boot-messages/z", `{"text":"in:","stage":"firmware"}`)
     messages = `[{"text":"login:","stage":"kernel"},{"text":"gin:","stage":"init"}]`
     _ = put_kind("odd", `{"messages":` + messages + `}`)
-    _ = put_board_of("odd", "pi")
+    _ = put_board("pi", none, kind: "odd", times: quick)
     expect stage_after("pi", "login:") == "init"
     expect stage_after("pi", "pin:") == "firmware"
       and stage_after("pi", "Kernel panic") == "crashed"
@@ -1321,11 +1324,16 @@ test "a changed kind applies from the next report, and old text isn't matched ag
   with_bench(() => {
     _ = put_kind("plain")
     _ = put_kind("mcu", mcu_kind)
-    _ = put_board_of("plain", "pi")
+    _ = put_board("pi", none, kind: "plain", times: quick)
     _ = prints("pi", "Bad Data CRC\r\n=> ")
     wait(600ms)
     _ = prints("pi", "")
-    _ = if each(true, false) { put_kind("plain", mcu_kind) } else { put_board_of("mcu", "pi") }
+    _ = if each(true, false) {
+      put_kind("plain", mcu_kind)
+    } else {
+      put_board("pi", none, kind: "mcu", times: quick)
+    }
+
     expect stage_after("pi", "") == "bad_image"
 
     wait(600ms)  // Its clock has been kept too.
@@ -1413,11 +1421,11 @@ test "a board's instruction can't be forbidden until it lapses, even if it's no 
     var agent = crash_forbidding([])
     agent.watch(1, _ => "")
     _ = forbid("other", [:reset])
-    _ = put_board_of("fussy", "earlier")
+    _ = put_board("earlier", none, kind: "fussy", times: quick)
     _ = prints("pi", each("", "login:"))
     wait(235s)
     expect refusal(forbid("fussy", [:reset])) == "409 remedy_under_way"
-    expect refusal(put_board_of("other", "pi", "strip")) == "409 remedy_under_way"
+    expect refusal(put_board("pi", "strip", kind: "other", times: quick)) == "409 remedy_under_way"
 
     // Neither has changed anything, even for a board that has no instruction.
     expect ann().get("/kinds/fussy").json_at("forbids") == "[]"
@@ -1429,7 +1437,7 @@ test "a board's instruction can't be forbidden until it lapses, even if it's no 
     expect forbid("fussy", [:cut_power, :reinstall]).status() == 200
     wait(10s)
     expect forbid("fussy", [:reset]).status() == 200
-    expect put_board_of("other", "pi", "strip").status() == 200
+    expect put_board("pi", "strip", kind: "other", times: quick).status() == 200
   })
 }
 
@@ -1437,7 +1445,7 @@ test "a board's instruction can't be forbidden until it lapses, even if it's no 
 fn leave_pi_held() {
   _ = put_kind("plain")
   _ = forbid("disk", [:cut_power])
-  _ = put_board_of("plain", "pi", "strip")
+  _ = put_board("pi", "strip", kind: "plain", times: quick)
   _ = put_board("cam", "hub")
   _ = protect("cam")
   crash_beyond_reset("pi")
@@ -1448,7 +1456,7 @@ test "a held board is reinstalled at its next report, once its own kind forbids 
   with_bench(() => {
     leave_pi_held()
     _ = if each(true, false) {
-      put_board_of("disk", "pi", "strip")
+      put_board("pi", "strip", kind: "disk", times: quick)
     } else {
       forbid("plain", [:cut_power])
     }
@@ -1469,7 +1477,7 @@ fn cut_forbidden_by() -> Text {
 test "a held board waits for a person at its next report, once a neighbor's kind forbids the cut" {
   with_bench(() => {
     leave_pi_held()
-    _ = put_board_of("disk", "cam", "hub")
+    _ = put_board("cam", "hub", kind: "disk", times: quick)
     expect remedy_in(prints("pi", "")) == "" and cut_forbidden_by() == "cam"
   })
 }
@@ -1477,14 +1485,17 @@ test "a held board waits for a person at its next report, once a neighbor's kind
 test "a strip isn't cut if it feeds an unwatched board whose kind forbids that" {
   with_bench(() => {
     _ = forbid("disk", [:cut_power])
-    _ = put_board_of("disk", "tape", "strip")
-    _ = put_board_of("disk", "nas", "hub")
-    _ = put_board_of("disk", "elsewhere")
+    _ = put_board("tape", "strip", kind: "disk")
+    _ = put_board("nas", "hub", kind: "disk")
+    _ = put_board("elsewhere", none, kind: "disk")
     if each(none, some("nas"), some("bone")) is some(board) { _ = protect(board) }
     crash_beyond_reset("pi")
     expect obey("pi") == "" and cut_forbidden_by() == "nas"
 
-    for board in ["nas", "tape"] { expect put_board_of(none, board, "hub").status() == 200 }
+    for board in ["nas", "tape"] {
+      expect put_board(board, "hub", kind: some(none)).status() == 200
+    }
+
     expect obey("pi") == "" and cut_forbidden_by() == "nas"
     expect story("pi") == "stalled instructed carried_out failed cut_forbidden"
   })
@@ -1493,11 +1504,11 @@ test "a strip isn't cut if it feeds an unwatched board whose kind forbids that" 
 test "a hub is cut though the strip above it feeds a board whose kind forbids cuts" {
   with_bench(() => {
     _ = forbid("disk", [:cut_power])
-    _ = put_board_of("disk", "nas", "strip")
+    _ = put_board("nas", "strip", kind: "disk")
     _ = put_board("pi", "hub")
     crash_beyond_reset("pi")
     expect prints("pi", "").text_at("instructions.0.supply") == "hub"
-    expect put_board_of("disk", "tape", "strip").status() == 201
+    expect put_board("tape", "strip", kind: "disk").status() == 201
   })
 }
 
@@ -1505,8 +1516,8 @@ test "a hub is cut though the strip above it feeds a board whose kind forbids cu
 fn leave_cam_in_reach() {
   _ = put_kind("plain")
   _ = forbid("disk", [:cut_power])
-  _ = put_board_of("plain", "cam", "hub")
-  _ = put_board_of("disk", "nas")
+  _ = put_board("cam", "hub", kind: "plain", times: quick)
+  _ = put_board("nas", none, kind: "disk")
   crash_beyond_reset("pi")
 }
 
@@ -1514,9 +1525,9 @@ type Forbidding = neighbors_kind | own_kind | new_board | moved_board | edited_k
 
 fn forbid_cut_by(way: Forbidding) -> Reply {
   match way {
-    :neighbors_kind => put_board_of("disk", "cam", "hub")
-    :own_kind => put_board_of("disk", "pi", "strip")
-    :new_board => put_board_of("disk", "tape", "hub")
+    :neighbors_kind => put_board("cam", "hub", kind: "disk", times: quick)
+    :own_kind => put_board("pi", "strip", kind: "disk", times: quick)
+    :new_board => put_board("tape", "hub", kind: "disk")
     :moved_board => put_board("nas", "hub")
     :edited_kind => forbid("plain", [:cut_power])
   }
@@ -1561,7 +1572,7 @@ fn with_two_strips(scene: fn()) {
   with_server(() => {
     for strip in ["east", "west"] { add_supply(strip) }
     add_supply("hub", "east")
-    expect put_board_of(none, "cam", "hub").status() == 201
+    expect put_board("cam", "hub", times: quick).status() == 201
     scene()
   })
 }
@@ -1637,7 +1648,7 @@ test "a move counts the supplies below it toward the 16 in a chain" {
 
 // Adds a board to the supply, and leaves it due a power cut at its next check-in.
 fn add_hung_board(name: Str, supply: Str) {
-  expect put_board_of(none, name, supply).status() == 201
+  expect put_board(name, supply, times: quick).status() == 201
   crash_beyond_reset(name)
 }
 
@@ -1659,7 +1670,7 @@ test "a board that forbids cuts takes that along, from two supplies below the on
   with_two_strips(() => {
     add_supply("mini", "hub")
     _ = forbid("disk", [:cut_power])
-    _ = put_board_of("disk", "nas", "mini")
+    _ = put_board("nas", "mini", kind: "disk")
     expect move_supply("hub", "west").status() == 200
     add_hung_board("rock", "east")
     expect prints("rock", "").text_at("instructions.0.supply") == "east"
@@ -1721,7 +1732,7 @@ test "a move's other errors come before an instruction, which holds it up until 
 fn spare_cam(by_kind: Bool) {
   _ = forbid("disk", [:cut_power])
   if by_kind {
-    expect put_board_of("disk", "cam", "hub").status() == 200
+    expect put_board("cam", "hub", kind: "disk", times: quick).status() == 200
   } else {
     expect protect("cam").status() == 201
   }
@@ -1985,9 +1996,7 @@ fn Lab.act(edit self, action: Action) {
     }
     :gives_kind(board, kind) => {
       (agent, supply) = if board is :pi { ("left", "strip") } else { ("right", "hub") }
-      setup = json.object().put("agent", agent).put("supply", supply).put("kind", kind?.name)
-      body = setup.put("max_attempts", 3).put("boot_seconds", 60).put("idle_seconds", 300)
-      reply = ann().put("/boards/{board.name}", body.finish())
+      reply = put_board(board.name, supply, agent, some(kind?.name), max_attempts: 3)
       @expect_change(reply, lab => lab.boards[Int(board)].kind = kind)
     }
     :edits_kind(kind, ban) => {
@@ -2051,7 +2060,7 @@ fn set_up_customer(name: Str) -> Customer {
 
   _ = put_kind(name, json.encode(kind))
   _ = put_kind("{name}-plain")
-  _ = put_board_of("{name}-plain", neighbor, supply)
+  _ = put_board(neighbor, supply, kind: "{name}-plain", times: quick)
   protection = protect(neighbor)
   crash_beyond_reset(hung)
   _ = ann().post("/boards/{hung}/resume", "\{}")
