@@ -1,5 +1,5 @@
 // These tests run the real server on a simulated network, disk and clock.
-import json
+import json { Json }
 import tasks
 import time
 import server/access_test { Customer }
@@ -138,16 +138,28 @@ test "engineers add up to 200 boot messages" {
   })
 }
 
-fn agent_of(board: Str) -> TestClient {
-  client(if board == "bone" { "right" } else { "left" })
+// An agent's word on an instruction.
+data Answer is Json { id: Text, done: Bool = true, note: Text? = none }
+
+// Says that the reply's first instruction has been carried out.
+fn done(instructed: Reply) -> Answer { Answer { id: instructed.text_at("instructions.0.id") } }
+
+// One board's part of a check-in, as JSON. Whatever is none is left out.
+fn report_on(board: Str, text: Str?, result: Answer? = none, id: Str? = none) -> Text {
+  var report = json.object().put("board", board)
+  if id is some(sent) { report = report.put("report_id", sent) }
+  if text is some(sent) { report = report.put("text", sent) }
+  if result is some(sent) { report = report.put("result", sent) }
+  report.finish()
 }
 
-fn send_report(board: Str, report: Str) -> Reply {
-  agent_of(board).post("/check-ins", `{"boards":[` + report + "]}")
+fn check_in(reports: [Text], agent: Str = "left") -> Reply {
+  client(agent).post("/check-ins", `{"boards":[` + reports.join(",") + "]}")
 }
 
-fn prints(board: Str, text: Str) -> Reply {
-  send_report(board, json.object().put("board", board).put("text", text).finish())
+// The board's agent reports on it alone. `text` is none if it can't read the port.
+fn prints(board: Str, text: Str?, result: Answer? = none) -> Reply {
+  check_in([report_on(board, text, result)], if board == "bone" { "right" } else { "left" })
 }
 
 fn shown(board: Str) -> Reply { ann().get("/boards/{board}") }
@@ -195,11 +207,11 @@ test "every view has a board as watched for two minutes after a report" (seconds
 
 test "an agent speaks only for its own boards, and an engineer for none" {
   with_bench(() => {
-    body = `{"boards":[{"board":"bone","text":"login:"},{"board":"gone"},{"board":"pi","text":"login:"}]}`
-    expect ann().post("/check-ins", body).status() == 403
-    expect client("left").post("/check-ins", body).json_at("unknown_boards") == `["bone","gone"]`
+    reports = [report_on("bone", "login:"), report_on("gone", none), report_on("pi", "login:")]
+    expect check_in(reports, "ann").status() == 403
+    expect check_in(reports).json_at("unknown_boards") == `["bone","gone"]`
     expect shown("bone").text_at("stage") == "unknown" and shown("pi").text_at("stage") == "ready"
-    expect send_report("pi", `{"board":"pi"},{"board":"pi"}`).status() == 400
+    expect check_in([report_on("pi", none), report_on("pi", none)]).status() == 400
     expect prints("x".repeat(10_000), "").int_at("unknown_boards.size") == 1
   })
 }
@@ -245,9 +257,7 @@ fn next_instruction(board: Str) -> Reply {
 
 fn confirm(instructed: Reply, text: Str = "") {
   board = instructed.text_at("instructions.0.board")
-  done = json.object().put("id", instructed.text_at("instructions.0.id")).put("done", true)
-  report = json.object().put("board", board).put("text", text).object("result", done)
-  expect send_report(board, report.finish()).status() == 200
+  expect prints(board, text, done(instructed)).status() == 200
 }
 
 // Carries out the board's next instruction, after which it prints `text`. Returns the remedy, or
@@ -352,8 +362,8 @@ test "a cut that's never answered holds off a protection until two minutes after
 
     // None of these shows that the agent won't still cut the power.
     _ = prints("pi", "login:")
-    _ = send_report("pi", `{"board":"pi"}`)
-    _ = send_report("pi", `{"board":"pi","result":{"id":"other","done":true}}`)
+    _ = prints("pi", none)
+    _ = prints("pi", none, Answer { id: "other" })
     expect put_board("pi", "strip", max_attempts: 1).status() == 200
     expect refusal(put_board("pi", "strip", "right")) == "409 remedy_under_way"
     expect refusal(ann().post("/boards/pi/resume", "\{}")) == "409 remedy_under_way"
@@ -425,7 +435,7 @@ test "a report that leaves out its text, or sends null, isn't taken for a quiet 
     report = each(`{"board":"pi"}`, `{"board":"pi","text":null}`)
     for _ in 0..10 {
       wait(1m)
-      expect remedy_in(send_report("pi", report)) == ""
+      expect remedy_in(check_in([report])) == ""
     }
 
     expect shown("pi").text_at("status") == "unwatched"
@@ -618,15 +628,14 @@ test "a board that's back from a neighbor's cut in the same check-in needs no ke
   with_bench(() => {
     leave_bone_settling()
     _ = put_board("bone", "hub")
-    _ = client("left").post("/check-ins", `{"boards":[{"board":"bone","text":"login:"}]}`)
-    done = json.object().put("id", prints("pi", "").text_at("instructions.0.id")).put("done", true)
-    cut = json.object().put("board", "pi").put("text", "").object("result", done).finish()
-    reboot = `{"board":"bone","text":"U-Boot 2024.01 pi login:"}`
+    _ = check_in([report_on("bone", "login:")])
+    cut = report_on("pi", "", done(prints("pi", "")))
+    reboot = report_on("bone", "U-Boot 2024.01 pi login:")
     wait(30s)
-    _ = send_report("pi", each("{cut},{reboot}", "{reboot},{cut}"))
+    _ = check_in(each([cut, reboot], [reboot, cut]))
     for _ in 0..5 {
       wait(1m)
-      _ = send_report("pi", `{"board":"bone","text":"sample"}`)
+      _ = check_in([report_on("bone", "sample")])
     }
 
     expect ann().get(latest_recovery("bone")).text_at("outcome") == "recovered"
@@ -658,12 +667,7 @@ fn QuickAgent.new(
 
 fn QuickAgent.report(edit self, text: Str?, is_done: Bool = true) {
   wait(250ms)
-  var report = json.object().put("board", "pi").put("text", text)
-  if @unanswered.take() is some(id) {
-    report = report.object("result", json.object().put("id", id).put("done", is_done))
-  }
-
-  reply = send_report("pi", report.finish())
+  reply = prints("pi", text, @unanswered.take().map(id => Answer { id, done: is_done }))
   @now += 250ms
   if remedy_in(reply) == "" { return }
   @remedies.push(remedy_in(reply))
@@ -913,21 +917,13 @@ test "a reset gets no credit for a prompt in the check-in that reports a neighbo
     agent.report("")
 
     // It's plugged in after the cut is ordered, or its reset would hold that up.
-    done = json.object().put("id", prints("cam", "").text_at("instructions.0.id")).put("done", true)
+    cut = report_on("cam", "", done(prints("cam", "")))
     expect put_board("pi", "strip", times: quick).status() == 200
-    cut = json.object().put("board", "cam").put("text", "").object("result", done).finish()
-    prompt = `{"board":"pi","text":"login: "}`
-    _ = send_report("pi", each("{cut},{prompt}", "{prompt},{cut}"))
+    prompt = report_on("pi", "login: ")
+    _ = check_in(each([cut, prompt], [prompt, cut]))
     agent.stay_up()
     expect shown("pi").json_at("failures") == one_failed_reset
   })
-}
-
-// A report on "pi" that can be sent again, and that confirms the instruction `done`, if any.
-fn report_with_id(id: Str, text: Str?, done: Text? = none) -> Text {
-  report = json.object().put("board", "pi").put("report_id", id).put("text", text)
-  confirmed = done else return report.finish()
-  report.object("result", json.object().put("id", confirmed).put("done", true)).finish()
 }
 
 test "stray text that's sent again doesn't answer the keystroke that its agent never got" {
@@ -936,8 +932,8 @@ test "stray text that's sent again doesn't answer the keystroke that its agent n
     agent.crash()
     for text in [none, some("")] { agent.report(text) }
     wait(1100ms)
-    report = report_with_id("r1", "x")
-    (first, second) = (send_report("pi", report), send_report("pi", report))
+    report = report_on("pi", "x", id: "r1")
+    (first, second) = (check_in([report]), check_in([report]))
     expect first.status() == 200 and remedy_in(first) == "prod" and second.body == first.body
     expect not story("pi").contains("came_up")
 
@@ -950,17 +946,18 @@ test "a boot that's sent again counts once, even after a restart" {
   with_server(() => {
     var agent = QuickAgent("")
     agent.crash()
-    booted = report_with_id("a", "U-Boot 2024\nlogin: ", agent.unanswered)
-    expect send_report("pi", booted).status() == 200
+    booted =
+      report_on("pi", "U-Boot 2024\nlogin: ", agent.unanswered.map(id => Answer { id }), id: "a")
+    expect check_in([booted]).status() == 200
     kill()
     start([])
-    expect send_report("pi", booted).status() == 200
+    expect check_in([booted]).status() == 200
 
     wait(2100ms)
-    _ = send_report("pi", report_with_id("b", "ok 1"))
+    _ = check_in([report_on("pi", "ok 1", id: "b")])
     heard_at = shown("pi").text_at("heard_at")
     wait(1s)
-    expect send_report("pi", report_with_id("b", "ok 1")).status() == 200
+    expect check_in([report_on("pi", "ok 1", id: "b")]).status() == 200
     expect story("pi") == "stalled instructed carried_out came_up ended"
     expect outcomes() == `"recovered"` and in_a_row() == 1
     expect shown("pi").text_at("console").count("ok 1") == 1
@@ -971,32 +968,29 @@ test "a boot that's sent again counts once, even after a restart" {
 test "a report's id is spelled like a name" {
   with_bench(() => {
     for id in ["", "A", "a b", "a".repeat(65)] {
-      expect send_report("pi", report_with_id(id, "")).status() == 400
+      expect check_in([report_on("pi", "", id: id)]).status() == 400
     }
 
-    expect send_report("pi", `{"board":"pi","report_id":7}`).status() == 400
-    expect send_report("pi", report_with_id("a_-9".repeat(16), "")).status() == 200
+    expect check_in([`{"board":"pi","report_id":7}`]).status() == 400
+    expect check_in([report_on("pi", "", id: "a_-9".repeat(16))]).status() == 200
   })
 }
 
 test "only the id of a board's own last report makes a repeat" {
   with_bench(() => {
     _ = put_board("cam", none)
-    refused = `{"boards":[` + report_with_id("a", "0") + "]}"
-    expect client("right").post("/check-ins", refused).json_at("unknown_boards") == `["pi"]`
+    refused = check_in([report_on("pi", "0", id: "a")], "right")
+    expect refused.json_at("unknown_boards") == `["pi"]`
     for (id, text) in [("a", "1"), ("b", "2"), ("a", "3"), ("a", "4")] {
-      _ = send_report("pi", report_with_id(id, text))
+      _ = check_in([report_on("pi", text, id: id)])
     }
 
-    other = `{"board":"cam","report_id":"a","text":"5"}`
-    _ = send_report("pi", report_with_id("a", "5") + "," + other)
+    _ = check_in([report_on("pi", "5", id: "a"), report_on("cam", "5", id: "a")])
     expect shown("cam").text_at("console") == "5"
 
-    for _ in 0..2 {
-      _ = send_report("pi", `{"board":"pi","report_id":null,"text":"6"}`)
-    }
+    for _ in 0..2 { _ = check_in([`{"board":"pi","report_id":null,"text":"6"}`]) }
 
-    _ = send_report("pi", report_with_id("a", "7"))
+    _ = check_in([report_on("pi", "7", id: "a")])
     expect shown("pi").text_at("console") == "123667"
   })
 }
@@ -1022,13 +1016,13 @@ test "a repeat changes no board or history, and gets the instruction that's stil
     protection = protect("bone")
     crash_beyond_reset("pi")
 
-    var unanswered: Text? = none
+    var unanswered: Answer? = none
     for at, (printed, confirms, interlude) in reports {
-      report = report_with_id("{at}", printed?.text, if confirms { unanswered } else { none })
-      first = send_report("pi", report)
+      report = report_on("pi", printed?.text, if confirms { unanswered } else { none }, "{at}")
+      first = check_in([report])
       expect first.status() == 200
       is_instructed = remedy_in(first) != ""
-      if is_instructed { unanswered = first.text_at("instructions.0.id") }
+      if is_instructed { unanswered = done(first) }
       match interlude {
         :moment => wait(1s)
         :minutes_pass(minutes) => wait(1m * minutes + 5s)
@@ -1040,7 +1034,7 @@ test "a repeat changes no board or history, and gets the instruction that's stil
       }
 
       before = boards_and_history()
-      again = send_report("pi", report)
+      again = check_in([report])
       expect boards_and_history() == before
 
       is_sent = is_instructed
@@ -1054,9 +1048,9 @@ test "a repeat changes no board or history, and gets the instruction that's stil
 
 test "whatever fails, a report that races its own repeat counts once" {
   with_bench(() => {
-    report = report_with_id("a", "sample")
-    _ = simulate(() => tasks.map_index(2, _ => send_report("pi", report)))
-    expect send_report("pi", report).status() == 200
+    report = report_on("pi", "sample", id: "a")
+    _ = simulate(() => tasks.map_index(2, _ => check_in([report])))
+    expect check_in([report]).status() == 200
     expect shown("pi").text_at("console") == "sample"
   })
 }
@@ -1108,10 +1102,8 @@ fn answer_with_note(is_done: Bool, note: Str) -> Text? {
   _ = put_board("spare", none)
   _ = prints("pi", "Kernel panic")
   wait(61s)
-  id = prints("pi", "").text_at("instructions.0.id")
-  result = json.object().put("id", id).put("done", is_done).put("note", note)
-  report = json.object().put("board", "pi").put("text", "").object("result", result).finish()
-  expect send_report("pi", report + `,{"board":"spare","text":"login:"}`).status() == 200
+  answer = Answer { ..done(prints("pi", "")), done: is_done, note }
+  expect check_in([report_on("pi", "", answer), report_on("spare", "login:")]).status() == 200
   expect shown("spare").text_at("status") == "running"
 
   events = ann().get("{latest_recovery("pi")}/events")
@@ -1148,8 +1140,7 @@ test "an engineer's words keep their limits, and a malformed report spoils its c
     (note, reason) = (json.object().put("note", words), json.object().put("reason", words))
     expect ann().post("/boards/pi/resume", note.finish()).status() == 400
     expect ann().post("/boards/pi/protections", reason.finish()).status() == 400
-    expect send_report("pi", `{"board":"pi","result":{"id":"a","done":true,"note":7}}`).status()
-      == 400
+    expect check_in([`{"board":"pi","result":{"id":"a","done":true,"note":7}}`]).status() == 400
   })
 }
 
@@ -1272,9 +1263,7 @@ test "a kind's messages apply only to its boards, which may know no others" {
     _ = put_kind("mcu", mcu_kind)
     _ = put_board("nano", none, kind: "mcu", times: quick)
     text = "Bad Data CRC\r\n=> "
-    reports = each(["nano", "pi"], ["pi", "nano"])
-      .map(board => json.object().put("board", board).put("text", text).finish())
-    _ = send_report("pi", reports.join(","))
+    _ = check_in(each(["nano", "pi"], ["pi", "nano"]).map(board => report_on(board, text)))
     expect shown("nano").text_at("stage") == "ready" and shown("pi").text_at("stage") == "bad_image"
 
     _ = ann().put("/boot-messages/fault", `{"text":"HardFault","stage":"crashed"}`)
@@ -1976,12 +1965,9 @@ fn Lab.act(edit self, action: Action) {
       @read(board, prints(board.name, ""))
     }
     :answers(board, is_done) => if @boards[Int(board)].unanswered.take() is some(told) {
-      result = json.object().put("id", told.id).put("done", is_done)
-      report = json.object().put("board", board.name).put("text", "").object("result", result)
-      @read(board, send_report(board.name, report.finish()))
+      @read(board, prints(board.name, "", Answer { id: told.id, done: is_done }))
     }
-    :loses_port(board) =>
-      @read(board, send_report(board.name, json.object().put("board", board.name).finish()))
+    :loses_port(board) => @read(board, prints(board.name, none))
     :protects(board) => {
       is_refused = @is_at_risk(board)
       reply = protect(board.name)
