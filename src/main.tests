@@ -19,6 +19,12 @@ fn with_server(scene: fn()) {
   scenarios.run(main, settings: [engineers, agents], scene)
 }
 
+// Kills the server, and starts it again.
+fn crash_server() {
+  kill()
+  start([])
+}
+
 fn client(name: Str) -> TestClient {
   as_user(name).with_header("authorization", "Bearer {token(name)}")
 }
@@ -26,6 +32,11 @@ fn client(name: Str) -> TestClient {
 fn ann() -> TestClient { client("ann") }
 
 fn refusal(reply: Reply) -> Text { "{reply.status()} {reply.text_at("error")}" }
+
+// One field of each item in a page.
+fn listed(page: Reply, field: Str) -> List<Text> {
+  List.filled_by(page.int_at("items.size"), i => page.text_at("items.{i}.{field}"))
+}
 
 fn add_supply(name: Str, fed_by: Str? = none) {
   body = json.object().put("name", name).put("fed_by", fed_by).finish()
@@ -36,8 +47,7 @@ test "supplies are chained, and survive a crash" {
   with_server(() => {
     add_supply("strip")
     add_supply("hub", "strip")
-    kill()
-    start([])
+    crash_server()
     expect ann().get("/supplies").json_at("items")
       == `[{"name":"hub","fed_by":"strip"},{"name":"strip","fed_by":null}]`
 
@@ -122,6 +132,10 @@ test "a board needs a known supply or an explicit null, and sane limits" {
   })
 }
 
+fn add_message(name: Str, text: MessageText, stage: Stage) {
+  expect ann().put("/boot-messages/{name}", json.encode(Message { text, stage })).status() == 201
+}
+
 test "engineers add up to 200 boot messages" {
   with_server(() => {
     prompt = `{"text":"uart:~$","stage":"ready"}`
@@ -171,7 +185,7 @@ test "a check-in shows where a board has got to" {
     _ = prints("pi", "nel ...")
     expect shown("pi").text_at("stage") == "kernel"
 
-    _ = ann().put("/boot-messages/zephyr", `{"text":"uart:~$","stage":"ready"}`)
+    add_message("zephyr", "uart:~$", :ready)
     _ = prints("pi", "uart:~$")
     expect shown("pi").text_at("stage") == "ready" and shown("pi").json_at("is_watched") == "true"
 
@@ -239,6 +253,8 @@ test "a board is protected until each experiment has released it" {
     expect refusal(protect("bone")) == "409 too_many_protections"
   })
 }
+
+fn resume(board: Str) -> Reply { ann().post("/boards/{board}/resume", `{}`) }
 
 fn remedy_in(reply: Reply) -> Text {
   if reply.int_at("instructions.size") == 0 { "" } else { reply.text_at("instructions.0.remedy") }
@@ -366,9 +382,8 @@ test "a cut that's never answered holds off a protection until two minutes after
     _ = prints("pi", none, Answer { id: "other" })
     expect put_board("pi", "strip", max_attempts: 1).status() == 200
     expect refusal(put_board("pi", "strip", "right")) == "409 remedy_under_way"
-    expect refusal(ann().post("/boards/pi/resume", "\{}")) == "409 remedy_under_way"
-    kill()
-    start([])
+    expect refusal(resume("pi")) == "409 remedy_under_way"
+    crash_server()
 
     wait(235s)
     expect protect("bone").status() == 409
@@ -417,13 +432,16 @@ test "power isn't cut during a neighbor's reinstall" {
   })
 }
 
+fn pass_night(is_server_down: Bool) {
+  if is_server_down { kill() }
+  wait(8h)
+  if is_server_down { start([]) }
+}
+
 test "a night without the agent, or without the server, leads to nothing but a keystroke" {
   with_bench(() => {
     _ = prints("pi", "Booting Linux")
-    is_server_down = each(false, true)
-    if is_server_down { kill() }
-    wait(8h)
-    if is_server_down { start([]) }
+    pass_night(is_server_down: each(false, true))
     expect remedy_in(prints("pi", "")) == ""
     expect obey("pi", "login:") == "prod"
   })
@@ -454,11 +472,10 @@ fn latest_recovery(board: Str) -> Text {
   "/recoveries/" + ann().get("/recoveries?board={board}").text_at("items.0.id")
 }
 
+fn events_of(board: Str) -> Reply { ann().get("{latest_recovery(board)}/events") }
+
 // The kinds of event in the board's latest recovery.
-fn story(board: Str) -> Text {
-  events = ann().get("{latest_recovery(board)}/events")
-  List.filled_by(events.int_at("items.size"), i => events.text_at("items.{i}.event")).join(" ")
-}
+fn story(board: Str) -> Text { listed(events_of(board), "event").join(" ") }
 
 test "a recovery's history tells its story, and outlives a crash and the board" {
   with_bench(() => {
@@ -469,14 +486,13 @@ test "a recovery's history tells its story, and outlives a crash and the board" 
     expect obey("pi", "pi login:") == "cut_power"
     stay_up("pi")
     expect ann().delete("/boards/pi").status() == 204
-    kill()
-    start([])
+    crash_server()
 
     expect story("pi")
       == "stalled instructed carried_out failed held instructed carried_out came_up ended"
     summary = ann().get(latest_recovery("pi"))
     expect summary.text_at("stage") == "crashed" and summary.text_at("outcome") == "recovered"
-    events = ann().get("{latest_recovery("pi")}/events")
+    events = events_of("pi")
     expect events.text_at("items.0.console") == "Kernel panic"
     expect events.text_at("items.4.board") == "bone" and events.text_at("items.5.supply") == "strip"
   })
@@ -507,7 +523,7 @@ test "whatever fails, a protection and a power cut aren't both granted, and neit
     }))
 
     is_protected = shown("bone").int_at("protections.size") > 0
-    is_cut = ann().get("{latest_recovery("pi")}/events").contains("cut_power")
+    is_cut = events_of("pi").contains("cut_power")
 
     expect not (is_protected and is_cut)
     if replies[0].end is :status(201) { expect is_protected }
@@ -518,19 +534,18 @@ test "whatever fails, a protection and a power cut aren't both granted, and neit
 test "a board that's out of attempts waits until an engineer resumes it" {
   with_bench(() => {
     _ = put_board("pi", "strip", max_attempts: 2)
-    expect refusal(ann().post("/boards/pi/resume", "\{}")) == "409 no_recovery"
+    expect refusal(resume("pi")) == "409 no_recovery"
     expect [obey("pi"), obey("pi"), obey("pi")] == ["prod", "reset", ""]
 
     // Neither a higher limit nor a restart stands in for the person.
     _ = put_board("pi", "strip", max_attempts: 6)
-    kill()
-    start([])
+    crash_server()
     expect obey("pi") == ""
     waiting = ann().get("/boards?status=needs_person")
     expect waiting.int_at("items.size") == 1 and waiting.text_at("items.0.name") == "pi"
 
     expect ann().post("/boards/pi/resume", `{"note":"new SD card"}`).int_at("attempts") == 0
-    expect ann().get("{latest_recovery("pi")}/events").contains("new SD card")
+    expect events_of("pi").contains("new SD card")
     expect obey("pi") == "prod"
   })
 }
@@ -540,10 +555,7 @@ test "a night without the agent, or without the server, gives no attempts back" 
     _ = put_board("pi", "strip", max_attempts: 2)
     _ = prints("pi", "Kernel panic")
     expect obey("pi", "login:") == "reset"
-    is_server_down = each(false, true)
-    if is_server_down { kill() }
-    wait(8h)
-    if is_server_down { start([]) }
+    pass_night(is_server_down: each(false, true))
 
     expect [obey("pi"), obey("pi")] == ["prod", ""]
     expect shown("pi").text_at("status") == "needs_person"
@@ -686,6 +698,9 @@ fn QuickAgent.watch(edit self, count: Int, output: fn(QuickAgent) -> Text) {
   }
 }
 
+// The board prints nothing until its next instruction.
+fn QuickAgent.await_instruction(edit self) { @watch(@remedies.size + 1, _ => "") }
+
 fn freezes_at_login(agent: QuickAgent) -> Text {
   if agent.since("reset") == 0s { "login:" } else { "" }
 }
@@ -710,12 +725,11 @@ test "a board that freezes after every boot waits for a person, until it's resum
     agent.watch(14, freezes_at_login)
     expect_waits_after_three_resets(agent)
 
-    kill()
-    start([])
+    crash_server()
     for _ in 0..20 { agent.report("") }
     expect_waits_after_three_resets(agent)
 
-    expect ann().post("/boards/pi/resume", "\{}").int_at("recoveries_in_a_row") == 0
+    expect resume("pi").int_at("recoveries_in_a_row") == 0
     agent.watch(9, freezes_at_login)
     expect agent.remedies[7..].join(" ") == "prod reset"
   })
@@ -789,7 +803,7 @@ test "a board that crashes after each recovery is reset only three times" {
 test "a board that crashes at its keystroke and reboots by itself is no false alarm" {
   with_server(() => {
     var agent = QuickAgent("login:")
-    agent.watch(1, _ => "")
+    agent.await_instruction()
     texts: List<Text> =
       each(["Kernel panic", "U-Boot 2024 login:"], ["Kernel panic\r\nU-Boot 2024 login:"])
     for text in texts { agent.report(text) }
@@ -805,7 +819,7 @@ type Mishap = is_unable | confirms_unwatched | is_away
 
 // The quiet board's first keystroke gets no fair try, and it answers the second.
 fn QuickAgent.answer_second_keystroke(edit self, mishap: Mishap) {
-  @watch(@remedies.size + 1, _ => "")
+  @await_instruction()
   match mishap {
     :is_unable => @report("", is_done: false)
     :confirms_unwatched => @report(none)
@@ -815,7 +829,7 @@ fn QuickAgent.answer_second_keystroke(edit self, mishap: Mishap) {
     }
   }
 
-  @watch(@remedies.size + 1, _ => "")
+  @await_instruction()
   expect shown("pi").int_at("attempts") == 2
   @report("\nlogin: ")
 }
@@ -849,7 +863,7 @@ test "a keystroke that was confirmed, watched and ignored makes it no false alar
 // The board crashes, and the next report will confirm its reset.
 fn QuickAgent.crash(edit self) {
   @report("Kernel panic")
-  @watch(@remedies.size + 1, _ => "")
+  @await_instruction()
   expect @remedies.last() == "reset"
 }
 
@@ -863,7 +877,7 @@ const one_failed_reset = `[{"stage":"crashed","remedy":"reset","in_a_row":1,"is_
 // The board crashes, its reset fails, and a reinstall revives it.
 fn QuickAgent.fail_reset(edit self) {
   @crash()
-  @watch(@remedies.size + 1, _ => "")
+  @await_instruction()
   @report("login: ")
   @stay_up()
   expect shown("pi").json_at("failures") == one_failed_reset
@@ -882,7 +896,7 @@ test "a reset that works clears its failures, whatever comes after the prompt" {
       protection = if after is :is_protected { some(protect("pi")) } else { none }
       if after is not :is_protected {
         agent.report(none)
-        if after is :is_prodded_after_break { agent.watch(agent.remedies.size + 1, _ => "") }
+        if after is :is_prodded_after_break { agent.await_instruction() }
         agent.report("login: ")
       }
 
@@ -949,8 +963,7 @@ test "a boot that's sent again counts once, even after a restart" {
     booted =
       report_on("pi", "U-Boot 2024\nlogin: ", agent.unanswered.map(id => Answer { id }), id: "a")
     expect check_in([booted]).status() == 200
-    kill()
-    start([])
+    crash_server()
     expect check_in([booted]).status() == 200
 
     wait(2100ms)
@@ -1026,10 +1039,7 @@ test "a repeat changes no board or history, and gets the instruction that's stil
       match interlude {
         :moment => wait(1s)
         :minutes_pass(minutes) => wait(1m * minutes + 5s)
-        :restart => {
-          kill()
-          start([])
-        }
+        :restart => crash_server()
         :release => _ = release("bone", protection)
       }
 
@@ -1072,7 +1082,7 @@ test "a board in a reboot test is left alone, until a boot doesn't reach its pro
     expect shown("pi").text_at("stage") == "bootloader" and outcomes() == ""
 
     stopped_at = agent.now
-    agent.watch(1, _ => "")
+    agent.await_instruction()
     expect agent.confirmed_at.get("prod") == stopped_at + 2s
   })
 }
@@ -1080,7 +1090,7 @@ test "a board in a reboot test is left alone, until a boot doesn't reach its pro
 test "a board that reboots in time after its reset stays in that recovery, and gets no more" {
   with_server(() => {
     var agent = QuickAgent("Kernel panic", boot_seconds: 2)
-    agent.watch(1, _ => "")
+    agent.await_instruction()
     agent.keep_printing(reboot_cycle)
     expect story("pi") == "stalled instructed carried_out" and shown("pi").int_at("attempts") == 1
   })
@@ -1106,7 +1116,7 @@ fn answer_with_note(is_done: Bool, note: Str) -> Text? {
   expect check_in([report_on("pi", "", answer), report_on("spare", "login:")]).status() == 200
   expect shown("spare").text_at("status") == "running"
 
-  events = ann().get("{latest_recovery("pi")}/events")
+  events = events_of("pi")
   expect events.text_at("items.2.event") == if is_done { "carried_out" } else { "unable" }
   json.parse(events.body).at("items").item(2).at("note").opt_text()
 }
@@ -1155,8 +1165,7 @@ test "a kind is saved, listed by name, replaced whole and removed" {
     fields = `"messages":[{"text":"=> ","stage":"ready"}],"shared_messages":false,`
       + `"heartbeats":["ok "],"forbids":["reinstall","reset"]}`
     expect put_kind("mcu", `{` + fields).status() == 201
-    kill()
-    start([])
+    crash_server()
     expect ann().get("/kinds/mcu").body == `{"name":"mcu",` + fields
     first = ann().get("/kinds?limit=1")
     expect first.text_at("items.0.name") == "mcu"
@@ -1212,10 +1221,7 @@ test "there may be 100 kinds, and the largest fits in a request" {
   })
 }
 
-fn boards_with(query: Str) -> Text {
-  boards = ann().get("/boards?{query}")
-  List.filled_by(boards.int_at("items.size"), i => boards.text_at("items.{i}.name")).join(" ")
-}
+fn boards_with(query: Str) -> Text { listed(ann().get("/boards?{query}"), "name").join(" ") }
 
 test "a board keeps its kind until it's cleared, and only then can the kind be removed" {
   with_bench(() => {
@@ -1227,8 +1233,7 @@ test "a board keeps its kind until it's cleared, and only then can the kind be r
     _ = put_kind("plain")
     expect put_board("pi", none, kind: "plain", times: quick).text_at("kind") == "plain"
     expect put_board("pi", "strip").text_at("kind") == "plain"
-    kill()
-    start([])
+    crash_server()
     expect shown("pi").text_at("kind") == "plain"
 
     expect refusal(ann().delete("/kinds/plain")) == "409 in_use"
@@ -1266,14 +1271,14 @@ test "a kind's messages apply only to its boards, which may know no others" {
     _ = check_in(each(["nano", "pi"], ["pi", "nano"]).map(board => report_on(board, text)))
     expect shown("nano").text_at("stage") == "ready" and shown("pi").text_at("stage") == "bad_image"
 
-    _ = ann().put("/boot-messages/fault", `{"text":"HardFault","stage":"crashed"}`)
+    add_message("fault", "HardFault", :crashed)
     expect stage_after("nano", each("Kernel panic", "HardFault")) == "ready"
   })
 }
 
 test "of two messages that end together, a kind's wins, and then the later in its list" {
   with_bench(() => {
-    _ = ann().put("/boot-messages/z", `{"text":"in:","stage":"firmware"}`)
+    add_message("z", "in:", :firmware)
     messages = `[{"text":"login:","stage":"kernel"},{"text":"gin:","stage":"init"}]`
     _ = put_kind("odd", `{"messages":` + messages + `}`)
     _ = put_board("pi", none, kind: "odd", times: quick)
@@ -1287,7 +1292,7 @@ test "of two messages that end together, a kind's wins, and then the later in it
 fn answer_keystroke(prompt: MessageText, answer: Str) -> QuickAgent {
   _ = put_kind("odd", json.encode(Kind { messages: [Message { text: prompt, stage: :ready }] }))
   var agent = QuickAgent("login: ", kind: "odd")
-  agent.watch(1, _ => "")
+  agent.await_instruction()
   agent.report(answer)
   agent
 }
@@ -1360,7 +1365,7 @@ test "unknown text is no sign of life from a board with heartbeats" {
   with_server(() => {
     _ = put_kind("ticking", ticking_kind)
     var agent = QuickAgent("Kernel panic", kind: "ticking")
-    agent.watch(1, _ => "")
+    agent.await_instruction()
     for text in ["login:", "", "", "", "ok 1", "", "", "", ""] { agent.report(text) }
     expect outcomes() == `"recovered"` and in_a_row() == 1
     agent.report("Oops")
@@ -1391,7 +1396,7 @@ test "a board whose kind forbids a reinstall waits for a person after its cut" {
 test "skipping what's forbidden uses no attempt, and counts no failure" {
   with_server(() => {
     var agent = crash_forbidding([:reset, :cut_power])
-    agent.watch(1, _ => "")
+    agent.await_instruction()
     expect agent.remedies == ["reinstall"]
     expect shown("pi").int_at("attempts") == 1 and shown("pi").int_at("failures.size") == 0
   })
@@ -1400,7 +1405,7 @@ test "skipping what's forbidden uses no attempt, and counts no failure" {
 test "a crashed board whose kind forbids everything is out of remedies at once" {
   with_server(() => {
     var agent = crash_forbidding([:reset, :cut_power, :reinstall])
-    agent.watch(1, _ => "")
+    agent.await_instruction()
     expect story("pi") == "stalled out_of_remedies"
   })
 }
@@ -1408,7 +1413,7 @@ test "a crashed board whose kind forbids everything is out of remedies at once" 
 test "a board's instruction can't be forbidden until it lapses, even if it's no longer sent" {
   with_server(() => {
     var agent = crash_forbidding([])
-    agent.watch(1, _ => "")
+    agent.await_instruction()
     _ = forbid("other", [:reset])
     _ = put_board("earlier", none, kind: "fussy", times: quick)
     _ = prints("pi", each("", "login:"))
@@ -1457,7 +1462,7 @@ test "a held board is reinstalled at its next report, once its own kind forbids 
 // The board that's named by the event which left "pi" waiting, after its one reset.
 fn cut_forbidden_by() -> Text {
   expect shown("pi").text_at("status") == "needs_person" and shown("pi").int_at("attempts") == 1
-  events = ann().get("{latest_recovery("pi")}/events")
+  events = events_of("pi")
   last = "items.{events.int_at("items.size") - 1}"
   expect events.text_at("{last}.event") == "cut_forbidden"
   events.text_at("{last}.board")
@@ -1569,10 +1574,7 @@ fn with_two_strips(scene: fn()) {
 // All that engineers are shown of the boards and their history.
 fn boards_and_history() -> Text {
   recoveries = ann().get("/recoveries")
-  events = List.filled_by(recoveries.int_at("items.size"), i => {
-    ann().get("/recoveries/{recoveries.text_at("items.{i}.id")}/events").body
-  })
-
+  events = listed(recoveries, "id").map(id => ann().get("/recoveries/{id}/events").body)
   ann().get("/boards").body + recoveries.body + events.join("")
 }
 
@@ -1581,8 +1583,7 @@ test "a supply is moved to another or to the wall, and that's saved" {
     (moved, hub) = (move_supply("hub", "west"), `{"name":"hub","fed_by":"west"}`)
     expect moved.status() == 200 and moved.body == hub
     expect ann().get("/supplies").json_at("items.1") == hub
-    kill()
-    start([])
+    crash_server()
     expect ann().get("/supplies").json_at("items.1") == hub
     expect shown("cam").text_at("supply") == "hub"
     expect ann().delete("/supplies/east").status() == 204
@@ -1800,7 +1801,7 @@ test "when a spared board's move races a cut, they aren't both granted, and neit
     }))
 
     is_moved = ann().get("/supplies").text_at("items.1.fed_by") == "west"
-    is_cut = ann().get("{latest_recovery("pi")}/events").contains("cut_power")
+    is_cut = events_of("pi").contains("cut_power")
     expect not (is_moved and is_cut)
     if replies[0].end is :status(200) { expect is_moved }
     if replies[0].end is :status(409) { expect is_cut and not is_moved }
@@ -1954,7 +1955,7 @@ fn Lab.read(edit self, board: BoardName, reply: Reply) {
     expires_at: time.parse(reply.text_at("instructions.0.expires_at")) else panic("it's a time"),
   }
 
-  expect ann().get("{latest_recovery(board.name)}/events").contains(id)
+  expect events_of(board.name).contains(id)
 }
 
 fn Lab.act(edit self, action: Action) {
@@ -1977,7 +1978,7 @@ fn Lab.act(edit self, action: Action) {
     :releases(board) => if @boards[Int(board)].protections.pop() is some(id) {
       expect ann().delete("/boards/{board.name}/protections/{id}").status() == 204
     }
-    :resumes(board) => if ann().post("/boards/{board.name}/resume", "\{}").status() == 200 {
+    :resumes(board) => if resume(board.name).status() == 200 {
       @boards[Int(board)].attempts.clear()
     }
     :gives_kind(board, kind) => {
@@ -1991,10 +1992,7 @@ fn Lab.act(edit self, action: Action) {
     }
     // The extra seconds give the job that lapses an instruction its turn.
     :minutes_pass(minutes) => wait(1m * minutes + 5s)
-    :server_crashes => {
-      kill()
-      start([])
-    }
+    :server_crashes => crash_server()
   }
 }
 
@@ -2035,7 +2033,7 @@ fn set_up_customer(name: Str) -> Customer {
   for board in [hung, neighbor, "{name}-spare"] { _ = put_board(board, supply) }
   add_supply("{name}-spare")
   for list in ["boards", "supplies"] { _ = ann().delete("/{list}/{name}-spare") }
-  _ = ann().put("/boot-messages/{name}", `{"text":"uart:~$","stage":"ready"}`)
+  add_message(name, "uart:~$", :ready)
   messages = Stage.all.map(stage => Message { text: "=> ", stage })
   kind = Kind {
     messages,
@@ -2049,7 +2047,7 @@ fn set_up_customer(name: Str) -> Customer {
   _ = put_board(neighbor, supply, kind: "{name}-plain", times: quick)
   protection = protect(neighbor)
   crash_beyond_reset(hung)
-  _ = ann().post("/boards/{hung}/resume", "\{}")
+  _ = resume(hung)
   crash_beyond_reset(hung)
   _ = release(neighbor, protection)
   _ = prints(hung, "")
