@@ -1,46 +1,29 @@
 // These tests run the real server on a simulated network, disk and clock.
-import json { Json }
+import json
 import tasks
 import time
 import server/access_test { Customer }
 import server/request_search
-import server/scenarios { Reply, TestClient, anonymous, as_user, kill, start, wait }
+import server/scenarios { Reply, anonymous, wait }
 import ./boot { Message, MessageText, Stage }
 import ./kind { Forbidden, Kind }
 import ./ladder { Remedy }
+import ./scenes/steps {
+  Answer, Minutes, Times, add_message, add_supply, ann, boards_and_history, check_in, client,
+  confirm, crash_beyond_reset, crash_server, cut_forbidden_by, done, events_of, forbid,
+  latest_recovery, listed, move_supply, next_instruction, obey, pass_night, prints, protect,
+  put_board, put_kind, quick, refusal, release, remedy_in, report_on, resume, shown, stay_up, story,
+  with_bench,
+}
 
 with scenarios
 
-fn token(name: Str) -> Text { "{name}-token-for-the-tests" }
+pub fn token(name: Str) -> Text { "{name}-token-for-the-tests" }
 
-fn with_server(scene: fn()) {
+pub fn with_server(scene: fn()) {
   engineers = "ENGINEER_TOKENS=ann:{token("ann")},bo:{token("bo")}"
   agents = "AGENT_TOKENS=left:{token("left")},right:{token("right")}"
   scenarios.run(main, settings: [engineers, agents], scene)
-}
-
-// Kills the server, and starts it again.
-fn crash_server() {
-  kill()
-  start([])
-}
-
-fn client(name: Str) -> TestClient {
-  as_user(name).with_header("authorization", "Bearer {token(name)}")
-}
-
-fn ann() -> TestClient { client("ann") }
-
-fn refusal(reply: Reply) -> Text { "{reply.status()} {reply.text_at("error")}" }
-
-// One field of each item in a page.
-fn listed(page: Reply, field: Str) -> List<Text> {
-  List.filled_by(page.int_at("items.size"), i => page.text_at("items.{i}.{field}"))
-}
-
-fn add_supply(name: Str, fed_by: Str? = none) {
-  body = json.object().put("name", name).put("fed_by", fed_by).finish()
-  expect ann().post("/supplies", body).status() == 201
 }
 
 test "supplies are chained, and survive a crash" {
@@ -76,38 +59,6 @@ test "only engineers describe the bench" {
   })
 }
 
-// How long a board may take to boot, and be idle.
-data Times { boot_seconds: Int, idle_seconds: Int }
-
-const slow = Times { boot_seconds: 60, idle_seconds: 300 }
-const quick = Times { boot_seconds: 1, idle_seconds: 2 }
-
-// `kind` is left out unless it's given, and `some(none)` sends null.
-fn put_board(
-  name: Str,
-  supply: Str?,
-  agent: Str = "left",
-  kind: Str?? = none,
-  max_attempts: Int = 6,
-  times: Times = slow,
-) -> Reply {
-  var body = json.object().put("agent", agent).put("supply", supply)
-  if kind is some(sent) { body = body.put("kind", sent) }
-  body = body.put("max_attempts", max_attempts).put("boot_seconds", times.boot_seconds)
-  ann().put("/boards/{name}", body.put("idle_seconds", times.idle_seconds).finish())
-}
-
-// The agent "left" has the board "pi" on a strip, and "right" has "bone" on a hub that it feeds.
-fn with_bench(scene: fn()) {
-  with_server(() => {
-    add_supply("strip")
-    add_supply("hub", "strip")
-    expect put_board("pi", "strip").status() == 201
-    expect put_board("bone", "hub", "right").status() == 201
-    scene()
-  })
-}
-
 test "boards are listed, moved and removed" {
   with_bench(() => {
     first = ann().get("/boards?limit=1")
@@ -132,10 +83,6 @@ test "a board needs a known supply or an explicit null, and sane limits" {
   })
 }
 
-fn add_message(name: Str, text: MessageText, stage: Stage) {
-  expect ann().put("/boot-messages/{name}", json.encode(Message { text, stage })).status() == 201
-}
-
 test "engineers add up to 200 boot messages" {
   with_server(() => {
     prompt = `{"text":"uart:~$","stage":"ready"}`
@@ -151,32 +98,6 @@ test "engineers add up to 200 boot messages" {
     expect ann().put("/boot-messages/more", prompt).status() == 201
   })
 }
-
-// An agent's word on an instruction.
-data Answer is Json { id: Text, done: Bool = true, note: Text? = none }
-
-// Says that the reply's first instruction has been carried out.
-fn done(instructed: Reply) -> Answer { Answer { id: instructed.text_at("instructions.0.id") } }
-
-// One board's part of a check-in, as JSON. Whatever is none is left out.
-fn report_on(board: Str, text: Str?, result: Answer? = none, id: Str? = none) -> Text {
-  var report = json.object().put("board", board)
-  if id is some(sent) { report = report.put("report_id", sent) }
-  if text is some(sent) { report = report.put("text", sent) }
-  if result is some(sent) { report = report.put("result", sent) }
-  report.finish()
-}
-
-fn check_in(reports: [Text], agent: Str = "left") -> Reply {
-  client(agent).post("/check-ins", `{"boards":[` + reports.join(",") + "]}")
-}
-
-// The board's agent reports on it alone. `text` is none if it can't read the port.
-fn prints(board: Str, text: Str?, result: Answer? = none) -> Reply {
-  check_in([report_on(board, text, result)], if board == "bone" { "right" } else { "left" })
-}
-
-fn shown(board: Str) -> Reply { ann().get("/boards/{board}") }
 
 test "a check-in shows where a board has got to" {
   with_bench(() => {
@@ -230,14 +151,6 @@ test "an agent speaks only for its own boards, and an engineer for none" {
   })
 }
 
-fn protect(board: Str, by: Str = "ann") -> Reply {
-  client(by).post("/boards/{board}/protections", `{"reason":"soak test"}`)
-}
-
-fn release(board: Str, protection: Reply) -> Reply {
-  ann().delete("/boards/{board}/protections/{protection.text_at("id")}")
-}
-
 test "a board is protected until each experiment has released it" {
   with_bench(() => {
     (anns, bos) = (protect("pi"), protect("pi", "bo"))
@@ -252,43 +165,6 @@ test "a board is protected until each experiment has released it" {
     for _ in 0..50 { expect protect("bone").status() == 201 }
     expect refusal(protect("bone")) == "409 too_many_protections"
   })
-}
-
-fn resume(board: Str) -> Reply { ann().post("/boards/{board}/resume", `{}`) }
-
-fn remedy_in(reply: Reply) -> Text {
-  if reply.int_at("instructions.size") == 0 { "" } else { reply.text_at("instructions.0.remedy") }
-}
-
-// Reports no output every 30 seconds until there's an instruction, for ten minutes at most.
-fn next_instruction(board: Str) -> Reply {
-  for _ in 0..20 {
-    reply = prints(board, "")
-    if remedy_in(reply) != "" { return reply }
-    wait(30s)
-  }
-
-  prints(board, "")
-}
-
-fn confirm(instructed: Reply, text: Str = "") {
-  board = instructed.text_at("instructions.0.board")
-  expect prints(board, text, done(instructed)).status() == 200
-}
-
-// Carries out the board's next instruction, after which it prints `text`. Returns the remedy, or
-// "".
-fn obey(board: Str, text: Str = "") -> Text {
-  reply = next_instruction(board)
-  if remedy_in(reply) != "" { confirm(reply, text) }
-  remedy_in(reply)
-}
-
-// Leaves the board due a power cut at its next check-in.
-fn crash_beyond_reset(board: Str) {
-  _ = prints(board, "Kernel panic")
-  expect obey(board) == "reset"
-  wait(61s)
 }
 
 test "a strip isn't cut while it feeds a protected board through a hub" {
@@ -432,12 +308,6 @@ test "power isn't cut during a neighbor's reinstall" {
   })
 }
 
-fn pass_night(is_server_down: Bool) {
-  if is_server_down { kill() }
-  wait(8h)
-  if is_server_down { start([]) }
-}
-
 test "a night without the agent, or without the server, leads to nothing but a keystroke" {
   with_bench(() => {
     _ = prints("pi", "Booting Linux")
@@ -459,23 +329,6 @@ test "a report that leaves out its text, or sends null, isn't taken for a quiet 
     expect shown("pi").text_at("status") == "unwatched"
   })
 }
-
-// The board runs for five minutes, with its agent watching.
-fn stay_up(board: Str) {
-  for _ in 0..5 {
-    wait(1m)
-    _ = prints(board, "sample")
-  }
-}
-
-fn latest_recovery(board: Str) -> Text {
-  "/recoveries/" + ann().get("/recoveries?board={board}").text_at("items.0.id")
-}
-
-fn events_of(board: Str) -> Reply { ann().get("{latest_recovery(board)}/events") }
-
-// The kinds of event in the board's latest recovery.
-fn story(board: Str) -> Text { listed(events_of(board), "event").join(" ") }
 
 test "a recovery's history tells its story, and outlives a crash and the board" {
   with_bench(() => {
@@ -1154,8 +1007,6 @@ test "an engineer's words keep their limits, and a malformed report spoils its c
   })
 }
 
-fn put_kind(name: Str, body: Str = `{}`) -> Reply { ann().put("/kinds/{name}", body) }
-
 test "a kind is saved, listed by name, replaced whole and removed" {
   with_server(() => {
     defaults = `"messages":[],"shared_messages":true,"heartbeats":[],"forbids":[]}`
@@ -1375,8 +1226,6 @@ test "unknown text is no sign of life from a board with heartbeats" {
   })
 }
 
-fn forbid(kind: Str, forbids: Forbidden) -> Reply { put_kind(kind, json.encode(Kind { forbids })) }
-
 // "pi" is alone on its supply, has the kind "fussy", and has just crashed.
 fn crash_forbidding(forbids: Forbidden) -> QuickAgent {
   add_supply("strip")
@@ -1457,15 +1306,6 @@ test "a held board is reinstalled at its next report, once its own kind forbids 
 
     expect remedy_in(prints("pi", "")) == "reinstall" and shown("pi").int_at("attempts") == 2
   })
-}
-
-// The board that's named by the event which left "pi" waiting, after its one reset.
-fn cut_forbidden_by() -> Text {
-  expect shown("pi").text_at("status") == "needs_person" and shown("pi").int_at("attempts") == 1
-  events = events_of("pi")
-  last = "items.{events.int_at("items.size") - 1}"
-  expect events.text_at("{last}.event") == "cut_forbidden"
-  events.text_at("{last}.board")
 }
 
 test "a held board waits for a person at its next report, once a neighbor's kind forbids the cut" {
@@ -1557,10 +1397,6 @@ test "when forbidding a cut races it, exactly one wins" {
   })
 }
 
-fn move_supply(name: Str, fed_by: Str?) -> Reply {
-  ann().put("/supplies/{name}", json.object().put("fed_by", fed_by).finish())
-}
-
 // "east" and "west" are at the wall, "hub" is fed by "east", and the board "cam" is on "hub".
 fn with_two_strips(scene: fn()) {
   with_server(() => {
@@ -1569,13 +1405,6 @@ fn with_two_strips(scene: fn()) {
     expect put_board("cam", "hub", times: quick).status() == 201
     scene()
   })
-}
-
-// All that engineers are shown of the boards and their history.
-fn boards_and_history() -> Text {
-  recoveries = ann().get("/recoveries")
-  events = listed(recoveries, "id").map(id => ann().get("/recoveries/{id}/events").body)
-  ann().get("/boards").body + recoveries.body + events.join("")
 }
 
 test "a supply is moved to another or to the wall, and that's saved" {
@@ -1894,7 +1723,6 @@ type Action =
   | minutes_pass(Minutes)
   | server_crashes
 
-type Minutes = Int where 1 <= it <= 4
 type Actions = List<Action> where it.size <= 24
 
 // An instruction as its agent read it.
