@@ -8,12 +8,12 @@ import server/scenarios { Reply, anonymous, wait }
 import ./boot { Message, MessageText, Stage }
 import ./kind { Forbidden, Kind }
 import ./ladder { Remedy }
+import ./scenes/quick_agent { QuickAgent, in_a_row, outcomes }
 import ./scenes/steps {
-  Answer, Minutes, Times, add_message, add_supply, ann, boards_and_history, check_in, client,
-  confirm, crash_beyond_reset, crash_server, cut_forbidden_by, done, events_of, forbid,
-  latest_recovery, listed, move_supply, next_instruction, obey, pass_night, prints, protect,
-  put_board, put_kind, quick, refusal, release, remedy_in, report_on, resume, shown, stay_up, story,
-  with_bench,
+  Answer, Minutes, add_message, add_supply, ann, boards_and_history, check_in, client, confirm,
+  crash_beyond_reset, crash_server, cut_forbidden_by, done, events_of, forbid, latest_recovery,
+  listed, move_supply, next_instruction, obey, pass_night, prints, protect, put_board, put_kind,
+  quick, refusal, release, remedy_in, report_on, resume, shown, stay_up, story, with_bench,
 }
 
 with scenarios
@@ -507,63 +507,9 @@ test "a board that's back from a neighbor's cut in the same check-in needs no ke
   })
 }
 
-// An agent that reports on "pi" four times a second, and confirms each instruction at once.
-type QuickAgent {
-  remedies: List<Text> = [],
-  unanswered: Text? = none,
-  now: Duration = 0s,
-  confirmed_at: Map<Text, Duration> = Map(),
-}
-
-// The board may be idle for two seconds.
-fn QuickAgent.new(
-  first_text: Str,
-  max_attempts: Int = 6,
-  kind: Str? = none,
-  supply: Str? = none,
-  boot_seconds: Int = 1,
-) -> QuickAgent {
-  times = Times { ..quick, boot_seconds }
-  expect put_board("pi", supply, "left", some(kind), max_attempts, times).status() == 201
-  var agent = QuickAgent {}
-  agent.report(first_text)
-  agent
-}
-
-fn QuickAgent.report(edit self, text: Str?, is_done: Bool = true) {
-  wait(250ms)
-  reply = prints("pi", text, @unanswered.take().map(id => Answer { id, done: is_done }))
-  @now += 250ms
-  if remedy_in(reply) == "" { return }
-  @remedies.push(remedy_in(reply))
-  @unanswered = reply.text_at("instructions.0.id")
-  @confirmed_at[remedy_in(reply)] = @now
-}
-
-// How long after the last such remedy the next report is. That's zero if it will confirm it.
-fn QuickAgent.since(self, remedy: Str) -> Duration? { @now - (try @confirmed_at.get(remedy)) }
-
-// Reports whatever the board prints, until it has had `count` instructions or waits for a person.
-fn QuickAgent.watch(edit self, count: Int, output: fn(QuickAgent) -> Text) {
-  while @remedies.size < count and shown("pi").text_at("status") != "needs_person" {
-    expect @now < 2m
-    @report(output(self))
-  }
-}
-
-// The board prints nothing until its next instruction.
-fn QuickAgent.await_instruction(edit self) { @watch(@remedies.size + 1, _ => "") }
-
 fn freezes_at_login(agent: QuickAgent) -> Text {
   if agent.since("reset") == 0s { "login:" } else { "" }
 }
-
-fn outcomes() -> Text {
-  items = ann().get("/recoveries?board=pi")
-  List.filled_by(items.int_at("items.size"), i => items.json_at("items.{i}.outcome")).join(" ")
-}
-
-fn in_a_row() -> Int { shown("pi").int_at("recoveries_in_a_row") }
 
 fn expect_waits_after_three_resets(agent: QuickAgent) {
   expect agent.remedies.join(" ") == "prod reset prod reset prod reset prod"
@@ -711,18 +657,6 @@ test "a keystroke that was confirmed, watched and ignored makes it no false alar
     expect agent.remedies.join(" ") == "prod reset"
     expect outcomes() == `"recovered"` and in_a_row() == 1
   })
-}
-
-// The board crashes, and the next report will confirm its reset.
-fn QuickAgent.crash(edit self) {
-  @report("Kernel panic")
-  @await_instruction()
-  expect @remedies.last() == "reset"
-}
-
-fn QuickAgent.stay_up(edit self) {
-  for _ in 0..9 { @report("ok") }
-  expect outcomes().starts_with(`"recovered"`)
 }
 
 const one_failed_reset = `[{"stage":"crashed","remedy":"reset","in_a_row":1,"is_skipped":false}]`
