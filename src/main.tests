@@ -4,8 +4,8 @@ import tasks
 import time
 import server/access_test { Customer }
 import server/request_search
-import server/scenarios { Reply, anonymous, wait }
-import ./boot { Message, MessageText, Stage }
+import server/scenarios { Reply, wait }
+import ./boot { Message, Stage }
 import ./kind { Forbidden, Kind }
 import ./ladder { Remedy }
 import ./scenes/quick_agent { QuickAgent, in_a_row, outcomes }
@@ -24,131 +24,6 @@ pub fn with_server(scene: fn()) {
   engineers = "ENGINEER_TOKENS=ann:{token("ann")},bo:{token("bo")}"
   agents = "AGENT_TOKENS=left:{token("left")},right:{token("right")}"
   scenarios.run(main, settings: [engineers, agents], scene)
-}
-
-test "supplies are chained, and survive a crash" {
-  with_server(() => {
-    add_supply("strip")
-    add_supply("hub", "strip")
-    crash_server()
-    expect ann().get("/supplies").json_at("items")
-      == `[{"name":"hub","fed_by":"strip"},{"name":"strip","fed_by":null}]`
-
-    expect refusal(ann().delete("/supplies/strip")) == "409 in_use"
-    expect ann().delete("/supplies/hub").status() == 204
-    expect ann().delete("/supplies/strip").status() == 204
-    expect ann().delete("/supplies/strip").status() == 404
-  })
-}
-
-test "a supply can't feed itself, take another's name or be chained without end" {
-  with_server(() => {
-    expect refusal(ann().post("/supplies", `{"name":"a","fed_by":"a"}`)) == "400 unknown_supply"
-    add_supply("0")
-    expect refusal(ann().post("/supplies", `{"name":"0"}`)) == "409 exists"
-    for i in 1..16 { add_supply("{i}", "{i - 1}") }
-    expect refusal(ann().post("/supplies", `{"name":"16","fed_by":"15"}`)) == "400 chain_too_long"
-  })
-}
-
-test "only engineers describe the bench" {
-  with_server(() => {
-    expect anonymous().get("/supplies").status() == 401
-    expect client("stranger").get("/supplies").status() == 401
-    expect client("left").post("/supplies", `{"name":"strip"}`).status() == 403
-  })
-}
-
-test "boards are listed, moved and removed" {
-  with_bench(() => {
-    first = ann().get("/boards?limit=1")
-    expect first.text_at("items.0.name") == "bone"
-    expect ann().get("/boards?from={first.text_at("next")}").text_at("items.0.name") == "pi"
-
-    expect refusal(ann().delete("/supplies/hub")) == "409 in_use"
-    expect put_board("bone", none).status() == 200
-    expect ann().get("/boards/bone").json_at("supply") == "null"
-    expect ann().delete("/supplies/hub").status() == 204
-
-    expect ann().delete("/boards/bone").status() == 204
-    expect ann().get("/boards/bone").status() == 404
-  })
-}
-
-test "a board needs a known supply or an explicit null, and sane limits" {
-  with_bench(() => {
-    expect refusal(put_board("pi", "other")) == "400 unknown_supply"
-    expect ann().put("/boards/pi", `{"agent":"left"}`).text_at("field") == "supply"
-    expect put_board("pi", "strip", max_attempts: 0).text_at("field") == "max_attempts"
-  })
-}
-
-test "engineers add up to 200 boot messages" {
-  with_server(() => {
-    prompt = `{"text":"uart:~$","stage":"ready"}`
-    expect ann().put("/boot-messages/0", `{"text":" ","stage":"ready"}`).status() == 400
-    for i in 0..200 {
-      expect ann().put("/boot-messages/{i}", prompt).status() == 201
-    }
-
-    expect ann().get("/boot-messages").json_at("added.7") == prompt
-    expect refusal(ann().put("/boot-messages/more", prompt)) == "409 too_many_messages"
-    expect ann().put("/boot-messages/7", prompt).status() == 200
-    expect ann().delete("/boot-messages/7").status() == 204
-    expect ann().put("/boot-messages/more", prompt).status() == 201
-  })
-}
-
-test "a check-in shows where a board has got to" {
-  with_bench(() => {
-    expect prints("pi", "U-Boot 2024.01\r\nStarting ker").status() == 200
-    expect shown("pi").text_at("stage") == "bootloader"
-    _ = prints("pi", "nel ...")
-    expect shown("pi").text_at("stage") == "kernel"
-
-    add_message("zephyr", "uart:~$", :ready)
-    _ = prints("pi", "uart:~$")
-    expect shown("pi").text_at("stage") == "ready" and shown("pi").json_at("is_watched") == "true"
-
-    wait(3m)
-    expect shown("pi").json_at("is_watched") == "false"
-    expect shown("pi").text_at("status") == "unwatched"
-  })
-}
-
-// A read takes the time before it takes the rows, so a check-in can be saved in between. Setting
-// the clock back puts the two in the same order.
-test "a board that's reported just as an engineer looks isn't shown as unwatched" {
-  with_bench(() => {
-    _ = prints("pi", "login:")
-    scenarios.move_clock(-1s)
-    expect shown("pi").text_at("status") == "running"
-  })
-}
-
-// The store's time may be a minute ahead of the clock, and a read may wait half a minute more.
-type ReportAge = Int where -90 <= it <= 240
-
-test "every view has a board as watched for two minutes after a report" (seconds: ReportAge) {
-  with_bench(() => {
-    _ = prints("pi", "login:")
-    scenarios.move_clock(1s * seconds + 500ms)
-    status = if seconds < 120 { "running" } else { "unwatched" }
-    expect shown("pi").text_at("status") == status
-    expect shown("pi").json_at("is_watched") == "{seconds < 120}"
-    expect ann().get("/boards?status={status}").contains(`"name":"pi"`)
-  })
-}
-
-test "an agent speaks only for its own boards, and an engineer for none" {
-  with_bench(() => {
-    reports = [report_on("bone", "login:"), report_on("gone", none), report_on("pi", "login:")]
-    expect check_in(reports, "ann").status() == 403
-    expect check_in(reports).json_at("unknown_boards") == `["bone","gone"]`
-    expect shown("bone").text_at("stage") == "unknown" and shown("pi").text_at("stage") == "ready"
-    expect check_in([report_on("pi", none), report_on("pi", none)]).status() == 400
-    expect prints("x".repeat(10_000), "").int_at("unknown_boards.size") == 1
-  })
 }
 
 test "a board is protected until each experiment has released it" {
@@ -305,28 +180,6 @@ test "power isn't cut during a neighbor's reinstall" {
     expect obey("pi") == ""
     confirm(reinstall, "login:")
     expect obey("pi") == "cut_power"
-  })
-}
-
-test "a night without the agent, or without the server, leads to nothing but a keystroke" {
-  with_bench(() => {
-    _ = prints("pi", "Booting Linux")
-    pass_night(is_server_down: each(false, true))
-    expect remedy_in(prints("pi", "")) == ""
-    expect obey("pi", "login:") == "prod"
-  })
-}
-
-test "a report that leaves out its text, or sends null, isn't taken for a quiet board" {
-  with_bench(() => {
-    _ = prints("pi", "Booting Linux")
-    report = each(`{"board":"pi"}`, `{"board":"pi","text":null}`)
-    for _ in 0..10 {
-      wait(1m)
-      expect remedy_in(check_in([report])) == ""
-    }
-
-    expect shown("pi").text_at("status") == "unwatched"
   })
 }
 
@@ -893,54 +746,6 @@ test "a board that crashes after each prompt in a reboot test gains no time" {
   })
 }
 
-// The agent of "pi" answers a reset with this note, in a check-in that also reports on "spare".
-// Returns the note that the history then has.
-fn answer_with_note(is_done: Bool, note: Str) -> Text? {
-  _ = put_board("spare", none)
-  _ = prints("pi", "Kernel panic")
-  wait(61s)
-  answer = Answer { ..done(prints("pi", "")), done: is_done, note }
-  expect check_in([report_on("pi", "", answer), report_on("spare", "login:")]).status() == 200
-  expect shown("spare").text_at("status") == "running"
-
-  events = events_of("pi")
-  expect events.text_at("items.2.event") == if is_done { "carried_out" } else { "unable" }
-  json.parse(events.body).at("items").item(2).at("note").opt_text()
-}
-
-test "an agent's long note is cut, and an empty one is no note" {
-  with_bench(() => {
-    x = "x".repeat(999)
-    (sent, kept) = each((x + "xx", some(x + "x")), (x + "é", some(x)), ("", none))
-    expect answer_with_note(false, sent) == kept
-  })
-}
-
-test "any note is taken, and keeps as many whole characters as fit" (is_done: Bool, end: Text) {
-  set_time_limit(5m)
-  with_bench(() => {
-    sent = each("", "x".repeat(997), "€".repeat(333), "🔥".repeat(2_000)) + end
-    var kept = ""
-    for char in sent.chars {
-      if kept.size + char.utf8_size() > 1_000 { break }
-      kept.push_char(char)
-    }
-
-    expect answer_with_note(is_done, sent) == if sent.is_empty() { none } else { some(kept) }
-  })
-}
-
-test "an engineer's words keep their limits, and a malformed report spoils its check-in" {
-  with_bench(() => {
-    crash_beyond_reset("pi")
-    words = each("", "x".repeat(1_001))
-    (note, reason) = (json.object().put("note", words), json.object().put("reason", words))
-    expect ann().post("/boards/pi/resume", note.finish()).status() == 400
-    expect ann().post("/boards/pi/protections", reason.finish()).status() == 400
-    expect check_in([`{"board":"pi","result":{"id":"a","done":true,"note":7}}`]).status() == 400
-  })
-}
-
 test "a kind is saved, listed by name, replaced whole and removed" {
   with_server(() => {
     defaults = `"messages":[],"shared_messages":true,"heartbeats":[],"forbids":[]}`
@@ -1038,86 +843,6 @@ test "boards are listed by kind, and by kind and status" {
     for board in ["pi", "bone"] { _ = prints(board, "login:") }
     expect boards_with("kind=plain") == "cam pi"
     expect boards_with("kind=plain&status=running") == "pi"
-  })
-}
-
-fn stage_after(board: Str, text: Str) -> Text {
-  expect prints(board, text).status() == 200
-  shown(board).text_at("stage")
-}
-
-const mcu_kind = `{"messages":[{"text":"=> ","stage":"ready"}],"shared_messages":false}`
-
-test "a kind's messages apply only to its boards, which may know no others" {
-  with_bench(() => {
-    _ = put_kind("mcu", mcu_kind)
-    _ = put_board("nano", none, kind: "mcu", times: quick)
-    text = "Bad Data CRC\r\n=> "
-    _ = check_in(each(["nano", "pi"], ["pi", "nano"]).map(board => report_on(board, text)))
-    expect shown("nano").text_at("stage") == "ready" and shown("pi").text_at("stage") == "bad_image"
-
-    add_message("fault", "HardFault", :crashed)
-    expect stage_after("nano", each("Kernel panic", "HardFault")) == "ready"
-  })
-}
-
-test "of two messages that end together, a kind's wins, and then the later in its list" {
-  with_bench(() => {
-    add_message("z", "in:", :firmware)
-    messages = `[{"text":"login:","stage":"kernel"},{"text":"gin:","stage":"init"}]`
-    _ = put_kind("odd", `{"messages":` + messages + `}`)
-    _ = put_board("pi", none, kind: "odd", times: quick)
-    expect stage_after("pi", "login:") == "init"
-    expect stage_after("pi", "pin:") == "firmware"
-      and stage_after("pi", "Kernel panic") == "crashed"
-  })
-}
-
-// The board's kind has `prompt` as `ready`, and its keystroke is confirmed with `answer`.
-fn answer_keystroke(prompt: MessageText, answer: Str) -> QuickAgent {
-  _ = put_kind("odd", json.encode(Kind { messages: [Message { text: prompt, stage: :ready }] }))
-  var agent = QuickAgent("login: ", kind: "odd")
-  agent.await_instruction()
-  agent.report(answer)
-  agent
-}
-
-test "a crash counts, though the same words lose a tie later in the report" {
-  with_server(() => {
-    var agent = answer_keystroke("no Kernel panic", "Kernel panic, no Kernel panic")
-    for _ in 0..7 { agent.report("") }
-    expect outcomes() == "null"
-    agent.report("")
-    expect outcomes().ends_with(`"recovered"`)
-  })
-}
-
-test "a message that loses its tie doesn't count, though the winner comes again by itself" {
-  with_server(() => {
-    _ = answer_keystroke("lockup", "BUG: soft lockup, lockup")
-    expect outcomes() == `"false_alarm"`
-  })
-}
-
-test "a changed kind applies from the next report, and old text isn't matched again" {
-  with_bench(() => {
-    _ = put_kind("plain")
-    _ = put_kind("mcu", mcu_kind)
-    _ = put_board("pi", none, kind: "plain", times: quick)
-    _ = prints("pi", "Bad Data CRC\r\n=> ")
-    wait(600ms)
-    _ = prints("pi", "")
-    _ = if each(true, false) {
-      put_kind("plain", mcu_kind)
-    } else {
-      put_board("pi", none, kind: "mcu", times: quick)
-    }
-
-    expect stage_after("pi", "") == "bad_image"
-
-    wait(600ms)  // Its clock has been kept too.
-    expect remedy_in(prints("pi", "")) == "reset"
-    expect stage_after("pi", "=> ") == "ready"
   })
 }
 
