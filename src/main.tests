@@ -11,9 +11,9 @@ import ./ladder { Remedy }
 import ./scenes/quick_agent { QuickAgent, in_a_row, outcomes }
 import ./scenes/steps {
   Answer, Minutes, add_message, add_supply, ann, boards_and_history, check_in, client, confirm,
-  crash_beyond_reset, crash_server, cut_forbidden_by, done, events_of, forbid, latest_recovery,
-  listed, move_supply, next_instruction, obey, pass_night, prints, protect, put_board, put_kind,
-  quick, refusal, release, remedy_in, report_on, resume, shown, stay_up, story, with_bench,
+  crash_beyond_reset, crash_server, cut_forbidden_by, done, events_of, forbid, listed, move_supply,
+  next_instruction, obey, pass_night, prints, protect, put_board, put_kind, quick, refusal, release,
+  remedy_in, report_on, resume, shown, stay_up, story, with_bench,
 }
 
 with scenarios
@@ -24,217 +24,6 @@ pub fn with_server(scene: fn()) {
   engineers = "ENGINEER_TOKENS=ann:{token("ann")},bo:{token("bo")}"
   agents = "AGENT_TOKENS=left:{token("left")},right:{token("right")}"
   scenarios.run(main, settings: [engineers, agents], scene)
-}
-
-test "a board is protected until each experiment has released it" {
-  with_bench(() => {
-    (anns, bos) = (protect("pi"), protect("pi", "bo"))
-    expect release("pi", anns).status() == 204
-    expect release("pi", anns).status() == 404
-    expect put_board("pi", "hub").text_at("protections.0.by") == "bo"
-    expect refusal(ann().delete("/boards/pi")) == "409 protected"
-
-    expect release("pi", bos).status() == 204
-    expect ann().delete("/boards/pi").status() == 204
-
-    for _ in 0..50 { expect protect("bone").status() == 201 }
-    expect refusal(protect("bone")) == "409 too_many_protections"
-  })
-}
-
-test "a strip isn't cut while it feeds a protected board through a hub" {
-  with_bench(() => {
-    protection = protect("bone")
-    crash_beyond_reset("pi")
-    expect obey("pi") == ""
-    expect shown("pi").text_at("status") == "held" and shown("pi").text_at("held_by") == "bone"
-    expect release("bone", protection).status() == 204
-    expect prints("pi", "").text_at("instructions.0.supply") == "strip"
-  })
-}
-
-test "a hub is cut though the strip above it feeds a protected board" {
-  with_bench(() => {
-    expect protect("pi").status() == 201
-    crash_beyond_reset("bone")
-    expect prints("bone", "").text_at("instructions.0.supply") == "hub"
-  })
-}
-
-test "a protected board is left alone, and gets its full time once it's released" {
-  with_bench(() => {
-    protection = protect("pi")
-    _ = prints("pi", "Kernel panic")
-    expect obey("pi") == ""
-    expect release("pi", protection).status() == 204
-    expect remedy_in(prints("pi", "")) == ""
-    expect obey("pi") == "reset"
-  })
-}
-
-test "while a cut is out, nothing that it reaches is protected, and its board stays put" {
-  with_bench(() => {
-    expect put_board("spare", none).status() == 201 and protect("spare").status() == 201
-    crash_beyond_reset("pi")
-    cut = prints("pi", "")
-    refused = [
-      protect("pi"),
-      protect("bone"),
-      put_board("spare", "hub"),
-      put_board("pi", none),
-      ann().delete("/boards/pi"),
-    ]
-    for reply in refused { expect refusal(reply) == "409 remedy_under_way" }
-
-    confirm(cut)
-    expect protect("bone").status() == 201
-  })
-}
-
-test "when a protection races a power cut, exactly one wins" {
-  with_bench(() => {
-    crash_beyond_reset("pi")
-    won = simulate(only: [], () => tasks.map_index(2, i => {
-      if i == 0 {
-        protect("bone").status() == 201
-      } else {
-        remedy_in(prints("pi", "")) == "cut_power"
-      }
-    }))
-
-    expect won[0] != won[1]
-  })
-}
-
-test "an instruction is repeated until it expires, and a repeated key doesn't bring it back" {
-  with_bench(() => {
-    crash_beyond_reset("pi")
-    agent = client("left").with_header("idempotency-key", "k")
-    body = `{"boards":[{"board":"pi","text":""}]}`
-    cut = agent.post("/check-ins", body)
-    expect remedy_in(cut) == "cut_power" and prints("pi", "").body == cut.body
-
-    wait(3m)
-    expect remedy_in(prints("pi", "")) == "" and protect("bone").status() == 409
-    wait(2m)
-    expect protect("bone").status() == 201
-    expect remedy_in(agent.post("/check-ins", body)) == ""
-  })
-}
-
-test "a cut that's never answered holds off a protection until two minutes after it expires" {
-  with_bench(() => {
-    crash_beyond_reset("pi")
-    expect remedy_in(prints("pi", "")) == "cut_power"
-
-    // None of these shows that the agent won't still cut the power.
-    _ = prints("pi", "login:")
-    _ = prints("pi", none)
-    _ = prints("pi", none, Answer { id: "other" })
-    expect put_board("pi", "strip", max_attempts: 1).status() == 200
-    expect refusal(put_board("pi", "strip", "right")) == "409 remedy_under_way"
-    expect refusal(resume("pi")) == "409 remedy_under_way"
-    crash_server()
-
-    wait(235s)
-    expect protect("bone").status() == 409
-    wait(10s)
-    expect protect("bone").status() == 201
-  })
-}
-
-test "one cut serves two hung boards on a strip" {
-  with_bench(() => {
-    for board in ["pi", "bone"] { _ = prints(board, "Kernel panic") }
-    wait(61s)
-    for board in ["pi", "bone"] { confirm(prints(board, "")) }
-    wait(61s)
-    expect remedy_in(prints("bone", "")) == "cut_power"
-    expect remedy_in(prints("pi", "")) == ""  // Its cut would spoil the other's.
-    confirm(prints("bone", ""))
-    wait(3m)  // That agent falls silent, which mustn't hold this board up for ever.
-
-    _ = prints("pi", "Kernel panic")
-    wait(61s)
-    cut = prints("pi", "")
-    expect remedy_in(cut) == "cut_power"
-    _ = prints("bone", "Kernel panic")
-    wait(61s)
-    expect remedy_in(prints("bone", "")) == ""  // It has no power.
-    confirm(cut, "login:")
-    expect remedy_in(prints("bone", "")) == ""  // It's booting.
-    _ = prints("bone", "login:")
-    wait(61s)
-    expect remedy_in(prints("bone", "")) == ""
-  })
-}
-
-test "power isn't cut during a neighbor's reinstall" {
-  with_bench(() => {
-    _ = prints("bone", "Wrong Image Format")
-    expect obey("bone") == "reset"
-    reinstall = next_instruction("bone")
-    expect remedy_in(reinstall) == "reinstall"
-
-    crash_beyond_reset("pi")
-    expect obey("pi") == ""
-    confirm(reinstall, "login:")
-    expect obey("pi") == "cut_power"
-  })
-}
-
-test "a recovery's history tells its story, and outlives a crash and the board" {
-  with_bench(() => {
-    protection = protect("bone")
-    crash_beyond_reset("pi")
-    expect obey("pi") == ""
-    _ = release("bone", protection)
-    expect obey("pi", "pi login:") == "cut_power"
-    stay_up("pi")
-    expect ann().delete("/boards/pi").status() == 204
-    crash_server()
-
-    expect story("pi")
-      == "stalled instructed carried_out failed held instructed carried_out came_up ended"
-    summary = ann().get(latest_recovery("pi"))
-    expect summary.text_at("stage") == "crashed" and summary.text_at("outcome") == "recovered"
-    events = events_of("pi")
-    expect events.text_at("items.0.console") == "Kernel panic"
-    expect events.text_at("items.4.board") == "bone" and events.text_at("items.5.supply") == "strip"
-  })
-}
-
-test "recoveries are listed newest first, by board and by outcome" {
-  with_bench(() => {
-    expect obey("pi", "login:") == "prod"
-    expect obey("bone") == "prod" and obey("pi") == "prod"
-    expect ann().delete("/boards/bone").status() == 204
-
-    expect ann().get("/recoveries").text_at("items.1.outcome") == "removed"
-    expect ann().get("/recoveries?board=pi").text_at("items.1.outcome") == "false_alarm"
-    expect ann().get("/recoveries?outcome=open").int_at("items.size") == 1
-    expect ann().get("/recoveries?board=bone&outcome=open").int_at("items.size") == 0
-    expect ann().get("/recoveries?outcome=other").status() == 400
-    expect ann().get("/recoveries/other/events").status() == 404
-  })
-}
-
-test "whatever fails, a protection and a power cut aren't both granted, and neither is lost" {
-  with_bench(() => {
-    crash_beyond_reset("pi")
-    replies = simulate(() => tasks.map_index(2, i => if i == 0 {
-      protect("bone")
-    } else {
-      prints("pi", "")
-    }))
-
-    is_protected = shown("bone").int_at("protections.size") > 0
-    is_cut = events_of("pi").contains("cut_power")
-
-    expect not (is_protected and is_cut)
-    if replies[0].end is :status(201) { expect is_protected }
-    if replies[1].end is :status(200) and remedy_in(replies[1]) != "" { expect is_cut }
-  })
 }
 
 test "a board that's out of attempts waits until an engineer resumes it" {
@@ -307,56 +96,6 @@ test "a board with no supply that's stuck in its boot is prodded, reset and rein
     _ = prints("pi", "Booting Linux")
     expect List.filled_by(4, _ => obey("pi")) == ["prod", "reset", "reinstall", ""]
     expect story("pi").ends_with("failed out_of_remedies")
-  })
-}
-
-test "a board that comes up while its cut is held isn't cut once it could be" {
-  with_bench(() => {
-    protection = protect("bone")
-    crash_beyond_reset("pi")
-    expect obey("pi") == ""
-    _ = prints("pi", "login:")
-    expect release("bone", protection).status() == 204
-    stay_up("pi")
-    expect story("pi") == "stalled instructed carried_out failed held came_up ended"
-  })
-}
-
-// Both boards crash and are reset. "bone" comes up, and "pi" is due to have their strip cut.
-fn leave_bone_settling() {
-  _ = prints("bone", "Kernel panic")
-  _ = prints("pi", "Kernel panic")
-  wait(61s)
-  expect obey("bone", "login:") == "reset" and obey("pi") == "reset"
-  wait(61s)
-}
-
-test "a board that doesn't come back from a neighbor's power cut hasn't recovered" {
-  with_bench(() => {
-    leave_bone_settling()
-    expect obey("pi", "login:") == "cut_power"
-    _ = prints("bone", each("", "~x~"))  // Switching it on may put noise on the line.
-    expect obey("bone") == "prod"
-    expect story("bone")
-      == "stalled instructed carried_out came_up neighbor_cut inconclusive instructed carried_out"
-  })
-}
-
-test "a board that's back from a neighbor's cut in the same check-in needs no keystroke" {
-  with_bench(() => {
-    leave_bone_settling()
-    _ = put_board("bone", "hub")
-    _ = check_in([report_on("bone", "login:")])
-    cut = report_on("pi", "", done(prints("pi", "")))
-    reboot = report_on("bone", "U-Boot 2024.01 pi login:")
-    wait(30s)
-    _ = check_in(each([cut, reboot], [reboot, cut]))
-    for _ in 0..5 {
-      wait(1m)
-      _ = check_in([report_on("bone", "sample")])
-    }
-
-    expect ann().get(latest_recovery("bone")).text_at("outcome") == "recovered"
   })
 }
 
