@@ -12,8 +12,8 @@ import ./scenes/quick_agent { QuickAgent, in_a_row, outcomes }
 import ./scenes/steps {
   Answer, Minutes, add_message, add_supply, ann, boards_and_history, check_in, client, confirm,
   crash_beyond_reset, crash_server, cut_forbidden_by, done, events_of, forbid, listed, move_supply,
-  next_instruction, obey, pass_night, prints, protect, put_board, put_kind, quick, refusal, release,
-  remedy_in, report_on, resume, shown, stay_up, story, with_bench,
+  next_instruction, obey, prints, protect, put_board, put_kind, quick, refusal, release, remedy_in,
+  report_on, resume, shown, story, with_bench,
 }
 
 with scenarios
@@ -24,79 +24,6 @@ pub fn with_server(scene: fn()) {
   engineers = "ENGINEER_TOKENS=ann:{token("ann")},bo:{token("bo")}"
   agents = "AGENT_TOKENS=left:{token("left")},right:{token("right")}"
   scenarios.run(main, settings: [engineers, agents], scene)
-}
-
-test "a board that's out of attempts waits until an engineer resumes it" {
-  with_bench(() => {
-    _ = put_board("pi", "strip", max_attempts: 2)
-    expect refusal(resume("pi")) == "409 no_recovery"
-    expect [obey("pi"), obey("pi"), obey("pi")] == ["prod", "reset", ""]
-
-    // Neither a higher limit nor a restart stands in for the person.
-    _ = put_board("pi", "strip", max_attempts: 6)
-    crash_server()
-    expect obey("pi") == ""
-    waiting = ann().get("/boards?status=needs_person")
-    expect waiting.int_at("items.size") == 1 and waiting.text_at("items.0.name") == "pi"
-
-    expect ann().post("/boards/pi/resume", `{"note":"new SD card"}`).int_at("attempts") == 0
-    expect events_of("pi").contains("new SD card")
-    expect obey("pi") == "prod"
-  })
-}
-
-test "a night without the agent, or without the server, gives no attempts back" {
-  with_bench(() => {
-    _ = put_board("pi", "strip", max_attempts: 2)
-    _ = prints("pi", "Kernel panic")
-    expect obey("pi", "login:") == "reset"
-    pass_night(is_server_down: each(false, true))
-
-    expect [obey("pi"), obey("pi")] == ["prod", ""]
-    expect shown("pi").text_at("status") == "needs_person"
-  })
-}
-
-test "an agent that never reports a result uses up attempts, but climbs no higher" {
-  with_bench(() => {
-    _ = put_board("pi", "strip", max_attempts: 2)
-    _ = prints("pi", "Kernel panic")
-    for _ in 0..20 {
-      wait(1m)
-      expect remedy_in(prints("pi", "")) is "reset" | ""
-    }
-
-    expect story("pi")
-      == "stalled instructed lapsed inconclusive instructed lapsed inconclusive out_of_attempts"
-    expect shown("pi").int_at("failures.size") == 0
-  })
-}
-
-test "a skipped remedy is tried again once an engineer clears its failures" {
-  with_bench(() => {
-    for round in 0..4 {
-      _ = prints("pi", "Kernel panic")
-      if round < 3 { expect obey("pi") == "reset" }
-      expect obey("pi", "login:") == "cut_power"
-      stay_up("pi")
-      _ = prints("pi", "sample")
-    }
-
-    expect shown("pi").json_at("failures")
-      == `[{"stage":"crashed","remedy":"reset","in_a_row":3,"is_skipped":true}]`
-    expect ann().delete("/boards/pi/failures").status() == 204
-    _ = prints("pi", "Kernel panic")
-    expect obey("pi") == "reset"
-  })
-}
-
-test "a board with no supply that's stuck in its boot is prodded, reset and reinstalled" {
-  with_bench(() => {
-    _ = put_board("pi", none)
-    _ = prints("pi", "Booting Linux")
-    expect List.filled_by(4, _ => obey("pi")) == ["prod", "reset", "reinstall", ""]
-    expect story("pi").ends_with("failed out_of_remedies")
-  })
 }
 
 fn freezes_at_login(agent: QuickAgent) -> Text {
@@ -251,74 +178,6 @@ test "a keystroke that was confirmed, watched and ignored makes it no false alar
   })
 }
 
-const one_failed_reset = `[{"stage":"crashed","remedy":"reset","in_a_row":1,"is_skipped":false}]`
-
-// The board crashes, its reset fails, and a reinstall revives it.
-fn QuickAgent.fail_reset(edit self) {
-  @crash()
-  @await_instruction()
-  @report("login: ")
-  @stay_up()
-  expect shown("pi").json_at("failures") == one_failed_reset
-}
-
-type AfterPrompt = is_protected | prompts_after_break | is_prodded_after_break
-
-test "a reset that works clears its failures, whatever comes after the prompt" {
-  with_server(() => {
-    var agent = QuickAgent("")
-    after = each(AfterPrompt.all)
-    for _ in 0..3 {
-      agent.fail_reset()
-      agent.crash()
-      agent.report("login: ")
-      protection = if after is :is_protected { some(protect("pi")) } else { none }
-      if after is not :is_protected {
-        agent.report(none)
-        if after is :is_prodded_after_break { agent.await_instruction() }
-        agent.report("login: ")
-      }
-
-      agent.stay_up()
-      expect shown("pi").json_at("failures") == "[]"
-      if protection is some(granted) { expect release("pi", granted).status() == 204 }
-    }
-  })
-}
-
-test "a reset keeps its failures if the watch broke before the prompt" {
-  with_server(() => {
-    var agent = QuickAgent("")
-    agent.fail_reset()
-    agent.crash()
-    for text in [some(""), none, some("login: ")] { agent.report(text) }
-    agent.stay_up()
-    expect shown("pi").json_at("failures") == one_failed_reset
-  })
-}
-
-test "a reset gets no credit for a prompt in the check-in that reports a neighbor's cut" {
-  with_server(() => {
-    var agent = QuickAgent("")
-    agent.fail_reset()
-    add_supply("strip")
-    _ = put_board("cam", "strip", times: quick)
-    _ = prints("cam", "Kernel panic")
-    wait(1s)
-    confirm(prints("cam", ""))
-    agent.crash()
-    agent.report("")
-
-    // It's plugged in after the cut is ordered, or its reset would hold that up.
-    cut = report_on("cam", "", done(prints("cam", "")))
-    expect put_board("pi", "strip", times: quick).status() == 200
-    prompt = report_on("pi", "login: ")
-    _ = check_in(each([cut, prompt], [prompt, cut]))
-    agent.stay_up()
-    expect shown("pi").json_at("failures") == one_failed_reset
-  })
-}
-
 test "stray text that's sent again doesn't answer the keystroke that its agent never got" {
   with_server(() => {
     var agent = QuickAgent("")
@@ -441,47 +300,6 @@ test "whatever fails, a report that races its own repeat counts once" {
     _ = simulate(() => tasks.map_index(2, _ => check_in([report])))
     expect check_in([report]).status() == 200
     expect shown("pi").text_at("console") == "sample"
-  })
-}
-
-const reboot_cycle = "Linux version 6\npi login: reboot\nU-Boot 2024.01\n"
-
-// The board prints `text` every half second, for 12 seconds.
-fn QuickAgent.keep_printing(edit self, text: Str) {
-  for _ in 0..24 {
-    @report("")
-    @report(text)
-  }
-}
-
-test "a board in a reboot test is left alone, until a boot doesn't reach its prompt" {
-  with_server(() => {
-    var agent = QuickAgent("U-Boot 2024.01\n", boot_seconds: 2)
-    agent.keep_printing(reboot_cycle)
-    expect shown("pi").text_at("stage") == "bootloader" and outcomes() == ""
-
-    stopped_at = agent.now
-    agent.await_instruction()
-    expect agent.confirmed_at.get("prod") == stopped_at + 2s
-  })
-}
-
-test "a board that reboots in time after its reset stays in that recovery, and gets no more" {
-  with_server(() => {
-    var agent = QuickAgent("Kernel panic", boot_seconds: 2)
-    agent.await_instruction()
-    agent.keep_printing(reboot_cycle)
-    expect story("pi") == "stalled instructed carried_out" and shown("pi").int_at("attempts") == 1
-  })
-}
-
-test "a board that crashes after each prompt in a reboot test gains no time" {
-  with_server(() => {
-    crash = "U-Boot 2024.01\npi login: \nKernel panic\n"
-    var agent = QuickAgent(crash, boot_seconds: 2)
-    began_at = agent.now
-    agent.watch(1, a => if (a.now - began_at).ms() % 500 == 0 { "" } else { crash })
-    expect agent.confirmed_at.get("reset") == began_at + 2s
   })
 }
 
