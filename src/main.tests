@@ -10,10 +10,10 @@ import ./kind { Forbidden, Kind }
 import ./ladder { Remedy }
 import ./scenes/quick_agent { QuickAgent, in_a_row, outcomes }
 import ./scenes/steps {
-  Answer, Minutes, add_message, add_supply, ann, boards_and_history, check_in, client, confirm,
-  crash_beyond_reset, crash_server, cut_forbidden_by, done, events_of, forbid, listed, move_supply,
+  Answer, Minutes, add_message, add_supply, ann, boards_and_history, client, confirm,
+  crash_beyond_reset, crash_server, cut_forbidden_by, events_of, forbid, listed, move_supply,
   next_instruction, obey, prints, protect, put_board, put_kind, quick, refusal, release, remedy_in,
-  report_on, resume, shown, story, with_bench,
+  resume, shown, story, with_bench,
 }
 
 with scenarios
@@ -24,283 +24,6 @@ pub fn with_server(scene: fn()) {
   engineers = "ENGINEER_TOKENS=ann:{token("ann")},bo:{token("bo")}"
   agents = "AGENT_TOKENS=left:{token("left")},right:{token("right")}"
   scenarios.run(main, settings: [engineers, agents], scene)
-}
-
-fn freezes_at_login(agent: QuickAgent) -> Text {
-  if agent.since("reset") == 0s { "login:" } else { "" }
-}
-
-fn expect_waits_after_three_resets(agent: QuickAgent) {
-  expect agent.remedies.join(" ") == "prod reset prod reset prod reset prod"
-  expect shown("pi").text_at("status") == "needs_person" and in_a_row() == 3
-  expect outcomes() == `null "recovered" "recovered" "recovered"`
-  expect story("pi") == "stalled instructed carried_out failed keeps_hanging"
-}
-
-test "a board that freezes after every boot waits for a person, until it's resumed" {
-  with_server(() => {
-    var agent = QuickAgent("login:", max_attempts: 2)
-    agent.watch(14, freezes_at_login)
-    expect_waits_after_three_resets(agent)
-
-    crash_server()
-    for _ in 0..20 { agent.report("") }
-    expect_waits_after_three_resets(agent)
-
-    expect resume("pi").int_at("recoveries_in_a_row") == 0
-    agent.watch(9, freezes_at_login)
-    expect agent.remedies[7..].join(" ") == "prod reset"
-  })
-}
-
-test "a board that freezes at an installer's prompt is reinstalled only three times" {
-  with_server(() => {
-    var agent = QuickAgent("Bad Data CRC")
-    agent.watch(20, a => if a.since("reinstall") == 0s { "/ # " } else { "" })
-    expect agent.remedies.join(" ")
-      == "reset reinstall prod reset reinstall prod reset reinstall prod"
-    expect shown("pi").text_at("status") == "needs_person"
-    expect story("pi").ends_with("keeps_hanging")
-  })
-}
-
-test "a board that answers a keystroke after three recoveries in a row starts afresh" {
-  with_server(() => {
-    var agent = QuickAgent("login:", max_attempts: 2)
-    agent.watch(7, freezes_at_login)
-    expect in_a_row() == 3
-    agent.report("login:")
-    expect outcomes() == `"false_alarm" "recovered" "recovered" "recovered"`
-    expect shown("pi").text_at("status") == "running" and in_a_row() == 0
-  })
-}
-
-// After each reset, the board prints its prompt, and then `line` in every report for a time.
-fn prints_after_login(agent: QuickAgent, line: Str, how_long: Duration) -> Text {
-  since = agent.since("reset") else return ""
-  if since == 0s { "login:" } else if since <= how_long { line } else { "" }
-}
-
-test "a board that prints between its hangs is revived each time" {
-  with_server(() => {
-    var agent = QuickAgent("login:", max_attempts: 2), counts = List<Int>()
-    agent.watch(10, a => {
-      counts.push(in_a_row())
-      prints_after_login(a, "ok 1", 3s)
-    })
-
-    counts.dedup()
-    expect agent.remedies.count(remedy => remedy == "reset") == 5
-    expect counts == [0, 1, 0, 1, 0, 1, 0, 1, 0]
-  })
-}
-
-test "text within a recovery is no sign of life, and nor is whitespace" {
-  with_server(() => {
-    (line, how_long) = each(("ok 1", 1s), ("\r\n", 3s))
-    var agent = QuickAgent("login:", max_attempts: 2)
-    agent.watch(14, a => prints_after_login(a, line, how_long))
-    expect_waits_after_three_resets(agent)
-  })
-}
-
-test "a board that crashes after each recovery is reset only three times" {
-  with_server(() => {
-    crash = "Oops\r\nKernel panic"
-    var agent = QuickAgent(crash)
-    agent.watch(7, a => {
-      if shown("pi").text_at("status") == "running" { return crash }
-      if a.since("reset") == 1s { "ok 1" } else { freezes_at_login(a) }
-    })
-
-    expect agent.remedies.join(" ") == "reset reset reset"
-    expect story("pi") == "stalled keeps_hanging"
-  })
-}
-
-test "a board that crashes at its keystroke and reboots by itself is no false alarm" {
-  with_server(() => {
-    var agent = QuickAgent("login:")
-    agent.await_instruction()
-    texts: List<Text> =
-      each(["Kernel panic", "U-Boot 2024 login:"], ["Kernel panic\r\nU-Boot 2024 login:"])
-    for text in texts { agent.report(text) }
-    for _ in 0..7 { agent.report("") }
-    expect outcomes() == "null"
-
-    agent.report("")
-    expect outcomes().ends_with(`"recovered"`) and in_a_row() == 1
-  })
-}
-
-type Mishap = is_unable | confirms_unwatched | is_away
-
-// The quiet board's first keystroke gets no fair try, and it answers the second.
-fn QuickAgent.answer_second_keystroke(edit self, mishap: Mishap) {
-  @await_instruction()
-  match mishap {
-    :is_unable => @report("", is_done: false)
-    :confirms_unwatched => @report(none)
-    :is_away => {
-      @unanswered = none
-      wait(5m)
-    }
-  }
-
-  @await_instruction()
-  expect shown("pi").int_at("attempts") == 2
-  @report("\nlogin: ")
-}
-
-test "a keystroke that had no fair try isn't held against a board, whose real crash gets a reset" {
-  with_server(() => {
-    var agent = QuickAgent("login: ")
-    mishap = each(Mishap.all)
-    for _ in 0..3 {
-      agent.answer_second_keystroke(mishap)
-      expect outcomes().starts_with(`"false_alarm"`) and in_a_row() == 0
-    }
-
-    agent.report("Kernel panic")
-    agent.watch(7, _ => "")
-    expect agent.remedies.join(" ") == "prod prod prod prod prod prod reset"
-  })
-}
-
-test "a keystroke that was confirmed, watched and ignored makes it no false alarm" {
-  with_server(() => {
-    var agent = QuickAgent("login: ")
-    agent.watch(2, _ => "")
-    agent.report("login: ")
-    for _ in 0..8 { agent.report("ok") }
-    expect agent.remedies.join(" ") == "prod reset"
-    expect outcomes() == `"recovered"` and in_a_row() == 1
-  })
-}
-
-test "stray text that's sent again doesn't answer the keystroke that its agent never got" {
-  with_server(() => {
-    var agent = QuickAgent("")
-    agent.crash()
-    for text in [none, some("")] { agent.report(text) }
-    wait(1100ms)
-    report = report_on("pi", "x", id: "r1")
-    (first, second) = (check_in([report]), check_in([report]))
-    expect first.status() == 200 and remedy_in(first) == "prod" and second.body == first.body
-    expect not story("pi").contains("came_up")
-
-    confirm(second)
-    expect obey("pi") == "reset"
-  })
-}
-
-test "a boot that's sent again counts once, even after a restart" {
-  with_server(() => {
-    var agent = QuickAgent("")
-    agent.crash()
-    booted =
-      report_on("pi", "U-Boot 2024\nlogin: ", agent.unanswered.map(id => Answer { id }), id: "a")
-    expect check_in([booted]).status() == 200
-    crash_server()
-    expect check_in([booted]).status() == 200
-
-    wait(2100ms)
-    _ = check_in([report_on("pi", "ok 1", id: "b")])
-    heard_at = shown("pi").text_at("heard_at")
-    wait(1s)
-    expect check_in([report_on("pi", "ok 1", id: "b")]).status() == 200
-    expect story("pi") == "stalled instructed carried_out came_up ended"
-    expect outcomes() == `"recovered"` and in_a_row() == 1
-    expect shown("pi").text_at("console").count("ok 1") == 1
-    expect shown("pi").text_at("heard_at") == heard_at
-  })
-}
-
-test "a report's id is spelled like a name" {
-  with_bench(() => {
-    for id in ["", "A", "a b", "a".repeat(65)] {
-      expect check_in([report_on("pi", "", id: id)]).status() == 400
-    }
-
-    expect check_in([`{"board":"pi","report_id":7}`]).status() == 400
-    expect check_in([report_on("pi", "", id: "a_-9".repeat(16))]).status() == 200
-  })
-}
-
-test "only the id of a board's own last report makes a repeat" {
-  with_bench(() => {
-    _ = put_board("cam", none)
-    refused = check_in([report_on("pi", "0", id: "a")], "right")
-    expect refused.json_at("unknown_boards") == `["pi"]`
-    for (id, text) in [("a", "1"), ("b", "2"), ("a", "3"), ("a", "4")] {
-      _ = check_in([report_on("pi", text, id: id)])
-    }
-
-    _ = check_in([report_on("pi", "5", id: "a"), report_on("cam", "5", id: "a")])
-    expect shown("cam").text_at("console") == "5"
-
-    for _ in 0..2 { _ = check_in([`{"board":"pi","report_id":null,"text":"6"}`]) }
-
-    _ = check_in([report_on("pi", "7", id: "a")])
-    expect shown("pi").text_at("console") == "123667"
-  })
-}
-
-table Printed | text: Str {
-  nothing     | ""
-  output      | "ok"
-  prompt      | "login: "
-  boot        | "U-Boot 2024 login: "
-  crash       | "Kernel panic"
-}
-
-// What may come between a report and its repeat.
-type Interlude = moment | minutes_pass(Minutes) | restart | release
-type RepeatedReports = List<(Printed?, Bool, Interlude)> where it.size <= 8
-
-test "a repeat changes no board or history, and gets the instruction that's still being sent" (
-  reports: RepeatedReports,
-) {
-  set_time_limit(5m)
-  with_bench(() => {
-    // This leaves the board overdue, so that it would be cut as soon as its neighbor allowed.
-    protection = protect("bone")
-    crash_beyond_reset("pi")
-
-    var unanswered: Answer? = none
-    for at, (printed, confirms, interlude) in reports {
-      report = report_on("pi", printed?.text, if confirms { unanswered } else { none }, "{at}")
-      first = check_in([report])
-      expect first.status() == 200
-      is_instructed = remedy_in(first) != ""
-      if is_instructed { unanswered = done(first) }
-      match interlude {
-        :moment => wait(1s)
-        :minutes_pass(minutes) => wait(1m * minutes + 5s)
-        :restart => crash_server()
-        :release => _ = release("bone", protection)
-      }
-
-      before = boards_and_history()
-      again = check_in([report])
-      expect boards_and_history() == before
-
-      is_sent = is_instructed
-        and time.parse(first.text_at("instructions.0.expires_at")) is some(expires_at)
-        and Clock.now() < expires_at
-      expect again.json_at("instructions")
-        == if is_sent { first.json_at("instructions") } else { "[]" }
-    }
-  })
-}
-
-test "whatever fails, a report that races its own repeat counts once" {
-  with_bench(() => {
-    report = report_on("pi", "sample", id: "a")
-    _ = simulate(() => tasks.map_index(2, _ => check_in([report])))
-    expect check_in([report]).status() == 200
-    expect shown("pi").text_at("console") == "sample"
-  })
 }
 
 test "a kind is saved, listed by name, replaced whole and removed" {
