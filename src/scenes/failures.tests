@@ -94,3 +94,20 @@ test "a reset gets no credit for a prompt in the check-in that reports a neighbo
     expect shown("pi").json_at("failures") == one_failed_reset
   })
 }
+
+test "a reset that worked and was then blamed is cleared, if the board comes back by itself" {
+  with_server(() => {
+    add_supply("strip")
+    _ = put_board("cam", "strip")
+    expect protect("cam").status() == 201
+    var agent = QuickAgent("", supply: "strip")
+    agent.crash()
+    for text in ["login: ", "Kernel panic", "", "", "", ""] { agent.report(text) }
+    expect shown("pi").text_at("status") == "held"
+    expect shown("pi").json_at("failures") == one_failed_reset
+
+    agent.report("login: ")
+    agent.stay_up()
+    expect shown("pi").json_at("failures") == "[]"
+  })
+}

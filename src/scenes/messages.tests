@@ -50,6 +50,18 @@ fn stage_after(board: Str, text: Str) -> Text {
   shown(board).text_at("stage")
 }
 
+test "of two added messages that end together, the later name wins, and either beats a built-in" {
+  with_bench(() => {
+    add_message("b", "in:", :init)
+    add_message("a", "login:", :kernel)
+    expect stage_after("pi", "login:") == "init" and shown("pi").text_at("status") == "not_up"
+    expect ann().delete("/boot-messages/b").status() == 204
+    expect stage_after("pi", "login:") == "kernel" and shown("pi").text_at("status") == "not_up"
+    expect ann().delete("/boot-messages/a").status() == 204
+    expect stage_after("pi", "login:") == "ready" and shown("pi").text_at("status") == "running"
+  })
+}
+
 const mcu_kind = `{"messages":[{"text":"=> ","stage":"ready"}],"shared_messages":false}`
 
 test "a kind's messages apply only to its boards, which may know no others" {

@@ -1,9 +1,11 @@
 // Protecting a board from its own remedies, and from its neighbors' power cuts.
 import tasks
+import time
 import server/scenarios { wait }
+import ../main { with_server }
 import ./steps {
   Answer, ann, client, confirm, crash_beyond_reset, crash_server, events_of, obey, prints, protect,
-  put_board, refusal, release, remedy_in, resume, shown, with_bench,
+  put_board, quick, refusal, release, remedy_in, resume, shown, with_bench,
 }
 
 with scenarios
@@ -107,6 +109,27 @@ test "a cut that's never answered holds off a protection until two minutes after
     expect protect("bone").status() == 409
     wait(10s)
     expect protect("bone").status() == 201
+  })
+}
+
+test "a reinstall is sent until the prompt shows, and holds off a protection until it's answered" {
+  with_server(() => {
+    _ = put_board("pi", none, times: quick)
+    _ = prints("pi", "Bad Data CRC")
+    wait(1s)
+    expect obey("pi") == "reset"
+    wait(1s)
+    reinstall = prints("pi", "")
+    expect remedy_in(reinstall) == "reinstall"
+    heard_at = time.parse(shown("pi").text_at("heard_at")) else panic("it's a time")
+    expect time.parse(reinstall.text_at("instructions.0.expires_at")) == heard_at + 30m
+
+    expect prints("pi", none).body == reinstall.body and prints("pi", "").body == reinstall.body
+    expect shown("pi").text_at("stage") == "unknown"
+    expect remedy_in(prints("pi", "login: ")) == ""
+    expect refusal(protect("pi")) == "409 remedy_under_way"
+    confirm(reinstall)
+    expect protect("pi").status() == 201
   })
 }
 

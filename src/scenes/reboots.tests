@@ -1,8 +1,8 @@
 // Boards that reboot again and again on purpose.
-import server/scenarios
+import server/scenarios { wait }
 import ../main { with_server }
 import ./quick_agent { QuickAgent, outcomes }
-import ./steps { shown, story }
+import ./steps { add_supply, obey, prints, put_board, quick, remedy_in, shown, story }
 
 with scenarios
 
@@ -44,5 +44,29 @@ test "a board that crashes after each prompt in a reboot test gains no time" {
     began_at = agent.now
     agent.watch(1, a => if (a.now - began_at).ms() % 500 == 0 { "" } else { crash })
     expect agent.confirmed_at.get("reset") == began_at + 2s
+  })
+}
+
+test "a board that keeps rebooting after its reset holds up a neighbor's cut, until it's up" {
+  with_server(() => {
+    add_supply("strip")
+    for board in ["pi", "cam"] {
+      _ = put_board(board, "strip", times: quick)
+      _ = prints(board, "Kernel panic")
+    }
+
+    wait(1s)
+    expect obey("pi") == "reset" and obey("cam") == "reset"
+    for _ in 0..20 {
+      wait(250ms)
+      expect remedy_in(prints("pi", "")) == "" and remedy_in(prints("cam", reboot_cycle)) == ""
+    }
+
+    expect shown("cam").text_at("status") == "recovering"
+    expect shown("pi").text_at("status") == "held" and shown("pi").text_at("held_by") == "cam"
+
+    _ = prints("cam", "Linux version 6\npi login: ")
+    cut = prints("pi", "")
+    expect remedy_in(cut) == "cut_power" and cut.text_at("instructions.0.supply") == "strip"
   })
 }

@@ -5,8 +5,9 @@ import server/scenarios { wait }
 import ../main { with_server }
 import ./quick_agent { QuickAgent, in_a_row, outcomes }
 import ./steps {
-  Answer, Minutes, boards_and_history, check_in, confirm, crash_beyond_reset, crash_server, done,
-  obey, protect, put_board, release, remedy_in, report_on, shown, story, with_bench,
+  Answer, Minutes, add_supply, boards_and_history, check_in, confirm, crash_beyond_reset,
+  crash_server, done, move_supply, obey, protect, put_board, quick, release, remedy_in, report_on,
+  resume, shown, story, with_bench,
 }
 
 with scenarios
@@ -76,6 +77,36 @@ test "only the id of a board's own last report makes a repeat" {
 
     _ = check_in([report_on("pi", "7", id: "a")])
     expect shown("pi").text_at("console") == "123667"
+  })
+}
+
+// The agent reports that "pi" has printed "one", and is told to do nothing.
+fn send_one(id: Str, agent: Str) {
+  reply = check_in([report_on("pi", "one", id: id)], agent)
+  expect reply.status() == 200 and reply.body == `{"instructions":[],"unknown_boards":[]}`
+}
+
+test "a board keeps its last report's id through a move, a resume and a change of agent" {
+  with_server(() => {
+    add_supply("east")
+    add_supply("hub", "east")
+    var agent = QuickAgent("", supply: "hub")
+    agent.crash()
+    agent.report("")
+    send_one(id: "a", agent: "left")
+
+    expect move_supply("hub", none).status() == 200
+    send_one(id: "a", agent: "left")
+    expect resume("pi").status() == 200
+    send_one(id: "a", agent: "left")
+    expect put_board("pi", "hub", "right", times: quick).status() == 200
+    send_one(id: "a", agent: "right")
+    expect shown("pi").text_at("console") == "Kernel panicone"
+    expect shown("pi").text_at("status") == "unwatched"
+
+    send_one(id: "b", agent: "right")
+    expect shown("pi").text_at("console") == "Kernel paniconeone"
+    expect shown("pi").text_at("status") == "running"
   })
 }
 
