@@ -33,6 +33,11 @@ fn Rig.report(edit self, text: Text?, sent: Result? = none) {
   @board.escalate(@power, "r{@log.size}", @now, edit @log)
 }
 
+// Reports `text`, with a result for the instruction that's out, if there is one.
+fn Rig.answer(edit self, text: Text?, done: Bool = true) {
+  @report(text, @board.instruction().map(out => Result { id: out.id, done }))
+}
+
 // Reports no output until there's an instruction, for an hour at most.
 fn Rig.next_remedy(edit self) -> Remedy? {
   for _ in 0..120 {
@@ -44,8 +49,8 @@ fn Rig.next_remedy(edit self) -> Remedy? {
 
 // Waits for an instruction and carries it out, and then the board prints `text`.
 fn Rig.obey(edit self, text: Str = "") -> Remedy? {
-  remedy = @next_remedy()
-  @report(text, Result { id: (try @board.instruction()).id, done: true })
+  remedy = try @next_remedy()
+  @answer(text)
   remedy
 }
 
@@ -138,19 +143,18 @@ test "however its agent fails, a healthy board gets only keystrokes, and never c
   var rig = Rig("login:", max_attempts: 100)
   for step in steps.first_items(40) {
     expect rig.next_remedy() == :prod and rig.board.recoveries_in_a_row == 0
-    id = rig.board.instruction()?.id else panic("there's a keystroke to send")
     match step {
-      :obeys => rig.report("some prompt>", Result { id, done: true })
+      :obeys => rig.answer("some prompt>")
       :ignores => rig.board.lapse(edit rig.log)
-      :is_unable => rig.report("", Result { id, done: false })
-      :loses_port => rig.report(none, Result { id, done: true })
+      :is_unable => rig.answer("", done: false)
+      :loses_port => rig.answer(none)
       :falls_silent => {
-        rig.report("", Result { id, done: true })
+        rig.answer("")
         rig.now += 2m
       }
       :misses_the_answer => {
         rig.now += 2m
-        rig.report("", Result { id, done: true })
+        rig.answer("")
       }
     }
   }
@@ -213,13 +217,12 @@ test "whatever its agent does, a board that never stays up gets no more than its
   var rig = Rig("Kernel panic", max_attempts: 3)
   for step in steps.first_items(40) {
     _ = rig.next_remedy()
-    id: Text = rig.board.instruction()?.id else ""
     match step {
-      :confirms => rig.report("", Result { id, done: true })
-      :is_unable => rig.report("", Result { id, done: false })
+      :confirms => rig.answer("")
+      :is_unable => rig.answer("", done: false)
       :lets_it_lapse => rig.board.lapse(edit rig.log)
       :misses_a_crash(how) => {
-        rig.report("login:", Result { id, done: true })
+        rig.answer("login:")
         rig.break_watch(how)
       }
     }
@@ -499,37 +502,62 @@ test "a recovery that began at a crash is no false alarm, though it took only a 
   expect rig.outcomes() == [:recovered]
 }
 
-type ProddedStep =
+type Disturbance = protection | neighbor_cut | watch(Break)
+
+fn Rig.disturb(edit self, disturbance: Disturbance) {
+  @now += 1s
+  match disturbance {
+    :protection => if @board.instruction() is none {
+      @board.protect(Protection { id: "p", by: "ann", since: @now, reason: "soak test" })
+      @board.release("p")
+    } else {
+      @report(none)  // It can't be protected now.
+    }
+    :neighbor_cut => @board.share_cut(Neighbor { board: "bone" }, @now, edit @log)
+    :watch(how) => @break_watch(how)
+  }
+}
+
+// Anything that may come next while a recovery is open.
+type RecoveryStep =
   | prints(Line)
   | confirms(Line)
   | is_unable(Line)
   | lets_it_lapse
-  | breaks_watch(Break)
   | waits
+  | meets(Disturbance)
+
+// These end any recovery, unless it's left to a person.
+const happy_ending = List.filled(12, RecoveryStep.confirms(:prompt))
+
+// Takes the step, and returns the events that it adds to the history.
+fn Rig.play(edit self, step: RecoveryStep) -> List<Event> {
+  seen = @log.size
+  match step {
+    :prints(line) => @report(line.text)
+    :confirms(line) => @answer(line.text)
+    :is_unable(line) => @answer(line.text, done: false)
+    :lets_it_lapse => @board.lapse(edit @log)
+    :waits => _ = @next_remedy()
+    :meets(disturbance) => @disturb(disturbance)
+  }
+
+  @log[seen..].map(entry => entry.event)
+}
 
 test "a false alarm is just a recovery in which the board wasn't down and ignored no keystroke" (
-  steps: List<ProddedStep>,
+  steps: List<RecoveryStep>,
 ) {
   var rig = Rig("login:"), is_hung = false
   expect rig.next_remedy() == :prod
-  for step in steps + List.filled(12, ProddedStep.confirms(:prompt)) {
-    (seen, id) = (rig.log.size, rig.board.instruction()?.id)
-    match step {
-      :prints(line) => rig.report(line.text)
-      :confirms(line) => rig.report(line.text, id.map(out => Result { id: out, done: true }))
-      :is_unable(line) => rig.report(line.text, id.map(out => Result { id: out, done: false }))
-      :lets_it_lapse => rig.board.lapse(edit rig.log)
-      :breaks_watch(how) => rig.break_watch(how)
-      :waits => _ = rig.next_remedy()
-    }
-
+  for step in steps + happy_ending {
     if step is :prints(line) | :confirms(line) | :is_unable(line) and line is :booting | :crash {
       is_hung = true
     }
 
-    for entry in rig.log[seen..] {
-      if entry.event is :failed(_) { is_hung = true }
-      if entry.event is :ended(ending) {
+    for event in rig.play(step) {
+      if event is :failed(_) { is_hung = true }
+      if event is :ended(ending) {
         expect ending.outcome == if is_hung { :recovered } else { :false_alarm }
         return
       }
@@ -559,34 +587,10 @@ fn cures_among(attempts: [Attempt]) -> List<Attempt> {
   attempts[from..].filter(attempt => attempt.is_confirmed and attempt.brought_up)
 }
 
-type Disturbance = protection | neighbor_cut | watch(Break)
-
-type CureStep =
-  | prints(Line)
-  | obeys(Line)
-  | is_unable(Line)
-  | lets_it_lapse
-  | waits
-  | meets(Disturbance)
-
-fn Rig.disturb(edit self, disturbance: Disturbance) {
-  @now += 1s
-  match disturbance {
-    :protection => if @board.instruction() is none {
-      @board.protect(Protection { id: "p", by: "ann", since: @now, reason: "soak test" })
-      @board.release("p")
-    } else {
-      @report(none)  // It can't be protected now.
-    }
-    :neighbor_cut => @board.share_cut(Neighbor { board: "bone" }, @now, edit @log)
-    :watch(how) => @break_watch(how)
-  }
-}
-
 test "a recovery clears the failures of just the remedies that brought its board up" (
   first: Line,
   is_cut_held: Bool,
-  steps: List<CureStep>,
+  steps: List<RecoveryStep>,
 ) {
   var rig = Rig(first.text, max_attempts: 100), attempts = List<Attempt>()
   if is_cut_held { rig.power = :needed_by(Neighbor { board: "bone" }) }
@@ -595,25 +599,14 @@ test "a recovery clears the failures of just the remedies that brought its board
   }
 
   var expected = copy rig.board.failures
-  ending = List.filled(12, CureStep.obeys(:prompt))
-  for step in [CureStep.waits] + steps.first_items(40) + ending {
-    (seen, id) = (rig.log.size, rig.board.instruction()?.id)
-    match step {
-      :prints(line) => rig.report(line.text)
-      :obeys(line) => rig.report(line.text, id.map(out => Result { id: out, done: true }))
-      :is_unable(line) => rig.report(line.text, id.map(out => Result { id: out, done: false }))
-      :lets_it_lapse => rig.board.lapse(edit rig.log)
-      :waits => _ = rig.next_remedy()
-      :meets(disturbance) => rig.disturb(disturbance)
-    }
-
-    for entry in rig.log[seen..] {
-      if entry.event is :instructed(given) {
+  for step in [RecoveryStep.waits] + steps.first_items(40) + happy_ending {
+    for event in rig.play(step) {
+      if event is :instructed(given) {
         attempts.push(Attempt { stage: rig.board.console.stage, remedy: given.remedy })
       }
 
       edit last = attempts.get(attempts.size - 1) else continue
-      match entry.event {
+      match event {
         :carried_out(_) => last.is_confirmed = true
         :came_up(_) => if last.is_awaited { last.brought_up = true }
         :inconclusive(_) => last.is_awaited = false
