@@ -60,6 +60,143 @@ fn Rig.obey_all(edit self) -> List<Remedy> {
   remedies
 }
 
+// The board prints a line that's no known message in each report, for ten minutes.
+fn Rig.chatter(edit self) {
+  for _ in 0..20 { @report("sample") }
+}
+
+// Its agent carries out instructions up to one that restarts it. It then prints its prompt, and
+// `text` in each report until that recovery ends. If it's quiet, the next begins at once.
+fn Rig.revive(edit self, text: Str = "sample") {
+  while @next_remedy() == :prod { _ = @obey() }
+  _ = @obey("login:")
+  for _ in 0..10 { @report(text) }
+}
+
+// The outcomes of the recoveries that have ended.
+fn Rig.outcomes(self) -> List<Outcome> {
+  @log.filter_map(entry => if entry.event is :ended(ending) { ending.outcome } else { none })
+}
+
+// The board has come up after a reset, and will have stayed up at the second report from now.
+fn nearly_recovered() -> Rig {
+  var rig = Rig("Kernel panic")
+  expect rig.obey("login:") == :reset
+  for _ in 0..8 { rig.report("") }
+  rig
+}
+
+// The board is at its prompt, and has recovered three times in a row.
+fn thrice_revived() -> Rig {
+  var rig = Rig("login:")
+  for _ in 0..3 {
+    rig.report("Kernel panic")
+    rig.revive()
+  }
+
+  expect rig.board.recoveries_in_a_row == 3
+  rig
+}
+
+// Steps that tests draw
+
+table Line | text: Str {
+  prompt   | "pi login: "
+  output   | "sample 1\r\n"
+  blank    | "\r\n"
+  booting  | "U-Boot 2024.01\r\n"
+  crash    | "Kernel panic\r\n"
+}
+
+// The ways in which an agent can stop watching.
+type Break = falls_silent | loses_port | is_replaced | clock_is_set_back
+
+fn Rig.break_watch(edit self, how: Break) {
+  match how {
+    :falls_silent => @now += 1h
+    :loses_port => for _ in 0..120 { @report(none) }
+    :is_replaced => @board.set_up(Setup { ..@board.setup, agent: "{@board.setup.agent}2" })
+    :clock_is_set_back => @now -= 1m
+  }
+}
+
+type Disturbance = protection | neighbor_cut | watch(Break)
+
+fn Rig.disturb(edit self, disturbance: Disturbance) {
+  @now += 1s
+  match disturbance {
+    :protection => if @board.instruction() is none {
+      @board.protect(Protection { id: "p", by: "ann", since: @now, reason: "soak test" })
+      @board.release("p")
+    } else {
+      @report(none)  // It can't be protected now.
+    }
+    :neighbor_cut => @board.share_cut(Neighbor { board: "bone" }, @now, edit @log)
+    :watch(how) => @break_watch(how)
+  }
+}
+
+// Anything that may come next while a recovery is open.
+type RecoveryStep =
+  | prints(Line)
+  | confirms(Line)
+  | is_unable(Line)
+  | lets_it_lapse
+  | waits
+  | meets(Disturbance)
+
+// These end any recovery, unless it's left to a person.
+const happy_ending = List.filled(12, RecoveryStep.confirms(:prompt))
+
+// Takes the step, and returns the events that it adds to the history.
+fn Rig.play(edit self, step: RecoveryStep) -> List<Event> {
+  seen = @log.size
+  match step {
+    :prints(line) => @report(line.text)
+    :confirms(line) => @answer(line.text)
+    :is_unable(line) => @answer(line.text, done: false)
+    :lets_it_lapse => @board.lapse(edit @log)
+    :waits => _ = @next_remedy()
+    :meets(disturbance) => @disturb(disturbance)
+  }
+
+  @log[seen..].map(entry => entry.event)
+}
+
+type BenchStep =
+  | is_revived
+  | freezes_when_revived
+  | prints(Line)
+  | obeys(Line)
+  | waits
+  | lets_it_lapse
+  | breaks_watch(Break)
+  | has_neighbor(Bool)
+  | shares_a_cut
+  | is_set_up(AttemptLimit)
+  | is_resumed
+
+fn Rig.act(edit self, step: BenchStep) {
+  neighbor = Neighbor { board: "bone" }
+  match step {
+    :is_revived => @revive()
+    :freezes_when_revived => @revive("")
+    :prints(line) => @report(line.text)
+    :obeys(line) => _ = @obey(line.text)
+    :waits => _ = @next_remedy()
+    :lets_it_lapse => @board.lapse(edit @log)
+    :breaks_watch(how) => @break_watch(how)
+    :has_neighbor(is_needed) => @power = if is_needed { :needed_by(neighbor) } else { :free }
+    :shares_a_cut => @board.share_cut(neighbor, @now, edit @log)
+    :is_set_up(max_attempts) => @board.set_up(Setup { ..@board.setup, max_attempts })
+    :is_resumed => if @board.recovery is not none {
+      @board.step_in(Ending { outcome: :resumed }, edit @log)
+    }
+  }
+}
+
+// The ladder, and the limit on attempts
+
 test "a dead board gets the whole ladder, and then waits for a person even if it comes up" {
   var rig = Rig("login:")
   expect rig.obey_all() == [:prod, :reset, :cut_power, :reinstall]
@@ -74,48 +211,6 @@ test "the limit on attempts cuts the ladder short" {
   var rig = Rig("login:", max_attempts: 2)
   expect rig.obey_all() == [:prod, :reset]
   expect rig.log.last()?.event == :out_of_attempts
-}
-
-test "a board that crashes after each boot doesn't get its attempts back" {
-  var rig = Rig("Kernel panic")
-  for remedy in [Remedy.reset, :cut_power, :reinstall] {
-    expect rig.obey("login:") == remedy
-    rig.report("Kernel panic")
-  }
-
-  expect rig.next_remedy() is none and rig.board.needs_person()
-}
-
-test "an idle board that answers is only ever prodded" {
-  var rig = Rig("login:", max_attempts: 1)
-  answer = each("login:", "some prompt>")
-  for _ in 0..10 { expect rig.obey(answer) == :prod }
-}
-
-test "a reset that keeps failing is skipped, but an idle board's keystroke never is" {
-  var rig = Rig("login:")
-  for _ in 0..3 {
-    expect rig.obey() == :prod
-    expect rig.obey() == :reset
-    expect rig.obey("login:") == :cut_power
-    rig.chatter()
-  }
-
-  expect rig.obey_all() == [:prod, :cut_power, :reinstall]
-}
-
-test "a board that booted while its agent was away is prodded, and its reset isn't blamed" {
-  var rig = Rig("Kernel panic")
-  expect rig.obey("Booting Linux") == :reset
-  if each(true, false) { rig.now += 8h } else { rig.report(none) }
-  expect rig.obey("login:") == :prod
-  expect rig.board.failures.count(:crashed, :reset) == 0
-}
-
-test "an unreadable port isn't a hung board" {
-  var rig = Rig("Booting Linux")
-  for _ in 0..100 { rig.report(none) }
-  expect rig.log.is_empty()
 }
 
 test "a power cut waits for a neighbor, and uses no attempt meanwhile" {
@@ -135,41 +230,70 @@ test "a result for another instruction is ignored" {
   expect rig.board.instruction()?.remedy == :reset
 }
 
-type AgentStep = obeys | ignores | is_unable | loses_port | falls_silent | misses_the_answer
+test "an instruction isn't sent once the board has come up, even after a silence" {
+  var rig = Rig("Wrong Image Format")
+  expect rig.obey() == :reset and rig.next_remedy() == :reinstall
+  expect rig.board.instruction_to_send(rig.now) is not none
+  rig.report("login:")
+  expect rig.board.instruction_to_send(rig.now) is none
 
-test "however its agent fails, a healthy board gets only keystrokes, and never counts as hung" (
-  steps: List<AgentStep>,
+  rig.now += 3m
+  rig.report("")
+  expect rig.board.instruction() is not none and rig.board.instruction_to_send(rig.now) is none
+}
+
+test "the other three reasons for calling a person come before a forbidden cut" {
+  reason = each(Event.out_of_remedies, :out_of_attempts, :keeps_hanging)
+  var rig = if reason is :keeps_hanging { thrice_revived() } else { Rig("login:", max_attempts: 1) }
+  forbids: List<Remedy> = match reason {
+    :out_of_remedies => [:reset, :cut_power, :reinstall]
+    :keeps_hanging => [:reset]
+    else => []
+  }
+
+  rig.board.set_up(Setup { ..rig.board.setup, forbids })
+  rig.power = :forbidden_by(Neighbor { board: "nas" })
+  rig.report("Kernel panic")
+  _ = rig.obey_all()
+  expect rig.log.last()?.event == reason
+}
+
+type PatchyStep = confirms | is_unable | lets_it_lapse | misses_a_crash(Break)
+
+test "whatever its agent does, a board that never stays up gets no more than its attempts" (
+  steps: List<PatchyStep>,
 ) {
-  var rig = Rig("login:", max_attempts: 100)
+  var rig = Rig("Kernel panic", max_attempts: 3)
   for step in steps.first_items(40) {
-    expect rig.next_remedy() == :prod and rig.board.recoveries_in_a_row == 0
+    _ = rig.next_remedy()
     match step {
-      :obeys => rig.answer("some prompt>")
-      :ignores => rig.board.lapse(edit rig.log)
+      :confirms => rig.answer("")
       :is_unable => rig.answer("", done: false)
-      :loses_port => rig.answer(none)
-      :falls_silent => {
-        rig.answer("")
-        rig.now += 2m
-      }
-      :misses_the_answer => {
-        rig.now += 2m
-        rig.answer("")
+      :lets_it_lapse => rig.board.lapse(edit rig.log)
+      :misses_a_crash(how) => {
+        rig.answer("login:")
+        rig.break_watch(how)
       }
     }
+
+    expect rig.log.count(entry => entry.event is :instructed(_)) <= 3
   }
 }
 
-// The ways in which an agent can stop watching.
-type Break = falls_silent | loses_port | is_replaced | clock_is_set_back
+// Breaks in the watch
 
-fn Rig.break_watch(edit self, how: Break) {
-  match how {
-    :falls_silent => @now += 1h
-    :loses_port => for _ in 0..120 { @report(none) }
-    :is_replaced => @board.set_up(Setup { ..@board.setup, agent: "{@board.setup.agent}2" })
-    :clock_is_set_back => @now -= 1m
-  }
+test "an unreadable port isn't a hung board" {
+  var rig = Rig("Booting Linux")
+  for _ in 0..100 { rig.report(none) }
+  expect rig.log.is_empty()
+}
+
+test "a board that booted while its agent was away is prodded, and its reset isn't blamed" {
+  var rig = Rig("Kernel panic")
+  expect rig.obey("Booting Linux") == :reset
+  if each(true, false) { rig.now += 8h } else { rig.report(none) }
+  expect rig.obey("login:") == :prod
+  expect rig.board.failures.count(:crashed, :reset) == 0
 }
 
 test "a board that dies whenever its agent looks away runs out of attempts" {
@@ -197,40 +321,6 @@ test "after a break in the watch, a board has to show life again, and stay up fo
   expect rig.board.recovery is none
 }
 
-test "an instruction isn't sent once the board has come up, even after a silence" {
-  var rig = Rig("Wrong Image Format")
-  expect rig.obey() == :reset and rig.next_remedy() == :reinstall
-  expect rig.board.instruction_to_send(rig.now) is not none
-  rig.report("login:")
-  expect rig.board.instruction_to_send(rig.now) is none
-
-  rig.now += 3m
-  rig.report("")
-  expect rig.board.instruction() is not none and rig.board.instruction_to_send(rig.now) is none
-}
-
-type PatchyStep = confirms | is_unable | lets_it_lapse | misses_a_crash(Break)
-
-test "whatever its agent does, a board that never stays up gets no more than its attempts" (
-  steps: List<PatchyStep>,
-) {
-  var rig = Rig("Kernel panic", max_attempts: 3)
-  for step in steps.first_items(40) {
-    _ = rig.next_remedy()
-    match step {
-      :confirms => rig.answer("")
-      :is_unable => rig.answer("", done: false)
-      :lets_it_lapse => rig.board.lapse(edit rig.log)
-      :misses_a_crash(how) => {
-        rig.answer("login:")
-        rig.break_watch(how)
-      }
-    }
-
-    expect rig.log.count(entry => entry.event is :instructed(_)) <= 3
-  }
-}
-
 test "a board that was held at a power cut, and came up in a silence, is prodded and not cut" {
   var rig = Rig("Kernel panic")
   rig.power = :needed_by(Neighbor { board: "bone" })
@@ -238,6 +328,35 @@ test "a board that was held at a power cut, and came up in a silence, is prodded
   rig.break_watch(each(Break.all))
   rig.power = :free
   expect rig.next_remedy() == :prod
+}
+
+test "a board that keeps printing after a break is prodded, and so gets out of its recovery" {
+  var rig = Rig("Kernel panic")
+  if each(true, false) {
+    expect rig.obey("login:") == :reset
+  } else {
+    rig.power = :needed_by(Neighbor { board: "bone" })
+    expect rig.obey_all() == [:reset]
+  }
+
+  rig.break_watch(each(Break.all))
+  rig.chatter()
+  expect rig.board.instruction()?.remedy == :prod
+  _ = rig.obey("sample")
+  rig.chatter()
+  expect rig.board.recovery is none
+}
+
+// Staying up, and rebooting
+
+test "a board that crashes after each boot doesn't get its attempts back" {
+  var rig = Rig("Kernel panic")
+  for remedy in [Remedy.reset, :cut_power, :reinstall] {
+    expect rig.obey("login:") == remedy
+    rig.report("Kernel panic")
+  }
+
+  expect rig.next_remedy() is none and rig.board.needs_person()
 }
 
 test "an installer's prompt doesn't earn a board its attempts back" {
@@ -256,14 +375,6 @@ test "an installer's prompt doesn't earn a board its attempts back" {
   expect remedies == [:reset, :reinstall] and rig.board.needs_person()
 }
 
-// The board has come up after a reset, and will have stayed up at the second report from now.
-fn nearly_recovered() -> Rig {
-  var rig = Rig("Kernel panic")
-  expect rig.obey("login:") == :reset
-  for _ in 0..8 { rig.report("") }
-  rig
-}
-
 test "a board that crashes and reboots between two reports hasn't stayed up" {
   var rig = nearly_recovered()
   rig.report("Kernel panic\r\nU-Boot 2024.01\r\nlogin:")
@@ -273,14 +384,6 @@ test "a board that crashes and reboots between two reports hasn't stayed up" {
 
   rig.report("sample 1")
   expect rig.board.recovery is none
-}
-
-table Line | text: Str {
-  prompt   | "pi login: "
-  output   | "sample 1\r\n"
-  blank    | "\r\n"
-  booting  | "U-Boot 2024.01\r\n"
-  crash    | "Kernel panic\r\n"
 }
 
 test "whether a board has stayed up doesn't hang on how its text is split" (lines: List<Line>) {
@@ -332,151 +435,37 @@ test "a board whose boots are all in time gets no instruction, wherever its repo
   }
 }
 
-// The board prints a line that's no known message in each report, for ten minutes.
-fn Rig.chatter(edit self) {
-  for _ in 0..20 { @report("sample") }
+// False alarms
+
+test "an idle board that answers is only ever prodded" {
+  var rig = Rig("login:", max_attempts: 1)
+  answer = each("login:", "some prompt>")
+  for _ in 0..10 { expect rig.obey(answer) == :prod }
 }
 
-test "a board that keeps printing after a break is prodded, and so gets out of its recovery" {
-  var rig = Rig("Kernel panic")
-  if each(true, false) {
-    expect rig.obey("login:") == :reset
-  } else {
-    rig.power = :needed_by(Neighbor { board: "bone" })
-    expect rig.obey_all() == [:reset]
-  }
+type AgentStep = obeys | ignores | is_unable | loses_port | falls_silent | misses_the_answer
 
-  rig.break_watch(each(Break.all))
-  rig.chatter()
-  expect rig.board.instruction()?.remedy == :prod
-  _ = rig.obey("sample")
-  rig.chatter()
-  expect rig.board.recovery is none
-}
-
-// Its agent carries out instructions up to one that restarts it. It then prints its prompt, and
-// `text` in each report until that recovery ends. If it's quiet, the next begins at once.
-fn Rig.revive(edit self, text: Str = "sample") {
-  while @next_remedy() == :prod { _ = @obey() }
-  _ = @obey("login:")
-  for _ in 0..10 { @report(text) }
-}
-
-type BenchStep =
-  | is_revived
-  | freezes_when_revived
-  | prints(Line)
-  | obeys(Line)
-  | waits
-  | lets_it_lapse
-  | breaks_watch(Break)
-  | has_neighbor(Bool)
-  | shares_a_cut
-  | is_set_up(AttemptLimit)
-  | is_resumed
-
-fn Rig.act(edit self, step: BenchStep) {
-  neighbor = Neighbor { board: "bone" }
-  match step {
-    :is_revived => @revive()
-    :freezes_when_revived => @revive("")
-    :prints(line) => @report(line.text)
-    :obeys(line) => _ = @obey(line.text)
-    :waits => _ = @next_remedy()
-    :lets_it_lapse => @board.lapse(edit @log)
-    :breaks_watch(how) => @break_watch(how)
-    :has_neighbor(is_needed) => @power = if is_needed { :needed_by(neighbor) } else { :free }
-    :shares_a_cut => @board.share_cut(neighbor, @now, edit @log)
-    :is_set_up(max_attempts) => @board.set_up(Setup { ..@board.setup, max_attempts })
-    :is_resumed => if @board.recovery is not none {
-      @board.step_in(Ending { outcome: :resumed }, edit @log)
-    }
-  }
-}
-
-test "after three recoveries with no sign of life, a board gets nothing but keystrokes" (
-  steps: List<BenchStep>,
+test "however its agent fails, a healthy board gets only keystrokes, and never counts as hung" (
+  steps: List<AgentStep>,
 ) {
-  var rig = Rig("login:"), in_a_row = 0
-  first_steps = List.filled(each(2, 3), each(BenchStep.is_revived, :freezes_when_revived))
-  for step in first_steps + steps.first_items(40) {
-    (console, seen) = (rig.board.console, rig.log.size)
-    may_be_idle = console.stage is :ready | :unknown or not console.is_watched(rig.now + 30s)
-    if step is :prints(:prompt | :output) and rig.board.recovery is none and may_be_idle {
-      in_a_row = 0
-    }
-
-    rig.act(step)
-    for entry in rig.log[seen..] {
-      match entry.event {
-        :ended(ending) => in_a_row = if ending.outcome is :recovered { in_a_row + 1 } else { 0 }
-        :instructed(instruction) => expect in_a_row < 3 or instruction.remedy is :prod
-        :held(_) => expect in_a_row < 3
-        :keeps_hanging => expect in_a_row >= 3
-        else => {}
+  var rig = Rig("login:", max_attempts: 100)
+  for step in steps.first_items(40) {
+    expect rig.next_remedy() == :prod and rig.board.recoveries_in_a_row == 0
+    match step {
+      :obeys => rig.answer("some prompt>")
+      :ignores => rig.board.lapse(edit rig.log)
+      :is_unable => rig.answer("", done: false)
+      :loses_port => rig.answer(none)
+      :falls_silent => {
+        rig.answer("")
+        rig.now += 2m
+      }
+      :misses_the_answer => {
+        rig.now += 2m
+        rig.answer("")
       }
     }
-
-    expect rig.board.recoveries_in_a_row == in_a_row
   }
-}
-
-// The board is at its prompt, and has recovered three times in a row.
-fn thrice_revived() -> Rig {
-  var rig = Rig("login:")
-  for _ in 0..3 {
-    rig.report("Kernel panic")
-    rig.revive()
-  }
-
-  expect rig.board.recoveries_in_a_row == 3
-  rig
-}
-
-test "a board that keeps hanging isn't prodded where it can't be idle, or held for a cut" {
-  var rig = Rig("Kernel panic")
-  for _ in 0..3 {
-    expect rig.obey() == :reset
-    rig.revive()
-    rig.report("Kernel panic")
-  }
-
-  rig.report(each("", "Booting Linux"))
-  rig.power = :needed_by(Neighbor { board: "bone" })
-  expect rig.next_remedy() is none and rig.log.last()?.event == :keeps_hanging
-}
-
-test "a board that's out of attempts or remedies is said to be, even if it keeps hanging" {
-  var spent = thrice_revived()
-  spent.board.set_up(Setup { ..spent.board.setup, max_attempts: 1 })
-  expect spent.obey_all() == [:prod] and spent.log.last()?.event == :out_of_attempts
-
-  var broken = thrice_revived()
-  for _ in 0..3 {
-    for remedy in [Remedy.reset, :reinstall] { broken.board.failures.add(:bad_image, remedy) }
-  }
-
-  broken.report("Bad Data CRC")
-  expect broken.obey_all() == [] and broken.log.last()?.event == :out_of_remedies
-}
-
-test "a reboot is no sign of life, but what the board prints afterward is" {
-  var rig = thrice_revived()
-  for text in ["Kernel panic\r\nlogin:", "Booting Linux", "sample", "login:"] { rig.report(text) }
-  expect rig.board.recoveries_in_a_row == 3
-  rig.report(each("sample", "login:"))
-  expect rig.board.recoveries_in_a_row == 0
-}
-
-test "a space is no sign of life, even if it finishes a prompt" {
-  var rig = nearly_recovered()
-  for text in ["", "/ #", " "] { rig.report(text) }
-  expect rig.board.recoveries_in_a_row == 1
-}
-
-// The outcomes of the recoveries that have ended.
-fn Rig.outcomes(self) -> List<Outcome> {
-  @log.filter_map(entry => if entry.event is :ended(ending) { ending.outcome } else { none })
 }
 
 test "a board that crashed at its keystroke needs its prompt, or to answer a new keystroke" {
@@ -500,49 +489,6 @@ test "a recovery that began at a crash is no false alarm, though it took only a 
   expect rig.obey("sample") == :prod
   rig.chatter()
   expect rig.outcomes() == [:recovered]
-}
-
-type Disturbance = protection | neighbor_cut | watch(Break)
-
-fn Rig.disturb(edit self, disturbance: Disturbance) {
-  @now += 1s
-  match disturbance {
-    :protection => if @board.instruction() is none {
-      @board.protect(Protection { id: "p", by: "ann", since: @now, reason: "soak test" })
-      @board.release("p")
-    } else {
-      @report(none)  // It can't be protected now.
-    }
-    :neighbor_cut => @board.share_cut(Neighbor { board: "bone" }, @now, edit @log)
-    :watch(how) => @break_watch(how)
-  }
-}
-
-// Anything that may come next while a recovery is open.
-type RecoveryStep =
-  | prints(Line)
-  | confirms(Line)
-  | is_unable(Line)
-  | lets_it_lapse
-  | waits
-  | meets(Disturbance)
-
-// These end any recovery, unless it's left to a person.
-const happy_ending = List.filled(12, RecoveryStep.confirms(:prompt))
-
-// Takes the step, and returns the events that it adds to the history.
-fn Rig.play(edit self, step: RecoveryStep) -> List<Event> {
-  seen = @log.size
-  match step {
-    :prints(line) => @report(line.text)
-    :confirms(line) => @answer(line.text)
-    :is_unable(line) => @answer(line.text, done: false)
-    :lets_it_lapse => @board.lapse(edit @log)
-    :waits => _ = @next_remedy()
-    :meets(disturbance) => @disturb(disturbance)
-  }
-
-  @log[seen..].map(entry => entry.event)
 }
 
 test "a false alarm is just a recovery in which the board wasn't down and ignored no keystroke" (
@@ -570,6 +516,20 @@ test "a false alarm is just a recovery in which the board wasn't down and ignore
   }
 
   expect rig.board.needs_person()
+}
+
+// Failures
+
+test "a reset that keeps failing is skipped, but an idle board's keystroke never is" {
+  var rig = Rig("login:")
+  for _ in 0..3 {
+    expect rig.obey() == :prod
+    expect rig.obey() == :reset
+    expect rig.obey("login:") == :cut_power
+    rig.chatter()
+  }
+
+  expect rig.obey_all() == [:prod, :cut_power, :reinstall]
 }
 
 // An instruction, as its agent saw it turn out.
@@ -634,21 +594,95 @@ test "a recovery clears the failures of just the remedies that brought its board
   expect rig.board.needs_person()
 }
 
-test "the other three reasons for calling a person come before a forbidden cut" {
-  reason = each(Event.out_of_remedies, :out_of_attempts, :keeps_hanging)
-  var rig = if reason is :keeps_hanging { thrice_revived() } else { Rig("login:", max_attempts: 1) }
-  forbids: List<Remedy> = match reason {
-    :out_of_remedies => [:reset, :cut_power, :reinstall]
-    :keeps_hanging => [:reset]
-    else => []
+// Recoveries in a row
+
+test "after three recoveries with no sign of life, a board gets nothing but keystrokes" (
+  steps: List<BenchStep>,
+) {
+  var rig = Rig("login:"), in_a_row = 0
+  first_steps = List.filled(each(2, 3), each(BenchStep.is_revived, :freezes_when_revived))
+  for step in first_steps + steps.first_items(40) {
+    (console, seen) = (rig.board.console, rig.log.size)
+    may_be_idle = console.stage is :ready | :unknown or not console.is_watched(rig.now + 30s)
+    if step is :prints(:prompt | :output) and rig.board.recovery is none and may_be_idle {
+      in_a_row = 0
+    }
+
+    rig.act(step)
+    for entry in rig.log[seen..] {
+      match entry.event {
+        :ended(ending) => in_a_row = if ending.outcome is :recovered { in_a_row + 1 } else { 0 }
+        :instructed(instruction) => expect in_a_row < 3 or instruction.remedy is :prod
+        :held(_) => expect in_a_row < 3
+        :keeps_hanging => expect in_a_row >= 3
+        else => {}
+      }
+    }
+
+    expect rig.board.recoveries_in_a_row == in_a_row
+  }
+}
+
+test "a board that keeps hanging isn't prodded where it can't be idle, or held for a cut" {
+  var rig = Rig("Kernel panic")
+  for _ in 0..3 {
+    expect rig.obey() == :reset
+    rig.revive()
+    rig.report("Kernel panic")
   }
 
-  rig.board.set_up(Setup { ..rig.board.setup, forbids })
-  rig.power = :forbidden_by(Neighbor { board: "nas" })
-  rig.report("Kernel panic")
-  _ = rig.obey_all()
-  expect rig.log.last()?.event == reason
+  rig.report(each("", "Booting Linux"))
+  rig.power = :needed_by(Neighbor { board: "bone" })
+  expect rig.next_remedy() is none and rig.log.last()?.event == :keeps_hanging
 }
+
+test "a board that's out of attempts or remedies is said to be, even if it keeps hanging" {
+  var spent = thrice_revived()
+  spent.board.set_up(Setup { ..spent.board.setup, max_attempts: 1 })
+  expect spent.obey_all() == [:prod] and spent.log.last()?.event == :out_of_attempts
+
+  var broken = thrice_revived()
+  for _ in 0..3 {
+    for remedy in [Remedy.reset, :reinstall] { broken.board.failures.add(:bad_image, remedy) }
+  }
+
+  broken.report("Bad Data CRC")
+  expect broken.obey_all() == [] and broken.log.last()?.event == :out_of_remedies
+}
+
+test "a reboot is no sign of life, but what the board prints afterward is" {
+  var rig = thrice_revived()
+  for text in ["Kernel panic\r\nlogin:", "Booting Linux", "sample", "login:"] { rig.report(text) }
+  expect rig.board.recoveries_in_a_row == 3
+  rig.report(each("sample", "login:"))
+  expect rig.board.recoveries_in_a_row == 0
+}
+
+test "a space is no sign of life, even if it finishes a prompt" {
+  var rig = nearly_recovered()
+  for text in ["", "/ #", " "] { rig.report(text) }
+  expect rig.board.recoveries_in_a_row == 1
+}
+
+// Only this module can give a board both that count and an instruction, so the test that breaks
+// this rule is here.
+test "the rule on a board that keeps hanging refuses all but an idle board's keystroke" {
+  text = each("login:", "Booting Linux", "Kernel panic")
+  var rig = Rig(text)
+  if each(false, true) and text == "Kernel panic" {
+    rig.power = :needed_by(Neighbor { board: "bone" })
+    for _ in 0..3 { rig.board.failures.add(:crashed, :reset) }
+  }
+
+  before = rig.board
+  _ = rig.next_remedy()
+  rig.board.recoveries_in_a_row = 2
+  expect board_rules.limits_recoveries(before, rig.board)
+  rig.board.recoveries_in_a_row = 3
+  expect board_rules.limits_recoveries(before, rig.board) == (text == "login:")
+}
+
+// Heartbeats
 
 const ticking = Kind { heartbeats: ["ok ", "tick"] }
 
@@ -698,22 +732,4 @@ test "a board with heartbeats fares as if its unknown text were whitespace" (
     expect noisy.board.console.waited == quiet.board.console.waited
     expect noisy.board.recoveries_in_a_row == quiet.board.recoveries_in_a_row
   }
-}
-
-// Only this module can give a board both that count and an instruction, so the test that breaks
-// this rule is here.
-test "the rule on a board that keeps hanging refuses all but an idle board's keystroke" {
-  text = each("login:", "Booting Linux", "Kernel panic")
-  var rig = Rig(text)
-  if each(false, true) and text == "Kernel panic" {
-    rig.power = :needed_by(Neighbor { board: "bone" })
-    for _ in 0..3 { rig.board.failures.add(:crashed, :reset) }
-  }
-
-  before = rig.board
-  _ = rig.next_remedy()
-  rig.board.recoveries_in_a_row = 2
-  expect board_rules.limits_recoveries(before, rig.board)
-  rig.board.recoveries_in_a_row = 3
-  expect board_rules.limits_recoveries(before, rig.board) == (text == "login:")
 }
