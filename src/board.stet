@@ -355,7 +355,7 @@ pub fn Board.escalate(edit self, power: Power, new_id: Str, now: Moment, edit lo
   if not @is_overdue(now) or power is :being_cut { return }
 
   var recovery = @recovery else Recovery(new_id, @console, edit log)
-  recovery.fail_trial(edit @console, edit @failures, edit log)
+  recovery.end_trial(edit @console, edit @failures, edit log)
 
   stage = @console.stage
   supply: Text? = @setup.feeds.first()

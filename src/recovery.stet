@@ -4,26 +4,13 @@ import ./boot { Stage }
 import ./console { Heard, SerialConsole }
 import ./events { Answer, Entry, Event, Instruction, Neighbor, Outcome, Sighting, Verdict }
 import ./ladder { Failures, Remedy }
+import ./trial { Trial, Turn }
 
 // An expired instruction is kept this long, for an agent whose clock is slow or report is on its
 // way.
 const lapse_margin = 2m
 
 pub type Phase = watching | instructed(Instruction) | held(Neighbor) | needs_person
-
-// A remedy whose effect isn't known yet. It stops being fair when something else could explain
-// what the board does next, which then counts neither for the remedy nor against it.
-pub data Trial {
-  remedy: Remedy,
-  stage: Stage,
-  is_fair: Bool = true,
-  // Whether the board has since printed a message of a stage at which it can't be idle.
-  has_gone_down: Bool = false,
-  worked_at: Moment? = none,  // When the board first came up, if the trial was fair until then.
-}
-
-// Whether it's the keystroke that tells an idle board from a hung one.
-pub fn Trial.is_idle_prod(self) -> Bool { @remedy is :prod and @stage.may_be_idle }
 
 pub type Recovery {
   pub readonly id: Text,
@@ -84,7 +71,7 @@ pub fn Recovery.instruct(
   }
 
   @phase = :instructed(instruction)
-  trial = Trial { remedy, stage }
+  trial = Trial(remedy, stage)
   if not trial.is_idle_prod() { @cures.clear() }
   @trial = trial
   @has_come_up = false
@@ -118,26 +105,26 @@ pub fn Recovery.take_result(edit self, is_done: Bool, note: Text?, edit log: Lis
 pub fn Recovery.lapse(edit self, edit log: List<Entry>) {
   instruction = @instruction() else return
   @phase = :watching
-  @spoil_trial()
-  if edit @trial is some(trial) { trial.worked_at = none }
+  @tell_trial(:lapses)
   @record(edit log, :lapsed(instruction))
 }
 
-// Whether a remedy has been carried out, and is still being given its time.
+// Whether a remedy has been ordered, and is still having a fair try at bringing the board up.
 pub fn Recovery.awaits_verdict(self) -> Bool { @up_since is none and @trial?.is_fair == true }
 
-pub fn Recovery.spoil_trial(edit self) {
-  if edit @trial is some(trial) { trial.is_fair = false }
+fn Recovery.tell_trial(edit self, turn: Turn) {
+  if edit @trial is some(trial) { trial.note(turn) }
 }
+
+pub fn Recovery.spoil_trial(edit self) { @tell_trial(:is_disturbed) }
 
 // The board may have gone down unseen, so it has to show again that it's up.
 pub fn Recovery.lose_track(edit self) { @up_since = none }
 
 // The board has to show again that it's up, unless it came up in the check-in that reports the cut.
-// Then it may be the cut that worked.
 pub fn Recovery.lose_power(edit self, now: Moment) {
   if @up_since != now { @lose_track() }
-  if edit @trial is some(trial) and trial.worked_at == now { trial.worked_at = none }
+  @tell_trial(:shares_cut(now))
 }
 
 pub fn Recovery.rule_out_false_alarm(edit self) { @may_be_false_alarm = false }
@@ -156,7 +143,7 @@ pub fn Recovery.follow(
 ) {
   if heard.down is not none {
     @rule_out_false_alarm()
-    if edit @trial is some(trial) { trial.has_gone_down = true }
+    @tell_trial(:goes_down)
   }
 
   // If it has crashed and rebooted since the last report, it goes down here and comes up below.
@@ -180,9 +167,7 @@ pub fn Recovery.follow(
     @record(edit log, :came_up(sighting(console)))
   }
 
-  if @has_come_up and edit @trial is some(trial) and trial.is_fair and trial.worked_at is none {
-    trial.worked_at = now
-  }
+  if @has_come_up { @tell_trial(:is_up(now)) }
 }
 
 // How the recovery has turned out, or none if it isn't over.
@@ -198,30 +183,38 @@ pub fn Recovery.give_credit(self, outcome: Outcome, edit failures: Failures) {
   claim every key, count in failures.counts { (old failures).counts.get(key) == count }
   claim outcome is :recovered or @trial?.is_fair == true or identical(failures, old failures)
 
-  is_recovered = outcome is :recovered
-  if @trial is some(trial) and (trial.is_fair or (is_recovered and trial.worked_at is not none)) {
-    failures.clear(trial.stage, trial.remedy)
-  }
-
-  if not is_recovered { return }
-  for (stage, remedy) in @cures { failures.clear(stage, remedy) }
+  for (stage, remedy) in @credited(outcome) { failures.clear(stage, remedy) }
 }
 
-// Ends the trial, if there is one, of a board that has had its time and isn't up.
-pub fn Recovery.fail_trial(
+fn Recovery.credited(self, outcome: Outcome) -> List<(Stage, Remedy)> {
+  var remedies = List<(Stage, Remedy)>()
+  if @trial is some(last) and last.earns_credit(outcome) {
+    remedies.push((last.stage, last.remedy))
+  }
+
+  if outcome is :recovered { remedies += @cures }
+  remedies
+}
+
+// Ends the trial, if there is one, of a board that has had its time and isn't up. A remedy that
+// brought it up for a while is kept among the cures, even if it's also blamed.
+pub fn Recovery.end_trial(
   edit self,
   edit console: SerialConsole,
   edit failures: Failures,
   edit log: List<Entry>,
 ) {
   trial = @trial.take() else return
-  if trial.worked_at is not none { @cures.push_unique((trial.stage, trial.remedy)) }
-  verdict = Verdict { remedy: trial.remedy, stage: console.stage, console: console.tail }
-  if not trial.is_fair { return @record(edit log, :inconclusive(verdict)) }
+  if trial.has_worked() { @cures.push_unique((trial.stage, trial.remedy)) }
 
+  verdict = Verdict { remedy: trial.remedy, stage: console.stage, console: console.tail }
+  @record(edit log, if trial.is_fair { :failed(verdict) } else { :inconclusive(verdict) })
+  if trial.is_fair { @blame(trial, edit console, edit failures) }
+}
+
+fn Recovery.blame(edit self, trial: Trial, edit console: SerialConsole, edit failures: Failures) {
   failures.add(trial.stage, trial.remedy)
   @ruled_out.push_unique(trial.remedy)
   @rule_out_false_alarm()
   if trial.remedy is :prod { console.rule_out_idling() }
-  @record(edit log, :failed(verdict))
 }

@@ -27,7 +27,7 @@ test "a remedy is blamed only if it was carried out, and ruled out unless the ag
     recovery.take_result(reply is :done, none, edit log)
   }
 
-  recovery.fail_trial(edit console, edit failures, edit log)
+  recovery.end_trial(edit console, edit failures, edit log)
 
   expect failures.count(:crashed, :reset) == if reply is :done { 1 } else { 0 }
   expect recovery.ruled_out.has(:reset) == (reply is not :silence)
