@@ -1,18 +1,15 @@
 // Moves a board's recovery along, minding the other boards that share its power.
 import server/saved_state { Tx }
-import ./board { Board, Power, Result, is_only_disturbed }
+import ./board { Board, Power, is_only_disturbed }
 import ./boot { Message }
 import ./check_in_spec {
   forbids_cut_of, has_restarted_neighbors, is_attended_to, is_cut_forbidden, is_losing_power,
   needs_supply_of, only_let_lapse, took_report, took_step, vocabulary_of,
 }
 import ./events { Entry, Neighbor }
-import ./names { Name }
+import ./reports { Report }
 import ./state { State }
 import ./vocabulary { Vocabulary }
-
-// `text` is what the board has printed since the last check-in, or none if its port can't be read.
-pub data Report { board: Text, report_id: Name? = none, text: Text? = none, result: Result? = none }
 
 // Saves a board along with what has just happened to it.
 pub fn save(edit state: State, edit tx: Tx, name: Str, take board: Board, log: [Entry]) {

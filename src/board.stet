@@ -9,6 +9,7 @@ import ./events { Ending, Entry, Instruction, Neighbor }
 import ./kind { Forbidden }
 import ./ladder { Failures, Remedy }
 import ./recovery { Recovery }
+import ./reports { Result }
 import ./vocabulary { Vocabulary }
 
 // A board that goes down again sooner than this is still in the same recovery, so that one which
@@ -35,17 +36,6 @@ pub data Setup {
 
 // Each experiment has its own, so that ending one doesn't expose another.
 pub data Protection is Json { id: Text, by: Text, since: Moment, reason: Text }
-
-// An agent's word on an instruction.
-pub data Result is Json { id: Text, done: Bool, note: Text? = none }
-
-const longest_note = 1_000
-
-// A note may be a tool's whole output. It's cut, since refusing it would spoil the check-in.
-fn Result.kept_note(self) -> Text? {
-  note = try @note
-  if note.is_empty() { none } else { note.first_bytes(longest_note) }
-}
 
 // What the rest of the bench means for a board's power.
 pub type Power = free | needed_by(Neighbor) | forbidden_by(Neighbor) | being_cut

@@ -7,7 +7,8 @@ import server/verbs { Verbs }
 import ./access { Agent }
 import ./bench
 import ./boot
-import ./reports { Reports, take_reports }
+import ./check_in { take_reports }
+import ./reports { Reports }
 import ./state { database }
 
 pub fn add_routes(edit router: http.Router<Text>) {

@@ -1,6 +1,5 @@
 // What a check-in does to each board, as the proofs describe it. It has two halves: every board
 // takes its report, and then every board takes its next step.
-import ./bench { Report }
 import ./board {
   Board, fairly_tried, found_in, has_booted_in, has_fair_trial, has_had_time_to_settle,
   is_listened_to, is_only_disturbed, is_ruled_out, keeps_count, kept_up_since, may_be_healthy,
@@ -9,6 +8,7 @@ import ./board_rules
 import ./boot { Message, Stage }
 import ./kind { Kind }
 import ./ladder { Remedy }
+import ./reports { Report }
 import ./state { State }
 import ./vocabulary { Vocabulary }
 

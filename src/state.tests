@@ -1,8 +1,9 @@
 // These tests break each rule in `State.rules` on purpose. The routes never do, so nothing else
 // would notice if a rule were weakened or removed.
-import ./board { AttemptLimit, Power, Protection, Result, Setup }
+import ./board { AttemptLimit, Power, Protection, Setup }
 import ./events { Ending, Entry, Neighbor }
 import ./kind { Forbidden }
+import ./reports { Result }
 import ./vocabulary { Vocabulary }
 
 fn board_on(feeds: [Text]) -> Board {
