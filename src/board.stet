@@ -4,7 +4,7 @@ part board_lemmas
 import json { Json }
 import server/store
 import ./boot { Stage }
-import ./console { Heard, SerialConsole }
+import ./console { SerialConsole }
 import ./events { Ending, Entry, Instruction, Neighbor }
 import ./kind { Forbidden }
 import ./ladder { Failures, Remedy }
@@ -247,37 +247,16 @@ pub fn Board.hear(
   // No report ends its wait for a person.
   claim if (old self).needs_person() { @needs_person() }
 
-  // A recovery that an earlier release saved doesn't say that its board has been down.
-  has_been_down = not @console.stage.may_be_idle or @recovery?.trial?.is_idle_prod() == false
-  if has_been_down and edit @recovery is some(recovery) { recovery.rule_out_false_alarm() }
-
-  if text is none or not @console.is_watched(now) { @lose_track() }
   is_awaited = @recovery is not none and @up_since() is none
-  was_running = @recovery is none and @console.stage.may_be_idle
-  heard = if text is some(printed) {
-    @console.hear(vocabulary, printed, now, is_awaited)
-  } else {
-    Heard {}
+  heard = @console.hear(vocabulary, text, now, is_awaited)
+  edit recovery = @recovery else {
+    if heard.shows_life { @recoveries_in_a_row = 0 }
+    return
   }
 
-  if was_running and heard.down is none and heard.has_output { @recoveries_in_a_row = 0 }
-
-  edit recovery = @recovery else return
-  was_instructed = recovery.instruction() is not none
-  if sent is some(answer) and recovery.instruction()?.id == answer.id {
-    recovery.take_result(answer.done, answer.kept_note(), edit log)
-    @console.restart_clock()
-  }
-
-  if text is none { return }
-  recovery.follow(@console, heard, now, edit log)
-  if is_awaited and recovery.up_since is not none { @console.restart_clock() }
-
-  // Until its agent has finished, the board may be running an installer, or have a reset to come.
-  if was_instructed { recovery.restart_uptime(now) }
-
-  outcome = recovery.outcome(now, min(settling_time, Duration.from_seconds(@setup.idle_seconds)))
-    else return
+  recovery.take_report(edit @console, heard, sent, now, edit log)
+  time_to_settle = min(settling_time, Duration.from_seconds(@setup.idle_seconds))
+  outcome = recovery.outcome(now, time_to_settle) else return
   recovery.give_credit(outcome, edit @failures)
   @end_recovery(Ending { outcome }, edit log)
 }
@@ -514,12 +493,11 @@ fn Board.end_recovery(edit self, take ending: Ending, edit log: List<Entry>) {
 fn Board.lose_track(edit self) {
   @console.lose_track()
   if edit @recovery is some(recovery) { recovery.lose_track() }
-  @disturb()
 }
 
 fn Board.lose_power(edit self, now: Moment) {
+  @console.restart_clock()
   if edit @recovery is some(recovery) { recovery.lose_power(now) }
-  @disturb()
 }
 
 // Something other than its own remedy may explain what the board does next, so it gets its time

@@ -8,11 +8,20 @@ import ./vocabulary { Vocabulary }
 const longest_gap = 2m
 const tail_size = 1_000
 
-// A sign of life. `output` is any output but a prompt, from a board that may be idle.
-pub type Sign = nothing | output | prompt
+// How a report leaves a board that may be idle. `output` is any that doesn't end at its prompt.
+pub type Activity = nothing | output | prompt
 
-// What one report shows. The board may have been `down` earlier in the text than its sign of life.
-pub data Heard { sign: Sign = :nothing, down: Stage? = none, has_output: Bool = false }
+// What one report shows.
+pub data Heard {
+  stage_before: Stage = :unknown,
+  is_break: Bool = false,  // Whether the watch was broken before this report, or is broken by it.
+  // The last stage in the text at which it can't be idle, even if it's now up.
+  down: Stage? = none,
+  activity: Activity = :nothing,
+  // Whether it printed where it might be idle, and wasn't down. Outside a recovery, that's what
+  // NOTES.md calls a sign of life.
+  shows_life: Bool = false,
+}
 
 pub type SerialConsole {
   pub readonly stage: Stage = :unknown,
@@ -37,12 +46,12 @@ pub fn SerialConsole.looks_watched(self, now: Moment) -> Bool {
   @heard_at is some(last) and last - longest_gap <= now <= last + longest_gap
 }
 
-// Takes what the board has printed since the last report. `is_awaited` is for a board that has yet
-// to come up, and can gain time only by printing its prompt.
+// Takes what the board has printed since the last report, or none if its port can't be read.
+// `is_awaited` is for a board that has yet to come up, and can gain time only by its prompt.
 pub fn SerialConsole.hear(
   edit self,
   vocabulary: Vocabulary,
-  text: Str,
+  text: Text?,
   now: Moment,
   is_awaited: Bool = false,
 ) -> Heard {
@@ -52,26 +61,34 @@ pub fn SerialConsole.hear(
       and 0s <= now - last <= 2m
       and @waited == old @waited + (now - last))
 
-  if @heard_at is some(last) and @is_watched(now) { @waited += now - last } else { @lose_track() }
-  @heard_at = now
+  stage_before = @stage
+  is_break = text is none or not @is_watched(now)
+  if not is_break and @heard_at is some(last) { @waited += now - last } else { @lose_track() }
 
+  printed = text else return Heard { stage_before, is_break }
+  @heard_at = now
+  Heard { ..@read(vocabulary, printed, is_awaited), stage_before, is_break }
+}
+
+// Follows the board's stage through its new text, and restarts the clock if that gains it time.
+fn SerialConsole.read(edit self, vocabulary: Vocabulary, text: Str, is_awaited: Bool) -> Heard {
   found = vocabulary.locate(@tail, text)
   has_output = vocabulary.is_output(@tail, text, has_message: found.last is not none)
   @tail = (@tail + text.last_bytes(tail_size)).last_bytes(tail_size)
 
-  heard = Heard { down: found.down, has_output }
+  was_idle = @stage.may_be_idle
+  heard = Heard { down: found.down, shows_life: was_idle and has_output and found.down is none }
   if found.last is none and not has_output { return heard }
 
   if found.has_booted { @restart_clock() }
-  was_running = @stage.may_be_idle
   @stage = found.last else @stage
   if not @stage.may_be_idle {
-    if was_running { @restart_clock() }
+    if was_idle { @restart_clock() }
     return heard
   }
 
   if not is_awaited { @restart_clock() }
-  Heard { ..heard, sign: if found.last == :ready { :prompt } else { :output } }
+  Heard { ..heard, activity: if found.last == :ready { :prompt } else { :output } }
 }
 
 // Nobody was listening, so the board could be anywhere by now.

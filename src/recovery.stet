@@ -4,6 +4,7 @@ import ./boot { Stage }
 import ./console { Heard, SerialConsole }
 import ./events { Answer, Entry, Event, Instruction, Neighbor, Outcome, Sighting, Verdict }
 import ./ladder { Failures, Remedy }
+import ./reports { Result }
 import ./trial { Trial, Turn }
 
 // An expired instruction is kept this long, for an agent whose clock is slow or report is on its
@@ -88,19 +89,6 @@ pub fn Recovery.give_up(edit self, take why: Event, edit log: List<Entry>) {
   @record(edit log, why)
 }
 
-// Takes the agent's word on the instruction that's out.
-pub fn Recovery.take_result(edit self, is_done: Bool, note: Text?, edit log: List<Entry>) {
-  remedy = (@instruction() else return).remedy
-  @phase = :watching
-  if is_done {
-    return @record(edit log, :carried_out(Answer { remedy, note }))
-  }
-
-  @trial = none
-  @ruled_out.push_unique(remedy)
-  @record(edit log, :unable(Answer { remedy, note }))
-}
-
 // The attempt stays counted, since the agent may have made it, but gets no credit.
 pub fn Recovery.lapse(edit self, edit log: List<Entry>) {
   instruction = @instruction() else return
@@ -119,22 +107,65 @@ fn Recovery.tell_trial(edit self, turn: Turn) {
 pub fn Recovery.spoil_trial(edit self) { @tell_trial(:is_disturbed) }
 
 // The board may have gone down unseen, so it has to show again that it's up.
-pub fn Recovery.lose_track(edit self) { @up_since = none }
+pub fn Recovery.lose_track(edit self) {
+  @up_since = none
+  @spoil_trial()
+}
 
 // The board has to show again that it's up, unless it came up in the check-in that reports the cut.
 pub fn Recovery.lose_power(edit self, now: Moment) {
-  if @up_since != now { @lose_track() }
+  if @up_since != now { @up_since = none }
   @tell_trial(:shares_cut(now))
 }
 
-pub fn Recovery.rule_out_false_alarm(edit self) { @may_be_false_alarm = false }
+fn Recovery.rule_out_false_alarm(edit self) { @may_be_false_alarm = false }
 
-pub fn Recovery.restart_uptime(edit self, now: Moment) {
-  if @up_since is not none { @up_since = now }
+// Takes the rest of a report, just after `console` has taken its text.
+pub fn Recovery.take_report(
+  edit self,
+  edit console: SerialConsole,
+  heard: Heard,
+  sent: Result?,
+  now: Moment,
+  edit log: List<Entry>,
+) {
+  (was_up, was_instructed) = (@up_since is not none, @instruction() is not none)
+  @mend_old_data(heard.stage_before)
+  if heard.is_break { @lose_track() }
+  if sent is some(answer) and @instruction()?.id == answer.id {
+    @take_result(answer.done, answer.kept_note(), edit log)
+    console.restart_clock()
+  }
+
+  @follow(console, heard, now, edit log)
+  if @up_since is none { return }
+  if not was_up { console.restart_clock() }
+
+  // Until its agent has finished, the board may be running an installer, or have a reset to come.
+  if was_instructed { @up_since = now }
 }
 
-// Notes whether the board is up, just after `console` has taken a report.
-pub fn Recovery.follow(
+// A recovery that was saved before `may_be_false_alarm` existed has it true, even if its board had
+// been down. An upgrade of this type couldn't mend that, since it wouldn't have the board's stage.
+fn Recovery.mend_old_data(edit self, stage: Stage) {
+  if not stage.may_be_idle or @trial?.is_idle_prod() == false { @rule_out_false_alarm() }
+}
+
+// Takes the agent's word on the instruction that's out.
+fn Recovery.take_result(edit self, is_done: Bool, note: Text?, edit log: List<Entry>) {
+  remedy = (@instruction() else return).remedy
+  @phase = :watching
+  if is_done {
+    return @record(edit log, :carried_out(Answer { remedy, note }))
+  }
+
+  @trial = none
+  @ruled_out.push_unique(remedy)
+  @record(edit log, :unable(Answer { remedy, note }))
+}
+
+// Notes whether the board is up.
+fn Recovery.follow(
   edit self,
   console: SerialConsole,
   heard: Heard,
@@ -159,7 +190,7 @@ pub fn Recovery.follow(
   // only once, and not after the board has gone down.
   is_prodded = @trial is some(trial) and trial.remedy is :prod and not trial.has_gone_down
   is_answer = not @has_come_up and (console.stage is :ready or is_prodded)
-  is_up = heard.sign is :prompt or (heard.sign is :output and is_answer)
+  is_up = heard.activity is :prompt or (heard.activity is :output and is_answer)
   if @up_since is none and is_up {
     @up_since = now
     @has_come_up = true

@@ -38,7 +38,7 @@ test "a quiet board that answers its first keystroke was a false alarm" {
   var log = List<Entry>()
   console = console_showing(each("login:", "unknown prompt>"))
   var recovery = instructed(:prod, console, edit log)
-  recovery.follow(console, Heard { sign: :output }, start, edit log)
+  recovery.follow(console, Heard { activity: :output }, start, edit log)
   expect recovery.outcome(start, 10m) is none  // The instruction is still out.
   recovery.take_result(true, none, edit log)
   expect recovery.outcome(start, 10m) == :false_alarm
@@ -48,10 +48,10 @@ test "a restarted board has to reach its prompt and stay up" {
   var log = List<Entry>()
   var recovery = instructed(:reset, console_showing("Kernel panic"), edit log)
   recovery.take_result(true, none, edit log)
-  recovery.follow(console_showing("~x~"), Heard { sign: :output }, start, edit log)
+  recovery.follow(console_showing("~x~"), Heard { activity: :output }, start, edit log)
   expect recovery.outcome(start + 10m, 10m) is none
 
-  recovery.follow(console_showing("login:"), Heard { sign: :prompt }, start, edit log)
+  recovery.follow(console_showing("login:"), Heard { activity: :prompt }, start, edit log)
   expect recovery.outcome(start + 9m, 10m) is none
   expect recovery.outcome(start + 10m, 10m) == :recovered
 
