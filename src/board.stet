@@ -1,5 +1,5 @@
 // One test board, and the decisions about it. Its fields can only be changed here.
-part board_lemmas
+part board_spec, board_lemmas
 
 import json { Json }
 import server/store
@@ -150,7 +150,8 @@ pub fn Board.is_repeat(self, report_id: Text?) -> Bool {
 
 pub fn Board.remember_report(edit self, take report_id: Text?) { @last_report_id = report_id }
 
-// Takes an agent's report. `text` is none if the agent can't read the port.
+// Takes an agent's report. `text` is none if the agent can't read the port. Its claims are spelled
+// out in board_spec.stet.
 pub fn Board.hear(
   edit self,
   vocabulary: Vocabulary,
@@ -159,90 +160,13 @@ pub fn Board.hear(
   now: Moment,
   edit log: List<Entry>,
 ) {
-  // An instruction stays until a report answers it.
-  spec is_answered = sent is some(answer) and answer.id == (old self).instruction()?.id
-  claim @instruction() == if is_answered { none } else { (old self).instruction() }
-
-  // A known message sets the stage. Otherwise a break in the watch makes it unknown.
-  spec is_unbroken = text is not none and is_listened_to(old self, now)
-  claim @console.stage
-    == (found_in(old self, vocabulary, text)
-      else if is_unbroken { old @console.stage } else { :unknown })
-
-  // The clock runs only if the watch is unbroken.
-  claim @console.heard_at == if text is none { none } else { some(now) }
-  claim @console.waited == 0s
-    or (is_unbroken
-      and old @console.heard_at is some(last)
-      and @console.waited == old @console.waited + (now - last))
-
-  // A remedy is only judged if its agent says that it was carried out, and goes on watching.
-  claim if has_fair_trial(self) { is_unbroken }
-  claim fairly_tried(self) is none
-    or fairly_tried(self) == fairly_tried(old self)
-    or (is_answered and sent?.done == true)
-
-  // A report adds no failure, and one that breaks the watch clears none.
-  claim is_unbroken or identical(@failures, old @failures)
-  claim every key, count in @failures.counts { (old @failures).counts.get(key) == count }
-
-  // A report rules a remedy out only by saying that it couldn't be done.
-  claim every remedy: Remedy {
-    if is_ruled_out(self, remedy) and not is_ruled_out(old self, remedy) {
-      sent?.done == false and (old self).instruction()?.remedy == remedy
-    }
-  }
-
-  // The board is up if it was before, and the watch is unbroken and nothing in the text shows it
-  // down. Or else it's up from a report in which it prints its prompt or answers a keystroke. Time
-  // with an instruction out doesn't count.
-  spec is_still_up = is_unbroken
-    and (old self).up_since() is not none
-    and down_in(old self, vocabulary, text) is none
-  spec prints = text is some(printed) and not printed.is_empty()
-  spec was_prodded = (old self).on_trial() == :prod
-  claim @up_since() is none
-    or (is_still_up and @up_since() == kept_up_since(old self, now))
-    or (prints and (@console.stage is :ready or was_prodded) and @up_since() == now)
-  claim @up_since() is none or @console.stage.may_be_idle or @needs_person()
-
-  // Once it has come up, nothing but its prompt brings it up again before its next instruction.
-  claim if (old @recovery)?.has_come_up == true and not is_still_up and @up_since() is not none {
-    found_in(old self, vocabulary, text) == :ready
-  }
-
-  // A report ends a recovery only if the board has stayed up, or is up and has never been down.
-  spec has_stayed_up = is_still_up and has_had_time_to_settle(old self, now)
-  spec was_down = not may_be_healthy(old self) or down_in(old self, vocabulary, text) is not none
-  spec is_false_alarm = (is_still_up or prints) and not was_down
-  claim if old @recovery is not none and @recovery is none {
-    @console.stage.may_be_idle and (has_stayed_up or is_false_alarm)
-  }
-
-  // The recovery remembers whether the board was down. If it wasn't, it doesn't have to stay up.
-  claim @recovery is none or @recovery?.may_be_false_alarm == not was_down
-  claim was_down or @up_since() is none or @instruction() is not none or @needs_person()
-
+  claim ends_only_answered_instruction(old self, self, sent)
+  claim keeps_watch(old self, self, vocabulary, text, now)
+  claim times_boot(old self, self, vocabulary, text, sent, now)
+  claim judges_remedy_fairly(old self, self, text, sent, now)
+  claim tracks_uptime(old self, self, vocabulary, text, now)
+  claim ends_recovery_when_due(old self, self, vocabulary, text, now)
   claim keeps_count(old self, self, vocabulary, text, now)
-
-  // Staying up does end it, unless it waits for a person.
-  claim if has_stayed_up and @console.stage.may_be_idle { @recovery is none or @needs_person() }
-
-  // Reaching its prompt gives a board its time again, unless it goes on to crash.
-  claim if has_booted_in(old self, vocabulary, text) { @console.waited == 0s }
-
-  // Nothing else that it prints puts off the next step for a board that has yet to come up, unless
-  // it begins to boot or crashes where it might have been idle.
-  spec was_awaited = old @recovery is not none and (old self).up_since() is none
-  claim if was_awaited
-      and is_unbroken
-      and not is_answered
-      and not has_booted_in(old self, vocabulary, text)
-      and @recovery is not none
-      and @up_since() is none
-      and (@console.stage.may_be_idle or not (old @console).stage.may_be_idle) {
-    old @console.heard_at is some(last) and @console.waited == old @console.waited + (now - last)
-  }
 
   // No report ends its wait for a person.
   claim if (old self).needs_person() { @needs_person() }
@@ -344,97 +268,6 @@ pub fn Board.escalate(edit self, power: Power, new_id: Str, now: Moment, edit lo
   }
 
   @recovery = recovery
-}
-
-// Since when a board that's still up at this report has been left to run by itself.
-pub spec fn kept_up_since(board: Board, now: Moment) -> Moment? {
-  if board.instruction() is none { board.up_since() } else { now }
-}
-
-pub spec fn has_had_time_to_settle(board: Board, now: Moment) -> Bool {
-  kept_up_since(board, now) is some(since)
-    and (now - since >= 10m or now - since >= Duration.from_seconds(board.setup.idle_seconds))
-}
-
-// Whether its agent's last report was in the last two minutes.
-pub spec fn is_listened_to(board: Board, now: Moment) -> Bool {
-  board.console.heard_at is some(last) and 0s <= now - last <= 2m
-}
-
-pub spec fn found_in(board: Board, vocabulary: Vocabulary, text: Text?) -> Stage? {
-  vocabulary.locate(board.console.tail, try text).last
-}
-
-spec fn down_in(board: Board, vocabulary: Vocabulary, text: Text?) -> Stage? {
-  vocabulary.locate(board.console.tail, try text).down
-}
-
-pub spec fn has_booted_in(board: Board, vocabulary: Vocabulary, text: Text?) -> Bool {
-  text is some(printed) and vocabulary.locate(board.console.tail, printed).has_booted
-}
-
-spec fn has_heartbeat_in(board: Board, vocabulary: Vocabulary, text: Text) -> Bool {
-  vocabulary.kind.heartbeats.any(heartbeat => boot.ends_in(heartbeat, board.console.tail, text))
-}
-
-spec fn has_output_in(board: Board, vocabulary: Vocabulary, text: Text?) -> Bool {
-  printed = text else return false
-  if has_heartbeat_in(board, vocabulary, printed) { return true }
-  if printed.is_blank() { return false }
-  vocabulary.kind.heartbeats.is_empty() or found_in(board, vocabulary, text) is not none
-}
-
-// What a report does to the count of recoveries in a row.
-pub spec fn keeps_count(
-  before: Board,
-  after: Board,
-  vocabulary: Vocabulary,
-  text: Text?,
-  now: Moment,
-) -> Bool {
-  (earlier, count) = (before.recoveries_in_a_row, after.recoveries_in_a_row)
-  was_idle = before.console.stage is :ready | :unknown
-  is_down = down_in(before, vocabulary, text) is not none
-  if before.recovery is none {
-    prints = has_output_in(before, vocabulary, text)
-    shows_life = (was_idle or not is_listened_to(before, now)) and prints and not is_down
-    return if shows_life { count == 0 and after.console.waited == 0s } else { count == earlier }
-  }
-
-  if after.recovery is not none { return count == earlier }
-  not is_down and count == if may_be_healthy(before) { 0 } else { earlier + 1 }
-}
-
-// Whether it's in a recovery in which nothing has yet shown that it's more than idle.
-pub spec fn may_be_healthy(board: Board) -> Bool {
-  recovery = board.recovery else return false
-  recovery.may_be_false_alarm
-    and board.console.stage is :ready | :unknown
-    and recovery.trial?.remedy is none | some(:prod)
-    and recovery.trial?.stage is none | some(:ready | :unknown)
-}
-
-pub spec fn is_ruled_out(board: Board, remedy: Remedy) -> Bool {
-  board.recovery is some(recovery) and recovery.ruled_out.has(remedy)
-}
-
-pub spec fn has_fair_trial(board: Board) -> Bool { board.recovery?.trial?.is_fair == true }
-
-// The remedy that's been carried out, if nothing else could explain what the board does next.
-pub spec fn fairly_tried(board: Board) -> Remedy? {
-  if has_fair_trial(board) and board.instruction() is none { board.on_trial() } else { none }
-}
-
-// Whether `after` is `before`, or differs only in having lost power to a neighbor's cut.
-pub spec fn is_only_disturbed(before: Board?, after: Board?, now: Moment) -> Bool {
-  identical(after, before)
-    or (before is some(board) and identical(after, some(disturbed(board, now))))
-}
-
-fn disturbed(before: Board, now: Moment) -> Board {
-  var board = copy before
-  board.lose_power(now)
-  board
 }
 
 // Gives up waiting for the agent's word on the instruction that's out.
