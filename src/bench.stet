@@ -54,7 +54,7 @@ pub fn hear(edit state: State, edit tx: Tx, messages: [Message], report: Report)
   board.hear(vocabulary, report.text, report.result, tx.now, edit log)
   board.remember_report(report.report_id)
   prove took_report(was, board, vocabulary, report, tx.now)
-  proof check_in_spec.took_report_allows_cuts(vocabulary, report, tx.now)
+  proof check_in_spec.took_report_allows_cuts(tx.now)
   is_done = board.cutting() is none and report.result?.done == true
   save(edit state, edit tx, report.board, board, log)
   if was_cutting is some(supply) and is_done {

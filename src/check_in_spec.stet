@@ -1,16 +1,145 @@
 // What a check-in does to each board, as the proofs describe it. It has two halves: every board
 // takes its report, and then every board takes its next step.
+part check_in_lemmas
+
 import ./board {
   Board, fairly_tried, found_in, has_booted_in, has_fair_trial, has_had_time_to_settle,
   is_listened_to, is_only_disturbed, is_ruled_out, keeps_count, kept_up_since, may_be_healthy,
 }
 import ./board_rules
 import ./boot { Message, Stage }
+import ./events { Instruction }
 import ./kind { Kind }
 import ./ladder { Remedy }
-import ./reports { Report }
+import ./reports { BoardInstruction, Report, Reports }
 import ./state { State }
 import ./vocabulary { Vocabulary }
+
+// Each of the agent's boards takes its own report, read by its own kind, and then its next step,
+// unless that report is a repeat. None of them is left overdue.
+pub spec fn takes_new_reports(
+  before: State,
+  after: State,
+  messages: [Message],
+  reports: [Report],
+  agent: Str,
+  now: Moment,
+) -> Bool {
+  every report in reports {
+    if is_taken(before, report, agent) {
+      spec name = report.board
+      spec vocabulary = vocabulary_of(before, name, messages)
+      is_attended_to(after, name, now) and any between: Board? {
+        took_report(before.boards.row(name), between, vocabulary, report, now)
+          and took_step(between, after.boards.row(name), is_cut_forbidden(before, name), now)
+      }
+    }
+  }
+}
+
+// Any other board is left as it was, apart from sharing a power cut.
+pub spec fn leaves_other_boards(
+  before: State,
+  after: State,
+  reports: [Report],
+  agent: Str,
+  now: Moment,
+) -> Bool {
+  every name: Text {
+    has_new_report(before, reports, name, agent)
+      or is_only_disturbed(before.boards.row(name), after.boards.row(name), now)
+  }
+}
+
+// The agent is sent the instructions that are saved for its boards and still of use, even at a
+// repeat, and no others.
+pub spec fn tells_agent(
+  state: State,
+  reports: [Report],
+  instructions: [BoardInstruction],
+  agent: Str,
+  now: Moment,
+) -> Bool {
+  sends_no_others = every sent in instructions {
+    has_agent(state, sent.board, agent) and is_current(state, sent, now)
+  }
+
+  sends_no_others and every report in reports {
+    if has_agent(state, report.board, agent) { is_told(state, report.board, instructions, now) }
+  }
+}
+
+// Every board keeps the rules that `State.rules` has on a board's clock, attempts and remedies.
+pub spec fn keeps_board_rules(before: State, after: State, agent: Str, now: Moment) -> Bool {
+  every name: Text {
+    if before.boards.row(name) is some(was) and after.boards.row(name) is some(board) {
+      keeps_rules(was, board, agent, is_cut_forbidden(before, name), now)
+    }
+  }
+}
+
+spec fn keeps_rules(was: Board, board: Board, agent: Str, is_forbidden: Bool, now: Moment) -> Bool {
+  board_rules.counts_only_watched_time(was, board, agent, now)
+    and board_rules.blames_only_watched(was, board, agent, now)
+    and board_rules.counts_only_watched_uptime(was, board, agent, now)
+    and board_rules.limits_attempts(was, board, agent, false, now)
+    and board_rules.counts_recoveries(was, board, agent, false, now)
+    and board_rules.limits_recoveries(was, board)
+    and board_rules.takes_gentlest_step(was, board, is_forbidden)
+}
+
+spec fn has_agent(state: State, name: Str, agent: Str) -> Bool {
+  state.boards.row(name)?.setup.agent == agent
+}
+
+// Whether the report is for one of the agent's boards, and isn't a repeat of that board's last.
+pub spec fn is_taken(state: State, report: Report, agent: Str) -> Bool {
+  has_agent(state, report.board, agent)
+    and (report.report_id is none
+      or state.boards.row(report.board)?.last_report_id != report.report_id)
+}
+
+spec fn has_new_report(state: State, reports: [Report], name: Str, agent: Str) -> Bool {
+  any report in reports { report.board == name and is_taken(state, report, agent) }
+}
+
+// The board's saved instruction, unless that has expired or the board has come up since.
+spec fn current_instruction(state: State, name: Str, now: Moment) -> Instruction? {
+  recovery = try state.boards.row(name)?.recovery
+  instruction = try recovery.instruction()
+  if now < instruction.expires_at and not recovery.has_come_up { instruction } else { none }
+}
+
+spec fn is_current(state: State, sent: BoardInstruction, now: Moment) -> Bool {
+  current_instruction(state, sent.board, now) == sent.instruction.value
+}
+
+spec fn is_told(state: State, name: Str, instructions: [BoardInstruction], now: Moment) -> Bool {
+  current_instruction(state, name, now) is none or any sent in instructions { sent.board == name }
+}
+
+// The first half, for all of the reports. `names` are the boards that took theirs.
+pub spec fn took_reports(
+  before: State,
+  after: State,
+  messages: [Message],
+  reports: [Report],
+  names: [Text],
+  agent: Str,
+  now: Moment,
+) -> Bool {
+  (every name: Text {
+    names.has(name) == has_new_report(before, reports, name, agent)
+  })
+    and leaves_other_boards(before, after, reports, agent, now)
+    and every report in reports {
+      if is_taken(before, report, agent) {
+        spec name = report.board
+        spec vocabulary = vocabulary_of(before, name, messages)
+        took_report(before.boards.row(name), after.boards.row(name), vocabulary, report, now)
+      }
+    }
+}
 
 // A board's text is read by the shared messages and its own kind, and nothing else.
 pub spec fn vocabulary_of(state: State, name: Str, messages: [Message]) -> Vocabulary {
@@ -18,7 +147,8 @@ pub spec fn vocabulary_of(state: State, name: Str, messages: [Message]) -> Vocab
   Vocabulary { shared: messages, kind: kind else Kind {} }
 }
 
-// The first half. It also allows for a neighbor's power cut, just before the report or after it.
+// The first half, for one board. It allows for a neighbor's cut, just before the report or after
+// it.
 pub spec fn took_report(
   before: Board?,
   after: Board?,
@@ -196,77 +326,5 @@ pub spec fn has_restarted_neighbors(state: State, supply: Str, cut_for: Str, now
         and board.setup.feeds.has(supply) {
       board.up_since() is none or board.up_since() == now
     }
-  }
-}
-
-// A neighbor's cut, before the report or after it, doesn't change that it was taken.
-pub proof fn took_report_allows_cuts(vocabulary: Vocabulary, report: Report, now: Moment) {
-  claim every first: Board?, second: Board?, third: Board? {
-    if is_only_disturbed(first, second, now)
-        and took_report(second, third, vocabulary, report, now) {
-      took_report(first, third, vocabulary, report, now)
-    }
-  }
-
-  claim every first: Board?, second: Board?, third: Board? {
-    if took_report(first, second, vocabulary, report, now)
-        and is_only_disturbed(second, third, now) {
-      took_report(first, third, vocabulary, report, now)
-    }
-  }
-}
-
-// A board that two neighbors' cuts reach is left as if one had.
-pub proof fn cuts_disturb_once(now: Moment) {
-  claim every first: Board?, second: Board?, third: Board? {
-    if is_only_disturbed(first, second, now) and is_only_disturbed(second, third, now) {
-      is_only_disturbed(first, third, now)
-    }
-  }
-}
-
-// A board that takes no report, as at a repeat, keeps the rules below too.
-pub proof fn disturbance_keeps_rules(before: Board?, after: Board?, by: Str, now: Moment) {
-  claim if is_only_disturbed(before, after, now) and before is some(was) and after is some(board) {
-    board_rules.limits_attempts(was, board, by, false, now)
-      and board_rules.counts_recoveries(was, board, by, false, now)
-      and board_rules.limits_recoveries(was, board)
-      and board_rules.takes_gentlest_step(was, board, true)
-      and board_rules.takes_gentlest_step(was, board, false)
-      and board_rules.blames_only_watched(was, board, by, now)
-  }
-}
-
-// The two halves together keep the rules on attempts, recoveries in a row and the gentlest step.
-pub proof fn check_in_keeps_limits(now: Moment) {
-  claim every was: Board, between: Board?, board: Board, vocabulary: Vocabulary, report: Report {
-    every is_forbidden: Bool {
-      if took_report(was, between, vocabulary, report, now)
-          and took_step(between, board, is_forbidden, now) {
-        board_rules.limits_attempts(was, board, was.setup.agent, false, now)
-          and board_rules.counts_recoveries(was, board, was.setup.agent, false, now)
-          and board_rules.limits_recoveries(was, board)
-          and board_rules.takes_gentlest_step(was, board, is_forbidden)
-      }
-    }
-  }
-}
-
-// They keep the rule on blame too.
-pub proof fn check_in_blames_only_watched(
-  before: Board?,
-  after: Board?,
-  vocabulary: Vocabulary,
-  report: Report,
-  is_forbidden: Bool,
-  now: Moment,
-) {
-  require any between: Board? {
-    took_report(before, between, vocabulary, report, now)
-      and took_step(between, after, is_forbidden, now)
-  }
-
-  claim if before is some(was) and after is some(board) {
-    board_rules.blames_only_watched(was, board, was.setup.agent, now)
   }
 }

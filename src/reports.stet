@@ -1,5 +1,7 @@
-// What an agent sends in a check-in.
+// What an agent sends in a check-in, and what it gets back.
+import format
 import json { Json }
+import ./events { Instruction }
 import ./names { Name }
 
 pub type Reports = List<Report>
@@ -18,4 +20,12 @@ const longest_note = 1_000
 pub fn Result.kept_note(self) -> Text? {
   note = try @note
   if note.is_empty() { none } else { note.first_bytes(longest_note) }
+}
+
+pub data BoardInstruction { board: Text, instruction: format.Flat<Instruction> }
+
+// `unknown_boards` are those that aren't this agent's. They don't spoil the rest of the check-in.
+pub data CheckedIn is Json {
+  instructions: List<BoardInstruction> = [],
+  unknown_boards: List<Text> = [],
 }
