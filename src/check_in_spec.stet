@@ -82,6 +82,7 @@ spec fn keeps_rules(was: Board, board: Board, agent: Str, is_forbidden: Bool, no
   board_rules.counts_only_watched_time(was, board, agent, now)
     and board_rules.blames_only_watched(was, board, agent, now)
     and board_rules.counts_only_watched_uptime(was, board, agent, now)
+    and (board.needs_person() or not was.needs_person())
     and board_rules.limits_attempts(was, board, agent, false, now)
     and board_rules.counts_recoveries(was, board, agent, false, now)
     and board_rules.limits_recoveries(was, board)

@@ -139,8 +139,19 @@ test "only an engineer changes a board's protections or setup" {
 }
 
 test "every instruction is in the history" {
-  expect broken_by(bench(), s => s.boards.put("a", cutting_on(["strip"])))
-    == "every instruction is in the history"
+  rule = "every instruction is in the history"
+  unrecorded = run_beyond_reset().broken_by("left", r => {
+    history = copy r.state.history
+    r.escalate()
+    r.state.history = history
+  })
+
+  expect unrecorded == rule
+
+  // A board that's added with an instruction breaks earlier rules too, so this runs just the one.
+  var tx = saved_state.fake_tx("left", Moment.epoch(), 0)
+  check_history(bench(), bench_with(cutting_on(["strip"])), edit tx)
+  expect tx.broken_rule is some(broken) and "{broken.text()}" == rule
 }
 
 test "history isn't rewritten" {
