@@ -10,6 +10,7 @@ import ./board_view { BoardView, Status, status, view }
 import ./events { Ending, Entry }
 import ./names { Name, Remark }
 import ./paging { Page, PageSize }
+import ./refusals { remedy_under_way, unknown_supply }
 import ./state { database }
 
 pub fn add_routes(edit router: http.Router<Text>) {
@@ -19,13 +20,6 @@ pub fn add_routes(edit router: http.Router<Text>) {
   router.write("DELETE /boards/:name", remove)
   router.write("POST /boards/:name/resume", resume)
   router.write("DELETE /boards/:name/failures", forget_failures)
-}
-
-pub fn remedy_under_way(board: Literal = "this board") -> error.Error {
-  error.conflict(
-    "An agent has an instruction that affects {board}. Try again soon.",
-    code: "remedy_under_way",
-  )
 }
 
 data Search is http.Query {
@@ -69,8 +63,7 @@ fn set_up(engineer: Staff<Text>, request: Request, name: Name, new: NewSetup) ->
   supply = error.check_field("supply", new.supply, "is needed, and may be null")
   database.write(request, engineer, (state, tx) => {
     access.require_engineer(tx)
-    feeds = state.feeds_through(supply)
-      else fail error.bad_request("There's no such supply.", code: "unknown_supply")
+    feeds = state.feeds_through(supply) else fail unknown_supply()
     kind = new.kind else state.boards.get(name)?.setup.kind
     forbids = state.find_kind(kind)?.forbids
       else fail error.bad_request("There's no such kind.", code: "unknown_kind")
@@ -86,12 +79,9 @@ fn set_up(engineer: Staff<Text>, request: Request, name: Name, new: NewSetup) ->
 
     is_new = not state.boards.has(name)
     var board = state.boards.get(name) else Board(setup)
-    is_moved = setup.agent != board.setup.agent or feeds != board.setup.feeds
-    if is_moved and board.instruction() is not none { fail remedy_under_way() }
-    if board.is_protected() and state.is_being_cut(feeds) { fail remedy_under_way() }
+    if refusals.is_too_late_to_set_up(state, board, setup) { fail remedy_under_way() }
 
     board.set_up(setup)
-    if state.is_too_late_to_forbid(board) { fail remedy_under_way() }
     state.boards.put(name, board)
     http.json_of(if is_new { 201 } else { 200 }, view(name, board, tx.now))
   })
@@ -105,7 +95,7 @@ fn remove(engineer: Staff<Text>, request: Request, name: Name) -> Response {
       fail error.conflict("This board is protected.", code: "protected")
     }
 
-    if board.instruction() is not none { fail remedy_under_way() }
+    if refusals.is_too_late_to_step_in(board) { fail remedy_under_way() }
 
     board.step_in(Ending { outcome: :removed, by: tx.user_id }, edit log)
     bench.save(edit state, edit tx, name, board, log)
@@ -125,7 +115,7 @@ fn resume(engineer: Staff<Text>, request: Request, name: Name, sent: Resumption)
       fail error.conflict("This board isn't in a recovery.", code: "no_recovery")
     }
 
-    if board.instruction() is not none { fail remedy_under_way() }
+    if refusals.is_too_late_to_step_in(board) { fail remedy_under_way() }
 
     board.step_in(Ending { outcome: :resumed, by: tx.user_id, note: sent.note }, edit log)
     bench.save(edit state, edit tx, name, board, log)

@@ -6,10 +6,10 @@ import server/http { Request, Response, Staff }
 import server/verbs { Verbs }
 import ./access
 import ./board { Board, Setup }
-import ./board_routes { remedy_under_way }
 import ./kind { Kind }
 import ./names { Name }
 import ./paging { Page, Paging }
+import ./refusals { remedy_under_way }
 import ./state { State, database }
 
 const max_kinds = 100
@@ -81,8 +81,12 @@ fn save(edit state: State, name: Str, kind: Kind) {
 
     var board = state.boards.get(key) else panic("the index has the board")
     if board.setup.forbids == kind.forbids { continue }
-    board.set_up(Setup { ..board.setup, forbids: kind.forbids })
-    if state.is_too_late_to_forbid(board) { fail remedy_under_way("a board of this kind") }
+    setup = Setup { ..board.setup, forbids: kind.forbids }
+    if refusals.is_too_late_to_set_up(state, board, setup) {
+      fail remedy_under_way("a board of this kind")
+    }
+
+    board.set_up(setup)
     state.boards.put(key, board)
   }
 }

@@ -5,8 +5,8 @@ import server/http { Created, Reply, Request, Response, Staff }
 import server/verbs { Verbs }
 import ./access
 import ./board { Protection }
-import ./board_routes { remedy_under_way }
 import ./names { Name, Remark }
+import ./refusals { remedy_under_way }
 import ./state { database }
 
 const max_protections = 50
@@ -26,10 +26,7 @@ fn protect(engineer: Staff<Text>, request: Request, name: Name, new: NewProtecti
       fail error.conflict("This board has too many protections.", code: "too_many_protections")
     }
 
-    // An agent may already be acting, so it's too late to promise anything.
-    if board.instruction() is not none or state.is_being_cut(board.setup.feeds) {
-      fail remedy_under_way()
-    }
+    if refusals.is_too_late_to_protect(state, board) { fail remedy_under_way() }
 
     protection = Protection { id: tx.new_id(), by: tx.user_id, since: tx.now, reason: new.reason }
     board.protect(protection)

@@ -105,12 +105,6 @@ pub fn State.is_being_cut(self, feeds: [Text]) -> Bool {
   feeds.any(supply => @boards.count_by(it => it.cutting, supply) > 0)
 }
 
-// Whether an agent may already be doing something to the board that its new setup forbids.
-pub fn State.is_too_late_to_forbid(self, board: Board) -> Bool {
-  if board.setup.forbids.has(:cut_power) and @is_being_cut(board.setup.feeds) { return true }
-  board.instruction() is some(instruction) and board.setup.forbids.has(instruction.remedy)
-}
-
 // What every change keeps true.
 pub spec fn State.is_safe(self) -> Bool {
   @has_only_safe_instructions() and every name: Text {

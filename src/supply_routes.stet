@@ -4,9 +4,9 @@ import json { Json }
 import server/http { Created, Reply, Request, Response, Staff }
 import server/verbs { Verbs }
 import ./access
-import ./board_routes { remedy_under_way }
 import ./names { Name }
 import ./paging { Page, Paging }
+import ./refusals { remedy_under_way, unknown_supply }
 import ./state { database, State, Supply }
 import ./wiring
 
@@ -33,10 +33,6 @@ fn list(_: Staff<Text>, request: Request, paging: Paging) -> Page<SupplyView> {
     page = state.supplies.all().page(paging.from, paging.limit, (name, row) => view(name, row))
     Page { items: page.items, next: page.next }
   })
-}
-
-fn unknown_supply() -> error.Error {
-  error.bad_request("There's no such supply.", code: "unknown_supply")
 }
 
 fn chain_too_long() -> error.Error {
@@ -102,7 +98,7 @@ fn move(edit state: State, name: Str, fed_by: Text?) {
   }
 
   if wiring.longest_upstream(state, name, upstream) > max_upstream { fail chain_too_long() }
-  if wiring.is_too_late_to_move(state, name, upstream) {
+  if refusals.is_too_late_to_move(state, name, upstream) {
     fail remedy_under_way("a board that this supply feeds")
   }
 

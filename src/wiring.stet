@@ -20,24 +20,6 @@ pub fn longest_upstream(state: State, name: Str, upstream: [Text]) -> Int {
   longest
 }
 
-// Whether an agent may be working on a board that would move, or cutting a supply that would then
-// feed one which has to be spared.
-pub fn is_too_late_to_move(state: State, name: Str, upstream: [Text]) -> Bool {
-  claim result == any key: Text { holds_up_move(state, key, name, upstream) }
-
-  is_cut = state.is_being_cut(upstream)
-  prove is_cut == has_cut(state, upstream)
-  for row in state.boards.all_with_key(it => it.fed_by, name) {
-    board = row.value()
-    prove holds_up_move(state, row.key(), name, upstream)
-      == (board.instruction() is not none or (is_cut and is_spared(board)))
-    if board.instruction() is not none { return true }
-    if is_cut and (board.is_protected() or board.setup.forbids.has(:cut_power)) { return true }
-  }
-
-  false
-}
-
 pub fn plug_in(edit state: State, name: Str, upstream: [Text]) {
   claim is_moved(old state, state, name, upstream)
 
@@ -85,22 +67,6 @@ fn rewired(chain: [Text], name: Str, upstream: [Text]) -> List<Text> {
 expect rewired(["mini", "hub", "east"], "hub", ["ups", "west"]) == ["mini", "hub", "ups", "west"]
 expect rewired(["hub", "east"], "hub", []) == ["hub"]
 expect rewired(["east"], "hub", ["west"]) == ["east"]
-
-spec fn holds_up_move(state: State, key: Str, name: Str, upstream: [Text]) -> Bool {
-  board = state.boards.row(key) else return false
-  board.setup.feeds.has(name)
-    and (board.instruction() is not none or (is_spared(board) and has_cut(state, upstream)))
-}
-
-spec fn is_spared(board: Board) -> Bool {
-  not board.protections.is_empty() or board.setup.forbids.has(:cut_power)
-}
-
-spec fn has_cut(state: State, chain: [Text]) -> Bool {
-  any key: Text {
-    state.boards.row(key)?.cutting() is some(supply) and chain.has(supply)
-  }
-}
 
 spec fn moved(chain: [Text], name: Str, upstream: [Text]) -> [Text] {
   if chain.find(name) is some(at) { chain[..at + 1] + upstream } else { chain }
