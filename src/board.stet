@@ -283,11 +283,7 @@ pub fn Board.share_cut(edit self, neighbor: Neighbor, now: Moment, edit log: Lis
 
 pub fn Board.set_up(edit self, take setup: Setup) {
   // Unless it has a new agent, nothing else about the board changes.
-  claim if setup.agent == old @setup.agent {
-    identical(@console, old @console)
-      and identical(@recovery, old @recovery)
-      and identical(@failures, old @failures)
-  }
+  claim if setup.agent == old @setup.agent { identical(self, with_setup(old self, setup)) }
 
   if setup.agent != @setup.agent { @lose_track() }
   @setup = setup

@@ -222,6 +222,9 @@ pub spec fn fairly_tried(board: Board) -> Remedy? {
   if has_fair_trial(board) and board.instruction() is none { board.on_trial() } else { none }
 }
 
+// The same board in all else, including any field that's added later.
+pub spec fn with_setup(board: Board, setup: Setup) -> Board { Board { ..board, setup } }
+
 // Whether `after` is `before`, or differs only in having lost power to a neighbor's cut.
 pub spec fn is_only_disturbed(before: Board?, after: Board?, now: Moment) -> Bool {
   identical(after, before)

@@ -5,7 +5,7 @@ import json { Json }
 import server/http { Request, Response, Staff }
 import server/verbs { Verbs }
 import ./access
-import ./board { Board, Setup }
+import ./board { Board, Setup, with_setup }
 import ./kind { Kind }
 import ./names { Name }
 import ./paging { Page, Paging }
@@ -93,12 +93,8 @@ fn save(edit state: State, name: Str, kind: Kind) {
 
 spec fn updated(before: Board?, name: Str, kind: Kind) -> Board? {
   was = try before
-  if was.setup.kind == name { with_forbids(was, kind) } else { was }
-}
-
-fn with_forbids(take board: Board, kind: Kind) -> Board {
-  board.set_up(Setup { ..board.setup, forbids: kind.forbids })
-  board
+  if was.setup.kind != name { return was }
+  with_setup(was, Setup { ..was.setup, forbids: kind.forbids })
 }
 
 fn remove(engineer: Staff<Text>, request: Request, name: Name) -> Response {

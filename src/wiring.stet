@@ -1,6 +1,6 @@
 // Moves a supply, with all that it feeds. In each function, the supply `name` is to get its power
 // through `upstream`, nearest first.
-import ./board { Board, Setup }
+import ./board { Board, Setup, with_setup }
 import ./state { State, Supply }
 
 // The most supplies that would then be above it, or above any supply that it feeds.
@@ -83,12 +83,7 @@ spec fn goes_along(before: Board?, after: Board?, name: Str, upstream: [Text]) -
 }
 
 pub spec fn is_same_but_for_feeds(was: Board, board: Board) -> Bool {
-  identical(was.setup, Setup { ..board.setup, feeds: was.setup.feeds })
-    and identical(board.console, was.console)
-    and identical(board.protections, was.protections)
-    and identical(board.failures, was.failures)
-    and identical(board.recovery, was.recovery)
-    and board.recoveries_in_a_row == was.recoveries_in_a_row
+  identical(board, with_setup(was, Setup { ..was.setup, feeds: board.setup.feeds }))
 }
 
 pub spec fn is_moved(before: State, after: State, name: Str, upstream: [Text]) -> Bool {
