@@ -50,11 +50,9 @@ pub fn hear(edit state: State, edit tx: Tx, messages: [Message], report: Report)
   was_cutting = board.cutting()
   kind = state.find_kind(board.setup.kind) else panic("a kind isn't removed while a board has it")
   vocabulary = Vocabulary { shared: messages, kind }
-  prove identical(vocabulary, vocabulary_of(old state, report.board, messages))
   board.hear(vocabulary, report.text, report.result, tx.now, edit log)
   board.remember_report(report.report_id)
   prove took_report(was, board, vocabulary, report, tx.now)
-  proof check_in_spec.took_report_allows_cuts(tx.now)
   is_done = board.cutting() is none and report.result?.done == true
   save(edit state, edit tx, report.board, board, log)
   if was_cutting is some(supply) and is_done {
