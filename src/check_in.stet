@@ -29,8 +29,8 @@ pub fn take_reports(
 
   claim keeps_board_rules(old state, state, tx.user_id, tx.now)
 
-  with_news = hear_all_but_repeats(edit state, edit tx, messages, reports)
-  take_steps(edit state, edit tx, with_news)
+  not_repeated = hear_all_but_repeats(edit state, edit tx, messages, reports)
+  take_steps(edit state, edit tx, not_repeated)
   proof check_in_spec.check_in_keeps_rules(old state, state, messages, reports, tx.user_id, tx.now)
   reply_to(state, reports, tx.user_id, tx.now)
 }
@@ -50,9 +50,17 @@ fn hear_all_but_repeats(
     is_cut_forbidden(state, name) == is_cut_forbidden(old state, name)
   }
 
-  var with_news = List<Text>()
+  var not_repeated = List<Text>()
   for at, report in reports {
-    invariant took_reports(old state, state, messages, reports[..at], with_news, tx.user_id, tx.now)
+    invariant took_reports(
+      old state,
+      state,
+      messages,
+      reports[..at],
+      not_repeated,
+      tx.user_id,
+      tx.now,
+    )
 
     // A cut that's reported here may reach a board that has taken its report, or has yet to.
     proof check_in_spec.took_report_allows_cuts(tx.now)
@@ -61,10 +69,10 @@ fn hear_all_but_repeats(
     board = state.boards.get(report.board) else continue
     if board.setup.agent != tx.user_id or board.is_repeat(report.report_id) { continue }
     bench.hear(edit state, edit tx, messages, report)
-    with_news.push(report.board)
+    not_repeated.push(report.board)
   }
 
-  with_news
+  not_repeated
 }
 
 fn take_steps(edit state: State, edit tx: Tx, names: [Text]) {
