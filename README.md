@@ -1,28 +1,160 @@
 # Test Bench Recovery Ladder
 
-An HTTP service that guides console agents through reviving hung test boards. Agents check in with
-each board's serial text, and the service finds where a board stopped and tells them to `prod`,
-`reset`, `cut_power` or `reinstall`, in that order. Engineers protect experiments and read each
-recovery's history. NOTES.md has the open questions and the finer rules.
+This HTTP service revives test boards that hang while nobody is at the bench. A console *agent*
+reads each board's serial port, and checks in with a *report* of what the board has printed. The
+service works out which boards have hung, and tells their agents what to do. Engineers protect their
+experiments from it, and read what happened overnight.
+
+## How a board is revived
+
+The service looks for known boot messages in a board's text, and the last one gives the board's
+*stage*. A healthy board may be quiet at `ready`, which is its prompt, or at `unknown`. At any other
+stage, such as `kernel` or `crashed`, it's *down*.
+
+A *recovery* begins when a board has been down for its `boot_seconds`, or quiet for its
+`idle_seconds`. The service then tries *remedies*, gentlest first: `prod` (a keystroke), `reset`,
+`cut_power` and `reinstall`. It skips any that can't help or keeps failing. Each *instruction* to an
+agent uses one *attempt*, and a board with no attempt or remedy left waits for a person. A cut
+switches a whole *supply*, which is a power strip or a hub, so it's *held* while a neighbor needs
+the power.
+
+The board has `recovered` once it has come up and stayed up for ten minutes, or for its
+`idle_seconds` if that's less. If it was only quiet, and answers its keystroke, the recovery was a
+*false alarm*. A board that recovers three times *in a row*, with no sign of life in between, is
+left to a person at its next hang.
+
+Time counts against a board only while its agent is watching. A gap of over two minutes between
+reports, or a report that leaves out its text, is a *break* in the watch. After one, the board's
+stage is `unknown` and it gets its time again.
+
+An engineer can *protect* a board while it runs an experiment. They can also give it a *kind*, which
+may have its own boot messages, forbid some remedies, or list *heartbeats* that a healthy board
+prints. NOTES.md has the finer rules.
 
 ## Running it
+
+Build the service, and start it with a token for an engineer and one for an agent:
 
     stet build
     export ANN=$(openssl rand -hex 16) RACK=$(openssl rand -hex 16)
     ENGINEER_TOKENS=ann:$ANN AGENT_TOKENS=rack:$RACK tmp/main &
+    until curl -sf -o /dev/null 127.0.0.1:8080/healthz; do sleep 1; done
 
-Each setting is a comma-separated list of `name:token`. It listens on `HOST` and `PORT`
-(127.0.0.1:8080), and saves in the folder `DATA` (data). Once it's listening:
+Each of those two settings is a comma-separated list of `name:token`. The service listens on `HOST`
+and `PORT` (127.0.0.1:8080), and saves in the folder `DATA` (data).
 
-    engineer() { curl -s -H "Authorization: Bearer $ANN" 127.0.0.1:8080"$@"; }
-    agent() { curl -s -H "Authorization: Bearer $RACK" 127.0.0.1:8080/check-ins --json "$1"; }
+In the same shell, you can now play both parts. A board crashes, is reset and recovers:
 
+    engineer() { curl -s -w '\n' -H "Authorization: Bearer $ANN" 127.0.0.1:8080"$@"; }
+    agent() {
+      curl -s -w '\n' -H "Authorization: Bearer $RACK" 127.0.0.1:8080/check-ins --json "$1"
+    }
+    first_id() { grep -o '"id":"[^"]*' | head -1 | cut -d '"' -f 4; }
+
+    # The engineer adds a board, with short times for this example.
     engineer /supplies --json '{"name": "strip"}'
-    engineer /boards/pi -X PUT --json '{"agent": "rack", "supply": "strip", "boot_seconds": 2}'
+    engineer /boards/pi -X PUT --json \
+      '{"agent": "rack", "supply": "strip", "boot_seconds": 2, "idle_seconds": 2}'
+
+    # It crashes. Once it has had its time, the reply tells its agent to reset it.
     agent '{"boards": [{"board": "pi", "text": "Kernel panic - not syncing"}]}'
-    sleep 2
-    agent '{"boards": [{"board": "pi", "text": ""}]}'    # The reply says to reset it.
-    engineer '/recoveries?board=pi'
+    sleep 3
+    REPLY=$(agent '{"boards": [{"board": "pi", "text": ""}]}')
+    echo "$REPLY"
+
+    # The agent confirms the reset, and the board shows its prompt and stays up.
+    RESULT='{"id": "'$(echo "$REPLY" | first_id)'", "done": true}'
+    agent '{"boards": [{"board": "pi", "text": "pi login: ", "result": '"$RESULT"'}]}'
+    sleep 3
+    agent '{"boards": [{"board": "pi", "text": "test 1 passed"}]}'
+
+    # The engineer reads its history.
+    engineer "/recoveries/$(engineer '/recoveries?board=pi' | first_id)/events"
+
+That history has the events `stalled`, `instructed`, `carried_out`, `came_up` and `ended`, and the
+outcome is `recovered`. Stop the service with `kill $!` when you've finished.
+
+## What's proved, and what's only tested
+
+`stet prove` checks the proofs, and `stet test --scripts` runs the tests. SPEC.md makes three
+promises.
+
+**Power is never cut to a strip or hub that feeds a protected board.** It's proved that no route or
+job leaves such a cut saved, and that a check-in replies only with saved instructions. An
+instruction stays saved until its own agent ends it, or for two minutes after it expires. Only an
+engineer can change a protection. That only a release drops one, and just that one, is only tested.
+
+**A silent agent is never mistaken for a hung board.** It's proved that no recovery begins, no
+instruction is given, no remedy is blamed and no person is called except at a report from the
+board's own agent. By then the board has been watched, with no break, for at least the shorter of
+its two times. After a break it gets no new instruction but a keystroke, until it prints a known
+message or ignores a keystroke that was confirmed and watched.
+
+**Each board gets a limited number of attempts, and then waits for a person.** It's proved that each
+instruction uses an attempt, and that none is given past the limit or to a board that's waiting.
+Only an engineer ends that wait. Attempts come back only from an engineer, at a report in a recovery
+that may still be a false alarm, or once the board has stayed up under watch. That a person is
+always called in the end is only tested.
+
+These are proved too, for every route and job:
+- A protected board has no instruction of its own, and can't be removed.
+- No saved instruction is one that its board's kind forbids, or cuts a supply that feeds a board
+  whose kind forbids cuts.
+- Each instruction is for the gentlest remedy that's left, and a cut is of the board's own supply.
+- After three recoveries in a row, a board is given nothing but a keystroke at `ready` or `unknown`.
+- No supply feeds itself, and no chain has more than 16 supplies.
+- No event in the history is edited or removed, and each recovery keeps its board, stage and start.
+
+These are proved of one route each:
+- A check-in reads each board's text by the shared messages and its own kind, and by no other kind.
+  One that has only repeated reports changes no table.
+- A move that's made plugs the supply in as asked, with all that it feeds, and changes nothing else
+  about any board or the history. One that's refused for its wiring or a remedy changes nothing.
+- Saving a kind changes nothing about any board but what's forbidden for it.
+
+These are proved for one step of one board, and only tested for a whole check-in:
+- A cut isn't ordered while it would reach a neighbor that has an instruction out, or is being
+  watched for a remedy's effect.
+- If a board has heartbeats, text with no heartbeat or known message does no more for its stage, its
+  time or its recovery than an empty text would.
+
+The rest of the history's rules are checked at every change, but not proved. Each instruction is in
+it, and so is how that instruction and its recovery ended. Nothing is backdated, and an ending is
+final.
+
+These are only tested:
+- The service finds the right messages and heartbeats in a text. The proofs rely on that search.
+- It notices that a board has hung or come up, and leaves alone one whose boots are all in time.
+- It calls off an instruction once the board is up, and gives up on one that's never answered.
+- It clears the right failures, and records the right outcome and reason for calling a person.
+- The routes read and write their JSON correctly, save what an engineer sent, refuse only what they
+  should, and admit only the right callers.
+- What's saved survives crashes and disk faults.
+
+The proofs assume that the store works as documented, and are about calls that return. They go by
+the saved wiring and the server's clock. They can't show that the bench is really wired that way, or
+that an agent keeps to `expires_at` by a clock that's within two minutes of the server's.
+
+## Known limits
+
+- **A replugged hub is cut by the old wiring while its move gets a 409,** so a protected board on it
+  can lose power. Get the 200 before you replug. To be safe in between, protect a board on each of
+  the two strips until you've done both.
+- **A reused `idempotency-key` replays success for a protection, a move or a kind, and saves
+  nothing.** Send a new key with each change, or none.
+- **After a break in the watch, a board that's stuck in U-Boot answers each keystroke, and stays
+  `running`.** Add U-Boot's prompt, `=> `, to its kind as a `bootloader` message.
+- **A heartbeat doesn't end `unresponsive`,** the stage of a board that has ignored a keystroke. So
+  one that missed a single keystroke can be cut and reinstalled while it prints heartbeats. Add the
+  heartbeat to its kind as a `ready` message too, or have the kind forbid those remedies.
+- **An installer's prompt can make a dead board `recovered`,** three times before a person is
+  called. If the board's own prompt is different, add the installer's to its kind as `init`.
+- **A neighbor's frequent cuts can hide a dead board,** since each gives it its time again. Make its
+  `idle_seconds` shorter than the time between cuts, or give it a supply of its own.
+- **`login:` also matches inside error messages,** which puts a broken board at `ready`. Give its
+  kind its own messages, with an exact prompt such as `pi login: `, and `"shared_messages": false`.
+- **`console` can begin with up to three stray bytes of older text, and `held_by` can name a board
+  that's been removed.** You can't prevent either, so ignore those bytes and that name.
 
 ## For agents
 
@@ -74,30 +206,30 @@ Send `POST /check-ins` every 10 to 30 seconds, with up to 500 boards and 1 MiB:
 **If a board's prompt isn't among the built-in messages, add it to its kind as `ready`,** or the
 board will never count as having booted. One in `/boot-messages` applies to other boards too.
 
-Lists of `items` take `limit`, and `from`, which is the last page's `next`. A page of large items may
-be short, so go on until `next` is null. An error has an `error` code and a `message`.
+Lists of `items` take `limit`, and `from`, which is the last page's `next`. A page of large items
+may be short, so go on until `next` is null. An error has an `error` code and a `message`.
 `GET /healthz` needs no token.
 
 **Protect any run that prints boot messages,** such as one that shows `dmesg`, or the board is taken
-to be booting, and may be reset. **Use a new `idempotency-key` for each protection.** An old one
-replays its 201, even after that protection was released, and protects nothing.
+to be booting, and may be reset.
 
-**Cuts go by the old wiring until a move gets a 200.** It gets 400 `unknown_supply`, `loop` or
-`chain_too_long` (over 16 supplies) if the new wiring can't be right. It gets 409 `remedy_under_way`
-while a board that would move has an instruction out, or if it would put one that's protected or
-forbids cuts in reach of a cut that's out. Try again once that's answered or has lapsed.
+A move gets 400 `unknown_supply`, `loop` or `chain_too_long` (over 16 supplies) if the new wiring
+can't be right. It gets 409 `remedy_under_way` while a board that would move has an instruction out,
+or if it would put one that's protected or forbids cuts in reach of a cut that's out. Try again once
+that's answered or has *lapsed*, which is two minutes after it expires.
 
 A move rewrites each board below it, which takes about 15 ms for 500. At some tens of thousands it's
 too much for one change, and gets a 422 and changes nothing.
 
-A board shows its `recoveries_in_a_row`. After three, its next hang leaves it waiting for a person,
-with the event `keeps_hanging`. **A board that prints between its hangs is revived each time,**
-without limit, since that sets the count back to 0. One line will do, even the start of a crash, if
-it's reported before the known message. With heartbeats, unknown text won't do.
+A board shows its count of `recoveries_in_a_row`. After three, its next hang leaves it waiting for a
+person, with the event `keeps_hanging`. **A board that prints between its hangs is revived each
+time,** without limit, since that sets the count back to 0. One line will do, even the start of a
+crash, if it's reported before the known message. With heartbeats, unknown text won't do.
 
 ## Kinds of board
 
-A kind says how its boards' text is read, and what mustn't be done to them. With the server above:
+A kind says how its boards' text is read, and what mustn't be done to them. These commands carry on
+from the example above:
 
     engineer /kinds/mcu -X PUT --json \
       '{"messages": [{"text": "=> ", "stage": "ready"}], "shared_messages": false}'
@@ -122,119 +254,3 @@ strip, `pi` waits for a person where it would have been cut, with the event `cut
 
 Choose a heartbeat that a hung board's warnings can't contain. Only a heartbeat or a known message
 then answers a keystroke, so make sure that the board's prompt is known.
-
-## What's proved, and what's tested
-
-The proofs assume that the store works as documented, and are about calls that return. A *break in
-the watch* is a gap of over two minutes between reports, or a report that leaves out `text`. A
-board's *clock* is how long it's been seen to be quiet or booting, and it's *overdue* once that has
-reached its limit and the next move is the service's. Its *count* is `recoveries_in_a_row`. It *may
-be idle* at `ready` or `unknown`, and is *down* at any other stage.
-
-**Proved for every route and job** (src/state.stet):
-- No stored instruction is to cut a supply that feeds a protected board. A protected board has no
-  instruction of its own, and can't be removed. Only an engineer removes a board, or changes its
-  protections or setup.
-- No board has a stored instruction that its kind forbids, and none is to cut a supply that feeds a
-  board whose kind forbids cuts. A kind exists for as long as a board has it.
-- No supply feeds itself, and no chain has more than 16. What feeds a supply or a board always
-  follows the plugs as they're now saved, so a move leaves nothing on the old wiring (with
-  src/wiring.stet).
-- An instruction stays stored until two minutes after `expires_at`, unless a request from its own
-  agent ends it.
-- A board's clock runs only between its own agent's reports, and a break sets it to zero. No
-  recovery begins, instruction is given, remedy is blamed or person is called except at such a
-  report, once that clock has reached the shorter of `boot_seconds` and `idle_seconds`.
-- Each instruction uses one attempt, and none is given past the limit or to a board that waits for a
-  person. Only an engineer ends that wait. Attempts come back only from an engineer, at a report
-  in a recovery that may still be a false alarm (below), or when the board has been up and watched
-  without a break for ten minutes (or `idle_seconds`, if that's less) since the last report with an
-  instruction out.
-- A board with three or more recoveries in a row is given no instruction but a keystroke at `ready`
-  or `unknown`, and no cut of its own is put on hold. The count drops only to 0, and only when an
-  engineer ends the board's recovery, or at a report in which its own agent could read its port.
-- Each instruction is for the gentlest remedy that suits the stage, isn't forbidden by the board's
-  own kind, hasn't been ruled out and hasn't failed three times in a row. For a board that may be
-  idle, it's a keystroke. A cut is of the board's own supply. A person is called only when no remedy
-  or no attempt is left, when the next remedy is a cut that a neighbor's kind forbids, or when a
-  board has three recoveries in a row and is at a stage where it can't be idle.
-- No event in the history is edited or removed. Nor is a recovery removed, or its board, stage or
-  start changed.
-
-**Proved for what a check-in saves and replies** (src/reports.stet and src/bench.stet):
-- A board takes each report from its agent, unless it has the `report_id` of the last one that it
-  took. Such a repeat leaves it as it was, unless another report's cut reaches it, and a check-in
-  with only repeats changes no table. Only the last line below counts a repeat as a report.
-- Each board's text is read by the shared messages and its own kind, and by no other kind.
-- It ends an instruction only if that board's report has a result with its `id`.
-- A break forgets the board's stage. It's then `unknown`, and so gets no new instruction but a
-  keystroke, until it prints a known message, or ignores a keystroke that its agent confirmed and
-  went on watching.
-- A remedy is blamed only if the agent confirmed it, and watched with no break from when it was
-  given. It's ruled out only for that, or because the agent couldn't do it.
-- A board comes up, or answers a keystroke, only by printing something.
-- A `ready` message sets a board's clock to zero, unless a crash or a bad image follows it in that
-  report.
-- Ending a recovery adds one to the board's count, unless it's a false alarm, which sets it to 0.
-  Otherwise the count changes only at a sign of life (NOTES.md), which always sets it to 0.
-- No reported board is left overdue, unless it's `held` or another board's cut is about to reach it.
-- The reply has the saved instructions of the agent's reported boards, and no others, leaving out
-  those that have expired or been called off.
-
-**Proved for one board's report, next step or lapse** (src/board.stet, src/board_lemmas.stet and
-src/bench.stet), and only tested for a whole check-in:
-- A cut isn't ordered while another board that it would reach is protected, has an instruction out
-  or is being watched for a remedy's effect. A board is put on hold only for such a neighbor, and
-  never if a neighbor's kind forbids the cut. It isn't proved that only a cut is held, and never a
-  keystroke, a reset, a reinstall or a call for a person.
-- A board's time up starts again if a message anywhere in a report shows it down, or if a neighbor's
-  cut reaches it.
-- A recovery that begins where the board may be idle may be a false alarm, until a message shows it
-  down or it ignores a keystroke that was confirmed and watched. Nothing else rules that out. Until
-  then, a report that leaves the board up with no instruction out ends it uncounted, unless it waits
-  for a person. Any other recovery ends at a report only if the board has stayed up, and is counted.
-- Until a board that may be idle prints a message that shows it down, or has a keystroke confirmed
-  and watched, it's left to a person only for running out of attempts, whatever its count.
-- While a recovery waits for a board to come up, printing gains it no time, unless it's such a
-  `ready` message, or it goes from `ready` or `unknown` to a stage at which it can't be idle.
-- If a board has heartbeats, text with no heartbeat or known message leaves its stage, clock,
-  recovery and count just as an empty text would, and keeps it watched.
-
-**Proved for saving a kind** (src/kind_routes.stet): it changes nothing about any board but what's
-forbidden for it.
-
-**Proved for moving a supply** (src/supply_routes.stet): a move that's made plugs it in as asked.
-Every other supply and board stays plugged into what it was, and nothing else about any board
-changes, nor the history. A move that's refused for its wiring or for a remedy under way changes
-nothing. That a 200 means the move was made is only tested.
-
-**Where the proofs stop:**
-- They go by the wiring, protections and kinds that are saved. That the routes save the ones that an
-  engineer sent, such as a board's supply or kind, is only tested. A reused `idempotency-key`
-  replays the old reply, and saves nothing.
-- They go by the server's clock. They can't show that an agent keeps to `expires_at`, or that its
-  clock is within two minutes of the server's.
-- A check-in's proofs start once its JSON has been read, and end before the reply's is written.
-- They rely on the matching of messages and heartbeats, which is only tested. That includes which
-  of two messages wins, whether a crash follows a prompt, and what `shared_messages` does. Where
-  they speak of a message in a report, they mean one that the search finds.
-- They let an engineer's request drop a protection. That only the route for releasing one does so,
-  and drops just that one, is tested.
-
-**Checked at every change,** but not proved: each instruction is in the history, and so is how it
-and its recovery ended. Nothing is backdated. Once a recovery has ended, its outcome is final and it
-gains no events.
-
-**Only tested:**
-- Watching: that a watched board's clock does run outside a recovery or once the board is up,
-  noticing that it has come up, that blank text doesn't answer a keystroke, and that a board whose
-  boots are all in time is left alone over many reports.
-- Instructions: that one is called off once the board is up, that an unanswered one does lapse, and
-  that a healthy board with a failing agent gets only keystrokes, and keeps a count of 0.
-- Failures: which are cleared when a recovery ends.
-- History: which outcome and which reason for calling a person go in it, which board `cut_forbidden`
-  names, and shortening long notes.
-- Engineers' changes: clearing failures, that a resume clears the count, that a move or a change of
-  kind is refused only when it has to be, which error a move gets, and that sending the same
-  `fed_by` changes nothing.
-- Who may call each route, what engineers are shown, and surviving crashes and disk faults.
