@@ -1,5 +1,5 @@
 // A service that guides console agents through reviving hung test boards. NOTES.md lists what must
-// always hold, and README.md says what checks each of those rules.
+// always hold, and README.md says what's proved and what's only tested.
 import cores
 import settings
 import system
