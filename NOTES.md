@@ -1,7 +1,7 @@
 # Notes
 
 ## Rules that must always hold
-src/state_rules.stet checks the first eight at every change, under the same numbers.
+src/state_rules.stet refers to these by their numbers.
 
 1. **Wiring.** No supply feeds itself, and no chain has more than 16. After a move, the service goes
    by the new wiring alone, for all that's below the supply. A move that's refused changes nothing.
